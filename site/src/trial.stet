@@ -1,0 +1,77 @@
+// Everything that the owner enters: her readings, her notes and her vet's range.
+import json { Json }
+import unicode
+import ./history { History }
+import ./temperature { Limits, Scale, Temperature }
+import ./wall_clock { Span, Time }
+
+// Shelves are picked from a list, so that one shelf can't go by two spellings.
+pub table Place | label: Str           | phrase: Str {
+  top           | "Top shelf"          | "the top shelf"
+  upper         | "Upper shelf"        | "the upper shelf"
+  middle        | "Middle shelf"       | "the middle shelf"
+  lower         | "Lower shelf"        | "the lower shelf"
+  bottom        | "Bottom shelf"       | "the bottom shelf"
+  drawer        | "Salad drawer"       | "the salad drawer"
+  door          | "Door rack"          | "the door rack"
+  outside       | "Outside the fridge" | "outside the fridge"
+}
+
+pub Place is Json
+
+// A shelf at a dial setting. Each spot is judged by its own readings alone.
+pub data Spot { place: Place, dial: Text }
+
+pub fn Spot.label(self) -> Text { "{@place.label} at dial {@dial}" }
+
+// The names in JSON are short because a browser only stores about 5 MB.
+pub data Reading { at: Time, temperature: Temperature }
+pub Reading is Json { temperature as "t" }
+
+pub data Thermometer { key name: Text, readings: List<Reading>, place: History<Place> }
+pub Thermometer is Json
+
+pub data Trial {
+  thermometers: List<Thermometer> = [],
+  dial: History<Text> = History<Text>.new(""),
+  limits: Limits? = none,
+  scale: Scale = :celsius,
+}
+
+pub Trial is Json
+
+pub fn Trial.spot_of(self, thermometer: Thermometer, at: Time) -> Spot {
+  Spot { place: thermometer.place.value_at(at), dial: @dial.value_at(at) }
+}
+
+// From the first reading to the last.
+pub fn Trial.span(self) -> Span? {
+  Span {
+    from: try @thermometers.filter_map(it => it.readings.first()?.at).min(),
+    to: try @thermometers.filter_map(it => it.readings.last()?.at).max(),
+  }
+}
+
+// Keeps the readings in order of time. One that's pasted twice is kept once, but two that differ
+// are both kept even if their times are the same, as they are when the clocks go back.
+pub fn Thermometer.add_readings(edit self, more: [Reading]) {
+  claim every reading in old @readings { @readings.has(reading) }
+  claim every reading in more { @readings.has(reading) }
+
+  @readings.extend(more)
+  @readings.sort_by(reading => (reading.at, reading.temperature))
+  @readings.dedup()
+}
+
+// Gives each dial setting one spelling, so that "3.0" is "3", and "MAX" is "max".
+pub fn dial_setting(typed: Str) -> Text? {
+  var words = unicode.lower(unicode.trim(typed)).words().list().map(word => Text(word))
+  words.retain(word => word != "dial")
+  setting = words.join(" ")
+  if setting.is_empty() { return none }
+
+  // A digital dial shows a temperature, which may be typed with or without its symbol.
+  (figure, _) = setting.cut_text("°")
+  number = figure.trim().replace(",", ".").to_float() else return setting
+  if number == number.round() { number.to_fixed(0) } else { "{number}" }
+}
