@@ -1,0 +1,40 @@
+import ./helpers { at, series, span, tenths, wave }
+
+test "a fridge's own warming isn't a door, however large it is" {
+  expect find(series(wave(12, 40))) == []
+  expect find(series(wave(12, 0).map(value => 5 * value))) == []
+}
+
+test "a spike runs from before the jump until the shelf is back to normal" {
+  var values = wave(12, 40)
+  values.replace_range(50, 54, [85, 70, 60, 52])
+  expect find(series(values)) == [span(245, 265)]
+}
+
+test "a jump is found when a logger sees it a minute at a time" {
+  values = List.filled(600, 40) + [43, 46, 49, 52, 55, 50, 45] + List.filled(600, 40)
+  readings = List.filled_by(values.size, i => Reading { at: at(i), temperature: tenths(values[i]) })
+  expect find(readings) == [span(596, 607)]
+}
+
+test "warmth that lasts over an hour and a half isn't a door" {
+  var values = wave(12, 40)
+  values.replace_range(50, 67, List.filled(17, 90))
+  expect find(series(values)) == [span(245, 335)]
+  values[67] = 90
+  expect find(series(values)) == []
+}
+
+test "a spike that the readings end in is a door only if it has just begun" {
+  expect find(series(wave(12, 40) + [90, 80])) == [span(715, 725)]
+  expect find(series(wave(12, 40) + [90, 90, 90, 90, 90])) == []
+}
+
+test "one opening is counted once, however many thermometers saw it" {
+  expect merged([span(100, 120), span(5, 40), span(0, 30)]) == [span(0, 40), span(100, 120)]
+}
+
+test "no spike lasts too long" (values: List<i8>) {
+  spikes = find(series(values.map(value => Int(value))))
+  expect spikes.all(spike => 0 < spike.length() <= 90 * minute)
+}

@@ -1,0 +1,22 @@
+// Made-up readings whose figures are easy to work out by hand.
+import ./temperature { Temperature, degree }
+import ./trial { Reading }
+import ./wall_clock { Span, Time, minute }
+
+pub fn tenths(count: Int) -> Temperature { count * degree / 10 }
+
+// This many minutes after the midnight that begins Monday 2 November 2026.
+pub fn at(minutes: Int) -> Time { 1_793_577_600 + minutes * minute }
+
+pub fn span(from: Int, to: Int) -> Span { Span { from: at(from), to: at(to) } }
+
+// A reading every five minutes, each in tenths of a degree.
+pub fn series(values: [Int]) -> List<Reading> {
+  List.filled_by(values.size, i => Reading { at: at(5 * i), temperature: tenths(values[i]) })
+}
+
+// Hourly cycles, which are at `low` on the half hour and 1.2 degrees warmer on the hour. The first
+// and last are cut in half, so `hours` of them hold one complete cycle fewer than that.
+pub fn wave(hours: Int, low: Int) -> List<Int> {
+  List.filled_by(12 * hours, i => low + 2 * (i % 12 - 6).abs())
+}
