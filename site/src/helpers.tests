@@ -1,6 +1,7 @@
 // Made-up readings whose figures are easy to work out by hand.
+import ./history { History }
 import ./temperature { Temperature, degree }
-import ./trial { Reading }
+import ./trial { Place, Reading, Thermometer, Trial }
 import ./wall_clock { Span, Time, minute }
 
 pub fn tenths(count: Int) -> Temperature { count * degree / 10 }
@@ -19,4 +20,14 @@ pub fn series(values: [Int]) -> List<Reading> {
 // and last are cut in half, so `hours` of them hold one complete cycle fewer than that.
 pub fn wave(hours: Int, low: Int) -> List<Int> {
   List.filled_by(12 * hours, i => low + 2 * (i % 12 - 6).abs())
+}
+
+pub fn thermometer(name: Str, place: Place, values: [Int]) -> Thermometer {
+  Thermometer { name, readings: series(values), place: History.new(place) }
+}
+
+// The dial starts at 3, and the range is 3 to 7 °C.
+pub fn trial_of(thermometers: [Thermometer]) -> Trial {
+  limits = temperature.Limits { lower: tenths(30), upper: tenths(70) }
+  Trial { thermometers, dial: History<Text>.new("3"), limits }
 }

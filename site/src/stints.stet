@@ -1,0 +1,74 @@
+// Cuts each thermometer's readings wherever it was moved or the dial was turned. Cycles and door
+// openings are looked for only after that, so none can cross from one spot to another.
+import ./cycles
+import ./doors
+import ./statistics
+import ./trial { Reading, Spot, Thermometer, Trial }
+import ./wall_clock { Span, hour }
+
+// How long a thermometer or the fridge is given to reach its new temperature after a change.
+pub const settling_time = 3 * hour
+
+// One thermometer's unbroken stay at one spot.
+pub type Stint {
+  pub readonly thermometer: Text,
+  pub readonly spot: Spot,
+  pub readonly readings: List<Reading>,
+  pub readonly pattern: Pattern,
+}
+  claim @readings.size > 0
+
+// `longest_step` is the most time between two readings that isn't a gap.
+pub data Pattern { spikes: List<Span> = [], cycles: List<Span> = [], longest_step: Int }
+
+pub fn split(trial: Trial, thermometer: Thermometer) -> List<Stint> {
+  // No reading is lost, repeated or made up.
+  claim result.flat_map(stint => stint.readings) == thermometer.readings
+
+  // Each is filed under the shelf and the setting that the notes give for its time.
+  claim every stint in result {
+    every reading in stint.readings { trial.spot_of(thermometer, reading.at) == stint.spot }
+  }
+
+  readings = thermometer.readings[..]
+  var stints = List<Stint>(), start = 0
+  while start < readings.size {
+    spot = trial.spot_of(thermometer, readings[start].at)
+    var end = start + 1
+    while end < readings.size and trial.spot_of(thermometer, readings[end].at) == spot { end += 1 }
+
+    stay = readings[start..end]
+    pattern = pattern_of(stay, spot)
+    stints.push(Stint { thermometer: thermometer.name, spot, readings: stay, pattern })
+    start = end
+  }
+
+  stints
+}
+
+fn pattern_of(readings: [Reading], spot: Spot) -> Pattern {
+  // The shape is traced through one reading for each time.
+  var trace = readings.list()
+  trace.dedup_by(reading => reading.at)
+  longest_step = cycles.longest_step(statistics.interval(trace) else 0)
+  if spot.place == :outside { return Pattern { longest_step } }
+
+  spikes = doors.find(trace)
+  trace.retain(reading => reading.at >= readings[0].at + settling_time)
+  Pattern { spikes, cycles: cycles.find(trace, spikes), longest_step }
+}
+
+pub fn Stint.span(self) -> Span {
+  Span { from: @readings[0].at, to: @readings[@readings.size - 1].at }
+}
+
+pub type Phase = settling | door_open | steady
+
+pub fn Stint.phase_of(self, reading: Reading) -> Phase {
+  if doors.is_during(@pattern.spikes, reading) { return :door_open }
+  if reading.at < @readings[0].at + settling_time { :settling } else { :steady }
+}
+
+pub fn Stint.readings_in(self, phase: Phase) -> List<Reading> {
+  @readings.filter(reading => @phase_of(reading) == phase)
+}

@@ -1,0 +1,25 @@
+import ./helpers { at, span, thermometer, trial_of, wave }
+
+test "a move or a turn of the dial starts a new stint, which has to settle" {
+  var fridge = trial_of([thermometer("A", :top, wave(18, 40))])
+  fridge.thermometers[0].place.add(at(360), :bottom)
+  fridge.dial.add(at(720), "4")
+
+  stints = split(fridge, fridge.thermometers[0])
+  labels = stints.map(stint => stint.spot.label())
+  expect labels == ["Top shelf at dial 3", "Bottom shelf at dial 3", "Bottom shelf at dial 4"]
+  expect stints.map(stint => stint.span()) == [span(0, 355), span(360, 715), span(720, 1075)]
+  expect stints[1].pattern.cycles == [span(570, 630), span(630, 690)]
+  expect stints[1].readings_in(:settling).size == 36
+}
+
+test "a note that changes nothing doesn't cut the readings" {
+  var fridge = trial_of([thermometer("A", :top, wave(6, 40))])
+  fridge.dial.add(at(100), "3")
+  expect split(fridge, fridge.thermometers[0]).size == 1
+}
+
+test "a room's warming and cooling isn't a fridge's cycle" {
+  room = trial_of([thermometer("A", :outside, wave(12, 180))])
+  expect split(room, room.thermometers[0])[0].pattern.cycles == []
+}
