@@ -1,0 +1,99 @@
+// Gathers the stints by spot, and works out each spot's figures from its own stints alone.
+import ./statistics
+import ./stints { Stint }
+import ./temperature { Temperature }
+import ./trial { Reading, Spot, Trial }
+import ./wall_clock { Span }
+
+pub type Finding {
+  pub readonly spot: Spot,
+  pub readonly stints: List<Stint>,
+  // Of all the readings, even those taken while settling or with the door open.
+  pub readonly coldest: Reading,
+  // Of the steady readings. It's none if there are none.
+  pub readonly warmest: Temperature?,
+  pub readonly cycles: List<Span>,
+}
+  // Readings from different shelves or dial settings are never pooled.
+  claim every stint in @stints { stint.spot == @spot }
+  claim any stint in @stints { stint.readings.has(@coldest) }
+  claim every cycle in @cycles {
+    any stint in @stints { stint.pattern.cycles.has(cycle) }
+  }
+  claim every stint in @stints {
+    every reading in stint.readings { @coldest.temperature <= reading.temperature }
+  }
+  // Two thermometers on one shelf see the same cycles, and none is counted twice.
+  claim are_apart(@cycles)
+  claim @spot.place != :outside
+
+spec fn are_apart(spans: [Span]) -> Bool {
+  every later in 0..spans.size {
+    every earlier in 0..later { spans[earlier].to <= spans[later].from }
+  }
+}
+
+pub fn stints_of(trial: Trial) -> List<Stint> {
+  claim every thermometer in trial.thermometers {
+    every reading in thermometer.readings {
+      any stint in result {
+        stint.spot == trial.spot_of(thermometer, reading.at) and stint.readings.has(reading)
+      }
+    }
+  }
+
+  trial.thermometers.flat_map(thermometer => stints.split(trial, thermometer))
+}
+
+// One finding for each spot in the fridge that has readings.
+pub fn gather(all: [Stint]) -> List<Finding> {
+  claim every finding in result {
+    every stint in all {
+      if stint.spot == finding.spot { finding.stints.has(stint) }
+    }
+  }
+
+  var spots = List<Spot>()
+  for stint in all { spots.push_unique(stint.spot) }
+  spots.filter_map(spot => finding_at(spot, all))
+}
+
+fn finding_at(spot: Spot, all: [Stint]) -> Finding? {
+  claim if result is some(finding) {
+    finding.spot == spot and finding.stints == all.filter(stint => stint.spot == spot)
+  }
+
+  if spot.place == :outside { return none }
+  own = all.filter(stint => stint.spot == spot)
+  coldest = try own.flat_map(stint => stint.readings).min_by(reading => reading.temperature)
+  cycles = without_overlaps(own.flat_map(stint => stint.pattern.cycles))
+  Finding { spot, coldest, warmest: highest(own, :steady), cycles, stints: own }
+}
+
+fn highest(own: [Stint], phase: stints.Phase) -> Temperature? {
+  own.flat_map(stint => stint.readings_in(phase)).map(reading => reading.temperature).max()
+}
+
+// Taking the spans by their ends keeps as many as can be kept.
+fn without_overlaps(spans: [Span]) -> List<Span> {
+  claim are_apart(result)
+  claim every span in result { spans.has(span) }
+
+  var kept = List<Span>(), free_from = 0
+  for span in spans.sorted_by(it => it.to) {
+    if free_from <= span.from < span.to {
+      kept.push(span)
+      free_from = span.to
+    }
+  }
+
+  kept
+}
+
+pub fn Finding.door_peak(self) -> Temperature? { highest(@stints, :door_open) }
+
+pub fn Finding.cycle_length(self) -> Int? { statistics.median(@cycles.map(it => it.length())) }
+
+pub fn Finding.count_below(self, limit: Temperature) -> Int {
+  @stints.sum(stint => stint.readings.count(reading => reading.temperature < limit))
+}

@@ -1,0 +1,45 @@
+import ./helpers { at, tenths, thermometer, trial_of, wave }
+
+fn summary(fridge: Trial) -> List<Text> {
+  gather(stints_of(fridge)).map(it => {
+    "{it.spot.label()}: {it.coldest.temperature / 90} to {(it.warmest else 0) / 90}, {it.cycles.size}"
+  })
+}
+
+test "each shelf and setting has figures of its own" {
+  var fridge = trial_of([
+    thermometer("A", :top, wave(12, 50) + wave(10, 40)),
+    thermometer("B", :bottom, wave(12, 35) + wave(10, 25)),
+    thermometer("Room", :outside, wave(22, 180)),
+  ])
+  fridge.dial.add(at(720), "4")
+  expect summary(fridge) == [
+    "Top shelf at dial 3: 50 to 62, 8",
+    "Top shelf at dial 4: 40 to 52, 6",
+    "Bottom shelf at dial 3: 35 to 47, 8",
+    "Bottom shelf at dial 4: 25 to 37, 6",
+  ]
+}
+
+test "going back to a setting adds to its figures" {
+  var fridge = trial_of([thermometer("A", :top, wave(12, 50) + wave(6, 30) + wave(6, 48))])
+  fridge.dial.add(at(720), "4")
+  fridge.dial.add(at(1080), "3")
+  expect summary(fridge)
+    == ["Top shelf at dial 3: 48 to 62, 10", "Top shelf at dial 4: 30 to 42, 2"]
+}
+
+test "two thermometers on one shelf don't double its cycles" {
+  fridge = trial_of([thermometer("A", :top, wave(12, 50)), thermometer("B", :top, wave(12, 45))])
+  expect summary(fridge) == ["Top shelf at dial 3: 45 to 62, 8"]
+}
+
+test "settling and door spikes are left out of the warmest, but nothing is left out of the coldest" {
+  var values = wave(12, 40)
+  values.replace_range(0, 3, [180, 90, 50])
+  values[6] = 38
+  values.replace_range(50, 54, [85, 70, 60, 52])
+  fridge = trial_of([thermometer("A", :top, values)])
+  expect summary(fridge) == ["Top shelf at dial 3: 38 to 52, 6"]
+  expect gather(stints_of(fridge))[0].door_peak() == tenths(85)
+}
