@@ -47,6 +47,10 @@ pub fn stints_of(trial: Trial) -> List<Stint> {
 
 // One finding for each spot in the fridge that has readings.
 pub fn gather(all: [Stint]) -> List<Finding> {
+  claim every stint in all {
+    stint.spot.place == :outside or any finding in result { finding.spot == stint.spot }
+  }
+
   claim every finding in result {
     every stint in all {
       if stint.spot == finding.spot { finding.stints.has(stint) }
@@ -54,11 +58,17 @@ pub fn gather(all: [Stint]) -> List<Finding> {
   }
 
   var spots = List<Spot>()
-  for stint in all { spots.push_unique(stint.spot) }
+  for i, stint in all {
+    invariant every seen in all[..i] { spots.has(seen.spot) }
+
+    spots.push_unique(stint.spot)
+  }
+
   spots.filter_map(spot => finding_at(spot, all))
 }
 
 fn finding_at(spot: Spot, all: [Stint]) -> Finding? {
+  claim if spot.place != :outside and all.any(stint => stint.spot == spot) { result is not none }
   claim if result is some(finding) {
     finding.spot == spot and finding.stints == all.filter(stint => stint.spot == spot)
   }

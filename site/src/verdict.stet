@@ -1,0 +1,62 @@
+// Judges each spot against the vet's range, and picks the one with the most margin.
+import ./findings { Finding }
+import ./temperature { Limits }
+import ./trial { Spot, Trial }
+
+// That's most of a day in a usual fridge.
+pub const fewest_cycles = 20
+
+pub table Standing | label: Str {
+  in_range         | "In range"
+  too_few_cycles   | "Too few cycles"
+  too_warm         | "Too warm"
+  too_cold         | "Too cold"
+}
+
+pub fn standing(finding: Finding, limits: Limits) -> Standing {
+  claim (result == :too_cold) == any stint in finding.stints {
+    any reading in stint.readings { reading.temperature < limits.lower }
+  }
+
+  claim (result == :in_range)
+    == (finding.cycles.size >= 20 and margin(finding, limits) is some(room) and room >= 0)
+
+  if finding.coldest.temperature < limits.lower { return :too_cold }
+  warmest = finding.warmest else return :too_few_cycles
+  if warmest > limits.upper { return :too_warm }
+  if finding.cycles.size < fewest_cycles { :too_few_cycles } else { :in_range }
+}
+
+// The room that was left to the nearer limit, which is negative if a limit was passed.
+pub fn margin(finding: Finding, limits: Limits) -> Int? {
+  min(finding.coldest.temperature - limits.lower, limits.upper - try finding.warmest)
+}
+
+// The spots that can be recommended, with the best first. Cold is the greater danger, so of two
+// with the same margin, the one that stayed further from the lower limit comes first.
+pub fn ranking(all: [Finding], limits: Limits) -> List<Finding> {
+  claim is_permutation(result, all.filter(finding => standing(finding, limits) == :in_range))
+  claim every finding in result {
+    (margin(finding, limits) else 0) <= (margin(result[0], limits) else 0)
+  }
+
+  suitable = all.filter(finding => standing(finding, limits) == :in_range)
+  suitable.sorted_by(finding => (-(margin(finding, limits) else 0), -finding.coldest.temperature))
+}
+
+// The harm that must never happen, all the way from what the owner entered to what she's advised.
+pub proof fn advice_is_safe(trial: Trial, limits: Limits) {
+  claim if findings.stints_of(trial) returns all {
+    every advised in ranking(findings.gather(all), limits) {
+      was_never_too_cold(trial, advised.spot, limits) and advised.cycles.size >= 20
+    }
+  }
+}
+
+spec fn was_never_too_cold(trial: Trial, spot: Spot, limits: Limits) -> Bool {
+  every thermometer in trial.thermometers {
+    every reading in thermometer.readings {
+      if trial.spot_of(thermometer, reading.at) == spot { reading.temperature >= limits.lower }
+    }
+  }
+}
