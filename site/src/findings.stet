@@ -107,3 +107,16 @@ pub fn Finding.cycle_length(self) -> Int? { statistics.median(@cycles.map(it => 
 pub fn Finding.count_below(self, limit: Temperature) -> Int {
   @stints.sum(stint => stint.readings.count(reading => reading.temperature < limit))
 }
+
+pub fn dials_tried(all: [Finding]) -> List<Text> {
+  var dials = List<Text>()
+  starts =
+    all.flat_map(finding => finding.stints.map(stint => (stint.span().from, stint.spot.dial)))
+  for (_, dial) in starts.sorted() { dials.push_unique(dial) }
+  dials
+}
+
+// The findings at one setting, from the top of the fridge down.
+pub fn at_dial(all: [Finding], dial: Str) -> List<Finding> {
+  all.filter(finding => finding.spot.dial == dial).sorted_by(finding => Int(finding.spot.place))
+}

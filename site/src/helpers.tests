@@ -1,4 +1,6 @@
 // Made-up readings whose figures are easy to work out by hand.
+import json
+import test_tabs { BrowserTab, css, open_blank_tab }
 import ./history { History }
 import ./temperature { Temperature, degree }
 import ./trial { Place, Reading, Thermometer, Trial }
@@ -31,3 +33,31 @@ pub fn trial_of(thermometers: [Thermometer]) -> Trial {
   limits = temperature.Limits { lower: tenths(30), upper: tenths(70) }
   Trial { thermometers, dial: History<Text>.new("3"), limits }
 }
+
+// Three shelves for 30 hours at dial 3, and then 26 hours at dial 4, which is 1.5 degrees colder.
+// The door is opened once, ten hours in, and the bottom shelf dips once, at 20:30.
+pub fn three_shelves() -> Trial {
+  var fridge = trial_of([
+    thermometer("A", :top, two_settings(54)),
+    thermometer("B", :middle, two_settings(42)),
+    thermometer("C", :bottom, two_settings(32)),
+  ])
+  fridge.thermometers[2].readings[246].temperature = tenths(29)
+  fridge.dial.add(at(30 * 60), "4")
+  fridge
+}
+
+fn two_settings(low: Int) -> List<Int> {
+  var values = wave(30, low) + wave(26, low - 15)
+  values.replace_range(121, 124, [low + 45, low + 30, low + 20])
+  values
+}
+
+pub fn open_with(fridge: Trial) -> BrowserTab {
+  tab = open_blank_tab()
+  tab.store(:local, "trial", json.encode(fridge))
+  tab.visit("/")
+  tab
+}
+
+pub fn headline(tab: BrowserTab) -> Text { tab.texts(css(".advice h2")).join("") }

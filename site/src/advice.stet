@@ -1,0 +1,51 @@
+// The answer that the owner came for.
+import icons { Icon }
+import ./findings { Finding }
+import ./notebook
+import ./temperature { Limits }
+import ./wording
+
+pub view Advice() {
+  <div class="advice stack" aria-live="polite">
+    match (notebook.limits, notebook.ranking.first()) {
+      (none, _) => {
+        <p class="eyebrow">"One more thing"</p>
+        <h2>"What range did your vet advise?"</h2>
+        <p>"No shelf can be judged without it, and this page never guesses one."</p>
+      }
+      (some(limits), none) => {
+        <p class="eyebrow">"No recommendation"</p>
+        <h2>"No shelf has passed the trial"</h2>
+        for reason in wording.why_none(notebook.all_findings, limits, notebook.scale) {
+          <p class="reason">{reason}</p>
+        }
+      }
+      (some(limits), some(best)) => <Recommendation best={best} limits={limits}/>
+    }
+  </div>
+}
+
+view Recommendation(best: Finding, limits: Limits) {
+  scale = notebook.scale
+  warmest = best.warmest else panic("a spot that's in range has steady readings")
+
+  <p class="eyebrow success">"Most margin"</p>
+  <h2>{best.spot.label()}</h2>
+  <p class="reason">{wording.why_best(best, limits, scale)}</p>
+  <dl class="figures">
+    <div>
+      <dt>"above your lower limit"</dt>
+      <dd>{scale.show_gap(best.coldest.temperature - limits.lower)}</dd>
+    </div>
+    <div><dt>"below your upper limit"</dt><dd>{scale.show_gap(limits.upper - warmest)}</dd></div>
+    if best.door_peak() is some(peak) {
+      <div><dt>"at the worst door spike"</dt><dd>{scale.show(peak)}</dd></div>
+    }
+  </dl>
+  if notebook.ranking.get(1) is some(second) {
+    <p class="aside"><Icon name={icons.medal}/>{wording.runner_up(best, second, limits, scale)}</p>
+  }
+  if wording.listed(notebook.all_findings, limits, :too_cold) is some(spots) {
+    <p class="aside"><Icon name={icons.snowflake}/>"Ruled out as too cold: {spots}."</p>
+  }
+}

@@ -1,0 +1,44 @@
+import test_tabs { css }
+import ./helpers { headline, open_with, thermometer, three_shelves, trial_of, wave }
+
+with test_tabs
+
+// Of the 26 cycles after settling, the door spoils one, and hides the fall to the next one's start.
+test "the best shelf is given with its figures, the next best and those ruled out" {
+  tab = open_with(three_shelves())
+  expect headline(tab) == "Middle shelf at dial 3"
+  expect tab.texts(css(".reason")) == [
+    "Over 24 complete cycles it never fell below 4.2 °C. Once settled, with the door shut, it "
+      + "never rose above 5.4 °C. Your range is 3.0 to 7.0 °C.",
+  ]
+  expect tab.texts(css(".figures dd")) == ["1.2 °C", "1.6 °C", "8.7 °C"]
+  expect tab.texts(css(".aside")) == [
+    "Next best is the top shelf at dial 4, with a margin of 0.9 °C.",
+    "Ruled out as too cold: the middle shelf at dial 4, the bottom shelf at dial 3, "
+      + "the bottom shelf at dial 4.",
+  ]
+
+  tab.click("°F")
+  expect tab.texts(css(".figures dd")) == ["2.16 °F", "2.88 °F", "47.66 °F"]
+}
+
+test "a narrow lead comes with a warning" {
+  shelves = [thermometer("A", :top, wave(24, 44)), thermometer("B", :lower, wave(24, 42))]
+  expect open_with(trial_of(shelves)).has_text(css(".aside"), "compare yours side by side")
+}
+
+test "with no shelf to recommend, the page says why" {
+  tab = open_with(trial_of([
+    thermometer("A", :top, wave(30, 60)),
+    thermometer("B", :middle, wave(23, 44)),
+    thermometer("C", :lower, wave(8, 44)),
+    thermometer("D", :bottom, wave(30, 29)),
+  ]))
+  expect headline(tab) == "No shelf has passed the trial"
+  reasons = tab.texts(css(".reason"))
+  expect reasons[0].contains("the middle shelf at dial 3, with 19 of the 20 needed")
+  expect reasons[1..] == [
+    "Fell below 3.0 °C: the bottom shelf at dial 3.",
+    "Rose above 7.0 °C with the door shut: the top shelf at dial 3.",
+  ]
+}

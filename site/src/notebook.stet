@@ -1,0 +1,33 @@
+// The trial that's on the page, and all that follows from it. Until the owner has readings of her
+// own, that's the sample, which is never saved or mixed with hers.
+import storage
+import ./findings
+import ./sample
+import ./temperature { Limits, Scale }
+import ./trial { Trial }
+import ./verdict
+
+live saved = storage.slot("trial", Trial {}, shows_notice: false)
+var sample_trial = sample.trial()
+
+pub live is_sample = @saved.value.thermometers.is_empty()
+pub live has_save_failed = @saved.has_failed
+pub live is_unreadable = @saved.is_unreadable
+
+pub live current = if @is_sample { @sample_trial } else { @saved.value }
+pub live scale = @current.scale
+pub live limits = @current.limits
+pub live stints = findings.stints_of(@current)
+pub live all_findings = findings.gather(@stints)
+pub live ranking = if @limits is some(limits) { verdict.ranking(@all_findings, limits) } else { [] }
+pub live advised = @ranking.first()?.spot
+
+// The settings that have readings, in the order that they were first tried.
+pub live dials = findings.dials_tried(@all_findings)
+
+pub fn set_limits(chosen: Limits) { change(it => it.limits = chosen) }
+pub fn set_scale(chosen: Scale) { change(it => it.scale = chosen) }
+
+fn change(make_change: pure fn(edit Trial)) {
+  if @is_sample { make_change(edit @sample_trial) } else { @saved.change(make_change) }
+}
