@@ -12,17 +12,24 @@
   --warm: light-dark(#b9480b, #ffa268);
 }
 
-body { background: var(--paper) }
-main.flow { max-width: 76rem }
+html, body { background: var(--paper) }
+main.flow { max-width: 76rem; display: grid; grid-template-columns: minmax(0, 1fr); gap: 1.25rem }
+main.flow > * { max-width: none; margin: 0 }
 h1 { font-size: clamp(1.35rem, 4vw, 1.75rem) }
-h2 { font-size: 1.35rem }
+h2 { font-family: var(--font-heading); font-size: 1.5rem }
 
 section.card {
   min-width: 0;
   padding: clamp(1rem, 2.5vw, 1.75rem);
 }
 
-.masthead { display: flex; align-items: center; gap: 0.9rem }
+.overview { display: grid; gap: 1.5rem 3rem; grid-template-columns: minmax(0, 1fr) }
+
+@media (min-width: 56rem) {
+  .overview { grid-template-columns: minmax(0, 1fr) 25rem }
+}
+
+.masthead { display: flex; flex: 1 1 22rem; align-items: center; gap: 0.9rem }
 .masthead > svg { flex: none; width: 3.75rem; height: auto }
 
 /* Each shelf has one color everywhere on the page. */

@@ -1,5 +1,6 @@
 // Hibernation Fridge Trial: compares the shelves of an empty fridge before a tortoise goes in.
 import ./advice { Advice }
+import ./fridge { Fridge }
 import ./notebook
 import ./range_form { RangeForm }
 import ./temperature { Scale }
@@ -22,6 +23,7 @@ view Page() {
     <Notices/>
     <section class="card overview" aria-label="Recommendation">
       <div class="stack"><Advice/><RangeForm/></div>
+      <Fridge/>
     </section>
     <footer class="muted">
       "Your readings stay in this browser. This page compares shelves, and doesn't replace your vet. "

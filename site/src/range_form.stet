@@ -56,7 +56,7 @@ view Limit(label: Str, edit text: Text) {
     {label}
     <span class="input">
       <input inputmode="decimal" aria-label={label} value={edit @text}/>
-      {notebook.scale.symbol}
+      <span>{notebook.scale.symbol}</span>
     </span>
   </label>
 }
