@@ -9,6 +9,8 @@
   --in-range: light-dark(#e7f1df, #222e21);
   --cold: light-dark(#1456d8, #86b4ff);
   --cold-soft: light-dark(#dfeaff, #1c2a45);
+  --door-shade: light-dark(#f0913a55, #f0913a48);
+  --settling-shade: light-dark(#00000016, #ffffff1c);
   --warm: light-dark(#b9480b, #ffa268);
 }
 

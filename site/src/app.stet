@@ -4,6 +4,7 @@ import ./fridge { Fridge }
 import ./notebook
 import ./range_form { RangeForm }
 import ./temperature { Scale }
+import ./timeline { Timeline }
 import ./tortoise { Tortoise }
 
 view Page() {
@@ -25,6 +26,7 @@ view Page() {
       <div class="stack"><Advice/><RangeForm/></div>
       <Fridge/>
     </section>
+    <Timeline/>
     <footer class="muted">
       "Your readings stay in this browser. This page compares shelves, and doesn't replace your vet. "
       "Keep a thermometer beside your tortoise, since a loaded fridge can behave differently."

@@ -1,5 +1,5 @@
 // Finds the warm spikes from opening the door. A spike is a rise that's much steeper than the
-// fridge's own, and that's soon over. Warmth that lingers is never excused as a door.
+// fridge's own, goes higher, and is soon over. Warmth that lingers is never excused as a door.
 import ./statistics
 import ./temperature { degree }
 import ./trial { Reading }
@@ -91,6 +91,7 @@ fn recent_high(readings: [Reading], spikes: [Span]) -> Int {
 }
 
 fn end_of_spike(readings: [Reading], start: Int, crest: Int, normal: Int) -> Int? {
+  if readings[crest].temperature <= normal { return none }
   for i in crest + 1..readings.size {
     if readings[i].at - readings[start].at > longest_spike { return none }
     if readings[i].temperature <= normal { return i }

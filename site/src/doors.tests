@@ -11,6 +11,12 @@ test "a spike runs from before the jump until the shelf is back to normal" {
   expect find(series(values)) == [span(245, 265)]
 }
 
+test "the climb back from a cold dip isn't a door" {
+  var values = wave(12, 40)
+  values[54] = 25
+  expect find(series(values)) == []
+}
+
 test "a jump is found when a logger sees it a minute at a time" {
   values = List.filled(600, 40) + [43, 46, 49, 52, 55, 50, 45] + List.filled(600, 40)
   readings = List.filled_by(values.size, i => Reading { at: at(i), temperature: tenths(values[i]) })

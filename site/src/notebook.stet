@@ -1,11 +1,13 @@
 // The trial that's on the page, and all that follows from it. Until the owner has readings of her
 // own, that's the sample, which is never saved or mixed with hers.
 import storage
+import ./doors
 import ./findings
 import ./sample
 import ./temperature { Limits, Scale }
 import ./trial { Trial }
 import ./verdict
+import ./wall_clock
 
 live saved = storage.slot("trial", Trial {}, shows_notice: false)
 var sample_trial = sample.trial()
@@ -21,6 +23,10 @@ pub live stints = findings.stints_of(@current)
 pub live all_findings = findings.gather(@stints)
 pub live ranking = if @limits is some(limits) { verdict.ranking(@all_findings, limits) } else { [] }
 pub live advised = @ranking.first()?.spot
+
+pub live span = @current.span() else wall_clock.Span { from: 0, to: 0 }
+pub live reading_count = @current.thermometers.sum(it => it.readings.size)
+pub live openings = doors.merged(@stints.flat_map(stint => stint.pattern.spikes))
 
 // The settings that have readings, in the order that they were first tried.
 pub live dials = findings.dials_tried(@all_findings)

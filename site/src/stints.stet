@@ -62,6 +62,11 @@ pub fn Stint.span(self) -> Span {
   Span { from: @readings[0].at, to: @readings[@readings.size - 1].at }
 }
 
+pub fn Stint.settling(self) -> Span {
+  whole = @span()
+  Span { ..whole, to: min(whole.to, whole.from + settling_time) }
+}
+
 pub type Phase = settling | door_open | steady
 
 pub fn Stint.phase_of(self, reading: Reading) -> Phase {

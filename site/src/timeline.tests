@@ -1,0 +1,36 @@
+import test_tabs { css }
+import ./helpers { open_with, thermometer, three_shelves, trial_of }
+
+with test_tabs
+
+test "the totals count an opening once, and each lane names its spots" {
+  tab = open_with(three_shelves())
+  expect tab.texts(css(".totals")) == ["2,016 readings over 2 days 8 h, with 1 door opening."]
+  expect tab.texts(css(".lane h3")) == ["A", "B", "C"]
+  expect tab.texts(css(".stretch"))[2..4] == ["Middle shelf at dial 3", "Middle shelf at dial 4"]
+}
+
+// The axis runs from 2.0 to 10.0, which is half a degree past the readings.
+test "the line, the limits and the cold readings are drawn where they belong" {
+  tab = open_with(trial_of([thermometer("A", :top, [60, 25, 30, 40, 95])]))
+  line = "M0.0 50.0L250.0 93.8L500.0 87.5L750.0 75.0L1000.0 6.3h0"
+  expect tab.attribute(css(".trace"), "d") == line
+  expect tab.attribute(css(".too-cold"), "d") == "M250.0 93.8h0"
+  expect tab.attribute(css(".lane .limit.lower"), "y1") == "87.5"
+  expect tab.attribute(css(".lane .limit.upper"), "y1") == "37.5"
+}
+
+// The readings last 3,355 minutes. The door is open from 600 to 620, and a cycle starts at 210.
+test "settling, the door and the cycles are shaded at their times" {
+  tab = open_with(three_shelves())
+  first = ".lane:first-child g:first-of-type"
+  expect tab.attribute(css("{first} .settling"), "d") == "M0.0 0H53.7V100H0.0Z"
+  expect tab.attribute(css("{first} .spikes"), "d") == "M178.8 0H184.8V100H178.8Z"
+  cycles = tab.attribute(css("{first} .cycles"), "d") else ""
+  expect cycles.starts_with("M62.6 95H80.5") and cycles.bytes.count(it => it == 'M') == 24
+}
+
+test "a single reading can be drawn" {
+  tab = open_with(trial_of([thermometer("A", :top, [50])]))
+  expect tab.attribute(css(".trace"), "d") == "M0.0 50.0h0"
+}
