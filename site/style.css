@@ -25,6 +25,14 @@ section.card {
   padding: clamp(1rem, 2.5vw, 1.75rem);
 }
 
+section.card > header {
+  display: flex;
+  flex-wrap: wrap;
+  align-items: center;
+  justify-content: space-between;
+  gap: 0.75rem;
+}
+
 .overview { display: grid; gap: 1.5rem 3rem; grid-template-columns: minmax(0, 1fr) }
 
 @media (min-width: 56rem) {

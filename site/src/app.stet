@@ -1,4 +1,5 @@
 // Hibernation Fridge Trial: compares the shelves of an empty fridge before a tortoise goes in.
+import widgets/tooltips
 import ./advice { Advice }
 import ./fridge { Fridge }
 import ./notebook
@@ -31,6 +32,7 @@ view Page() {
       "Your readings stay in this browser. This page compares shelves, and doesn't replace your vet. "
       "Keep a thermometer beside your tortoise, since a loaded fridge can behave differently."
     </footer>
+    <tooltips.Tooltips/>
   </main>
 }
 

@@ -1,8 +1,8 @@
 .lane + .lane { margin-top: 0.75rem }
 .readings { height: 9rem }
 
-.heading { display: flex; justify-content: space-between; gap: 1rem; height: 1.5rem; white-space: nowrap }
-h3 { overflow: hidden; text-overflow: ellipsis }
+.heading { display: flex; align-items: baseline; gap: 1rem; height: 1.5rem; white-space: nowrap }
+h3 { flex: none; max-width: 40%; overflow: hidden; text-overflow: ellipsis }
 
 .strip { position: relative; height: 1.35rem }
 
@@ -23,5 +23,9 @@ h3 { overflow: hidden; text-overflow: ellipsis }
 .trace { stroke: var(--place); stroke-width: var(--line-width, 1) }
 .too-cold { stroke: var(--cold); stroke-width: calc(var(--line-width, 1) * 3.5) }
 .cycles { fill: var(--place); fill-opacity: 0.55; stroke: var(--card); stroke-width: var(--line-width, 1) }
+.pointer { stroke: var(--foreground); opacity: 0.6 }
 .spikes { fill: var(--door-shade) }
 .settling { fill: var(--settling-shade) }
+
+.readout { overflow: hidden; font-variant-numeric: tabular-nums; text-overflow: ellipsis; text-wrap: nowrap }
+.readout b { margin-right: 0.3rem; color: var(--foreground) }

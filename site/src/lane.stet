@@ -3,6 +3,8 @@ import ./chart { Chart }
 import ./notebook
 import ./plot { Axis, Frame }
 import ./stints { Stint }
+import ./trial { Reading }
+import ./viewing
 import ./wall_clock { Span }
 
 pub view Lane(name: Str, frame: Frame) {
@@ -11,6 +13,7 @@ pub view Lane(name: Str, frame: Frame) {
   <div class="lane">
     <div class="heading">
       <h3>{name}</h3>
+      <Readout own={@own}/>
     </div>
     <div class="strip">
       for i, stint in @own key i {
@@ -21,6 +24,9 @@ pub view Lane(name: Str, frame: Frame) {
     </div>
     <Chart class="readings" frame={frame} label="Readings from {name}" most_ticks={6}>
       for i, stint in @own key i { <Marks stint={stint} frame={frame}/> }
+      if viewing.pointed is some(at) {
+        <line class="pointer" x1={frame.x(at)} x2={frame.x(at)} y2="100"/>
+      }
     </Chart>
   </div>
 }
@@ -46,4 +52,29 @@ view Marks(stint: Stint, frame: Frame) {
     <path class="trace" d={frame.trace(stint.readings, stint.pattern.longest_step)}/>
     if @is_inside { <path class="too-cold" d={frame.dots(@too_cold)}/> }
   </g>
+}
+
+view Readout(own: [Stint]) {
+  at = viewing.pointed else return
+  stint = own.min_by(it => (it.nearest(at).at - at).abs()) else return
+  reading = stint.nearest(at)
+
+  <p class="readout muted">
+    if (reading.at - at).abs() > stint.pattern.longest_step {
+      "No reading here"
+    } else {
+      <b>{notebook.scale.show(reading.temperature)}</b>
+      " {wall_clock.show(reading.at)} · {part_played(stint, reading)}"
+    }
+  </p>
+}
+
+fn part_played(stint: Stint, reading: Reading) -> Text {
+  if stint.spot.place == :outside { return stint.spot.place.phrase }
+  match (stint.phase_of(reading), stint.pattern.cycles.first_where(it => it.has(reading.at))) {
+    (:door_open, _) => "door opening"
+    (:settling, _) => "settling"
+    (:steady, some(cycle)) => "{wall_clock.show_length(cycle.length())} cycle"
+    (:steady, none) => "no complete cycle"
+  }
 }

@@ -67,6 +67,12 @@ pub fn Stint.settling(self) -> Span {
   Span { ..whole, to: min(whole.to, whole.from + settling_time) }
 }
 
+pub fn Stint.nearest(self, at: Int) -> Reading {
+  next = @readings.partition_point(reading => reading.at < at)
+  (earlier, later) = (@readings[max(next - 1, 0)], @readings[min(next, @readings.size - 1)])
+  if at - earlier.at < later.at - at { earlier } else { later }
+}
+
 pub type Phase = settling | door_open | steady
 
 pub fn Stint.phase_of(self, reading: Reading) -> Phase {

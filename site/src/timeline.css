@@ -1,4 +1,7 @@
 .lanes { position: relative; margin: 0 0.75rem 0 1.75rem }
+.close { --line-width: 2 }
+.caption { display: flex; flex-wrap: wrap; justify-content: space-between; font-size: 0.8rem }
+.in-view { color: var(--foreground); font-weight: 600 }
 
 .legend {
   display: flex;

@@ -4,29 +4,42 @@ import ./lane { Lane }
 import ./notebook
 import ./plot { Axis, Frame }
 import ./stints { Stint }
+import ./viewing
 import ./wall_clock
+import ./zoom_controls { Surface, Toolbar, WindowSlider }
 
 pub view Timeline() {
   live up = Axis.around(notebook.stints.flat_map(extremes), notebook.limits)
-  live frame = Frame { across: Axis.of_time(notebook.span), up: @up }
+  live frame = Frame { across: Axis.of_time(viewing.window), up: @up }
 
   <section id="timeline" class="card stack">
-    <hgroup>
-      <h2>"The readings"</h2>
-      <p class="totals">
-        "{notebook.reading_count.with_noun("reading", "readings")} over "
-        "{wall_clock.show_length(notebook.span.length())}, with "
-        "{notebook.openings.size.with_noun("door opening", "door openings")}."
-      </p>
-    </hgroup>
-    <div class="lanes">
+    <header>
+      <hgroup><h2>"The readings"</h2><Totals/></hgroup>
+      <Toolbar/>
+    </header>
+    <Surface class="lanes" class.close={viewing.window.length() <= 3 * wall_clock.day}>
       for thermometer in notebook.current.thermometers {
         <Lane name={thermometer.name} frame={@frame}/>
       }
       <TimeAxis axis={@frame.across} ticks={plot.clock_ticks(@frame.across)}/>
+    </Surface>
+    <WindowSlider/>
+    <div class="caption muted">
+      <p class="in-view">
+        "{wall_clock.show(viewing.window.from)} to {wall_clock.show(viewing.window.to)}"
+      </p>
+      <p>"Drag to pan. Double-click, pinch or Ctrl-scroll to zoom."</p>
     </div>
     <Legend/>
   </section>
+}
+
+view Totals() {
+  <p class="totals">
+    "{notebook.reading_count.with_noun("reading", "readings")} over "
+    "{wall_clock.show_length(notebook.span.length())}, with "
+    "{notebook.openings.size.with_noun("door opening", "door openings")}."
+  </p>
 }
 
 // What the chart has to have room for. A thermometer that's in the room, or still cooling down from
