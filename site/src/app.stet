@@ -3,6 +3,7 @@ import widgets/tooltips
 import ./advice { Advice }
 import ./fridge { Fridge }
 import ./notebook
+import ./overlay { Overlay }
 import ./range_form { RangeForm }
 import ./temperature { Scale }
 import ./timeline { Timeline }
@@ -28,6 +29,9 @@ view Page() {
       <Fridge/>
     </section>
     <Timeline/>
+    if not notebook.all_findings.is_empty() {
+      <Overlay/>
+    }
     <footer class="muted">
       "Your readings stay in this browser. This page compares shelves, and doesn't replace your vet. "
       "Keep a thermometer beside your tortoise, since a loaded fridge can behave differently."
