@@ -1,6 +1,7 @@
 // Hibernation Fridge Trial: compares the shelves of an empty fridge before a tortoise goes in.
 import widgets/tooltips
 import ./advice { Advice }
+import ./comparison { Comparison }
 import ./fridge { Fridge }
 import ./notebook
 import ./overlay { Overlay }
@@ -30,7 +31,7 @@ view Page() {
     </section>
     <Timeline/>
     if not notebook.all_findings.is_empty() {
-      <Overlay/>
+      <Overlay/><Comparison/>
     }
     <footer class="muted">
       "Your readings stay in this browser. This page compares shelves, and doesn't replace your vet. "

@@ -11,7 +11,7 @@ pub type Finding {
   // Of all the readings, even those taken while settling or with the door open.
   pub readonly coldest: Reading,
   // Of the steady readings. It's none if there are none.
-  pub readonly warmest: Temperature?,
+  pub readonly warmest: Reading?,
   pub readonly cycles: List<Span>,
 }
   // Readings from different shelves or dial settings are never pooled.
@@ -80,8 +80,8 @@ fn finding_at(spot: Spot, all: [Stint]) -> Finding? {
   Finding { spot, coldest, warmest: highest(own, :steady), cycles, stints: own }
 }
 
-fn highest(own: [Stint], phase: stints.Phase) -> Temperature? {
-  own.flat_map(stint => stint.readings_in(phase)).map(reading => reading.temperature).max()
+fn highest(own: [Stint], phase: stints.Phase) -> Reading? {
+  own.flat_map(stint => stint.readings_in(phase)).max_by(reading => reading.temperature)
 }
 
 // Taking the spans by their ends keeps as many as can be kept.
@@ -100,7 +100,7 @@ fn without_overlaps(spans: [Span]) -> List<Span> {
   kept
 }
 
-pub fn Finding.door_peak(self) -> Temperature? { highest(@stints, :door_open) }
+pub fn Finding.door_peak(self) -> Temperature? { highest(@stints, :door_open)?.temperature }
 
 pub fn Finding.cycle_length(self) -> Int? { statistics.median(@cycles.map(it => it.length())) }
 

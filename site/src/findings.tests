@@ -2,7 +2,7 @@ import ./helpers { at, tenths, thermometer, trial_of, wave }
 
 fn summary(fridge: Trial) -> List<Text> {
   gather(stints_of(fridge)).map(it => {
-    "{it.spot.label()}: {it.coldest.temperature / 90} to {(it.warmest else 0) / 90}, {it.cycles.size}"
+    "{it.spot.label()}: {it.coldest.temperature / 90} to {(it.warmest?.temperature else 0) / 90}, {it.cycles.size}"
   })
 }
 

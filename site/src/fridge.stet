@@ -101,5 +101,5 @@ fn standing_of(finding: Finding?) -> verdict.Standing? {
 fn reach(finding: Finding?) -> Text {
   tested = finding else return "Not tested"
   warmest = tested.warmest else return "Down to {notebook.scale.show(tested.coldest.temperature)}"
-  "{notebook.scale.number(tested.coldest.temperature)} to {notebook.scale.show(warmest)}"
+  "{notebook.scale.number(tested.coldest.temperature)} to {notebook.scale.show(warmest.temperature)}"
 }

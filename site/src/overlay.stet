@@ -84,5 +84,7 @@ view Key(spot: trial.Spot) {
 fn describe(cycle: Typical?) -> Text {
   found = cycle else return "no complete cycle"
   (low, high) = found.reach()
-  "{notebook.scale.number(low)} to {notebook.scale.show(high)} in {wall_clock.show_length(found.length)}"
+  scale = notebook.scale
+  reach = "{scale.number(scale.rounded(low))} to {scale.show(scale.rounded(high))}"
+  "{reach} in {wall_clock.show_length(found.length)}"
 }

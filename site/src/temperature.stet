@@ -46,6 +46,12 @@ fn Scale.from_millionths(self, millionths: i32) -> Int {
 // The temperature that's a whole number of degrees on this scale.
 pub fn Scale.whole(self, degrees: Int) -> Int { (degrees - @freezing) * @per_degree }
 
+// The nearest tenth of a degree, for a figure that's worked out and not read from a thermometer.
+pub fn Scale.rounded(self, temperature: Int) -> Int {
+  tenth = @per_degree / 10
+  (temperature + tenth / 2).floor_div(tenth) * tenth
+}
+
 // As in "4.5". It's rounded down, so that a reading under a limit never looks as if it met it.
 pub fn Scale.number(self, temperature: Int) -> Text {
   decimal((temperature * 100).floor_div(@per_degree) + @freezing * 100)

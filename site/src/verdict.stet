@@ -22,14 +22,14 @@ pub fn standing(finding: Finding, limits: Limits) -> Standing {
     == (finding.cycles.size >= 20 and margin(finding, limits) is some(room) and room >= 0)
 
   if finding.coldest.temperature < limits.lower { return :too_cold }
-  warmest = finding.warmest else return :too_few_cycles
+  warmest = finding.warmest?.temperature else return :too_few_cycles
   if warmest > limits.upper { return :too_warm }
   if finding.cycles.size < fewest_cycles { :too_few_cycles } else { :in_range }
 }
 
 // The room that was left to the nearer limit, which is negative if a limit was passed.
 pub fn margin(finding: Finding, limits: Limits) -> Int? {
-  min(finding.coldest.temperature - limits.lower, limits.upper - try finding.warmest)
+  min(finding.coldest.temperature - limits.lower, limits.upper - try finding.warmest?.temperature)
 }
 
 // The spots that can be recommended, with the best first. Cold is the greater danger, so of two

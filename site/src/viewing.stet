@@ -34,6 +34,12 @@ pub fn jump_to(at: Time) {
   (@centered_on, @pointed) = (at, at)
 }
 
+// For a link from elsewhere on the page.
+pub fn scroll_to(at: Time) {
+  jump_to(at)
+  Window.scroll_to("timeline")
+}
+
 fn center(at: Int, length: Int) { show(zoom.fit(at - length / 2, length, notebook.span)) }
 
 pub fn move(grabbed: F64, dropped: F64, scale: F64) {

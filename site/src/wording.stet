@@ -7,7 +7,8 @@ import ./verdict { fewest_cycles }
 const close_call = degree * 3 / 10
 
 pub fn why_best(best: Finding, limits: Limits, scale: Scale) -> Text {
-  (coldest, warmest) = (best.coldest.temperature, best.warmest else panic("it's in range"))
+  (coldest, warmest) =
+    (best.coldest.temperature, best.warmest?.temperature else panic("it's in range"))
   "Over {best.cycles.size} complete cycles it never fell below {scale.show(coldest)}. "
     + "Once settled, with the door shut, it never rose above {scale.show(warmest)}. "
     + "Your range is {scale.number(limits.lower)} to {scale.show(limits.upper)}."

@@ -1,0 +1,42 @@
+import test_tabs { css }
+import ./helpers { open_with, three_shelves }
+import ./trial { Trial }
+
+with test_tabs
+
+test "every spot is listed with its own figures, the best first" {
+  expect open_with(three_shelves()).texts(css("tbody tr")) == [
+    "Middle shelf 3 4.2 °C 5.4 °C 1.2 °C 24 8.7 °C In range",
+    "Top shelf 4 3.9 °C 5.1 °C 0.9 °C 22 – In range",
+    "Top shelf 3 5.4 °C 6.6 °C 0.4 °C 24 9.9 °C In range",
+    "Bottom shelf 3 2.9 °C 4.4 °C −0.1 °C 24 7.7 °C Too cold: 1 reading",
+    "Middle shelf 4 2.7 °C 3.9 °C −0.3 °C 22 – Too cold: 78 readings",
+    "Bottom shelf 4 1.7 °C 2.9 °C −1.3 °C 22 – Too cold: 312 readings",
+  ]
+}
+
+test "with no range there are figures, but no margins or verdicts" {
+  tab = open_with(Trial { ..three_shelves(), limits: none })
+  expect tab.texts(css("tbody tr"))[0] == "Top shelf 3 5.4 °C 6.6 °C – 24 9.9 °C –"
+}
+
+test "a bar covers the shelf's readings, against the range" {
+  tab = open_with(three_shelves())
+  (range, bar) = (tab.bounding_boxes(css(".allowed"))[0], tab.bounding_boxes(css(".measured"))[0])
+  expect [bar.x - range.x, bar.width].map(it => (100.0 * it / range.width).round()) == [30.0, 30.0]
+}
+
+test "the reading that ruled a shelf out can be found on the timeline" {
+  tab = open_with(three_shelves())
+  tab.click("2.9 °C, coldest on the bottom shelf at dial 3")
+  expect tab.texts(css(".in-view")) == ["Mon 2 Nov, 17:30 to Mon 2 Nov, 23:30"]
+  expect tab.texts(css(".readout b")) == ["5.4 °C", "4.2 °C", "2.9 °C"]
+}
+
+test "the download has the same figures, and the range" {
+  tab = open_with(three_shelves())
+  tab.click("Download for your vet")
+  text = tab.downloads()[0].text()
+  expect text.lines().size == 7
+  expect text.lines()[1] == "Middle shelf,3,In range,24,1.2 °C,4.2 °C,5.4 °C,8.7 °C,3.0 °C,7.0 °C"
+}

@@ -1,0 +1,69 @@
+// The figures of every spot side by side, for the table and for the file that can go to the vet.
+import csv
+import fields
+import ./findings { Finding }
+import ./temperature { Limits, Scale }
+import ./trial { Place }
+import ./verdict { Standing }
+import ./wall_clock { Time }
+
+// The margin and the standing are none until there's a range.
+pub data Row {
+  place: Place,
+  dial: Text,
+  coldest: Int,
+  coldest_at: Time,
+  warmest: Int?,
+  warmest_at: Time?,
+  margin: Int?,
+  cycles: Int,
+  door_peak: Int?,
+  standing: Standing?,
+  cold_readings: Int,
+}
+
+pub Row is fields.Fields
+
+// The spots that can be recommended come first, in their ranking.
+pub fn rows(all: [Finding], limits: Limits?) -> List<Row> {
+  all
+    .map(finding => row_of(finding, limits))
+    .sorted_by(row => (Int(row.standing else :in_range), -(row.margin else 0), -row.coldest))
+}
+
+fn row_of(finding: Finding, limits: Limits?) -> Row {
+  Row {
+    place: finding.spot.place,
+    dial: finding.spot.dial,
+    coldest: finding.coldest.temperature,
+    coldest_at: finding.coldest.at,
+    warmest: finding.warmest?.temperature,
+    warmest_at: finding.warmest?.at,
+    margin: if limits is some(range) { verdict.margin(finding, range) } else { none },
+    cycles: finding.cycles.size,
+    door_peak: finding.door_peak(),
+    standing: limits.map(range => verdict.standing(finding, range)),
+    cold_readings: limits.map(range => finding.count_below(range.lower)) else 0,
+  }
+}
+
+pub fn to_csv(all: [Row], limits: Limits?, scale: Scale) -> Text {
+  var out = csv.Writer.for_people(',')
+  out.write_row([
+    "Shelf", "Dial", "Verdict", "Complete cycles", "Margin", "Coldest", "Warmest", "Door spike",
+    "Lower limit", "Upper limit",
+  ])
+  for row in all {
+    out.write_cell(row.place.label)
+    out.write_cell(row.dial)
+    out.write_cell(row.standing?.label else "")
+    out.write_cell("{row.cycles}")
+    out.write_cell(row.margin.map(it => scale.show_gap(it)) else "")
+    figures: List<Int?> = [row.coldest, row.warmest, row.door_peak, limits?.lower, limits?.upper]
+    for figure in figures { out.write_cell(figure.map(it => scale.show(it)) else "") }
+    out.end_row()
+  }
+
+  // Excel needs this mark to read the degree signs.
+  "\u{feff}{out.take_text()}"
+}
