@@ -1,0 +1,46 @@
+fn rows_of(text: Str) -> List<Text> {
+  parse(text, none).rows.map(row => "{wall_clock.show(row.at)} {row.cells.join("|")}")
+}
+
+test "a row is read whatever separates its cells" {
+  text = each(
+    "2026-11-02 14:05,4.5,3.9",
+    "2026-11-02\t14:05\t4.5\t3.9\t\r\n\r\n",
+    "2026-11-02 14:05; 4.5; 3.9\r",
+    "2 Nov 2026 2:05 PM  4.5  3.9",
+    `"Nov 2, 2026 14:05","4.5",3.9`,
+    "Logger 7\nStarted,2026-11-01 09:00\nTime,A,B\n2026-11-02 14:05,4.5,3.9",
+  )
+  expect rows_of(text) == ["Mon 2 Nov, 14:05 4.5|3.9"]
+  expect parse(text, none).problems == []
+}
+
+test "the headings line up with the cells" {
+  text = each("Date,Time,A,B\n2026-11-02,14:05,4,3", "Time A B\n2026-11-02 14:05 4 3")
+  expect parse(text, none).names == ["A", "B"]
+}
+
+test "day and month are told apart by the dates around them" {
+  expect rows_of("02/11/26 10:00,4\n03/11/26 10:00,5")[1] == "Tue 3 Nov, 10:00 5"
+  expect rows_of("11/02/26 10:00,4\n11/03/26 10:00,5")[1] == "Tue 3 Nov, 10:00 5"
+  expect rows_of("11/12/26 10:00,4\n11/13/26 10:00,5")[0] == "Thu 12 Nov, 10:00 4"
+  expect parse("02/11/26 10:00,4", :month_first).order == :month_first
+  expect parse("2026-11-02 10:00,4", :month_first).order is none
+}
+
+test "a line that can't be trusted is reported, even if it's the first" {
+  (text, line) = each(
+    ("2026-11-31 10:00,1.5\n2026-11-02 10:05,4", 1),
+    ("2026-11-02 10:00,4\nbattery low", 2),
+    ("2026-11-02 10:00,4\n2026-11-02 10:05,\"1", 2),
+    ("Time,A\n2026-11-02 10:00,4,5\n2026-11-02 10:05,4", 2),
+    ("2026-11-02 10:00 4 5\n2026-11-02 10:05 2", 2),
+  )
+  sheet = parse(text, none)
+  expect sheet.rows.size == 1 and sheet.problems.map(it => it.line) == [line]
+}
+
+test "no text makes the reader panic" (text: Text) {
+  _ = parse(text, none)
+  _ = parse("{text}\n2026-11-02 10:00,{text}\n{text}", none)
+}
