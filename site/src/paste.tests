@@ -1,0 +1,50 @@
+fn found(text: Str) -> List<Text> {
+  parse(text, :celsius, none).series.map(series => {
+    "{series.name}: {series.readings.map(it => Scale.celsius.number(it.temperature)).join(" ")}"
+  })
+}
+
+test "each column is a thermometer, and a blank is no reading" {
+  expect found("Time,A,B\n2026-11-02 10:00,4.5,3\n2026-11-02 10:05,,2") == ["A: 4.5", "B: 3.0 2.0"]
+  expect found("02.11.2026 10:00;4,5;-0,5") == [": 4.5", ": −0.5"]
+}
+
+test "columns with the same heading are kept apart" {
+  expect found("Time,Temp,Temp\n2026-11-02 10:00,4,3") == [": 4.0", ": 3.0"]
+}
+
+test "one column may name the thermometers" {
+  rows = "2026-11-02 10:00,red,4\n2026-11-02 10:00,blue,3\n2026-11-02 10:05,red,5"
+  expect found("{each("", "Time,Sensor,Temp\n")}{rows}") == ["red: 4.0 5.0", "blue: 3.0"]
+  expect found("Probe,Time,Temp\n1,2026-11-02 10:00,4\n2,2026-11-02 10:00,3")
+    == ["1: 4.0", "2: 3.0"]
+  expect found("Time,Probe,Air\n2026-11-02 10:00,4.5,3") == ["Probe: 4.5", "Air: 3.0"]
+}
+
+test "a heading may give the scale, but a thermometer's letter doesn't" {
+  title = each("Temperature_Fahrenheit", "Temp (°F)", "Temperature(F)", "Temp ℉")
+  expect found("Time,{title},Logger F\n2026-11-02 10:00,41,4") == [": 5.0", "Logger F: 4.0"]
+}
+
+test "row numbers and humidity aren't temperatures" {
+  text = "No.,Time,Temperature(°C),Humidity(%RH),Status\n1,2026-11-02 10:00,4.5,61,ok"
+  expect found(text) == [": 4.5"]
+  expect parse(text, :celsius, none).ignored_columns == ["No.", "Humidity(%RH)", "Status"]
+}
+
+test "a cell that isn't a temperature is reported, and its neighbor is kept" {
+  text = "2026-11-02 10:00,4,5\n2026-11-02 10:05,LO,6"
+  expect found(text) == [": 4.0", ": 5.0 6.0"]
+  expect parse(text, :celsius, none).problems
+    == [Problem { line: 2, reason: "“LO” isn't a temperature" }]
+}
+
+test "every reading that's written is read back" (rows: List<(u16, i8)>, scale: Scale) {
+  readings = rows.map(((minutes, tenths)) => Reading {
+    at: Int(minutes) * 60,
+    temperature: Int(tenths) * scale.per_degree / 10,
+  })
+
+  lines = readings.map(it => "{wall_clock.field_text(it.at)}\t{scale.number(it.temperature)}")
+  expect parse(lines.join("\n"), scale, none).series.flat_map(it => it.readings) == readings
+}
