@@ -1,0 +1,110 @@
+// Adds pasted readings to a trial. The owner has to say where each series belongs, since two
+// loggers of one make have the same headings, and guessing could pool two shelves.
+import unicode
+import ./history { History }
+import ./trial { Place, Reading, Thermometer, Trial }
+
+pub type Destination = new(Place) | more_from(Text) | left_out
+
+// The name is used only for a new thermometer.
+pub data Entry { name: Text, readings: List<Reading>, destination: Destination? }
+
+pub type Refusal =
+  | nothing_to_add
+  | no_destination(Text)
+  | no_dial
+  | no_name
+  | name_taken(Text)
+  | other_thermometer(Text)
+
+pub fn Refusal.message(self) -> Text {
+  match self {
+    :nothing_to_add => "There are no readings to add."
+    :no_destination(name) => "Say where {name} was."
+    :no_dial => "Say what the dial was set to at the start."
+    :no_name => "Give each thermometer a name."
+    :name_taken(name) => "There's already a thermometer called {name}."
+    :other_thermometer(name) =>
+      "{name} already has different readings for those times. Is this another thermometer?"
+  }
+}
+
+pub fn Destination.label(self) -> Text {
+  match self {
+    :new(place) => place.label
+    :more_from(name) => "More readings from {name}"
+    :left_out => "Leave this one out"
+  }
+}
+
+pub fn destinations(fridge: Trial) -> List<Destination> {
+  var all = fridge.thermometers.map(it => Destination.more_from(it.name))
+  for place in Place.all { all.push(:new(place)) }
+  all.push(:left_out)
+  all
+}
+
+// Returns the trial with all of the entries, or fails. `dial` is needed for its first readings.
+pub fn with_entries(take fridge: Trial, entries: [Entry], dial: Str) -> Trial fails Refusal {
+  if entries.all(entry => entry.destination == :left_out) { fail Refusal.nothing_to_add }
+  is_first = fridge.thermometers.is_empty()
+  for entry in entries {
+    destination = entry.destination else fail Refusal.no_destination(entry.name)
+    match destination {
+      :new(place) => add_thermometer(edit fridge, entry, place)
+      :more_from(name) => add_more(edit fridge, entry, name)
+      :left_out => {}
+    }
+  }
+
+  if is_first {
+    fridge.dial.first = trial.dial_setting(dial) else fail Refusal.no_dial
+  }
+
+  fridge
+}
+
+fn add_thermometer(edit fridge: Trial, entry: Entry, place: Place) {
+  name = unicode.trim(entry.name)
+  if name.is_empty() { fail Refusal.no_name }
+  if has_name(fridge, name) { fail Refusal.name_taken(name) }
+
+  var thermometer = Thermometer { name, readings: [], place: History.new(place) }
+  thermometer.add_readings(entry.readings)
+  fridge.thermometers.push(thermometer)
+}
+
+// A later export may repeat an earlier one. If it contradicts it, it's from another thermometer.
+fn add_more(edit fridge: Trial, entry: Entry, name: Str) {
+  edit thermometer = fridge.thermometers.first_where(it => it.name == name)
+    else fail Refusal.no_destination(entry.name)
+
+  known = thermometer.readings.group_by(reading => reading.at)
+  for at, pasted in entry.readings.group_by(reading => reading.at) {
+    if known.get(at) is some(earlier) and not pasted.any(reading => earlier.has(reading)) {
+      fail Refusal.other_thermometer(name)
+    }
+  }
+
+  thermometer.add_readings(entry.readings)
+}
+
+fn has_name(fridge: Trial, name: Str) -> Bool {
+  fridge.thermometers.any(it => unicode.name_key(it.name) == unicode.name_key(name))
+}
+
+// Fills in the names that the paste didn't give.
+pub fn suggested_names(fridge: Trial, given: [Text]) -> List<Text> {
+  var number = 0
+  given.map(name => {
+    if not name.is_empty() { return name }
+    number += 1
+    while has_name(fridge, "Thermometer {number}") { number += 1 }
+    "Thermometer {number}"
+  })
+}
+
+// One thermometer seldom has several readings for one time, but a list of several does.
+pub fn looks_mixed(readings: [Reading]) -> Bool {
+  3 * Set.of(readings.map(reading => reading.at)).size < 2 * Set.of(readings).size
+}
