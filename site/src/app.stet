@@ -1,10 +1,14 @@
 // Hibernation Fridge Trial: compares the shelves of an empty fridge before a tortoise goes in.
+import icons { Icon }
+import widgets/toasts
 import widgets/tooltips
 import ./advice { Advice }
 import ./comparison { Comparison }
 import ./fridge { Fridge }
 import ./notebook
 import ./overlay { Overlay }
+import ./paste_dialog { PasteDialog }
+import ./paste_draft
 import ./range_form { RangeForm }
 import ./temperature { Scale }
 import ./timeline { Timeline }
@@ -22,6 +26,9 @@ view Page() {
       </div>
       <div class="row">
         <ScalePicker/>
+        <button class="primary" on.click={paste_draft.open()}>
+          <Icon name={icons.clipboard_paste}/>"Paste readings"
+        </button>
       </div>
     </header>
     <Notices/>
@@ -37,6 +44,8 @@ view Page() {
       "Your readings stay in this browser. This page compares shelves, and doesn't replace your vet. "
       "Keep a thermometer beside your tortoise, since a loaded fridge can behave differently."
     </footer>
+    if paste_draft.is_open { <PasteDialog/> }
+    <toasts.ToastList/>
     <tooltips.Tooltips/>
   </main>
 }

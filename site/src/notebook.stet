@@ -3,6 +3,7 @@
 import storage
 import ./doors
 import ./findings
+import ./intake
 import ./sample
 import ./temperature { Limits, Scale }
 import ./trial { Trial }
@@ -12,11 +13,12 @@ import ./wall_clock
 live saved = storage.slot("trial", Trial {}, shows_notice: false)
 var sample_trial = sample.trial()
 
-pub live is_sample = @saved.value.thermometers.is_empty()
+pub live own = @saved.value
+pub live is_sample = @own.thermometers.is_empty()
 pub live has_save_failed = @saved.has_failed
 pub live is_unreadable = @saved.is_unreadable
 
-pub live current = if @is_sample { @sample_trial } else { @saved.value }
+pub live current = if @is_sample { @sample_trial } else { @own }
 pub live scale = @current.scale
 pub live limits = @current.limits
 pub live stints = findings.stints_of(@current)
@@ -25,11 +27,22 @@ pub live ranking = if @limits is some(limits) { verdict.ranking(@all_findings, l
 pub live advised = @ranking.first()?.spot
 
 pub live span = @current.span() else wall_clock.Span { from: 0, to: 0 }
-pub live reading_count = @current.thermometers.sum(it => it.readings.size)
+pub live reading_count = @current.reading_count()
 pub live openings = doors.merged(@stints.flat_map(stint => stint.pattern.spikes))
 
 // The settings that have readings, in the order that they were first tried.
 pub live dials = findings.dials_tried(@all_findings)
+
+// Returns how many of the readings were new. The first ones also set the scale that's shown.
+pub fn add_readings(entries: [intake.Entry], dial: Str, pasted_in: Scale) -> Int
+    fails intake.Refusal {
+  @saved.change(it => {
+    before = it.reading_count()
+    it = intake.with_entries(it, entries, dial)
+    if before == 0 { it.scale = pasted_in }
+    it.reading_count() - before
+  })
+}
 
 pub fn set_limits(chosen: Limits) { change(it => it.limits = chosen) }
 pub fn set_scale(chosen: Scale) { change(it => it.scale = chosen) }

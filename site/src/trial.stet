@@ -44,6 +44,8 @@ pub fn Trial.spot_of(self, thermometer: Thermometer, at: Time) -> Spot {
   Spot { place: thermometer.place.value_at(at), dial: @dial.value_at(at) }
 }
 
+pub fn Trial.reading_count(self) -> Int { @thermometers.sum(it => it.readings.size) }
+
 // From the first reading to the last.
 pub fn Trial.span(self) -> Span? {
   Span {

@@ -1,0 +1,116 @@
+import test_tabs { BrowserTab, css, open_tab, role }
+import ./helpers { at, headline, open_with, thermometer, trial_of, wave }
+
+with test_tabs
+
+// Red cycles from 5.4 to 6.6, and Blue from 4.2 to 5.4.
+fn export_of(hours: Int) -> Text {
+  var text = "Time,Red,Blue"
+  for i, tenths in wave(hours, 42) {
+    text.add("\n{wall_clock.field_text(at(5 * i))},{F64(tenths + 12) / 10.0},{F64(tenths) / 10.0}")
+  }
+
+  text
+}
+
+fn paste_in(tab: BrowserTab, text: Str) {
+  tab.click("Paste readings")
+  tab.paste("Readings", text)
+}
+
+test "her own readings replace the sample, and don't inherit its range" {
+  tab = open_tab("/")
+  tab.click("6 h")
+  paste_in(tab, export_of(24))
+  summary = "288 readings from Mon 2 Nov, 00:00 to Mon 2 Nov, 23:55, between 5.4 and 6.6 °C"
+  expect tab.texts(css(".summary"))[0] == summary
+  tab.type("Where Red started", "Top shelf")
+  tab.click("Add these readings")
+  expect tab.is_visible("Say where Blue was.")
+  tab.type("Where Blue started", "Salad drawer")
+  tab.click("Add these readings")
+  expect tab.is_visible("Say what the dial was set to at the start.")
+  tab.type(css("input.dial"), "2")
+  tab.click("Add these readings")
+
+  expect tab.is_visible("Added 576 new readings.")
+  expect tab.texts(css(".lane h3")) == ["Red", "Blue"] and tab.is_disabled("Zoom out")
+  expect headline(tab) == "What range did your vet advise?" and tab.value("Lower limit") == ""
+  tab.type("Lower limit", "3")
+  tab.type("Upper limit", "7")
+  tab.click("Use this range")
+  tab.reload()
+  expect headline(tab) == "Salad drawer at dial 2"
+}
+
+test "a longer export adds only what's new, however often it's pasted" {
+  tab = open_with(trial_of([thermometer("Blue", :lower, wave(12, 42))]))
+  for added in [144, 0] {
+    paste_in(tab, export_of(24))
+    tab.type("Where Red started", "Leave this one out")
+    tab.type("Where Blue started", "More readings from Blue")
+    tab.click("Add these readings")
+    expect tab.is_visible("Added {added} new readings.")
+    expect tab.has_text(css(".reason"), "Over 20 complete cycles")
+  }
+}
+
+test "what couldn't be read is shown before anything is added" {
+  tab = open_tab("/")
+  paste_in(tab, "Time,A,Humidity\n2026-11-02 10:00,4,60\n2026-11-02 10:05,LO,61")
+  expect tab.texts(css(".unread li")) == ["Line 3: “LO” isn't a temperature"]
+  expect tab.is_visible("Not read as temperatures: Humidity")
+  expect tab.is_enabled("Add the rest anyway")
+  tab.type("Readings", "hello")
+  expect tab.has_text(role(:dialog), "No readings were found")
+    and tab.is_disabled("Add these readings")
+}
+
+test "the unit and the order of dates can be corrected" {
+  tab = open_tab("/")
+  paste_in(tab, "11/02/2026 10:00,41")
+  tab.type("Unit of unmarked readings", "In °F unless marked")
+  tab.type("Order of dates", "Month first (10/31)")
+  tab.type("Where Thermometer 1 started", "Top shelf")
+  tab.type(css("input.dial"), "2")
+  tab.click("Add these readings")
+  tab.click("°C")
+  tab.click("5.0 °C, coldest on the top shelf at dial 2")
+  expect tab.texts(css(".readout")) == ["5.0 °C Mon 2 Nov, 10:00 · settling"]
+}
+
+test "Escape keeps a half-filled paste, and Cancel drops it" {
+  tab = open_tab("/")
+  paste_in(tab, export_of(1))
+  tab.type("Where Red started", "Top shelf")
+  tab.press("escape")
+  tab.click("Paste readings")
+  expect tab.value("Where Red started") == "Top shelf"
+  tab.click("Cancel")
+  tab.click("Paste readings")
+  expect tab.value("Readings") == ""
+}
+
+test "one file can be dropped, even in Latin-1" {
+  tab = open_tab("/")
+  tab.add_file("a.csv", "text/csv", concat(["Time,Temp ", [0xb0], "F\n2026-11-02 10:00,41"]))
+  tab.add_file("b.csv", "text/csv", "")
+  tab.click("Paste readings")
+  tab.drop_files(css(".source"), ["a.csv", "b.csv"])
+  expect tab.has_text(role(:dialog), "one file at a time")
+  tab.drop_files(css(".source"), ["a.csv"])
+  expect tab.has_text(css(".summary"), "between 5.0 and 5.0 °C")
+}
+
+test "two tabs that paste at the same time both keep their readings" {
+  (first, second) = (open_tab("/"), open_tab("/"))
+  for (tab, name) in [(first, "Red"), (second, "Blue")] {
+    paste_in(tab, "Time,{name}\n2026-11-02 10:00,4")
+    tab.type("Where {name} started", "Top shelf")
+    tab.type(css("input.dial"), "2")
+  }
+
+  first.click("Add these readings")
+  second.click("Add these readings")
+  expect first.texts(css(".lane h3")) == ["Red", "Blue"]
+}

@@ -1,0 +1,84 @@
+// The paste that's being prepared. It outlasts its dialog, so a stray Escape loses nothing.
+import widgets/toasts
+import ./intake { Entry }
+import ./notebook
+import ./paste
+import ./temperature { Scale }
+import ./viewing
+import ./wall_clock { DateOrder }
+
+// What the owner has said about one series. `destination` is a label, or empty until she picks one.
+pub data Choice { name: Text, destination: Text = "" }
+
+pub var is_open = false
+pub var text = ""
+pub var dial = ""
+pub var choices = List<Choice>()
+pub var problem: Text? = none
+var chosen_scale: Scale? = none
+var chosen_order: DateOrder? = none
+
+pub live scale = @chosen_scale else notebook.scale
+pub live parsed = paste.parse(@text, @scale, @chosen_order)
+pub live destinations = intake.destinations(notebook.own)
+live names = intake.suggested_names(notebook.own, @parsed.series.map(series => series.name))
+
+task start_choices {
+  restart on @names
+
+  @choices = @names.map(name => Choice { name })
+}
+
+task forget_problem {
+  restart on @choices, @dial
+
+  @problem = none
+}
+
+pub fn open() { @is_open = true }
+pub fn close() { @is_open = false }
+pub fn set_text(pasted: Str) { (@text, @chosen_order, @problem) = (pasted, none, none) }
+pub fn set_dial(typed: Str) { @dial = typed }
+pub fn set_scale(chosen: Scale) { @chosen_scale = chosen }
+pub fn set_order(chosen: DateOrder) { @chosen_order = chosen }
+pub fn set_name(series: Int, name: Str) { @choices[series].name = name }
+pub fn set_destination(series: Int, label: Str) { @choices[series].destination = label }
+
+pub fn discard() {
+  set_text("")
+  (@is_open, @dial, @chosen_scale) = (false, "", none)
+}
+
+pub action load(files: List<File>) {
+  restart if running
+
+  [file] = files else {
+    @problem = "Add one file at a time, so that you can say where each thermometer was."
+    return
+  }
+
+  bytes = await Files.read_bytes(file) else {
+    @problem = "That file couldn't be read."
+    return
+  }
+
+  // Older loggers write their degree signs in Latin-1.
+  set_text(bytes.utf8() else bytes.map(byte => "{Char(byte)}").join(""))
+}
+
+pub fn submit() {
+  entries = List.filled_by(@choices.size, i => Entry {
+    name: @choices[i].name,
+    readings: @parsed.series[i].readings,
+    destination: @destinations.first_where(it => it.label() == @choices[i].destination),
+  })
+
+  added = notebook.add_readings(entries, copy @dial, @scale) catch refusal {
+    @problem = refusal.message()
+    return
+  }
+
+  toasts.show("Added {added.with_noun("new reading", "new readings")}.", kind: :success)
+  viewing.show(none)
+  discard()
+}
