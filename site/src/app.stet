@@ -4,6 +4,7 @@ import widgets/toasts
 import widgets/tooltips
 import ./advice { Advice }
 import ./comparison { Comparison }
+import ./diary { Diary }
 import ./fridge { Fridge }
 import ./notebook
 import ./overlay { Overlay }
@@ -40,6 +41,7 @@ view Page() {
     if not notebook.all_findings.is_empty() {
       <Overlay/><Comparison/>
     }
+    <Diary/>
     <footer class="muted">
       "Your readings stay in this browser. This page compares shelves, and doesn't replace your vet. "
       "Keep a thermometer beside your tortoise, since a loaded fridge can behave differently."
@@ -72,6 +74,14 @@ view Notices() {
   if notebook.is_sample {
     <p class="alert warning sample">
       "This is a made-up sample, range and all. Explore it, then paste your own readings to replace it."
+    </p>
+  } else if notebook.diary.is_empty() {
+    <p class="alert warning reminder">
+      <span>
+        "Did you move a thermometer or turn the dial? "
+        <button class="link" on.click={Window.scroll_to("diary")}>"Note when"</button>
+        ", so that those readings are kept apart."
+      </span>
     </p>
   }
 }

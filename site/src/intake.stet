@@ -76,8 +76,7 @@ fn add_thermometer(edit fridge: Trial, entry: Entry, place: Place) {
 
 // A later export may repeat an earlier one. If it contradicts it, it's from another thermometer.
 fn add_more(edit fridge: Trial, entry: Entry, name: Str) {
-  edit thermometer = fridge.thermometers.first_where(it => it.name == name)
-    else fail Refusal.no_destination(entry.name)
+  edit thermometer = fridge.thermometer_named(name) else fail Refusal.no_destination(entry.name)
 
   known = thermometer.readings.group_by(reading => reading.at)
   for at, pasted in entry.readings.group_by(reading => reading.at) {

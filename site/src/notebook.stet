@@ -4,6 +4,7 @@ import storage
 import ./doors
 import ./findings
 import ./intake
+import ./notes { Note }
 import ./sample
 import ./temperature { Limits, Scale }
 import ./trial { Trial }
@@ -26,6 +27,7 @@ pub live all_findings = findings.gather(@stints)
 pub live ranking = if @limits is some(limits) { verdict.ranking(@all_findings, limits) } else { [] }
 pub live advised = @ranking.first()?.spot
 
+pub live diary = notes.in_order(@current)
 pub live span = @current.span() else wall_clock.Span { from: 0, to: 0 }
 pub live reading_count = @current.reading_count()
 pub live openings = doors.merged(@stints.flat_map(stint => stint.pattern.spikes))
@@ -47,6 +49,9 @@ pub fn add_readings(entries: [intake.Entry], dial: Str, pasted_in: Scale) -> Int
 pub fn set_limits(chosen: Limits) { change(it => it.limits = chosen) }
 pub fn set_scale(chosen: Scale) { change(it => it.scale = chosen) }
 
-fn change(make_change: pure fn(edit Trial)) {
+pub fn add_note(note: Note) -> Bool { change(it => notes.add(edit it, note)) }
+pub fn remove_note(note: Note) { change(it => notes.remove(edit it, note)) }
+
+fn change<R: Owned>(make_change: pure fn(edit Trial) -> R) -> R {
   if @is_sample { make_change(edit @sample_trial) } else { @saved.change(make_change) }
 }

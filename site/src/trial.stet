@@ -46,6 +46,10 @@ pub fn Trial.spot_of(self, thermometer: Thermometer, at: Time) -> Spot {
 
 pub fn Trial.reading_count(self) -> Int { @thermometers.sum(it => it.readings.size) }
 
+pub fn Trial.thermometer_named(self, name: Str) -> edit Thermometer? {
+  @thermometers.first_where(it => it.name == name)
+}
+
 // From the first reading to the last.
 pub fn Trial.span(self) -> Span? {
   Span {

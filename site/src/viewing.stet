@@ -11,6 +11,9 @@ var centered_on: Time? = none
 
 pub var pointed: Time? = none
 
+// The time that was last clicked, which is offered for a note.
+pub var picked: Time? = none
+
 pub live window = match @chosen {
   some(span) => zoom.fit(span.from, span.length(), notebook.span)
   none => notebook.span
@@ -25,7 +28,9 @@ pub live next_opening =
 pub live previous_opening =
   notebook.openings.last_where(it => it.from < (@centered_on else @window.to))
 
-pub fn show(window: Span?) { (@chosen, @centered_on, @pointed) = (window, none, none) }
+pub fn show(window: Span?) {
+  (@chosen, @centered_on, @pointed, @picked) = (window, none, none, none)
+}
 
 pub fn show_length(length: Int) { center(zoom.time_at(@window, 0.5), length) }
 
@@ -48,6 +53,11 @@ pub fn move(grabbed: F64, dropped: F64, scale: F64) {
 
 pub fn point_at(share: F64) {
   @pointed = if 0.0 <= share <= 1.0 { Time.of(zoom.time_at(@window, share)) } else { none }
+}
+
+pub fn pick(share: F64) {
+  point_at(share)
+  @picked = @pointed
 }
 
 pub fn stop_pointing() { @pointed = none }

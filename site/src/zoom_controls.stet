@@ -89,7 +89,7 @@ pub view Surface(children: view(), ...div) {
     aria-label="Timeline. The arrow keys pan it, and plus and minus zoom."
     on.pointerdown={if event.button == 0 { @pointers.press(event) }}
     on.pointermove={move(event)}
-    on.pointerup={if @pointers.lift(event) { viewing.point_at(event.x / event.width) }}
+    on.pointerup={if @pointers.lift(event) { viewing.pick(event.x / event.width) }}
     on.pointercancel={@pointers.cancel(event)}
     on.pointerleave={if not event.touch { viewing.stop_pointing() }}
     on.dblclick={follow(gestures.Motion { x: event.x, y: 0.0, scale: 4.0 }, event.width)}

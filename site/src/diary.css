@@ -1,0 +1,14 @@
+.note { flex: 1; min-width: 0; overflow-wrap: anywhere }
+
+form {
+  display: grid;
+  gap: 0.75rem;
+  grid-template-columns: repeat(auto-fit, minmax(12.5rem, 1fr));
+  max-width: none;
+  padding: 1rem;
+  border-radius: var(--radius);
+  background: var(--paper);
+}
+
+input, select { width: 100%; min-width: 0 }
+.last { grid-column: 1 / -1 }

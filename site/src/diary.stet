@@ -1,0 +1,131 @@
+// The owner's notes of when she moved a thermometer or turned the dial.
+import icons { Icon }
+import widgets/toasts
+import ./notebook
+import ./notes { Deed, Note }
+import ./trial { Place }
+import ./viewing
+import ./wall_clock
+
+action remove(note: Note) {
+  overlap if running
+
+  was_sample = copy notebook.is_sample
+  notebook.remove_note(note)
+  is_undone = await toasts.show_with_button("Note removed.", "Undo")
+
+  // One of the sample's notes mustn't come back into a trial that was pasted meanwhile.
+  if is_undone and not (notebook.is_sample == was_sample and notebook.add_note(note)) {
+    toasts.show("That note no longer fits this trial.", kind: :warning)
+  }
+}
+
+pub view Diary() {
+  <section id="diary" class="card stack" tabindex="-1">
+    <hgroup>
+      <h2>"Moves and turns"</h2>
+      <p>"Each note splits the readings, so that shelves and settings are never mixed."</p>
+    </hgroup>
+    if notebook.diary.is_empty() {
+      <p class="muted">"No notes yet, so everything is taken to have stayed as it started."</p>
+    } else {
+      <ul class="list">
+        for note in notebook.diary key "{note.at} {note.deed.describe()}" { <Entry note={note}/> }
+      </ul>
+    }
+    <NoteForm key={notebook.current.thermometers.map(it => it.name).join("\n")}/>
+  </section>
+}
+
+view Entry(note: Note) {
+  when = wall_clock.show(note.at)
+
+  <li>
+    <Icon name={if note.deed is :turned(_) { icons.circle_gauge } else { icons.thermometer }}/>
+    <div class="note">
+      "{note.deed.describe()} "
+      <small>
+        if notebook.span.has(note.at) {
+          <button class="link" on.click={viewing.scroll_to(note.at)}>{when}</button>
+        } else {
+          side = if note.at < notebook.span.from { "before the first" } else { "after the last" }
+          <span class="warning">"{when}, which is {side} reading"</span>
+        }
+      </small>
+    </div>
+    <button
+      class="ghost icon"
+      aria-label="Remove: {note.deed.describe()}, {when}"
+      on.click={remove(note)}
+    >
+      <Icon name={icons.trash_2}/>
+    </button>
+  </li>
+}
+
+view NoteForm() {
+  var when = ""
+  var is_typed = false
+
+  // It's empty for a turn of the dial.
+  var thermometer = ""
+  var dial = ""
+  var place: Place? = none
+  var problem: Text? = none
+
+  task take_picked_time {
+    restart on viewing.picked
+
+    if viewing.picked is some(at) and not @is_typed { @when = wall_clock.field_text(at) }
+  }
+
+  fn deed() -> Deed? {
+    if @thermometer.is_empty() { return :turned(try trial.dial_setting(@dial)) }
+    :moved(@thermometer, try @place)
+  }
+
+  // Returns what's wrong, if anything is. The time stays, since moves often come together.
+  fn try_to_add() -> Text? {
+    at = wall_clock.parse(@when) else return "Say when it was."
+    done = deed() else return "Say which setting or shelf it went to."
+    if not notebook.add_note(Note { at, deed: done }) {
+      return "That already has a note at that time."
+    }
+
+    (@dial, @place, @is_typed) = ("", none, false)
+    none
+  }
+
+  <form aria-label="Add a note" on.submit={@problem = try_to_add()}>
+    <label>
+      "When"
+      <input type="datetime-local" value={edit @when} on.input={@is_typed = not @when.is_empty()}/>
+    </label>
+    <label>
+      "What you did"
+      <select value={edit @thermometer}>
+        <option value="">"Turned the dial"</option>
+        for it in notebook.current.thermometers {
+          <option value={it.name}>"Moved {it.name}"</option>
+        }
+      </select>
+    </label>
+    if @thermometer.is_empty() {
+      <label>"New setting" <input value={edit @dial}/></label>
+    } else {
+      <label>
+        "New place"
+        <select value={edit @place}><option value="">"Choose…"</option><PlaceOptions/></select>
+      </label>
+    }
+    <div class="row last">
+      <button>"Add note"</button>
+      <small class="muted">"A click on the timeline fills in a time that you haven't typed."</small>
+    </div>
+    if @problem is some(problem) { <p class="danger last" role="alert">{problem}</p> }
+  </form>
+}
+
+pub view PlaceOptions() {
+  for place in Place.all { <option value={place.name}>{place.label}</option> }
+}
