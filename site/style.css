@@ -34,8 +34,10 @@ section.card > header {
 }
 
 .overview { display: grid; gap: 1.5rem 3rem; grid-template-columns: minmax(0, 1fr) }
+.notes { display: grid; gap: 1.25rem; grid-template-columns: minmax(0, 1fr) }
 
 @media (min-width: 56rem) {
+  .notes { grid-template-columns: 24rem minmax(0, 1fr) }
   .overview { grid-template-columns: minmax(0, 1fr) 25rem }
 }
 

@@ -1,16 +1,19 @@
 // Hibernation Fridge Trial: compares the shelves of an empty fridge before a tortoise goes in.
 import icons { Icon }
+import widgets/dialog
 import widgets/toasts
 import widgets/tooltips
 import ./advice { Advice }
 import ./comparison { Comparison }
 import ./diary { Diary }
 import ./fridge { Fridge }
+import ./method { Method }
 import ./notebook
 import ./overlay { Overlay }
 import ./paste_dialog { PasteDialog }
 import ./paste_draft
 import ./range_form { RangeForm }
+import ./setup { Setup }
 import ./temperature { Scale }
 import ./timeline { Timeline }
 import ./tortoise { Tortoise }
@@ -41,12 +44,14 @@ view Page() {
     if not notebook.all_findings.is_empty() {
       <Overlay/><Comparison/>
     }
-    <Diary/>
+    <div class="notes"><Setup/><Diary/></div>
+    <Method/>
     <footer class="muted">
       "Your readings stay in this browser. This page compares shelves, and doesn't replace your vet. "
       "Keep a thermometer beside your tortoise, since a loaded fridge can behave differently."
     </footer>
     if paste_draft.is_open { <PasteDialog/> }
+    <dialog.ConfirmDialog/>
     <toasts.ToastList/>
     <tooltips.Tooltips/>
   </main>

@@ -7,7 +7,7 @@ import ./intake
 import ./notes { Note }
 import ./sample
 import ./temperature { Limits, Scale }
-import ./trial { Trial }
+import ./trial { Place, Trial }
 import ./verdict
 import ./wall_clock
 
@@ -51,6 +51,18 @@ pub fn set_scale(chosen: Scale) { change(it => it.scale = chosen) }
 
 pub fn add_note(note: Note) -> Bool { change(it => notes.add(edit it, note)) }
 pub fn remove_note(note: Note) { change(it => notes.remove(edit it, note)) }
+
+pub fn set_first_dial(setting: Str) { change(it => it.dial.first = setting) }
+
+pub fn set_first_place(name: Str, place: Place) {
+  change(it => if edit it.thermometer_named(name) is some(found) { found.place.first = place })
+}
+
+pub fn remove_thermometer(name: Str) {
+  @saved.change(it => it.thermometers.retain(other => other.name != name))
+}
+
+pub fn erase() { @saved.set(Trial {}) }
 
 fn change<R: Owned>(make_change: pure fn(edit Trial) -> R) -> R {
   if @is_sample { make_change(edit @sample_trial) } else { @saved.change(make_change) }

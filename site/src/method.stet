@@ -1,0 +1,30 @@
+// Explains how the figures are reached, with the same constants that the rules use.
+import ./doors
+import ./stints
+import ./verdict
+import ./wall_clock { show_length }
+
+pub view Method() {
+  <section class="card stack">
+    <h2>"How a shelf is judged"</h2>
+    <div class="columns method">
+      <Rule title="One cold reading is enough">
+        "A shelf that fell below your lower limit even once is ruled out at that setting. "
+        "Every reading counts for this, even one taken just after a move or a turn."
+      </Rule>
+      <Rule title="It takes {verdict.fewest_cycles} complete cycles">
+        "A cycle runs from one low point to the next, with no gap or door opening in it. "
+        "The first {show_length(stints.settling_time)} at each shelf and setting are left to settle."
+      </Rule>
+      <Rule title="Only brief warmth is excused">
+        "Settling doesn't count against your upper limit, and nor does a sharp spike that's over in "
+        "{show_length(doors.longest_spike)}. If you see spikes when nobody opened the door, "
+        "the fridge may be defrosting itself."
+      </Rule>
+    </div>
+  </section>
+}
+
+view Rule(title: Str, children: view()) {
+  <div><h3>{title}</h3><p class="muted">children()</p></div>
+}
