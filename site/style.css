@@ -5,7 +5,7 @@
 :root {
   --radius: 10px;
   --font-heading: "Iowan Old Style", "Palatino Linotype", Charter, Georgia, serif;
-  --paper: light-dark(#f6f3ea, #171814);
+  --paper: light-dark(#f6f3ea, #0e0f0c);
   --in-range: light-dark(#e7f1df, #222e21);
   --cold: light-dark(#1456d8, #86b4ff);
   --cold-soft: light-dark(#dfeaff, #1c2a45);
@@ -16,7 +16,7 @@
 
 html, body { background: var(--paper) }
 main.flow { max-width: 76rem; display: grid; grid-template-columns: minmax(0, 1fr); gap: 1.25rem }
-main.flow > * { max-width: none; margin: 0 }
+main.flow > :not(dialog, [popover]) { max-width: none; margin: 0 }
 h1 { font-size: clamp(1.35rem, 4vw, 1.75rem) }
 h2 { font-family: var(--font-heading); font-size: 1.5rem }
 
@@ -32,6 +32,10 @@ section.card > header {
   justify-content: space-between;
   gap: 0.75rem;
 }
+
+/* The look's gray button is lost on the paper color that the forms have. */
+section form button { border: 1px solid var(--input); background: var(--card) }
+section form button:hover { background: var(--accent) }
 
 .overview { display: grid; gap: 1.5rem 3rem; grid-template-columns: minmax(0, 1fr) }
 .notes { display: grid; gap: 1.25rem; grid-template-columns: minmax(0, 1fr) }

@@ -7,20 +7,20 @@ import ./wording
 
 pub view Advice() {
   <div class="advice stack" aria-live="polite">
-    match (notebook.limits, notebook.ranking.first()) {
-      (none, _) => {
+    match notebook.limits {
+      none => {
         <p class="eyebrow">"One more thing"</p>
         <h2>"What range did your vet advise?"</h2>
         <p>"No shelf can be judged without it, and this page never guesses one."</p>
       }
-      (some(limits), none) => {
+      some(limits) if notebook.ranking.is_empty() => {
         <p class="eyebrow">"No recommendation"</p>
         <h2>"No shelf has passed the trial"</h2>
         for reason in wording.why_none(notebook.all_findings, limits, notebook.scale) {
           <p class="reason">{reason}</p>
         }
       }
-      (some(limits), some(best)) => <Recommendation best={best} limits={limits}/>
+      some(limits) => <Recommendation best={notebook.ranking[0]} limits={limits}/>
     }
   </div>
 }

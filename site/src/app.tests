@@ -25,3 +25,13 @@ test "a damaged save is reported" {
   tab.store(:local, "trial", "[oops")
   expect tab.is_visible("The trial that was saved here can't be read.")
 }
+
+test "the page fits a phone, and its dialog is in the middle of the window" {
+  tab = open_tab("/")
+  tab.resize(360, 740)
+  expect not tab.overflows_horizontally(css("html"))
+  tab.resize(1200, 800)
+  tab.click("Paste readings")
+  box = tab.bounding_box(role(:dialog))
+  expect (box.x + box.width / 2.0).round() == 600.0
+}

@@ -1,4 +1,14 @@
-.note { flex: 1; min-width: 0; overflow-wrap: anywhere }
+li { align-items: center; padding-block: 0.25rem }
+
+.note {
+  display: flex;
+  flex: 1;
+  flex-wrap: wrap;
+  justify-content: space-between;
+  gap: 0 1rem;
+  min-width: 0;
+  overflow-wrap: anywhere;
+}
 
 form {
   display: grid;

@@ -29,3 +29,8 @@ h3 { flex: none; max-width: 40%; overflow: hidden; text-overflow: ellipsis }
 
 .readout { overflow: hidden; font-variant-numeric: tabular-nums; text-overflow: ellipsis; text-wrap: nowrap }
 .readout b { margin-right: 0.3rem; color: var(--foreground) }
+
+@media (max-width: 36rem) {
+  .heading { align-items: end; height: 2.4rem }
+  .readout { font-size: 0.8rem; line-height: 1.1rem; text-wrap: wrap }
+}

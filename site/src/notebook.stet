@@ -40,7 +40,7 @@ pub fn add_readings(entries: [intake.Entry], dial: Str, pasted_in: Scale) -> Int
     fails intake.Refusal {
   @saved.change(it => {
     before = it.reading_count()
-    it = intake.with_entries(it, entries, dial)
+    it = intake.with_entries(copy it, entries, dial)
     if before == 0 { it.scale = pasted_in }
     it.reading_count() - before
   })

@@ -1,5 +1,6 @@
 .paste { width: min(42rem, 100vw - 1.5rem); max-width: none }
-form { max-width: none }
+form { gap: 0.75rem; max-width: none }
+form > * { margin: 0 }
 .source { --gap: 0.5rem }
 .source select { width: auto }
 .dial { max-width: 8rem }
@@ -7,7 +8,7 @@ form { max-width: none }
 textarea {
   field-sizing: fixed;
   width: 100%;
-  height: 8rem;
+  height: 6.5rem;
   font-family: ui-monospace, monospace;
   white-space: pre;
 }

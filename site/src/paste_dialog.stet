@@ -22,8 +22,8 @@ pub view PasteDialog() {
         </p>
       </hgroup>
       <Source/>
-      <Preview/>
       <Unread/>
+      <Preview/>
       if paste_draft.problem is some(problem) { <p class="danger" role="alert">{problem}</p> }
       <footer>
         <button type="button" on.click={paste_draft.discard()}>"Cancel"</button>
