@@ -92,6 +92,7 @@ view Verdict(row: Row) {
       {standing.label}
       if standing == :too_cold { ": {row.cold_readings.with_noun("reading", "readings")}" }
     </span>
+    if row.is_cold_only_settling { <small class="muted excuse">"All while settling"</small> }
   } else {
     "–"
   }

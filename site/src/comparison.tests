@@ -20,6 +20,15 @@ test "with no range there are figures, but no margins or verdicts" {
   expect tab.texts(css("tbody tr"))[0] == "Top shelf 3 5.4 °C 6.6 °C – 24 9.9 °C –"
 }
 
+test "cold that was only seen while settling still rules a shelf out, and is pointed out" {
+  var fridge = three_shelves()
+  fridge.thermometers[1].readings[0].temperature = 0
+  tab = open_with(fridge)
+  expect tab.count(css(".excuse")) == 1
+  expect tab.texts(css("tr:has(.excuse) :is(.place, .badge)"))
+    == ["Middle shelf", "Too cold: 1 reading"]
+}
+
 test "a bar covers the shelf's readings, against the range" {
   tab = open_with(three_shelves())
   (range, bar) = (tab.bounding_boxes(css(".allowed"))[0], tab.bounding_boxes(css(".measured"))[0])

@@ -7,6 +7,13 @@ import ./trial { Place }
 import ./viewing
 import ./wall_clock
 
+var draft_time = ""
+
+pub fn begin_note(at: wall_clock.Time) {
+  @draft_time = wall_clock.field_text(at)
+  Window.focus("note-time")
+}
+
 action remove(note: Note) {
   overlap if running
 
@@ -64,20 +71,11 @@ view Entry(note: Note) {
 }
 
 view NoteForm() {
-  var when = ""
-  var is_typed = false
-
   // It's empty for a turn of the dial.
   var thermometer = ""
   var dial = ""
   var place: Place? = none
   var problem: Text? = none
-
-  task take_picked_time {
-    restart on viewing.picked
-
-    if viewing.picked is some(at) and not @is_typed { @when = wall_clock.field_text(at) }
-  }
 
   fn deed() -> Deed? {
     if @thermometer.is_empty() { return :turned(try trial.dial_setting(@dial)) }
@@ -86,20 +84,20 @@ view NoteForm() {
 
   // Returns what's wrong, if anything is. The time stays, since moves often come together.
   fn try_to_add() -> Text? {
-    at = wall_clock.parse(@when) else return "Say when it was."
+    at = wall_clock.parse(@draft_time) else return "Say when it was."
     done = deed() else return "Say which setting or shelf it went to."
     if not notebook.add_note(Note { at, deed: done }) {
       return "That already has a note at that time."
     }
 
-    (@dial, @place, @is_typed) = ("", none, false)
+    (@dial, @place) = ("", none)
     none
   }
 
   <form aria-label="Add a note" on.submit={@problem = try_to_add()}>
     <label>
       "When"
-      <input type="datetime-local" value={edit @when} on.input={@is_typed = not @when.is_empty()}/>
+      <input type="datetime-local" value={edit @draft_time} id="note-time"/>
     </label>
     <label>
       "What you did"
@@ -120,7 +118,9 @@ view NoteForm() {
     }
     <div class="row last">
       <button>"Add note"</button>
-      <small class="muted">"A click on the timeline fills in a time that you haven't typed."</small>
+      <small class="muted">
+        "If one went on logging in the room, note it as moved outside the fridge."
+      </small>
     </div>
     if @problem is some(problem) { <p class="danger last" role="alert">{problem}</p> }
   </form>

@@ -50,17 +50,14 @@ test "a note in the wrong year is pointed out" {
   expect tab.has_text(css(".note"), "which is after the last reading")
 }
 
-test "a click on the timeline fills in the time, unless one was typed" {
+test "a click on the timeline offers to start a note at that time" {
   tab = open_with(three_shelves())
   tab.click("Next door opening")
   tab.point_at(css(".lane:first-child svg"), 501.5, 50.0)
   tab.pointer_down()
   tab.pointer_up()
-  expect tab.value("When") == "2026-11-02T10:00"
-  tab.type("When", "2026-11-02T03:00")
-  tab.click("All")
-  tab.click(css(".lane:first-child svg"))
-  expect tab.value("When") == "2026-11-02T03:00"
+  tab.click("Note a change at Mon 2 Nov, 10:00")
+  expect tab.value("When") == "2026-11-02T10:00" and tab.is_focused("When")
 }
 
 test "Undo doesn't put one of the sample's notes into her own trial" {

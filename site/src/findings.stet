@@ -108,6 +108,13 @@ pub fn Finding.count_below(self, limit: Temperature) -> Int {
   @stints.sum(stint => stint.readings.count(reading => reading.temperature < limit))
 }
 
+// Such readings may be left over from the shelf or the setting before. They count all the same.
+pub fn Finding.is_only_below_while_settling(self, limit: Temperature) -> Bool {
+  @coldest.temperature < limit and @stints.all(stint => {
+    stint.readings.all(reading => reading.temperature >= limit or stint.is_settling(reading))
+  })
+}
+
 pub fn dials_tried(all: [Finding]) -> List<Text> {
   var dials = List<Text>()
   starts =

@@ -20,6 +20,7 @@ pub data Row {
   door_peak: Int?,
   standing: Standing?,
   cold_readings: Int,
+  is_cold_only_settling: Bool,
 }
 
 pub Row is fields.Fields
@@ -44,6 +45,8 @@ fn row_of(finding: Finding, limits: Limits?) -> Row {
     door_peak: finding.door_peak(),
     standing: limits.map(range => verdict.standing(finding, range)),
     cold_readings: limits.map(range => finding.count_below(range.lower)) else 0,
+    is_cold_only_settling: limits is some(range)
+      and finding.is_only_below_while_settling(range.lower),
   }
 }
 

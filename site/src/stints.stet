@@ -67,6 +67,10 @@ pub fn Stint.settling(self) -> Span {
   Span { ..whole, to: min(whole.to, whole.from + settling_time) }
 }
 
+pub fn Stint.is_settling(self, reading: Reading) -> Bool {
+  reading.at < @readings[0].at + settling_time
+}
+
 pub fn Stint.nearest(self, at: Int) -> Reading {
   next = @readings.partition_point(reading => reading.at < at)
   (earlier, later) = (@readings[max(next - 1, 0)], @readings[min(next, @readings.size - 1)])
@@ -77,7 +81,7 @@ pub type Phase = settling | door_open | steady
 
 pub fn Stint.phase_of(self, reading: Reading) -> Phase {
   if doors.is_during(@pattern.spikes, reading) { return :door_open }
-  if reading.at < @readings[0].at + settling_time { :settling } else { :steady }
+  if @is_settling(reading) { :settling } else { :steady }
 }
 
 pub fn Stint.readings_in(self, phase: Phase) -> List<Reading> {

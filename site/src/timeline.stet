@@ -1,5 +1,6 @@
 // Every reading against time, with a lane for each thermometer.
 import ./chart { TimeAxis }
+import ./diary
 import ./lane { Lane }
 import ./notebook
 import ./plot { Axis, Frame }
@@ -28,7 +29,13 @@ pub view Timeline() {
       <p class="in-view">
         "{wall_clock.show(viewing.window.from)} to {wall_clock.show(viewing.window.to)}"
       </p>
-      <p>"Drag to pan. Double-click, pinch or Ctrl-scroll to zoom."</p>
+      if viewing.picked is some(at) {
+        <button class="link" on.click={diary.begin_note(at)}>
+          "Note a change at {wall_clock.show(at)}"
+        </button>
+      } else {
+        <p>"Drag to pan. Double-click, pinch or Ctrl-scroll to zoom. Click to note a change."</p>
+      }
     </div>
     <Legend/>
   </section>
