@@ -35,3 +35,8 @@ test "the page fits a phone, and its dialog is in the middle of the window" {
   box = tab.bounding_box(role(:dialog))
   expect (box.x + box.width / 2.0).round() == 600.0
 }
+
+test "random use never breaks the page" {
+  set_time_limit(120s)
+  open_with(three_shelves()).run_random_steps(80)
+}

@@ -1,0 +1,36 @@
+import test_tabs { css, open_tab }
+import ./helpers { at, headline }
+import ./wall_clock
+
+with test_tabs
+
+// Hourly cycles of 1.5 degrees, which are lowest on the half hour.
+fn fortnight() -> Text {
+  var text = "Time,A,B,C,D"
+  for i in 0..14 * 24 * 60 {
+    text.add("\n{wall_clock.field_text(at(i))}")
+    for low in [54, 42, 32, 70] { text.add(",{F64(low + (i % 60 - 30).abs() / 2) / 10.0}") }
+  }
+
+  text
+}
+
+test "four thermometers that read every minute for two weeks fit, and are saved" {
+  set_time_limit(300s)
+  tab = open_tab("/")
+  tab.add_file("log.csv", "text/csv", fortnight())
+  tab.click("Paste readings")
+  tab.drop_files(css(".source"), ["log.csv"])
+  places = [("A", "Top shelf"), ("B", "Middle shelf"), ("C", "Bottom shelf"), ("D", "Door rack")]
+  for (name, place) in places { tab.type("Where {name} started", place) }
+  tab.type(css("input.dial"), "3")
+  tab.click("Add these readings")
+  tab.reload()
+  tab.type("Lower limit", "3")
+  tab.type("Upper limit", "7")
+  tab.click("Use this range")
+  expect tab.texts(css(".totals")) == ["80,640 readings over 14 days, with 0 door openings."]
+  expect headline(tab) == "Middle shelf at dial 3"
+  expect tab.has_text(css(".reason"), "Over 332 complete cycles")
+  tab.click("Zoom in")
+}
