@@ -33,7 +33,17 @@ spec fn are_apart(spans: [Span]) -> Bool {
   }
 }
 
+spec fn was_taken_at(trial: Trial, reading: Reading, spot: Spot) -> Bool {
+  any thermometer in trial.thermometers {
+    thermometer.readings.has(reading) and trial.spot_of(thermometer, reading.at) == spot
+  }
+}
+
 pub fn stints_of(trial: Trial) -> List<Stint> {
+  claim every stint in result {
+    every reading in stint.readings { was_taken_at(trial, reading, stint.spot) }
+  }
+
   claim every thermometer in trial.thermometers {
     every reading in thermometer.readings {
       any stint in result {
@@ -52,9 +62,7 @@ pub fn gather(all: [Stint]) -> List<Finding> {
   }
 
   claim every finding in result {
-    every stint in all {
-      if stint.spot == finding.spot { finding.stints.has(stint) }
-    }
+    finding.stints == all.filter(stint => stint.spot == finding.spot)
   }
 
   var spots = List<Spot>()
@@ -81,6 +89,16 @@ fn finding_at(spot: Spot, all: [Stint]) -> Finding? {
 }
 
 fn highest(own: [Stint], phase: stints.Phase) -> Reading? {
+  claim every stint in own {
+    every reading in stint.readings_in(phase) {
+      result is some(found) and reading.temperature <= found.temperature
+    }
+  }
+
+  claim if result is some(found) {
+    any stint in own { stint.readings_in(phase).has(found) }
+  }
+
   own.flat_map(stint => stint.readings_in(phase)).max_by(reading => reading.temperature)
 }
 
