@@ -20,7 +20,7 @@ const naming_headings: List<Text> = [
 ]
 
 const counting_headings: List<Text> = ["#", "no", "no.", "index", "id"]
-const other_measures = ["humid", "%", "battery", "dew", "pressure", "vpd"]
+const other_measures = ["humid", "%", "battery", "dew point", "dewpoint", "pressure", "vpd"]
 const blanks: List<Text> = ["", "-", "--"]
 
 // `scale` is for the readings whose heading or cell doesn't give one.
