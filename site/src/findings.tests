@@ -43,3 +43,8 @@ test "settling and door spikes are left out of the warmest, but nothing is left 
   expect summary(fridge) == ["Top shelf at dial 3: 38 to 52, 6"]
   expect gather(stints_of(fridge))[0].door_peak() == tenths(85)
 }
+
+test "a reading that's at the limit isn't counted as below it" {
+  fridge = trial_of([thermometer("A", :top, [29, 30, 31])])
+  expect gather(stints_of(fridge))[0].count_below(tenths(30)) == 1
+}

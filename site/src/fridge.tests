@@ -1,5 +1,5 @@
 import test_tabs { css }
-import ./helpers { open_with, three_shelves }
+import ./helpers { open_with, thermometer, three_shelves, trial_of, wave }
 
 with test_tabs
 
@@ -13,4 +13,13 @@ test "the fridge shows each shelf at the chosen setting, with the tortoise on th
   expect tab.texts(reach) == ["3.9 to 5.1 °C", "2.7 to 3.9 °C", "1.7 to 2.9 °C", "Not tested"]
   expect tab.texts(css(".shelf .standing")) == ["In range", "Too cold", "Too cold"]
   expect tab.count(css(".advised")) == 0
+}
+
+test "the drawer and the door have their own figures" {
+  tab = open_with(trial_of([
+    thermometer("A", :door, wave(24, 44)),
+    thermometer("B", :drawer, [51]),
+  ]))
+  expect tab.texts(css(".shelf .reach"))[3..] == ["Down to 5.1 °C", "4.4 to 5.6 °C"]
+  expect tab.count(css(".rack .advised")) == 1
 }

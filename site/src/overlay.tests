@@ -1,5 +1,5 @@
 import test_tabs { css }
-import ./helpers { open_with, three_shelves }
+import ./helpers { open_with, thermometer, three_shelves, trial_of, wave }
 
 with test_tabs
 
@@ -26,4 +26,14 @@ test "a shelf can be taken off the overlay, and put back" {
   expect tab.count(css(".median")) == 4 and tab.count(css("[data-place=top] .median")) == 0
   tab.click("Overlay the top shelf at dial 4")
   expect tab.count(css(".median")) == 6
+}
+
+// The axis runs from 2.5 to 7.5, and the cycles peak at 5.2, apart from one at 5.1 and one at 5.4.
+test "the band spreads to the warmer and the cooler cycles" {
+  var values = wave(12, 40)
+  (values[72], values[96]) = (51, 54)
+  tab = open_with(trial_of([thermometer("A", :top, values)]))
+  band = tab.attribute(css(".band"), "d") else ""
+  expect band.split('L').list().filter(it => it.starts_with("500.0"))
+    == ["500.0 42.0", "500.0 48.0"]
 }

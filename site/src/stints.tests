@@ -23,3 +23,10 @@ test "a room's warming and cooling isn't a fridge's cycle" {
   room = trial_of([thermometer("A", :outside, wave(12, 180))])
   expect split(room, room.thermometers[0])[0].pattern.cycles == []
 }
+
+test "two readings for each time are both kept, and don't hide the cycles" {
+  var fridge = trial_of([thermometer("A", :top, wave(12, 40))])
+  fridge.thermometers[0].add_readings(helpers.series(wave(12, 46)))
+  stint = split(fridge, fridge.thermometers[0])[0]
+  expect stint.readings.size == 288 and stint.pattern.cycles.size == 8
+}

@@ -34,3 +34,14 @@ test "a single reading can be drawn" {
   tab = open_with(trial_of([thermometer("A", :top, [50])]))
   expect tab.attribute(css(".trace"), "d") == "M0.0 50.0h0"
 }
+
+// The axis runs from 2.5 to 7.5, so 3 degrees is a tenth of the way up.
+test "the degrees are labeled at their own heights, on the chosen scale" {
+  tab = open_with(trial_of([thermometer("A", :top, [50, 50])]))
+  expect tab.texts(css(".lane .degrees")) == ["3°", "4°", "5°", "6°", "7°"]
+  label = tab.bounding_box(css(".lane .degrees", text: "3°"))
+  chart = tab.bounding_box(css(".lane svg"))
+  expect (100.0 * (label.y + label.height / 2.0 - chart.y) / chart.height).round() == 90.0
+  tab.click("°F")
+  expect tab.texts(css(".lane .degrees")) == ["38°", "40°", "42°", "44°"]
+}

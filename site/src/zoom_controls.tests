@@ -71,3 +71,17 @@ test "the door openings can be stepped through, to the last" {
   tab.click("Previous door opening")
   expect in_view(tab) == "Sat 14 Nov, 17:00 to Sat 14 Nov, 23:00"
 }
+
+test "a double click and a pinch zoom in, but the wheel alone doesn't" {
+  tab = open_with(trial_of([thermometer("A", :top, wave(24, 40) + [52])]))
+  chart = css(".lane svg")
+  tab.double_click(chart)
+  expect tab.attribute("6 h", "aria-pressed") == "true"
+  tab.click("All")
+  tab.scroll_by(chart, 0.0, -40.0)
+  expect tab.is_disabled("Zoom out")
+  tab.finger_down(chart, 400.0, 50.0)
+  tab.finger_down(chart, 600.0, 50.0, finger: 2)
+  tab.finger_move(chart, 800.0, 50.0, finger: 2)
+  expect tab.is_enabled("Zoom out")
+}
