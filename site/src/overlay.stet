@@ -45,12 +45,16 @@ view Setting(dial: Str) {
 
   <div class="setting">
     <h3>"Dial {dial}"</h3>
-    <div class="plot">
-      <Chart class="curves" frame={@frame} label="Typical cycles at dial {dial}" most_ticks={9}>
-        for cycle in @shown { <Curve cycle={cycle}/> }
-      </Chart>
-      <TimeAxis axis={@frame.across} ticks={@ticks}/>
-    </div>
+    if @cycles.any(it => it.spot.dial == dial) {
+      <div class="plot">
+        <Chart class="curves" frame={@frame} label="Typical cycles at dial {dial}" most_ticks={9}>
+          for cycle in @shown { <Curve cycle={cycle}/> }
+        </Chart>
+        <TimeAxis axis={@frame.across} ticks={@ticks}/>
+      </div>
+    } else {
+      <p class="empty">"There's no complete cycle at this setting yet."</p>
+    }
     for finding in findings.at_dial(notebook.all_findings, dial) key finding.spot.place {
       <Key spot={finding.spot}/>
     }

@@ -37,3 +37,9 @@ test "the band spreads to the warmer and the cooler cycles" {
   expect band.split('L').list().filter(it => it.starts_with("500.0"))
     == ["500.0 42.0", "500.0 48.0"]
 }
+
+test "a setting with no cycles says so, in place of an empty chart" {
+  tab = open_with(trial_of([thermometer("A", :top, wave(4, 40))]))
+  expect tab.is_visible("There's no complete cycle at this setting yet.")
+  expect tab.texts(css(".key")) == ["Top shelf no complete cycle"]
+}
