@@ -69,7 +69,8 @@ pub fn Thermometer.add_readings(edit self, more: [Reading]) {
   @readings.dedup()
 }
 
-// Gives each dial setting one spelling, so that "3.0" is "3", and "MAX" is "max".
+// Gives each dial setting one spelling, so that "3.0" is "3", and "MAX" is "max". Whatever might
+// tell two settings apart is kept, since their readings would be pooled without it.
 pub fn dial_setting(typed: Str) -> Text? {
   var words = unicode.lower(unicode.trim(typed)).words().list().map(word => Text(word))
   words.retain(word => word != "dial")
@@ -77,7 +78,16 @@ pub fn dial_setting(typed: Str) -> Text? {
   if setting.is_empty() { return none }
 
   // A digital dial shows a temperature, which may be typed with or without its symbol.
-  (figure, _) = setting.cut_text("°")
+  (figure, after_symbol) = setting.cut_text("°")
   number = figure.trim().replace(",", ".").to_float() else return setting
-  if number == number.round() { number.to_fixed(0) } else { "{number}" }
+  spelled = if number == number.round() { number.to_fixed(0) } else { "{number}" }
+  var rest = (after_symbol else "").words().list().map(word => Text(word))
+  if not rest.is_empty() and is_usual_scale(rest[0], number) { rest.remove(0) }
+  rest.insert(0, spelled)
+  rest.join(" ")
+}
+
+// On a fridge, a bare 4 means 4 °C and a bare 39 means 39 °F. But 4 °F is a freezer's setting.
+fn is_usual_scale(word: Str, number: F64) -> Bool {
+  if number < 20.0 { word is "c" | "celsius" } else { word is "f" | "fahrenheit" }
 }
