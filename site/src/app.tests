@@ -26,6 +26,14 @@ test "a damaged save is reported" {
   expect tab.is_visible("The trial that was saved here can't be read.")
 }
 
+test "a save whose readings are out of order isn't judged" {
+  tab = open_with(three_shelves())
+  saved = tab.stored(:local, "trial") else panic("it was just stored")
+  tab.store(:local, "trial", saved.replace("{helpers.at(5)}", "{helpers.at(11)}"))
+  tab.reload()
+  expect tab.is_visible("The trial that was saved here can't be read.")
+}
+
 test "the page fits a phone, and its dialog is in the middle of the window" {
   tab = open_tab("/")
   tab.resize(360, 740)

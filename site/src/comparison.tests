@@ -22,7 +22,7 @@ test "with no range there are figures, but no margins or verdicts" {
 
 test "cold that was only seen while settling still rules a shelf out, and is pointed out" {
   var fridge = three_shelves()
-  fridge.thermometers[1].readings[0].temperature = 0
+  fridge.thermometers[1].add_readings(helpers.series([0]))
   tab = open_with(fridge)
   expect tab.count(css(".excuse")) == 1
   expect tab.texts(css("tr:has(.excuse) :is(.place, .badge)"))

@@ -25,7 +25,13 @@ pub fn wave(hours: Int, low: Int) -> List<Int> {
 }
 
 pub fn thermometer(name: Str, place: Place, values: [Int]) -> Thermometer {
-  Thermometer { name, readings: series(values), place: History.new(place) }
+  logger(name, place, series(values))
+}
+
+pub fn logger(name: Str, place: Place, readings: [Reading]) -> Thermometer {
+  var made = Thermometer(name, place)
+  made.add_readings(readings)
+  made
 }
 
 // The dial starts at 3, and the range is 3 to 7 °C.
@@ -37,12 +43,13 @@ pub fn trial_of(thermometers: [Thermometer]) -> Trial {
 // Three shelves for 30 hours at dial 3, and then 26 hours at dial 4, which is 1.5 degrees colder.
 // The door is opened once, ten hours in, and the bottom shelf dips once, at 20:30.
 pub fn three_shelves() -> Trial {
+  var bottom = two_settings(32)
+  bottom[246] = 29
   var fridge = trial_of([
     thermometer("A", :top, two_settings(54)),
     thermometer("B", :middle, two_settings(42)),
-    thermometer("C", :bottom, two_settings(32)),
+    thermometer("C", :bottom, bottom),
   ])
-  fridge.thermometers[2].readings[246].temperature = tenths(29)
   fridge.dial.add(at(30 * 60), "4")
   fridge
 }

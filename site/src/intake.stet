@@ -1,7 +1,6 @@
 // Adds pasted readings to a trial. The owner has to say where each series belongs, since two
 // loggers of one make have the same headings, and guessing could pool two shelves.
 import unicode
-import ./history { History }
 import ./trial { Place, Reading, Thermometer, Trial }
 
 pub type Destination = new(Place) | more_from(Text) | left_out
@@ -69,7 +68,7 @@ fn add_thermometer(edit fridge: Trial, entry: Entry, place: Place) {
   if name.is_empty() { fail Refusal.no_name }
   if has_name(fridge, name) { fail Refusal.name_taken(name) }
 
-  var thermometer = Thermometer { name, readings: [], place: History.new(place) }
+  var thermometer = Thermometer(name, place)
   thermometer.add_readings(entry.readings)
   fridge.thermometers.push(thermometer)
 }

@@ -30,6 +30,7 @@ table climate_of(place: Place) -> Climate {
 
 pub fn trial() -> Trial {
   var fridge = noted_trial()
+  var logs = fridge.thermometers.map(_ => List<Reading>())
   var rng = random.new(7), phase = 0.3, period = 80.0, draught = 0.0
   for i in 0..step_count {
     at: Time = start + i * step
@@ -43,10 +44,11 @@ pub fn trial() -> Trial {
       climate = climate_of(spot.place)
       celsius = mean_at(spot, at) + climate.swing * shape(phase) + climate.draught * draught
       tenths = (10.0 * celsius + 0.2 * rng.normal()).round().to_int_clamped(-500, 500)
-      fridge.thermometers[which].readings.push(Reading { at, temperature: tenths * degree / 10 })
+      logs[which].push(Reading { at, temperature: tenths * degree / 10 })
     }
   }
 
+  for which, log in logs { fridge.thermometers[which].add_readings(log) }
   fridge
 }
 
@@ -66,13 +68,13 @@ fn noted_trial() -> Trial {
 }
 
 fn logger(name: Str, home: Place, detour: Place? = none) -> Thermometer {
-  var place = History.new(home)
+  var thermometer = Thermometer(name, home)
   if detour is some(away) {
-    place.add(start + 105 * hour, away)
-    place.add(start + 201 * hour, home)
+    thermometer.place.add(start + 105 * hour, away)
+    thermometer.place.add(start + 201 * hour, home)
   }
 
-  Thermometer { name, readings: [], place }
+  thermometer
 }
 
 fn mean_at(spot: Spot, at: Time) -> F64 {

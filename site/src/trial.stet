@@ -28,8 +28,20 @@ pub fn Spot.label(self) -> Text { "{@place.label} at dial {@dial}" }
 pub data Reading { at: Time, temperature: Temperature }
 pub Reading is Json { temperature as "t" }
 
-pub data Thermometer { key name: Text, readings: List<Reading>, place: History<Place> }
+// Other files can add readings to a thermometer, but can't drop or alter one.
+pub type Thermometer {
+  pub readonly key name: Text,
+  pub readonly readings: List<Reading>,
+  pub place: History<Place>,
+}
+  // A saved trial is checked against this as it's read.
+  claim @readings.is_sorted_by(reading => reading.at)
+
 pub Thermometer is Json
+
+pub fn Thermometer.new(name: Str, first_place: Place) -> Thermometer {
+  Thermometer { name, readings: [], place: History.new(first_place) }
+}
 
 pub data Trial {
   thermometers: List<Thermometer> = [],
@@ -52,6 +64,10 @@ pub fn Trial.thermometer_named(self, name: Str) -> edit Thermometer? {
 
 // From the first reading to the last.
 pub fn Trial.span(self) -> Span? {
+  claim every thermometer in @thermometers {
+    every reading in thermometer.readings { result is some(whole) and whole.has(reading.at) }
+  }
+
   Span {
     from: try @thermometers.filter_map(it => it.readings.first()?.at).min(),
     to: try @thermometers.filter_map(it => it.readings.last()?.at).max(),
@@ -63,6 +79,8 @@ pub fn Trial.span(self) -> Span? {
 pub fn Thermometer.add_readings(edit self, more: [Reading]) {
   claim every reading in old @readings { @readings.has(reading) }
   claim every reading in more { @readings.has(reading) }
+  claim every reading in @readings { (old @readings).has(reading) or more.has(reading) }
+  claim @name == old @name and @place == old @place
 
   @readings.extend(more)
   @readings.sort_by(reading => (reading.at, reading.temperature))
