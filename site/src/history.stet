@@ -32,14 +32,27 @@ pub fn History.value_at<T: Copy + Equal>(self, time: Time) -> T {
 pub fn History.has_change_at(self, time: Time) -> Bool { @changes.any(change => change.at == time) }
 
 // Changes can be added in any order. Returns false if there's already one at that time.
-pub fn History.add(edit self, time: Time, take to: T) -> ignorable Bool {
+pub fn History.add<T: Copy + Equal>(edit self, time: Time, take to: T) -> ignorable Bool {
+  from to
+
+  claim result == every change in old @changes { change.at != time }
+  claim @first == old @first
+  claim if result {
+    is_permutation(@changes, old @changes + [Change { at: time, to }])
+  } else {
+    @changes == old @changes
+  }
+
   if @has_change_at(time) { return false }
   position = @changes.find_where(change => change.at > time) else @changes.size
   @changes.insert(position, Change { at: time, to })
   true
 }
 
-pub fn History.remove(edit self, time: Time) {
+pub fn History.remove<T: Copy + Equal>(edit self, time: Time) {
+  claim @first == old @first
+  claim @changes == (old @changes).filter(change => change.at != time)
+
   position = @changes.find_where(change => change.at == time) else return
   _ = @changes.remove(position)
 }
