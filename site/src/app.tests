@@ -26,10 +26,11 @@ test "a damaged save is reported" {
   expect tab.is_visible("The trial that was saved here can't be read.")
 }
 
-test "a save whose readings are out of order isn't judged" {
+test "a save with readings out of order, or two thermometers of one name, isn't judged" {
+  (right, wrong) = each(("{helpers.at(5)}", "{helpers.at(11)}"), (`"B"`, `"A"`))
   tab = open_with(three_shelves())
   saved = tab.stored(:local, "trial") else panic("it was just stored")
-  tab.store(:local, "trial", saved.replace("{helpers.at(5)}", "{helpers.at(11)}"))
+  tab.store(:local, "trial", saved.replace(right, wrong))
   tab.reload()
   expect tab.is_visible("The trial that was saved here can't be read.")
 }

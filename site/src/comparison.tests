@@ -1,6 +1,5 @@
 import test_tabs { css }
 import ./helpers { open_with, three_shelves }
-import ./trial { Trial }
 
 with test_tabs
 
@@ -16,13 +15,15 @@ test "every spot is listed with its own figures, the best first" {
 }
 
 test "with no range there are figures, but no margins or verdicts" {
-  tab = open_with(Trial { ..three_shelves(), limits: none })
+  var fridge = three_shelves()
+  fridge.limits = none
+  tab = open_with(fridge)
   expect tab.texts(css("tbody tr"))[0] == "Top shelf 3 5.4 °C 6.6 °C – 24 9.9 °C –"
 }
 
 test "cold that was only seen while settling still rules a shelf out, and is pointed out" {
   var fridge = three_shelves()
-  fridge.thermometers[1].add_readings(helpers.series([0]))
+  fridge.add_readings("B", helpers.series([0]))
   tab = open_with(fridge)
   expect tab.count(css(".excuse")) == 1
   expect tab.texts(css("tr:has(.excuse) :is(.place, .badge)"))

@@ -1,7 +1,6 @@
 // Made-up readings whose figures are easy to work out by hand.
 import json
 import test_tabs { BrowserTab, css, open_blank_tab }
-import ./history { History }
 import ./temperature { Temperature, degree }
 import ./trial { Place, Reading, Thermometer, Trial }
 import ./wall_clock { Span, Time, minute }
@@ -36,8 +35,11 @@ pub fn logger(name: Str, place: Place, readings: [Reading]) -> Thermometer {
 
 // The dial starts at 3, and the range is 3 to 7 °C.
 pub fn trial_of(thermometers: [Thermometer]) -> Trial {
-  limits = temperature.Limits { lower: tenths(30), upper: tenths(70) }
-  Trial { thermometers, dial: History<Text>.new("3"), limits }
+  var fridge = Trial()
+  fridge.dial.first = "3"
+  fridge.limits = temperature.Limits { lower: tenths(30), upper: tenths(70) }
+  for it in thermometers { fridge.add_thermometer(it) }
+  fridge
 }
 
 // Three shelves for 30 hours at dial 3, and then 26 hours at dial 4, which is 1.5 degrees colder.

@@ -70,12 +70,13 @@ fn add_thermometer(edit fridge: Trial, entry: Entry, place: Place) {
 
   var thermometer = Thermometer(name, place)
   thermometer.add_readings(entry.readings)
-  fridge.thermometers.push(thermometer)
+  fridge.add_thermometer(thermometer)
 }
 
 // A later export may repeat an earlier one. If it contradicts it, it's from another thermometer.
 fn add_more(edit fridge: Trial, entry: Entry, name: Str) {
-  edit thermometer = fridge.thermometer_named(name) else fail Refusal.no_destination(entry.name)
+  thermometer = fridge.thermometers.first_where(it => it.name == name)
+    else fail Refusal.no_destination(entry.name)
 
   known = thermometer.readings.group_by(reading => reading.at)
   for at, pasted in entry.readings.group_by(reading => reading.at) {
@@ -84,7 +85,7 @@ fn add_more(edit fridge: Trial, entry: Entry, name: Str) {
     }
   }
 
-  thermometer.add_readings(entry.readings)
+  fridge.add_readings(name, entry.readings)
 }
 
 fn has_name(fridge: Trial, name: Str) -> Bool {

@@ -11,7 +11,7 @@ import ./trial { Place, Trial }
 import ./verdict
 import ./wall_clock
 
-live saved = storage.slot("trial", Trial {}, shows_notice: false)
+live saved = storage.slot("trial", Trial(), shows_notice: false)
 var sample_trial = sample.trial()
 
 pub live own = @saved.value
@@ -55,14 +55,12 @@ pub fn remove_note(note: Note) { change(it => notes.remove(edit it, note)) }
 pub fn set_first_dial(setting: Str) { change(it => it.dial.first = setting) }
 
 pub fn set_first_place(name: Str, place: Place) {
-  change(it => if edit it.thermometer_named(name) is some(found) { found.place.first = place })
+  change(it => notes.set_first_place(edit it, name, place))
 }
 
-pub fn remove_thermometer(name: Str) {
-  @saved.change(it => it.thermometers.retain(other => other.name != name))
-}
+pub fn remove_thermometer(name: Str) { @saved.change(it => it.remove_thermometer(name)) }
 
-pub fn erase() { @saved.set(Trial {}) }
+pub fn erase() { @saved.set(Trial()) }
 
 fn change<R: Owned>(make_change: pure fn(edit Trial) -> R) -> R {
   if @is_sample { make_change(edit @sample_trial) } else { @saved.change(make_change) }

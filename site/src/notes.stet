@@ -29,8 +29,10 @@ pub fn add(edit fridge: Trial, note: Note) -> Bool {
   match note.deed {
     :turned(dial) => fridge.dial.add(note.at, dial)
     :moved(name, place) => {
-      edit thermometer = fridge.thermometer_named(name) else return false
-      thermometer.place.add(note.at, place)
+      var places = fridge.places_of(name) else return false
+      if not places.add(note.at, place) { return false }
+      fridge.set_places(name, places)
+      true
     }
   }
 }
@@ -39,8 +41,16 @@ pub fn remove(edit fridge: Trial, note: Note) {
   match note.deed {
     :turned(_) => fridge.dial.remove(note.at)
     :moved(name, _) => {
-      edit thermometer = fridge.thermometer_named(name) else return
-      thermometer.place.remove(note.at)
+      var places = fridge.places_of(name) else return
+      places.remove(note.at)
+      fridge.set_places(name, places)
     }
   }
+}
+
+// Corrects where a thermometer was before its first move.
+pub fn set_first_place(edit fridge: Trial, name: Str, place: Place) {
+  var places = fridge.places_of(name) else return
+  places.first = place
+  fridge.set_places(name, places)
 }

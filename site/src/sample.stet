@@ -1,7 +1,6 @@
 // A made-up fortnight, to show what the page does before there are any real readings.
 import math { tau }
 import random
-import ./history { History }
 import ./temperature { Limits, degree }
 import ./trial { Place, Reading, Spot, Thermometer, Trial }
 import ./wall_clock { Time, day, hour, minute }
@@ -30,7 +29,7 @@ table climate_of(place: Place) -> Climate {
 
 pub fn trial() -> Trial {
   var fridge = noted_trial()
-  var logs = fridge.thermometers.map(_ => List<Reading>())
+  var logs = Map<Text, List<Reading>>()
   var rng = random.new(7), phase = 0.3, period = 80.0, draught = 0.0
   for i in 0..step_count {
     at: Time = start + i * step
@@ -39,32 +38,30 @@ pub fn trial() -> Trial {
     is_door_open = door_hours.any(opened => start + opened * hour + step == at)
     draught = if is_door_open { 0.9 + 0.3 * rng.float() } else { 0.62 * draught }
 
-    for which in 0..fridge.thermometers.size {
-      spot = fridge.spot_of(fridge.thermometers[which], at)
+    for thermometer in fridge.thermometers {
+      spot = fridge.spot_of(thermometer, at)
       climate = climate_of(spot.place)
       celsius = mean_at(spot, at) + climate.swing * shape(phase) + climate.draught * draught
       tenths = (10.0 * celsius + 0.2 * rng.normal()).round().to_int_clamped(-500, 500)
-      logs[which].push(Reading { at, temperature: tenths * degree / 10 })
+      logs.get_or_insert(thermometer.name, [])
+        .push(Reading { at, temperature: tenths * degree / 10 })
     }
   }
 
-  for which, log in logs { fridge.thermometers[which].add_readings(log) }
+  for name, log in logs { fridge.add_readings(name, log) }
   fridge
 }
 
 fn noted_trial() -> Trial {
-  var dial = History<Text>.new("3")
-  dial.add(start + 201 * hour, "4")
-  dial.add(start + 321 * hour, "2.5")
-  Trial {
-    thermometers: [
-      logger("Logger A", :top, detour: :door),
-      logger("Logger B", :middle),
-      logger("Logger C", :bottom, detour: :drawer),
-    ],
-    dial,
-    limits: Limits { lower: 3 * degree, upper: 7 * degree },
-  }
+  var fridge = Trial()
+  fridge.add_thermometer(logger("Logger A", :top, detour: :door))
+  fridge.add_thermometer(logger("Logger B", :middle))
+  fridge.add_thermometer(logger("Logger C", :bottom, detour: :drawer))
+  fridge.dial.first = "3"
+  fridge.dial.add(start + 201 * hour, "4")
+  fridge.dial.add(start + 321 * hour, "2.5")
+  fridge.limits = Limits { lower: 3 * degree, upper: 7 * degree }
+  fridge
 }
 
 fn logger(name: Str, home: Place, detour: Place? = none) -> Thermometer {

@@ -36,5 +36,5 @@ test "starting over erases the readings, the notes and the range" {
   tab.click("Start over")
   tab.click("Erase")
   expect tab.count(css(".sample")) == 1
-  expect tab.stored(:local, "trial") == json.encode(trial.Trial {})
+  expect tab.stored(:local, "trial") == json.encode(trial.Trial())
 }

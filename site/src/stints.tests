@@ -1,8 +1,9 @@
 import ./helpers { at, span, thermometer, trial_of, wave }
+import ./notes
 
 test "a move or a turn of the dial starts a new stint, which has to settle" {
   var fridge = trial_of([thermometer("A", :top, wave(18, 40))])
-  fridge.thermometers[0].place.add(at(360), :bottom)
+  expect notes.add(edit fridge, notes.Note { at: at(360), deed: :moved("A", :bottom) })
   fridge.dial.add(at(720), "4")
 
   stints = split(fridge, fridge.thermometers[0])
@@ -26,7 +27,7 @@ test "a room's warming and cooling isn't a fridge's cycle" {
 
 test "two readings for each time are both kept, and don't hide the cycles" {
   var fridge = trial_of([thermometer("A", :top, wave(12, 40))])
-  fridge.thermometers[0].add_readings(helpers.series(wave(12, 46)))
+  fridge.add_readings("A", helpers.series(wave(12, 46)))
   stint = split(fridge, fridge.thermometers[0])[0]
   expect stint.readings.size == 288 and stint.pattern.cycles.size == 8
 }

@@ -39,7 +39,7 @@ fn middle(cycle: Span) -> Int { cycle.from + cycle.length() / 2 }
 test "the cycles and door openings that are found are the ones that happened" {
   log = run(Rig { interval: each(1, 2, 5), lag: each(2.0, 8.0), leak: each(0.001, 0.003, 0.005) })
   var fridge = trial_of([thermometer("A", :middle, [])])
-  fridge.thermometers[0].add_readings(log.readings)
+  fridge.add_readings("A", log.readings)
   finding = findings.gather(findings.stints_of(fridge))[0]
 
   spikes = finding.stints[0].pattern.spikes

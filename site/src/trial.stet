@@ -43,14 +43,22 @@ pub fn Thermometer.new(name: Str, first_place: Place) -> Thermometer {
   Thermometer { name, readings: [], place: History.new(first_place) }
 }
 
-pub data Trial {
-  thermometers: List<Thermometer> = [],
-  dial: History<Text> = History<Text>.new(""),
-  limits: Limits? = none,
-  scale: Scale = :celsius,
+// Only the methods in this file can change the thermometers, and each says what it leaves alone.
+pub type Trial {
+  pub readonly thermometers: List<Thermometer> = [],
+  pub dial: History<Text> = History<Text>.new(""),
+  pub limits: Limits? = none,
+  pub scale: Scale = :celsius,
 }
+  // Notes and later readings find their thermometer by its name.
+  // allow(slow-guard): each thermometer is added by hand, so there are few of them.
+  claim every later in 0..@thermometers.size {
+    every earlier in 0..later { @thermometers[earlier].name != @thermometers[later].name }
+  }
 
 pub Trial is Json
+
+pub fn Trial.new() -> Trial { Trial {} }
 
 pub fn Trial.spot_of(self, thermometer: Thermometer, at: Time) -> Spot {
   Spot { place: thermometer.place.value_at(at), dial: @dial.value_at(at) }
@@ -58,8 +66,73 @@ pub fn Trial.spot_of(self, thermometer: Thermometer, at: Time) -> Spot {
 
 pub fn Trial.reading_count(self) -> Int { @thermometers.sum(it => it.readings.size) }
 
-pub fn Trial.thermometer_named(self, name: Str) -> edit Thermometer? {
-  @thermometers.first_where(it => it.name == name)
+pub fn Trial.has_thermometer(self, name: Str) -> Bool { @thermometers.any(it => it.name == name) }
+
+fn Trial.position_of(self, name: Str) -> Int? { @thermometers.find_where(it => it.name == name) }
+
+// Nothing has changed, apart from the readings or the places of the thermometer with this name.
+pub spec fn differs_only_in(name: Str, was: Trial, now: Trial) -> Bool {
+  has_same_settings(was, now)
+    and now.thermometers.size == was.thermometers.size
+    and every i, before in was.thermometers {
+      now.thermometers[i].name == before.name
+        and (before.name == name or now.thermometers[i] == before)
+    }
+}
+
+pub spec fn has_same_settings(was: Trial, now: Trial) -> Bool {
+  now.dial == was.dial and now.limits == was.limits and now.scale == was.scale
+}
+
+pub fn Trial.add_thermometer(edit self, thermometer: Thermometer) {
+  require not @has_thermometer(thermometer.name)
+  claim @thermometers == old @thermometers + [thermometer]
+  claim has_same_settings(old self, self)
+
+  @thermometers.push(thermometer)
+}
+
+pub fn Trial.remove_thermometer(edit self, name: Str) {
+  claim @thermometers == (old @thermometers).filter(it => it.name != name)
+  claim has_same_settings(old self, self)
+
+  @thermometers.retain(it => it.name != name)
+}
+
+pub fn Trial.add_readings(edit self, name: Str, more: [Reading]) {
+  require @has_thermometer(name)
+  claim differs_only_in(name, old self, self)
+  claim every i, was in old @thermometers {
+    now = @thermometers[i]
+    now.place == was.place and every reading: Reading {
+      now.readings.has(reading)
+        == (was.readings.has(reading) or (was.name == name and more.has(reading)))
+    }
+  }
+
+  position = @position_of(name) else never
+  @thermometers[position].add_readings(more)
+}
+
+// Replaces the record of where a thermometer has been.
+pub fn Trial.set_places(edit self, name: Str, places: History<Place>) {
+  claim differs_only_in(name, old self, self)
+  claim every i, was in old @thermometers {
+    now = @thermometers[i]
+    now.readings == was.readings and if was.name == name { now.place == places }
+  }
+
+  position = @position_of(name) else return
+  @thermometers[position].place = places
+}
+
+pub fn Trial.places_of(self, name: Str) -> History<Place>? {
+  claim (result is none) == not @has_thermometer(name)
+  claim every it in @thermometers {
+    if it.name == name { result == it.place }
+  }
+
+  @thermometers[try @position_of(name)].place
 }
 
 // From the first reading to the last.

@@ -37,7 +37,7 @@ test "no two figures or modes of a digital dial are one setting" {
   }
 }
 
-test "a trial with no readings has no span" { expect Trial {}.span() is none }
+test "a trial with no readings has no span" { expect Trial().span() is none }
 
 test "every trial is read back as it was saved" (fridge: Trial) {
   expect json.try_decode<Trial>(json.encode(fridge)) == fridge
