@@ -1,5 +1,6 @@
 // The turns of the dial and the moves of the thermometers, as one diary.
-import ./trial { Place, Trial }
+import ./history { Change }
+import ./trial { Place, Trial, differs_only_in }
 import ./wall_clock { Time }
 
 pub type Deed = turned(dial: Text) | moved(thermometer: Text, to: Place)
@@ -13,7 +14,38 @@ pub fn Deed.describe(self) -> Text {
   }
 }
 
+spec fn is_noted(fridge: Trial, note: Note) -> Bool {
+  match note.deed {
+    :turned(dial) => fridge.dial.changes.has(Change { at: note.at, to: dial })
+    :moved(name, place) => any it in fridge.thermometers {
+      it.name == name and it.place.changes.has(Change { at: note.at, to: place })
+    }
+  }
+}
+
+// Both are about the dial, or about one thermometer, at the same time.
+spec fn clash(one: Note, other: Note) -> Bool {
+  one.at == other.at and match one.deed {
+    :turned(_) => other.deed is :turned(_)
+    :moved(name, _) => other.deed is :moved(other_name, _) and other_name == name
+  }
+}
+
+spec fn differs_only_in_notes(was: Trial, now: Trial) -> Bool {
+  (now.dial.first, now.limits, now.scale) == (was.dial.first, was.limits, was.scale)
+    and now.thermometers.size == was.thermometers.size
+    and every i, before in was.thermometers {
+      after = now.thermometers[i]
+      after.name == before.name
+        and after.readings == before.readings
+        and after.place.first == before.place.first
+    }
+}
+
 pub fn in_order(fridge: Trial) -> List<Note> {
+  claim every note: Note { result.has(note) == is_noted(fridge, note) }
+  claim result.is_sorted_by(note => note.at)
+
   var all = fridge.dial.changes.map(turn => Note { at: turn.at, deed: :turned(turn.to) })
   for thermometer in fridge.thermometers {
     for move in thermometer.place.changes {
@@ -26,6 +58,19 @@ pub fn in_order(fridge: Trial) -> List<Note> {
 
 // Returns false if the thermometer has gone, or the same thing already has a note for that time.
 pub fn add(edit fridge: Trial, note: Note) -> Bool {
+  claim result == match note.deed {
+    :turned(_) => old fridge.dial.changes.all(turn => turn.at != note.at)
+    :moved(name, _) => any it in old fridge.thermometers {
+      it.name == name and it.place.changes.all(move => move.at != note.at)
+    }
+  }
+
+  claim every other: Note {
+    is_noted(fridge, other) == (is_noted(old fridge, other) or (result and other == note))
+  }
+
+  claim differs_only_in_notes(old fridge, fridge)
+
   match note.deed {
     :turned(dial) => fridge.dial.add(note.at, dial)
     :moved(name, place) => {
@@ -38,6 +83,12 @@ pub fn add(edit fridge: Trial, note: Note) -> Bool {
 }
 
 pub fn remove(edit fridge: Trial, note: Note) {
+  claim every other: Note {
+    is_noted(fridge, other) == (is_noted(old fridge, other) and not clash(note, other))
+  }
+
+  claim differs_only_in_notes(old fridge, fridge)
+
   match note.deed {
     :turned(_) => fridge.dial.remove(note.at)
     :moved(name, _) => {
@@ -50,6 +101,16 @@ pub fn remove(edit fridge: Trial, note: Note) {
 
 // Corrects where a thermometer was before its first move.
 pub fn set_first_place(edit fridge: Trial, name: Str, place: Place) {
+  claim differs_only_in(name, old fridge, fridge)
+  claim every i, was in old fridge.thermometers {
+    now = fridge.thermometers[i]
+    now.readings == was.readings and now.place.changes == was.place.changes
+  }
+
+  claim every it in fridge.thermometers {
+    if it.name == name { it.place.first == place }
+  }
+
   var places = fridge.places_of(name) else return
   places.first = place
   fridge.set_places(name, places)
