@@ -43,8 +43,64 @@ pub fn destinations(fridge: Trial) -> List<Destination> {
   all
 }
 
+spec fn is_for(entry: Entry, name: Str) -> Bool {
+  match entry.destination {
+    some(:new(_)) => unicode.trim(entry.name) == name
+    some(:more_from(owner)) => owner == name
+    else => false
+  }
+}
+
+spec fn has_reading(fridge: Trial, name: Str, reading: Reading) -> Bool {
+  any it in fridge.thermometers { it.name == name and it.readings.has(reading) }
+}
+
+spec fn keeps_places(was: Trial, now: Trial) -> Bool {
+  was.thermometers.size <= now.thermometers.size and every i, before in was.thermometers {
+    now.thermometers[i].name == before.name and now.thermometers[i].place == before.place
+  }
+}
+
+// A new thermometer is where the owner said that it was, and hasn't been moved.
+spec fn is_placed(entry: Entry, fridge: Trial) -> Bool {
+  if entry.destination is some(:new(place)) {
+    any it in fridge.thermometers {
+      is_for(entry, it.name) and it.place.first == place and it.place.changes.is_empty()
+    }
+  } else {
+    true
+  }
+}
+
 // Returns the trial with all of the entries, or fails. `dial` is needed for its first readings.
 pub fn with_entries(take fridge: Trial, entries: [Entry], dial: Str) -> Trial fails Refusal {
+  // Each thermometer has the readings that it had, those that were given for it, and no others.
+  claim if succeeds {
+    every name: Text {
+      every reading: Reading {
+        has_reading(result, name, reading)
+          == (has_reading(old fridge, name, reading)
+            or any entry in entries { is_for(entry, name) and entry.readings.has(reading) })
+      }
+    }
+  }
+
+  claim if succeeds {
+    every entry in entries { entry.destination is not none and is_placed(entry, result) }
+  }
+
+  // The notes and the range stay as they were, and so does the setting of any earlier reading.
+  claim if succeeds {
+    keeps_places(old fridge, result)
+      and result.dial.changes == old fridge.dial.changes
+      and result.limits == old fridge.limits
+      and if old fridge.thermometers.is_empty() {
+        trial.dial_setting(dial) == result.dial.first
+      } else {
+        result.dial.first == old fridge.dial.first
+      }
+  }
+
   if entries.all(entry => entry.destination == :left_out) { fail Refusal.nothing_to_add }
   is_first = fridge.thermometers.is_empty()
   for entry in entries {
@@ -64,6 +120,9 @@ pub fn with_entries(take fridge: Trial, entries: [Entry], dial: Str) -> Trial fa
 }
 
 fn add_thermometer(edit fridge: Trial, entry: Entry, place: Place) {
+  spec trimmed = unicode.trim(entry.name)
+  claim fails == (trimmed.is_empty() or has_name(old fridge, trimmed))
+
   name = unicode.trim(entry.name)
   if name.is_empty() { fail Refusal.no_name }
   if has_name(fridge, name) { fail Refusal.name_taken(name) }
@@ -75,6 +134,15 @@ fn add_thermometer(edit fridge: Trial, entry: Entry, place: Place) {
 
 // A later export may repeat an earlier one. If it contradicts it, it's from another thermometer.
 fn add_more(edit fridge: Trial, entry: Entry, name: Str) {
+  // Readings that it already has, or that are for new times, are never refused.
+  claim every it in old fridge.thermometers {
+    agrees = every pasted in entry.readings {
+      it.readings.has(pasted) or it.readings.all(earlier => earlier.at != pasted.at)
+    }
+
+    if it.name == name and agrees { succeeds }
+  }
+
   thermometer = fridge.thermometers.first_where(it => it.name == name)
     else fail Refusal.no_destination(entry.name)
 
