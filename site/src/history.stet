@@ -29,6 +29,18 @@ pub fn History.value_at<T: Copy + Equal>(self, time: Time) -> T {
   @changes[latest].to
 }
 
+// When the value that it has at this time gives way to a different one, if it ever does.
+pub fn History.held_until<T: Copy + Equal>(self, time: Time) -> Time? {
+  claim every later: Time {
+    if time <= later and (result is not some(end) or later < end) { @value_at(later) == @value_at(time) }
+  }
+
+  claim if result is some(end) { time < end and @value_at(end) != @value_at(time) }
+
+  held = @value_at(time)
+  @changes.first_where(change => change.at > time and change.to != held)?.at
+}
+
 pub fn History.has_change_at(self, time: Time) -> Bool { @changes.any(change => change.at == time) }
 
 // Changes can be added in any order. Returns false if there's already one at that time.

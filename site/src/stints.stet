@@ -4,7 +4,7 @@ import ./cycles
 import ./doors
 import ./statistics
 import ./trial { Reading, Spot, Thermometer, Trial }
-import ./wall_clock { Span, hour }
+import ./wall_clock { Span, Time, hour }
 
 // How long a thermometer or the fridge is given to reach its new temperature after a change.
 pub const settling_time = 3 * hour
@@ -17,9 +17,22 @@ pub type Stint {
   pub readonly pattern: Pattern,
 }
   claim @readings.size > 0
+  claim @readings.is_sorted_by(reading => reading.at)
 
 // `longest_step` is the most time between two readings that isn't a gap.
 pub data Pattern { spikes: List<Span> = [], cycles: List<Span> = [], longest_step: Int }
+
+pub spec fn stays_at(
+  trial: Trial,
+  thermometer: Thermometer,
+  spot: Spot,
+  from: Int,
+  to: Int,
+) -> Bool {
+  every time: Time {
+    if from <= time <= to { trial.spot_of(thermometer, time) == spot }
+  }
+}
 
 pub fn split(trial: Trial, thermometer: Thermometer) -> List<Stint> {
   // No reading is lost, repeated or made up.
@@ -30,12 +43,18 @@ pub fn split(trial: Trial, thermometer: Thermometer) -> List<Stint> {
     every reading in stint.readings { trial.spot_of(thermometer, reading.at) == stint.spot }
   }
 
+  // The thermometer didn't leave between two readings either.
+  claim every stint in result {
+    stays_at(trial, thermometer, stint.spot, stint.span().from, stint.span().to)
+  }
+
   readings = thermometer.readings[..]
   var stints = List<Stint>(), start = 0
   while start < readings.size {
     spot = trial.spot_of(thermometer, readings[start].at)
+    leaves_at = trial.stays_until(thermometer, readings[start].at)
     var end = start + 1
-    while end < readings.size and trial.spot_of(thermometer, readings[end].at) == spot { end += 1 }
+    while end < readings.size and readings[end].at < leaves_at { end += 1 }
 
     stay = readings[start..end]
     pattern = pattern_of(stay, spot)

@@ -1,9 +1,9 @@
 import ./helpers { at, span, thermometer, trial_of, wave }
-import ./notes
+import ./notes { Deed, Note }
 
 test "a move or a turn of the dial starts a new stint, which has to settle" {
   var fridge = trial_of([thermometer("A", :top, wave(18, 40))])
-  expect notes.add(edit fridge, notes.Note { at: at(360), deed: :moved("A", :bottom) })
+  expect notes.add(edit fridge, Note { at: at(360), deed: :moved("A", :bottom) })
   fridge.dial.add(at(720), "4")
 
   stints = split(fridge, fridge.thermometers[0])
@@ -18,6 +18,16 @@ test "a note that changes nothing doesn't cut the readings" {
   var fridge = trial_of([thermometer("A", :top, wave(6, 40))])
   fridge.dial.add(at(100), "3")
   expect split(fridge, fridge.thermometers[0]).size == 1
+}
+
+test "a move or a turn that's undone before the next reading still has to settle" {
+  (away, back) =
+    each((Deed.turned("5"), Deed.turned("3")), (Deed.moved("A", :outside), Deed.moved("A", :top)))
+  var fridge = trial_of([thermometer("A", :top, wave(12, 40))])
+  expect notes.add(edit fridge, Note { at: at(361), deed: away })
+  expect notes.add(edit fridge, Note { at: at(364), deed: back })
+  expect split(fridge, fridge.thermometers[0]).map(stint => stint.pattern.cycles)
+    == [[span(210, 270), span(270, 330)], [span(570, 630), span(630, 690)]]
 }
 
 test "a room's warming and cooling isn't a fridge's cycle" {

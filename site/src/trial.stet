@@ -64,6 +64,17 @@ pub fn Trial.spot_of(self, thermometer: Thermometer, at: Time) -> Spot {
   Spot { place: thermometer.place.value_at(at), dial: @dial.value_at(at) }
 }
 
+// When a thermometer leaves the spot that it's in at this time, if it ever does.
+pub fn Trial.stays_until(self, thermometer: Thermometer, at: Time) -> Int {
+  claim result > at
+  claim every later: Time {
+    if at <= later < result { @spot_of(thermometer, later) == @spot_of(thermometer, at) }
+  }
+
+  forever = Int.max_value()
+  min(thermometer.place.held_until(at) else forever, @dial.held_until(at) else forever)
+}
+
 pub fn Trial.reading_count(self) -> Int { @thermometers.sum(it => it.readings.size) }
 
 pub fn Trial.has_thermometer(self, name: Str) -> Bool { @thermometers.any(it => it.name == name) }
