@@ -14,13 +14,13 @@ const longest_cycle = 8 * hour
 // With fewer readings than this, a cycle's lowest point could easily fall between two of them.
 const fewest_readings = 6
 
-pub fn find(readings: [Reading], spikes: [Span]) -> List<Span> {
-  interval = statistics.interval(readings) else return []
+// `step` is the most time between two readings that isn't a gap.
+pub fn find(readings: [Reading], spikes: [Span], step: Int) -> List<Span> {
   usual_swing = statistics.when_quiet(readings, statistics.swing) else return []
   turn = max(least_turn, usual_swing * 2 / 5)
 
   var swings = List<List<Reading>>()
-  for run in unbroken_runs(readings, spikes, longest_step(interval)) {
+  for run in unbroken_runs(readings, spikes, step) {
     lows = low_points(run, turn)
     for i in 1..lows.size { swings.push(run[lows[i - 1]..lows[i] + 1]) }
   }

@@ -1,39 +1,49 @@
 import random
 import ./helpers { at, series, span, wave }
 
+fn found(readings: [Reading], spikes: [Span]) -> List<Span> {
+  find(readings, spikes, longest_step(statistics.interval(readings) else 0))
+}
+
+test longest_step {
+  10  => 300
+  120 => 300
+  300 => 750
+}
+
 test "a cycle runs from low to low, and the halves at each end don't count" {
-  expect find(series(wave(3, 40)), []) == [span(30, 90), span(90, 150)]
+  expect found(series(wave(3, 40)), []) == [span(30, 90), span(90, 150)]
 }
 
 test "too few readings, or level ones, have no cycles" {
-  expect find(series(List.filled(each(0, 1, 2, 500), 40)), []) == []
+  expect found(series(List.filled(each(0, 1, 2, 500), 40)), []) == []
 }
 
 test "a cycle with a door opening in it isn't complete" {
-  expect find(series(wave(4, 40)), [span(110, 125)]) == [span(30, 90), span(150, 210)]
+  expect found(series(wave(4, 40)), [span(110, 125)]) == [span(30, 90), span(150, 210)]
 }
 
 test "a cycle may miss one reading, but not two" {
   var readings = series(wave(4, 40))
   readings.retain(reading => reading.at != at(115))
-  expect find(readings, []).size == 3
+  expect found(readings, []).size == 3
   readings.retain(reading => reading.at != at(120))
-  expect find(readings, []) == [span(30, 90), span(150, 210)]
+  expect found(readings, []) == [span(30, 90), span(150, 210)]
 }
 
 test "readings that are too far apart show no complete cycles" {
   step = each(15, 30)
-  expect find(series(wave(48, 40)).filter(it => it.at % (step * minute) == 0), []) == []
+  expect found(series(wave(48, 40)).filter(it => it.at % (step * minute) == 0), []) == []
 }
 
 test "a little noise neither adds cycles nor hides them" (seed: u32) {
   var rng = random.new(seed)
-  expect find(series(wave(24, 40).map(value => value + rng.below(3) - 1)), []).size == 23
+  expect found(series(wave(24, 40).map(value => value + rng.below(3) - 1)), []).size == 23
 }
 
 test "a week of noise alone has no cycles" {
   var rng = random.new(each(0..8))
   spread = each(0.3, 0.4, 0.5, 0.7, 1.0, 3.0, 10.0)
   noise = List.filled_by(2016, _ => (40.0 + spread * rng.normal()).round().to_int_clamped(0, 99))
-  expect find(series(noise), []).size == 0
+  expect found(series(noise), []).size == 0
 }

@@ -74,7 +74,7 @@ fn pattern_of(readings: [Reading], spot: Spot) -> Pattern {
 
   spikes = doors.find(trace)
   trace.retain(reading => reading.at >= readings[0].at + settling_time)
-  Pattern { spikes, cycles: cycles.find(trace, spikes), longest_step }
+  Pattern { spikes, cycles: cycles.find(trace, spikes, longest_step), longest_step }
 }
 
 pub fn Stint.span(self) -> Span {

@@ -41,3 +41,12 @@ test "two readings for each time are both kept, and don't hide the cycles" {
   stint = split(fridge, fridge.thermometers[0])[0]
   expect stint.readings.size == 288 and stint.pattern.cycles.size == 8
 }
+
+test "a cycle isn't complete if the timeline shows a gap in it" {
+  // Most of the readings are a minute apart, but only while it's settling.
+  early = List.filled_by(180, i => Reading { at: at(i), temperature: helpers.tenths(52) })
+  later = helpers.series(wave(7, 40)).filter(it => it.at >= at(180) and it.at != at(295))
+  fridge = trial_of([helpers.logger("A", :top, early + later)])
+  pattern = split(fridge, fridge.thermometers[0])[0].pattern
+  expect pattern.longest_step == 300 and pattern.cycles == [span(210, 270), span(330, 390)]
+}
