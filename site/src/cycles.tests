@@ -20,7 +20,8 @@ test "too few readings, or level ones, have no cycles" {
 }
 
 test "a cycle with a door opening in it isn't complete" {
-  expect found(series(wave(4, 40)), [span(110, 125)]) == [span(30, 90), span(150, 210)]
+  expect found(series(wave(4, 40)), [each(span(110, 125), span(111, 114))])
+    == [span(30, 90), span(150, 210)]
 }
 
 test "a cycle may miss one reading, but not two" {

@@ -32,7 +32,9 @@ pub fn History.value_at<T: Copy + Equal>(self, time: Time) -> T {
 // When the value that it has at this time gives way to a different one, if it ever does.
 pub fn History.held_until<T: Copy + Equal>(self, time: Time) -> Time? {
   claim every later: Time {
-    if time <= later and (result is not some(end) or later < end) { @value_at(later) == @value_at(time) }
+    if time <= later and (result is not some(end) or later < end) {
+      @value_at(later) == @value_at(time)
+    }
   }
 
   claim if result is some(end) { time < end and @value_at(end) != @value_at(time) }

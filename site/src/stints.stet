@@ -18,9 +18,19 @@ pub type Stint {
 }
   claim @readings.size > 0
   claim @readings.is_sorted_by(reading => reading.at)
+  claim has_only_complete_cycles(@pattern, @readings)
 
 // `longest_step` is the most time between two readings that isn't a gap.
 pub data Pattern { spikes: List<Span> = [], cycles: List<Span> = [], longest_step: Int }
+
+// Each cycle lies within the readings, after three hours of settling.
+spec fn has_only_complete_cycles(pattern: Pattern, readings: [Reading]) -> Bool {
+  every cycle in pattern.cycles {
+    readings[0].at + 3 * hour <= cycle.from
+      and cycle.to <= readings[readings.size - 1].at
+      and cycles.is_complete(cycle, readings, pattern.spikes, pattern.longest_step)
+  }
+}
 
 pub spec fn stays_at(
   trial: Trial,
@@ -66,15 +76,31 @@ pub fn split(trial: Trial, thermometer: Thermometer) -> List<Stint> {
 }
 
 fn pattern_of(readings: [Reading], spot: Spot) -> Pattern {
-  // The shape is traced through one reading for each time.
-  var trace = readings.list()
-  trace.dedup_by(reading => reading.at)
+  proved require readings.size > 0 and readings.is_sorted_by(reading => reading.at)
+  claim has_only_complete_cycles(result, readings)
+
+  var trace = one_for_each_time(readings)
   longest_step = cycles.longest_step(statistics.interval(trace) else 0)
   if spot.place == :outside { return Pattern { longest_step } }
 
   spikes = doors.find(trace)
   trace.retain(reading => reading.at >= readings[0].at + settling_time)
+  prove every reading in readings { reading.at <= readings[readings.size - 1].at }
+  prove every reading in trace { readings.has(reading) }
   Pattern { spikes, cycles: cycles.find(trace, spikes, longest_step), longest_step }
+}
+
+// The shape is traced through these.
+fn one_for_each_time(readings: [Reading]) -> List<Reading> {
+  proved require readings.is_sorted_by(reading => reading.at)
+  claim every reading in result { readings.has(reading) }
+  claim every later in 0..result.size {
+    every earlier in 0..later { result[earlier].at < result[later].at }
+  }
+
+  var trace = readings.list()
+  trace.dedup_by(reading => reading.at)
+  trace
 }
 
 pub fn Stint.span(self) -> Span {
