@@ -25,6 +25,10 @@ pub type Finding {
   }
   // Two thermometers on one shelf see the same cycles, and none is counted twice.
   claim are_apart(@cycles)
+  // That's the only reason for a cycle not to count.
+  claim every stint in @stints {
+    every cycle in stint.pattern.cycles { @cycles.any(counted => counted.overlaps(cycle)) }
+  }
   claim @spot.place != :outside
 
 spec fn are_apart(spans: [Span]) -> Bool {
@@ -40,6 +44,12 @@ spec fn was_taken_at(trial: Trial, reading: Reading, spot: Spot) -> Bool {
 }
 
 pub fn stints_of(trial: Trial) -> List<Stint> {
+  claim every stint in result {
+    every cycle in stint.pattern.cycles {
+      any thermometer in trial.thermometers { stints.saw_whole(trial, thermometer, cycle, stint) }
+    }
+  }
+
   claim every stint in result {
     every reading in stint.readings { was_taken_at(trial, reading, stint.spot) }
   }
@@ -63,6 +73,11 @@ pub fn gather(all: [Stint]) -> List<Finding> {
 
   claim every finding in result {
     finding.stints == all.filter(stint => stint.spot == finding.spot)
+  }
+
+  // Each spot has just one finding.
+  claim every later in 0..result.size {
+    every earlier in 0..later { result[earlier].spot != result[later].spot }
   }
 
   var spots = List<Spot>()
@@ -106,9 +121,19 @@ fn highest(own: [Stint], phase: stints.Phase) -> Reading? {
 fn without_overlaps(spans: [Span]) -> List<Span> {
   claim are_apart(result)
   claim every span in result { spans.has(span) }
+  claim every span in spans {
+    span.to <= span.from or result.any(kept => kept.overlaps(span))
+  }
 
   var kept = List<Span>(), free_from = 0
-  for span in spans.sorted_by(it => it.to) {
+  by_end = spans.sorted_by(it => it.to)
+  for i, span in by_end {
+    invariant free_from == 0 or kept.any(it => it.from < it.to and it.to == free_from)
+    invariant every later in by_end[i..] { free_from <= later.to }
+    invariant every done in by_end[..i] {
+      done.to <= done.from or kept.any(it => it.overlaps(done))
+    }
+
     if free_from <= span.from < span.to {
       kept.push(span)
       free_from = span.to

@@ -32,16 +32,21 @@ spec fn has_only_complete_cycles(pattern: Pattern, readings: [Reading]) -> Bool 
   }
 }
 
-pub spec fn stays_at(
-  trial: Trial,
-  thermometer: Thermometer,
-  spot: Spot,
-  from: Int,
-  to: Int,
-) -> Bool {
+spec fn stays_at(trial: Trial, thermometer: Thermometer, spot: Spot, from: Int, to: Int) -> Bool {
   every time: Time {
     if from <= time <= to { trial.spot_of(thermometer, time) == spot }
   }
+}
+
+// It was at the stint's spot for all of the cycle and the three hours before, and its own readings
+// show that the cycle is complete.
+pub spec fn saw_whole(trial: Trial, thermometer: Thermometer, cycle: Span, stint: Stint) -> Bool {
+  opaque
+
+  stays_at(trial, thermometer, stint.spot, cycle.from - 3 * hour, cycle.to)
+    and cycles.is_complete(
+      cycle, thermometer.readings, stint.pattern.spikes, stint.pattern.longest_step,
+    )
 }
 
 pub fn split(trial: Trial, thermometer: Thermometer) -> List<Stint> {
@@ -58,6 +63,10 @@ pub fn split(trial: Trial, thermometer: Thermometer) -> List<Stint> {
     stays_at(trial, thermometer, stint.spot, stint.span().from, stint.span().to)
   }
 
+  claim every stint in result {
+    every cycle in stint.pattern.cycles { saw_whole(trial, thermometer, cycle, stint) }
+  }
+
   readings = thermometer.readings[..]
   var stints = List<Stint>(), start = 0
   while start < readings.size {
@@ -68,11 +77,19 @@ pub fn split(trial: Trial, thermometer: Thermometer) -> List<Stint> {
 
     stay = readings[start..end]
     pattern = pattern_of(stay, spot)
-    stints.push(Stint { thermometer: thermometer.name, spot, readings: stay, pattern })
+    stint = Stint { thermometer: thermometer.name, spot, readings: stay, pattern }
+    proof stint_saw_whole(trial, thermometer, stint)
+    stints.push(stint)
     start = end
   }
 
   stints
+}
+
+proof fn stint_saw_whole(trial: Trial, thermometer: Thermometer, stint: Stint) {
+  require stays_at(trial, thermometer, stint.spot, stint.span().from, stint.span().to)
+  require every reading in stint.readings { thermometer.readings.has(reading) }
+  claim every cycle in stint.pattern.cycles { saw_whole(trial, thermometer, cycle, stint) }
 }
 
 fn pattern_of(readings: [Reading], spot: Spot) -> Pattern {

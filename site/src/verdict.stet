@@ -1,5 +1,6 @@
 // Judges each spot against the vet's range, and picks the one with the most margin.
 import ./findings { Finding }
+import ./stints
 import ./temperature { Limits }
 import ./trial { Spot, Trial }
 
@@ -36,6 +37,7 @@ pub fn margin(finding: Finding, limits: Limits) -> Int? {
 // with the same margin, the one that stayed further from the lower limit comes first.
 pub fn ranking(all: [Finding], limits: Limits) -> List<Finding> {
   claim is_permutation(result, all.filter(finding => standing(finding, limits) == :in_range))
+  claim every finding in result { all.has(finding) }
   claim every finding in result {
     (margin(finding, limits) else 0) <= (margin(result[0], limits) else 0)
   }
@@ -49,6 +51,21 @@ pub proof fn advice_is_safe(trial: Trial, limits: Limits) {
   claim if findings.stints_of(trial) returns all {
     every advised in ranking(findings.gather(all), limits) {
       was_never_too_cold(trial, advised.spot, limits) and advised.cycles.size >= 20
+    }
+  }
+}
+
+// Nor may the count be made up with a cycle that wasn't seen whole at that very spot.
+pub proof fn advice_rests_on_complete_cycles(trial: Trial, limits: Limits) {
+  claim if findings.stints_of(trial) returns all {
+    every advised in ranking(findings.gather(all), limits) {
+      every cycle in advised.cycles {
+        any stint in all {
+          stint.spot == advised.spot
+            and stint.pattern.cycles.has(cycle)
+            and any it in trial.thermometers { stints.saw_whole(trial, it, cycle, stint) }
+        }
+      }
     }
   }
 }
