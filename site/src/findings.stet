@@ -23,6 +23,16 @@ pub type Finding {
   claim every stint in @stints {
     every reading in stint.readings { @coldest.temperature <= reading.temperature }
   }
+  claim every stint in @stints {
+    every reading in stint.readings {
+      if stint.is_steady(reading) {
+        @warmest is some(top) and reading.temperature <= top.temperature
+      }
+    }
+  }
+  claim if @warmest is some(top) {
+    any stint in @stints { stint.readings.has(top) and stint.is_steady(top) }
+  }
   // Two thermometers on one shelf see the same cycles, and none is counted twice.
   claim are_apart(@cycles)
   // That's the only reason for a cycle not to count.

@@ -141,7 +141,15 @@ pub fn Stint.nearest(self, at: Int) -> Reading {
 
 pub type Phase = settling | door_open | steady
 
+// It was taken after three hours of settling, and outside every spike that was found.
+pub spec fn Stint.is_steady(self, reading: Reading) -> Bool {
+  reading.at - @readings[0].at >= 3 * hour
+    and every spike in @pattern.spikes { reading.at <= spike.from or spike.to < reading.at }
+}
+
 pub fn Stint.phase_of(self, reading: Reading) -> Phase {
+  claim (result == :steady) == @is_steady(reading)
+
   if doors.is_during(@pattern.spikes, reading) { return :door_open }
   if @is_settling(reading) { :settling } else { :steady }
 }

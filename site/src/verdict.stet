@@ -22,14 +22,39 @@ pub fn standing(finding: Finding, limits: Limits) -> Standing {
   claim (result == :in_range)
     == (finding.cycles.size >= 20 and margin(finding, limits) is some(room) and room >= 0)
 
+  claim (result == :too_warm)
+    == (result != :too_cold and any stint in finding.stints {
+      any reading in stint.readings {
+        stint.is_steady(reading) and reading.temperature > limits.upper
+      }
+    })
+
   if finding.coldest.temperature < limits.lower { return :too_cold }
   warmest = finding.warmest?.temperature else return :too_few_cycles
   if warmest > limits.upper { return :too_warm }
   if finding.cycles.size < fewest_cycles { :too_few_cycles } else { :in_range }
 }
 
+// Every reading is this far above the lower limit, and every steady one as far below the upper.
+spec fn has_room(finding: Finding, limits: Limits, room: Int) -> Bool {
+  every stint in finding.stints {
+    every reading in stint.readings {
+      reading.temperature >= limits.lower + room
+        and (not stint.is_steady(reading) or reading.temperature <= limits.upper - room)
+    }
+  }
+}
+
 // The room that was left to the nearer limit, which is negative if a limit was passed.
 pub fn margin(finding: Finding, limits: Limits) -> Int? {
+  claim if result is some(room) {
+    has_room(finding, limits, room) and not has_room(finding, limits, room + 1)
+  }
+
+  claim (result is none) == every stint in finding.stints {
+    every reading in stint.readings { not stint.is_steady(reading) }
+  }
+
   min(finding.coldest.temperature - limits.lower, limits.upper - try finding.warmest?.temperature)
 }
 
@@ -42,8 +67,19 @@ pub fn ranking(all: [Finding], limits: Limits) -> List<Finding> {
     (margin(finding, limits) else 0) <= (margin(result[0], limits) else 0)
   }
 
+  claim every later in 0..result.size {
+    every earlier in 0..later { is_as_good(result[earlier], result[later], limits) }
+  }
+
   suitable = all.filter(finding => standing(finding, limits) == :in_range)
   suitable.sorted_by(finding => (-(margin(finding, limits) else 0), -finding.coldest.temperature))
+}
+
+spec fn is_as_good(one: Finding, other: Finding, limits: Limits) -> Bool {
+  margin(one, limits) is some(room)
+    and margin(other, limits) is some(other_room)
+    and (room > other_room
+      or (room == other_room and one.coldest.temperature >= other.coldest.temperature))
 }
 
 // The harm that must never happen, all the way from what the owner entered to what she's advised.
