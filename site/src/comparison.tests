@@ -1,5 +1,6 @@
+import csv
 import test_tabs { css }
-import ./helpers { open_with, three_shelves }
+import ./helpers { headline, open_with, thermometer, three_shelves, trial_of, wave }
 
 with test_tabs
 
@@ -49,4 +50,32 @@ test "the download has the same figures, and the range" {
   text = tab.downloads()[0].text()
   expect text.lines().size == 7
   expect text.lines()[1] == "Middle shelf,3,In range,24,1.2 °C,4.2 °C,5.4 °C,8.7 °C,3.0 °C,7.0 °C"
+}
+
+test "the download lists every spot in the table's order, under the right headings" {
+  tab = open_with(three_shelves())
+  tab.click("°F")
+  tab.click("Download for your vet")
+  expect csv.rows(tab.downloads()[0].text(), ',').map(cells => cells.join("|")) == [
+    "Shelf|Dial|Verdict|Complete cycles|Margin|Coldest|Warmest|Door spike|Lower limit|Upper limit",
+    "Middle shelf|3|In range|24|2.16 °F|39.56 °F|41.72 °F|47.66 °F|37.4 °F|44.6 °F",
+    "Top shelf|4|In range|22|1.62 °F|39.02 °F|41.18 °F||37.4 °F|44.6 °F",
+    "Top shelf|3|In range|24|0.72 °F|41.72 °F|43.88 °F|49.82 °F|37.4 °F|44.6 °F",
+    "Bottom shelf|3|Too cold|24|−0.18 °F|37.22 °F|39.92 °F|45.86 °F|37.4 °F|44.6 °F",
+    "Middle shelf|4|Too cold|22|−0.54 °F|36.86 °F|39.02 °F||37.4 °F|44.6 °F",
+    "Bottom shelf|4|Too cold|22|−2.34 °F|35.06 °F|37.22 °F||37.4 °F|44.6 °F",
+  ]
+}
+
+test "the table agrees with the advice in a tie, and a wide margin can't make up for few cycles" {
+  tab = open_with(trial_of([
+    thermometer("A", :middle, wave(8, 44)),
+    thermometer("B", :drawer, wave(24, 29)),
+    thermometer("C", :door, wave(24, 70)),
+    thermometer("D", :bottom, wave(24, 35)),
+    thermometer("E", :top, wave(24, 53)),
+  ]))
+  expect headline(tab) == "Top shelf at dial 3"
+  expect tab.texts(css("tbody .place"))
+    == ["Top shelf", "Bottom shelf", "Middle shelf", "Door rack", "Salad drawer"]
 }

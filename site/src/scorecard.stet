@@ -25,14 +25,42 @@ pub data Row {
 
 pub Row is fields.Fields
 
-// The spots that can be recommended come first, in their ranking.
+spec fn describes(row: Row, finding: Finding, limits: Limits?) -> Bool {
+  (row.place == finding.spot.place and row.dial == finding.spot.dial)
+    and (row.coldest == finding.coldest.temperature and row.warmest == finding.warmest?.temperature)
+    and row.cycles == finding.cycles.size
+    and match limits {
+      some(range) => row.margin == verdict.margin(finding, range)
+        and row.standing == verdict.standing(finding, range)
+      none => row.margin is none and row.standing is none
+    }
+}
+
 pub fn rows(all: [Finding], limits: Limits?) -> List<Row> {
-  all
+  claim result.size == all.size
+  claim every finding in all {
+    any row in result { describes(row, finding, limits) }
+  }
+
+  // The spots that can be recommended come first, in their ranking, and no other is "In range".
+  claim if limits is some(range) {
+    ranked = verdict.ranking(all, range)
+    every i, row in result {
+      if i < ranked.size { describes(row, ranked[i], limits) } else { row.standing != :in_range }
+    }
+  }
+
+  ranked = if limits is some(range) { verdict.ranking(all, range) } else { [] }
+  others = all
+    .filter(finding => limits is not some(range) or verdict.standing(finding, range) != :in_range)
     .map(finding => row_of(finding, limits))
     .sorted_by(row => (Int(row.standing else :in_range), -(row.margin else 0), -row.coldest))
+  ranked.map(finding => row_of(finding, limits)) + others
 }
 
 fn row_of(finding: Finding, limits: Limits?) -> Row {
+  claim describes(result, finding, limits)
+
   Row {
     place: finding.spot.place,
     dial: finding.spot.dial,
