@@ -1,0 +1,188 @@
+// The proofs stop short of the controls and the views. So this works the page as an owner would,
+// and compares what it shows with plain lists of what she entered.
+import random
+import test_tabs { BrowserTab, css }
+import ./helpers { at, headline, open_with, thermometer, trial_of, wave }
+
+with test_tabs
+
+// There are few of each, so that steps often meet at the same thermometer, spot or minute.
+type Name = red | blue
+type Dial = low | high
+
+table Shelf | label: Str {
+  top       | "Top shelf"
+  middle    | "Middle shelf"
+  room      | "Outside the fridge"
+}
+
+table When   | minutes: Int {
+  early      | 61
+  just_after | 62
+  late       | 1622
+}
+
+type Step =
+  | paste_cold(Name, When)
+  | turn(When, Dial)
+  | move(Name, When, Shelf)
+  | unturn
+  | unmove
+  | first_dial(Dial)
+  | first_shelf(Name, Shelf)
+  | raise_limit
+  | reload
+
+data Taken { name: Name, minutes: Int, tenths: Int }
+
+// The first setting and shelves are notes at minute 0.
+data Model {
+  taken: List<Taken> = [],
+  turns: List<(Int, Dial)> = [(0, :low)],
+  moves: List<(Int, Name, Shelf)> = [(0, :red, :top), (0, :blue, :middle)],
+  lower: Int = 30,
+}
+
+fn degrees(tenths: Int) -> Text { "{tenths / 10}.{tenths % 10}" }
+
+fn Model.temperatures_by_spot(self) -> Map<(Shelf, Dial), List<Int>> {
+  var found = Map<(Shelf, Dial), List<Int>>()
+  for reading in @taken {
+    turns = @turns.filter(it => it.0 <= reading.minutes)
+    moves = @moves.filter(it => it.0 <= reading.minutes and it.1 == reading.name)
+    (_, dial) = turns.max_by(it => it.0) else panic("there's a first setting")
+    (_, _, shelf) = moves.max_by(it => it.0) else panic("there's a first shelf")
+    if shelf != :room { found.get_or_insert((shelf, dial), []).push(reading.tenths) }
+  }
+
+  found
+}
+
+fn Model.apply(edit self, step: Step, tab: BrowserTab) {
+  match step {
+    :paste_cold(name, when) => {
+      tenths = 20 + 3 * Int(name) + Int(when)
+      tab.click("Paste readings")
+      tab.paste("Readings", "Time,New\n{wall_clock.field_text(at(when.minutes))},{degrees(tenths)}")
+      tab.type("Where New started", "More readings from {name.name}")
+      tab.click("Add these readings")
+      @taken.push_unique(Taken { name, minutes: when.minutes, tenths })
+    }
+    :turn(when, dial) => {
+      write_note(tab, when, "Turned the dial", "New setting", dial.name)
+      if not @turns.any(it => it.0 == when.minutes) { @turns.push((when.minutes, dial)) }
+    }
+    :move(name, when, shelf) => {
+      write_note(tab, when, "Moved {name.name}", "New place", shelf.label)
+      if not @moves.any(it => it.0 == when.minutes and it.1 == name) {
+        @moves.push((when.minutes, name, shelf))
+      }
+    }
+    :unturn => if @turns.size > 1 {
+      (minutes, dial) = @turns.remove(1)
+      tab.click("Remove: Turned the dial to {dial.name}, {wall_clock.show(at(minutes))}")
+    }
+    :unmove => if @moves.size > 2 {
+      (minutes, name, shelf) = @moves.remove(2)
+      deed = if shelf == :room {
+        "Took {name.name} out of the fridge"
+      } else {
+        "Moved {name.name} to the {shelf.name} shelf"
+      }
+
+      tab.click("Remove: {deed}, {wall_clock.show(at(minutes))}")
+    }
+    :first_dial(dial) => {
+      tab.type("First dial setting", dial.name)
+      tab.press("enter")
+      @turns[0].1 = dial
+    }
+    :first_shelf(name, shelf) => {
+      tab.type("First place of {name.name}", shelf.label)
+      @moves[Int(name)].2 = shelf
+    }
+    :raise_limit => {
+      @lower = 43
+      tab.type("Lower limit", degrees(@lower))
+      tab.click("Use this range")
+    }
+    :reload => tab.reload()
+  }
+}
+
+fn write_note(tab: BrowserTab, when: When, deed: Str, field: Str, value: Str) {
+  tab.type("When", wall_clock.field_text(at(when.minutes)))
+  tab.type("What you did", deed)
+  tab.type(field, value)
+  tab.click("Add note")
+}
+
+fn Model.compare_with(self, tab: BrowserTab) {
+  rows = tab.texts(css("tbody tr"))
+  spots = @temperatures_by_spot()
+  expect rows.size == spots.size
+  for (shelf, dial), temperatures in spots {
+    start = "{shelf.label} {dial.name} {degrees(temperatures.sorted()[0])} °C "
+    row = rows.first_where(it => it.starts_with(start)) else panic("no row starts with {start}")
+    cold = temperatures.count(it => it < @lower)
+    expect row.contains("Too cold") == (cold > 0)
+    expect cold == 0 or row.contains("Too cold: {cold} reading")
+    is_best = row == rows[0] and row.ends_with("In range")
+    expect (headline(tab) == "{shelf.label} at dial {dial.name}") == is_best
+  }
+}
+
+fn follow(steps: [Step]) {
+  (red, blue) = (wave(30, 54), wave(30, 42))
+  var fridge = trial_of([thermometer("red", :top, red), thermometer("blue", :middle, blue)])
+  fridge.dial.first = "low"
+  tab = open_with(fridge)
+
+  var model = Model {}
+  for i, tenths in red {
+    model.taken.push(Taken { name: :red, minutes: 5 * i, tenths })
+  }
+
+  for i, tenths in blue {
+    model.taken.push(Taken { name: :blue, minutes: 5 * i, tenths })
+  }
+
+  model.compare_with(tab)
+  for step in steps {
+    model.apply(step, tab)
+    model.compare_with(tab)
+  }
+}
+
+test "a cold reading follows every kind of change to the notes" {
+  follow([
+    :paste_cold(:blue, :early), :paste_cold(:red, :just_after), :turn(:just_after, :high), :reload,
+    :move(:red, :just_after, :middle), :move(:blue, :just_after, :top), :unmove, :raise_limit,
+    :first_shelf(:blue, :room), :unturn, :first_dial(:high), :reload,
+  ])
+}
+
+fn every_step() -> List<Step> {
+  var steps: List<Step> = [:raise_limit, :reload, :first_dial(:low), :first_dial(:high)]
+  for when in When.all {
+    for dial in Dial.all { steps.extend([:turn(when, dial), :unturn, :unmove]) }
+  }
+
+  for name in Name.all {
+    for when in When.all { steps.push(:paste_cold(name, when)) }
+    for shelf in Shelf.all {
+      steps.push(:first_shelf(name, shelf))
+      for when in When.all { steps.push(:move(name, when, shelf)) }
+    }
+  }
+
+  steps
+}
+
+// Opening the page is the slow part, so there are a few long runs and not many short ones.
+test "the table and the advice follow what was entered, in whatever order that's done" {
+  set_time_limit(120s)
+  var steps = every_step(), rng = random.new(each(0..6))
+  rng.shuffle(edit steps)
+  follow(steps)
+}
