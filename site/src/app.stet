@@ -18,6 +18,10 @@ import ./temperature { Scale }
 import ./timeline { Timeline }
 import ./tortoise { Tortoise }
 
+// Removing readings can bring back a shelf that was ruled out, so it always takes a yes.
+claim before notebook.remove_thermometer(_) { dialog.confirm returned true }
+claim before notebook.erase() { dialog.confirm returned true }
+
 view Page() {
   <main class="flow">
     <header>
