@@ -56,3 +56,9 @@ test "every reading that's written is read back" (rows: List<(u16, i8)>, scale: 
   lines = readings.map(it => "{wall_clock.field_text(it.at)}\t{scale.number(it.temperature)}")
   expect parse(lines.join("\n"), scale, none).series.flat_map(it => it.readings) == readings
 }
+
+test "a first line that has lost its time is reported, and isn't taken for the headings" {
+  text = "Time,A (°F)\n{each(",33.5", "########,33")}\n2026-11-02 10:05,41"
+  expect found(text) == ["A: 5.0"]
+  expect parse(text, :celsius, none).problems.map(it => it.line) == [2]
+}

@@ -37,20 +37,28 @@ pub fn parse(text: Str, order: DateOrder?) -> Sheet {
   guess = guess_order(grid.filter_map(cells => layout.stamp(cells)))
 
   var sheet = Sheet { order: guess.map(guessed => order else guessed) }, header = List<Text>()
+
+  // Lines above the first row that may have lost their time, unless headings follow them.
+  var doubtful = List<Problem>()
   for i, cells in grid {
     if cells.is_empty() { continue }
     if layout.time_of(cells, sheet.order else :day_first) is some(at) {
       sheet.rows.push(Row { line: i + 1, at, cells: layout.others(cells) })
-    } else if sheet.rows.is_empty() and not looks_like_data(cells) {
-      header = cells
+      continue
+    }
+
+    problem = Problem { line: i + 1, reason: "no date and time in “{lines[i].first_bytes(60)}”" }
+    if not sheet.rows.is_empty() or looks_like_data(cells) {
+      sheet.problems.push(problem)
+    } else if may_have_readings(cells, header) {
+      doubtful.push(problem)
     } else {
-      sheet.problems.push(Problem {
-        line: i + 1,
-        reason: "no date and time in “{lines[i].first_bytes(60)}”",
-      })
+      header = cells
+      doubtful.clear()
     }
   }
 
+  sheet.problems.append(doubtful)
   if separator is none { sheet.align_words(header) } else { sheet.align(layout.others(header)) }
   sheet
 }
@@ -93,6 +101,14 @@ fn cells_of(line: Str, separator: csv.Separator?) -> List<Text> {
 fn looks_like_data(cells: [Text]) -> Bool {
   has_number = cells.any(cell => Scale.celsius.parse(cell) is not none)
   cells[0].bytes.first()?.is_digit() == true or (has_number and cells.any(cell => cell.has(':')))
+}
+
+// A heading may be a thermometer's number, but not one with decimals, or one under another heading.
+fn may_have_readings(cells: [Text], header: [Text]) -> Bool {
+  cells.any(cell => {
+    Scale.celsius.parse(cell) is not none
+      and (cell.has('.') or cell.has(',') or cells.size == header.size)
+  })
 }
 
 // The last lines vote, since a logger's export may begin with a preamble that has times in it.

@@ -9,6 +9,7 @@ test "a row is read whatever separates its cells" {
     "2026-11-02 14:05; 4.5; 3.9\r",
     "2 Nov 2026 2:05 PM  4.5  3.9",
     `"Nov 2, 2026 14:05","4.5",3.9`,
+    "Model,T2\nFirmware,1.2\nInterval,5\nTime,1,2\n2026-11-02 14:05,4.5,3.9",
     "Logger 7\nStarted,2026-11-01 09:00\nTime,A,B\n2026-11-02 14:05,4.5,3.9",
   )
   expect rows_of(text) == ["Mon 2 Nov, 14:05 4.5|3.9"]
@@ -31,6 +32,7 @@ test "day and month are told apart by the dates around them" {
 test "a line that can't be trusted is reported, even if it's the first" {
   (text, line) = each(
     ("2026-11-31 10:00,1.5\n2026-11-02 10:05,4", 1),
+    (",1.5\n2026-11-02 10:05,4", 1),
     ("2026-11-02 10:00,4\nbattery low", 2),
     ("2026-11-02 10:00,4\n2026-11-02 10:05,\"1", 2),
     ("Time,A\n2026-11-02 10:00,4,5\n2026-11-02 10:05,4", 2),
