@@ -48,3 +48,33 @@ test "a week of noise alone has no cycles" {
   noise = List.filled_by(2016, _ => (40.0 + spread * rng.normal()).round().to_int_clamped(0, 99))
   expect found(series(noise), []).size == 0
 }
+
+// Six hours of cycles that each take `period` readings, and swing by this many hundredths.
+fn zigzag(seconds_apart: Int, period: Int, hundredths: Int) -> List<Reading> {
+  List.filled_by(6 * hour / seconds_apart, i => Reading {
+    at: at(0) + i * seconds_apart,
+    temperature: 3600 + 9 * hundredths * min(i % period, period - i % period) / (period / 2),
+  })
+}
+
+test "a cycle swings by at least 0.2 degrees" {
+  expect found(zigzag(60, 60, 20), [])
+    == [span(60, 120), span(120, 180), span(180, 240), span(240, 300)]
+  expect found(zigzag(60, 60, 19), []) == []
+}
+
+test "a cycle may be as short as ten minutes" {
+  expect found(zigzag(30, 20, 100), []).size == 34
+  expect found(zigzag(30, 19, 100), []) == []
+}
+
+test "a cycle may be as long as eight hours" {
+  (minutes_apart, count) = each((40, 3), (41, 0))
+  values = wave(4, 40)
+  readings = List.filled_by(values.size, i => Reading {
+    at: at(i * minutes_apart),
+    temperature: helpers.tenths(values[i]),
+  })
+
+  expect found(readings, []).size == count
+}

@@ -44,3 +44,18 @@ test "no spike lasts too long" (values: List<i8>) {
   spikes = find(series(values.map(value => Int(value))))
   expect spikes.all(spike => 0 < spike.length() <= 90 * minute)
 }
+
+test "a door's jump is at least half a degree" {
+  level = List.filled(72, 40)
+  expect find(series(level + [45] + level)) == [span(355, 365)]
+  expect find(series(level + [44] + level)) == []
+}
+
+test "a door's jump is twice as steep as the fridge's own" {
+  // This fridge warms by 0.6 degrees from one reading to the next.
+  var values = wave(12, 10).map(value => 3 * value)
+  values[49] = values[48] + 12
+  expect find(series(values)) == [span(240, 250)]
+  values[49] -= 1
+  expect find(series(values)) == []
+}

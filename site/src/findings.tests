@@ -1,4 +1,5 @@
 import ./helpers { at, tenths, thermometer, trial_of, wave }
+import ./typical
 
 fn summary(fridge: Trial) -> List<Text> {
   gather(stints_of(fridge)).map(it => {
@@ -47,4 +48,20 @@ test "settling and door spikes are left out of the warmest, but nothing is left 
 test "a reading that's at the limit isn't counted as below it" {
   fridge = trial_of([thermometer("A", :top, [29, 30, 31])])
   expect gather(stints_of(fridge))[0].count_below(tenths(30)) == 1
+}
+
+test "uneven readings never make the analysis panic" (steps: List<(u8, i8)>, turn: u16) {
+  var readings = List<Reading>(), minutes = 0
+  for _ in 0..12 {
+    for (wait, value) in steps {
+      minutes += wait % 16
+      readings.push(Reading { at: at(minutes), temperature: tenths(value) })
+    }
+  }
+
+  var fridge = trial_of([helpers.logger("A", :top, readings)])
+  fridge.dial.add(at(turn), "4")
+  for finding in gather(stints_of(fridge)) {
+    expect (typical.cycle_of(finding) is none) == finding.cycles.is_empty()
+  }
 }

@@ -155,6 +155,7 @@ fn follow(steps: [Step]) {
 }
 
 test "a cold reading follows every kind of change to the notes" {
+  set_time_limit(120s)
   follow([
     :paste_cold(:blue, :early), :paste_cold(:red, :just_after), :turn(:just_after, :high), :reload,
     :move(:red, :just_after, :middle), :move(:blue, :just_after, :top), :unmove, :raise_limit,

@@ -62,3 +62,38 @@ test "a first line that has lost its time is reported, and isn't taken for the h
   expect found(text) == ["A: 5.0"]
   expect parse(text, :celsius, none).problems.map(it => it.line) == [2]
 }
+
+type Written = tenths(i8) | blank | garbled
+
+fn Written.text(self) -> Text {
+  match self {
+    :tenths(count) => (F64(count) / 10.0).to_fixed(1)
+    :blank => ""
+    :garbled => "Err"
+  }
+}
+
+test "each cell goes to its own thermometer, or is reported" (more: List<[Written; 3]>) {
+  separator = each(",", ";", "\t")
+  names: List<Text> = ["A", "B", "C"]
+  var rows: List<[Written; 3]> = [[:tenths(40), :tenths(50), :tenths(60)]]
+  rows.extend(more)
+
+  var text = "Time{separator}{names.join(separator)}", garbled_lines = List<Int>()
+  var wanted = names.map(name => Series { name })
+  for i, row in rows {
+    text.add("\n{wall_clock.field_text(60 * i)}")
+    for column, written in row {
+      text.add("{separator}{written.text()}")
+      match written {
+        :tenths(count) =>
+          wanted[column].readings.push(Reading { at: 60 * i, temperature: 90 * Int(count) })
+        :garbled => garbled_lines.push(i + 2)
+        :blank => {}
+      }
+    }
+  }
+
+  pasted = parse(text, :celsius, none)
+  expect pasted.series == wanted and pasted.problems.map(it => it.line) == garbled_lines
+}

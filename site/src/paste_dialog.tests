@@ -114,3 +114,20 @@ test "two tabs that paste at the same time both keep their readings" {
   second.click("Add these readings")
   expect first.texts(css(".lane h3")) == ["Red", "Blue"]
 }
+
+test "a refused paste adds nothing, and can be added under another name" {
+  tab = open_with(trial_of([thermometer("Blue", :lower, wave(1, 30))]))
+  paste_in(tab, export_of(1))
+  tab.type("Where Red started", "Top shelf")
+  tab.type("Where Blue started", "More readings from Blue")
+  tab.click("Add these readings")
+  expect tab.has_text(role(:dialog), "Blue already has different readings for those times.")
+  expect tab.texts(css(".lane h3")) == ["Blue"]
+
+  tab.type("Name of thermometer 2", "Green")
+  tab.type("Where Green started", "Door rack")
+  tab.click("Add these readings")
+  expect tab.texts(css(".item"))
+    == ["The dial", "Blue 12 readings", "Red 12 readings", "Green 12 readings"]
+  expect tab.is_visible("4.2 °C, coldest on the door rack at dial 3")
+}
