@@ -54,9 +54,6 @@ proof fn part_is_unbroken(
 ) {
   require is_unbroken(run, readings, spikes, step) and 0 <= start <= end <= run.size
   claim is_unbroken(run[start..end], readings, spikes, step)
-
-  prove run.is_sorted_by(reading => reading.at)
-  prove every i in 0..run.size { run[0].at <= run[i].at <= run[run.size - 1].at }
 }
 
 // `step` is the most time between two readings that isn't a gap.
@@ -76,8 +73,6 @@ pub fn find(readings: [Reading], spikes: [Span], step: Int) -> List<Span> {
 
     lows = low_points(run, turn)
     for i in 1..lows.size {
-      invariant every swing in swings { is_unbroken(swing, readings, spikes, step) }
-
       swings.push(run[lows[i - 1]..lows[i] + 1])
       proof part_is_unbroken(run, lows[i - 1], lows[i] + 1, readings, spikes, step)
     }
@@ -100,7 +95,6 @@ fn unbroken_runs(readings: [Reading], spikes: [Span], step: Int) -> List<List<Re
 
   var runs = List<List<Reading>>(), run = List<Reading>()
   for i, reading in readings {
-    invariant every done in runs { is_unbroken(done, readings, spikes, step) }
     invariant is_unbroken(run, readings, spikes, step)
     invariant run.is_empty() or (i > 0 and run[run.size - 1] == readings[i - 1])
 

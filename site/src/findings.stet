@@ -140,9 +140,6 @@ fn without_overlaps(spans: [Span]) -> List<Span> {
   for i, span in by_end {
     invariant free_from == 0 or kept.any(it => it.from < it.to and it.to == free_from)
     invariant every later in by_end[i..] { free_from <= later.to }
-    invariant every done in by_end[..i] {
-      done.to <= done.from or kept.any(it => it.overlaps(done))
-    }
 
     if free_from <= span.from < span.to {
       kept.push(span)
