@@ -33,44 +33,82 @@ Run `stet run` and open the address that it prints. The page starts with a made-
   points it out when all of a shelf's cold readings were taken while it was settling.
 - **What about the upper limit?** A shelf that passed it isn't recommended either. Door spikes and
   settling are excused from this limit alone.
+- **When are two settings the same?** When they differ only in capitals, extra spaces, the word
+  "dial", how a lone number is written, or a degree sign with the scale that a fridge would use (°C
+  under 20, and °F from there up). So "4,0" and "4 °C" are 4, but "4 °F", "4 °C eco", "4C" and "four"
+  are each another setting. Write a setting the same way each time that you go back to it.
 
 ### Other things that you'd notice
 
 - The margin is the room to the nearer limit. A reading that's exactly at a limit is in range. A tie
   goes to the shelf that stayed further from the lower limit.
 - A note applies from its very minute. The first 3 hours of readings after the start, a move or a
-  turn are settling, and give no cycles.
+  turn are settling, and give no cycles, even if the change was undone before the next reading.
 - A complete cycle runs from one low point to the next, with no gap or door opening. It has at least
   six readings, swings by at least 0.2 °C, and lasts from 10 minutes to 8 hours.
+- A gap is over 2.5 times the usual time between readings, and over 5 minutes. Each thermometer's
+  cycles are judged by its own gaps, and by the door openings that it saw itself.
 - A door opening is a rise of at least 0.5 °C that's twice as steep as the fridge's own, goes above
   its recent high, and is over in 90 minutes. A fridge that defrosts itself can look the same.
 - Times are taken as they're written, and time zones are ignored, so write notes by the loggers'
   clock. Two readings that differ are both kept, even if they have the same time.
-- Lines and columns that can't be read are reported before anything is added.
+- Lines and columns that can't be read are reported before anything is added. A logger's preamble,
+  above the headings, is skipped.
 
 ## What's proved, and what's only tested
 
-These are proved for every trial, whenever the analysis finishes without a panic:
+Each proof covers every input, for the calls that finish without a panic.
+
+**What's entered**
+
+- **No reading is lost or misfiled** (`intake`, `trial`). After a paste, each thermometer has the
+  readings that it had, those that were given for it, and no others. A new one starts where you
+  said, and the notes and the range stay as they were. This starts from readings that have already
+  been parsed and given a destination.
+- **No note is lost** (`history`, `notes`). A note is added unless its thermometer is gone, or the
+  same thing already has a note for that time. Adding or removing one changes no other note and no
+  reading, and the diary's list has them all, in order.
+- **A correction touches nothing else** (`notes`, `trial`). Removing a thermometer, or changing where
+  it started, leaves the others as they were.
+- **Readings are in order of time, and thermometers have different names** (`trial`).
+- **Removing a thermometer or starting over takes a yes** (`app`), whichever control calls the
+  notebook's two functions for those. This rests on Stet's experimental model of pages.
+
+**What's advised**
 
 - **No pooling** (`history`, `stints`, `findings`). Each reading is filed under the shelf and setting
-  that the notes give for its time, and none is lost. A shelf's finding at a setting holds all of
-  those readings and no others, and its coldest reading is the coldest of them.
+  that the notes give for its time, and none is lost. A shelf has one finding at each setting, which
+  holds all of those readings and no others. Telling typed settings apart is only tested.
 - **Never a cold shelf** (`verdict.advice_is_safe`). If a shelf is ranked at a setting, no
   thermometer has any reading there that's below the lower limit.
-- **Enough cycles** (`verdict`, `findings`). A ranked shelf has at least 20 of the cycles that were
-  found there, and no two of them overlap, so a second thermometer can't double the count. Finding
-  the cycles is only tested.
-- **The best comes first** (`verdict.ranking`). Every shelf with enough cycles and a margin of zero
-  or more is ranked, and none has more margin than the first. The margin's arithmetic is only
-  tested, as is which warm readings are excused.
-- Adding readings to a thermometer loses none. Converting a reading of up to six decimals never
-  rounds it up to a limit. The zoom stays within the trial.
+- **Enough complete cycles** (`verdict`, `findings`, `stints`, `cycles`). A ranked shelf has at
+  least 20 cycles, and no two overlap. For each, one thermometer was on that shelf at that setting
+  throughout, and for the 3 hours before. Six or more of its readings lead from start to end with no
+  gap, in 10 minutes to 8 hours, and no door opening that was found in them overlaps it. A cycle
+  that was found goes uncounted only if it overlaps one that counts. Finding the low points and the
+  door openings, and working out how long a gap is, are only tested.
+- **The margin** (`findings`, `verdict.margin`). The coldest reading is the coldest of all, and the
+  warmest is the warmest that's outside settling and the door openings that were found. The margin
+  is the most that both limits could move inward before one of those passed them.
+- **The best comes first** (`verdict.ranking`). Exactly the shelves with enough cycles and a margin
+  of zero or more are ranked, by margin, and in a tie by distance from the lower limit.
+- **The table agrees** (`scorecard.rows`). The rows for the table and the download give each
+  finding's shelf, setting, coldest, warmest, cycles, margin and verdict. They begin with the
+  ranking, in its order, and no other row is "In range". Turning rows into text is only tested.
+- Converting a reading from millionths of a degree never rounds it up to a limit. Reading that
+  number from text is only tested. The zoom stays within the trial.
 
-Everything else is only tested: reading pasted text, finding cycles and door openings, the typical
-cycle, editing notes, saving, and all that the page shows. The cycle and door finders are checked
-against a simulated thermostat, and haven't met a real fridge's log. The largest trial that's tested
-is four thermometers that read every minute for two weeks. Zooming by Ctrl and the wheel is neither
-proved nor tested, since the test browser's wheel doesn't carry a held key.
+**Checked at run time.** A saved trial is checked as it's read. If its readings or notes are out of
+order, two thermometers share a name, or its range is upside down, the page says that it can't be
+read, and doesn't judge it.
+
+**Only tested.** That's everything else: reading pasted text, the typical cycle, saving, that the
+analysis doesn't panic, what the controls pass to the proved code, and all that the page shows.
+notebook.tests pastes and notes in shuffled orders, and compares the table and the advice with plain
+lists of what was entered. The cycle and door finders are checked against a simulated thermostat,
+and haven't met a real fridge's log. The largest trial that's tested is four thermometers that read
+every minute for two weeks. Zooming by Ctrl and the wheel is neither proved nor tested, since the
+test browser's wheel doesn't carry a held key.
 
     stet prove --thorough
     stet test --thorough --scripts
