@@ -1,4 +1,4 @@
-import ./helpers { series, thermometer, trial_of }
+import ./helpers { series, thermometer, trial_of, wave }
 
 fn entry(name: Str, values: [Int], destination: Destination?) -> Entry {
   Entry { name, readings: series(values), destination }
@@ -30,4 +30,9 @@ test "each thermometer has a name of its own" {
 test "several thermometers in one column are noticed" {
   expect looks_mixed(series([40, 41]) + series([20, 21]))
   expect not looks_mixed(series([40, 41]) + series([40, 41]))
+}
+
+test "one thermometer under another is noticed, though their clocks differ" {
+  later = series(wave(3, 20)).map(it => Reading { ..it, at: it.at + 7 })
+  expect looks_mixed(series(wave(3, 40)) + later)
 }

@@ -97,3 +97,9 @@ test "each cell goes to its own thermometer, or is reported" (more: List<[Writte
   pasted = parse(text, :celsius, none)
   expect pasted.series == wanted and pasted.problems.map(it => it.line) == garbled_lines
 }
+
+test "an export that's pasted under another keeps its own name and scale" {
+  red = "Time,Red\n2026-11-02 10:00,4\n2026-11-02 15:00,5"
+  blue = "Time,Blue (°F)\n2026-11-02 10:01,32\n2026-11-02 15:01,41"
+  expect found("{red}\n{blue}") == ["Red: 4.0 5.0", "Blue: 0.0 5.0"]
+}
