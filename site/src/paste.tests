@@ -103,3 +103,30 @@ test "an export that's pasted under another keeps its own name and scale" {
   blue = "Time,Blue (°F)\n2026-11-02 10:01,32\n2026-11-02 15:01,41"
   expect found("{red}\n{blue}") == ["Red: 4.0 5.0", "Blue: 0.0 5.0"]
 }
+
+type Top = own_headings | same_headings | title
+data Export { minutes_late: u8, first: i8, last: i8 }
+
+test "each export in a paste is a thermometer of its own" (exports: List<Export>, top: Top) {
+  (separator, is_newest_first) = (each(",", "\t", " "), each(false, true))
+  var text = "", wanted = List<List<Reading>>()
+  for i, export in exports {
+    text.add(match top {
+      :own_headings => "Time{separator}Logger{i}\n"
+      :same_headings => "Time{separator}Temp\n"
+      :title => "\nShelf{i}\n"
+    })
+
+    // Without headings of their own, they're told apart by covering the same hours.
+    start = 60 * Int(export.minutes_late) + if top == :own_headings { 86_400 * i } else { 0 }
+    var written: List<(Int, i8)> = [(start, export.first), (start + 36_000, export.last)]
+    if is_newest_first { written.reverse() }
+    for (at, degrees) in written {
+      text.add("{wall_clock.field_text(at)}{separator}{Written.tenths(degrees).text()}\n")
+    }
+
+    wanted.push(written.map(((at, tenths)) => Reading { at, temperature: 90 * Int(tenths) }))
+  }
+
+  expect parse(text, :celsius, none).series.map(it => it.readings) == wanted
+}
