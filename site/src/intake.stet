@@ -2,6 +2,7 @@
 // loggers of one make have the same headings, and guessing could pool two shelves.
 import unicode
 import ./trial { Place, Reading, Thermometer, Trial }
+import ./wall_clock { hour }
 
 pub type Destination = new(Place) | more_from(Text) | left_out
 
@@ -171,7 +172,24 @@ pub fn suggested_names(fridge: Trial, given: [Text]) -> List<Text> {
   })
 }
 
-// One thermometer seldom has several readings for one time, but a list of several does.
+// One thermometer seldom has several readings for one time, or goes back over the same hours, but a
+// list of several does.
 pub fn looks_mixed(readings: [Reading]) -> Bool {
-  3 * Set.of(readings.map(reading => reading.at)).size < 2 * Set.of(readings).size
+  var times = List<Int>(), seen = Set<Reading>()
+  for reading in readings {
+    if seen.add(reading) { times.push(reading.at) }
+  }
+
+  3 * Set.of(times).size < 2 * times.size or (goes_back(times) and goes_back(times.reversed()))
+}
+
+// By more than the clocks do in the autumn.
+fn goes_back(times: [Int]) -> Bool {
+  var latest = 0
+  for at in times {
+    if at < latest - hour { return true }
+    latest = max(latest, at)
+  }
+
+  false
 }

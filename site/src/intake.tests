@@ -36,3 +36,10 @@ test "one thermometer under another is noticed, though their clocks differ" {
   later = series(wave(3, 20)).map(it => Reading { ..it, at: it.at + 7 })
   expect looks_mixed(series(wave(3, 40)) + later)
 }
+
+test "one thermometer isn't taken for several, though its exports overlap or the clocks go back" {
+  log = series(wave(6, 40))
+  expect not looks_mixed(log.reversed())
+  expect not looks_mixed(log[..60].list() + log[12..].list())
+  expect not looks_mixed(log + log[60..].map(it => Reading { ..it, temperature: 0 }))
+}

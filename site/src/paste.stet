@@ -1,5 +1,5 @@
 // Finds the thermometers in pasted text. Each may have a column, or one column may name them.
-import ./sheet { Problem, Row, Sheet }
+import ./sheet { Export, Problem, Row }
 import ./temperature { Scale }
 import ./trial { Reading }
 import ./wall_clock { DateOrder }
@@ -25,25 +25,29 @@ const blanks: List<Text> = ["", "-", "--"]
 
 // `scale` is for the readings whose heading or cell doesn't give one.
 pub fn parse(text: Str, scale: Scale, order: DateOrder?) -> Paste {
-  grid = sheet.parse(text, order)
-  columns = List.filled_by(grid.rows.map(row => row.cells.size).max() else 0, i => i)
-  naming = columns.first_where(i => columns.size > 1 and names_thermometers(grid, i))
-  measured = columns.filter(i => i != naming and has_temperatures(grid, i))
-
-  var paste = Paste { problems: grid.problems, order: grid.order }
-  for i in columns {
-    if measured.has(i) {
-      paste.read_column(grid, i, naming, scale_in(heading(grid, i)) else scale)
-    } else if i != naming {
-      paste.ignored_columns.push(grid.names.get(i) else "column {i + 1}")
-    }
-  }
-
+  pasted = sheet.parse(text, order)
+  var paste = Paste { order: pasted.order }
+  for export in pasted.exports { paste.read_export(export, scale) }
   paste.problems.sort_by(problem => problem.line)
   paste
 }
 
-fn Paste.read_column(edit self, grid: Sheet, column: Int, naming: Int?, scale: Scale) {
+fn Paste.read_export(edit self, grid: Export, scale: Scale) {
+  columns = List.filled_by(grid.rows.map(row => row.cells.size).max() else 0, i => i)
+  naming = columns.first_where(i => columns.size > 1 and names_thermometers(grid, i))
+
+  @problems.extend(grid.problems)
+  for i in columns {
+    if i == naming { continue }
+    if has_temperatures(grid, i) {
+      @read_column(grid, i, naming, scale_in(heading(grid, i)) else scale)
+    } else {
+      @ignored_columns.push_unique(grid.names.get(i) else "column {i + 1}")
+    }
+  }
+}
+
+fn Paste.read_column(edit self, grid: Export, column: Int, naming: Int?, scale: Scale) {
   own_name = name_in(heading(grid, column))
   var found = Map<Text, Series>()
   for row in grid.rows {
@@ -65,10 +69,10 @@ fn Paste.read_column(edit self, grid: Sheet, column: Int, naming: Int?, scale: S
   @series.append(found.values())
 }
 
-fn heading(grid: Sheet, column: Int) -> Str { grid.names.get(column) else "" }
+fn heading(grid: Export, column: Int) -> Str { grid.names.get(column) else "" }
 fn cell(row: Row, column: Int) -> Str { row.cells.get(column) else "" }
 
-fn names_thermometers(grid: Sheet, column: Int) -> Bool {
+fn names_thermometers(grid: Export, column: Int) -> Bool {
   if grid.names.is_empty() {
     return column == 0 and grid.rows.all(row => is_word(cell(row, column)))
   }
@@ -82,7 +86,7 @@ fn names_thermometers(grid: Sheet, column: Int) -> Bool {
 
 fn is_word(text: Str) -> Bool { not blanks.has(text) and Scale.celsius.parse(text) is none }
 
-fn has_temperatures(grid: Sheet, column: Int) -> Bool {
+fn has_temperatures(grid: Export, column: Int) -> Bool {
   title = heading(grid, column).lower_ascii()
   if counting_headings.has(title) or other_measures.any(word => title.contains(word)) {
     return false

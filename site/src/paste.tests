@@ -105,9 +105,9 @@ test "an export that's pasted under another keeps its own name and scale" {
 }
 
 type Top = own_headings | same_headings | title
-data Export { minutes_late: u8, first: i8, last: i8 }
+data Logged { minutes_late: u8, first: i8, last: i8 }
 
-test "each export in a paste is a thermometer of its own" (exports: List<Export>, top: Top) {
+test "each export in a paste is a thermometer of its own" (exports: List<Logged>, top: Top) {
   (separator, is_newest_first) = (each(",", "\t", " "), each(false, true))
   var text = "", wanted = List<List<Reading>>()
   for i, export in exports {

@@ -119,7 +119,8 @@ view SeriesFields(index: Int, series: Series, choice: Choice) {
     <p class="muted summary">{summary(series)}</p>
     if intake.looks_mixed(series.readings) {
       <p class="warning">
-        "Many of these share a time. If they're from several thermometers, give each its own column."
+        "Many of these cover the same times. If they're from several thermometers, give each its "
+        "own column, or paste each by itself."
       </p>
     }
   </div>

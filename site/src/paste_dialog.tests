@@ -66,6 +66,14 @@ test "what couldn't be read is shown before anything is added" {
     and tab.is_disabled("Add these readings")
 }
 
+test "readings that seem to be from several thermometers come with a warning" {
+  tab = open_tab("/")
+  paste_in(tab, "2026-11-02 10:00,4\n2026-11-02 15:00,5")
+  expect tab.count(css(".series .warning")) == 0
+  tab.type("Readings", "2026-11-02 10:00,4\n2026-11-02 15:00,5\n2026-11-02 10:01,1")
+  expect tab.has_text(css(".series .warning"), "from several thermometers")
+}
+
 test "the unit and the order of dates can be corrected" {
   tab = open_tab("/")
   paste_in(tab, "11/02/2026 10:00,41")

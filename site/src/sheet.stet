@@ -11,14 +11,22 @@ pub data Row { line: Int, at: Time, cells: List<Text> }
 // Whatever can't be read is reported, since it might have been the one cold reading.
 pub data Problem { line: Int, reason: Text }
 
-pub data Sheet {
+// What one logger or spreadsheet wrote. Several may be pasted, one under another.
+pub data Export {
   // The headings of the cells, which there may be none of.
   names: List<Text> = [],
   rows: List<Row> = [],
   problems: List<Problem> = [],
-  // It's none if the dates can only be read one way.
-  order: DateOrder? = none,
 }
+
+// The order is none if the dates can only be read one way.
+pub data Sheet { exports: List<Export> = [], order: DateOrder? = none }
+
+// A line that isn't blank, but has no date and time.
+data Undated { number: Int, text: Text, cells: List<Text> }
+
+// An export that's still being read, with all the cells of its line of headings.
+data Draft { header: List<Text> = [], export: Export = Export {} }
 
 // Which cells of a line have its date and time.
 data Layout { start: Int, count: Int }
@@ -35,36 +43,84 @@ pub fn parse(text: Str, order: DateOrder?) -> Sheet {
   grid = lines.map(line => cells_of(line, separator))
   layout = usual_layout(grid) else return Sheet {}
   guess = guess_order(grid.filter_map(cells => layout.stamp(cells)))
+  chosen = guess.map(guessed => order else guessed)
 
-  var sheet = Sheet { order: guess.map(guessed => order else guessed) }, header = List<Text>()
-
-  // Lines above the first row that may have lost their time, unless headings follow them.
-  var doubtful = List<Problem>()
+  var drafts = List<Draft>(), draft = Draft {}, waiting = List<Undated>()
   for i, cells in grid {
     if cells.is_empty() { continue }
-    if layout.time_of(cells, sheet.order else :day_first) is some(at) {
-      sheet.rows.push(Row { line: i + 1, at, cells: layout.others(cells) })
+    at = layout.time_of(cells, chosen else :day_first) else {
+      waiting.push(Undated { number: i + 1, text: lines[i], cells })
       continue
     }
 
-    problem = Problem { line: i + 1, reason: "no date and time in “{lines[i].first_bytes(60)}”" }
-    if not sheet.rows.is_empty() or looks_like_data(cells) {
-      sheet.problems.push(problem)
-    } else if may_have_readings(cells, header) {
-      doubtful.push(problem)
+    if draft.export.rows.is_empty() {
+      draft = draft_under(waiting)
+    } else if draft.start_of_next(waiting, at, layout) is some(start) {
+      draft.report(waiting[..start])
+      drafts.push(replace(edit draft, draft_under(waiting[start..])))
     } else {
-      header = cells
+      draft.report(waiting)
+    }
+
+    waiting.clear()
+    draft.export.rows.push(Row { line: i + 1, at, cells: layout.others(cells) })
+  }
+
+  draft.report(waiting)
+  drafts.push(draft)
+  Sheet { exports: drafts.map(it => it.aligned(layout, separator)), order: chosen }
+}
+
+// Finds the headings among the lines above an export's first row.
+fn draft_under(above: [Undated]) -> Draft {
+  // These may have lost their time, unless headings follow them.
+  var draft = Draft {}, doubtful = List<Undated>()
+  for line in above {
+    if looks_like_data(line.cells) {
+      draft.report([line])
+    } else if may_have_readings(line.cells, draft.header) {
+      doubtful.push(line)
+    } else {
+      draft.header = line.cells
       doubtful.clear()
     }
   }
 
-  sheet.problems.append(doubtful)
-  if separator is none { sheet.align_words(header) } else { sheet.align(layout.others(header)) }
-  sheet
+  draft.report(doubtful)
+  draft
+}
+
+// Which of the lines between two rows begins another export, if one does. Headings may also be
+// repeated on each page of one export, but then they're the same, and the times carry on.
+fn Draft.start_of_next(self, between: [Undated], next: Time, layout: Layout) -> Int? {
+  if between.is_empty() { return none }
+  headings = between.find_last_where(line => {
+    @header.get(layout.start) is some(title)
+      and line.cells.get(layout.start) == title
+      and not line.cells.any(is_temperature)
+  })
+
+  if headings is some(i) and between[i].cells != @header { return i }
+  (first, last) = (@export.rows[0].at, @export.rows[@export.rows.size - 1].at)
+  turns_back = (first < last and next < last) or (last < first and last < next)
+  if turns_back { headings else (between.size - 1) } else { none }
+}
+
+fn Draft.report(edit self, lines: [Undated]) {
+  for line in lines {
+    reason = "no date and time in “{line.text.first_bytes(60)}”"
+    @export.problems.push(Problem { line: line.number, reason })
+  }
+}
+
+fn Draft.aligned(self, layout: Layout, separator: csv.Separator?) -> Export {
+  var export = @export
+  if separator is none { export.align_words(@header) } else { export.align(layout.others(@header)) }
+  export
 }
 
 // A row with too many cells probably has a decimal comma, and can't be trusted.
-fn Sheet.align(edit self, names: [Text]) {
+fn Export.align(edit self, names: [Text]) {
   @names = names
   if not names.is_empty() {
     @reject(row => row.cells.size > names.size, "more values than headings")
@@ -72,13 +128,13 @@ fn Sheet.align(edit self, names: [Text]) {
 }
 
 // Between spaces, a missing value leaves no trace, and would shift the rest to other thermometers.
-fn Sheet.align_words(edit self, header: [Text]) {
+fn Export.align_words(edit self, header: [Text]) {
   width = @rows.map(row => row.cells.size).max() else 0
   if header.size - width is 1 | 2 { @names = header.last_items(width) }
   @reject(row => row.cells.size != width, "fewer values than other lines")
 }
 
-fn Sheet.reject(edit self, is_bad: fn(Row) -> Bool, reason: Str) {
+fn Export.reject(edit self, is_bad: fn(Row) -> Bool, reason: Str) {
   for row in @rows {
     if is_bad(row) { @problems.push(Problem { line: row.line, reason }) }
   }
@@ -98,16 +154,17 @@ fn cells_of(line: Str, separator: csv.Separator?) -> List<Text> {
   cells
 }
 
+fn is_temperature(cell: Text) -> Bool { Scale.celsius.parse(cell) is not none }
+
 fn looks_like_data(cells: [Text]) -> Bool {
-  has_number = cells.any(cell => Scale.celsius.parse(cell) is not none)
+  has_number = cells.any(is_temperature)
   cells[0].bytes.first()?.is_digit() == true or (has_number and cells.any(cell => cell.has(':')))
 }
 
 // A heading may be a thermometer's number, but not one with decimals, or one under another heading.
 fn may_have_readings(cells: [Text], header: [Text]) -> Bool {
   cells.any(cell => {
-    Scale.celsius.parse(cell) is not none
-      and (cell.has('.') or cell.has(',') or cells.size == header.size)
+    is_temperature(cell) and (cell.has('.') or cell.has(',') or cells.size == header.size)
   })
 }
 

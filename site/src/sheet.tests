@@ -1,5 +1,10 @@
+fn only_export(text: Str) -> Export {
+  [export] = parse(text, none).exports else panic("there should be one export")
+  export
+}
+
 fn rows_of(text: Str) -> List<Text> {
-  parse(text, none).rows.map(row => "{wall_clock.show(row.at)} {row.cells.join("|")}")
+  only_export(text).rows.map(row => "{wall_clock.show(row.at)} {row.cells.join("|")}")
 }
 
 test "a row is read whatever separates its cells" {
@@ -13,12 +18,12 @@ test "a row is read whatever separates its cells" {
     "Logger 7\nStarted,2026-11-01 09:00\nTime,A,B\n2026-11-02 14:05,4.5,3.9",
   )
   expect rows_of(text) == ["Mon 2 Nov, 14:05 4.5|3.9"]
-  expect parse(text, none).problems == []
+  expect only_export(text).problems == []
 }
 
 test "the headings line up with the cells" {
   text = each("Date,Time,A,B\n2026-11-02,14:05,4,3", "Time A B\n2026-11-02 14:05 4 3")
-  expect parse(text, none).names == ["A", "B"]
+  expect only_export(text).names == ["A", "B"]
 }
 
 test "day and month are told apart by the dates around them" {
@@ -38,8 +43,20 @@ test "a line that can't be trusted is reported, even if it's the first" {
     ("Time,A\n2026-11-02 10:00,4,5\n2026-11-02 10:05,4", 2),
     ("2026-11-02 10:00 4 5\n2026-11-02 10:05 2", 2),
   )
-  sheet = parse(text, none)
-  expect sheet.rows.size == 1 and sheet.problems.map(it => it.line) == [line]
+  export = only_export(text)
+  expect export.rows.size == 1 and export.problems.map(it => it.line) == [line]
+}
+
+test "a note, or headings on each page, don't begin another export" {
+  between = each("Time,A", "note,door opened", "Error,LO", "Time,1.5")
+  export =
+    only_export("Time,A\n2026-11-02 10:00,4\n2026-11-02 10:05,4\n{between}\n2026-11-02 10:10,4")
+  expect export.rows.size == 3 and export.problems.map(it => it.line) == [4]
+}
+
+test "a line that's lost between two exports is reported" {
+  text = "Time,A\n2026-11-02 10:00,4\n,1.5\nTime,B\n2026-11-02 10:00,4"
+  expect parse(text, none).exports.map(export => export.problems.map(it => it.line)) == [[3], []]
 }
 
 test "no text makes the reader panic" (text: Text) {
