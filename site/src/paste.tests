@@ -130,3 +130,10 @@ test "each export in a paste is a thermometer of its own" (exports: List<Logged>
 
   expect parse(text, :celsius, none).series.map(it => it.readings) == wanted
 }
+
+test "a line between the headings and the first row doesn't replace them" {
+  between = each("Logging started", ",LO", "########,1,2,3", ",1.5\nbattery low")
+  text = "Time,A (°F)\n{between}\n2026-11-02 10:05,41"
+  expect found(text) == ["A: 5.0"]
+  expect parse(text, :celsius, none).problems.size == between.lines().size
+}
