@@ -137,3 +137,33 @@ test "a line between the headings and the first row doesn't replace them" {
   expect found(text) == ["A: 5.0"]
   expect parse(text, :celsius, none).problems.size == between.lines().size
 }
+
+type Stray = remark | no_time(List<Written>) | hashes(List<Written>)
+
+fn Stray.text(self, separator: Str) -> Text {
+  (start, cells) = match self {
+    :remark => return "battery low"
+    :no_time(cells) => ("", cells)
+    :hashes(cells) => ("########", cells)
+  }
+
+  "{start}{separator}{cells.map(it => "{it.text()}{separator}").join("")}LO"
+}
+
+test "stray lines below the headings are all reported, and change nothing" (
+  strays: [List<Stray>; 3],
+) {
+  (separator, preamble) = (each(",", ";", "\t"), each("", "Firmware,1.2\nMy logger\n"))
+  clean = ["Zeit,A (°F),B", "2026-11-02 10:00,41,3", "2026-11-02 10:05,32,2"]
+  var text = preamble.replace(",", separator), stray_lines = List<Int>()
+  for i, line in clean {
+    text.add("{line.replace(",", separator)}\n")
+    for stray in strays[i] {
+      text.add("{stray.text(separator)}\n")
+      stray_lines.push(text.lines().size)
+    }
+  }
+
+  expect found(text) == ["A: 5.0 0.0", "B: 3.0 2.0"]
+  expect parse(text, :celsius, none).problems.map(it => it.line) == stray_lines
+}
