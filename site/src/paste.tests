@@ -26,6 +26,10 @@ test "a heading may give the scale, but a thermometer's letter doesn't" {
   expect found("Time,{title},Logger F\n2026-11-02 10:00,41,4") == [": 5.0", "Logger F: 4.0"]
 }
 
+test "a line of units may give the scale" {
+  expect found("Time,Temp\n{each("", "hh:mm")},°F\n2026-11-02 10:00,41") == [": 5.0"]
+}
+
 test "a unit stays with its number when spaces separate the cells" {
   expect found("2026-11-02 10:00 41 °F 4 °C") == [": 5.0", ": 4.0"]
 }

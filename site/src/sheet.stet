@@ -53,17 +53,20 @@ pub fn parse(text: Str, order: DateOrder?) -> Sheet {
       continue
     }
 
+    // Between spaces, a time takes several cells, and its heading may take just one.
+    row = Row { line: i + 1, at, cells: layout.others(cells) }
+    width = if separator is none { row.cells.size + 1 } else { cells.size }
     if draft.export.rows.is_empty() {
-      draft = draft_under(waiting)
+      draft = draft_under(waiting, layout, width)
     } else if draft.start_of_next(waiting, at, layout) is some(start) {
       draft.report(waiting[..start])
-      drafts.push(replace(edit draft, draft_under(waiting[start..])))
+      drafts.push(replace(edit draft, draft_under(waiting[start..], layout, width)))
     } else {
       draft.report(waiting)
     }
 
     waiting.clear()
-    draft.export.rows.push(Row { line: i + 1, at, cells: layout.others(cells) })
+    draft.export.rows.push(row)
   }
 
   draft.report(waiting)
@@ -71,18 +74,21 @@ pub fn parse(text: Str, order: DateOrder?) -> Sheet {
   Sheet { exports: drafts.map(it => it.aligned(layout, separator)), order: chosen }
 }
 
-// Finds the headings among the lines above an export's first row.
-fn draft_under(above: [Undated]) -> Draft {
-  // These may have lost their time, unless headings follow them.
+// Finds the headings among the lines above an export's first row. A full line of them has `width`
+// cells or more.
+fn draft_under(above: [Undated], layout: Layout, width: Int) -> Draft {
+  // These may have lost their time, unless full headings follow them.
   var draft = Draft {}, doubtful = List<Undated>()
   for line in above {
+    is_full = line.cells.size >= width
+    is_aside = draft.header.size >= width and not (is_full and layout.is_headed(line.cells))
     if looks_like_data(line.cells) {
       draft.report([line])
-    } else if may_have_readings(line.cells, draft.header) {
+    } else if is_aside or may_have_readings(line.cells, draft.header) {
       doubtful.push(line)
     } else {
       draft.header = line.cells
-      doubtful.clear()
+      if is_full { doubtful.clear() }
     }
   }
 
@@ -191,6 +197,13 @@ fn Layout.stamp(self, cells: [Text]) -> Text? { cells.slice(@start, @start + @co
 
 fn Layout.time_of(self, cells: [Text], order: DateOrder) -> Time? {
   wall_clock.parse(try @stamp(cells), order: order)
+}
+
+// Headings have a word above the times, unless they only give the units.
+fn Layout.is_headed(self, cells: [Text]) -> Bool {
+  title = cells.get(@start) else ""
+  title.bytes.any(byte => byte is 'a'..='z' | 'A'..='Z' | 128..=255)
+    or (cells.any(cell => cell.contains("°")) and not cells.any(is_temperature))
 }
 
 fn Layout.others(self, cells: [Text]) -> List<Text> {
