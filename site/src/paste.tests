@@ -171,3 +171,13 @@ test "stray lines below the headings are all reported, and change nothing" (
   expect found(text) == ["A: 5.0 0.0", "B: 3.0 2.0"]
   expect parse(text, :celsius, none).problems.map(it => it.line) == stray_lines
 }
+
+test "thermometers that take turns in one column aren't pooled" {
+  (headings, red, blue, more) = each(
+    ("Sensor name", "red", "blue", ""),
+    ("Sensor", "red", "blue", "\n2026-11-02 10:02,,2"),
+    ("Device,Channel", "hub,1", "hub,2", ""),
+  )
+  text = "Time,{headings},Temp\n2026-11-02 10:00,{red},4\n2026-11-02 10:01,{blue},1{more}"
+  expect found(text) == ["{red.replace(",", " ")}: 4.0", "{blue.replace(",", " ")}: 1.0"]
+}
