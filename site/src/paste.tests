@@ -181,3 +181,33 @@ test "thermometers that take turns in one column aren't pooled" {
   text = "Time,{headings},Temp\n2026-11-02 10:00,{red},4\n2026-11-02 10:01,{blue},1{more}"
   expect found(text) == ["{red.replace(",", " ")}: 4.0", "{blue.replace(",", " ")}: 1.0"]
 }
+
+type Sensor = first | second | third | unnamed
+
+test "each row goes to the thermometer that it names, or is reported" (more: List<(Sensor, i8)>) {
+  heading =
+    each("Sensor", "Sensor name", "Probe No.", "device_id", "Serial number", "Position", "ID")
+  (hub_heading, hub) = each(("", ""), ("Logger,", "hub,"))
+  label = each("", "T")
+
+  // Most rows have a name, and each name comes round again.
+  var rows = List<(Sensor, i8)>()
+  for row in more + [(:third, 0)] { rows.extend([(:first, 40), (:second, 50), row]) }
+  rows.extend(List.filled(6, (:first, 40)))
+
+  var text = "Time,{hub_heading}{heading},Temp", unnamed_lines = List<Int>()
+  var wanted = Map<Sensor, List<Reading>>()
+  for i, (sensor, tenths) in rows {
+    name = if sensor == :unnamed { "" } else { "{label}{Int(sensor)}" }
+    text.add("\n{wall_clock.field_text(60 * i)},{hub}{name},{Written.tenths(tenths).text()}")
+    if sensor == :unnamed {
+      unnamed_lines.push(i + 2)
+    } else {
+      wanted.get_or_insert(sensor, []).push(Reading { at: 60 * i, temperature: 90 * Int(tenths) })
+    }
+  }
+
+  pasted = parse(text, :celsius, none)
+  expect pasted.series.map(it => it.readings) == wanted.values()
+  expect pasted.problems.map(it => it.line) == unnamed_lines
+}
