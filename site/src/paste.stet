@@ -1,4 +1,4 @@
-// Finds the thermometers in pasted text. Each may have a column, or one column may name them.
+// Finds the thermometers in pasted text. Each may have a column, or other columns may name them.
 import ./sheet { Export, Problem, Row }
 import ./temperature { Scale }
 import ./trial { Reading }
@@ -14,10 +14,13 @@ pub data Paste {
   order: DateOrder? = none,
 }
 
-const naming_headings: List<Text> = [
-  "thermometer", "sensor", "sensor id", "logger", "probe", "device", "channel", "name", "entity_id",
-  "shelf", "location",
+const naming_words: List<Text> = [
+  "thermometer", "sensor", "logger", "probe", "device", "channel", "name", "entity", "serial",
+  "shelf", "location", "position", "place",
 ]
+
+// These may go with a naming word, as in "Sensor ID".
+const label_words: List<Text> = ["id", "no", "no.", "number", "#", "label", "friendly"]
 
 const counting_headings: List<Text> = ["#", "no", "no.", "index", "id"]
 const other_measures = ["humid", "%", "battery", "dew point", "dewpoint", "pressure", "vpd"]
@@ -34,35 +37,52 @@ pub fn parse(text: Str, scale: Scale, order: DateOrder?) -> Paste {
 
 fn Paste.read_export(edit self, grid: Export, scale: Scale) {
   columns = List.filled_by(grid.rows.map(row => row.cells.size).max() else 0, i => i)
-  naming = columns.first_where(i => columns.size > 1 and names_thermometers(grid, i))
+  var naming = columns.filter(i => names_thermometers(grid, i))
+  var measured = columns.filter(i => has_temperatures(grid, i))
 
+  // Whole degrees under "Probe" look like the probes' numbers, but some column has the readings.
+  if measured.all(i => naming.has(i)) { naming.retain(i => i != measured.last()) }
+  measured.retain(i => not naming.has(i))
+
+  var rows = List<Row>()
   @problems.extend(grid.problems)
-  for i in columns {
-    if i == naming { continue }
-    if has_temperatures(grid, i) {
-      @read_column(grid, i, naming, scale_in(heading(grid, i)) else scale)
+  for row in grid.rows {
+    if naming.any(i => blanks.has(cell(row, i))) {
+      @problems.push(row.problem("no thermometer is named"))
     } else {
+      rows.push(row)
+    }
+  }
+
+  for i in columns {
+    if measured.has(i) {
+      title = heading(grid, i)
+      own_name = if naming.is_empty() or measured.size > 1 { name_in(title) } else { "" }
+      @read_column(rows, i, naming, own_name, scale_in(title) else scale)
+    } else if not naming.has(i) {
       @ignored_columns.push_unique(grid.names.get(i) else "column {i + 1}")
     }
   }
 }
 
-fn Paste.read_column(edit self, grid: Export, column: Int, naming: Int?, scale: Scale) {
-  own_name = name_in(heading(grid, column))
+fn Paste.read_column(
+  edit self,
+  rows: [Row],
+  column: Int,
+  naming: [Int],
+  own_name: Str,
+  scale: Scale,
+) {
   var found = Map<Text, Series>()
-  for row in grid.rows {
+  for row in rows {
     text = cell(row, column)
     if blanks.has(text) { continue }
     temperature = scale.parse(text) else {
-      @problems.push(Problem {
-        line: row.line,
-        reason: "“{text.first_bytes(30)}” isn't a temperature",
-      })
-
+      @problems.push(row.problem("“{text.first_bytes(30)}” isn't a temperature"))
       continue
     }
 
-    name = if naming is some(i) { cell(row, i) } else { own_name[..] }
+    name = Text("{naming.map(i => Text(cell(row, i))).join(" ")} {own_name}".trim())
     found.get_or_insert(name, Series { name }).readings.push(Reading { at: row.at, temperature })
   }
 
@@ -73,18 +93,21 @@ fn heading(grid: Export, column: Int) -> Str { grid.names.get(column) else "" }
 fn cell(row: Row, column: Int) -> Str { row.cells.get(column) else "" }
 
 fn names_thermometers(grid: Export, column: Int) -> Bool {
-  if grid.names.is_empty() {
-    return column == 0 and grid.rows.all(row => is_word(cell(row, column)))
-  }
+  labels = grid.rows.map(row => Text(cell(row, column))).filter(text => not blanks.has(text))
+  if 2 * labels.size <= grid.rows.size { return false }
+  if grid.names.is_empty() { return column == 0 and labels.all(is_word) }
 
   // A column that's headed "Probe" may have the probes' numbers, or one probe's temperatures.
-  has_labels = grid.rows.all(
-    row => is_word(cell(row, column)) or cell(row, column).parse_digits(10) is not none
-  )
-  has_labels and naming_headings.has(heading(grid, column).lower_ascii())
+  if not labels.all(text => is_word(text) or text.parse_digits(10) is not none) { return false }
+  words = words_in(heading(grid, column).lower_ascii())
+
+  // One that's headed "ID" numbers the rows, unless it has only a few values.
+  if words == ["id"] { return Set.of(labels).size.pow(2) <= labels.size }
+  words.any(word => naming_words.has(word))
+    and words.all(word => naming_words.has(word) or label_words.has(word))
 }
 
-fn is_word(text: Str) -> Bool { not blanks.has(text) and Scale.celsius.parse(text) is none }
+fn is_word(text: Text) -> Bool { Scale.celsius.parse(text) is none }
 
 fn has_temperatures(grid: Export, column: Int) -> Bool {
   title = heading(grid, column).lower_ascii()

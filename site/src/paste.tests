@@ -21,6 +21,20 @@ test "one column may name the thermometers" {
   expect found("Time,Probe,Air\n2026-11-02 10:00,4.5,3") == ["Probe: 4.5", "Air: 3.0"]
 }
 
+test "a logger's name goes with the heading of each of its probes" {
+  expect found("Time,Logger,Top,Door\n2026-11-02 10:00,red,4,6")
+    == ["red Top: 4.0", "red Door: 6.0"]
+}
+
+test "whole degrees aren't taken for names if they're the only readings" {
+  expect found("Time,Probe,Humidity\n2026-11-02 10:00,4,60") == ["Probe: 4.0"]
+  expect found("Time,Sensor,Probe\n2026-11-02 10:00,red,4") == ["red: 4.0"]
+}
+
+test "an ID that's different on each row names no thermometer" {
+  expect found("ID,Time,A\n1,2026-11-02 10:00,4\n2,2026-11-02 10:05,5") == ["A: 4.0 5.0"]
+}
+
 test "a heading may give the scale, but a thermometer's letter doesn't" {
   title = each("Temperature_Fahrenheit", "Temp (°F)", "Temperature(F)", "Temp ℉")
   expect found("Time,{title},Logger F\n2026-11-02 10:00,41,4") == [": 5.0", "Logger F: 4.0"]

@@ -11,6 +11,8 @@ pub data Row { line: Int, at: Time, cells: List<Text> }
 // Whatever can't be read is reported, since it might have been the one cold reading.
 pub data Problem { line: Int, reason: Text }
 
+pub fn Row.problem(self, reason: Str) -> Problem { Problem { line: @line, reason } }
+
 // What one logger or spreadsheet wrote. Several may be pasted, one under another.
 pub data Export {
   // The headings of the cells, which there may be none of.
@@ -142,7 +144,7 @@ fn Export.align_words(edit self, header: [Text]) {
 
 fn Export.reject(edit self, is_bad: fn(Row) -> Bool, reason: Str) {
   for row in @rows {
-    if is_bad(row) { @problems.push(Problem { line: row.line, reason }) }
+    if is_bad(row) { @problems.push(row.problem(reason)) }
   }
 
   @rows.retain(row => not is_bad(row))
