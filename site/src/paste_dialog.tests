@@ -66,6 +66,14 @@ test "what couldn't be read is shown before anything is added" {
     and tab.is_disabled("Add these readings")
 }
 
+test "a cold reading can be seen, though five other lines couldn't be read before it" {
+  tab = open_tab("/")
+  notes = "\nbattery low".repeat(5)
+  paste_in(tab, "Time,A\n2026-11-02 10:00,4{notes}\n2026-11-02 10:05,0.5,ALARM")
+  tab.click("Show 1 more")
+  expect tab.texts(css(".unread li")).last() == "Line 8: more values than headings in “0.5 | ALARM”"
+}
+
 test "readings that seem to be from several thermometers come with a warning" {
   tab = open_tab("/")
   paste_in(tab, "2026-11-02 10:00,4\n2026-11-02 15:00,5")
