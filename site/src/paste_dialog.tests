@@ -74,6 +74,25 @@ test "a cold reading can be seen, though five other lines couldn't be read befor
   expect tab.texts(css(".unread li")).last() == "Line 8: more values than headings in “0.5 | ALARM”"
 }
 
+test "whatever is left out can be read in the dialog, however much there is" {
+  count = each(1, 5, 6, 300)
+  var text = "Time,Sensor,Temp"
+  for i in 0..count {
+    time = wall_clock.field_text(at(i))
+    left_out = ["{time},A,LO{i}", ",A,LO{i}", "{time},A,1,LO{i}", "{time},,LO{i}"][i % 4]
+    text.add("\n{time},A,4\n{left_out}")
+  }
+
+  tab = open_tab("/")
+  paste_in(tab, text)
+  if count > 5 { tab.click("Show {count - 5} more") }
+  shown = tab.texts(css(".unread li"))
+  expect shown.size == count
+  for i, line in shown {
+    expect line.starts_with("Line {2 * i + 3}: ") and line.contains("LO{i}”")
+  }
+}
+
 test "readings that seem to be from several thermometers come with a warning" {
   tab = open_tab("/")
   paste_in(tab, "2026-11-02 10:00,4\n2026-11-02 15:00,5")
