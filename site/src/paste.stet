@@ -48,7 +48,7 @@ fn Paste.read_export(edit self, grid: Export, scale: Scale) {
   @problems.extend(grid.problems)
   for row in grid.rows {
     if naming.any(i => blanks.has(cell(row, i))) {
-      @problems.push(row.problem("no thermometer is named"))
+      @problems.push(row.problem("no thermometer's name"))
     } else {
       rows.push(row)
     }
@@ -78,7 +78,8 @@ fn Paste.read_column(
     text = cell(row, column)
     if blanks.has(text) { continue }
     temperature = scale.parse(text) else {
-      @problems.push(row.problem("“{text.first_bytes(30)}” isn't a temperature"))
+      reason = "“{text.first_bytes(30)}” isn't a temperature"
+      @problems.push(Problem { line: row.line, reason })
       continue
     }
 

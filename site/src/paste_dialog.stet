@@ -137,6 +137,8 @@ fn summary(series: Series) -> Text {
 }
 
 view Unread() {
+  var shows_all = false
+
   (ignored, problems) = (paste_draft.parsed.ignored_columns, paste_draft.parsed.problems)
 
   if not ignored.is_empty() {
@@ -145,14 +147,21 @@ view Unread() {
   if not problems.is_empty() {
     <div class="unread">
       <p>"Some of this couldn't be read. Check that it doesn't hide a cold reading."</p>
-      <ul>
-        for i, problem in problems.first_items(problems_listed) key i {
+      <ul tabindex="0" aria-label="What couldn't be read">
+        listed = if @shows_all { problems.size } else { problems_listed }
+        for i, problem in problems.first_items(listed) key i {
           <li>"Line {problem.line}: {problem.reason}"</li>
         }
-        if problems.size > problems_listed {
-          <li>"and {(problems.size - problems_listed).with_commas()} more"</li>
-        }
       </ul>
+      if problems.size > problems_listed {
+        <button type="button" class="link" on.click={@shows_all = not @shows_all}>
+          if @shows_all {
+            "Show fewer"
+          } else {
+            "Show {(problems.size - problems_listed).with_commas()} more"
+          }
+        </button>
+      }
     </div>
   }
 }

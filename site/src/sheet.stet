@@ -11,7 +11,12 @@ pub data Row { line: Int, at: Time, cells: List<Text> }
 // Whatever can't be read is reported, since it might have been the one cold reading.
 pub data Problem { line: Int, reason: Text }
 
-pub fn Row.problem(self, reason: Str) -> Problem { Problem { line: @line, reason } }
+// The line is quoted, since the field that it was pasted into doesn't number its lines.
+fn problem_in(line: Int, text: Str, fault: Str) -> Problem {
+  Problem { line, reason: "{fault} in “{text.first_bytes(200)}”" }
+}
+
+pub fn Row.problem(self, fault: Str) -> Problem { problem_in(@line, @cells.join(" | "), fault) }
 
 // What one logger or spreadsheet wrote. Several may be pasted, one under another.
 pub data Export {
@@ -115,10 +120,7 @@ fn Draft.start_of_next(self, between: [Undated], next: Time, layout: Layout) -> 
 }
 
 fn Draft.report(edit self, lines: [Undated]) {
-  for line in lines {
-    reason = "no date and time in “{line.text.first_bytes(60)}”"
-    @export.problems.push(Problem { line: line.number, reason })
-  }
+  @export.problems.extend(lines.map(it => problem_in(it.number, it.text, "no date and time")))
 }
 
 fn Draft.aligned(self, layout: Layout, separator: csv.Separator?) -> Export {
@@ -142,9 +144,9 @@ fn Export.align_words(edit self, header: [Text]) {
   @reject(row => row.cells.size != width, "fewer values than other lines")
 }
 
-fn Export.reject(edit self, is_bad: fn(Row) -> Bool, reason: Str) {
+fn Export.reject(edit self, is_bad: fn(Row) -> Bool, fault: Str) {
   for row in @rows {
-    if is_bad(row) { @problems.push(row.problem(reason)) }
+    if is_bad(row) { @problems.push(row.problem(fault)) }
   }
 
   @rows.retain(row => not is_bad(row))
