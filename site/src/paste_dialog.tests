@@ -114,6 +114,14 @@ test "the unit and the order of dates can be corrected" {
   expect tab.texts(css(".readout")) == ["5.0 °C Mon 2 Nov, 10:00 · settling"]
 }
 
+test "one more day's readings, with the month first, count at that day's setting" {
+  tab = open_with(helpers.three_shelves())
+  paste_in(tab, "Time,A\n11/03/2026 12:01,1")
+  tab.type("Where A started", "More readings from A")
+  tab.click("Add these readings")
+  expect tab.is_visible("1.0 °C, coldest on the top shelf at dial 4")
+}
+
 test "Escape keeps a half-filled paste, and Cancel drops it" {
   tab = open_tab("/")
   paste_in(tab, export_of(1))
