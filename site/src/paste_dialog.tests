@@ -1,5 +1,6 @@
 import test_tabs { BrowserTab, css, open_tab, role }
 import ./helpers { at, headline, open_with, thermometer, trial_of, wave }
+import ./trial
 
 with test_tabs
 
@@ -120,6 +121,20 @@ test "one more day's readings, with the month first, count at that day's setting
   tab.type("Where A started", "More readings from A")
   tab.click("Add these readings")
   expect tab.is_visible("1.0 °C, coldest on the top shelf at dial 4")
+}
+
+test "a date that could be read both ways is taken to be near the trial's own" {
+  (month, is_month_first) = (each(1, 2, 11, 12), each(false, true))
+  at_start = wall_clock.parse("2026-{month}-01 00:00") else panic("that's a date")
+  reading = trial.Reading { at: at_start, temperature: 0 }
+  tab = open_with(trial_of([helpers.logger("A", :top, [reading])]))
+  tab.click("Paste readings")
+  for day in 1..=13 {
+    date = if is_month_first { "{month}/{day}" } else { "{day}/{month}" }
+    tab.type("Readings", "{date}/2026 00:00,4")
+    when = wall_clock.show(at_start + (day - 1) * wall_clock.day)
+    expect tab.has_text(css(".summary"), "from {when}")
+  }
 }
 
 test "Escape keeps a half-filled paste, and Cancel drops it" {
