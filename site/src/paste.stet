@@ -2,7 +2,7 @@
 import ./sheet { Export, Problem, Row }
 import ./temperature { Scale }
 import ./trial { Reading }
-import ./wall_clock { DateOrder }
+import ./wall_clock { DateOrder, Time }
 
 // The name is empty if the text gives none.
 pub data Series { name: Text, readings: List<Reading> = [] }
@@ -27,8 +27,8 @@ const other_measures = ["humid", "%", "battery", "dew point", "dewpoint", "press
 const blanks: List<Text> = ["", "-", "--"]
 
 // `scale` is for the readings whose heading or cell doesn't give one.
-pub fn parse(text: Str, scale: Scale, order: DateOrder?) -> Paste {
-  pasted = sheet.parse(text, order)
+pub fn parse(text: Str, scale: Scale, order: DateOrder?, near: Time? = none) -> Paste {
+  pasted = sheet.parse(text, order, near: near)
   var paste = Paste { order: pasted.order }
   for export in pasted.exports { paste.read_export(export, scale) }
   paste.problems.sort_by(problem => problem.line)

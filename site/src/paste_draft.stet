@@ -19,7 +19,8 @@ var chosen_scale: Scale? = none
 var chosen_order: DateOrder? = none
 
 pub live scale = @chosen_scale else notebook.scale
-pub live parsed = paste.parse(@text, @scale, @chosen_order)
+live latest = notebook.own.span()?.to
+pub live parsed = paste.parse(@text, @scale, @chosen_order, near: @latest)
 pub live destinations = intake.destinations(notebook.own)
 live names = intake.suggested_names(notebook.own, @parsed.series.map(series => series.name))
 

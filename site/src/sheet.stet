@@ -38,8 +38,8 @@ data Draft { header: List<Text> = [], export: Export = Export {} }
 // Which cells of a line have its date and time.
 data Layout { start: Int, count: Int }
 
-// Guesses the order of day and month, unless it's given.
-pub fn parse(text: Str, order: DateOrder?) -> Sheet {
+// Guesses the order of day and month, unless it's given. `near` is the time of a known reading.
+pub fn parse(text: Str, order: DateOrder?, near: Time? = none) -> Sheet {
   lines = text
     .replace("\u{feff}", "")
     .replace("\r\n", "\n")
@@ -49,7 +49,7 @@ pub fn parse(text: Str, order: DateOrder?) -> Sheet {
   separator = separators.first_where(mark => is_on_most(lines, mark))
   grid = lines.map(line => cells_of(line, separator))
   layout = usual_layout(grid) else return Sheet {}
-  guess = guess_order(grid.filter_map(cells => layout.stamp(cells)))
+  guess = guess_order(grid.filter_map(cells => layout.stamp(cells)), near)
   chosen = guess.map(guessed => order else guessed)
 
   var drafts = List<Draft>(), draft = Draft {}, waiting = List<Undated>()
@@ -214,11 +214,15 @@ fn Layout.others(self, cells: [Text]) -> List<Text> {
   cells.first_items(@start).list() + cells[min(@start + @count, cells.size)..].list()
 }
 
-// The right order reads the most dates, and makes a fortnight of them and not a year.
-fn guess_order(stamps: [Text]) -> DateOrder? {
+// The right order reads the most dates, and makes a fortnight of them and not a year. A single day
+// is as long either way, so it's taken to be the nearer one.
+fn guess_order(stamps: [Text], near: Time?) -> DateOrder? {
   readings = DateOrder.all.map(order => stamps.filter_map(it => wall_clock.parse(it, order: order)))
   if readings[0] == readings[1] { return none }
-  best =
-    try readings.find_min_by(times => (-times.size, (times.max() else 0) - (times.min() else 0)))
+  best = try readings.find_min_by(times => {
+    (first, last) = (times.min() else 0, times.max() else 0)
+    (-times.size, last - first, (first - (near else first)).abs())
+  })
+
   DateOrder.all[best]
 }
