@@ -21,6 +21,11 @@ test "a row is read whatever separates its cells" {
   expect only_export(text).problems == []
 }
 
+test "no part of a time is left behind as a cell" {
+  text = each("2026-11-02 2:05 p.m. 4", "2026-11-02,2:05:00.000,PM,4", "Mon 2 Nov 2026 14:05 4")
+  expect rows_of(text) == ["Mon 2 Nov, 14:05 4"]
+}
+
 test "the headings line up with the cells" {
   text = each("Date,Time,A,B\n2026-11-02,14:05,4,3", "Time A B\n2026-11-02 14:05 4 3")
   expect only_export(text).names == ["A", "B"]
