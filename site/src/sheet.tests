@@ -26,6 +26,16 @@ test "no part of a time is left behind as a cell" {
   expect rows_of(text) == ["Mon 2 Nov, 14:05 4"]
 }
 
+test "a time is read whole, however its parts are written" {
+  (weekday, date) = (each("", "Mon ", "Monday "), each("2026-11-02", "2 Nov 2026", "Nov 2 2026"))
+  (seconds, space, mark) = (each("", ":00", ":00.250"), each("", " "), each(" ", "\t", ";"))
+  (am, pm) = each(("AM", "PM"), ("a.m.", "p.m."), ("a. m.", "p. m."))
+  for hours in 0..24 {
+    clock = "{(hours + 11) % 12 + 1}:05{seconds}{space}{if hours < 12 { am } else { pm }}"
+    expect rows_of("{weekday}{date}{mark}{clock}{mark}4") == ["Mon 2 Nov, {hours.zero_pad(2)}:05 4"]
+  }
+}
+
 test "the headings line up with the cells" {
   text = each("Date,Time,A,B\n2026-11-02,14:05,4,3", "Time A B\n2026-11-02 14:05 4 3")
   expect only_export(text).names == ["A", "B"]
