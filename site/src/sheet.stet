@@ -188,7 +188,7 @@ fn usual_layout(grid: [List<Text>]) -> Layout? {
 // The most cells are tried first, so that a "PM" in a cell of its own isn't left behind.
 fn layout_of(cells: [Text]) -> Layout? {
   for start in 0..cells.size {
-    for count in reverse 1..=5 {
+    for count in reverse 1..=7 {
       layout = Layout { start, count }
       if DateOrder.all.any(order => layout.time_of(cells, order) is not none) { return layout }
     }

@@ -6,6 +6,8 @@ pub const minute = 60
 pub const hour = 60 * minute
 pub const day = 24 * hour
 
+const weekdays = ["Monday", "Tuesday", "Wednesday", "Thursday", "Friday", "Saturday", "Sunday"]
+
 // Seconds since the start of 1970, up to the end of 9999.
 pub type Time = Int where 0 <= it <= 253_402_300_799
 
@@ -34,12 +36,17 @@ pub fn parse(text: Str, order: DateOrder = :day_first) -> Time? {
 
 fn parse_date(text: Str, order: DateOrder) -> time.Date? {
   spaced = text.replace("-", " ").replace("/", " ").replace(".", " ").replace(",", " ")
-  [first, second, third] = spaced.words().list() else return none
+  [first, second, third] =
+    spaced.words().list().filter(word => not is_weekday(word)) else return none
   if first.size == 4 and first.parse_digits(10) is not none { return date_of(first, second, third) }
 
   is_month_first =
     month_named(first) is not none or (order == :month_first and month_named(second) is none)
   if is_month_first { date_of(third, first, second) } else { date_of(third, second, first) }
+}
+
+fn is_weekday(word: Str) -> Bool {
+  word.size >= 3 and weekdays.any(name => name.lower_ascii().starts_with(word.lower_ascii()))
 }
 
 fn date_of(year: Str, month: Str, day_of_month: Str) -> time.Date? {
@@ -68,26 +75,28 @@ fn parse_time_of_day(text: Str) -> Int? {
   (try hour_of_day(hours, text[end..])) * hour + minutes * minute + seconds
 }
 
+const fraction_marks = ascii_set(".0123456789")
+
 fn hour_of_day(hours: Int, suffix: Str) -> Int? {
   if suffix.bytes.all(byte => byte is '0'..='9' | '.' | ':' | '+' | '-' | 'Z') { return hours }
   if hours > 12 { return none }
 
-  // Phones put a narrow space before AM and PM.
-  match suffix.replace("\u{202f}", "").trim().lower_ascii() {
+  // Phones put a narrow space before AM and PM, which may also be written "a.m." or "p. m.".
+  after_fraction = suffix[suffix.bytes.skip(0, fraction_marks)..]
+  match after_fraction.replace("\u{202f}", "").replace(" ", "").replace(".", "").lower_ascii() {
     "am" => hours % 12
     "pm" => hours % 12 + 12
     else => none
   }
 }
 
-const weekdays = ["Mon", "Tue", "Wed", "Thu", "Fri", "Sat", "Sun"]
-
 fn date_at(at: Time) -> time.Date { time.Date.from_day_number(at / day) }
 
 // As in "Mon 2 Nov".
 pub fn show_day(at: Time) -> Text {
   date = date_at(at)
-  "{weekdays[date.weekday() - 1]} {date.day} {time.month_names[date.month - 1].first_bytes(3)}"
+  (weekday, month) = (weekdays[date.weekday() - 1], time.month_names[date.month - 1])
+  "{weekday.first_bytes(3)} {date.day} {month.first_bytes(3)}"
 }
 
 // As in "14:05".
