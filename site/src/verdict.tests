@@ -48,3 +48,10 @@ test "it takes twenty complete cycles" {
 test "a long warm spell counts against a shelf" {
   expect standing_of(wave(24, 44) + List.filled(36, 110) + wave(24, 44)) == :too_warm
 }
+
+test "a shelf that was too warm isn't excused because a few readings were missed" {
+  var values = wave(48, 55)
+  values.replace_range(300, 313, [67, 69, 71, 73, 75, 77, 79, 77, 75, 73, 71, 69, 67])
+  readings = helpers.series(values).filter(it => not (at(1500) < it.at < at(1525)))
+  expect advice(trial_of([helpers.logger("A", :top, readings)])) == []
+}
