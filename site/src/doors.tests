@@ -59,3 +59,22 @@ test "a door's jump is twice as steep as the fridge's own" {
   values[49] -= 1
   expect find(series(values)) == []
 }
+
+test "missed readings never make a door of the fridge's own warming" (gaps: List<(u8, u8)>) {
+  // One cycle goes higher than the rest, but no faster.
+  var values = wave(24, 40)
+  values.replace_range(144, 157, List.filled_by(13, i => 64 - 2 * (i - 6).abs()))
+  var readings = series(values)
+  for (start, length) in gaps {
+    from = 5 * (132 + Int(start % 36))
+    readings.retain(it => not (at(from) < it.at <= at(from + 5 * Int(length % 12))))
+  }
+
+  expect find(readings) == []
+}
+
+test "a door is still found if the first readings of its jump were missed" {
+  var values = wave(12, 40)
+  values.replace_range(50, 56, [70, 90, 95, 80, 60, 50])
+  expect find(series(values).filter(it => not (at(245) < it.at < at(260)))) == [span(245, 275)]
+}
