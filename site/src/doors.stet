@@ -20,12 +20,11 @@ const recent = 2 * hour
 
 // Each spike runs from the last reading before the jump to the first that's back to normal.
 pub fn find(readings: [Reading]) -> List<Span> {
-  usual_rise = statistics.when_quiet(readings, steepest_rise) else return []
-  jump = max(least_jump, 2 * usual_rise)
+  usual_slope = statistics.when_quiet(readings, steepest_slope) else return []
 
   var spikes = List<Span>(), i = 1
   while i < readings.size {
-    if rise_to(readings, i) >= jump {
+    if rise_to(readings, i) >= least_jump and slope_to(readings, i) >= 2 * usual_slope {
       start = start_of_rise(readings, i)
       i = crest_from(readings, i)
       normal = recent_high(readings[..start + 1], spikes)
@@ -69,8 +68,14 @@ fn rise_to(readings: [Reading], i: Int) -> Int {
   readings[i].temperature - readings[start_of_rise(readings, i)].temperature
 }
 
-fn steepest_rise(readings: [Reading]) -> Int? {
-  List.filled_by(readings.size, i => rise_to(readings, i)).max()
+// The rise in an hour at that rate, so that slow warming across a gap isn't taken for a jump.
+fn slope_to(readings: [Reading], i: Int) -> Int {
+  time_taken = readings[i].at - readings[start_of_rise(readings, i)].at
+  rise_to(readings, i) * hour / max(time_taken, rise_time)
+}
+
+fn steepest_slope(readings: [Reading]) -> Int? {
+  List.filled_by(readings.size, i => slope_to(readings, i)).max()
 }
 
 fn crest_from(readings: [Reading], start: Int) -> Int {
