@@ -78,3 +78,11 @@ test "a door is still found if the first readings of its jump were missed" {
   values.replace_range(50, 56, [70, 90, 95, 80, 60, 50])
   expect find(series(values).filter(it => not (at(245) < it.at < at(260)))) == [span(245, 275)]
 }
+
+test "a door that's opened again as soon as the shelf is back to normal is another opening" {
+  // The second comes two minutes after the first is over, and each lasts an hour.
+  opening = List.filled_by(60, i => 100 - i)
+  values = List.filled(600, 40) + opening + [40, 40] + opening + List.filled(600, 40)
+  readings = List.filled_by(values.size, i => Reading { at: at(i), temperature: tenths(values[i]) })
+  expect find(readings) == [span(595, 660), span(660, 722)]
+}
