@@ -20,6 +20,8 @@ const recent = 2 * hour
 
 // Each spike runs from the last reading before the jump to the first that's back to normal.
 pub fn find(readings: [Reading]) -> List<Span> {
+  claim every spike in result { spike.to - spike.from <= 90 * minute }
+
   usual_slope = statistics.when_quiet(readings, steepest_slope) else return []
 
   var spikes = List<Span>(), i = 1

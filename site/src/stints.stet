@@ -4,7 +4,7 @@ import ./cycles
 import ./doors
 import ./statistics
 import ./trial { Reading, Spot, Thermometer, Trial }
-import ./wall_clock { Span, Time, hour }
+import ./wall_clock { Span, Time, hour, minute }
 
 // How long a thermometer or the fridge is given to reach its new temperature after a change.
 pub const settling_time = 3 * hour
@@ -19,6 +19,8 @@ pub type Stint {
   claim @readings.size > 0
   claim @readings.is_sorted_by(reading => reading.at)
   claim has_only_complete_cycles(@pattern, @readings)
+  // A spike is excused from the upper limit, so warmth that lingers must never pass for one.
+  claim every spike in @pattern.spikes { spike.to - spike.from <= 90 * minute }
 
 // `longest_step` is the most time between two readings that isn't a gap.
 pub data Pattern { spikes: List<Span> = [], cycles: List<Span> = [], longest_step: Int }
@@ -95,6 +97,7 @@ proof fn stint_saw_whole(trial: Trial, thermometer: Thermometer, stint: Stint) {
 fn pattern_of(readings: [Reading], spot: Spot) -> Pattern {
   proved require readings.size > 0 and readings.is_sorted_by(reading => reading.at)
   claim has_only_complete_cycles(result, readings)
+  claim every spike in result.spikes { spike.to - spike.from <= 90 * minute }
 
   var trace = one_for_each_time(readings)
   longest_step = cycles.longest_step(statistics.interval(trace) else 0)
