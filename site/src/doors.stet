@@ -24,15 +24,15 @@ pub fn find(readings: [Reading]) -> List<Span> {
 
   usual_slope = statistics.when_quiet(readings, steepest_slope) else return []
 
-  var spikes = List<Span>(), i = 1
+  var spikes = List<Span>(), last_end = 0, i = 1
   while i < readings.size {
     if rise_to(readings, i) >= least_jump and slope_to(readings, i) >= 2 * usual_slope {
-      start = start_of_rise(readings, i)
+      start = max(start_of_rise(readings, i), last_end)
       i = crest_from(readings, i)
       normal = recent_high(readings[..start + 1], spikes)
       if end_of_spike(readings, start, i, normal) is some(end) {
-        add(edit spikes, Span { from: readings[start].at, to: readings[end].at })
-        i = end
+        spikes.push(Span { from: readings[start].at, to: readings[end].at })
+        (last_end, i) = (end, end)
       }
     }
 
@@ -50,16 +50,15 @@ pub fn is_during(spikes: [Span], reading: Reading) -> Bool {
 // Joins the spikes that several thermometers saw of one opening.
 pub fn merged(spikes: [Span]) -> List<Span> {
   var openings = List<Span>()
-  for spike in spikes.sorted_by(it => it.from) { add(edit openings, spike) }
-  openings
-}
-
-fn add(edit spikes: List<Span>, spike: Span) {
-  if edit spikes.last() is some(last) and last.overlaps(spike) {
-    last.to = max(last.to, spike.to)
-  } else {
-    spikes.push(spike)
+  for spike in spikes.sorted_by(it => it.from) {
+    if edit openings.last() is some(last) and last.overlaps(spike) {
+      last.to = max(last.to, spike.to)
+    } else {
+      openings.push(spike)
+    }
   }
+
+  openings
 }
 
 fn start_of_rise(readings: [Reading], i: Int) -> Int {
