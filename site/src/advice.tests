@@ -42,3 +42,16 @@ test "with no shelf to recommend, the page says why" {
     "Rose above 7.0 °C with the door shut: the top shelf at dial 3.",
   ]
 }
+
+test "one setting that's written two ways doesn't quietly clear a shelf that was too cold" {
+  var fridge = trial_of([thermometer("A", :top, wave(10, 25) + wave(5, 60) + wave(30, 40))])
+  fridge.dial.first = "4c"
+  fridge.dial.add(helpers.at(600), "2")
+  fridge.dial.add(helpers.at(900), "4")
+  tab = open_with(fridge)
+  expect tab.has_text(css(".advice .alike"), "Dial 4c and dial 4 are judged separately.")
+
+  tab.type("First dial setting", "4")
+  tab.press("enter")
+  expect tab.count(css(".alike")) == 0 and headline(tab) == "No shelf has passed the trial"
+}
