@@ -1,5 +1,6 @@
-import test_tabs { css }
+import test_tabs { BrowserTab, css }
 import ./helpers { headline, open_with, thermometer, three_shelves, trial_of, wave }
+import ./trial
 
 with test_tabs
 
@@ -54,4 +55,37 @@ test "one setting that's written two ways doesn't quietly clear a shelf that was
   tab.type("First dial setting", "4")
   tab.press("enter")
   expect tab.count(css(".alike")) == 0 and headline(tab) == "No shelf has passed the trial"
+}
+
+// The dial is turned to this setting after an hour.
+fn open_turned_to(setting: Str) -> BrowserTab {
+  var fridge = trial_of([thermometer("A", :top, wave(2, 40))])
+  fridge.dial.add(helpers.at(60), setting)
+  open_with(fridge)
+}
+
+fn is_same_or_queried(tab: BrowserTab, first_setting: Str) -> Bool {
+  tab.type("First dial setting", first_setting)
+  tab.press("enter")
+  tab.count(css("tbody tr")) == 1 or tab.count(css(".alike")) == 1
+}
+
+test "however a setting is respelled, it's the same one or she's asked about it" {
+  mode = each("", " eco")
+  (figure, word, letter) = each(("4", "four", "C"), ("39", "39,0", "F"))
+  tab = open_turned_to("{figure}{mode}")
+  for unit in ["{letter}", " {letter}", "º", "º{letter}", " degrees", " deg {letter}"] {
+    expect is_same_or_queried(tab, "{figure}{unit}{mode}")
+  }
+
+  for spelling in [word[..], "Setting {figure}", "#{figure}", "{figure}.0"] {
+    expect is_same_or_queried(tab, "{spelling}{mode}")
+  }
+}
+
+test "she isn't asked about settings that plainly differ" {
+  tab = open_turned_to("4")
+  for other in ["5", "-4", "4.5", "40", "4 °F", "4 eco", "4+", "4b", "max"] {
+    expect not is_same_or_queried(tab, other)
+  }
 }
