@@ -1,6 +1,7 @@
 // The answer that the owner came for.
 import icons { Icon }
 import ./findings { Finding }
+import ./look_alikes
 import ./notebook
 import ./temperature { Limits }
 import ./wording
@@ -21,6 +22,12 @@ pub view Advice() {
         }
       }
       some(limits) => <Recommendation best={notebook.ranking[0]} limits={limits}/>
+    }
+    for (one, other) in look_alikes.pairs(notebook.dials) key other {
+      <p class="alert warning alike">
+        "Dial {one} and dial {other} are judged separately. If they're the same setting, write them "
+        "the same way, or a cold reading at one won't rule a shelf out at the other."
+      </p>
     }
   </div>
 }
