@@ -64,6 +64,15 @@ test "pointing gives each thermometer's reading, and what it was part of" {
   expect tab.texts(css(".readout"))[1] == "4.2 °C Mon 2 Nov, 08:30 · 1 h cycle"
 }
 
+test "the keyboard can read the timeline too, and start a note there" {
+  tab = open_zoomed_day()
+  tab.press_in(css(".surface"), "shift+right")
+  expect tab.texts(css(".readout")) == ["5.0 °C Mon 2 Nov, 12:05 · 1 h cycle"]
+  expect in_view(tab) == "Mon 2 Nov, 06:00 to Mon 2 Nov, 18:00"
+  tab.click("Note a change at Mon 2 Nov, 12:05")
+  expect tab.value("When") == "2026-11-02T12:05"
+}
+
 test "the door openings can be stepped through, to the last" {
   tab = open_tab("/")
   for _ in 0..14 { tab.click("Next door opening") }
