@@ -1,5 +1,6 @@
 import test_tabs { BrowserTab, css, open_tab }
 import ./helpers { open_with, thermometer, three_shelves, trial_of, wave }
+import ./trial
 
 with test_tabs
 
@@ -71,6 +72,24 @@ test "the keyboard can read the timeline too, and start a note there" {
   expect in_view(tab) == "Mon 2 Nov, 06:00 to Mon 2 Nov, 18:00"
   tab.click("Note a change at Mon 2 Nov, 12:05")
   expect tab.value("When") == "2026-11-02T12:05"
+}
+
+test "the keys reach every reading of every thermometer, and keep it in view" {
+  // Red reads on the hour and Blue at twenty past, for longer than the closest zoom shows.
+  minutes = [0, 20, 60, 80, 120, 140, 180, 200]
+  readings = minutes.map(it => trial.Reading { at: helpers.at(it), temperature: 4500 })
+  tab = open_with(trial_of([
+    helpers.logger("Red", :top, readings.filter(it => it.at % 3600 == 0)),
+    helpers.logger("Blue", :middle, readings.filter(it => it.at % 3600 != 0)),
+  ]))
+  for _ in 0..each(0, 2) { tab.click("Zoom in") }
+  for _ in minutes { tab.press_in(css(".surface"), "shift+left") }
+  for reading in readings {
+    when = wall_clock.show(reading.at)
+    expect tab.texts(css(".readout")).has("5.0 °C {when} · settling")
+    expect in_view(tab).cut_text(" to ") is (from, some(to)) and from <= when[..] <= to
+    tab.press_in(css(".surface"), "shift+right")
+  }
 }
 
 test "the door openings can be stepped through, to the last" {
