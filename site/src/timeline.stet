@@ -34,7 +34,10 @@ pub view Timeline() {
           "Note a change at {wall_clock.show(at)}"
         </button>
       } else {
-        <p>"Drag to pan. Double-click, pinch or Ctrl-scroll to zoom. Click to note a change."</p>
+        <p>
+          "Drag to pan. Double-click, pinch or Ctrl-scroll to zoom. Click to note a change. "
+          "Shift and the arrow keys step through the readings."
+        </p>
       }
     </div>
     <Legend/>

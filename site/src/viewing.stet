@@ -60,4 +60,20 @@ pub fn pick(share: F64) {
   @picked = @pointed
 }
 
+// Picks the next reading of any thermometer, or the one before. It starts from the view's middle.
+pub fn step(is_forward: Bool) {
+  from = @pointed else zoom.time_at(@window, 0.5)
+  nearest = notebook.current.thermometers.filter_map(it => {
+    if is_forward {
+      it.readings.first_where(reading => reading.at > from)?.at
+    } else {
+      it.readings.last_where(reading => reading.at < from)?.at
+    }
+  })
+
+  at = nearest.min_by(time => (time - from).abs()) else return
+  if not @window.has(at) { center(at, @window.length()) }
+  (@pointed, @picked) = (at, at)
+}
+
 pub fn stop_pointing() { @pointed = none }

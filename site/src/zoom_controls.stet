@@ -79,14 +79,18 @@ pub view Surface(children: view(), ...div) {
     motion = gestures.key(event, 100.0, 100.0) else return
     if motion.dy != 0.0 { return }
     event.prevent_default()
-    follow(motion, 100.0)
+    if event.shift and motion.dx != 0.0 {
+      viewing.step(event.key == "ArrowRight")
+    } else {
+      follow(motion, 100.0)
+    }
   }
 
   <div
     class="surface"
     tabindex="0"
     role="group"
-    aria-label="Timeline. The arrow keys pan it, and plus and minus zoom."
+    aria-label="Timeline. The arrow keys pan it, or with Shift step through the readings. Plus and minus zoom."
     on.pointerdown={if event.button == 0 { @pointers.press(event) }}
     on.pointermove={move(event)}
     on.pointerup={if @pointers.lift(event) { viewing.pick(event.x / event.width) }}

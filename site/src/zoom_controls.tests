@@ -86,7 +86,9 @@ test "the keys reach every reading of every thermometer, and keep it in view" {
   for _ in minutes { tab.press_in(css(".surface"), "shift+left") }
   for reading in readings {
     when = wall_clock.show(reading.at)
-    expect tab.texts(css(".readout")).has("5.0 °C {when} · settling")
+    part = if reading.at < helpers.at(180) { "settling" } else { "no complete cycle" }
+    expect tab.texts(css(".readout")).has("5.0 °C {when} · {part}")
+    expect tab.is_visible("Note a change at {when}")
     expect in_view(tab).cut_text(" to ") is (from, some(to)) and from <= when[..] <= to
     tab.press_in(css(".surface"), "shift+right")
   }
