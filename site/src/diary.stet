@@ -119,6 +119,7 @@ view NoteForm() {
     <div class="row last">
       <button>"Add note"</button>
       <small class="muted">
+        "Go by your loggers' clock, which may be in UTC. "
         "If one went on logging in the room, note it as moved outside the fridge."
       </small>
     </div>
