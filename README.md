@@ -16,6 +16,7 @@ Run `stet run` and open the address that it prints. The page starts with a made-
 2. **Note each move and each turn of the dial.** The page knows only of those that you note.
 3. **Enter your vet's range.** The sample's range is never used for your readings.
 4. Zoom through the timeline, compare the typical cycles, and download the table for your vet.
+   On the timeline, Shift and the arrow keys step from reading to reading.
 
 ## The rules
 
@@ -28,6 +29,9 @@ Run `stet run` and open the address that it prints. The page starts with a made-
 
 - **How few is too few?** Under 20, for each shelf at each setting. A fridge or a probe that's so
   steady that it shows no cycles gets no recommendation.
+- **Must cycles be regular?** No. So a sensor that wanders slowly by 0.2 °C can show cycles that the
+  fridge never had, and they count. Asking for even lengths would stop that, but might refuse a real
+  fridge that's uneven.
 - **Does cold that's left over from the last setting count?** Yes. Rule 2 has no grace period, so
   turning up from a setting that was too cold can rule a shelf out at the new one too. The table
   points it out when all of a shelf's cold readings were taken while it was settling.
@@ -36,24 +40,37 @@ Run `stet run` and open the address that it prints. The page starts with a made-
 - **When are two settings the same?** When they differ only in capitals, extra spaces, the word
   "dial", how a lone number is written, or a degree sign with the scale that a fridge would use (°C
   under 20, and °F from there up). So "4,0" and "4 °C" are 4, but "4 °F", "4 °C eco", "4C" and "four"
-  are each another setting. Write a setting the same way each time that you go back to it.
+  are each another setting. Write a setting the same way each time that you go back to it. If two
+  look alike, as "4C" and "four" do with "4", the advice has a warning, but it's still given.
+- **What if a paste seems to mix thermometers?** It gets a warning, but can be added. The page can't
+  tell if they take turns at different times, and the column that names them has a heading that it
+  doesn't know. Head that column "Sensor".
+- **Does a "LO" rule a shelf out?** No. It's reported with the other unread lines, and if you add
+  the rest anyway, the shelf is judged without it. Replace it with a number to have it count.
 
 ### Other things that you'd notice
 
 - The margin is the room to the nearer limit. A reading that's exactly at a limit is in range. A tie
   goes to the shelf that stayed further from the lower limit.
-- A note applies from its very minute. The first 3 hours of readings after the start, a move or a
-  turn are settling, and give no cycles, even if the change was undone before the next reading.
+- A note applies from its very minute, so a cold reading in that minute counts only against the new
+  shelf or setting. The first 3 hours of readings after the start, a move or a turn are settling,
+  and give no cycles, even if the change was undone before the next reading.
 - A complete cycle runs from one low point to the next, with no gap or door opening. It has at least
   six readings, swings by at least 0.2 °C, and lasts from 10 minutes to 8 hours.
 - A gap is over 2.5 times the usual time between readings, and over 5 minutes. Each thermometer's
   cycles are judged by its own gaps, and by the door openings that it saw itself.
 - A door opening is a rise of at least 0.5 °C that's twice as steep as the fridge's own, goes above
-  its recent high, and is over in 90 minutes. A fridge that defrosts itself can look the same.
+  its recent high, and is over in 90 minutes. A fridge that defrosts itself can look the same, and
+  is excused too. A rise across a gap is only as steep as its average.
 - Times are taken as they're written, and time zones are ignored, so write notes by the loggers'
   clock. Two readings that differ are both kept, even if they have the same time.
 - Lines and columns that can't be read are reported before anything is added. A logger's preamble,
-  above the headings, is skipped.
+  above the headings, is skipped. The headings are the last line above the readings that has as many
+  cells as they do, and a word over the times.
+- Exports can be pasted one under another. A new one begins at different headings, or at an undated
+  line after which the times turn back.
+- A date such as 11/03 is read so that the paste covers the least time, or if it's all one day, so
+  that it's nearest to your last reading. You can change the order before you add it.
 
 ## What's proved, and what's only tested
 
@@ -64,7 +81,7 @@ Each proof covers every input, for the calls that finish without a panic.
 - **No reading is lost or misfiled** (`intake`, `trial`). After a paste, each thermometer has the
   readings that it had, those that were given for it, and no others. A new one starts where you
   said, and the notes and the range stay as they were. This starts from readings that have already
-  been parsed and given a destination.
+  been parsed and given a destination. Which pastes are refused is only tested.
 - **No note is lost** (`history`, `notes`). A note is added unless its thermometer is gone, or the
   same thing already has a note for that time. Adding or removing one changes no other note and no
   reading, and the diary's list has them all, in order.
@@ -78,7 +95,8 @@ Each proof covers every input, for the calls that finish without a panic.
 
 - **No pooling** (`history`, `stints`, `findings`). Each reading is filed under the shelf and setting
   that the notes give for its time, and none is lost. A shelf has one finding at each setting, which
-  holds all of those readings and no others. Telling typed settings apart is only tested.
+  holds all of those readings and no others. Telling typed settings apart, telling the thermometers
+  in a paste apart, and `Trial.spot_of`, which pairs the shelf with the setting, are only tested.
 - **Never a cold shelf** (`verdict.advice_is_safe`). If a shelf is ranked at a setting, no
   thermometer has any reading there that's below the lower limit.
 - **Enough complete cycles** (`verdict`, `findings`, `stints`, `cycles`). A ranked shelf has at
@@ -89,7 +107,9 @@ Each proof covers every input, for the calls that finish without a panic.
   door openings, and working out how long a gap is, are only tested.
 - **The margin** (`findings`, `verdict.margin`). The coldest reading is the coldest of all, and the
   warmest is the warmest that's outside settling and the door openings that were found. The margin
-  is the most that both limits could move inward before one of those passed them.
+  is the most that both limits could move inward before one of those passed them. No one door
+  opening is excused for over 90 minutes (`doors`, `stints`), but one may follow another. That it
+  really was a door is only tested.
 - **The best comes first** (`verdict.ranking`). Exactly the shelves with enough cycles and a margin
   of zero or more are ranked, by margin, and in a tie by distance from the lower limit.
 - **The table agrees** (`scorecard.rows`). The rows for the table and the download give each
@@ -107,7 +127,7 @@ analysis doesn't panic, what the controls pass to the proved code, and all that 
 notebook.tests pastes and notes in shuffled orders, and compares the table and the advice with plain
 lists of what was entered. The cycle and door finders are checked against a simulated thermostat,
 and haven't met a real fridge's log. The largest trial that's tested is four thermometers that read
-every minute for two weeks. Zooming by Ctrl and the wheel is neither proved nor tested, since the
+every minute for two weeks. Zooming by Ctrl and the wheel has only been tried by hand, since the
 test browser's wheel doesn't carry a held key.
 
     stet prove --thorough
@@ -123,7 +143,7 @@ It's all in site/src, with each file's tests and styles beside it.
 | What's entered | `temperature`, `wall_clock`, `history`, `trial`, `notes`, `sample` |
 | From text to readings | `sheet`, `paste`, `intake` |
 | From readings to advice | `stints`, `doors`, `cycles`, `statistics`, `findings`, `verdict` |
-| From advice to figures | `typical`, `scorecard`, `wording`, `plot`, `zoom` |
+| From advice to figures | `typical`, `scorecard`, `wording`, `look_alikes`, `plot`, `zoom` |
 | State | `notebook`, `viewing`, `paste_draft` |
 | Views | `app`, and the rest |
 
