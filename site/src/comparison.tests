@@ -1,6 +1,6 @@
 import csv
 import test_tabs { css }
-import ./helpers { headline, open_with, thermometer, three_shelves, trial_of, wave }
+import ./helpers { headline, open_with, steady_log, thermometer, three_shelves, trial_of, wave }
 
 with test_tabs
 
@@ -78,4 +78,43 @@ test "the table agrees with the advice in a tie, and a wide margin can't make up
   expect headline(tab) == "Top shelf at dial 3"
   expect tab.texts(css("tbody .place"))
     == ["Top shelf", "Bottom shelf", "Middle shelf", "Door rack", "Salad drawer"]
+}
+
+// The steady log reads 12.0 from each of these hours of the week, for this many readings.
+fn warm_at(hours: [Int], count: Int) -> List<Int> {
+  var values = steady_log()
+  for start in hours { values[12 * start..12 * start + count].fill(120) }
+  values
+}
+
+test "an hour of warmth in every six isn't excused as the door" {
+  values = warm_at(List.filled_by(28, i => 4 + 6 * i), 12)
+  tab = open_with(trial_of([thermometer("A", :middle, values)]))
+  remark = "Over 3 h of door openings on Mon 2 Nov"
+  expect tab.texts(css("tbody tr"))
+    == ["Middle shelf 3 4.2 °C 12.0 °C −5.0 °C 54 12.0 °C Too warm {remark}"]
+  expect headline(tab) == "No shelf has passed the trial"
+  expect tab.texts(css(".reason")) == [
+    "Rose above 7.0 °C on a day with over 3 h of door openings or defrosts: "
+      + "the middle shelf at dial 3.",
+  ]
+
+  tab.click("Download for your vet")
+  expect tab.downloads()[0].text().contains("Middle shelf,3,Too warm. {remark},54,")
+}
+
+test "exactly three hours of openings in a day are excused, for each thermometer" {
+  values = warm_at([48 + 10, 48 + 16], 17)
+  names = each(["A"][..], ["A", "B"][..])
+  tab = open_with(trial_of(names.map(name => thermometer(name, :middle, values))))
+  expect headline(tab) == "Middle shelf at dial 3"
+  expect tab.texts(css("tbody b")) == ["1.2 °C"]
+}
+
+test "one more opening that day makes them all count" {
+  var values = warm_at([48 + 10, 48 + 16], 17)
+  values[12 * (48 + 20)] = 120
+  tab = open_with(trial_of([thermometer("A", :middle, values)]))
+  expect tab.texts(css("tbody b")) == ["−5.0 °C"]
+  expect tab.has_text(css("tbody tr"), "Too warm Over 3 h of door openings on Wed 4 Nov")
 }

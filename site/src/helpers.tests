@@ -23,6 +23,9 @@ pub fn wave(hours: Int, low: Int) -> List<Int> {
   List.filled_by(12 * hours, i => low + 2 * (i % 12 - 6).abs())
 }
 
+// A week of 80-minute cycles, which start at 5.8 degrees and fall to 4.2.
+pub fn steady_log() -> List<Int> { List.filled_by(7 * 288, i => 42 + 2 * (i % 16 - 8).abs()) }
+
 pub fn thermometer(name: Str, place: Place, values: [Int]) -> Thermometer {
   logger(name, place, series(values))
 }
