@@ -1,4 +1,5 @@
 import ./helpers { at, tenths, thermometer, trial_of, wave }
+import ./notes { Note }
 import ./typical
 
 fn summary(fridge: Trial) -> List<Text> {
@@ -64,4 +65,58 @@ test "uneven readings never make the analysis panic" (steps: List<(u8, i8)>, tur
   for finding in gather(stints_of(fridge)) {
     expect (typical.cycle_of(finding) is none) == finding.cycles.is_empty()
   }
+}
+
+// What a thermometer saw in two hours: this many warm readings, and how warm they were.
+data Slot { count: Int, tenths: u8 } where 0 <= count <= 17
+
+// Each is in minutes. The slots cover a day from Tuesday 19:00, so an opening may cross midnight.
+fn slot_start(slot: Int) -> Int { 43 * 60 + 120 * slot }
+fn opened(slot: Int) -> Int { slot_start(slot) + 20 }
+fn shut(slot: Int, count: Int) -> Int { opened(slot) + 5 * (count + 1) }
+
+fn log_of(slots: [Slot]) -> List<Int> {
+  var values = List.filled(5 * 288, 50)
+  for i, slot in slots {
+    values[opened(i) / 5 + 1..shut(i, slot.count) / 5].fill(60 + Int(slot.tenths))
+  }
+
+  values
+}
+
+// Goes minute by minute, for a thermometer that was put back on its shelf at `back`.
+fn warmest_that_counts(slots: [Slot], back: Int) -> Int {
+  var minutes_open = [0; 5], peaks = [50; 5]
+  for i, slot in slots {
+    if slot.count == 0 { continue }
+    date = opened(i) / 1440
+    for minutes in opened(i)..shut(i, slot.count) {
+      if back <= minutes < back + 180 { continue }
+      minutes_open[date] += 1
+      if minutes > opened(i) and minutes % 5 == 0 {
+        peaks[date] = max(peaks[date], 60 + Int(slot.tenths))
+      }
+    }
+  }
+
+  List.filled_by(5, date => if minutes_open[date] > 180 { peaks[date] } else { 50 }).max() else 50
+}
+
+test "a thermometer is excused a day's openings only if they add up to three hours or less" (
+  red: [Slot; 12],
+  blue: [Slot; 12],
+  is_blue_beside: Bool,
+) {
+  // Red is taken out for a moment, so it has two stays on its shelf, and has to settle again.
+  back = slot_start(each(1, 6, 9))
+  var fridge = trial_of([
+    thermometer("Red", :top, log_of(red)),
+    thermometer("Blue", if is_blue_beside { :top } else { :bottom }, log_of(blue)),
+  ])
+  expect notes.add(edit fridge, Note { at: at(back - 1), deed: :moved("Red", :outside) })
+  expect notes.add(edit fridge, Note { at: at(back), deed: :moved("Red", :top) })
+
+  (reds, blues) = (warmest_that_counts(red, back), warmest_that_counts(blue, 0))
+  wanted: List<Int> = if is_blue_beside { [max(reds, blues)] } else { [reds, blues] }
+  expect gather(stints_of(fridge)).map(it => (it.warmest?.temperature else 0) / 90) == wanted
 }
