@@ -37,6 +37,12 @@ Run `stet run` and open the address that it prints. The page starts with a made-
   points it out when all of a shelf's cold readings were taken while it was settling.
 - **What about the upper limit?** A shelf that passed it isn't recommended either. Door spikes and
   settling are excused from this limit alone.
+- **How much of the door is excused?** Up to 3 hours a day. The openings that one thermometer saw on
+  one shelf at one setting are added up by the calendar day on which each starts, leaving out any
+  part that came while it was settling. If that's over 3 hours, none of that day's is excused, so
+  their readings count toward the warmest and the margin. A shelf that's too warm for this reason
+  says so in its row, with the first day on which such an opening passed the upper limit. A defrost
+  looks like a door, so **defrosts that add up to 3 hours a day or less are still excused.**
 - **When are two settings the same?** When they differ only in capitals, extra spaces, the word
   "dial", how a lone number is written, or a degree sign with the scale that a fridge would use (°C
   under 20, and °F from there up). So "4,0" and "4 °C" are 4, but "4 °F", "4 °C eco", "4C" and "four"
@@ -60,8 +66,9 @@ Run `stet run` and open the address that it prints. The page starts with a made-
 - A gap is over 2.5 times the usual time between readings, and over 5 minutes. Each thermometer's
   cycles are judged by its own gaps, and by the door openings that it saw itself.
 - A door opening is a rise of at least 0.5 °C that's twice as steep as the fridge's own, goes above
-  its recent high, and is over in 90 minutes. A fridge that defrosts itself can look the same, and
-  is excused too. A rise across a gap is only as steep as its average.
+  its recent high, and is over in 90 minutes. It lasts from the reading before the rise to the first
+  that's back to normal, and spoils a cycle whether or not it's excused. A rise across a gap is only
+  as steep as its average.
 - Times are taken as they're written, and time zones are ignored, so write notes by the loggers'
   clock. Two readings that differ are both kept, even if they have the same time.
 - Lines and columns that can't be read are reported before anything is added. A logger's preamble,
@@ -106,10 +113,12 @@ Each proof covers every input, for the calls that finish without a panic.
   that was found goes uncounted only if it overlaps one that counts. Finding the low points and the
   door openings, and working out how long a gap is, are only tested.
 - **The margin** (`findings`, `verdict.margin`). The coldest reading is the coldest of all, and the
-  warmest is the warmest that's outside settling and the door openings that were found. The margin
-  is the most that both limits could move inward before one of those passed them. No one door
-  opening is excused for over 90 minutes (`doors`, `stints`), but one may follow another. That it
-  really was a door is only tested.
+  warmest is the warmest that's outside settling and the door openings that are excused. The margin
+  is the most that both limits could move inward before one of those passed them.
+- **Only so much is excused** (`doors`, `stints`, `excuses`). No one door opening lasts over 90
+  minutes. At one shelf and setting, a thermometer's openings that start on one day are all excused
+  if they add up to 3 hours or less once it has settled, and otherwise none is. That an opening
+  really was a door, and the day that a row names, are only tested.
 - **The best comes first** (`verdict.ranking`). Exactly the shelves with enough cycles and a margin
   of zero or more are ranked, by margin, and in a tie by distance from the lower limit.
 - **The table agrees** (`scorecard.rows`). The rows for the table and the download give each
@@ -142,7 +151,7 @@ It's all in site/src, with each file's tests and styles beside it.
 |-|-|
 | What's entered | `temperature`, `wall_clock`, `history`, `trial`, `notes`, `sample` |
 | From text to readings | `sheet`, `paste`, `intake` |
-| From readings to advice | `stints`, `doors`, `cycles`, `statistics`, `findings`, `verdict` |
+| From readings to advice | `stints`, `doors`, `cycles`, `statistics`, `excuses`, `findings`, `verdict` |
 | From advice to figures | `typical`, `scorecard`, `wording`, `look_alikes`, `plot`, `zoom` |
 | State | `notebook`, `viewing`, `paste_draft` |
 | Views | `app`, and the rest |

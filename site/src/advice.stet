@@ -34,7 +34,7 @@ pub view Advice() {
 
 view Recommendation(best: Finding, limits: Limits) {
   scale = notebook.scale
-  warmest = best.warmest?.temperature else panic("a spot that's in range has steady readings")
+  warmest = best.warmest?.temperature else panic("a spot that's in range has a warmest reading")
 
   <p class="eyebrow success">"Most margin"</p>
   <h2>{best.spot.label()}</h2>

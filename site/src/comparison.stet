@@ -93,6 +93,7 @@ view Verdict(row: Row) {
       if standing == :too_cold { ": {row.cold_readings.with_noun("reading", "readings")}" }
     </span>
     if row.is_cold_only_settling { <small class="muted excuse">"All while settling"</small> }
+    for remark in row.remarks() { <small class="muted remark">{remark}</small> }
   } else {
     "–"
   }

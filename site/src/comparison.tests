@@ -116,5 +116,6 @@ test "one more opening that day makes them all count" {
   values[12 * (48 + 20)] = 120
   tab = open_with(trial_of([thermometer("A", :middle, values)]))
   expect tab.texts(css("tbody b")) == ["−5.0 °C"]
-  expect tab.has_text(css("tbody tr"), "Too warm Over 3 h of door openings on Wed 4 Nov")
+  expect tab.texts(css("tbody td:last-child"))
+    == ["Too warm Over 3 h of door openings on Wed 4 Nov"]
 }

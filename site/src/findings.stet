@@ -1,16 +1,18 @@
 // Gathers the stints by spot, and works out each spot's figures from its own stints alone.
+import ./doors
+import ./excuses
 import ./statistics
 import ./stints { Stint }
 import ./temperature { Temperature }
 import ./trial { Reading, Spot, Trial }
-import ./wall_clock { Span }
+import ./wall_clock { Span, Time }
 
 pub type Finding {
   pub readonly spot: Spot,
   pub readonly stints: List<Stint>,
   // Of all the readings, even those taken while settling or with the door open.
   pub readonly coldest: Reading,
-  // Of the steady readings. It's none if there are none.
+  // Of the readings that aren't excused. It's none if there are none.
   pub readonly warmest: Reading?,
   pub readonly cycles: List<Span>,
 }
@@ -25,13 +27,15 @@ pub type Finding {
   }
   claim every stint in @stints {
     every reading in stint.readings {
-      if stint.is_steady(reading) {
+      if excuses.counts(@stints, stint, reading) {
         @warmest is some(top) and reading.temperature <= top.temperature
       }
     }
   }
   claim if @warmest is some(top) {
-    any stint in @stints { stint.readings.has(top) and stint.is_steady(top) }
+    any stint in @stints {
+      stint.readings.has(top) and excuses.counts(@stints, stint, top)
+    }
   }
   // Two thermometers on one shelf see the same cycles, and none is counted twice.
   claim are_apart(@cycles)
@@ -110,21 +114,25 @@ fn finding_at(spot: Spot, all: [Stint]) -> Finding? {
   own = all.filter(stint => stint.spot == spot)
   coldest = try own.flat_map(stint => stint.readings).min_by(reading => reading.temperature)
   cycles = without_overlaps(own.flat_map(stint => stint.pattern.cycles))
-  Finding { spot, coldest, warmest: highest(own, :steady), cycles, stints: own }
+  Finding { spot, coldest, warmest: warmest_of(own), cycles, stints: own }
 }
 
-fn highest(own: [Stint], phase: stints.Phase) -> Reading? {
+fn warmest_of(own: [Stint]) -> Reading? {
   claim every stint in own {
-    every reading in stint.readings_in(phase) {
-      result is some(found) and reading.temperature <= found.temperature
+    every reading in stint.readings {
+      if excuses.counts(own, stint, reading) {
+        result is some(found) and reading.temperature <= found.temperature
+      }
     }
   }
 
   claim if result is some(found) {
-    any stint in own { stint.readings_in(phase).has(found) }
+    any stint in own {
+      stint.readings.has(found) and excuses.counts(own, stint, found)
+    }
   }
 
-  own.flat_map(stint => stint.readings_in(phase)).max_by(reading => reading.temperature)
+  own.flat_map(stint => excuses.counted(own, stint)).max_by(reading => reading.temperature)
 }
 
 // Taking the spans by their ends keeps as many as can be kept.
@@ -150,7 +158,19 @@ fn without_overlaps(spans: [Span]) -> List<Span> {
   kept
 }
 
-pub fn Finding.door_peak(self) -> Temperature? { highest(@stints, :door_open)?.temperature }
+pub fn Finding.door_peak(self) -> Temperature? {
+  @stints.flat_map(stint => stint.readings_in(:door_open)).map(it => it.temperature).max()
+}
+
+// The start of the first opening that passed the limit, on a day with too many to be excused.
+pub fn Finding.first_opening_above(self, limit: Temperature) -> Time? {
+  openings = @stints.flat_map(stint => {
+    too_warm = excuses.counted(@stints, stint).filter(reading => reading.temperature > limit)
+    stint.pattern.spikes.filter(spike => too_warm.any(reading => doors.is_during([spike], reading)))
+  })
+
+  openings.map(spike => spike.from).min()
+}
 
 pub fn Finding.cycle_length(self) -> Int? { statistics.median(@cycles.map(it => it.length())) }
 

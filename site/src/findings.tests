@@ -120,3 +120,18 @@ test "a thermometer is excused a day's openings only if they add up to three hou
   wanted: List<Int> = if is_blue_beside { [max(reds, blues)] } else { [reds, blues] }
   expect gather(stints_of(fridge)).map(it => (it.warmest?.temperature else 0) / 90) == wanted
 }
+
+test "the day that's named is the first whose openings were both too many and too warm" {
+  // Monday's are short, and Tuesday's stay under the limit.
+  var values = List.filled(6 * 288, 50)
+  for date, (count, peak) in [(1, 120), (12, 70), (12, 71), (12, 120)] {
+    for hours in [8, 10, 12] {
+      start = 288 * date + 12 * hours
+      values[start..start + count].fill(peak)
+    }
+  }
+
+  finding = gather(stints_of(trial_of([thermometer("A", :top, values)])))[0]
+  expect finding.first_opening_above(tenths(70)) == at(2 * 1440 + 8 * 60 - 5)
+  expect finding.first_opening_above(tenths(120)) is none
+}

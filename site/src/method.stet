@@ -1,5 +1,6 @@
 // Explains how the figures are reached, with the same constants that the rules use.
 import ./doors
+import ./excuses
 import ./stints
 import ./verdict
 import ./wall_clock { show_length }
@@ -18,8 +19,9 @@ pub view Method() {
       </Rule>
       <Rule title="Only brief warmth is excused">
         "Settling doesn't count against your upper limit, and nor does a sharp spike that's over in "
-        "{show_length(doors.longest_spike)}. If you see spikes when nobody opened the door, "
-        "the fridge may be defrosting itself."
+        "{show_length(doors.longest_spike)}. But if a day's spikes add up to over "
+        "{show_length(excuses.daily_allowance)}, they all count. If you see spikes when nobody "
+        "opened the door, the fridge may be defrosting itself."
       </Rule>
     </div>
   </section>

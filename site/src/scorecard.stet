@@ -1,11 +1,12 @@
 // The figures of every spot side by side, for the table and for the file that can go to the vet.
 import csv
 import fields
+import ./excuses
 import ./findings { Finding }
 import ./temperature { Limits, Scale }
 import ./trial { Place }
 import ./verdict { Standing }
-import ./wall_clock { Time }
+import ./wall_clock { Time, show_day, show_length }
 
 // The margin and the standing are none until there's a range.
 pub data Row {
@@ -21,6 +22,8 @@ pub data Row {
   standing: Standing?,
   cold_readings: Int,
   is_cold_only_settling: Bool,
+  // When an opening that isn't excused first made it too warm.
+  warm_opening_at: Time?,
 }
 
 pub Row is fields.Fields
@@ -61,6 +64,7 @@ pub fn rows(all: [Finding], limits: Limits?) -> List<Row> {
 fn row_of(finding: Finding, limits: Limits?) -> Row {
   claim describes(result, finding, limits)
 
+  standing = limits.map(range => verdict.standing(finding, range))
   Row {
     place: finding.spot.place,
     dial: finding.spot.dial,
@@ -71,11 +75,26 @@ fn row_of(finding: Finding, limits: Limits?) -> Row {
     margin: if limits is some(range) { verdict.margin(finding, range) } else { none },
     cycles: finding.cycles.size,
     door_peak: finding.door_peak(),
-    standing: limits.map(range => verdict.standing(finding, range)),
+    standing,
     cold_readings: limits.map(range => finding.count_below(range.lower)) else 0,
     is_cold_only_settling: limits is some(range)
       and finding.is_only_below_while_settling(range.lower),
+    warm_opening_at: if limits is some(range) and standing == :too_warm {
+      finding.first_opening_above(range.upper)
+    } else {
+      none
+    },
   }
+}
+
+// The reasons for a verdict that the row's figures don't show.
+pub fn Row.remarks(self) -> List<Text> {
+  var remarks = List<Text>()
+  if @warm_opening_at is some(at) {
+    remarks.push("Over {show_length(excuses.daily_allowance)} of door openings on {show_day(at)}")
+  }
+
+  remarks
 }
 
 pub fn to_csv(all: [Row], limits: Limits?, scale: Scale) -> Text {
@@ -87,7 +106,7 @@ pub fn to_csv(all: [Row], limits: Limits?, scale: Scale) -> Text {
   for row in all {
     out.write_cell(row.place.label)
     out.write_cell(row.dial)
-    out.write_cell(row.standing?.label else "")
+    out.write_cell(([Text(row.standing?.label else "")] + row.remarks()).join(". "))
     out.write_cell("{row.cycles}")
     out.write_cell(row.margin.map(it => scale.show_gap(it)) else "")
     figures: List<Int?> = [row.coldest, row.warmest, row.door_peak, limits?.lower, limits?.upper]

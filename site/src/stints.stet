@@ -19,7 +19,7 @@ pub type Stint {
   claim @readings.size > 0
   claim @readings.is_sorted_by(reading => reading.at)
   claim has_only_complete_cycles(@pattern, @readings)
-  // A spike is excused from the upper limit, so warmth that lingers must never pass for one.
+  // A spike may be excused from the upper limit, so warmth that lingers must never pass for one.
   claim every spike in @pattern.spikes { spike.to - spike.from <= 90 * minute }
 
 // `longest_step` is the most time between two readings that isn't a gap.
@@ -55,7 +55,9 @@ pub fn split(trial: Trial, thermometer: Thermometer) -> List<Stint> {
   // No reading is lost, repeated or made up.
   claim result.flat_map(stint => stint.readings) == thermometer.readings
 
-  // Each is filed under the shelf and the setting that the notes give for its time.
+  // Each is filed under its thermometer, and the shelf and the setting that the notes give for its
+  // time.
+  claim every stint in result { stint.thermometer == thermometer.name }
   claim every stint in result {
     every reading in stint.readings { trial.spot_of(thermometer, reading.at) == stint.spot }
   }

@@ -1,4 +1,5 @@
 // Judges each spot against the vet's range, and picks the one with the most margin.
+import ./excuses
 import ./findings { Finding }
 import ./stints
 import ./temperature { Limits }
@@ -25,7 +26,7 @@ pub fn standing(finding: Finding, limits: Limits) -> Standing {
   claim (result == :too_warm)
     == (result != :too_cold and any stint in finding.stints {
       any reading in stint.readings {
-        stint.is_steady(reading) and reading.temperature > limits.upper
+        excuses.counts(finding.stints, stint, reading) and reading.temperature > limits.upper
       }
     })
 
@@ -35,12 +36,13 @@ pub fn standing(finding: Finding, limits: Limits) -> Standing {
   if finding.cycles.size < fewest_cycles { :too_few_cycles } else { :in_range }
 }
 
-// Every reading is this far above the lower limit, and every steady one as far below the upper.
+// Every reading is this far above the lower limit, and below the upper too unless it's excused.
 spec fn has_room(finding: Finding, limits: Limits, room: Int) -> Bool {
   every stint in finding.stints {
     every reading in stint.readings {
       reading.temperature >= limits.lower + room
-        and (not stint.is_steady(reading) or reading.temperature <= limits.upper - room)
+        and (not excuses.counts(finding.stints, stint, reading)
+          or reading.temperature <= limits.upper - room)
     }
   }
 }
@@ -52,7 +54,7 @@ pub fn margin(finding: Finding, limits: Limits) -> Int? {
   }
 
   claim (result is none) == every stint in finding.stints {
-    every reading in stint.readings { not stint.is_steady(reading) }
+    every reading in stint.readings { not excuses.counts(finding.stints, stint, reading) }
   }
 
   min(finding.coldest.temperature - limits.lower, limits.upper - try finding.warmest?.temperature)

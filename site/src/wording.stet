@@ -1,7 +1,9 @@
 // Puts the verdict into sentences.
+import ./excuses
 import ./findings { Finding }
 import ./temperature { Limits, Scale, degree }
 import ./verdict { fewest_cycles }
+import ./wall_clock { show_length }
 
 // Household thermometers often disagree by more than this.
 const close_call = degree * 3 / 10
@@ -46,8 +48,17 @@ pub fn why_none(all: [Finding], limits: Limits, scale: Scale) -> List<Text> {
     reasons.push("Fell below {scale.show(limits.lower)}: {spots}.")
   }
 
-  if listed(all, limits, :too_warm) is some(spots) {
+  shut = all.filter(it => it.first_opening_above(limits.upper) is none)
+  if listed(shut, limits, :too_warm) is some(spots) {
     reasons.push("Rose above {scale.show(limits.upper)} with the door shut: {spots}.")
+  }
+
+  opened = all.filter(it => it.first_opening_above(limits.upper) is not none)
+  if listed(opened, limits, :too_warm) is some(spots) {
+    reasons.push(
+      "Rose above {scale.show(limits.upper)} on a day with over "
+        + "{show_length(excuses.daily_allowance)} of door openings or defrosts: {spots}."
+    )
   }
 
   reasons
