@@ -1,5 +1,5 @@
 import test_tabs { BrowserTab, css }
-import ./helpers { headline, open_with, thermometer, three_shelves, trial_of, wave }
+import ./helpers { headline, open_with, steady_log, thermometer, three_shelves, trial_of, wave }
 import ./trial
 
 with test_tabs
@@ -88,4 +88,45 @@ test "she isn't asked about settings that plainly differ" {
   for other in ["5", "-4", "4.5", "40", "4 °F", "4 eco", "4+", "4b", "max"] {
     expect not is_same_or_queried(tab, other)
   }
+}
+
+// The middle shelf falls to 2.0 once, at 10:00 on Monday. Each turn has its hour of the week.
+fn open_dipped(first: Str, turns: [(Int, Text)]) -> BrowserTab {
+  var middle = steady_log()
+  middle[12 * 10] = 20
+  top = steady_log().map(tenths => tenths + 5)
+  var fridge = trial_of([thermometer("A", :middle, middle), thermometer("B", :top, top)])
+  fridge.dial.first = trial.dial_setting(first) else panic("that's a setting")
+  for (hours, typed) in turns {
+    setting = trial.dial_setting(typed) else panic("that's a setting")
+    fridge.dial.add(helpers.at(60 * hours), setting)
+  }
+
+  open_with(fridge)
+}
+
+test "a shelf that was too cold isn't advised at a setting that looks the same" {
+  tab = open_dipped("4C", [(24, "4")])
+  expect headline(tab) == "Top shelf at dial 4"
+  expect tab.texts(css(".aside")) == [
+    "Ruled out as too cold: the middle shelf at dial 4c.",
+    "Too cold at a setting that looks the same: the middle shelf at dial 4.",
+  ]
+  expect tab.has_text(css(".alike"), "If they really differ, rename one.")
+
+  rows = tab.texts(css("tbody tr"))
+  expect rows.size == 4 and rows[0] == "Top shelf 4 4.7 °C 6.3 °C 0.7 °C 105 – In range"
+  expect rows[2] == "Middle shelf 4 4.2 °C 5.8 °C 1.2 °C 105 – Ruled out Too cold at dial 4c"
+  tab.click("Download for your vet")
+  expect tab.downloads()[0].text().contains("Middle shelf,4,Ruled out. Too cold at dial 4c,105,")
+}
+
+test "it's ruled out at every spelling, whichever came first" {
+  tab = open_dipped("four", [(5, "4C"), (24, "4")])
+  expect headline(tab) == "Top shelf at dial 4"
+  expect tab.texts(css(".remark")) == ["Too cold at dial 4c", "Too cold at dial 4c"]
+}
+
+test "it's still advised at a setting that plainly differs" {
+  expect headline(open_dipped("4A", [(24, "4B")])) == "Middle shelf at dial 4b"
 }
