@@ -16,13 +16,15 @@ const number_marks = ascii_set("-.0123456789")
 pub fn pairs(settings: [Text]) -> List<(Text, Text)> {
   var found = List<(Text, Text)>()
   for i, setting in settings {
-    if settings[..i].first_where(it => gist(it) == gist(setting)) is some(earlier) {
+    if settings[..i].first_where(it => are_alike(it, setting)) is some(earlier) {
       found.push((earlier, setting))
     }
   }
 
   found
 }
+
+pub fn are_alike(one: Str, other: Str) -> Bool { one == other or gist(one) == gist(other) }
 
 fn gist(setting: Str) -> Text? {
   var text = Text(setting)

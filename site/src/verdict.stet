@@ -1,6 +1,7 @@
 // Judges each spot against the vet's range, and picks the one with the most margin.
 import ./excuses
 import ./findings { Finding }
+import ./look_alikes { are_alike }
 import ./stints
 import ./temperature { Limits }
 import ./trial { Spot, Trial }
@@ -108,10 +109,14 @@ pub proof fn advice_rests_on_complete_cycles(trial: Trial, limits: Limits) {
   }
 }
 
+// On that shelf, at that setting or at any that looks like it.
 spec fn was_never_too_cold(trial: Trial, spot: Spot, limits: Limits) -> Bool {
   every thermometer in trial.thermometers {
     every reading in thermometer.readings {
-      if trial.spot_of(thermometer, reading.at) == spot { reading.temperature >= limits.lower }
+      taken_at = trial.spot_of(thermometer, reading.at)
+      if taken_at.place == spot.place and are_alike(taken_at.dial, spot.dial) {
+        reading.temperature >= limits.lower
+      }
     }
   }
 }
