@@ -22,7 +22,7 @@ Run `stet run` and open the address that it prints. The page starts with a made-
 
 1. Readings from different dial settings or shelves are never pooled.
 2. A shelf that fell below the lower limit even once at a setting is never recommended at that
-   setting.
+   setting, or at one that looks like it.
 3. Too few complete cycles means no recommendation.
 
 ### Open questions, and what was decided
@@ -46,8 +46,10 @@ Run `stet run` and open the address that it prints. The page starts with a made-
 - **When are two settings the same?** When they differ only in capitals, extra spaces, the word
   "dial", how a lone number is written, or a degree sign with the scale that a fridge would use (°C
   under 20, and °F from there up). So "4,0" and "4 °C" are 4, but "4 °F", "4 °C eco", "4C" and "four"
-  are each another setting. Write a setting the same way each time that you go back to it. If two
-  look alike, as "4C" and "four" do with "4", the advice has a warning, but it's still given.
+  are each another setting. Write a setting the same way each time that you go back to it.
+- **What if two settings look alike,** as "4C" and "four" do with "4"? Each keeps its own figures,
+  and the advice has a warning. But a shelf that was too cold at any of them is ruled out at the
+  others, whichever came first, and its rows name that setting. If they really differ, rename one.
 - **What if a paste seems to mix thermometers?** It gets a warning, but can be added. The page can't
   tell if they take turns at different times, and the column that names them has a heading that it
   doesn't know. Head that column "Sensor".
@@ -105,7 +107,8 @@ Each proof covers every input, for the calls that finish without a panic.
   holds all of those readings and no others. Telling typed settings apart, telling the thermometers
   in a paste apart, and `Trial.spot_of`, which pairs the shelf with the setting, are only tested.
 - **Never a cold shelf** (`verdict.advice_is_safe`). If a shelf is ranked at a setting, no
-  thermometer has any reading there that's below the lower limit.
+  thermometer has a reading below the lower limit on that shelf, at that setting or at one that looks
+  like it. Which settings look alike, and that a row names the cold one, are only tested.
 - **Enough complete cycles** (`verdict`, `findings`, `stints`, `cycles`). A ranked shelf has at
   least 20 cycles, and no two overlap. For each, one thermometer was on that shelf at that setting
   throughout, and for the 3 hours before. Six or more of its readings lead from start to end with no
@@ -119,8 +122,9 @@ Each proof covers every input, for the calls that finish without a panic.
   minutes. At one shelf and setting, a thermometer's openings that start on one day are all excused
   if they add up to 3 hours or less once it has settled, and otherwise none is. That an opening
   really was a door, and the day that a row names, are only tested.
-- **The best comes first** (`verdict.ranking`). Exactly the shelves with enough cycles and a margin
-  of zero or more are ranked, by margin, and in a tie by distance from the lower limit.
+- **The best comes first** (`verdict.ranking`). Exactly the shelves with enough cycles, a margin of
+  zero or more, and no cold reading at a look-alike setting are ranked, by margin, and in a tie by
+  distance from the lower limit.
 - **The table agrees** (`scorecard.rows`). The rows for the table and the download give each
   finding's shelf, setting, coldest, warmest, cycles, margin and verdict. They begin with the
   ranking, in its order, and no other row is "In range". Turning rows into text is only tested.
@@ -151,8 +155,8 @@ It's all in site/src, with each file's tests and styles beside it.
 |-|-|
 | What's entered | `temperature`, `wall_clock`, `history`, `trial`, `notes`, `sample` |
 | From text to readings | `sheet`, `paste`, `intake` |
-| From readings to advice | `stints`, `doors`, `cycles`, `statistics`, `excuses`, `findings`, `verdict` |
-| From advice to figures | `typical`, `scorecard`, `wording`, `look_alikes`, `plot`, `zoom` |
+| From readings to advice | `stints`, `doors`, `cycles`, `statistics`, `excuses`, `findings`, `look_alikes`, `verdict` |
+| From advice to figures | `typical`, `scorecard`, `wording`, `plot`, `zoom` |
 | State | `notebook`, `viewing`, `paste_draft` |
 | Views | `app`, and the rest |
 

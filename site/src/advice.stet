@@ -25,8 +25,9 @@ pub view Advice() {
     }
     for (one, other) in look_alikes.pairs(notebook.dials) key other {
       <p class="alert warning alike">
-        "Dial {one} and dial {other} are judged separately. If they're the same setting, write them "
-        "the same way, or a cold reading at one won't rule a shelf out at the other."
+        "Dial {one} and dial {other} are judged separately. They look alike, so a shelf that was too "
+        "cold at one is ruled out at both. If they're the same setting, write them the same way. "
+        "If they really differ, rename one."
       </p>
     }
   </div>
@@ -52,7 +53,7 @@ view Recommendation(best: Finding, limits: Limits) {
   if notebook.ranking.get(1) is some(second) {
     <p class="aside"><Icon name={icons.medal}/>{wording.runner_up(best, second, limits, scale)}</p>
   }
-  if wording.listed(notebook.all_findings, limits, :too_cold) is some(spots) {
-    <p class="aside"><Icon name={icons.snowflake}/>"Ruled out as too cold: {spots}."</p>
+  for warning in wording.cold_warnings(notebook.all_findings, limits) {
+    <p class="aside"><Icon name={icons.snowflake}/>{warning}</p>
   }
 }

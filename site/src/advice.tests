@@ -130,3 +130,25 @@ test "it's ruled out at every spelling, whichever came first" {
 test "it's still advised at a setting that plainly differs" {
   expect headline(open_dipped("4A", [(24, "4B")])) == "Middle shelf at dial 4b"
 }
+
+test "cold at a later spelling rules out the earlier one, and the advice and the fridge say so" {
+  var fridge = trial_of([thermometer("A", :top, wave(30, 40) + wave(2, 25))])
+  fridge.dial.add(helpers.at(30 * 60), "three")
+  tab = open_with(fridge)
+  expect tab.texts(css(".reason")) == [
+    "Fell below 3.0 °C: the top shelf at dial three.",
+    "Too cold at a setting that looks the same: the top shelf at dial 3.",
+  ]
+  tab.click("Dial 3")
+  expect tab.texts(css(".shelf .standing")) == ["Ruled out"]
+
+  tab.type("First dial setting", "3 eco")
+  tab.press("enter")
+  expect headline(tab) == "Top shelf at dial 3 eco"
+}
+
+test "a shelf that was too warm still names the look-alike at which it was too cold" {
+  var fridge = trial_of([thermometer("A", :top, wave(30, 60) + wave(2, 25))])
+  fridge.dial.add(helpers.at(30 * 60), "three")
+  expect open_with(fridge).texts(css("tbody td:last-child"))[0] == "Too warm Too cold at dial three"
+}

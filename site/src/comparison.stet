@@ -83,6 +83,7 @@ table tone_of(standing: Standing) -> Literal {
   :in_range       => "success"
   :too_few_cycles => "unproven"
   :too_warm       => "warning"
+  :ruled_out      => "cold"
   :too_cold       => "cold"
 }
 

@@ -95,7 +95,7 @@ fn is_advised(finding: Finding?) -> Bool {
 }
 
 fn standing_of(finding: Finding?) -> verdict.Standing? {
-  verdict.standing(try finding, try notebook.limits)
+  verdict.standing(try finding, notebook.all_findings, try notebook.limits)
 }
 
 fn reach(finding: Finding?) -> Text {

@@ -1,6 +1,6 @@
-// Finds dial settings that may be one setting, written two ways. A shelf that was too cold at one
-// could be recommended at the other, but "4C" may also be a second dial's letter, so only the owner
-// can say.
+// Finds dial settings that may be one setting, written two ways. Their readings aren't pooled,
+// since "4C" may also be a second dial's letter, but a shelf that was too cold at one is ruled out
+// at the other.
 import ./trial
 
 const plainer = [("℃", "c"), ("℉", "f"), ("º", " "), ("°", " "), ("#", " "), ("−", "-"), (",", ".")]

@@ -10,8 +10,8 @@ pub view Method() {
     <h2>"How a shelf is judged"</h2>
     <div class="columns method">
       <Rule title="One cold reading is enough">
-        "A shelf that fell below your lower limit even once is ruled out at that setting. "
-        "Every reading counts for this, even one taken just after a move or a turn."
+        "A shelf that fell below your lower limit even once is ruled out at that setting, and at any "
+        "that looks like it. Every reading counts for this, even one taken just after a move or a turn."
       </Rule>
       <Rule title="It takes {verdict.fewest_cycles} complete cycles">
         "A cycle runs from one low point to the next, with no gap or door opening in it. "

@@ -10,8 +10,8 @@ test "every opening of the sample's door is found, and nothing else is taken for
 test "the sample has a shelf for each way to pass or fail" {
   fridge = trial()
   limits = fridge.limits else panic("the sample has a range")
-  standings = findings.gather(findings.stints_of(fridge))
-    .map(finding => "{finding.spot.label()}: {verdict.standing(finding, limits).label}")
+  all = findings.gather(findings.stints_of(fridge))
+  standings = all.map(it => "{it.spot.label()}: {verdict.standing(it, all, limits).label}")
   expect standings.sorted() == [
     "Bottom shelf at dial 2.5: Too few cycles",
     "Bottom shelf at dial 3: Too cold",

@@ -24,17 +24,19 @@ pub data Row {
   is_cold_only_settling: Bool,
   // When an opening that isn't excused first made it too warm.
   warm_opening_at: Time?,
+  // The other settings that look like this one, and at which the shelf was too cold.
+  cold_dials: List<Text>,
 }
 
 pub Row is fields.Fields
 
-spec fn describes(row: Row, finding: Finding, limits: Limits?) -> Bool {
+spec fn describes(row: Row, finding: Finding, all: [Finding], limits: Limits?) -> Bool {
   (row.place == finding.spot.place and row.dial == finding.spot.dial)
     and (row.coldest == finding.coldest.temperature and row.warmest == finding.warmest?.temperature)
     and row.cycles == finding.cycles.size
     and match limits {
       some(range) => row.margin == verdict.margin(finding, range)
-        and row.standing == verdict.standing(finding, range)
+        and row.standing == verdict.standing(finding, all, range)
       none => row.margin is none and row.standing is none
     }
 }
@@ -42,29 +44,35 @@ spec fn describes(row: Row, finding: Finding, limits: Limits?) -> Bool {
 pub fn rows(all: [Finding], limits: Limits?) -> List<Row> {
   claim result.size == all.size
   claim every finding in all {
-    any row in result { describes(row, finding, limits) }
+    any row in result { describes(row, finding, all, limits) }
   }
 
   // The spots that can be recommended come first, in their ranking, and no other is "In range".
   claim if limits is some(range) {
     ranked = verdict.ranking(all, range)
     every i, row in result {
-      if i < ranked.size { describes(row, ranked[i], limits) } else { row.standing != :in_range }
+      if i < ranked.size {
+        describes(row, ranked[i], all, limits)
+      } else {
+        row.standing != :in_range
+      }
     }
   }
 
   ranked = if limits is some(range) { verdict.ranking(all, range) } else { [] }
   others = all
-    .filter(finding => limits is not some(range) or verdict.standing(finding, range) != :in_range)
-    .map(finding => row_of(finding, limits))
+    .filter(
+      finding => limits is not some(range) or verdict.standing(finding, all, range) != :in_range
+    )
+    .map(finding => row_of(finding, all, limits))
     .sorted_by(row => (Int(row.standing else :in_range), -(row.margin else 0), -row.coldest))
-  ranked.map(finding => row_of(finding, limits)) + others
+  ranked.map(finding => row_of(finding, all, limits)) + others
 }
 
-fn row_of(finding: Finding, limits: Limits?) -> Row {
-  claim describes(result, finding, limits)
+fn row_of(finding: Finding, all: [Finding], limits: Limits?) -> Row {
+  claim describes(result, finding, all, limits)
 
-  standing = limits.map(range => verdict.standing(finding, range))
+  standing = limits.map(range => verdict.standing(finding, all, range))
   Row {
     place: finding.spot.place,
     dial: finding.spot.dial,
@@ -84,12 +92,15 @@ fn row_of(finding: Finding, limits: Limits?) -> Row {
     } else {
       none
     },
+    cold_dials: all
+      .filter(other => limits is some(range) and verdict.rules_out(other, finding, range))
+      .map(other => other.spot.dial),
   }
 }
 
 // The reasons for a verdict that the row's figures don't show.
 pub fn Row.remarks(self) -> List<Text> {
-  var remarks = List<Text>()
+  var remarks = @cold_dials.map(dial => "Too cold at dial {dial}")
   if @warm_opening_at is some(at) {
     remarks.push("Over {show_length(excuses.daily_allowance)} of door openings on {show_day(at)}")
   }

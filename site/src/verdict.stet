@@ -9,20 +9,31 @@ import ./trial { Spot, Trial }
 // That's most of a day in a usual fridge.
 pub const fewest_cycles = 20
 
+// A shelf is ruled out if it was too cold at another setting that looks the same.
 pub table Standing | label: Str {
   in_range         | "In range"
   too_few_cycles   | "Too few cycles"
   too_warm         | "Too warm"
+  ruled_out        | "Ruled out"
   too_cold         | "Too cold"
 }
 
-pub fn standing(finding: Finding, limits: Limits) -> Standing {
+pub fn standing(finding: Finding, all: [Finding], limits: Limits) -> Standing {
   claim (result == :too_cold) == any stint in finding.stints {
     any reading in stint.readings { reading.temperature < limits.lower }
   }
 
+  spec is_clear_elsewhere = every other in all {
+    if other.spot.place == finding.spot.place and other.spot.dial != finding.spot.dial {
+      other.coldest.temperature >= limits.lower or not are_alike(other.spot.dial, finding.spot.dial)
+    }
+  }
+
   claim (result == :in_range)
-    == (finding.cycles.size >= 20 and margin(finding, limits) is some(room) and room >= 0)
+    == (is_clear_elsewhere
+      and finding.cycles.size >= 20
+      and margin(finding, limits) is some(room)
+      and room >= 0)
 
   claim (result == :too_warm)
     == (result != :too_cold and any stint in finding.stints {
@@ -32,9 +43,18 @@ pub fn standing(finding: Finding, limits: Limits) -> Standing {
     })
 
   if finding.coldest.temperature < limits.lower { return :too_cold }
-  warmest = finding.warmest?.temperature else return :too_few_cycles
-  if warmest > limits.upper { return :too_warm }
-  if finding.cycles.size < fewest_cycles { :too_few_cycles } else { :in_range }
+  if finding.warmest is some(warmest) and warmest.temperature > limits.upper { return :too_warm }
+  if all.any(other => rules_out(other, finding, limits)) { return :ruled_out }
+  if finding.warmest is none or finding.cycles.size < fewest_cycles { return :too_few_cycles }
+  :in_range
+}
+
+// `other` is the same shelf at a setting that may be the same one, and it was too cold there.
+pub fn rules_out(other: Finding, finding: Finding, limits: Limits) -> Bool {
+  other.spot.place == finding.spot.place
+    and other.spot.dial != finding.spot.dial
+    and other.coldest.temperature < limits.lower
+    and are_alike(other.spot.dial, finding.spot.dial)
 }
 
 // Every reading is this far above the lower limit, and below the upper too unless it's excused.
@@ -64,7 +84,7 @@ pub fn margin(finding: Finding, limits: Limits) -> Int? {
 // The spots that can be recommended, with the best first. Cold is the greater danger, so of two
 // with the same margin, the one that stayed further from the lower limit comes first.
 pub fn ranking(all: [Finding], limits: Limits) -> List<Finding> {
-  claim is_permutation(result, all.filter(finding => standing(finding, limits) == :in_range))
+  claim is_permutation(result, all.filter(finding => standing(finding, all, limits) == :in_range))
   claim every finding in result { all.has(finding) }
   claim every finding in result {
     (margin(finding, limits) else 0) <= (margin(result[0], limits) else 0)
@@ -74,7 +94,7 @@ pub fn ranking(all: [Finding], limits: Limits) -> List<Finding> {
     every earlier in 0..later { is_as_good(result[earlier], result[later], limits) }
   }
 
-  suitable = all.filter(finding => standing(finding, limits) == :in_range)
+  suitable = all.filter(finding => standing(finding, all, limits) == :in_range)
   suitable.sorted_by(finding => (-(margin(finding, limits) else 0), -finding.coldest.temperature))
 }
 

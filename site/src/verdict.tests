@@ -8,7 +8,8 @@ fn advice(fridge: Trial) -> List<Text> {
 
 fn standing_of(values: [Int]) -> Standing {
   fridge = trial_of([thermometer("A", :top, values)])
-  standing(findings.gather(findings.stints_of(fridge))[0], range)
+  all = findings.gather(findings.stints_of(fridge))
+  standing(all[0], all, range)
 }
 
 test "the margin is to the nearer limit, and a tie goes to the warmer shelf" {

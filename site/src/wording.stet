@@ -35,7 +35,7 @@ pub fn why_none(all: [Finding], limits: Limits, scale: Scale) -> List<Text> {
   }
 
   var reasons = List<Text>()
-  unproven = all.filter(it => verdict.standing(it, limits) == :too_few_cycles)
+  unproven = having(:too_few_cycles, all, limits)
   if unproven.max_by(it => it.cycles.size) is some(nearest) {
     reasons.push(
       "Too few complete cycles: the nearest is {nearest.spot.place.phrase} at dial "
@@ -44,17 +44,19 @@ pub fn why_none(all: [Finding], limits: Limits, scale: Scale) -> List<Text> {
     )
   }
 
-  if listed(all, limits, :too_cold) is some(spots) {
+  if listed(having(:too_cold, all, limits)) is some(spots) {
     reasons.push("Fell below {scale.show(limits.lower)}: {spots}.")
   }
 
-  shut = all.filter(it => it.first_opening_above(limits.upper) is none)
-  if listed(shut, limits, :too_warm) is some(spots) {
+  if cold_elsewhere(all, limits) is some(sentence) { reasons.push(sentence) }
+
+  too_warm = having(:too_warm, all, limits)
+  if listed(too_warm.filter(it => it.first_opening_above(limits.upper) is none)) is some(spots) {
     reasons.push("Rose above {scale.show(limits.upper)} with the door shut: {spots}.")
   }
 
-  opened = all.filter(it => it.first_opening_above(limits.upper) is not none)
-  if listed(opened, limits, :too_warm) is some(spots) {
+  if listed(too_warm.filter(it => it.first_opening_above(limits.upper) is not none))
+      is some(spots) {
     reasons.push(
       "Rose above {scale.show(limits.upper)} on a day with over "
         + "{show_length(excuses.daily_allowance)} of door openings or defrosts: {spots}."
@@ -64,8 +66,26 @@ pub fn why_none(all: [Finding], limits: Limits, scale: Scale) -> List<Text> {
   reasons
 }
 
-pub fn listed(all: [Finding], limits: Limits, standing: verdict.Standing) -> Text? {
-  spots = all.filter(it => verdict.standing(it, limits) == standing).map(it => it.spot)
-  if spots.is_empty() { return none }
-  spots.map(spot => "{spot.place.phrase} at dial {spot.dial}").join(", ")
+// What goes beside a recommendation, about the shelves that were too cold.
+pub fn cold_warnings(all: [Finding], limits: Limits) -> List<Text> {
+  var warnings = List<Text>()
+  if listed(having(:too_cold, all, limits)) is some(spots) {
+    warnings.push("Ruled out as too cold: {spots}.")
+  }
+
+  if cold_elsewhere(all, limits) is some(sentence) { warnings.push(sentence) }
+  warnings
+}
+
+fn cold_elsewhere(all: [Finding], limits: Limits) -> Text? {
+  "Too cold at a setting that looks the same: {try listed(having(:ruled_out, all, limits))}."
+}
+
+fn having(standing: verdict.Standing, all: [Finding], limits: Limits) -> List<Finding> {
+  all.filter(it => verdict.standing(it, all, limits) == standing)
+}
+
+fn listed(chosen: [Finding]) -> Text? {
+  if chosen.is_empty() { return none }
+  chosen.map(it => "{it.spot.place.phrase} at dial {it.spot.dial}").join(", ")
 }
