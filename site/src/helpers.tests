@@ -73,3 +73,8 @@ pub fn open_with(fridge: Trial) -> BrowserTab {
 }
 
 pub fn headline(tab: BrowserTab) -> Text { tab.texts(css(".advice h2")).join("") }
+
+// Each line begins with a time, and is dated 2 November.
+pub fn dated(headings: Str, lines: [Text]) -> Text {
+  "{headings}\n{lines.map(line => "2026-11-02 {line}").join("\n")}"
+}

@@ -1,5 +1,5 @@
 import test_tabs { BrowserTab, css, open_tab, role }
-import ./helpers { at, headline, open_with, thermometer, trial_of, wave }
+import ./helpers { at, dated, headline, open_with, thermometer, trial_of, wave }
 import ./trial
 
 with test_tabs
@@ -188,4 +188,39 @@ test "a refused paste adds nothing, and can be added under another name" {
   expect tab.texts(css(".item"))
     == ["The dial", "Blue 12 readings", "Red 12 readings", "Green 12 readings"]
   expect tab.is_visible("4.2 °C, coldest on the door rack at dial 3")
+}
+
+// The trial has one thermometer already, so the dial isn't asked for.
+fn open_dialog() -> BrowserTab {
+  tab = open_with(trial_of([thermometer("Old", :door, [50])]))
+  tab.click("Paste readings")
+  tab
+}
+
+fn refusal_of(tab: BrowserTab) -> Text {
+  tab.click(css("dialog button.primary"))
+  tab.texts(css("dialog [role=alert]")).join("")
+}
+
+test "a paste is refused while a thermometer was below its scale" {
+  tab = open_dialog()
+  low = each("LO", "low", "<0")
+  tab.type("Readings", dated("Time,Middle", ["09:00,4.1", "09:05,{low}", "09:10,4.2"]))
+  tab.type("Where Middle started", "Middle shelf")
+  expect refusal_of(tab)
+    == "Line 3 says that Middle went below its scale. "
+      + "Replace that cell with a number, or delete it if it's a glitch."
+  expect tab.texts(css(".lane h3")) == ["Old"]
+
+  tab.type("Readings", dated("Time,Middle", ["09:00,4.1", "09:05,ERR", "09:10,4.2"]))
+  tab.click("Add the rest anyway")
+  expect tab.is_visible("Added 2 new readings.")
+}
+
+test "a low battery isn't a low temperature" {
+  tab = open_dialog()
+  tab.type("Readings", dated("Time,Middle,Battery", ["09:00,4.1,OK", "09:05,4.2,LOW"]))
+  tab.type("Where Middle started", "Middle shelf")
+  tab.click("Add these readings")
+  expect tab.is_visible("Added 2 new readings.")
 }
