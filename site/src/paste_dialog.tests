@@ -224,3 +224,35 @@ test "a low battery isn't a low temperature" {
   tab.click("Add these readings")
   expect tab.is_visible("Added 2 new readings.")
 }
+
+// Wherever Blue's cell is on line 3. It may be its only kind of cell, or be on a damaged line.
+fn pastes_with(cell: Str) -> List<Text> {
+  (wide, long) = ("Time,Red,Blue", "Time,Sensor,Temp")
+  [
+    dated(wide, ["09:00,4,5", "09:05,4,{cell}"]),
+    dated(wide, ["09:00,4,", "09:05,4,{cell}", "09:10,4,{cell}"]),
+    dated(wide, ["09:00,4,5", "09:05,4,{cell},ALARM"]),
+    dated(wide, ["09:00,4,5", "##:##,4,{cell}", "09:10,4,5"]),
+    dated(long, ["09:00,Red,4", "09:00,Blue,{cell}", "09:05,Blue,5"]),
+    dated(long, ["09:00,Red,4", "09:00,Blue,{cell}"]),
+    dated(long, ["09:00,Red,4", "##:##,Blue,{cell}", "09:05,Blue,5"]),
+  ]
+}
+
+test "a thermometer that was below its scale can only be left out, however that's written" {
+  set_time_limit(120s)
+  (low, separator) = each(("LO", ","), ("Lo", ";"), ("lOW", "\t"), ("<0", ","), ("< -2.5 °C", ";"))
+  tab = open_dialog()
+  for text in pastes_with(low) {
+    tab.type("Readings", text.replace(",", separator))
+    tab.type("Where Red started", "More readings from Old")
+    for destination in ["Top shelf", "More readings from Old"] {
+      tab.type("Where Blue started", destination)
+      expect refusal_of(tab).starts_with("Line 3 says that Blue went below its scale.")
+    }
+
+    tab.type("Where Blue started", "Leave this one out")
+    expect refusal_of(tab) == "" and tab.texts(css(".lane h3")) == ["Old"]
+    tab.click("Paste readings")
+  }
+}
