@@ -53,8 +53,11 @@ Run `stet run` and open the address that it prints. The page starts with a made-
 - **What if a paste seems to mix thermometers?** It gets a warning, but can be added. The page can't
   tell if they take turns at different times, and the column that names them has a heading that it
   doesn't know. Head that column "Sensor".
-- **Does a "LO" rule a shelf out?** No. It's reported with the other unread lines, and if you add
-  the rest anyway, the shelf is judged without it. Replace it with a number to have it count.
+- **What about a "LO"?** A paste is refused while a thermometer that you're adding has a cell that
+  says LO or LOW, in any capitals, or begins with "<". Replace it with a number, or delete it if it's
+  a glitch. That goes for a line that's unreadable in another way too, where the cell belongs to the
+  column that it's in, and to every thermometer there if the line names none. A column that has
+  nothing else, on most of its lines, is listed as a thermometer. Other unread cells can be skipped.
 
 ### Other things that you'd notice
 
@@ -90,7 +93,9 @@ Each proof covers every input, for the calls that finish without a panic.
 - **No reading is lost or misfiled** (`intake`, `trial`). After a paste, each thermometer has the
   readings that it had, those that were given for it, and no others. A new one starts where you
   said, and the notes and the range stay as they were. This starts from readings that have already
-  been parsed and given a destination. Which pastes are refused is only tested.
+  been parsed and given a destination. Which pastes are refused is only tested, apart from this:
+- **No "LO" is dropped** (`intake`). A thermometer that's known to have one is never added. Finding
+  those cells in the text is only tested.
 - **No note is lost** (`history`, `notes`). A note is added unless its thermometer is gone, or the
   same thing already has a note for that time. Adding or removing one changes no other note and no
   reading, and the diary's list has them all, in order.

@@ -1,13 +1,14 @@
 // Adds pasted readings to a trial. The owner has to say where each series belongs, since two
 // loggers of one make have the same headings, and guessing could pool two shelves.
 import unicode
+import ./paste { Series }
 import ./trial { Place, Reading, Thermometer, Trial }
 import ./wall_clock { hour }
 
 pub type Destination = new(Place) | more_from(Text) | left_out
 
 // The name is used only for a new thermometer.
-pub data Entry { name: Text, readings: List<Reading>, destination: Destination? }
+pub data Entry { name: Text, series: Series, destination: Destination? }
 
 pub type Refusal =
   | nothing_to_add
@@ -16,6 +17,7 @@ pub type Refusal =
   | no_name
   | name_taken(Text)
   | other_thermometer(Text)
+  | below_scale(name: Text, line: Int)
 
 pub fn Refusal.message(self) -> Text {
   match self {
@@ -26,6 +28,8 @@ pub fn Refusal.message(self) -> Text {
     :name_taken(name) => "There's already a thermometer called {name}."
     :other_thermometer(name) =>
       "{name} already has different readings for those times. Is this another thermometer?"
+    :below_scale(name, line) => "Line {line} says that {name} went below its scale. "
+      + "Replace that cell with a number, or delete it if it's a glitch."
   }
 }
 
@@ -81,13 +85,20 @@ pub fn with_entries(take fridge: Trial, entries: [Entry], dial: Str) -> Trial fa
       every reading: Reading {
         has_reading(result, name, reading)
           == (has_reading(old fridge, name, reading)
-            or any entry in entries { is_for(entry, name) and entry.readings.has(reading) })
+            or any entry in entries { is_for(entry, name) and entry.series.readings.has(reading) })
       }
     }
   }
 
   claim if succeeds {
     every entry in entries { entry.destination is not none and is_placed(entry, result) }
+  }
+
+  // A shelf is never judged without the cold that its thermometer couldn't put a number to.
+  claim if succeeds {
+    every entry in entries {
+      entry.destination == :left_out or entry.series.low_lines.is_empty()
+    }
   }
 
   // The notes and the range stay as they were, and so does the setting of any earlier reading.
@@ -106,6 +117,10 @@ pub fn with_entries(take fridge: Trial, entries: [Entry], dial: Str) -> Trial fa
   is_first = fridge.thermometers.is_empty()
   for entry in entries {
     destination = entry.destination else fail Refusal.no_destination(entry.name)
+    if destination != :left_out and entry.series.low_lines.min() is some(line) {
+      fail Refusal.below_scale(entry.name, line)
+    }
+
     match destination {
       :new(place) => add_thermometer(edit fridge, entry, place)
       :more_from(name) => add_more(edit fridge, entry, name)
@@ -129,7 +144,7 @@ fn add_thermometer(edit fridge: Trial, entry: Entry, place: Place) {
   if has_name(fridge, name) { fail Refusal.name_taken(name) }
 
   var thermometer = Thermometer(name, place)
-  thermometer.add_readings(entry.readings)
+  thermometer.add_readings(entry.series.readings)
   fridge.add_thermometer(thermometer)
 }
 
@@ -137,7 +152,7 @@ fn add_thermometer(edit fridge: Trial, entry: Entry, place: Place) {
 fn add_more(edit fridge: Trial, entry: Entry, name: Str) {
   // Readings that it already has, or that are for new times, are never refused.
   claim every it in old fridge.thermometers {
-    agrees = every pasted in entry.readings {
+    agrees = every pasted in entry.series.readings {
       it.readings.has(pasted) or it.readings.all(earlier => earlier.at != pasted.at)
     }
 
@@ -148,13 +163,13 @@ fn add_more(edit fridge: Trial, entry: Entry, name: Str) {
     else fail Refusal.no_destination(entry.name)
 
   known = thermometer.readings.group_by(reading => reading.at)
-  for at, pasted in entry.readings.group_by(reading => reading.at) {
+  for at, pasted in entry.series.readings.group_by(reading => reading.at) {
     if known.get(at) is some(earlier) and not pasted.any(reading => earlier.has(reading)) {
       fail Refusal.other_thermometer(name)
     }
   }
 
-  fridge.add_readings(name, entry.readings)
+  fridge.add_readings(name, entry.series.readings)
 }
 
 fn has_name(fridge: Trial, name: Str) -> Bool {

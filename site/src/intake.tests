@@ -1,7 +1,7 @@
 import ./helpers { series, thermometer, trial_of, wave }
 
 fn entry(name: Str, values: [Int], destination: Destination?) -> Entry {
-  Entry { name, readings: series(values), destination }
+  Entry { name, series: Series { name, readings: series(values) }, destination }
 }
 
 test "the first readings need a place and the dial's setting" {

@@ -4,8 +4,13 @@ import ./temperature { Scale }
 import ./trial { Reading }
 import ./wall_clock { DateOrder, Time }
 
-// The name is empty if the text gives none.
-pub data Series { name: Text, readings: List<Reading> = [] }
+pub data Series {
+  // It's empty if the text gives none.
+  name: Text,
+  readings: List<Reading> = [],
+  // The lines that say that it was too cold to give a number.
+  low_lines: List<Int> = [],
+}
 
 pub data Paste {
   series: List<Series> = [],
@@ -44,22 +49,23 @@ fn Paste.read_export(edit self, grid: Export, scale: Scale) {
   if measured.all(i => naming.has(i)) { naming.retain(i => i != measured.last()) }
   measured.retain(i => not naming.has(i))
 
-  var rows = List<Row>()
-  @problems.extend(grid.problems)
+  var rows = List<Row>(), left_out = grid.problems
   for row in grid.rows {
-    if naming.any(i => blanks.has(cell(row, i))) {
-      @problems.push(row.problem("no thermometer's name"))
+    if lacks_name(row.cells, naming) {
+      left_out.push(row.problem("no thermometer's name"))
     } else {
       rows.push(row)
     }
   }
 
+  @problems.extend(left_out)
   for i in columns {
-    if measured.has(i) {
+    if naming.has(i) { continue }
+    if measured.has(i) or stayed_below_scale(grid, i) {
       title = heading(grid, i)
       own_name = if naming.is_empty() or measured.size > 1 { name_in(title) } else { "" }
-      @read_column(rows, i, naming, own_name, scale_in(title) else scale)
-    } else if not naming.has(i) {
+      @read_column(rows, left_out, i, naming, own_name, scale_in(title) else scale)
+    } else {
       @ignored_columns.push_unique(grid.names.get(i) else "column {i + 1}")
     }
   }
@@ -68,6 +74,7 @@ fn Paste.read_export(edit self, grid: Export, scale: Scale) {
 fn Paste.read_column(
   edit self,
   rows: [Row],
+  left_out: [Problem],
   column: Int,
   naming: [Int],
   own_name: Str,
@@ -75,26 +82,52 @@ fn Paste.read_column(
 ) {
   var found = Map<Text, Series>()
   for row in rows {
-    text = cell(row, column)
+    text = cell(row.cells, column)
     if blanks.has(text) { continue }
+    name = name_on(row.cells, naming, own_name)
+    if is_below_scale(text) {
+      found.get_or_insert(name, Series { name }).low_lines.push(row.line)
+    }
+
     temperature = scale.parse(text) else {
       reason = "“{text.first_bytes(30)}” isn't a temperature"
       @problems.push(Problem { line: row.line, reason })
       continue
     }
 
-    name = Text("{naming.map(i => Text(cell(row, i))).join(" ")} {own_name}".trim())
     found.get_or_insert(name, Series { name }).readings.push(Reading { at: row.at, temperature })
+  }
+
+  // A "LO" counts even on a line that's left out. With no name beside it, it could be anyone's.
+  for problem in left_out.filter(it => is_below_scale(cell(it.cells, column))) {
+    if lacks_name(problem.cells, naming) {
+      for _, edit series in found { series.low_lines.push(problem.line) }
+    } else {
+      name = name_on(problem.cells, naming, own_name)
+      found.get_or_insert(name, Series { name }).low_lines.push(problem.line)
+    }
   }
 
   @series.append(found.values())
 }
 
 fn heading(grid: Export, column: Int) -> Str { grid.names.get(column) else "" }
-fn cell(row: Row, column: Int) -> Str { row.cells.get(column) else "" }
+fn cell(cells: [Text], column: Int) -> Str { cells.get(column) else "" }
+
+fn filled_cells(grid: Export, column: Int) -> List<Text> {
+  grid.rows.map(row => Text(cell(row.cells, column))).filter(text => not blanks.has(text))
+}
+
+fn lacks_name(cells: [Text], naming: [Int]) -> Bool { naming.any(i => blanks.has(cell(cells, i))) }
+
+fn name_on(cells: [Text], naming: [Int], own_name: Str) -> Text {
+  Text("{naming.map(i => Text(cell(cells, i))).join(" ")} {own_name}".trim())
+}
+
+fn is_below_scale(text: Str) -> Bool { text.lower_ascii() is "lo" | "low" or text.starts_with("<") }
 
 fn names_thermometers(grid: Export, column: Int) -> Bool {
-  labels = grid.rows.map(row => Text(cell(row, column))).filter(text => not blanks.has(text))
+  labels = filled_cells(grid, column)
   if 2 * labels.size <= grid.rows.size { return false }
   if grid.names.is_empty() { return column == 0 and labels.all(is_word) }
 
@@ -111,12 +144,21 @@ fn names_thermometers(grid: Export, column: Int) -> Bool {
 fn is_word(text: Text) -> Bool { Scale.celsius.parse(text) is none }
 
 fn has_temperatures(grid: Export, column: Int) -> Bool {
-  title = heading(grid, column).lower_ascii()
-  if counting_headings.has(title) or other_measures.any(word => title.contains(word)) {
-    return false
-  }
+  not is_other_figure(heading(grid, column))
+    and grid.rows.any(row => Scale.celsius.parse(cell(row.cells, column)) is not none)
+}
 
-  grid.rows.any(row => Scale.celsius.parse(cell(row, column)) is not none)
+// Such a thermometer gave no number at all. A column of alarms differs in being mostly blank.
+fn stayed_below_scale(grid: Export, column: Int) -> Bool {
+  texts = filled_cells(grid, column)
+  not is_other_figure(heading(grid, column))
+    and 2 * texts.size > grid.rows.size
+    and texts.all(text => is_below_scale(text))
+}
+
+fn is_other_figure(title: Str) -> Bool {
+  lower = title.lower_ascii()
+  counting_headings.has(lower) or other_measures.any(word => lower.contains(word))
 }
 
 fn words_in(title: Str) -> List<Text> {

@@ -1,3 +1,5 @@
+import ./helpers { dated }
+
 fn found(text: Str) -> List<Text> {
   parse(text, :celsius, none).series.map(series => {
     "{series.name}: {series.readings.map(it => Scale.celsius.number(it.temperature)).join(" ")}"
@@ -224,4 +226,25 @@ test "each row goes to the thermometer that it names, or is reported" (more: Lis
   pasted = parse(text, :celsius, none)
   expect pasted.series.map(it => it.readings) == wanted.values()
   expect pasted.problems.map(it => it.line) == unnamed_lines
+}
+
+fn low_lines(text: Str) -> List<List<Int>> {
+  parse(text, :celsius, none).series.map(series => series.low_lines)
+}
+
+test "a \"LO\" with no name beside it counts against each thermometer that it could be" {
+  lines: List<Text> = ["09:00,red,4", "09:00,blue,5", "09:05,,LO"]
+  expect low_lines(dated("Time,Sensor,Temp", lines)) == [[4], [4]]
+}
+
+test "a name, a heading, an alarm or another word isn't taken for a \"LO\"" {
+  text = each(
+    dated("Time,Shelf,Temp", ["09:00,low,4", "09:05,low,5"]),
+    dated("Time,Low", ["09:00,4"]) + "\n" + dated("Time,Low", ["09:05,5"]),
+    dated("Time,Temp,Alarm", ["09:00,4,", "09:05,2,LOW"]),
+    dated("Time,Temp,Status", ["09:00,4,OK", "09:05,2,LOW", "09:10,2,LOW"]),
+    dated("Time,Temp,Battery,Humidity", ["09:00,4,LOW,<10", "09:05,5,LOW,<10"]),
+    dated("Time,Temp", ["09:00,4", "09:05,HI", "09:10,>50", "09:15,LOST"]),
+  )
+  expect low_lines(text) == [[]]
 }

@@ -128,6 +128,7 @@ view SeriesFields(index: Int, series: Series, choice: Choice) {
 
 // Enough to notice a wrong unit, or days and months that are the wrong way round.
 fn summary(series: Series) -> Text {
+  if series.readings.is_empty() { return "No readings, since it stayed below its scale" }
   times = series.readings.map(it => it.at).sorted()
   temperatures = series.readings.map(it => it.temperature).sorted()
   (scale, last) = (paste_draft.scale, times.size - 1)

@@ -197,6 +197,11 @@ fn open_dialog() -> BrowserTab {
   tab
 }
 
+fn replace_text(tab: BrowserTab, text: Str) {
+  tab.type("Readings", "")
+  tab.paste("Readings", text)
+}
+
 fn refusal_of(tab: BrowserTab) -> Text {
   tab.click(css("dialog button.primary"))
   tab.texts(css("dialog [role=alert]")).join("")
@@ -205,21 +210,22 @@ fn refusal_of(tab: BrowserTab) -> Text {
 test "a paste is refused while a thermometer was below its scale" {
   tab = open_dialog()
   low = each("LO", "low", "<0")
-  tab.type("Readings", dated("Time,Middle", ["09:00,4.1", "09:05,{low}", "09:10,4.2"]))
+  replace_text(tab, dated("Time,Middle", ["09:00,4.1", "09:05,{low}", "09:10,4.2"]))
   tab.type("Where Middle started", "Middle shelf")
   expect refusal_of(tab)
     == "Line 3 says that Middle went below its scale. "
       + "Replace that cell with a number, or delete it if it's a glitch."
   expect tab.texts(css(".lane h3")) == ["Old"]
 
-  tab.type("Readings", dated("Time,Middle", ["09:00,4.1", "09:05,ERR", "09:10,4.2"]))
+  replace_text(tab, dated("Time,Middle", ["09:00,4.1", "09:05,ERR", "09:10,4.2"]))
+  tab.type("Where Middle started", "Middle shelf")
   tab.click("Add the rest anyway")
   expect tab.is_visible("Added 2 new readings.")
 }
 
 test "a low battery isn't a low temperature" {
   tab = open_dialog()
-  tab.type("Readings", dated("Time,Middle,Battery", ["09:00,4.1,OK", "09:05,4.2,LOW"]))
+  replace_text(tab, dated("Time,Middle,Battery", ["09:00,4.1,OK", "09:05,4.2,LOW"]))
   tab.type("Where Middle started", "Middle shelf")
   tab.click("Add these readings")
   expect tab.is_visible("Added 2 new readings.")
@@ -244,7 +250,7 @@ test "a thermometer that was below its scale can only be left out, however that'
   (low, separator) = each(("LO", ","), ("Lo", ";"), ("lOW", "\t"), ("<0", ","), ("< -2.5 °C", ";"))
   tab = open_dialog()
   for text in pastes_with(low) {
-    tab.type("Readings", text.replace(",", separator))
+    replace_text(tab, text.replace(",", separator))
     tab.type("Where Red started", "More readings from Old")
     for destination in ["Top shelf", "More readings from Old"] {
       tab.type("Where Blue started", destination)

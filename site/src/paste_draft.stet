@@ -70,7 +70,7 @@ pub action load(files: List<File>) {
 pub fn submit() {
   entries = List.filled_by(@choices.size, i => Entry {
     name: @choices[i].name,
-    readings: @parsed.series[i].readings,
+    series: @parsed.series[i],
     destination: @destinations.first_where(it => it.label() == @choices[i].destination),
   })
 

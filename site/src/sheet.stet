@@ -8,15 +8,18 @@ const separators: List<csv.Separator> = ['\t', ';', ',']
 
 pub data Row { line: Int, at: Time, cells: List<Text> }
 
-// Whatever can't be read is reported, since it might have been the one cold reading.
-pub data Problem { line: Int, reason: Text }
+// Whatever can't be read is reported, since it might have been the one cold reading. If the whole
+// line is left out, `cells` has those that its row would have had.
+pub data Problem { line: Int, reason: Text, cells: List<Text> = [] }
 
 // The line is quoted, since the field that it was pasted into doesn't number its lines.
-fn problem_in(line: Int, text: Str, fault: Str) -> Problem {
-  Problem { line, reason: "{fault} in “{text.first_bytes(200)}”" }
+fn problem_in(line: Int, text: Str, fault: Str, cells: [Text]) -> Problem {
+  Problem { line, reason: "{fault} in “{text.first_bytes(200)}”", cells }
 }
 
-pub fn Row.problem(self, fault: Str) -> Problem { problem_in(@line, @cells.join(" | "), fault) }
+pub fn Row.problem(self, fault: Str) -> Problem {
+  problem_in(@line, @cells.join(" | "), fault, @cells)
+}
 
 // What one logger or spreadsheet wrote. Several may be pasted, one under another.
 pub data Export {
@@ -66,17 +69,17 @@ pub fn parse(text: Str, order: DateOrder?, near: Time? = none) -> Sheet {
     if draft.export.rows.is_empty() {
       draft = draft_under(waiting, layout, width)
     } else if draft.start_of_next(waiting, at, layout) is some(start) {
-      draft.report(waiting[..start])
+      draft.report(waiting[..start], layout)
       drafts.push(replace(edit draft, draft_under(waiting[start..], layout, width)))
     } else {
-      draft.report(waiting)
+      draft.report(waiting, layout)
     }
 
     waiting.clear()
     draft.export.rows.push(row)
   }
 
-  draft.report(waiting)
+  draft.report(waiting, layout)
   drafts.push(draft)
   Sheet { exports: drafts.map(it => it.aligned(layout, separator)), order: chosen }
 }
@@ -90,7 +93,7 @@ fn draft_under(above: [Undated], layout: Layout, width: Int) -> Draft {
     is_full = line.cells.size >= width
     is_aside = draft.header.size >= width and not (is_full and layout.is_headed(line.cells))
     if looks_like_data(line.cells) {
-      draft.report([line])
+      draft.report([line], layout)
     } else if is_aside or may_have_readings(line.cells, draft.header) {
       doubtful.push(line)
     } else {
@@ -99,7 +102,7 @@ fn draft_under(above: [Undated], layout: Layout, width: Int) -> Draft {
     }
   }
 
-  draft.report(doubtful)
+  draft.report(doubtful, layout)
   draft
 }
 
@@ -119,8 +122,12 @@ fn Draft.start_of_next(self, between: [Undated], next: Time, layout: Layout) -> 
   if turns_back { headings else (between.size - 1) } else { none }
 }
 
-fn Draft.report(edit self, lines: [Undated]) {
-  @export.problems.extend(lines.map(it => problem_in(it.number, it.text, "no date and time")))
+fn Draft.report(edit self, lines: [Undated], layout: Layout) {
+  for line in lines {
+    // Headings that are repeated on each page hold no readings, even if one of them is "Low".
+    cells = if line.cells == @header { [] } else { layout.others(line.cells) }
+    @export.problems.push(problem_in(line.number, line.text, "no date and time", cells))
+  }
 }
 
 fn Draft.aligned(self, layout: Layout, separator: csv.Separator?) -> Export {
