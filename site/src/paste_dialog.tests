@@ -262,3 +262,42 @@ test "a thermometer that was below its scale can only be left out, however that'
     tab.click("Paste readings")
   }
 }
+
+const staggered: List<Text> = [
+  "09:00,top,6.0", "09:02,bottom,3.5", "09:05,top,6.1", "09:07,bottom,3.6",
+]
+
+test "a column that may name two shelves is refused, until she says that it's one thermometer" {
+  tab = open_dialog()
+  replace_text(tab, dated("Time,Tag,Temp", staggered))
+  tab.type("Where Thermometer 1 started", "Top shelf")
+  hint = "If the words in Tag name the thermometers, head that column “Sensor”."
+  expect refusal_of(tab)
+    == "Thermometer 1 may be several thermometers. Confirm that it's just one, or leave it out. {hint}"
+  expect tab.has_text(css(".series .warning"), hint) and tab.texts(css(".lane h3")) == ["Old"]
+
+  tab.click("Thermometer 1 is just one thermometer")
+  expect refusal_of(tab) == "" and tab.is_visible("Added 4 new readings.")
+}
+
+test "once that column is headed Sensor, there are two thermometers and no question" {
+  tab = open_dialog()
+  replace_text(tab, dated("Time,Sensor,Temp", staggered))
+  tab.type("Where top started", "Top shelf")
+  tab.type("Where bottom started", "Bottom shelf")
+  expect tab.count(css(".series :is(.warning, [type=checkbox])")) == 0
+  expect refusal_of(tab) == "" and tab.texts(css(".lane h3")) == ["Old", "top", "bottom"]
+}
+
+test "two readings for each time are refused, until she confirms the text as it now is" {
+  tab = open_dialog()
+  replace_text(tab, dated("Time,Temp", ["09:00,6.0", "09:00,3.5", "09:05,6.1", "09:05,3.6"]))
+  tab.type("Where Thermometer 1 started", "Top shelf")
+  expect refusal_of(tab).starts_with("Thermometer 1 may be several thermometers.")
+
+  tab.click("Thermometer 1 is just one thermometer")
+  tab.paste("Readings", "\n2026-11-02 09:05,3.7")
+  expect refusal_of(tab).starts_with("Thermometer 1 may be several thermometers.")
+  tab.click("Thermometer 1 is just one thermometer")
+  expect refusal_of(tab) == "" and tab.is_visible("Added 5 new readings.")
+}
