@@ -301,3 +301,35 @@ test "two readings for each time are refused, until she confirms the text as it 
   tab.click("Thermometer 1 is just one thermometer")
   expect refusal_of(tab) == "" and tab.is_visible("Added 5 new readings.")
 }
+
+// Each has a series called Mixed, with readings from more than one shelf.
+fn mixed_pastes(one: Str, other: Str) -> List<Text> {
+  tagged = List.filled_by(6, i => Text("09:0{i},{if i % 2 == 0 { one } else { other }},{i}"))
+  stacked = List.filled_by(4, i => Text("09:0{i},{if i < 2 { one } else { other }},{i}"))
+  [
+    dated("Time,Tag,Mixed", tagged),
+    dated("Time,Fach,Mixed", stacked + ["09:09,,5"]),
+    dated("Time,Where,Mixed,Humidity", tagged.map(line => "{line},60")),
+    dated("Time,Zone,Temp,Device", tagged.map(line => "{line},Mixed")),
+    dated("Time,Mixed", ["09:00,6", "09:00,3", "09:05,6", "09:05,3"]),
+    dated("Time,Mixed", ["09:00,6", "15:00,6", "09:01,3", "15:01,3"]),
+  ]
+}
+
+test "readings from several shelves are never added as one thermometer unasked" {
+  set_time_limit(120s)
+  (one, other) = each(("top", "bottom"), ("T1", "T2"), ("#1", "#2"), ("верх", "низ"))
+  tab = open_dialog()
+  for text in mixed_pastes(one, other) {
+    replace_text(tab, "{text}\n{dated("Time,Plain", ["09:00,4"])}")
+    tab.type("Where Plain started", "More readings from Old")
+    for destination in ["Top shelf", "More readings from Old"] {
+      tab.type("Where Mixed started", destination)
+      expect refusal_of(tab).starts_with("Mixed may be several thermometers.")
+    }
+
+    tab.type("Where Mixed started", "Leave this one out")
+    expect refusal_of(tab) == "" and tab.texts(css(".lane h3")) == ["Old"]
+    tab.click("Paste readings")
+  }
+}
