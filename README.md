@@ -50,9 +50,12 @@ Run `stet run` and open the address that it prints. The page starts with a made-
 - **What if two settings look alike,** as "4C" and "four" do with "4"? Each keeps its own figures,
   and the advice has a warning. But a shelf that was too cold at any of them is ruled out at the
   others, whichever came first, and its rows name that setting. If they really differ, rename one.
-- **What if a paste seems to mix thermometers?** It gets a warning, but can be added. The page can't
-  tell if they take turns at different times, and the column that names them has a heading that it
-  doesn't know. Head that column "Sensor".
+- **What if a paste seems to mix thermometers?** That thermometer is refused until you confirm that
+  it's just one, or leave it out. Changing the text clears the confirmation. It looks mixed if many
+  of its readings cover the same times. It also does if its export has one column of temperatures,
+  and an unread column with two or more different words that are each on two or more lines. If that
+  column names the thermometers, head it "Sensor". Figures such as "101" or "60%" aren't words, so
+  head a column of numbered thermometers that way too.
 - **What about a "LO"?** A paste is refused while a thermometer that you're adding has a cell that
   says LO or LOW, in any capitals, or begins with "<". Replace it with a number, or delete it if it's
   a glitch. That goes for a line that's unreadable in another way too, where the cell belongs to the
@@ -93,9 +96,10 @@ Each proof covers every input, for the calls that finish without a panic.
 - **No reading is lost or misfiled** (`intake`, `trial`). After a paste, each thermometer has the
   readings that it had, those that were given for it, and no others. A new one starts where you
   said, and the notes and the range stay as they were. This starts from readings that have already
-  been parsed and given a destination. Which pastes are refused is only tested, apart from this:
-- **No "LO" is dropped** (`intake`). A thermometer that's known to have one is never added. Finding
-  those cells in the text is only tested.
+  been parsed and given a destination. That a good paste isn't refused is only tested.
+- **Nothing doubtful is added** (`intake`). A thermometer in which a "LO" was found is never added,
+  and nor is one that looks mixed, unless it's confirmed. Finding those cells, deciding what looks
+  mixed, and clearing the confirmation are only tested.
 - **No note is lost** (`history`, `notes`). A note is added unless its thermometer is gone, or the
   same thing already has a note for that time. Adding or removing one changes no other note and no
   reading, and the diary's list has them all, in order.

@@ -7,8 +7,14 @@ import ./wall_clock { hour }
 
 pub type Destination = new(Place) | more_from(Text) | left_out
 
-// The name is used only for a new thermometer.
-pub data Entry { name: Text, series: Series, destination: Destination? }
+pub data Entry {
+  // It's used only for a new thermometer.
+  name: Text,
+  series: Series,
+  destination: Destination?,
+  // The owner has said that the series is just one thermometer.
+  is_confirmed: Bool = false,
+}
 
 pub type Refusal =
   | nothing_to_add
@@ -18,6 +24,7 @@ pub type Refusal =
   | name_taken(Text)
   | other_thermometer(Text)
   | below_scale(name: Text, line: Int)
+  | mixed(name: Text, hint: Text)
 
 pub fn Refusal.message(self) -> Text {
   match self {
@@ -30,6 +37,8 @@ pub fn Refusal.message(self) -> Text {
       "{name} already has different readings for those times. Is this another thermometer?"
     :below_scale(name, line) => "Line {line} says that {name} went below its scale. "
       + "Replace that cell with a number, or delete it if it's a glitch."
+    :mixed(name, hint) =>
+      "{name} may be several thermometers. Confirm that it's just one, or leave it out. {hint}"
   }
 }
 
@@ -101,6 +110,13 @@ pub fn with_entries(take fridge: Trial, entries: [Entry], dial: Str) -> Trial fa
     }
   }
 
+  // What may be several shelves is never added as one without the owner's word.
+  claim if succeeds {
+    every entry in entries {
+      entry.destination == :left_out or entry.is_confirmed or not looks_mixed(entry.series)
+    }
+  }
+
   // The notes and the range stay as they were, and so does the setting of any earlier reading.
   claim if succeeds {
     keeps_places(old fridge, result)
@@ -117,10 +133,7 @@ pub fn with_entries(take fridge: Trial, entries: [Entry], dial: Str) -> Trial fa
   is_first = fridge.thermometers.is_empty()
   for entry in entries {
     destination = entry.destination else fail Refusal.no_destination(entry.name)
-    if destination != :left_out and entry.series.low_lines.min() is some(line) {
-      fail Refusal.below_scale(entry.name, line)
-    }
-
+    if destination != :left_out { check_series(entry) }
     match destination {
       :new(place) => add_thermometer(edit fridge, entry, place)
       :more_from(name) => add_more(edit fridge, entry, name)
@@ -133,6 +146,13 @@ pub fn with_entries(take fridge: Trial, entries: [Entry], dial: Str) -> Trial fa
   }
 
   fridge
+}
+
+fn check_series(entry: Entry) {
+  if entry.series.low_lines.min() is some(line) { fail Refusal.below_scale(entry.name, line) }
+  if not entry.is_confirmed and looks_mixed(entry.series) {
+    fail Refusal.mixed(entry.name, how_to_separate(entry.series))
+  }
 }
 
 fn add_thermometer(edit fridge: Trial, entry: Entry, place: Place) {
@@ -187,9 +207,24 @@ pub fn suggested_names(fridge: Trial, given: [Text]) -> List<Text> {
   })
 }
 
+pub fn looks_mixed(series: Series) -> Bool {
+  not series.naming_suspects.is_empty() or covers_same_times(series.readings)
+}
+
+// For a series that looks mixed.
+pub fn how_to_separate(series: Series) -> Text {
+  if series.naming_suspects.is_empty() {
+    return "Many of these cover the same times. If they're from several thermometers, give each its "
+      + "own column, or paste each by itself."
+  }
+
+  columns = series.naming_suspects.join(" or ")
+  "If the words in {columns} name the thermometers, head that column “Sensor”."
+}
+
 // One thermometer seldom has several readings for one time, or goes back over the same hours, but a
 // list of several does.
-pub fn looks_mixed(readings: [Reading]) -> Bool {
+fn covers_same_times(readings: [Reading]) -> Bool {
   var times = List<Int>(), seen = Set<Reading>()
   for reading in readings {
     if seen.add(reading) { times.push(reading.at) }

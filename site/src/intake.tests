@@ -28,18 +28,18 @@ test "each thermometer has a name of its own" {
 }
 
 test "several thermometers in one column are noticed" {
-  expect looks_mixed(series([40, 41]) + series([20, 21]))
-  expect not looks_mixed(series([40, 41]) + series([40, 41]))
+  expect covers_same_times(series([40, 41]) + series([20, 21]))
+  expect not covers_same_times(series([40, 41]) + series([40, 41]))
 }
 
 test "one thermometer under another is noticed, though their clocks differ" {
   later = series(wave(3, 20)).map(it => Reading { ..it, at: it.at + 7 })
-  expect looks_mixed(series(wave(3, 40)) + later)
+  expect covers_same_times(series(wave(3, 40)) + later)
 }
 
 test "one thermometer isn't taken for several, though its exports overlap or the clocks go back" {
   log = series(wave(6, 40))
-  expect not looks_mixed(log.reversed())
-  expect not looks_mixed(log[..60].list() + log[12..].list())
-  expect not looks_mixed(log + log[60..].map(it => Reading { ..it, temperature: 0 }))
+  expect not covers_same_times(log.reversed())
+  expect not covers_same_times(log[..60].list() + log[12..].list())
+  expect not covers_same_times(log + log[60..].map(it => Reading { ..it, temperature: 0 }))
 }

@@ -10,6 +10,8 @@ pub data Series {
   readings: List<Reading> = [],
   // The lines that say that it was too cold to give a number.
   low_lines: List<Int> = [],
+  // The unread columns whose words may be the names of several thermometers in this series.
+  naming_suspects: List<Text> = [],
 }
 
 pub data Paste {
@@ -59,18 +61,21 @@ fn Paste.read_export(edit self, grid: Export, scale: Scale) {
   }
 
   @problems.extend(left_out)
-  for i in columns {
-    if naming.has(i) { continue }
-    if measured.has(i) or stayed_below_scale(grid, i) {
-      title = heading(grid, i)
-      own_name = if naming.is_empty() or measured.size > 1 { name_in(title) } else { "" }
-      @read_column(rows, left_out, i, naming, own_name, scale_in(title) else scale)
-    } else {
-      @ignored_columns.push_unique(grid.names.get(i) else "column {i + 1}")
-    }
+  unread =
+    columns.filter(i => not (naming.has(i) or measured.has(i) or stayed_below_scale(grid, i)))
+  for i in unread { @ignored_columns.push_unique(label_of(grid, i)) }
+  suspects = unread.filter(i => measured.size == 1 and repeats_words(grid, i))
+
+  for i in columns.filter(it => not (naming.has(it) or unread.has(it))) {
+    title = heading(grid, i)
+    own_name = if naming.is_empty() or measured.size > 1 { name_in(title) } else { "" }
+    found = @read_column(rows, left_out, i, naming, own_name, scale_in(title) else scale)
+    naming_suspects = suspects.map(it => label_of(grid, it))
+    @series.append(found.map(series => Series { ..series, naming_suspects }))
   }
 }
 
+// Returns the column's thermometers, and reports the cells that can't be read.
 fn Paste.read_column(
   edit self,
   rows: [Row],
@@ -79,7 +84,7 @@ fn Paste.read_column(
   naming: [Int],
   own_name: Str,
   scale: Scale,
-) {
+) -> List<Series> {
   var found = Map<Text, Series>()
   for row in rows {
     text = cell(row.cells, column)
@@ -108,11 +113,13 @@ fn Paste.read_column(
     }
   }
 
-  @series.append(found.values())
+  found.values()
 }
 
 fn heading(grid: Export, column: Int) -> Str { grid.names.get(column) else "" }
 fn cell(cells: [Text], column: Int) -> Str { cells.get(column) else "" }
+
+fn label_of(grid: Export, column: Int) -> Text { grid.names.get(column) else "column {column + 1}" }
 
 fn filled_cells(grid: Export, column: Int) -> List<Text> {
   grid.rows.map(row => Text(cell(row.cells, column))).filter(text => not blanks.has(text))
@@ -142,6 +149,20 @@ fn names_thermometers(grid: Export, column: Int) -> Bool {
 }
 
 fn is_word(text: Text) -> Bool { Scale.celsius.parse(text) is none }
+
+const figure_marks = ascii_set("0123456789+-.,:/ ")
+
+// Two or more different words are each on several lines. A number at the start of a cell is passed
+// over, so that "60%" and "61%" aren't two words.
+fn repeats_words(grid: Export, column: Int) -> Bool {
+  var counts = Map<Text, Int>()
+  for text in filled_cells(grid, column) {
+    word = text[text.bytes.skip(0, figure_marks)..].lower_ascii()
+    if not word.is_empty() { counts.get_or_insert(word, 0) += 1 }
+  }
+
+  counts.count((_, lines) => lines >= 2) >= 2
+}
 
 fn has_temperatures(grid: Export, column: Int) -> Bool {
   not is_other_figure(heading(grid, column))

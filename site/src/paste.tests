@@ -248,3 +248,21 @@ test "a name, a heading, an alarm or another word isn't taken for a \"LO\"" {
   )
   expect low_lines(text) == [[]]
 }
+
+fn suspects(headings: Str, cells: [Text]) -> List<Text> {
+  lines = List.filled_by(cells.size, i => Text("09:0{i},4,{cells[i]}"))
+  parse(dated(headings, lines), :celsius, none).series.flat_map(series => series.naming_suspects)
+}
+
+test "each unread column that repeats two words is suspected of naming thermometers" {
+  expect suspects("Time,Temp,Tag", ["a", "b", "c", "a", "", "b"]) == ["Tag"]
+  expect suspects("Time,Temp,Tag,Mode", ["a,on", "b,on", "a,off", "b,off"]) == ["Tag", "Mode"]
+  expect suspects("", ["a", "a", "b", "b"]) == ["column 2"]
+}
+
+test "one repeated word, figures, or a second column of temperatures raise no suspicion" {
+  expect suspects("Time,Temp,Status", ["OK", "OK", "ok", "ok", "door", "", ""]) == []
+  expect suspects("Time,Temp,Humidity", ["60%", "60%", "61.5%", "61.5%"]) == []
+  expect suspects("Time,Temp,Pressure", ["1013", "1013", "1014", "1014"]) == []
+  expect suspects("Time,A,B,Tag", ["5,a", "5,a", "5,b", "5,b"]) == []
+}

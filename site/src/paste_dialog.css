@@ -21,6 +21,7 @@ textarea {
 }
 
 .series p { grid-column: 1 / -1; font-size: 0.8rem }
+.confirm { grid-column: 1 / -1 }
 .series, .unread { padding: 0.75rem 1rem; border-radius: var(--radius) }
 .unread { background: var(--warning-soft); overflow-wrap: anywhere }
 .unread ul { max-height: 14rem; overflow-y: auto }

@@ -117,11 +117,16 @@ view SeriesFields(index: Int, series: Series, choice: Choice) {
       </select>
     </label>
     <p class="muted summary">{summary(series)}</p>
-    if intake.looks_mixed(series.readings) {
-      <p class="warning">
-        "Many of these cover the same times. If they're from several thermometers, give each its "
-        "own column, or paste each by itself."
-      </p>
+    if intake.looks_mixed(series) {
+      <p class="warning">"This may be several thermometers. {intake.how_to_separate(series)}"</p>
+      <label class="confirm">
+        <input
+          type="checkbox"
+          checked={choice.is_confirmed}
+          on.change={paste_draft.set_confirmed(index, checked)}
+        />
+        "{choice.name} is just one thermometer"
+      </label>
     }
   </div>
 }

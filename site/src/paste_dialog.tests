@@ -333,3 +333,12 @@ test "readings from several shelves are never added as one thermometer unasked" 
     tab.click("Paste readings")
   }
 }
+
+test "confirming one thermometer doesn't confirm another" {
+  tab = open_dialog()
+  replace_text(tab, dated("Time,A,B", ["09:00,6,6", "09:00,3,3", "09:05,6,6", "09:05,3,3"]))
+  tab.type("Where A started", "Top shelf")
+  tab.type("Where B started", "Bottom shelf")
+  tab.click("A is just one thermometer")
+  expect refusal_of(tab).starts_with("B may be several thermometers.")
+}

@@ -8,7 +8,7 @@ import ./viewing
 import ./wall_clock { DateOrder }
 
 // What the owner has said about one series. `destination` is a label, or empty until she picks one.
-pub data Choice { name: Text, destination: Text = "" }
+pub data Choice { name: Text, destination: Text = "", is_confirmed: Bool = false }
 
 pub var is_open = false
 pub var text = ""
@@ -38,12 +38,22 @@ task forget_problem {
 
 pub fn open() { @is_open = true }
 pub fn close() { @is_open = false }
-pub fn set_text(pasted: Str) { (@text, @chosen_order, @problem) = (pasted, none, none) }
 pub fn set_dial(typed: Str) { @dial = typed }
 pub fn set_scale(chosen: Scale) { @chosen_scale = chosen }
 pub fn set_order(chosen: DateOrder) { @chosen_order = chosen }
 pub fn set_name(series: Int, name: Str) { @choices[series].name = name }
 pub fn set_destination(series: Int, label: Str) { @choices[series].destination = label }
+
+pub fn set_confirmed(series: Int, is_confirmed: Bool) {
+  @choices[series].is_confirmed = is_confirmed
+}
+
+pub fn set_text(pasted: Str) {
+  (@text, @chosen_order, @problem) = (pasted, none, none)
+
+  // She confirmed only the text that she saw.
+  for edit choice in @choices { choice.is_confirmed = false }
+}
 
 pub fn discard() {
   set_text("")
@@ -72,6 +82,7 @@ pub fn submit() {
     name: @choices[i].name,
     series: @parsed.series[i],
     destination: @destinations.first_where(it => it.label() == @choices[i].destination),
+    is_confirmed: @choices[i].is_confirmed,
   })
 
   added = notebook.add_readings(entries, copy @dial, @scale) catch refusal {
