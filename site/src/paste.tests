@@ -266,3 +266,8 @@ test "one repeated word, figures, or a second column of temperatures raise no su
   expect suspects("Time,Temp,Pressure", ["1013", "1013", "1014", "1014"]) == []
   expect suspects("Time,A,B,Tag", ["5,a", "5,a", "5,b", "5,b"]) == []
 }
+
+test "a column of units gives the scale of its line" {
+  lines: List<Text> = ["09:00,F,39.2", "09:05,F,41.0", "09:10,C,4.5"]
+  expect found(dated("Date/Time,Unit,Value", lines)) == ["Value: 4.0 5.0 4.5"]
+}

@@ -342,3 +342,15 @@ test "confirming one thermometer doesn't confirm another" {
   tab.click("A is just one thermometer")
   expect refusal_of(tab).starts_with("B may be several thermometers.")
 }
+
+test "a column of units gives each line's scale, and raises no question" {
+  tab = open_dialog()
+  replace_text(tab, dated("Date/Time,Unit,Value", ["09:00,F,39.2", "09:05,F,41.0"]))
+  expect tab.has_text(css(".summary"), "between 4.0 and 5.0 °C")
+  expect tab.count(css(".series .warning, .ignored")) == 0
+
+  tab.paste("Readings", "\n2026-11-02 09:10,C,4.5")
+  tab.type("Where Value started", "Top shelf")
+  expect tab.has_text(css(".summary"), "09:10, between 4.0 and 5.0 °C")
+  expect refusal_of(tab) == "" and tab.is_visible("4.0 °C, coldest on the top shelf at dial 3")
+}
