@@ -271,3 +271,43 @@ test "a column of units gives the scale of its line" {
   lines: List<Text> = ["09:00,F,39.2", "09:05,F,41.0", "09:10,C,4.5"]
   expect found(dated("Date/Time,Unit,Value", lines)) == ["Value: 4.0 5.0 4.5"]
 }
+
+table Unit  | text: Str | scale: Scale? {
+  unmarked  | "-"       | none
+  upper_c   | "C"       | :celsius
+  lower_c   | "c"       | :celsius
+  degrees_c | "°C"      | :celsius
+  upper_f   | "F"       | :fahrenheit
+  lower_f   | "f"       | :fahrenheit
+  degrees_f | "°f"      | :fahrenheit
+}
+
+// A reading in whole degrees, with the unit that's in its own cell.
+data Marked { degrees: u8, own: Scale? } where degrees <= 90
+
+test "a reading's scale comes from its cell, its line's unit, its heading or the picker, in that order" (
+  more: List<(Unit, [Marked; 2])>,
+  headed: Scale?,
+  picked: Scale,
+  position: u8,
+) {
+  (title, separator) = (each("Unit", "UNITS", "scale"), each(",", ";", " "))
+  suffix = headed.map(scale => "({scale.symbol})") else ""
+  plain = Marked { degrees: 41, own: none }
+  rows = more + [(:upper_f, [plain, plain])]
+
+  var headings: List<Text> = ["Time", "A{suffix}", "B{suffix}"]
+  headings.insert(1 + position % 3, title)
+  var text = headings.join(separator), wanted = [Series { name: "A" }, Series { name: "B" }]
+  for i, (unit, pair) in rows {
+    var cells = pair.map(it => "{it.degrees}{it.own?.symbol else ""}")
+    cells.insert(position % 3, unit.text)
+    text.add("\n{wall_clock.field_text(60 * i)}{separator}{cells.join(separator)}")
+    for column, marked in pair {
+      scale = marked.own else unit.scale else headed else picked
+      wanted[column].readings.push(Reading { at: 60 * i, temperature: scale.whole(marked.degrees) })
+    }
+  }
+
+  expect parse(text, picked, none) == Paste { series: wanted }
+}
