@@ -82,6 +82,9 @@ Run `stet run` and open the address that it prints. The page starts with a made-
 - Lines and columns that can't be read are reported before anything is added. A logger's preamble,
   above the headings, is skipped. The headings are the last line above the readings that has as many
   cells as they do, and a word over the times.
+- A reading's scale comes from its own cell, or else from a C, F, °C or °F on its line in a column
+  headed Unit, Units or Scale, then from its heading, and last from your choice in the dialog. If
+  there are several such columns, each goes with the temperatures beside it.
 - Exports can be pasted one under another. A new one begins at different headings, or at an undated
   line after which the times turn back.
 - A date such as 11/03 is read so that the paste covers the least time, or if it's all one day, so

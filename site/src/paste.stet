@@ -33,7 +33,11 @@ const counting_headings: List<Text> = ["#", "no", "no.", "index", "id"]
 const other_measures = ["humid", "%", "battery", "dew point", "dewpoint", "pressure", "vpd"]
 const blanks: List<Text> = ["", "-", "--"]
 
-// `scale` is for the readings whose heading or cell doesn't give one.
+// One column of temperatures. `naming` and `units` are the columns that name its thermometers and
+// give each line's scale, and `scale` is for the lines that have none.
+data Column { index: Int, own_name: Text, naming: [Int], units: Int?, scale: Scale }
+
+// `scale` is for the readings whose cell, line or heading doesn't give one.
 pub fn parse(text: Str, scale: Scale, order: DateOrder?, near: Time? = none) -> Paste {
   pasted = sheet.parse(text, order, near: near)
   var paste = Paste { order: pasted.order }
@@ -61,40 +65,40 @@ fn Paste.read_export(edit self, grid: Export, scale: Scale) {
   }
 
   @problems.extend(left_out)
-  unread =
-    columns.filter(i => not (naming.has(i) or measured.has(i) or stayed_below_scale(grid, i)))
+  units = columns.filter(i => has_units(grid, i))
+  read = columns.filter(i => measured.has(i) or (not naming.has(i) and stayed_below_scale(grid, i)))
+  unread = columns.filter(i => not (read.has(i) or naming.has(i) or has_only_units(grid, i)))
   for i in unread { @ignored_columns.push_unique(label_of(grid, i)) }
-  suspects = unread.filter(i => measured.size == 1 and repeats_words(grid, i))
+  naming_suspects =
+    unread.filter(i => measured.size == 1 and repeats_words(grid, i)).map(i => label_of(grid, i))
 
-  for i in columns.filter(it => not (naming.has(it) or unread.has(it))) {
+  for i in read {
     title = heading(grid, i)
-    own_name = if naming.is_empty() or measured.size > 1 { name_in(title) } else { "" }
-    found = @read_column(rows, left_out, i, naming, own_name, scale_in(title) else scale)
-    naming_suspects = suspects.map(it => label_of(grid, it))
+    column = Column {
+      index: i,
+      own_name: if naming.is_empty() or measured.size > 1 { name_in(title) } else { "" },
+      naming,
+      units: units_for(i, units, read[0]),
+      scale: scale_in(title) else scale,
+    }
+
+    found = @read_column(rows, left_out, column)
     @series.append(found.map(series => Series { ..series, naming_suspects }))
   }
 }
 
 // Returns the column's thermometers, and reports the cells that can't be read.
-fn Paste.read_column(
-  edit self,
-  rows: [Row],
-  left_out: [Problem],
-  column: Int,
-  naming: [Int],
-  own_name: Str,
-  scale: Scale,
-) -> List<Series> {
+fn Paste.read_column(edit self, rows: [Row], left_out: [Problem], column: Column) -> List<Series> {
   var found = Map<Text, Series>()
   for row in rows {
-    text = cell(row.cells, column)
+    text = cell(row.cells, column.index)
     if blanks.has(text) { continue }
-    name = name_on(row.cells, naming, own_name)
+    name = column.name_on(row.cells)
     if is_below_scale(text) {
       found.get_or_insert(name, Series { name }).low_lines.push(row.line)
     }
 
-    temperature = scale.parse(text) else {
+    temperature = column.scale_on(row.cells).parse(text) else {
       reason = "“{text.first_bytes(30)}” isn't a temperature"
       @problems.push(Problem { line: row.line, reason })
       continue
@@ -104,11 +108,11 @@ fn Paste.read_column(
   }
 
   // A "LO" counts even on a line that's left out. With no name beside it, it could be anyone's.
-  for problem in left_out.filter(it => is_below_scale(cell(it.cells, column))) {
-    if lacks_name(problem.cells, naming) {
+  for problem in left_out.filter(it => is_below_scale(cell(it.cells, column.index))) {
+    if lacks_name(problem.cells, column.naming) {
       for _, edit series in found { series.low_lines.push(problem.line) }
     } else {
-      name = name_on(problem.cells, naming, own_name)
+      name = column.name_on(problem.cells)
       found.get_or_insert(name, Series { name }).low_lines.push(problem.line)
     }
   }
@@ -127,8 +131,13 @@ fn filled_cells(grid: Export, column: Int) -> List<Text> {
 
 fn lacks_name(cells: [Text], naming: [Int]) -> Bool { naming.any(i => blanks.has(cell(cells, i))) }
 
-fn name_on(cells: [Text], naming: [Int], own_name: Str) -> Text {
-  Text("{naming.map(i => Text(cell(cells, i))).join(" ")} {own_name}".trim())
+fn Column.name_on(self, cells: [Text]) -> Text {
+  Text("{@naming.map(i => Text(cell(cells, i))).join(" ")} {@own_name}".trim())
+}
+
+fn Column.scale_on(self, cells: [Text]) -> Scale {
+  units = @units else return @scale
+  unit_in(cell(cells, units)) else @scale
 }
 
 fn is_below_scale(text: Str) -> Bool { text.lower_ascii() is "lo" | "low" or text.starts_with("<") }
@@ -181,6 +190,25 @@ fn is_other_figure(title: Str) -> Bool {
   lower = title.lower_ascii()
   counting_headings.has(lower) or other_measures.any(word => lower.contains(word))
 }
+
+fn has_units(grid: Export, column: Int) -> Bool {
+  sheet.heads_units(heading(grid, column))
+    and grid.rows.any(row => unit_in(cell(row.cells, column)) is not none)
+}
+
+// If it has other words too, they're unread, and may even name the thermometers.
+fn has_only_units(grid: Export, column: Int) -> Bool {
+  has_units(grid, column) and filled_cells(grid, column).all(text => unit_in(text) is not none)
+}
+
+// If there are several columns of units, each is on the same side of its own temperatures.
+fn units_for(column: Int, units: [Int], first_column: Int) -> Int? {
+  (before, after) = (units.last_where(i => i < column), units.first_where(i => i > column))
+  if units.any(i => i < first_column) { before } else { after else before }
+}
+
+// In a column of units, a bare letter is a scale, as it is in a heading's brackets.
+fn unit_in(text: Str) -> Scale? { scale_in("({text})") }
 
 fn words_in(title: Str) -> List<Text> {
   var spaced = title.replace("°", " °")

@@ -311,3 +311,18 @@ test "a reading's scale comes from its cell, its line's unit, its heading or the
 
   expect parse(text, picked, none) == Paste { series: wanted }
 }
+
+test "each of several columns of units goes with its own temperatures" {
+  text = each(
+    dated("Time,A,Unit,B,Unit", ["09:00,41,F,4,C"]),
+    dated("Time,Unit,A,Unit,B", ["09:00,F,41,C,4"]),
+    dated("Time,Humidity,Unit,A,Unit,B,Unit", ["09:00,60,%RH,41,F,4,C"]),
+  )
+  expect found(text) == ["A: 5.0", "B: 4.0"]
+}
+
+test "a column of units isn't suspected of naming thermometers, unless it has other words" {
+  expect suspects("Time,Temp,Unit", ["C", "C", "F", "F"]) == []
+  expect suspects("Time,Temp,Unit", ["B", "B", "C", "C"]) == ["Unit"]
+  expect found(dated("Time,Temp,Unit", ["09:00,4,fridge"])) == [": 4.0"]
+}

@@ -59,13 +59,14 @@ pub fn parse(text: Str, order: DateOrder?, near: Time? = none) -> Sheet {
   for i, cells in grid {
     if cells.is_empty() { continue }
     at = layout.time_of(cells, chosen else :day_first) else {
-      waiting.push(Undated { number: i + 1, text: lines[i], cells })
+      joined = if separator is none { join_degrees(cells) } else { cells }
+      waiting.push(Undated { number: i + 1, text: lines[i], cells: joined })
       continue
     }
 
     // Between spaces, a time takes several cells, and its heading may take just one.
     row = Row { line: i + 1, at, cells: layout.others(cells) }
-    width = if separator is none { row.cells.size + 1 } else { cells.size }
+    width = if separator is none { join_degrees(row.cells).size + 1 } else { cells.size }
     if draft.export.rows.is_empty() {
       draft = draft_under(waiting, layout, width)
     } else if draft.start_of_next(waiting, at, layout) is some(start) {
@@ -146,10 +147,21 @@ fn Export.align(edit self, names: [Text]) {
 
 // Between spaces, a missing value leaves no trace, and would shift the rest to other thermometers.
 fn Export.align_words(edit self, header: [Text]) {
+  if not header.any(title => heads_units(title)) {
+    for edit row in @rows { row.cells = join_degrees(row.cells) }
+  }
+
   width = @rows.map(row => row.cells.size).max() else 0
   if header.size - width is 1 | 2 { @names = header.last_items(width) }
   @reject(row => row.cells.size != width, "fewer values than other lines")
 }
+
+// Between spaces, "41 °F" is one cell, unless the units have a column.
+fn join_degrees(words: [Text]) -> List<Text> {
+  words.join(" ").replace(" °", "°").words().list().map(word => Text(word))
+}
+
+pub fn heads_units(title: Str) -> Bool { title.lower_ascii() is "unit" | "units" | "scale" }
 
 fn Export.reject(edit self, is_bad: fn(Row) -> Bool, fault: Str) {
   for row in @rows {
@@ -164,7 +176,7 @@ fn is_on_most(lines: [Text], mark: u8) -> Bool {
 }
 
 fn cells_of(line: Str, separator: csv.Separator?) -> List<Text> {
-  mark = separator else return line.replace(" °", "°").words().list().map(word => Text(word))
+  mark = separator else return line.words().list().map(word => Text(word))
   rows = csv.rows(line, mark) catch csv.ParseError(_) { return [line] }
   var cells = rows.flatten().map(cell => Text(cell.trim()))
   while cells.last() == "" { cells.pop() }
