@@ -70,7 +70,8 @@ Run `stet run` and open the address that it prints. The page starts with a made-
   shelf or setting. The first 3 hours of readings after the start, a move or a turn are settling,
   and give no cycles, even if the change was undone before the next reading.
 - A complete cycle runs from one low point to the next, with no gap or door opening. It has at least
-  six readings, swings by at least 0.2 °C, and lasts from 10 minutes to 8 hours.
+  six readings, swings by at least 0.2 °C, and lasts from 10 minutes to 8 hours. A dip of under
+  two fifths of the fridge's usual swing isn't a low point.
 - A gap is over 2.5 times the usual time between readings, and over 5 minutes. Each thermometer's
   cycles are judged by its own gaps, and by the door openings that it saw itself.
 - A door opening is a rise of at least 0.5 °C that's twice as steep as the fridge's own, goes above

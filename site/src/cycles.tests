@@ -78,3 +78,21 @@ test "a cycle may be as long as eight hours" {
 
   expect found(readings, []).size == count
 }
+
+test "a dip of under two fifths of the swing isn't a low point, wherever it is in the rise" {
+  // Five cycles of 160 minutes, which swing by 4.0 degrees.
+  var values = List.filled_by(5 * 32, i => 30 + 5 * (i % 32 - 16).abs() / 2)
+  (place, depth) = (each(23..29), each(2, 8, 15))
+  for cycle in 0..5 {
+    values[32 * cycle + place + 1] = values[32 * cycle + place] - depth
+  }
+
+  expect found(series(values), []) == List.filled_by(4, i => span(80 + 160 * i, 240 + 160 * i))
+}
+
+test "a shallow cycle counts if it swings by two fifths as much as the others" {
+  (peak, count) = each((56, 9), (55, 8))
+  var values = wave(10, 0).map(value => 40 + 10 * value / 3)
+  values.replace_range(55, 66, [43, 46, 49, 52, 54, peak, 54, 52, 49, 46, 43])
+  expect found(series(values), []).size == count
+}

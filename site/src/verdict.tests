@@ -56,3 +56,12 @@ test "a shelf that was too warm isn't excused because a few readings were missed
   readings = helpers.series(values).filter(it => not (at(1500) < it.at < at(1525)))
   expect advice(trial_of([helpers.logger("A", :top, readings)])) == []
 }
+
+test "a small dip in each cycle doesn't make up the twenty" {
+  // Each 5.2 on the way up reads 4.3.
+  values =
+    List.filled_by(2 * 288, i => if i % 32 == 25 { 43 } else { 34 + 2 * (i % 32 - 16).abs() })
+  fridge = trial_of([thermometer("A", :middle, values)])
+  expect findings.gather(findings.stints_of(fridge))[0].cycles.size == 16
+  expect advice(fridge) == []
+}
