@@ -326,3 +326,9 @@ test "a column of units isn't suspected of naming thermometers, unless it has ot
   expect suspects("Time,Temp,Unit", ["B", "B", "C", "C"]) == ["Unit"]
   expect found(dated("Time,Temp,Unit", ["09:00,4,fridge"])) == [": 4.0"]
 }
+
+test "a \"LO\" is found beside its unit, and a \"<\" apart from its number" {
+  (low, separator) = (each("LO °C", "Low°F", "< 0"), each(",", " "))
+  text = dated("Time,A", ["09:00,4 °C", "09:05,{low}"]).replace(",", separator)
+  expect low_lines(text) == [[3]]
+}
