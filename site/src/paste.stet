@@ -140,7 +140,10 @@ fn Column.scale_on(self, cells: [Text]) -> Scale {
   unit_in(cell(cells, units)) else @scale
 }
 
-fn is_below_scale(text: Str) -> Bool { text.lower_ascii() is "lo" | "low" or text.starts_with("<") }
+fn is_below_scale(text: Str) -> Bool {
+  (word, _) = text.cut_text("°")
+  word.trim().lower_ascii() is "lo" | "low" or text.starts_with("<")
+}
 
 fn names_thermometers(grid: Export, column: Int) -> Bool {
   labels = filled_cells(grid, column)

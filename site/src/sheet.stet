@@ -176,7 +176,7 @@ fn is_on_most(lines: [Text], mark: u8) -> Bool {
 }
 
 fn cells_of(line: Str, separator: csv.Separator?) -> List<Text> {
-  mark = separator else return line.words().list().map(word => Text(word))
+  mark = separator else return line.replace("< ", "<").words().list().map(word => Text(word))
   rows = csv.rows(line, mark) catch csv.ParseError(_) { return [line] }
   var cells = rows.flatten().map(cell => Text(cell.trim()))
   while cells.last() == "" { cells.pop() }
