@@ -11,3 +11,4 @@
 .measured { top: 0.5rem; min-width: 3px; height: 0.5rem; border-radius: 2px; background: var(--place) }
 .badge.cold { background: var(--cold-soft); color: var(--cold) }
 .excuse, .remark { display: block }
+.remark { max-width: 10rem; white-space: normal }

@@ -119,3 +119,10 @@ test "one more opening that day makes them all count" {
   expect tab.texts(css("tbody td:last-child"))
     == ["Too warm Over 3 h of door openings on Wed 4 Nov"]
 }
+
+test "the day that a row names isn't cut off" {
+  tab = open_with(trial_of([thermometer("A", :middle, warm_at([4, 10, 16, 22], 12))]))
+  tab.resize(1200, 800)
+  (remark, card) = (tab.bounding_box(css(".remark")), tab.bounding_box(css(".card:has(.remark)")))
+  expect remark.x + remark.width < card.x + card.width - 28.0
+}
