@@ -57,10 +57,11 @@ Run `stet run` and open the address that it prints. The page starts with a made-
   column names the thermometers, head it "Sensor". Figures such as "101" or "60%" aren't words, so
   head a column of numbered thermometers that way too.
 - **What about a "LO"?** A paste is refused while a thermometer that you're adding has a cell that
-  says LO or LOW, in any capitals, or begins with "<". Replace it with a number, or delete it if it's
-  a glitch. That goes for a line that's unreadable in another way too, where the cell belongs to the
-  column that it's in, and to every thermometer there if the line names none. A column that has
-  nothing else, on most of its lines, is listed as a thermometer. Other unread cells can be skipped.
+  says LO or LOW, in any capitals, or begins with "<". Replace it with a number, or delete it if
+  it's a glitch. Other unread cells can be skipped. A "LO" counts even if the rest of its line can't
+  be read. It goes by the column that it's in, and if the line has lost its thermometer's name, it
+  counts against all those in that column. A column that says "LO" on most lines, and nothing else,
+  is listed as a thermometer, which you can leave out.
 
 ### Other things that you'd notice
 
@@ -90,6 +91,18 @@ Run `stet run` and open the address that it prints. The page starts with a made-
   line after which the times turn back.
 - A date such as 11/03 is read so that the paste covers the least time, or if it's all one day, so
   that it's nearest to your last reading. You can change the order before you add it.
+
+### What's still misread
+
+The preview shows each of these, so check its names, dates and temperatures before you add a paste.
+
+| In the paste | It's read as | The way round |
+|-|-|-|
+| Whole degrees under "Probe", beside another column of temperatures | The names of thermometers | Head it "Probe °C" or "Probe °F" |
+| "Temp F", where F is a thermometer's letter | Degrees Fahrenheit | Head it "Logger F" |
+| A date as YY-MM-DD, such as 26-11-02 | 26 November 2002 | Write the year in full |
+| A name such as "1c" or "2F" in a column of names | A temperature, so that column names nothing | Put a letter first, as in "S1c" |
+| A column of units with no heading | Names, or not at all | Add a line of headings, with "Unit" over it |
 
 ## What's proved, and what's only tested
 
