@@ -95,6 +95,7 @@ fn unbroken_runs(readings: [Reading], spikes: [Span], step: Int) -> List<List<Re
 
   var runs = List<List<Reading>>(), run = List<Reading>()
   for i, reading in readings {
+    // The run that's being built is as unbroken as the finished ones.
     invariant is_unbroken(run, readings, spikes, step)
     invariant run.is_empty() or (i > 0 and run[run.size - 1] == readings[i - 1])
 

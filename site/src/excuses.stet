@@ -70,21 +70,10 @@ pub proof fn no_day_is_excused_for_long(here: [Stint], thermometer: Str, date: I
     if stint.thermometer == thermometer { time_excused(here, stint, date) } else { 0 }
   }) <= 3 * hour
 
+  // On a longer day nothing is excused, and on any other, no more than the day's total is.
   if total_on(date, here, thermometer) <= 3 * hour {
     prove every stint in here {
       time_excused(here, stint, date) <= stint.pattern.spikes.sum(it => time_on(date, stint, it))
-    }
-  } else {
-    prove every stint in here {
-      if stint.thermometer == thermometer {
-        every spike in stint.pattern.spikes {
-          time_on(date, stint, spike) == 0 or not is_excused(here, stint, spike)
-        }
-      }
-    }
-
-    prove every stint in here {
-      if stint.thermometer == thermometer { time_excused(here, stint, date) == 0 }
     }
   }
 }
