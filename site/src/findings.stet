@@ -158,7 +158,20 @@ fn without_overlaps(spans: [Span]) -> List<Span> {
   kept
 }
 
+// Of all the openings, whether or not they're excused.
 pub fn Finding.door_peak(self) -> Temperature? {
+  claim every stint in @stints {
+    every reading in stint.readings_in(:door_open) {
+      result is some(peak) and reading.temperature <= peak
+    }
+  }
+
+  claim if result is some(peak) {
+    any stint in @stints {
+      stint.readings_in(:door_open).any(it => it.temperature == peak)
+    }
+  }
+
   @stints.flat_map(stint => stint.readings_in(:door_open)).map(it => it.temperature).max()
 }
 
