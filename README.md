@@ -15,15 +15,42 @@ Run `stet run` and open the address that it prints. The page starts with a made-
    needs a date, a time and one or more temperatures, in °C or °F.
 2. **Note each move and each turn of the dial.** The page knows only of those that you note.
 3. **Enter your vet's range.** The sample's range is never used for your readings.
-4. Zoom through the timeline, compare the typical cycles, and download the table for your vet.
+4. **Check each thermometer,** in ice water or beside another, so that its readings are corrected.
+5. Zoom through the timeline, compare the typical cycles, and download the table for your vet.
    On the timeline, Shift and the arrow keys step from reading to reading.
 
 ## The rules
 
 1. Readings from different dial settings or shelves are never pooled.
 2. A shelf that fell below the lower limit even once at a setting is never recommended at that
-   setting, or at one that looks like it.
+   setting, or at one that looks like it. That goes for a reading as logged, and as corrected.
 3. Too few complete cycles means no recommendation.
+4. A check never alters the logged readings. With every check removed, all the figures are as they
+   were.
+
+### Checks and corrections
+
+A thermometer can have one check, which is saved with the trial. To change it, remove it, which takes
+a yes. Its correction is added to all of its readings, including those that are pasted later. Cycles
+and door openings are found in the logged readings, so they stay as they were.
+
+- **In ice water,** the correction is the freezing point minus what it read. A reading that's more
+  than 2 °C from freezing is refused.
+- **Side by side,** your notes must have both in one place inside the fridge, at one setting, from
+  the first time to the last. Each of this one's settled readings in that time is paired with the
+  other's nearest, or the earlier in a tie, if that's within 5 minutes. It takes 24 pairs that span
+  3 hours. The difference is the mean of the other's minus this one's, as logged, to the nearest
+  0.1 °C, with a half going to the lower number. One that's over 2 °C either way is refused. It's
+  worked out once, so later notes and pastes don't change it.
+- **The correction is then that difference, plus the other's ice-water correction** whenever it has
+  one. If the other is removed, the correction stays as it was. There are no chains: the other can't
+  have a side-by-side check of its own, or be given one.
+- **A correction never clears a shelf of cold.** One that was below the lower limit only as logged
+  keeps its corrected figures, reads "Ruled out", and gives its coldest logged reading. The upper
+  limit and the margin go by corrected readings alone.
+- A recommendation names any of its thermometers that doesn't trace to ice water. A lead of under
+  0.3 °C comes with advice to compare thermometers, unless all those on both shelves trace to ice
+  water, or to one thermometer.
 
 ### Open questions, and what was decided
 
@@ -62,6 +89,16 @@ Run `stet run` and open the address that it prints. The page starts with a made-
   be read. It goes by the column that it's in, and if the line has lost its thermometer's name, it
   counts against all those in that column. A column that says "LO" on most lines, and nothing else,
   is listed as a thermometer, which you can leave out.
+- **What does a thermometer trace to?** To ice water if it was checked there, or beside one that
+  was. Otherwise it traces to the one that it lay beside, or with no check, to itself. So one
+  thermometer that was on both shelves needs no comparing. Removing the other doesn't change what it
+  traces to, and a new thermometer with the removed one's name has nothing to do with it.
+- **Which readings count in a side-by-side check?** All the settled ones, even with the door open. If
+  the other has two for one time, the colder is used. Two thermometers that were moved together
+  during that time are refused, since they weren't in one place throughout.
+- **What if a shelf is too cold as logged, and too warm as corrected?** Cold is the greater danger,
+  so it reads "Ruled out". The number in "Too cold: 3 readings" is of corrected readings. But the
+  timeline marks a reading that's too cold either way, and "All while settling" covers both.
 
 ### Other things that you'd notice
 
