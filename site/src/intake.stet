@@ -117,11 +117,12 @@ pub fn with_entries(take fridge: Trial, entries: [Entry], dial: Str) -> Trial fa
     }
   }
 
-  // The notes and the range stay as they were, and so does the setting of any earlier reading.
+  // The notes, the checks and the range stay as they were, as does any earlier reading's setting.
   claim if succeeds {
     keeps_places(old fridge, result)
       and result.dial.changes == old fridge.dial.changes
       and result.limits == old fridge.limits
+      and result.checks == old fridge.checks
       and if old fridge.thermometers.is_empty() {
         trial.dial_setting(dial) == result.dial.first
       } else {

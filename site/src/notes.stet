@@ -33,6 +33,7 @@ spec fn clash(one: Note, other: Note) -> Bool {
 
 spec fn differs_only_in_notes(was: Trial, now: Trial) -> Bool {
   (now.dial.first, now.limits, now.scale) == (was.dial.first, was.limits, was.scale)
+    and now.checks == was.checks
     and now.thermometers.size == was.thermometers.size
     and every i, before in was.thermometers {
       after = now.thermometers[i]

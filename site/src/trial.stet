@@ -1,6 +1,7 @@
-// Everything that the owner enters: her readings, her notes and her vet's range.
+// Everything that the owner enters: her readings, her notes, her checks and her vet's range.
 import json { Json }
 import unicode
+import ./checks { Check, Checks, Refusal }
 import ./history { History }
 import ./temperature { Limits, Scale, Temperature }
 import ./wall_clock { Span, Time }
@@ -49,6 +50,7 @@ pub type Trial {
   pub dial: History<Text> = History<Text>.new(""),
   pub limits: Limits? = none,
   pub scale: Scale = :celsius,
+  pub readonly checks: Checks = Checks.new(),
 }
   // Notes and later readings find their thermometer by its name.
   // allow(slow-guard): each thermometer is added by hand, so there are few of them.
@@ -84,6 +86,7 @@ fn Trial.position_of(self, name: Str) -> Int? { @thermometers.find_where(it => i
 // Nothing has changed, apart from the readings or the places of the thermometer with this name.
 pub spec fn differs_only_in(name: Str, was: Trial, now: Trial) -> Bool {
   has_same_settings(was, now)
+    and now.checks == was.checks
     and now.thermometers.size == was.thermometers.size
     and every i, before in was.thermometers {
       now.thermometers[i].name == before.name
@@ -98,7 +101,7 @@ pub spec fn has_same_settings(was: Trial, now: Trial) -> Bool {
 pub fn Trial.add_thermometer(edit self, thermometer: Thermometer) {
   require not @has_thermometer(thermometer.name)
   claim @thermometers == old @thermometers + [thermometer]
-  claim has_same_settings(old self, self)
+  claim has_same_settings(old self, self) and @checks == old @checks
 
   @thermometers.push(thermometer)
 }
@@ -106,8 +109,31 @@ pub fn Trial.add_thermometer(edit self, thermometer: Thermometer) {
 pub fn Trial.remove_thermometer(edit self, name: Str) {
   claim @thermometers == (old @thermometers).filter(it => it.name != name)
   claim has_same_settings(old self, self)
+  claim not @checks.by_name.has(name)
 
   @thermometers.retain(it => it.name != name)
+  @checks.remove(name)
+}
+
+pub fn Trial.add_check(edit self, name: Str, check: Check) fails Refusal {
+  // A check never alters a reading, a note or another thermometer's check.
+  claim identical(self, Trial { ..old self, checks: @checks })
+  claim checks.differs_only_for(name, old @checks, @checks)
+  claim if fails {
+    identical(self, old self)
+  } else {
+    @has_thermometer(name) and @checks.by_name.get(name) == check
+  }
+
+  if not @has_thermometer(name) { fail Refusal.gone(name) }
+  @checks.add(name, check)
+}
+
+pub fn Trial.remove_check(edit self, name: Str) {
+  claim identical(self, Trial { ..old self, checks: @checks })
+  claim not @checks.by_name.has(name) and checks.differs_only_for(name, old @checks, @checks)
+
+  @checks.remove(name)
 }
 
 pub fn Trial.add_readings(edit self, name: Str, more: [Reading]) {
