@@ -53,7 +53,7 @@ view Recommendation(best: Finding, limits: Limits) {
   if notebook.ranking.get(1) is some(second) {
     <p class="aside"><Icon name={icons.medal}/>{wording.runner_up(best, second, limits, scale)}</p>
   }
-  for warning in wording.cold_warnings(notebook.all_findings, limits) {
+  for warning in wording.cold_warnings(notebook.all_findings, limits, scale) {
     <p class="aside"><Icon name={icons.snowflake}/>{warning}</p>
   }
 }

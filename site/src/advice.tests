@@ -1,5 +1,7 @@
 import test_tabs { BrowserTab, css }
-import ./helpers { headline, open_with, steady_log, thermometer, three_shelves, trial_of, wave }
+import ./helpers {
+  headline, iced, open_with, steady_log, thermometer, three_shelves, trial_of, wave,
+}
 import ./trial
 
 with test_tabs
@@ -151,4 +153,35 @@ test "a shelf that was too warm still names the look-alike at which it was too c
   var fridge = trial_of([thermometer("A", :top, wave(30, 60) + wave(2, 25))])
   fridge.dial.add(helpers.at(30 * 60), "three")
   expect open_with(fridge).texts(css("tbody td:last-child"))[0] == "Too warm Too cold at dial three"
+}
+
+// Blue dips once at dial "4C", at 10:00 on Monday, and spends the rest of the week at dial "4".
+fn dipped_to(dip: Int) -> trial.Trial {
+  var values = steady_log()
+  values[12 * 10] = dip
+  var fridge = trial_of([thermometer("Blue", :middle, values)])
+  fridge.dial.first = "4c"
+  fridge.dial.add(helpers.at(24 * 60), "4")
+  fridge
+}
+
+test "cold as corrected rules a shelf out at a setting that looks the same" {
+  expect headline(open_with(dipped_to(32))) == "Middle shelf at dial 4"
+  tab = open_with(iced(dipped_to(32), "Blue", 3))
+  expect headline(tab) == "No shelf has passed the trial"
+  expect tab.texts(css("tbody td:last-child"))
+    == ["Ruled out Too cold at dial 4c", "Too cold: 1 reading"]
+  expect tab.is_visible("2.9 °C, coldest on the middle shelf at dial 4c")
+}
+
+test "so does cold as logged" {
+  tab = open_with(iced(dipped_to(29), "Blue", -3))
+  expect headline(tab) == "No shelf has passed the trial"
+  expect tab.texts(css(".reason")) == [
+    "Ruled out as too cold as logged, which no correction can clear: "
+      + "the middle shelf at dial 4c (2.9 °C).",
+    "Too cold at a setting that looks the same: the middle shelf at dial 4.",
+  ]
+  expect tab.texts(css("tbody td:last-child"))
+    == ["Ruled out Too cold at dial 4c (2.9 °C as logged)", "Ruled out Fell to 2.9 °C as logged"]
 }

@@ -84,6 +84,7 @@ table tone_of(standing: Standing) -> Literal {
   :too_few_cycles => "unproven"
   :too_warm       => "warning"
   :ruled_out      => "cold"
+  :cold_as_logged => "cold"
   :too_cold       => "cold"
 }
 
@@ -94,7 +95,7 @@ view Verdict(row: Row) {
       if standing == :too_cold { ": {row.cold_readings.with_noun("reading", "readings")}" }
     </span>
     if row.is_cold_only_settling { <small class="muted excuse">"All while settling"</small> }
-    for remark in row.remarks() { <small class="muted remark">{remark}</small> }
+    for remark in row.remarks(notebook.scale) { <small class="muted remark">{remark}</small> }
   } else {
     "–"
   }

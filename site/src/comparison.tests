@@ -1,6 +1,8 @@
 import csv
 import test_tabs { css }
-import ./helpers { headline, open_with, steady_log, thermometer, three_shelves, trial_of, wave }
+import ./helpers {
+  headline, iced, open_with, red_over_blue, steady_log, thermometer, three_shelves, trial_of, wave,
+}
 
 with test_tabs
 
@@ -125,4 +127,69 @@ test "the day that a row names isn't cut off" {
   tab.resize(1200, 800)
   (remark, card) = (tab.bounding_box(css(".remark")), tab.bounding_box(css(".card:has(.remark)")))
   expect remark.x + remark.width < card.x + card.width - 28.0
+}
+
+test "a correction can rule a shelf out, and leaves its cycles as they were" {
+  expect open_with(red_over_blue(-6)).texts(css("tbody tr"))[0]
+    == "Bottom shelf 3 3.6 °C 5.2 °C 0.6 °C 123 – In range"
+
+  tab = open_with(iced(red_over_blue(-6), "Blue", 7))
+  expect tab.texts(css("tbody tr")) == [
+    "Top shelf 3 4.9 °C 6.5 °C 0.5 °C 123 – In range",
+    "Bottom shelf 3 2.9 °C 4.5 °C −0.1 °C 123 – Too cold: 126 readings",
+  ]
+  expect headline(tab) == "Top shelf at dial 3"
+  expect tab.texts(css(".shelf .reach"))[2] == "2.9 to 4.5 °C"
+
+  expect open_with(iced(red_over_blue(-6), "Blue", 6))
+    .is_visible("Next best is the bottom shelf at dial 3, with a margin of 0.0 °C.")
+}
+
+test "a correction never clears a shelf of cold" {
+  tab = open_with(iced(red_over_blue(-13), "Blue", -10))
+  expect tab.texts(css("tbody tr"))[1]
+    == "Bottom shelf 3 3.9 °C 5.5 °C 0.9 °C 123 – Ruled out Fell to 2.9 °C as logged"
+  expect headline(tab) == "Top shelf at dial 3"
+  expect tab.is_visible(
+    "Ruled out as too cold as logged, which no correction can clear: "
+      + "the bottom shelf at dial 3 (2.9 °C)."
+  )
+  expect not tab.has_text(css(".advice"), "Next best")
+  expect tab.texts(css(".shelf .standing")) == ["Ruled out"]
+  tab.click("Download for your vet")
+  expect tab.downloads()[0]
+    .text()
+    .contains("Bottom shelf,3,Ruled out. Fell to 2.9 °C as logged,123,0.9 °C,3.9 °C,5.5 °C,")
+
+  tab.type("Lower limit", "2.9")
+  tab.click("Use this range")
+  expect headline(tab) == "Bottom shelf at dial 3" and tab.has_text(css(".advice"), "Next best")
+  expect tab.texts(css("tbody tr"))[0] == "Bottom shelf 3 3.9 °C 5.5 °C 1.0 °C 123 – In range"
+}
+
+test "cold as logged is given even if the shelf is too warm or too cold as corrected" {
+  (dip, read, verdict) = each(
+    (29, -15, "Ruled out Fell to 2.9 °C as logged"),
+    (20, -5, "Too cold: 1 reading Fell to 2.0 °C as logged"),
+    (29, 5, "Too cold: 1 reading"),
+  )
+  var values = steady_log()
+  values[120] = dip
+  tab = open_with(iced(trial_of([thermometer("A", :top, values)]), "A", read))
+  expect tab.texts(css("tbody td:last-child")) == [verdict]
+}
+
+test "cold isn't put down to settling if there was more later, as logged" {
+  var values = steady_log()
+  (values[8], values[120]) = (20, 29)
+  tab = open_with(iced(trial_of([thermometer("A", :top, values)]), "A", -5))
+  expect tab.texts(css("tbody td:last-child")) == ["Too cold: 1 reading Fell to 2.0 °C as logged"]
+}
+
+test "the door spike, and the day of too many openings, go by corrected readings" {
+  var values = steady_log()
+  for start in [4, 10, 16, 22] { values[12 * start..12 * start + 12].fill(69) }
+  tab = open_with(iced(trial_of([thermometer("A", :middle, values)]), "A", -2))
+  expect tab.texts(css("tbody tr"))[0]
+    .ends_with(" 7.1 °C Too warm Over 3 h of door openings on Mon 2 Nov")
 }

@@ -2,7 +2,7 @@
 import ./doors
 import ./excuses
 import ./statistics
-import ./stints { Stint }
+import ./stints { Corrected, Stint }
 import ./temperature { Temperature }
 import ./trial { Reading, Spot, Trial }
 import ./wall_clock { Span, Time }
@@ -11,30 +11,41 @@ pub type Finding {
   pub readonly spot: Spot,
   pub readonly stints: List<Stint>,
   // Of all the readings, even those taken while settling or with the door open.
-  pub readonly coldest: Reading,
+  pub readonly coldest: Corrected,
+  pub readonly coldest_logged: Temperature,
   // Of the readings that aren't excused. It's none if there are none.
-  pub readonly warmest: Reading?,
+  pub readonly warmest: Corrected?,
   pub readonly cycles: List<Span>,
 }
   // Readings from different shelves or dial settings are never pooled.
   claim every stint in @stints { stint.spot == @spot }
-  claim any stint in @stints { stint.readings.has(@coldest) }
+  claim any stint in @stints {
+    any reading in stint.readings { stint.corrected(reading) == @coldest }
+  }
+  claim any stint in @stints {
+    any reading in stint.readings { reading.temperature == @coldest_logged }
+  }
   claim every cycle in @cycles {
     any stint in @stints { stint.pattern.cycles.has(cycle) }
   }
   claim every stint in @stints {
-    every reading in stint.readings { @coldest.temperature <= reading.temperature }
+    every reading in stint.readings {
+      @coldest.temperature <= reading.temperature + stint.correction
+        and @coldest_logged <= reading.temperature
+    }
   }
   claim every stint in @stints {
     every reading in stint.readings {
       if excuses.counts(@stints, stint, reading) {
-        @warmest is some(top) and reading.temperature <= top.temperature
+        @warmest is some(top) and reading.temperature + stint.correction <= top.temperature
       }
     }
   }
   claim if @warmest is some(top) {
     any stint in @stints {
-      stint.readings.has(top) and excuses.counts(@stints, stint, top)
+      any reading in stint.readings {
+        stint.corrected(reading) == top and excuses.counts(@stints, stint, reading)
+      }
     }
   }
   // Two thermometers on one shelf see the same cycles, and none is counted twice.
@@ -71,9 +82,15 @@ pub fn stints_of(trial: Trial) -> List<Stint> {
   claim every thermometer in trial.thermometers {
     every reading in thermometer.readings {
       any stint in result {
-        stint.spot == trial.spot_of(thermometer, reading.at) and stint.readings.has(reading)
+        stint.spot == trial.spot_of(thermometer, reading.at)
+          and stint.readings.has(reading)
+          and stint.correction == trial.checks.correction(thermometer.name)
       }
     }
+  }
+
+  claim every stint in result {
+    stint.correction == trial.checks.correction(stint.thermometer)
   }
 
   trial.thermometers.flat_map(thermometer => stints.split(trial, thermometer))
@@ -112,27 +129,39 @@ fn finding_at(spot: Spot, all: [Stint]) -> Finding? {
 
   if spot.place == :outside { return none }
   own = all.filter(stint => stint.spot == spot)
-  coldest = try own.flat_map(stint => stint.readings).min_by(reading => reading.temperature)
+  corrected = own.flat_map(stint => stint.readings.map(it => stint.corrected(it)))
+  coldest = try corrected.min_by(reading => reading.temperature)
+  logged = try own.flat_map(stint => stint.readings).min_by(reading => reading.temperature)
   cycles = without_overlaps(own.flat_map(stint => stint.pattern.cycles))
-  Finding { spot, coldest, warmest: warmest_of(own), cycles, stints: own }
+  Finding {
+    spot,
+    coldest,
+    coldest_logged: logged.temperature,
+    warmest: warmest_of(own),
+    cycles,
+    stints: own,
+  }
 }
 
-fn warmest_of(own: [Stint]) -> Reading? {
+fn warmest_of(own: [Stint]) -> Corrected? {
   claim every stint in own {
     every reading in stint.readings {
       if excuses.counts(own, stint, reading) {
-        result is some(found) and reading.temperature <= found.temperature
+        result is some(found) and reading.temperature + stint.correction <= found.temperature
       }
     }
   }
 
   claim if result is some(found) {
     any stint in own {
-      stint.readings.has(found) and excuses.counts(own, stint, found)
+      any reading in stint.readings {
+        stint.corrected(reading) == found and excuses.counts(own, stint, reading)
+      }
     }
   }
 
-  own.flat_map(stint => excuses.counted(own, stint)).max_by(reading => reading.temperature)
+  counted = own.flat_map(stint => excuses.counted(own, stint).map(it => stint.corrected(it)))
+  counted.max_by(reading => reading.temperature)
 }
 
 // Taking the spans by their ends keeps as many as can be kept.
@@ -159,26 +188,27 @@ fn without_overlaps(spans: [Span]) -> List<Span> {
 }
 
 // Of all the openings, whether or not they're excused.
-pub fn Finding.door_peak(self) -> Temperature? {
+pub fn Finding.door_peak(self) -> Int? {
   claim every stint in @stints {
     every reading in stint.readings_in(:door_open) {
-      result is some(peak) and reading.temperature <= peak
+      result is some(peak) and reading.temperature + stint.correction <= peak
     }
   }
 
   claim if result is some(peak) {
     any stint in @stints {
-      stint.readings_in(:door_open).any(it => it.temperature == peak)
+      stint.readings_in(:door_open).any(it => it.temperature + stint.correction == peak)
     }
   }
 
-  @stints.flat_map(stint => stint.readings_in(:door_open)).map(it => it.temperature).max()
+  opened = @stints.flat_map(stint => stint.readings_in(:door_open).map(it => stint.corrected(it)))
+  opened.map(it => it.temperature).max()
 }
 
 // The start of the first opening that passed the limit, on a day with too many to be excused.
 pub fn Finding.first_opening_above(self, limit: Temperature) -> Time? {
   openings = @stints.flat_map(stint => {
-    too_warm = excuses.counted(@stints, stint).filter(reading => reading.temperature > limit)
+    too_warm = excuses.counted(@stints, stint).filter(it => stint.corrected(it).temperature > limit)
     stint.pattern.spikes.filter(spike => too_warm.any(reading => doors.is_during([spike], reading)))
   })
 
@@ -187,14 +217,30 @@ pub fn Finding.first_opening_above(self, limit: Temperature) -> Time? {
 
 pub fn Finding.cycle_length(self) -> Int? { statistics.median(@cycles.map(it => it.length())) }
 
+// A correction can rule a shelf out, but never clears one of cold, since its sign may be mistyped.
+pub fn Finding.fell_below(self, limit: Temperature) -> Bool {
+  claim result == any stint in @stints {
+    any reading in stint.readings {
+      reading.temperature < limit or reading.temperature + stint.correction < limit
+    }
+  }
+
+  @coldest.temperature < limit or @coldest_logged < limit
+}
+
+// The coldest logged reading, if it's below the limit and the corrected figures don't show it.
+pub fn Finding.hidden_cold(self, limit: Temperature) -> Temperature? {
+  if @coldest_logged < min(limit, @coldest.temperature) { @coldest_logged } else { none }
+}
+
 pub fn Finding.count_below(self, limit: Temperature) -> Int {
-  @stints.sum(stint => stint.readings.count(reading => reading.temperature < limit))
+  @stints.sum(stint => stint.readings.count(it => stint.corrected(it).temperature < limit))
 }
 
 // Such readings may be left over from the shelf or the setting before. They count all the same.
 pub fn Finding.is_only_below_while_settling(self, limit: Temperature) -> Bool {
-  @coldest.temperature < limit and @stints.all(stint => {
-    stint.readings.all(reading => reading.temperature >= limit or stint.is_settling(reading))
+  @fell_below(limit) and @stints.all(stint => {
+    stint.readings.all(it => not stint.is_below(it, limit) or stint.is_settling(it))
   })
 }
 

@@ -1,4 +1,4 @@
-import ./helpers { at, tenths, thermometer, trial_of, wave }
+import ./helpers { at, iced, tenths, thermometer, trial_of, wave }
 import ./notes { Note }
 import ./typical
 
@@ -134,4 +134,15 @@ test "the day that's named is the first whose openings were both too many and to
   finding = gather(stints_of(trial_of([thermometer("A", :top, values)])))[0]
   expect finding.first_opening_above(tenths(70)) == at(2 * 1440 + 8 * 60 - 5)
   expect finding.first_opening_above(tenths(120)) is none
+}
+
+test "each thermometer on a shelf has its own correction" {
+  fridge = trial_of([thermometer("A", :top, wave(12, 50)), thermometer("B", :top, wave(12, 45))])
+  expect summary(iced(iced(fridge, "A", 8), "B", -6)) == ["Top shelf at dial 3: 42 to 63, 8"]
+}
+
+test "a reading at the end of the scale is corrected like any other" {
+  fridge = trial_of([thermometer("A", :top, [-1000]), thermometer("B", :door, wave(4, 988))])
+  expect summary(iced(iced(fridge, "A", 20), "B", -20))
+    == ["Top shelf at dial 3: -1020 to 0, 0", "Door rack at dial 3: 1008 to 1020, 0"]
 }

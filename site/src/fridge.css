@@ -11,7 +11,7 @@ text { fill: var(--muted-foreground); font-size: 13px }
 
 [data-standing="in_range"] rect { fill: var(--in-range) }
 [data-standing="in_range"] .standing { fill: var(--success) }
-:is([data-standing="too_cold"], [data-standing="ruled_out"]) rect { fill: var(--cold-soft) }
-:is([data-standing="too_cold"], [data-standing="ruled_out"]) .standing { fill: var(--cold) }
+:is([data-standing="too_cold"], [data-standing="cold_as_logged"], [data-standing="ruled_out"]) rect { fill: var(--cold-soft) }
+:is([data-standing="too_cold"], [data-standing="cold_as_logged"], [data-standing="ruled_out"]) .standing { fill: var(--cold) }
 [data-standing="too_warm"] rect { fill: var(--warning-soft) }
 [data-standing="too_warm"] .standing { fill: var(--warm) }

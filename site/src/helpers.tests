@@ -1,6 +1,7 @@
 // Made-up readings whose figures are easy to work out by hand.
 import json
 import test_tabs { BrowserTab, css, open_blank_tab }
+import ./checks
 import ./temperature { Temperature, degree }
 import ./trial { Place, Reading, Thermometer, Trial }
 import ./wall_clock { Span, Time, minute }
@@ -25,6 +26,9 @@ pub fn wave(hours: Int, low: Int) -> List<Int> {
 
 // A week of 80-minute cycles, which start at 5.8 degrees and fall to 4.2.
 pub fn steady_log() -> List<Int> { List.filled_by(7 * 288, i => 42 + 2 * (i % 16 - 8).abs()) }
+
+// The steady log, and this many tenths of a degree more.
+pub fn steady_plus(offset: Int) -> List<Int> { steady_log().map(value => value + offset) }
 
 pub fn thermometer(name: Str, place: Place, values: [Int]) -> Thermometer {
   logger(name, place, series(values))
@@ -63,6 +67,20 @@ fn two_settings(low: Int) -> List<Int> {
   var values = wave(30, low) + wave(26, low - 15)
   values.replace_range(121, 124, [low + 45, low + 30, low + 20])
   values
+}
+
+// Red is on the top shelf at 4.9 to 6.5 °C, and Blue is on the bottom, this far from the steady log.
+pub fn red_over_blue(offset: Int) -> Trial {
+  trial_of([
+    thermometer("Red", :top, steady_plus(7)),
+    thermometer("Blue", :bottom, steady_plus(offset)),
+  ])
+}
+
+// The thermometer read this many tenths of a degree in ice water.
+pub fn iced(take fridge: Trial, name: Str, read: Int) -> Trial {
+  fridge.add_check(name, checks.in_ice(tenths(read)))
+  fridge
 }
 
 pub fn open_with(fridge: Trial) -> BrowserTab {

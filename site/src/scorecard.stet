@@ -22,11 +22,15 @@ pub data Row {
   standing: Standing?,
   cold_readings: Int,
   is_cold_only_settling: Bool,
+  // The coldest logged reading, if it's too cold and a correction hides it.
+  hidden_cold: Int?,
   // When an opening that isn't excused first made it too warm.
   warm_opening_at: Time?,
   // The other settings that look like this one, and at which the shelf was too cold.
-  cold_dials: List<Text>,
+  cold_dials: List<ColdDial>,
 }
+
+pub data ColdDial { dial: Text, hidden_cold: Int? }
 
 pub Row is fields.Fields
 
@@ -37,6 +41,7 @@ spec fn describes(row: Row, finding: Finding, all: [Finding], limits: Limits?) -
     and match limits {
       some(range) => row.margin == verdict.margin(finding, range)
         and row.standing == verdict.standing(finding, all, range)
+        and (row.standing != :cold_as_logged or row.hidden_cold == some(Int(finding.coldest_logged)))
       none => row.margin is none and row.standing is none
     }
 }
@@ -87,20 +92,31 @@ fn row_of(finding: Finding, all: [Finding], limits: Limits?) -> Row {
     cold_readings: limits.map(range => finding.count_below(range.lower)) else 0,
     is_cold_only_settling: limits is some(range)
       and finding.is_only_below_while_settling(range.lower),
+    hidden_cold: if limits is some(range) { finding.hidden_cold(range.lower) } else { none },
     warm_opening_at: if limits is some(range) and standing == :too_warm {
       finding.first_opening_above(range.upper)
     } else {
       none
     },
-    cold_dials: all
-      .filter(other => limits is some(range) and verdict.rules_out(other, finding, range))
-      .map(other => other.spot.dial),
+    cold_dials: limits.map(range => cold_dials(finding, all, range)) else [],
   }
 }
 
+fn cold_dials(finding: Finding, all: [Finding], limits: Limits) -> List<ColdDial> {
+  all
+    .filter(other => verdict.rules_out(other, finding, limits))
+    .map(other => ColdDial { dial: other.spot.dial, hidden_cold: other.hidden_cold(limits.lower) })
+}
+
 // The reasons for a verdict that the row's figures don't show.
-pub fn Row.remarks(self) -> List<Text> {
-  var remarks = @cold_dials.map(dial => "Too cold at dial {dial}")
+pub fn Row.remarks(self, scale: Scale) -> List<Text> {
+  var remarks = List<Text>()
+  if @hidden_cold is some(logged) { remarks.push("Fell to {scale.show(logged)} as logged") }
+  for other in @cold_dials {
+    figure = other.hidden_cold.map(logged => " ({scale.show(logged)} as logged)") else ""
+    remarks.push("Too cold at dial {other.dial}{figure}")
+  }
+
   if @warm_opening_at is some(at) {
     remarks.push("Over {show_length(excuses.daily_allowance)} of door openings on {show_day(at)}")
   }
@@ -117,7 +133,7 @@ pub fn to_csv(all: [Row], limits: Limits?, scale: Scale) -> Text {
   for row in all {
     out.write_cell(row.place.label)
     out.write_cell(row.dial)
-    out.write_cell(([Text(row.standing?.label else "")] + row.remarks()).join(". "))
+    out.write_cell(([Text(row.standing?.label else "")] + row.remarks(scale)).join(". "))
     out.write_cell("{row.cycles}")
     out.write_cell(row.margin.map(it => scale.show_gap(it)) else "")
     figures: List<Int?> = [row.coldest, row.warmest, row.door_peak, limits?.lower, limits?.upper]

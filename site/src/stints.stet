@@ -3,24 +3,30 @@
 import ./cycles
 import ./doors
 import ./statistics
+import ./temperature { Temperature }
 import ./trial { Reading, Spot, Thermometer, Trial }
 import ./wall_clock { Span, Time, hour, minute }
 
 // How long a thermometer or the fridge is given to reach its new temperature after a change.
 pub const settling_time = 3 * hour
 
-// One thermometer's unbroken stay at one spot.
+// One thermometer's unbroken stay at one spot. Its readings are as they were logged, and its
+// pattern is found in those, so no correction can change it.
 pub type Stint {
   pub readonly thermometer: Text,
   pub readonly spot: Spot,
   pub readonly readings: List<Reading>,
   pub readonly pattern: Pattern,
+  pub readonly correction: Int,
 }
   claim @readings.size > 0
   claim @readings.is_sorted_by(reading => reading.at)
   claim has_only_complete_cycles(@pattern, @readings)
   // A spike may be excused from the upper limit, so warmth that lingers must never pass for one.
   claim every spike in @pattern.spikes { spike.to - spike.from <= 90 * minute }
+
+// A reading with its thermometer's correction, which may take it past the bounds of a Temperature.
+pub data Corrected { at: Time, temperature: Int }
 
 // `longest_step` is the most time between two readings that isn't a gap.
 pub data Pattern { spikes: List<Span> = [], cycles: List<Span> = [], longest_step: Int }
@@ -62,6 +68,10 @@ pub fn split(trial: Trial, thermometer: Thermometer) -> List<Stint> {
     every reading in stint.readings { trial.spot_of(thermometer, reading.at) == stint.spot }
   }
 
+  claim every stint in result {
+    stint.correction == trial.checks.correction(thermometer.name)
+  }
+
   // The thermometer didn't leave between two readings either.
   claim every stint in result {
     stays_at(trial, thermometer, stint.spot, stint.span().from, stint.span().to)
@@ -72,6 +82,7 @@ pub fn split(trial: Trial, thermometer: Thermometer) -> List<Stint> {
   }
 
   readings = thermometer.readings[..]
+  correction = trial.checks.correction(thermometer.name)
   var stints = List<Stint>(), start = 0
   while start < readings.size {
     spot = trial.spot_of(thermometer, readings[start].at)
@@ -81,7 +92,7 @@ pub fn split(trial: Trial, thermometer: Thermometer) -> List<Stint> {
 
     stay = readings[start..end]
     pattern = pattern_of(stay, spot)
-    stint = Stint { thermometer: thermometer.name, spot, readings: stay, pattern }
+    stint = Stint { thermometer: thermometer.name, spot, readings: stay, pattern, correction }
     proof stint_saw_whole(trial, thermometer, stint)
     stints.push(stint)
     start = end
@@ -123,6 +134,17 @@ fn one_for_each_time(readings: [Reading]) -> List<Reading> {
   var trace = readings.list()
   trace.dedup_by(reading => reading.at)
   trace
+}
+
+pub fn Stint.corrected(self, reading: Reading) -> Corrected {
+  claim result.at == reading.at and result.temperature == reading.temperature + @correction
+
+  Corrected { at: reading.at, temperature: reading.temperature + @correction }
+}
+
+// Either as it was logged, or as corrected.
+pub fn Stint.is_below(self, reading: Reading, limit: Temperature) -> Bool {
+  reading.temperature < limit or @corrected(reading).temperature < limit
 }
 
 pub fn Stint.span(self) -> Span {

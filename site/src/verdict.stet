@@ -9,40 +9,50 @@ import ./trial { Spot, Trial }
 // That's most of a day in a usual fridge.
 pub const fewest_cycles = 20
 
-// A shelf is ruled out if it was too cold at another setting that looks the same.
+// A shelf is ruled out if it was too cold at another setting that looks the same, or if it was too
+// cold only as logged.
 pub table Standing | label: Str {
   in_range         | "In range"
   too_few_cycles   | "Too few cycles"
   too_warm         | "Too warm"
   ruled_out        | "Ruled out"
+  cold_as_logged   | "Ruled out"
   too_cold         | "Too cold"
 }
 
 pub fn standing(finding: Finding, all: [Finding], limits: Limits) -> Standing {
   claim (result == :too_cold) == any stint in finding.stints {
-    any reading in stint.readings { reading.temperature < limits.lower }
+    any reading in stint.readings { reading.temperature + stint.correction < limits.lower }
   }
+
+  claim (result == :cold_as_logged)
+    == (result != :too_cold and any stint in finding.stints {
+      any reading in stint.readings { reading.temperature < limits.lower }
+    })
 
   spec is_clear_elsewhere = every other in all {
     if other.spot.place == finding.spot.place and other.spot.dial != finding.spot.dial {
-      other.coldest.temperature >= limits.lower or not are_alike(other.spot.dial, finding.spot.dial)
+      not other.fell_below(limits.lower) or not are_alike(other.spot.dial, finding.spot.dial)
     }
   }
 
   claim (result == :in_range)
     == (is_clear_elsewhere
+      and finding.coldest_logged >= limits.lower
       and finding.cycles.size >= 20
       and margin(finding, limits) is some(room)
       and room >= 0)
 
   claim (result == :too_warm)
-    == (result != :too_cold and any stint in finding.stints {
+    == (not finding.fell_below(limits.lower) and any stint in finding.stints {
       any reading in stint.readings {
-        excuses.counts(finding.stints, stint, reading) and reading.temperature > limits.upper
+        excuses.counts(finding.stints, stint, reading)
+          and reading.temperature + stint.correction > limits.upper
       }
     })
 
   if finding.coldest.temperature < limits.lower { return :too_cold }
+  if finding.coldest_logged < limits.lower { return :cold_as_logged }
   if finding.warmest is some(warmest) and warmest.temperature > limits.upper { return :too_warm }
   if all.any(other => rules_out(other, finding, limits)) { return :ruled_out }
   if finding.warmest is none or finding.cycles.size < fewest_cycles { return :too_few_cycles }
@@ -53,17 +63,18 @@ pub fn standing(finding: Finding, all: [Finding], limits: Limits) -> Standing {
 pub fn rules_out(other: Finding, finding: Finding, limits: Limits) -> Bool {
   other.spot.place == finding.spot.place
     and other.spot.dial != finding.spot.dial
-    and other.coldest.temperature < limits.lower
+    and other.fell_below(limits.lower)
     and are_alike(other.spot.dial, finding.spot.dial)
 }
 
-// Every reading is this far above the lower limit, and below the upper too unless it's excused.
+// Once corrected, every reading is this far above the lower limit, and below the upper too unless
+// it's excused.
 spec fn has_room(finding: Finding, limits: Limits, room: Int) -> Bool {
   every stint in finding.stints {
     every reading in stint.readings {
-      reading.temperature >= limits.lower + room
+      reading.temperature + stint.correction >= limits.lower + room
         and (not excuses.counts(finding.stints, stint, reading)
-          or reading.temperature <= limits.upper - room)
+          or reading.temperature + stint.correction <= limits.upper - room)
     }
   }
 }
@@ -129,13 +140,14 @@ pub proof fn advice_rests_on_complete_cycles(trial: Trial, limits: Limits) {
   }
 }
 
-// On that shelf, at that setting or at any that looks like it.
+// On that shelf, at that setting or at any that looks like it, and as logged or as corrected.
 spec fn was_never_too_cold(trial: Trial, spot: Spot, limits: Limits) -> Bool {
   every thermometer in trial.thermometers {
     every reading in thermometer.readings {
       taken_at = trial.spot_of(thermometer, reading.at)
       if taken_at.place == spot.place and are_alike(taken_at.dial, spot.dial) {
         reading.temperature >= limits.lower
+          and reading.temperature + trial.checks.correction(thermometer.name) >= limits.lower
       }
     }
   }

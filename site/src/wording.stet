@@ -48,6 +48,7 @@ pub fn why_none(all: [Finding], limits: Limits, scale: Scale) -> List<Text> {
     reasons.push("Fell below {scale.show(limits.lower)}: {spots}.")
   }
 
+  if cold_as_logged(all, limits, scale) is some(sentence) { reasons.push(sentence) }
   if cold_elsewhere(all, limits) is some(sentence) { reasons.push(sentence) }
 
   too_warm = having(:too_warm, all, limits)
@@ -67,14 +68,24 @@ pub fn why_none(all: [Finding], limits: Limits, scale: Scale) -> List<Text> {
 }
 
 // What goes beside a recommendation, about the shelves that were too cold.
-pub fn cold_warnings(all: [Finding], limits: Limits) -> List<Text> {
+pub fn cold_warnings(all: [Finding], limits: Limits, scale: Scale) -> List<Text> {
   var warnings = List<Text>()
   if listed(having(:too_cold, all, limits)) is some(spots) {
     warnings.push("Ruled out as too cold: {spots}.")
   }
 
+  if cold_as_logged(all, limits, scale) is some(sentence) { warnings.push(sentence) }
   if cold_elsewhere(all, limits) is some(sentence) { warnings.push(sentence) }
   warnings
+}
+
+fn cold_as_logged(all: [Finding], limits: Limits, scale: Scale) -> Text? {
+  spots = having(:cold_as_logged, all, limits).map(it => {
+    "{it.spot.place.phrase} at dial {it.spot.dial} ({scale.show(it.coldest_logged)})"
+  })
+
+  if spots.is_empty() { return none }
+  "Ruled out as too cold as logged, which no correction can clear: {spots.join(", ")}."
 }
 
 fn cold_elsewhere(all: [Finding], limits: Limits) -> Text? {
