@@ -41,7 +41,8 @@ view Stretch(axis: Axis, span: Span, children: view(), ...div) {
 view Marks(stint: Stint, frame: Frame) {
   live is_inside = stint.spot.place != :outside
   live too_cold =
-    stint.readings.filter(it => notebook.limits is some(limits) and it.temperature < limits.lower)
+    stint.readings.filter(it => notebook.limits is some(limits) and stint.is_below(it, limits.lower))
+  live corrected = frame.raised_by(stint.correction)
 
   <g data-place={stint.spot.place.name}>
     if @is_inside {
@@ -49,8 +50,8 @@ view Marks(stint: Stint, frame: Frame) {
     }
     <path class="spikes" d={frame.boxes(stint.pattern.spikes)}/>
     <path class="cycles" d={frame.boxes(stint.pattern.cycles, top: 95)}/>
-    <path class="trace" d={frame.trace(stint.readings, stint.pattern.longest_step)}/>
-    if @is_inside { <path class="too-cold" d={frame.dots(@too_cold)}/> }
+    <path class="trace" d={@corrected.trace(stint.readings, stint.pattern.longest_step)}/>
+    if @is_inside { <path class="too-cold" d={@corrected.dots(@too_cold)}/> }
   </g>
 }
 
@@ -63,7 +64,8 @@ view Readout(own: [Stint]) {
     if (reading.at - at).abs() > stint.pattern.longest_step {
       "No reading here"
     } else {
-      <b>{notebook.scale.show(reading.temperature)}</b>
+      <b>{notebook.scale.show(stint.corrected(reading).temperature)}</b>
+      if stint.correction != 0 { " (logged {notebook.scale.show(reading.temperature)})" }
       " {wall_clock.show(reading.at)} · {part_played(stint, reading)}"
     }
   </p>

@@ -1,5 +1,5 @@
 import test_tabs { css }
-import ./helpers { open_with, thermometer, three_shelves, trial_of, wave }
+import ./helpers { iced, open_with, thermometer, three_shelves, trial_of, wave }
 
 with test_tabs
 
@@ -42,4 +42,9 @@ test "a setting with no cycles says so, in place of an empty chart" {
   tab = open_with(trial_of([thermometer("A", :top, wave(4, 40))]))
   expect tab.is_visible("There's no complete cycle at this setting yet.")
   expect tab.texts(css(".key")) == ["Top shelf no complete cycle"]
+}
+
+test "a typical cycle is of corrected readings" {
+  expect open_with(iced(three_shelves(), "B", -4)).texts(css(".key"))[..2]
+    == ["Top shelf 5.4 to 6.6 °C in 1 h", "Middle shelf 4.6 to 5.8 °C in 1 h"]
 }

@@ -28,6 +28,11 @@ pub data Frame { across: Axis, up: Axis }
 pub fn Frame.x(self, at: Int) -> F64 { @across.percent(at) * width / 100.0 }
 pub fn Frame.y(self, temperature: Int) -> F64 { height - @up.percent(temperature) }
 
+// Draws each temperature this much warmer.
+pub fn Frame.raised_by(self, correction: Int) -> Frame {
+  Frame { ..self, up: Axis { low: @up.low - correction, high: @up.high - correction } }
+}
+
 pub fn Frame.point(self, at: Int, temperature: Int) -> Text {
   "{@x(at).to_fixed(1)} {@y(temperature).to_fixed(1)}"
 }

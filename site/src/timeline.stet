@@ -58,8 +58,8 @@ fn extremes(stint: Stint) -> List<Int> {
   if stint.spot.place == :outside { return [] }
   settled = stint.readings.filter(it => it.at >= stint.settling().to)
   [
-    stint.readings.map(it => Int(it.temperature)).min(),
-    settled.map(it => Int(it.temperature)).max(),
+    stint.readings.map(it => stint.corrected(it).temperature).min(),
+    settled.map(it => stint.corrected(it).temperature).max(),
   ].filter_map(it => it)
 }
 
@@ -69,6 +69,9 @@ view Legend() {
     <li class="for-cycle">"Complete cycle"</li>
     <li class="for-door">"Door opening"</li>
     <li class="for-settling">"Settling after a change"</li>
-    <li class="for-cold">"Below your lower limit"</li>
+    <li class="for-cold">
+      "Below your lower limit"
+      if notebook.stints.any(stint => stint.correction != 0) { ", as logged or as corrected" }
+    </li>
   </ul>
 }

@@ -1,5 +1,5 @@
 import test_tabs { css }
-import ./helpers { open_with, thermometer, three_shelves, trial_of }
+import ./helpers { iced, open_with, thermometer, three_shelves, trial_of }
 
 with test_tabs
 
@@ -44,4 +44,25 @@ test "the degrees are labeled at their own heights, on the chosen scale" {
   expect (100.0 * (label.y + label.height / 2.0 - chart.y) / chart.height).round() == 90.0
   tab.click("°F")
   expect tab.texts(css(".lane .degrees")) == ["38°", "40°", "42°", "44°"]
+}
+
+// Once corrected, these are the readings of the test above that draws the line.
+test "the line is of corrected readings, and those that are cold either way are marked" {
+  (read, dots) = each((10, "M250.0 93.8h0"), (-10, "M250.0 93.8h0M500.0 87.5h0"))
+  logged = [60, 25, 30, 40, 95].map(it => it + read)
+  tab = open_with(iced(trial_of([thermometer("A", :top, logged)]), "A", read))
+  line = "M0.0 50.0L250.0 93.8L500.0 87.5L750.0 75.0L1000.0 6.3h0"
+  expect tab.attribute(css(".trace"), "d") == line
+  expect tab.attribute(css(".too-cold"), "d") == dots
+  expect tab.attribute(css(".lane .limit.lower"), "y1") == "87.5"
+  expect tab.texts(css(".for-cold")) == ["Below your lower limit, as logged or as corrected"]
+}
+
+test "the readout gives a corrected reading as it was logged too" {
+  tab = open_with(iced(three_shelves(), "C", 7))
+  tab.click("2.2 °C, coldest on the bottom shelf at dial 3")
+  expect tab.texts(css(".readout"))[1..] == [
+    "4.2 °C Mon 2 Nov, 20:30 · 1 h cycle",
+    "2.2 °C (logged 2.9 °C) Mon 2 Nov, 20:30 · 1 h cycle",
+  ]
 }

@@ -34,10 +34,10 @@ pub fn Typical.reach(self) -> (Int, Int) {
   (medians[0], medians[medians.size - 1])
 }
 
-// The temperature at one step of each of the stint's cycles.
+// The corrected temperature at one step of each of the stint's cycles.
 fn values_at(stint: Stint, step: Int) -> List<Int> {
   stint.pattern.cycles.map(cycle => {
-    interpolate(stint.readings, cycle.from + cycle.length() * step / step_count)
+    interpolate(stint.readings, cycle.from + cycle.length() * step / step_count) + stint.correction
   })
 }
 
