@@ -4,6 +4,7 @@ import widgets/dialog
 import widgets/toasts
 import widgets/tooltips
 import ./advice { Advice }
+import ./check_list { CheckList }
 import ./comparison { Comparison }
 import ./diary { Diary }
 import ./fridge { Fridge }
@@ -18,8 +19,9 @@ import ./temperature { Scale }
 import ./timeline { Timeline }
 import ./tortoise { Tortoise }
 
-// Removing readings can bring back a shelf that was ruled out, so it always takes a yes.
+// Removing readings or a check can bring back a shelf that was ruled out, so it always takes a yes.
 claim before notebook.remove_thermometer(_) { dialog.confirm returned true }
+claim before notebook.remove_check(_) { dialog.confirm returned true }
 claim before notebook.erase() { dialog.confirm returned true }
 
 view Page() {
@@ -49,6 +51,7 @@ view Page() {
       <Overlay/><Comparison/>
     }
     <div class="notes"><Setup/><Diary/></div>
+    <CheckList/>
     <Method/>
     <footer class="muted">
       "Your readings stay in this browser. This page compares shelves, and doesn't replace your vet. "

@@ -69,7 +69,8 @@ fn two_settings(low: Int) -> List<Int> {
   values
 }
 
-// Red is on the top shelf at 4.9 to 6.5 °C, and Blue is on the bottom, this far from the steady log.
+// Red is on the top shelf at 4.9 to 6.5 °C, and Blue is on the bottom, this far from the steady
+// log.
 pub fn red_over_blue(offset: Int) -> Trial {
   trial_of([
     thermometer("Red", :top, steady_plus(7)),
@@ -91,6 +92,14 @@ pub fn open_with(fridge: Trial) -> BrowserTab {
 }
 
 pub fn headline(tab: BrowserTab) -> Text { tab.texts(css(".advice h2")).join("") }
+
+pub fn check_in_ice(tab: BrowserTab, name: Str, typed: Str) {
+  tab.click("Check {name}")
+  tab.type("What it read", typed)
+  tab.click("Add this check")
+}
+
+pub fn checks_shown(tab: BrowserTab) -> List<Text> { tab.texts(css(".check")) }
 
 // Each line begins with a time, and is dated 2 November.
 pub fn dated(headings: Str, lines: [Text]) -> Text {

@@ -40,8 +40,9 @@ view Stretch(axis: Axis, span: Span, children: view(), ...div) {
 
 view Marks(stint: Stint, frame: Frame) {
   live is_inside = stint.spot.place != :outside
-  live too_cold =
-    stint.readings.filter(it => notebook.limits is some(limits) and stint.is_below(it, limits.lower))
+  live too_cold = stint.readings.filter(
+    it => notebook.limits is some(limits) and stint.is_below(it, limits.lower)
+  )
   live corrected = frame.raised_by(stint.correction)
 
   <g data-place={stint.spot.place.name}>

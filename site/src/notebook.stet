@@ -1,12 +1,13 @@
 // The trial that's on the page, and all that follows from it. Until the owner has readings of her
 // own, that's the sample, which is never saved or mixed with hers.
 import storage
+import ./checks
 import ./doors
 import ./findings
 import ./intake
 import ./notes { Note }
 import ./sample
-import ./temperature { Limits, Scale }
+import ./temperature { Limits, Scale, Temperature }
 import ./trial { Place, Trial }
 import ./verdict
 import ./wall_clock
@@ -58,10 +59,16 @@ pub fn set_first_place(name: Str, place: Place) {
   change(it => notes.set_first_place(edit it, name, place))
 }
 
+pub fn check_in_ice(name: Str, read: Temperature) fails checks.Refusal {
+  change(it => it.add_check(name, checks.in_ice(read)))
+}
+
+pub fn remove_check(name: Str) { change(it => it.remove_check(name)) }
+
 pub fn remove_thermometer(name: Str) { @saved.change(it => it.remove_thermometer(name)) }
 
 pub fn erase() { @saved.set(Trial()) }
 
-fn change<R: Owned>(make_change: pure fn(edit Trial) -> R) -> R {
+fn change<R: Owned, E>(make_change: pure fn(edit Trial) -> R fails E) -> R fails E {
   if @is_sample { make_change(edit @sample_trial) } else { @saved.change(make_change) }
 }

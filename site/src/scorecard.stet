@@ -41,7 +41,8 @@ spec fn describes(row: Row, finding: Finding, all: [Finding], limits: Limits?) -
     and match limits {
       some(range) => row.margin == verdict.margin(finding, range)
         and row.standing == verdict.standing(finding, all, range)
-        and (row.standing != :cold_as_logged or row.hidden_cold == some(Int(finding.coldest_logged)))
+        and (row.standing != :cold_as_logged
+          or row.hidden_cold == some(Int(finding.coldest_logged)))
       none => row.margin is none and row.standing is none
     }
 }

@@ -9,7 +9,8 @@ import ./viewing
 action remove(name: Text) {
   skip if running
 
-  detail = "Its readings and moves will go, including any cold readings that ruled a shelf out."
+  detail =
+    "Its readings, moves and check will go, including any cold readings that ruled a shelf out."
   if await dialog.confirm(
     "Remove {name}?",
     detail: detail,
@@ -23,7 +24,7 @@ action remove(name: Text) {
 action start_over() {
   skip if running
 
-  detail = "Your readings, notes and range will be erased from this browser."
+  detail = "Your readings, notes, checks and range will be erased from this browser."
   if await dialog.confirm("Start over?", detail: detail, accept: "Erase", is_destructive: true) {
     notebook.erase()
     viewing.show(none)

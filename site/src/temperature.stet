@@ -65,6 +65,11 @@ pub fn Scale.show_gap(self, gap: Int) -> Text {
   "{decimal((gap * 100).floor_div(@per_degree))} {@symbol}"
 }
 
+// As in "+0.3 °C".
+pub fn Scale.show_correction(self, correction: Int) -> Text {
+  "{if correction > 0 { "+" } else { "" }}{@show_gap(correction)}"
+}
+
 // Has a second decimal place only if that isn't zero.
 fn decimal(hundredths: Int) -> Text {
   sign = if hundredths < 0 { "−" } else { "" }

@@ -1,4 +1,5 @@
-// Puts the verdict into sentences.
+// Puts the verdict and the checks into sentences.
+import ./checks { Check }
 import ./excuses
 import ./findings { Finding }
 import ./temperature { Limits, Scale, degree }
@@ -99,4 +100,11 @@ fn having(standing: verdict.Standing, all: [Finding], limits: Limits) -> List<Fi
 fn listed(chosen: [Finding]) -> Text? {
   if chosen.is_empty() { return none }
   chosen.map(it => "{it.spot.place.phrase} at dial {it.spot.dial}").join(", ")
+}
+
+// Where a thermometer's correction came from.
+pub fn origin(check: Check, scale: Scale) -> Text {
+  match check {
+    :ice(read) => "Read {scale.show(read)} in ice water."
+  }
 }

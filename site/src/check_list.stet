@@ -1,0 +1,63 @@
+// Each thermometer's correction, and where that came from.
+import icons { Icon }
+import widgets/dialog
+import ./check_dialog { CheckDialog }
+import ./notebook
+import ./wording
+
+action remove(name: Text) {
+  skip if running
+
+  was_sample = copy notebook.is_sample
+  detail = "Its readings will be judged as they were logged, which may bring back a shelf."
+  is_confirmed = await dialog.confirm(
+    "Remove the check of {name}?",
+    detail: detail,
+    accept: "Remove",
+    is_destructive: true,
+  )
+
+  // A yes about the sample says nothing about a trial that was pasted meanwhile.
+  if is_confirmed and notebook.is_sample == was_sample { notebook.remove_check(name) }
+}
+
+pub view CheckList() {
+  <section class="card stack">
+    <hgroup>
+      <h2>"Check your thermometers"</h2>
+      <p>"They're often half a degree out, which is enough to pick a shelf that's too cold."</p>
+    </hgroup>
+    // The key closes a form that was begun for the sample, once there's a trial of her own.
+    <ul class="list" key={notebook.is_sample}>
+      for thermometer in notebook.current.thermometers { <Entry name={thermometer.name}/> }
+    </ul>
+  </section>
+}
+
+view Entry(name: Str) {
+  var is_checking = false
+  live all = notebook.current.checks
+
+  <li>
+    <div class="check">
+      "{name} "
+      if @all.by_name.get(name) is some(check) {
+        <b>{notebook.scale.show_correction(@all.correction(name))}</b>
+        " "
+        <small>{wording.origin(check, notebook.scale)}</small>
+      } else {
+        <small>"Not checked"</small>
+      }
+    </div>
+    if @all.by_name.has(name) {
+      <button class="ghost icon" aria-label="Remove the check of {name}" on.click={remove(name)}>
+        <Icon name={icons.trash_2}/>
+      </button>
+    } else {
+      <button aria-label="Check {name}" on.click={@is_checking = true}>"Check"</button>
+    }
+    if @is_checking {
+      <CheckDialog name={name} on.close={@is_checking = false}/>
+    }
+  </li>
+}
