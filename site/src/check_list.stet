@@ -44,7 +44,7 @@ view Entry(name: Str) {
       if @all.by_name.get(name) is some(check) {
         <b>{notebook.scale.show_correction(@all.correction(name))}</b>
         " "
-        <small>{wording.origin(check, notebook.scale)}</small>
+        <small>{wording.origin(check, @all, notebook.scale)}</small>
       } else {
         <small>"Not checked"</small>
       }

@@ -109,10 +109,15 @@ pub fn Trial.add_thermometer(edit self, thermometer: Thermometer) {
 pub fn Trial.remove_thermometer(edit self, name: Str) {
   claim @thermometers == (old @thermometers).filter(it => it.name != name)
   claim has_same_settings(old self, self)
-  claim not @checks.by_name.has(name)
+
+  // Nothing is left for a new thermometer of that name to inherit, and no other correction changes.
+  claim not @checks.by_name.has(name) and not @checks.is_relied_on(name)
+  claim every other: Text {
+    other == name or @checks.correction(other) == (old @checks).correction(other)
+  }
 
   @thermometers.retain(it => it.name != name)
-  @checks.remove(name)
+  @checks.forget(name)
 }
 
 pub fn Trial.add_check(edit self, name: Str, check: Check) fails Refusal {
@@ -126,6 +131,7 @@ pub fn Trial.add_check(edit self, name: Str, check: Check) fails Refusal {
   }
 
   if not @has_thermometer(name) { fail Refusal.gone(name) }
+  if check.relies_on() is some(other) and not @has_thermometer(other) { fail Refusal.gone(other) }
   @checks.add(name, check)
 }
 

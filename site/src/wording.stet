@@ -1,5 +1,5 @@
 // Puts the verdict and the checks into sentences.
-import ./checks { Check }
+import ./checks { Check, Checks }
 import ./excuses
 import ./findings { Finding }
 import ./temperature { Limits, Scale, degree }
@@ -103,8 +103,18 @@ fn listed(chosen: [Finding]) -> Text? {
 }
 
 // Where a thermometer's correction came from.
-pub fn origin(check: Check, scale: Scale) -> Text {
+pub fn origin(check: Check, all: Checks, scale: Scale) -> Text {
   match check {
     :ice(read) => "Read {scale.show(read)} in ice water."
+    :beside(pair) => {
+      other = if pair.removed is none { pair.other } else { "{pair.other} (since removed)" }
+      rest = match all.others_ice(pair) {
+        some(read) => "{pair.other}'s ice-water correction adds {scale.show_correction(-read)}."
+        none => "{pair.other} has no ice-water check."
+      }
+
+      "{scale.show_correction(pair.difference)} beside {other}, from {wall_clock.show(pair.from)} "
+        + "to {wall_clock.show(pair.to)}. {rest}"
+    }
   }
 }
