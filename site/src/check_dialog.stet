@@ -2,6 +2,7 @@
 import widgets/dialog
 import ./checks { Refusal }
 import ./notebook
+import ./wording
 
 pub view CheckDialog(name: Str, on.close) {
   <dialog.Dialog class="checking stack" aria-label="The check of {name}" on.close={on.close()}>
@@ -44,7 +45,7 @@ view IceForm(name: Str, on.close) {
 
 view Ending(refusal: Refusal?, on.cancel) {
   if refusal is some(reason) {
-    <p class="danger" role="alert">{reason.message(notebook.scale)}</p>
+    <p class="danger" role="alert">{wording.why_refused(reason, notebook.scale)}</p>
   }
   <footer>
     <button type="button" on.click={on.cancel()}>"Cancel"</button>

@@ -1,7 +1,7 @@
 // What's known of each thermometer's error, and the correction that follows from it. Corrections
 // are kept apart from the readings, which always stay as they were logged.
 import json { Json }
-import ./temperature { Scale, Temperature, degree }
+import ./temperature { Temperature, degree }
 import ./wall_clock { Time }
 
 // A thermometer that seems further out than this was misread, or is no use.
@@ -37,21 +37,14 @@ pub type Refusal =
   | no_other
   | other_is_beside(Text)
   | relied_on(Text)
-
-pub fn Refusal.message(self, scale: Scale) -> Text {
-  match self {
-    :gone(name) => "{name} is no longer in this trial."
-    :already_checked(name) => "{name} already has a check. To change it, remove it first."
-    :no_reading => "Enter what it read, as a temperature."
-    :far_from_freezing => "That's more than {scale.show_gap(most_error)} from freezing, which is "
-      + "{scale.show(0)}. Check the reading and its unit, or use another thermometer."
-    :no_other => "Pick another thermometer."
-    :other_is_beside(other) =>
-      "{other} has a side-by-side check of its own, and checks can't be chained."
-    :relied_on(name) => "Another thermometer was checked beside {name}, and checks can't be "
-      + "chained. Check {name} in ice water instead."
-  }
-}
+  | backwards
+  | apart(at: Time)
+  | outside(at: Time)
+  | moved(name: Text, at: Time)
+  | turned(at: Time)
+  | too_few_pairs(Int)
+  | too_short(first: Time, last: Time)
+  | too_different(Int)
 
 pub fn in_ice(read: Temperature) -> Check fails Refusal {
   claim succeeds == (read.abs() <= 2 * degree)
@@ -123,13 +116,14 @@ pub fn Checks.add(edit self, name: Str, check: Check) fails Refusal {
   claim differs_only_for(name, old self, self)
 
   if @by_name.has(name) { fail Refusal.already_checked(name) }
-  if check is :beside(pair) {
-    if pair.other == name { fail Refusal.no_other }
-    if @by_name.get(pair.other) is some(:beside(_)) { fail Refusal.other_is_beside(pair.other) }
-    if @is_relied_on(name) { fail Refusal.relied_on(name) }
-  }
-
+  if check is :beside(pair) { @refuse_chain(name, pair.other) }
   @by_name[name] = check
+}
+
+pub fn Checks.refuse_chain(self, name: Str, other: Str) fails Refusal {
+  if other == name { fail Refusal.no_other }
+  if @by_name.get(other) is some(:beside(_)) { fail Refusal.other_is_beside(other) }
+  if @is_relied_on(name) { fail Refusal.relied_on(name) }
 }
 
 pub fn Checks.remove(edit self, name: Str) {

@@ -78,6 +78,20 @@ pub fn red_over_blue(offset: Int) -> Trial {
   ])
 }
 
+// Red has the steady log on the middle shelf, and Blue reads two minutes after it. For a day Blue
+// is beside it, and reads these tenths more, in turn. Then it's on the bottom, and reads 1.0 less.
+pub fn blue_follows_red(offsets: [Int]) -> Trial {
+  red = steady_log()
+  readings = List.filled_by(red.size, i => {
+    offset = if i < 288 { offsets[i % offsets.size] } else { -10 }
+    Reading { at: at(5 * i + 2), temperature: tenths(red[i] + offset) }
+  })
+
+  var blue = logger("Blue", :middle, readings)
+  blue.place.add(at(24 * 60), :bottom)
+  trial_of([thermometer("Red", :middle, red), blue])
+}
+
 // The thermometer read this many tenths of a degree in ice water.
 pub fn iced(take fridge: Trial, name: Str, read: Int) -> Trial {
   fridge.add_check(name, checks.in_ice(tenths(read)))

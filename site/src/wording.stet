@@ -1,7 +1,8 @@
 // Puts the verdict and the checks into sentences.
-import ./checks { Check, Checks }
+import ./checks { Check, Checks, Refusal }
 import ./excuses
 import ./findings { Finding }
+import ./side_by_side
 import ./temperature { Limits, Scale, degree }
 import ./verdict { fewest_cycles }
 import ./wall_clock { show_length }
@@ -116,5 +117,36 @@ pub fn origin(check: Check, all: Checks, scale: Scale) -> Text {
       "{scale.show_correction(pair.difference)} beside {other}, from {wall_clock.show(pair.from)} "
         + "to {wall_clock.show(pair.to)}. {rest}"
     }
+  }
+}
+
+pub fn why_refused(refusal: Refusal, scale: Scale) -> Text {
+  match refusal {
+    :gone(name) => "{name} is no longer in this trial."
+    :already_checked(name) => "{name} already has a check. To change it, remove it first."
+    :no_reading => "Enter what it read, as a temperature."
+    :far_from_freezing =>
+      "That's more than {scale.show_gap(checks.most_error)} from freezing, which is "
+        + "{scale.show(0)}. Check the reading and its unit, or use another thermometer."
+    :no_other => "Pick another thermometer."
+    :other_is_beside(other) =>
+      "{other} has a side-by-side check of its own, and checks can't be chained."
+    :relied_on(name) => "Another thermometer was checked beside {name}, and checks can't be "
+      + "chained. Check {name} in ice water instead."
+    :backwards => "The second time is before the first."
+    :apart(at) => "By your notes, they were in different places on {wall_clock.show(at)}."
+    :outside(at) => "By your notes, they were outside the fridge on {wall_clock.show(at)}."
+    :moved(name, at) => "By your notes, {name} was moved on {wall_clock.show(at)}. "
+      + "They have to stay in one place throughout."
+    :turned(at) => "By your notes, the dial was turned on {wall_clock.show(at)}. "
+      + "It has to stay at one setting throughout."
+    :too_few_pairs(count) => "Once both had settled, that gives {count} of the "
+      + "{side_by_side.fewest_pairs} pairs of readings that are needed, each within "
+      + "{show_length(side_by_side.pairing_reach)}."
+    :too_short(first, last) => "Once both had settled, the pairs of readings run only from "
+      + "{wall_clock.show(first)} to {wall_clock.show(last)}. "
+      + "They have to span {show_length(side_by_side.shortest_span)}."
+    :too_different(gap) => "They differ by {scale.show_gap(gap.abs())}, which is more than "
+      + "{scale.show_gap(checks.most_error)}. Check your notes, or try each in ice water."
   }
 }
