@@ -9,7 +9,11 @@ action remove(name: Text) {
   skip if running
 
   was_sample = copy notebook.is_sample
-  detail = "Its readings will be judged as they were logged, which may bring back a shelf."
+  var detail = "Its readings will be judged as they were logged, which may bring back a shelf."
+  if notebook.current.checks.is_relied_on(name) {
+    detail.add(" Those that were checked beside it will lose this part of their corrections.")
+  }
+
   is_confirmed = await dialog.confirm(
     "Remove the check of {name}?",
     detail: detail,

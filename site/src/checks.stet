@@ -37,6 +37,7 @@ pub type Refusal =
   | no_other
   | other_is_beside(Text)
   | relied_on(Text)
+  | no_times
   | backwards
   | apart(at: Time)
   | outside(at: Time)

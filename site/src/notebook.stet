@@ -7,6 +7,7 @@ import ./findings
 import ./intake
 import ./notes { Note }
 import ./sample
+import ./side_by_side
 import ./temperature { Limits, Scale, Temperature }
 import ./trial { Place, Trial }
 import ./verdict
@@ -61,6 +62,10 @@ pub fn set_first_place(name: Str, place: Place) {
 
 pub fn check_in_ice(name: Str, read: Temperature) fails checks.Refusal {
   change(it => it.add_check(name, checks.in_ice(read)))
+}
+
+pub fn check_beside(name: Str, other: Str, during: wall_clock.Span) fails checks.Refusal {
+  change(it => it.add_check(name, :beside(side_by_side.compare(it, name, other, during))))
 }
 
 pub fn remove_check(name: Str) { change(it => it.remove_check(name)) }

@@ -133,6 +133,7 @@ pub fn why_refused(refusal: Refusal, scale: Scale) -> Text {
       "{other} has a side-by-side check of its own, and checks can't be chained."
     :relied_on(name) => "Another thermometer was checked beside {name}, and checks can't be "
       + "chained. Check {name} in ice water instead."
+    :no_times => "Say when they were together, from and to."
     :backwards => "The second time is before the first."
     :apart(at) => "By your notes, they were in different places on {wall_clock.show(at)}."
     :outside(at) => "By your notes, they were outside the fridge on {wall_clock.show(at)}."
