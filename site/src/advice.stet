@@ -34,7 +34,7 @@ pub view Advice() {
 }
 
 view Recommendation(best: Finding, limits: Limits) {
-  scale = notebook.scale
+  (scale, checks) = (notebook.scale, notebook.current.checks)
   warmest = best.warmest?.temperature else panic("a spot that's in range has a warmest reading")
 
   <p class="eyebrow success">"Most margin"</p>
@@ -51,7 +51,12 @@ view Recommendation(best: Finding, limits: Limits) {
     }
   </dl>
   if notebook.ranking.get(1) is some(second) {
-    <p class="aside"><Icon name={icons.medal}/>{wording.runner_up(best, second, limits, scale)}</p>
+    <p class="aside">
+      <Icon name={icons.medal}/>{wording.runner_up(best, second, checks, limits, scale)}
+    </p>
+  }
+  if wording.not_in_ice(best, checks) is some(warning) {
+    <p class="aside"><Icon name={icons.thermometer}/>{warning}</p>
   }
   for warning in wording.cold_warnings(notebook.all_findings, limits, scale) {
     <p class="aside"><Icon name={icons.snowflake}/>{warning}</p>

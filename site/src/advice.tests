@@ -1,10 +1,13 @@
 import test_tabs { BrowserTab, css }
 import ./helpers {
-  headline, iced, open_with, steady_log, thermometer, three_shelves, trial_of, wave,
+  headline, iced, open_with, red_over_blue, steady_log, thermometer, three_shelves, trial_of, wave,
 }
+import ./side_by_side
 import ./trial
 
 with test_tabs
+
+const not_in_ice = "Not checked in ice water, directly or through another thermometer:"
 
 // Of the 26 cycles after settling, the door spoils one, and hides the fall to the next one's start.
 test "the best shelf is given with its figures, the next best and those ruled out" {
@@ -17,6 +20,7 @@ test "the best shelf is given with its figures, the next best and those ruled ou
   expect tab.texts(css(".figures dd")) == ["1.2 °C", "1.6 °C", "8.7 °C"]
   expect tab.texts(css(".aside")) == [
     "Next best is the top shelf at dial 4, with a margin of 0.9 °C.",
+    "{not_in_ice} B.",
     "Ruled out as too cold: the middle shelf at dial 4, the bottom shelf at dial 3, "
       + "the bottom shelf at dial 4.",
   ]
@@ -111,6 +115,7 @@ test "a shelf that was too cold isn't advised at a setting that looks the same" 
   tab = open_dipped("4C", [(24, "4")])
   expect headline(tab) == "Top shelf at dial 4"
   expect tab.texts(css(".aside")) == [
+    "{not_in_ice} B.",
     "Ruled out as too cold: the middle shelf at dial 4c.",
     "Too cold at a setting that looks the same: the middle shelf at dial 4.",
   ]
@@ -184,4 +189,77 @@ test "so does cold as logged" {
   ]
   expect tab.texts(css("tbody td:last-child"))
     == ["Ruled out Too cold at dial 4c (2.9 °C as logged)", "Ruled out Fell to 2.9 °C as logged"]
+}
+
+test "the advice names what wasn't checked in ice water, and stops asking once both were" {
+  fridge = red_over_blue(-6)
+  next = "Next best is the top shelf at dial 3, with a margin of 0.5 °C."
+  compare = "{next} Thermometers can differ by more than that lead, so compare yours side by side."
+  expect asides(fridge) == [compare, "{not_in_ice} Blue."]
+  expect asides(iced(fridge, "Blue", 0)) == [compare]
+  expect asides(iced(fridge, "Red", 0)) == [compare, "{not_in_ice} Blue."]
+  expect asides(iced(fridge, "Blue", 7))[0] == "{not_in_ice} Red."
+
+  both = iced(iced(fridge, "Blue", 0), "Red", 0)
+  expect asides(both) == [next]
+  expect open_with(both).texts(css("tbody tr")) == open_with(fridge).texts(css("tbody tr"))
+}
+
+fn asides(fridge: trial.Trial) -> List<Text> { open_with(fridge).texts(css(".aside")) }
+
+// Red is on the top shelf throughout. Blue and Green read the same, and leave it after 8 hours.
+fn three_alike() -> trial.Trial {
+  var fridge = trial_of([thermometer("Red", :top, wave(8, 44))])
+  for (name, place) in [("Blue", trial.Place.middle), ("Green", trial.Place.bottom)] {
+    var moved = thermometer(name, :top, wave(34, 44))
+    moved.place.add(helpers.at(8 * 60), place)
+    fridge.add_thermometer(moved)
+  }
+
+  fridge
+}
+
+fn put_beside(edit fridge: trial.Trial, name: Str, other: Str) {
+  fridge.add_check(name, :beside(side_by_side.compare(fridge, name, other, helpers.span(0, 479))))
+}
+
+fn is_told_to_compare(fridge: trial.Trial) -> Bool { asides(fridge)[0].contains("compare yours") }
+
+test "thermometers that trace to one needn't be compared, even once it's removed" {
+  var fridge = three_alike()
+  put_beside(edit fridge, "Blue", "Red")
+  expect is_told_to_compare(fridge)
+  put_beside(edit fridge, "Green", "Red")
+  (was_iced, is_removed) = (each(false, true), each(false, true))
+  if was_iced { fridge = iced(fridge, "Red", 0) }
+  if is_removed { fridge.remove_thermometer("Red") }
+  expect not is_told_to_compare(fridge)
+  expect asides(fridge).has("{not_in_ice} Blue.") == not was_iced
+}
+
+test "nor need one and the thermometer that it lay beside, or one that was on both shelves" {
+  var fridge = three_alike()
+  put_beside(edit fridge, "Blue", "Green")
+  expect not is_told_to_compare(fridge)
+
+  var alone = thermometer("A", :top, wave(48, 44))
+  alone.place.add(helpers.at(24 * 60), :middle)
+  expect not is_told_to_compare(trial_of([alone]))
+}
+
+test "a second thermometer of a removed one's name isn't the same one" {
+  var fridge = three_alike()
+  put_beside(edit fridge, "Blue", "Red")
+  fridge.remove_thermometer("Red")
+  fridge.add_thermometer(thermometer("Red", :top, wave(8, 44)))
+  put_beside(edit fridge, "Green", "Red")
+  if each(false, true) { fridge.remove_thermometer("Red") }
+  expect is_told_to_compare(fridge)
+}
+
+test "every thermometer on the two shelves has to trace, and no other" {
+  var fridge = iced(iced(three_alike(), "Blue", 0), "Green", 0)
+  expect not is_told_to_compare(fridge)
+  for name in ["Pink", "Gray"] { fridge.add_thermometer(thermometer(name, :middle, [50])) }
+  expect is_told_to_compare(fridge) and asides(fridge)[1] == "{not_in_ice} Pink, Gray."
 }

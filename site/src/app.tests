@@ -49,3 +49,7 @@ test "random use never breaks the page" {
   set_time_limit(120s)
   open_with(three_shelves()).run_random_steps(80)
 }
+
+test "the method explains corrections" {
+  expect open_tab("/").has_text(css(".method"), "either as logged or as corrected")
+}

@@ -106,6 +106,20 @@ spec fn ice_correction(all: Checks, name: Str) -> Int {
   if all.by_name.get(name) is some(:ice(read)) { -read } else { 0 }
 }
 
+// What a thermometer's corrected readings agree with.
+pub type Standard = ice_water | thermometer(Text) | removed(number: Int)
+
+pub fn Checks.traces_to(self, name: Str) -> Standard {
+  match @by_name.get(name) {
+    none => :thermometer(name)
+    some(:ice(_)) => :ice_water
+    some(:beside(pair)) => {
+      if @others_ice(pair) is not none { return :ice_water }
+      if pair.removed is some(removed) { :removed(removed.number) } else { :thermometer(pair.other) }
+    }
+  }
+}
+
 pub fn Checks.add(edit self, name: Str, check: Check) fails Refusal {
   spec makes_chain = check is :beside(pair)
     and (pair.other == name

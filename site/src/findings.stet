@@ -215,6 +215,13 @@ pub fn Finding.first_opening_above(self, limit: Temperature) -> Time? {
   openings.map(spike => spike.from).min()
 }
 
+// The names of those that have readings here.
+pub fn Finding.thermometers(self) -> List<Text> {
+  var names = List<Text>()
+  for stint in @stints { names.push_unique(stint.thermometer) }
+  names
+}
+
 pub fn Finding.cycle_length(self) -> Int? { statistics.median(@cycles.map(it => it.length())) }
 
 // A correction can rule a shelf out, but never clears one of cold, since its sign may be mistyped.

@@ -23,6 +23,12 @@ pub view Method() {
         "{show_length(excuses.daily_allowance)}, they all count. If you see spikes when nobody "
         "opened the door, the fridge may be defrosting itself."
       </Rule>
+      <Rule title="A correction never clears cold">
+        "A thermometer's check gives a correction, which is added to all of its readings. The "
+        "figures, the margin and your upper limit go by corrected readings, and the cycles stay as "
+        "they were. But a reading that's below your lower limit rules its shelf out either as "
+        "logged or as corrected, so a mistyped sign can't hide it."
+      </Rule>
     </div>
   </section>
 }

@@ -18,12 +18,19 @@ pub fn why_best(best: Finding, limits: Limits, scale: Scale) -> Text {
     + "Your range is {scale.number(limits.lower)} to {scale.show(limits.upper)}."
 }
 
-pub fn runner_up(best: Finding, second: Finding, limits: Limits, scale: Scale) -> Text {
+pub fn runner_up(best: Finding, second: Finding, all: Checks, limits: Limits, scale: Scale) -> Text {
   margin = margin_of(second, limits)
   next = "Next best is {second.spot.place.phrase} at dial {second.spot.dial}, "
     + "with a margin of {scale.show_gap(margin)}."
-  if margin_of(best, limits) - margin >= close_call { return next }
+  standards = Set.of((best.thermometers() + second.thermometers()).map(it => all.traces_to(it)))
+  if margin_of(best, limits) - margin >= close_call or standards.size == 1 { return next }
   "{next} Thermometers can differ by more than that lead, so compare yours side by side."
+}
+
+pub fn not_in_ice(best: Finding, all: Checks) -> Text? {
+  names = best.thermometers().filter(name => all.traces_to(name) != :ice_water)
+  if names.is_empty() { return none }
+  "Not checked in ice water, directly or through another thermometer: {names.join(", ")}."
 }
 
 fn margin_of(finding: Finding, limits: Limits) -> Int {
