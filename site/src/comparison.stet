@@ -26,7 +26,7 @@ live columns = [
 ]
 
 fn download() {
-  text = scorecard.to_csv(@rows, notebook.limits, notebook.scale)
+  text = scorecard.to_csv(@rows, notebook.current.checks, notebook.limits, notebook.scale)
   Files.download(Files.from_bytes("fridge-trial.csv", "text/csv", text))
 }
 

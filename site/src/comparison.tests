@@ -1,4 +1,5 @@
 import csv
+import json
 import test_tabs { css }
 import ./helpers {
   headline, iced, open_with, red_over_blue, steady_log, thermometer, three_shelves, trial_of, wave,
@@ -51,7 +52,8 @@ test "the download has the same figures, and the range" {
   tab.click("Download for your vet")
   text = tab.downloads()[0].text()
   expect text.lines().size == 7
-  expect text.lines()[1] == "Middle shelf,3,In range,24,1.2 °C,4.2 °C,5.4 °C,8.7 °C,3.0 °C,7.0 °C"
+  expect text.lines()[1]
+    == "Middle shelf,3,In range,24,1.2 °C,4.2 °C,5.4 °C,8.7 °C,3.0 °C,7.0 °C,B: not checked"
 }
 
 test "the download lists every spot in the table's order, under the right headings" {
@@ -59,13 +61,14 @@ test "the download lists every spot in the table's order, under the right headin
   tab.click("°F")
   tab.click("Download for your vet")
   expect csv.rows(tab.downloads()[0].text(), ',').map(cells => cells.join("|")) == [
-    "Shelf|Dial|Verdict|Complete cycles|Margin|Coldest|Warmest|Door spike|Lower limit|Upper limit",
-    "Middle shelf|3|In range|24|2.16 °F|39.56 °F|41.72 °F|47.66 °F|37.4 °F|44.6 °F",
-    "Top shelf|4|In range|22|1.62 °F|39.02 °F|41.18 °F||37.4 °F|44.6 °F",
-    "Top shelf|3|In range|24|0.72 °F|41.72 °F|43.88 °F|49.82 °F|37.4 °F|44.6 °F",
-    "Bottom shelf|3|Too cold|24|−0.18 °F|37.22 °F|39.92 °F|45.86 °F|37.4 °F|44.6 °F",
-    "Middle shelf|4|Too cold|22|−0.54 °F|36.86 °F|39.02 °F||37.4 °F|44.6 °F",
-    "Bottom shelf|4|Too cold|22|−2.34 °F|35.06 °F|37.22 °F||37.4 °F|44.6 °F",
+    "Shelf|Dial|Verdict|Complete cycles|Margin|Coldest|Warmest|Door spike|Lower limit|Upper limit"
+      + "|Thermometers and corrections",
+    "Middle shelf|3|In range|24|2.16 °F|39.56 °F|41.72 °F|47.66 °F|37.4 °F|44.6 °F|B: not checked",
+    "Top shelf|4|In range|22|1.62 °F|39.02 °F|41.18 °F||37.4 °F|44.6 °F|A: not checked",
+    "Top shelf|3|In range|24|0.72 °F|41.72 °F|43.88 °F|49.82 °F|37.4 °F|44.6 °F|A: not checked",
+    "Bottom shelf|3|Too cold|24|−0.18 °F|37.22 °F|39.92 °F|45.86 °F|37.4 °F|44.6 °F|C: not checked",
+    "Middle shelf|4|Too cold|22|−0.54 °F|36.86 °F|39.02 °F||37.4 °F|44.6 °F|B: not checked",
+    "Bottom shelf|4|Too cold|22|−2.34 °F|35.06 °F|37.22 °F||37.4 °F|44.6 °F|C: not checked",
   ]
 }
 
@@ -192,4 +195,24 @@ test "the door spike, and the day of too many openings, go by corrected readings
   tab = open_with(iced(trial_of([thermometer("A", :middle, values)]), "A", -2))
   expect tab.texts(css("tbody tr"))[0]
     .ends_with(" 7.1 °C Too warm Over 3 h of door openings on Mon 2 Nov")
+}
+
+test "the download gives each row's thermometers once, with their corrections" {
+  var fridge = iced(red_over_blue(-6), "Blue", 7)
+  tab = open_with(fridge)
+  tab.click("Download for your vet")
+  expect tab.downloads()[0].text().lines()[1..] == [
+    "Top shelf,3,In range,123,0.5 °C,4.9 °C,6.5 °C,,3.0 °C,7.0 °C,Red: not checked",
+    "Bottom shelf,3,Too cold,123,−0.1 °C,2.9 °C,4.5 °C,,3.0 °C,7.0 °C,Blue: −0.7 °C",
+  ]
+
+  var green = thermometer("Green", :top, steady_log())
+  green.place.add(helpers.at(600), :bottom)
+  green.place.add(helpers.at(900), :top)
+  fridge.add_thermometer(green)
+  tab.store(:local, "trial", json.encode(iced(iced(fridge, "Green", -5), "Red", 0)))
+  tab.click("°F")
+  tab.click("Download for your vet")
+  expect csv.rows(tab.downloads()[1].text(), ',')[1..].map(cells => cells[10])
+    == ["Red: 0.0 °F; Green: +0.9 °F", "Blue: −1.26 °F; Green: +0.9 °F"]
 }

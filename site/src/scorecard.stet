@@ -1,6 +1,7 @@
 // The figures of every spot side by side, for the table and for the file that can go to the vet.
 import csv
 import fields
+import ./checks { Checks }
 import ./excuses
 import ./findings { Finding }
 import ./temperature { Limits, Scale }
@@ -28,6 +29,7 @@ pub data Row {
   warm_opening_at: Time?,
   // The other settings that look like this one, and at which the shelf was too cold.
   cold_dials: List<ColdDial>,
+  thermometers: List<Text>,
 }
 
 pub data ColdDial { dial: Text, hidden_cold: Int? }
@@ -100,6 +102,7 @@ fn row_of(finding: Finding, all: [Finding], limits: Limits?) -> Row {
       none
     },
     cold_dials: limits.map(range => cold_dials(finding, all, range)) else [],
+    thermometers: finding.thermometers(),
   }
 }
 
@@ -125,11 +128,11 @@ pub fn Row.remarks(self, scale: Scale) -> List<Text> {
   remarks
 }
 
-pub fn to_csv(all: [Row], limits: Limits?, scale: Scale) -> Text {
+pub fn to_csv(all: [Row], checks: Checks, limits: Limits?, scale: Scale) -> Text {
   var out = csv.Writer.for_people(',')
   out.write_row([
     "Shelf", "Dial", "Verdict", "Complete cycles", "Margin", "Coldest", "Warmest", "Door spike",
-    "Lower limit", "Upper limit",
+    "Lower limit", "Upper limit", "Thermometers and corrections",
   ])
   for row in all {
     out.write_cell(row.place.label)
@@ -139,9 +142,15 @@ pub fn to_csv(all: [Row], limits: Limits?, scale: Scale) -> Text {
     out.write_cell(row.margin.map(it => scale.show_gap(it)) else "")
     figures: List<Int?> = [row.coldest, row.warmest, row.door_peak, limits?.lower, limits?.upper]
     for figure in figures { out.write_cell(figure.map(it => scale.show(it)) else "") }
+    out.write_cell(row.thermometers.map(name => with_correction(name, checks, scale)).join("; "))
     out.end_row()
   }
 
   // Excel needs this mark to read the degree signs.
   "\u{feff}{out.take_text()}"
+}
+
+fn with_correction(name: Str, checks: Checks, scale: Scale) -> Text {
+  if not checks.by_name.has(name) { return "{name}: not checked" }
+  "{name}: {scale.show_correction(checks.correction(name))}"
 }
