@@ -9,6 +9,9 @@ pub const most_error = 2 * degree
 
 pub type Offset = Int where -most_error <= it <= most_error
 
+// With no chains, a correction has at most two parts.
+pub type Correction = Int where -2 * most_error <= it <= 2 * most_error
+
 // Temperatures are counted from freezing, so what it read in ice water is also its error.
 pub type Check = ice(read: Offset) | beside(SideBySide)
 pub Check is Json
@@ -84,16 +87,13 @@ pub fn Checks.others_ice(self, pair: SideBySide) -> Offset? {
 }
 
 // What's added to each of this thermometer's readings.
-pub fn Checks.correction(self, name: Str) -> Int {
+pub fn Checks.correction(self, name: Str) -> Correction {
   claim match @by_name.get(name) {
     none => result == 0
     some(:ice(read)) => read + result == 0
     some(:beside(pair)) =>
       pair.removed is not none or result == pair.difference + ice_correction(self, pair.other)
   }
-
-  // However checks are combined, none can move a reading far.
-  claim result.abs() <= 4 * degree
 
   match @by_name.get(name) {
     none => 0

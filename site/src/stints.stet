@@ -1,5 +1,6 @@
 // Cuts each thermometer's readings wherever it was moved or the dial was turned. Cycles and door
 // openings are looked for only after that, so none can cross from one spot to another.
+import ./checks { Correction }
 import ./cycles
 import ./doors
 import ./statistics
@@ -17,7 +18,7 @@ pub type Stint {
   pub readonly spot: Spot,
   pub readonly readings: List<Reading>,
   pub readonly pattern: Pattern,
-  pub readonly correction: Int,
+  pub readonly correction: Correction,
 }
   claim @readings.size > 0
   claim @readings.is_sorted_by(reading => reading.at)
