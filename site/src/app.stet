@@ -51,7 +51,8 @@ view Page() {
       <Overlay/><Comparison/>
     }
     <div class="notes"><Setup/><Diary/></div>
-    <CheckList/>
+    // The key closes a form that was begun for the sample, once there's a trial of her own.
+    <CheckList key={notebook.is_sample}/>
     <Method/>
     <footer class="muted">
       "Your readings stay in this browser. This page compares shelves, and doesn't replace your vet. "

@@ -129,3 +129,12 @@ test "with every check removed, the page and what's saved are as they were" {
 
   expect tab.screen() == before and tab.stored(:local, "trial") == json.encode(with_green())
 }
+
+test "the forms fit a phone" {
+  tab = open_with(blue_follows_red([4]))
+  tab.resize(360, 740)
+  fill_in(tab, "Blue", "Red")
+  expect not tab.overflows_horizontally(role(:dialog))
+  tab.click("Add this check")
+  expect corrections(tab) == ["−0.4 °C"] and not tab.overflows_horizontally(css("html"))
+}

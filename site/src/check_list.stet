@@ -26,20 +26,23 @@ action remove(name: Text) {
 }
 
 pub view CheckList() {
+  var checking: Text? = none
+
   <section class="card stack">
     <hgroup>
       <h2>"Check your thermometers"</h2>
       <p>"They're often half a degree out, which is enough to pick a shelf that's too cold."</p>
     </hgroup>
-    // The key closes a form that was begun for the sample, once there's a trial of her own.
-    <ul class="list" key={notebook.is_sample}>
-      for thermometer in notebook.current.thermometers { <Entry name={thermometer.name}/> }
+    <ul class="list">
+      for thermometer in notebook.current.thermometers {
+        <Entry name={thermometer.name} on.check={@checking = thermometer.name}/>
+      }
     </ul>
   </section>
+  if @checking is some(name) { <CheckDialog name={name} on.close={@checking = none}/> }
 }
 
-view Entry(name: Str) {
-  var is_checking = false
+view Entry(name: Str, on.check) {
   live all = notebook.current.checks
 
   <li>
@@ -58,10 +61,7 @@ view Entry(name: Str) {
         <Icon name={icons.trash_2}/>
       </button>
     } else {
-      <button aria-label="Check {name}" on.click={@is_checking = true}>"Check"</button>
-    }
-    if @is_checking {
-      <CheckDialog name={name} on.close={@is_checking = false}/>
+      <button aria-label="Check {name}" on.click={on.check()}>"Check"</button>
     }
   </li>
 }

@@ -32,5 +32,6 @@ h3 { flex: none; max-width: 40%; overflow: hidden; text-overflow: ellipsis }
 
 @media (max-width: 36rem) {
   .heading { align-items: end; height: 2.4rem }
+  .heading.corrected { height: 3.5rem }
   .readout { font-size: 0.8rem; line-height: 1.1rem; text-wrap: wrap }
 }

@@ -11,7 +11,7 @@ pub view Lane(name: Str, frame: Frame) {
   live own = notebook.stints.filter(stint => stint.thermometer == name)
 
   <div class="lane">
-    <div class="heading">
+    <div class="heading" class.corrected={@own.any(stint => stint.correction != 0)}>
       <h3>{name}</h3>
       <Readout own={@own}/>
     </div>
