@@ -115,7 +115,11 @@ pub fn Checks.traces_to(self, name: Str) -> Standard {
     some(:ice(_)) => :ice_water
     some(:beside(pair)) => {
       if @others_ice(pair) is not none { return :ice_water }
-      if pair.removed is some(removed) { :removed(removed.number) } else { :thermometer(pair.other) }
+      if pair.removed is some(removed) {
+        :removed(removed.number)
+      } else {
+        :thermometer(pair.other)
+      }
     }
   }
 }

@@ -131,6 +131,10 @@ fn finding_at(spot: Spot, all: [Stint]) -> Finding? {
   own = all.filter(stint => stint.spot == spot)
   corrected = own.flat_map(stint => stint.readings.map(it => stint.corrected(it)))
   coldest = try corrected.min_by(reading => reading.temperature)
+  prove every stint in own {
+    every reading in stint.readings { corrected.has(stint.corrected(reading)) }
+  }
+
   logged = try own.flat_map(stint => stint.readings).min_by(reading => reading.temperature)
   cycles = without_overlaps(own.flat_map(stint => stint.pattern.cycles))
   Finding {

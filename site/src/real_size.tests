@@ -33,4 +33,16 @@ test "four thermometers that read every minute for two weeks fit, and are saved"
   expect headline(tab) == "Middle shelf at dial 3"
   expect tab.has_text(css(".reason"), "Over 332 complete cycles")
   tab.click("Zoom in")
+
+  // A reads 1.2 degrees more than B, and here they're side by side for the whole fortnight.
+  tab.type("First place of A", "Middle shelf")
+  tab.click("Check A")
+  tab.click("Side by side")
+  tab.type("The other thermometer", "B")
+  tab.type("Together from", "2026-11-02T00:00")
+  tab.type("Together to", "2026-11-16T00:00")
+  tab.click("Add this check")
+  helpers.check_in_ice(tab, "B", "-0.1")
+  expect tab.texts(css(".check b")) == ["−1.1 °C", "+0.1 °C"]
+  expect tab.texts(css("tbody tr"))[0] == "Middle shelf 3 4.3 °C 5.8 °C 1.2 °C 332 – In range"
 }

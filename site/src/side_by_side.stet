@@ -62,28 +62,49 @@ fn refuse_if_moved(thermometer: Thermometer, during: Span) fails Refusal {
 }
 
 fn settled(trial: Trial, thermometer: Thermometer, during: Span) -> List<Reading> {
-  stints.split(trial, thermometer)
-    .flat_map(stint => stint.readings.filter(it => during.has(it.at) and not stint.is_settling(it)))
+  claim result.is_sorted_by(it => it.at)
+  claim every it in result { thermometer.readings.has(it) and during.has(it.at) }
+
+  stays = stints.split(trial, thermometer)
+  thermometer.readings.filter(it => {
+    during.has(it.at) and stays.any(stint => stint.span().has(it.at) and not stint.is_settling(it))
+  })
 }
 
-// Both lists are in order of time. One of the other's readings may be in several pairs.
+// One of the other's readings may be in several pairs.
 fn paired(own: [Reading], others: [Reading]) -> List<Pair> {
+  proved require others.is_sorted_by(it => it.at)
+  claim every pair in result {
+    own.has(pair.own)
+      and is_nearest(pair.other, others, pair.own.at)
+      and (pair.other.at - pair.own.at).abs() <= 5 * minute
+  }
+
+  claim every reading in own {
+    if others.any(it => (it.at - reading.at).abs() <= 5 * minute) {
+      any pair in result { pair.own == reading }
+    }
+  }
+
   own.filter_map(reading => {
     other = try nearest(others, reading.at)
     if (other.at - reading.at).abs() <= pairing_reach { Pair { own: reading, other } } else { none }
   })
 }
 
-// In a tie it's the earlier, and of several that have one time it's the first.
-fn nearest(readings: [Reading], at: Time) -> Reading? {
-  require readings.is_sorted_by(it => it.at)
-  claim (result is none) == readings.is_empty()
-  claim if result is some(found) {
-    readings.has(found) and every it in readings {
-      (distance, least) = ((it.at - at).abs(), (found.at - at).abs())
-      least < distance or (least == distance and found.at <= it.at)
-    }
+// In a tie, it's the earlier.
+spec fn is_nearest(found: Reading, readings: [Reading], at: Time) -> Bool {
+  readings.has(found) and every it in readings {
+    (distance, least) = ((it.at - at).abs(), (found.at - at).abs())
+    least < distance or (least == distance and found.at <= it.at)
   }
+}
+
+// Of several that have one time, it's the first, which is the coldest.
+fn nearest(readings: [Reading], at: Time) -> Reading? {
+  proved require readings.is_sorted_by(it => it.at)
+  claim (result is none) == readings.is_empty()
+  claim if result is some(found) { is_nearest(found, readings, at) }
 
   next = readings.partition_point(it => it.at < at)
   earlier = readings[..next].last() else return readings.first()

@@ -18,7 +18,13 @@ pub fn why_best(best: Finding, limits: Limits, scale: Scale) -> Text {
     + "Your range is {scale.number(limits.lower)} to {scale.show(limits.upper)}."
 }
 
-pub fn runner_up(best: Finding, second: Finding, all: Checks, limits: Limits, scale: Scale) -> Text {
+pub fn runner_up(
+  best: Finding,
+  second: Finding,
+  all: Checks,
+  limits: Limits,
+  scale: Scale,
+) -> Text {
   margin = margin_of(second, limits)
   next = "Next best is {second.spot.place.phrase} at dial {second.spot.dial}, "
     + "with a margin of {scale.show_gap(margin)}."
