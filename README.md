@@ -46,8 +46,9 @@ and door openings are found in the logged readings, so they stay as they were.
   one. If the other is removed, the correction stays as it was. There are no chains: the other can't
   have a side-by-side check of its own, or be given one.
 - **A correction never clears a shelf of cold.** One that was below the lower limit only as logged
-  keeps its corrected figures, reads "Ruled out", and gives its coldest logged reading. The upper
-  limit and the margin go by corrected readings alone.
+  keeps its corrected figures, reads "Ruled out", and gives its coldest logged reading, as do its
+  rows at look-alike settings. The upper limit and the margin go by corrected readings alone.
+- The download's last column gives each row's thermometers and their corrections.
 - A recommendation names any of its thermometers that doesn't trace to ice water. A lead of under
   0.3 °C comes with advice to compare thermometers, unless all those on both shelves trace to ice
   water, or to one thermometer.
@@ -97,7 +98,8 @@ and door openings are found in the logged readings, so they stay as they were.
   the other has two for one time, the colder is used. Two thermometers that were moved together
   during that time are refused, since they weren't in one place throughout.
 - **What if a shelf is too cold as logged, and too warm as corrected?** Cold is the greater danger,
-  so it reads "Ruled out". The number in "Too cold: 3 readings" is of corrected readings. But the
+  so it reads "Ruled out". One that's too cold both ways reads "Too cold", with the number of its
+  corrected readings that are, and gives its coldest logged reading if that's colder still. The
   timeline marks a reading that's too cold either way, and "All while settling" covers both.
 
 ### Other things that you'd notice
@@ -116,6 +118,7 @@ and door openings are found in the logged readings, so they stay as they were.
   its recent high, and is over in 90 minutes. It lasts from the reading before the rise to the first
   that's back to normal, and spoils a cycle whether or not it's excused. A rise across a gap is only
   as steep as its average.
+- A correction is shown rounded down to a hundredth of a degree, as readings are.
 - Times are taken as they're written, and time zones are ignored, so write notes by the loggers'
   clock. Two readings that differ are both kept, even if they have the same time.
 - Lines and columns that can't be read are reported before anything is added. A logger's preamble,
@@ -149,19 +152,34 @@ Each proof covers every input, for the calls that finish without a panic.
 
 - **No reading is lost or misfiled** (`intake`, `trial`). After a paste, each thermometer has the
   readings that it had, those that were given for it, and no others. A new one starts where you
-  said, and the notes and the range stay as they were. This starts from readings that have already
-  been parsed and given a destination. That a good paste isn't refused is only tested.
+  said, and the notes, the checks and the range stay as they were. This starts from readings that
+  have already been parsed and given a destination. That a good paste isn't refused is only tested.
 - **Nothing doubtful is added** (`intake`). A thermometer in which a "LO" was found is never added,
   and nor is one that looks mixed, unless it's confirmed. Finding those cells, deciding what looks
   mixed, and clearing the confirmation are only tested.
 - **No note is lost** (`history`, `notes`). A note is added unless its thermometer is gone, or the
   same thing already has a note for that time. Adding or removing one changes no other note and no
   reading, and the diary's list has them all, in order.
-- **A correction touches nothing else** (`notes`, `trial`). Removing a thermometer, or changing where
-  it started, leaves the others as they were.
+- **A change touches nothing else** (`notes`, `trial`). Removing a thermometer, or changing where
+  it started, leaves the others and their corrections as they were.
 - **Readings are in order of time, and thermometers have different names** (`trial`).
-- **Removing a thermometer or starting over takes a yes** (`app`), whichever control calls the
-  notebook's two functions for those. This rests on Stet's experimental model of pages.
+- **Removing a thermometer or a check, or starting over, takes a yes** (`app`), whichever control
+  calls the notebook's three functions for those. This rests on Stet's experimental model of pages.
+
+**What's corrected**
+
+- **A check never alters the logged readings** (`trial`, `checks`, `stints`). Adding or removing one
+  changes nothing in the trial but that check, and one that's refused changes nothing. A thermometer
+  with no check has a correction of zero, and cycles and door openings are found without it. That the
+  whole page is as it was, once every check is removed, is only tested.
+- **The correction** (`checks`). An ice reading is accepted just when it's within 2 °C of freezing,
+  and its correction brings it to freezing. A side-by-side correction is the difference plus the
+  other's ice-water correction, and there are no chains. What a thermometer traces to is only tested.
+- **Side by side** (`side_by_side`). A difference is worked out only if the notes have both in one
+  place in the fridge, at one setting, throughout. A reading is paired just when the other's nearest
+  is within 5 minutes. Pairs are accepted just when there are 24 over 3 hours, and their mean, rounded
+  as above, is within 2 °C. Picking out the settled readings, and that each of those steps is given
+  the right thermometer's, are only tested, against a plain working-out.
 
 **What's advised**
 
@@ -170,33 +188,36 @@ Each proof covers every input, for the calls that finish without a panic.
   holds all of those readings and no others. Telling typed settings apart, telling the thermometers
   in a paste apart, and `Trial.spot_of`, which pairs the shelf with the setting, are only tested.
 - **Never a cold shelf** (`verdict.advice_is_safe`). If a shelf is ranked at a setting, no
-  thermometer has a reading below the lower limit on that shelf, at that setting or at one that looks
-  like it. Which settings look alike, and that a row names the cold one, are only tested.
+  thermometer has a reading below the lower limit on that shelf, as logged or as corrected, at that
+  setting or at one that looks like it. Which settings look alike, and that a row names the cold one,
+  are only tested.
 - **Enough complete cycles** (`verdict`, `findings`, `stints`, `cycles`). A ranked shelf has at
   least 20 cycles, and no two overlap. For each, one thermometer was on that shelf at that setting
   throughout, and for the 3 hours before. Six or more of its readings lead from start to end with no
   gap, in 10 minutes to 8 hours, and no door opening that was found in them overlaps it. A cycle
   that was found goes uncounted only if it overlaps one that counts. Finding the low points and the
   door openings, and working out how long a gap is, are only tested.
-- **The margin** (`findings`, `verdict.margin`). The coldest reading is the coldest of all, and the
-  warmest is the warmest that's outside settling and the door openings that are excused. The margin
-  is the most that both limits could move inward before one of those passed them.
+- **The margin** (`findings`, `verdict.margin`). Of the corrected readings, the coldest is the
+  coldest of all, and the warmest is the warmest that's outside settling and the door openings that
+  are excused. The margin is the most that both limits could move inward before one of those passed
+  them.
 - **Only so much is excused** (`doors`, `stints`, `excuses`). No one door opening lasts over 90
   minutes. At one shelf and setting, a thermometer's openings that start on one day are all excused
   if they add up to 3 hours or less once it has settled, and otherwise none is. That an opening
   really was a door, and the day that a row names, are only tested.
 - **The best comes first** (`verdict.ranking`). Exactly the shelves with enough cycles, a margin of
-  zero or more, and no cold reading at a look-alike setting are ranked, by margin, and in a tie by
-  distance from the lower limit.
+  zero or more, and no reading that's cold as logged or at a look-alike setting are ranked, by
+  margin, and in a tie by distance from the lower limit.
 - **The table agrees** (`scorecard.rows`). The rows for the table and the download give each
   finding's shelf, setting, coldest, warmest, cycles, margin and verdict. They begin with the
-  ranking, in its order, and no other row is "In range". Turning rows into text is only tested.
+  ranking, in its order, and no other row is "In range". One that was too cold only as logged has its
+  coldest logged reading. A row's list of thermometers, and turning rows into text, are only tested.
 - Converting a reading from millionths of a degree never rounds it up to a limit. Reading that
   number from text is only tested. The zoom stays within the trial.
 
 **Checked at run time.** A saved trial is checked as it's read. If its readings or notes are out of
-order, two thermometers share a name, or its range is upside down, the page says that it can't be
-read, and doesn't judge it.
+order, two thermometers share a name, its range is upside down, or its checks are chained or over
+2 °C, the page says that it can't be read, and doesn't judge it.
 
 **Only tested.** That's everything else: reading pasted text, the typical cycle, saving, that the
 analysis doesn't panic, what the controls pass to the proved code, and all that the page shows.
@@ -217,6 +238,7 @@ It's all in site/src, with each file's tests and styles beside it.
 | Job | Files |
 |-|-|
 | What's entered | `temperature`, `wall_clock`, `history`, `trial`, `notes`, `sample` |
+| From checks to corrections | `checks`, `side_by_side` |
 | From text to readings | `sheet`, `paste`, `intake` |
 | From readings to advice | `stints`, `doors`, `cycles`, `statistics`, `excuses`, `findings`, `look_alikes`, `verdict` |
 | From advice to figures | `typical`, `scorecard`, `wording`, `plot`, `zoom` |
