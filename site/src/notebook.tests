@@ -30,6 +30,8 @@ type Step =
   | unmove
   | first_dial(Dial)
   | first_shelf(Name, Shelf)
+  | check(Name, read: Int)
+  | uncheck(Name)
   | raise_limit
   | reload
 
@@ -40,19 +42,25 @@ data Model {
   taken: List<Taken> = [],
   turns: List<(Int, Dial)> = [(0, :low)],
   moves: List<(Int, Name, Shelf)> = [(0, :red, :top), (0, :blue, :middle)],
+  read_in_ice: Map<Name, Int> = Map(),
   lower: Int = 30,
 }
 
 fn degrees(tenths: Int) -> Text { "{tenths / 10}.{tenths % 10}" }
 
-fn Model.temperatures_by_spot(self) -> Map<(Shelf, Dial), List<Int>> {
-  var found = Map<(Shelf, Dial), List<Int>>()
+data Seen { logged: Int, corrected: Int }
+
+fn Model.temperatures_by_spot(self) -> Map<(Shelf, Dial), List<Seen>> {
+  var found = Map<(Shelf, Dial), List<Seen>>()
   for reading in @taken {
     turns = @turns.filter(it => it.0 <= reading.minutes)
     moves = @moves.filter(it => it.0 <= reading.minutes and it.1 == reading.name)
     (_, dial) = turns.max_by(it => it.0) else panic("there's a first setting")
     (_, _, shelf) = moves.max_by(it => it.0) else panic("there's a first shelf")
-    if shelf != :room { found.get_or_insert((shelf, dial), []).push(reading.tenths) }
+    corrected = reading.tenths - (@read_in_ice.get(reading.name) else 0)
+    if shelf != :room {
+      found.get_or_insert((shelf, dial), []).push(Seen { logged: reading.tenths, corrected })
+    }
   }
 
   found
@@ -101,6 +109,14 @@ fn Model.apply(edit self, step: Step, tab: BrowserTab) {
       tab.type("First place of {name.name}", shelf.label)
       @moves[Int(name)].2 = shelf
     }
+    :check(name, read) => if not @read_in_ice.has(name) {
+      helpers.check_in_ice(tab, name.name, "{F64(read) / 10.0}")
+      @read_in_ice[name] = read
+    }
+    :uncheck(name) => if @read_in_ice.swap_remove(name) is not none {
+      tab.click("Remove the check of {name.name}")
+      tab.click("Remove")
+    }
     :raise_limit => {
       @lower = 43
       tab.type("Lower limit", degrees(@lower))
@@ -121,12 +137,20 @@ fn Model.compare_with(self, tab: BrowserTab) {
   rows = tab.texts(css("tbody tr"))
   spots = @temperatures_by_spot()
   expect rows.size == spots.size
-  for (shelf, dial), temperatures in spots {
+  for (shelf, dial), seen in spots {
+    temperatures = seen.map(it => it.corrected)
     start = "{shelf.label} {dial.name} {degrees(temperatures.sorted()[0])} °C "
     row = rows.first_where(it => it.starts_with(start)) else panic("no row starts with {start}")
     cold = temperatures.count(it => it < @lower)
     expect row.contains("Too cold") == (cold > 0)
     expect cold == 0 or row.contains("Too cold: {cold} reading")
+    logged = seen.map(it => it.logged).sorted()[0]
+    if cold == 0 and logged < @lower {
+      // The model doesn't know when a thermometer is settling.
+      verdict = row.replace(" All while settling", "")
+      expect verdict.ends_with("Ruled out Fell to {degrees(logged)} °C as logged")
+    }
+
     is_best = row == rows[0] and row.ends_with("In range")
     expect (headline(tab) == "{shelf.label} at dial {dial.name}") == is_best
   }
@@ -163,6 +187,14 @@ test "a cold reading follows every kind of change to the notes" {
   ])
 }
 
+test "a correction follows its thermometer's readings wherever they're filed" {
+  set_time_limit(120s)
+  follow([
+    :check(:blue, -13), :paste_cold(:blue, :late), :move(:blue, :late, :top), :check(:red, 13),
+    :reload, :raise_limit, :uncheck(:blue), :check(:blue, 13), :unmove, :uncheck(:red),
+  ])
+}
+
 fn every_step() -> List<Step> {
   var steps: List<Step> = [:raise_limit, :reload, :first_dial(:low), :first_dial(:high)]
   for when in When.all {
@@ -170,6 +202,7 @@ fn every_step() -> List<Step> {
   }
 
   for name in Name.all {
+    steps.extend([:check(name, 13), :check(name, -13), :uncheck(name)])
     for when in When.all { steps.push(:paste_cold(name, when)) }
     for shelf in Shelf.all {
       steps.push(:first_shelf(name, shelf))
