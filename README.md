@@ -174,7 +174,8 @@ Each proof covers every input, for the calls that finish without a panic.
   whole page is as it was, once every check is removed, is only tested.
 - **The correction** (`checks`). An ice reading is accepted just when it's within 2 °C of freezing,
   and its correction brings it to freezing. A side-by-side correction is the difference plus the
-  other's ice-water correction, and there are no chains. What a thermometer traces to is only tested.
+  other's ice-water correction, and there are no chains. What a thermometer traces to, and that a
+  good check is then added to the trial, are only tested.
 - **Side by side** (`side_by_side`). A difference is worked out only if the notes have both in one
   place in the fridge, at one setting, throughout. A reading is paired just when the other's nearest
   is within 5 minutes. Pairs are accepted just when there are 24 over 3 hours, and their mean, rounded
@@ -221,11 +222,11 @@ order, two thermometers share a name, its range is upside down, or its checks ar
 
 **Only tested.** That's everything else: reading pasted text, the typical cycle, saving, that the
 analysis doesn't panic, what the controls pass to the proved code, and all that the page shows.
-notebook.tests pastes and notes in shuffled orders, and compares the table and the advice with plain
-lists of what was entered. The cycle and door finders are checked against a simulated thermostat,
-and haven't met a real fridge's log. The largest trial that's tested is four thermometers that read
-every minute for two weeks. Zooming by Ctrl and the wheel has only been tried by hand, since the
-test browser's wheel doesn't carry a held key.
+notebook.tests pastes, notes and checks in ice water in shuffled orders, and compares the table and
+the advice with plain lists of what was entered. The cycle and door finders are checked against a
+simulated thermostat, and haven't met a real fridge's log. The largest trial that's tested is four
+thermometers that read every minute for two weeks. Zooming by Ctrl and the wheel has only been tried
+by hand, since the test browser's wheel doesn't carry a held key.
 
     stet prove --thorough
     stet test --thorough --scripts

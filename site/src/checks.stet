@@ -91,8 +91,10 @@ pub fn Checks.correction(self, name: Str) -> Correction {
   claim match @by_name.get(name) {
     none => result == 0
     some(:ice(read)) => read + result == 0
-    some(:beside(pair)) =>
-      pair.removed is not none or result == pair.difference + ice_correction(self, pair.other)
+    some(:beside(pair)) => match pair.removed {
+      none => result == pair.difference + ice_correction(self, pair.other)
+      some(kept) => result + (kept.ice else 0) == pair.difference
+    }
   }
 
   match @by_name.get(name) {

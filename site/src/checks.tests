@@ -67,12 +67,13 @@ test "there are no chains" {
   fridge.add_check("Red", beside("Green", 0))
 }
 
-test "a saved trial with a chain can't be read" {
+test "a saved trial with a chain, or a check of over 2 °C, can't be read" {
   var fridge = red_and_blue()
   fridge.add_check("Blue", beside("Red", -4))
   saved = json.encode(fridge)
   expect json.try_decode<Trial>(saved) == fridge
   expect json.try_decode<Trial>(saved.replace(`"other":"Red"`, `"other":"Blue"`)) is none
+  expect json.try_decode<Trial>(saved.replace("-360", "-1801")) is none
 }
 
 test "a correction outlasts the other, and a new thermometer of that name doesn't change it" {
