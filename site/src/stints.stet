@@ -70,7 +70,10 @@ pub fn split(trial: Trial, thermometer: Thermometer) -> List<Stint> {
   }
 
   // Each has its thermometer's correction, which plays no part in its cycles and door openings.
-  claim every stint in result { stint.correction == trial.checks.correction(thermometer.name) }
+  claim every stint in result {
+    stint.correction == trial.checks.correction(thermometer.name)
+  }
+
   claim every stint in result { stint.pattern == pattern_of(stint.readings, stint.spot) }
 
   // The thermometer didn't leave between two readings either.
