@@ -13,7 +13,8 @@ Run `stet run` and open the address that it prints. The page starts with a made-
 
 1. **Paste readings**, or open a logger's export, and say where each thermometer started. A line
    needs a date, a time and one or more temperatures, in °C or °F.
-2. **Note each move and each turn of the dial.** The page knows only of those that you note.
+2. **Note each move and each turn of the dial.** The page knows only of those that you note. If a
+   power cut or cleaning spoiled some readings, **leave out that stretch.**
 3. **Enter your vet's range.** The sample's range is never used for your readings.
 4. **Check each thermometer,** in ice water or beside another, so that its readings are corrected.
 5. Zoom through the timeline, compare the typical cycles, and download the table for your vet.
@@ -23,10 +24,30 @@ Run `stet run` and open the address that it prints. The page starts with a made-
 
 1. Readings from different dial settings or shelves are never pooled.
 2. A shelf that fell below the lower limit even once at a setting is never recommended at that
-   setting, or at one that looks like it. That goes for a reading as logged, and as corrected.
+   setting, or at one that looks like it. That goes for a reading as logged, and as corrected, even
+   if it's left out.
 3. Too few complete cycles means no recommendation.
 4. A check never alters the logged readings. With every check removed, all the figures are as they
    were.
+5. Leaving out never deletes or alters a reading. With every stretch removed, all the figures are as
+   they were.
+
+### Leaving out a stretch
+
+A stretch runs from one minute to another, or the same one, and includes both whole. It covers every
+thermometer, and readings that are pasted later. Stretches may overlap. Each is saved with the trial,
+is listed among the notes by its start, and is removed as a note is, with Undo.
+
+- Its readings don't count toward a shelf's figures, the door openings or the typical cycles, and no
+  cycle that overlaps it counts. Moves and turns that are noted within it still apply.
+- The first 3 hours of readings after it are settling, even if it holds no reading itself.
+- **Leaving out never clears a shelf of cold,** by rule 2. One that was below the lower limit only in
+  a stretch has the figures of its other readings, reads "Ruled out", and gives its coldest left-out
+  reading, as do its rows at look-alike settings.
+- A new side-by-side check skips its readings, and the settling after it. A check that's already made
+  stays as it is when a stretch is added or removed.
+- The timeline draws its readings in grey. The advice says how many readings are left out, and the
+  download's last column gives each row's number.
 
 ### Checks and corrections
 
@@ -48,13 +69,22 @@ and door openings are found in the logged readings, so they stay as they were.
 - **A correction never clears a shelf of cold.** One that was below the lower limit only as logged
   keeps its corrected figures, reads "Ruled out", and gives its coldest logged reading, as do its
   rows at look-alike settings. The upper limit and the margin go by corrected readings alone.
-- The download's last column gives each row's thermometers and their corrections.
+- The download gives each row's thermometers and their corrections.
 - A recommendation names any of its thermometers that doesn't trace to ice water. A lead of under
   0.3 °C comes with advice to compare thermometers, unless all those on both shelves trace to ice
   water, or to one thermometer.
 
 ### Open questions, and what was decided
 
+- **Can a cold reading be left out?** Only from the figures. The ticket for stretches says that their
+  readings don't count, but rule 2 says "even once", and a stretch that's drawn around a power cut
+  could hide the cold as the fridge starts up again. So rule 2 wins. If the thermometer wasn't on its
+  shelf then, note it as moved outside the fridge.
+- **What if all of a shelf's readings at a setting are left out?** It keeps its row, with no
+  temperatures and no cycles. A thermometer is still named as one of a shelf's if its readings there
+  are all left out. The advice's number also includes left-out readings from outside the fridge, which
+  have no row.
+- **What if the same stretch is given twice?** It's kept once.
 - **How few is too few?** Under 20, for each shelf at each setting. A fridge or a probe that's so
   steady that it shows no cycles gets no recommendation.
 - **Must cycles be regular?** No. So a sensor that wanders slowly by 0.2 °C can show cycles that the
