@@ -2,6 +2,7 @@
 import json
 import test_tabs { BrowserTab, css, open_blank_tab }
 import ./checks
+import ./stretches { Stretch }
 import ./temperature { Temperature, degree }
 import ./trial { Place, Reading, Thermometer, Trial }
 import ./wall_clock { Span, Time, minute }
@@ -95,6 +96,12 @@ pub fn blue_follows_red(offsets: [Int]) -> Trial {
 // The thermometer read this many tenths of a degree in ice water.
 pub fn iced(take fridge: Trial, name: Str, read: Int) -> Trial {
   fridge.add_check(name, checks.in_ice(tenths(read)))
+  fridge
+}
+
+// From one minute of the week to another.
+pub fn leaving_out(take fridge: Trial, from: Int, to: Int) -> Trial {
+  fridge.stretches.add(Stretch { from: at(from), to: at(to) })
   fridge
 }
 

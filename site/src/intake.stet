@@ -121,6 +121,7 @@ pub fn with_entries(take fridge: Trial, entries: [Entry], dial: Str) -> Trial fa
   claim if succeeds {
     keeps_places(old fridge, result)
       and result.dial.changes == old fridge.dial.changes
+      and result.stretches == old fridge.stretches
       and result.limits == old fridge.limits
       and result.checks == old fridge.checks
       and if old fridge.thermometers.is_empty() {

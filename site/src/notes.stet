@@ -1,9 +1,10 @@
-// The turns of the dial and the moves of the thermometers, as one diary.
+// The turns of the dial, the moves of the thermometers and the stretches left out, as one diary.
 import ./history { Change }
+import ./stretches { Stretch }
 import ./trial { Place, Trial, differs_only_in }
 import ./wall_clock { Time }
 
-pub type Deed = turned(dial: Text) | moved(thermometer: Text, to: Place)
+pub type Deed = turned(dial: Text) | moved(thermometer: Text, to: Place) | left_out(to: Time)
 pub data Note { at: Time, deed: Deed }
 
 pub fn Deed.describe(self) -> Text {
@@ -11,6 +12,7 @@ pub fn Deed.describe(self) -> Text {
     :turned(dial) => "Turned the dial to {dial}"
     :moved(name, :outside) => "Took {name} out of the fridge"
     :moved(name, place) => "Moved {name} to {place.phrase}"
+    :left_out(_) => "Left out a stretch"
   }
 }
 
@@ -20,14 +22,16 @@ spec fn is_noted(fridge: Trial, note: Note) -> Bool {
     :moved(name, place) => any it in fridge.thermometers {
       it.name == name and it.place.changes.has(Change { at: note.at, to: place })
     }
+    :left_out(to) => any it in fridge.stretches.all { it.from == note.at and it.to == to }
   }
 }
 
-// Both are about the dial, or about one thermometer, at the same time.
+// Both are about the dial, or about one thermometer, at the same time, or they're the same stretch.
 spec fn clash(one: Note, other: Note) -> Bool {
   one.at == other.at and match one.deed {
     :turned(_) => other.deed is :turned(_)
     :moved(name, _) => other.deed is :moved(other_name, _) and other_name == name
+    :left_out(_) => other.deed == one.deed
   }
 }
 
@@ -54,16 +58,19 @@ pub fn in_order(fridge: Trial) -> List<Note> {
     }
   }
 
+  for it in fridge.stretches.all { all.push(Note { at: it.from, deed: :left_out(it.to) }) }
   all.sorted_by(note => note.at)
 }
 
-// Returns false if the thermometer has gone, or the same thing already has a note for that time.
+// Returns false if the thermometer has gone, the same thing already has a note for that time, or a
+// stretch ends before it starts.
 pub fn add(edit fridge: Trial, note: Note) -> Bool {
   claim result == match note.deed {
     :turned(_) => old fridge.dial.changes.all(turn => turn.at != note.at)
     :moved(name, _) => any it in old fridge.thermometers {
       it.name == name and it.place.changes.all(move => move.at != note.at)
     }
+    :left_out(to) => note.at <= to
   }
 
   claim every other: Note {
@@ -78,6 +85,11 @@ pub fn add(edit fridge: Trial, note: Note) -> Bool {
       var places = fridge.places_of(name) else return false
       if not places.add(note.at, place) { return false }
       fridge.set_places(name, places)
+      true
+    }
+    :left_out(to) => {
+      if to < note.at { return false }
+      fridge.stretches.add(Stretch { from: note.at, to })
       true
     }
   }
@@ -97,6 +109,7 @@ pub fn remove(edit fridge: Trial, note: Note) {
       places.remove(note.at)
       fridge.set_places(name, places)
     }
+    :left_out(to) => if note.at <= to { fridge.stretches.remove(Stretch { from: note.at, to }) }
   }
 }
 

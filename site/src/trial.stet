@@ -3,6 +3,7 @@ import json { Json }
 import unicode
 import ./checks { Check, Checks, Refusal }
 import ./history { History }
+import ./stretches { Stretches }
 import ./temperature { Limits, Scale, Temperature }
 import ./wall_clock { Span, Time }
 
@@ -51,6 +52,7 @@ pub type Trial {
   pub limits: Limits? = none,
   pub scale: Scale = :celsius,
   pub readonly checks: Checks = Checks.new(),
+  pub stretches: Stretches = Stretches.new(),
 }
   // Notes and later readings find their thermometer by its name.
   // allow(slow-guard): each thermometer is added by hand, so there are few of them.
@@ -95,7 +97,10 @@ pub spec fn differs_only_in(name: Str, was: Trial, now: Trial) -> Bool {
 }
 
 pub spec fn has_same_settings(was: Trial, now: Trial) -> Bool {
-  now.dial == was.dial and now.limits == was.limits and now.scale == was.scale
+  now.dial == was.dial
+    and now.limits == was.limits
+    and now.scale == was.scale
+    and now.stretches == was.stretches
 }
 
 pub fn Trial.add_thermometer(edit self, thermometer: Thermometer) {
