@@ -9,9 +9,9 @@ import ./wall_clock { Span, day, hour }
 
 pub const daily_allowance = 3 * hour
 
-// It was taken after three hours of settling, and outside every opening that's excused.
+// It isn't left out, and was taken after three hours of settling and outside every excused opening.
 pub spec fn counts(here: [Stint], stint: Stint, reading: Reading) -> Bool {
-  reading.at - stint.readings[0].at >= 3 * hour and every spike in stint.pattern.spikes {
+  not stint.is_left_out and reading.at - stint.readings[0].at >= 3 * hour and every spike in stint.pattern.spikes {
     if spike.from < reading.at <= spike.to { not is_excused(here, stint, spike) }
   }
 }
@@ -42,6 +42,7 @@ pub fn counted(here: [Stint], stint: Stint) -> List<Reading> {
     result.has(reading) == (stint.readings.has(reading) and counts(here, stint, reading))
   }
 
+  if stint.is_left_out { return [] }
   excused = stint.pattern.spikes.filter(spike => {
     door_time(spike.from / day, here, stint.thermometer) <= daily_allowance
   })

@@ -31,6 +31,15 @@ pub fn steady_log() -> List<Int> { List.filled_by(7 * 288, i => 42 + 2 * (i % 16
 // The steady log, and this many tenths of a degree more.
 pub fn steady_plus(offset: Int) -> List<Int> { steady_log().map(value => value + offset) }
 
+// The minute of the week that's this far into Wednesday 4 November.
+pub fn wednesday(hours: Int, minutes: Int = 0) -> Int { (48 + hours) * 60 + minutes }
+
+// These, except that they're 9.0 degrees from 10:00 to 14:00 on Wednesday.
+pub fn with_warm_spell(take values: List<Int>) -> List<Int> {
+  values[wednesday(10) / 5..wednesday(14) / 5 + 1].fill(90)
+  values
+}
+
 pub fn thermometer(name: Str, place: Place, values: [Int]) -> Thermometer {
   logger(name, place, series(values))
 }

@@ -73,8 +73,9 @@ view Readout(own: [Stint]) {
 }
 
 fn part_played(stint: Stint, reading: Reading) -> Text {
-  if stint.spot.place == :outside { return stint.spot.place.phrase }
+  if stint.spot.place == :outside and not stint.is_left_out { return stint.spot.place.phrase }
   match (stint.phase_of(reading), stint.pattern.cycles.first_where(it => it.has(reading.at))) {
+    (:left_out, _) => "Left out"
     (:door_open, _) => "door opening"
     (:settling, _) => "settling"
     (:steady, some(cycle)) => "{wall_clock.show_length(cycle.length())} cycle"

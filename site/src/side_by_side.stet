@@ -61,11 +61,13 @@ fn refuse_if_moved(thermometer: Thermometer, during: Span) fails Refusal {
   }
 }
 
+// Those that are left out are skipped, as are those that are settling after a stretch.
 fn settled(trial: Trial, thermometer: Thermometer, during: Span) -> List<Reading> {
   claim result.is_sorted_by(it => it.at)
   claim every it in result { thermometer.readings.has(it) and during.has(it.at) }
+  claim every it in result { not trial.stretches.cover(it.at) }
 
-  stays = stints.split(trial, thermometer)
+  stays = stints.split(trial, thermometer).filter(stint => not stint.is_left_out)
   thermometer.readings.filter(it => {
     during.has(it.at) and stays.any(stint => stint.span().has(it.at) and not stint.is_settling(it))
   })

@@ -1,5 +1,5 @@
 import random
-import ./helpers { at, blue_follows_red, iced, logger, span, tenths, trial_of }
+import ./helpers { at, blue_follows_red, iced, leaving_out, logger, span, tenths, trial_of }
 import ./notes
 
 // In tenths of a degree, from one minute of the week to another.
@@ -45,6 +45,16 @@ test "a half goes to the lower number, and over 2 °C is refused" {
 
 test "it goes by the other's readings as logged" {
   expect blue_beside_red(iced(blue_follows_red([4]), "Red", -3), 0, 1439) == -4
+}
+
+test "readings that are left out are skipped, and so is the settling after them" {
+  // Blue is 1.5 degrees further out from 10:00 to 14:55.
+  offsets = List.filled_by(288, i => if 120 <= i < 180 { 19 } else { 4 })
+  expect blue_beside_red(blue_follows_red(offsets), 0, 1439) == -8
+
+  fridge = leaving_out(blue_follows_red(offsets), 600, 719)
+  expect blue_beside_red(fridge, 0, 1439) == -4
+  expect blue_beside_red(fridge, 600, 901) fails Refusal.too_few_pairs(0)
 }
 
 // Each is a minute of the week and a temperature in tenths.

@@ -1,5 +1,6 @@
-// Cuts each thermometer's readings wherever it was moved or the dial was turned. Cycles and door
-// openings are looked for only after that, so none can cross from one spot to another.
+// Cuts each thermometer's readings wherever it was moved or the dial was turned, and around each
+// stretch that's left out. Cycles and door openings are looked for only after that, so none can
+// cross from one spot to another, or into a stretch.
 import ./checks { Correction }
 import ./cycles
 import ./doors
@@ -19,12 +20,15 @@ pub type Stint {
   pub readonly readings: List<Reading>,
   pub readonly pattern: Pattern,
   pub readonly correction: Correction,
+  // Either all of its readings are in a stretch, or none is.
+  pub readonly is_left_out: Bool,
 }
   claim @readings.size > 0
   claim @readings.is_sorted_by(reading => reading.at)
   claim has_only_complete_cycles(@pattern, @readings)
   // A spike may be excused from the upper limit, so warmth that lingers must never pass for one.
   claim every spike in @pattern.spikes { spike.to - spike.from <= 90 * minute }
+  claim if @is_left_out { @pattern.spikes.is_empty() and @pattern.cycles.is_empty() }
 
 // A reading with its thermometer's correction, which may take it past the bounds of a Temperature.
 pub data Corrected { at: Time, temperature: Int }
@@ -47,12 +51,20 @@ spec fn stays_at(trial: Trial, thermometer: Thermometer, spot: Spot, from: Int, 
   }
 }
 
-// It was at the stint's spot for all of the cycle and the three hours before, and its own readings
-// show that the cycle is complete.
+// All of that time is left out, or none of it is.
+spec fn is_all_or_none(trial: Trial, is_left_out: Bool, from: Int, to: Int) -> Bool {
+  every time: Time {
+    if from <= time <= to { trial.stretches.cover(time) == is_left_out }
+  }
+}
+
+// It was at the stint's spot for all of the cycle and the three hours before, none of that is left
+// out, and its own readings show that the cycle is complete.
 pub spec fn saw_whole(trial: Trial, thermometer: Thermometer, cycle: Span, stint: Stint) -> Bool {
   opaque
 
   stays_at(trial, thermometer, stint.spot, cycle.from - 3 * hour, cycle.to)
+    and is_all_or_none(trial, false, cycle.from - 3 * hour, cycle.to)
     and cycles.is_complete(
       cycle, thermometer.readings, stint.pattern.spikes, stint.pattern.longest_step,
     )
@@ -74,11 +86,23 @@ pub fn split(trial: Trial, thermometer: Thermometer) -> List<Stint> {
     stint.correction == trial.checks.correction(thermometer.name)
   }
 
-  claim every stint in result { stint.pattern == pattern_of(stint.readings, stint.spot) }
+  claim every stint in result {
+    stint.pattern == pattern_of(stint.readings, stint.spot, stint.is_left_out)
+  }
 
   // The thermometer didn't leave between two readings either.
   claim every stint in result {
     stays_at(trial, thermometer, stint.spot, stint.span().from, stint.span().to)
+  }
+
+  // A reading is left out just when it's in a stretch, and one that falls between two readings cuts
+  // them apart too, so that the later ones have to settle.
+  claim every stint in result {
+    every reading in stint.readings { trial.stretches.cover(reading.at) == stint.is_left_out }
+  }
+
+  claim every stint in result {
+    is_all_or_none(trial, stint.is_left_out, stint.span().from, stint.span().to)
   }
 
   claim every stint in result {
@@ -89,14 +113,23 @@ pub fn split(trial: Trial, thermometer: Thermometer) -> List<Stint> {
   correction = trial.checks.correction(thermometer.name)
   var stints = List<Stint>(), start = 0
   while start < readings.size {
-    spot = trial.spot_of(thermometer, readings[start].at)
-    leaves_at = trial.stays_until(thermometer, readings[start].at)
+    from = readings[start].at
+    (spot, is_left_out) = (trial.spot_of(thermometer, from), trial.stretches.cover(from))
+    ends_at = min(trial.stays_until(thermometer, from), trial.stretches.same_until(from))
     var end = start + 1
-    while end < readings.size and readings[end].at < leaves_at { end += 1 }
+    while end < readings.size and readings[end].at < ends_at { end += 1 }
 
     stay = readings[start..end]
-    pattern = pattern_of(stay, spot)
-    stint = Stint { thermometer: thermometer.name, spot, readings: stay, pattern, correction }
+    pattern = pattern_of(stay, spot, is_left_out)
+    stint = Stint {
+      thermometer: thermometer.name,
+      spot,
+      readings: stay,
+      pattern,
+      correction,
+      is_left_out,
+    }
+
     proof stint_saw_whole(trial, thermometer, stint)
     stints.push(stint)
     start = end
@@ -107,18 +140,20 @@ pub fn split(trial: Trial, thermometer: Thermometer) -> List<Stint> {
 
 proof fn stint_saw_whole(trial: Trial, thermometer: Thermometer, stint: Stint) {
   require stays_at(trial, thermometer, stint.spot, stint.span().from, stint.span().to)
+  require is_all_or_none(trial, stint.is_left_out, stint.span().from, stint.span().to)
   require every reading in stint.readings { thermometer.readings.has(reading) }
   claim every cycle in stint.pattern.cycles { saw_whole(trial, thermometer, cycle, stint) }
 }
 
-fn pattern_of(readings: [Reading], spot: Spot) -> Pattern {
+fn pattern_of(readings: [Reading], spot: Spot, is_left_out: Bool) -> Pattern {
   proved require readings.size > 0 and readings.is_sorted_by(reading => reading.at)
   claim has_only_complete_cycles(result, readings)
   claim every spike in result.spikes { spike.to - spike.from <= 90 * minute }
+  claim if is_left_out { result.spikes.is_empty() and result.cycles.is_empty() }
 
   var trace = one_for_each_time(readings)
   longest_step = cycles.longest_step(statistics.interval(trace) else 0)
-  if spot.place == :outside { return Pattern { longest_step } }
+  if spot.place == :outside or is_left_out { return Pattern { longest_step } }
 
   spikes = doors.find(trace)
   trace.retain(reading => reading.at >= readings[0].at + settling_time)
@@ -161,7 +196,7 @@ pub fn Stint.settling(self) -> Span {
 }
 
 pub fn Stint.is_settling(self, reading: Reading) -> Bool {
-  reading.at < @readings[0].at + settling_time
+  not @is_left_out and reading.at < @readings[0].at + settling_time
 }
 
 pub fn Stint.nearest(self, at: Int) -> Reading {
@@ -170,17 +205,20 @@ pub fn Stint.nearest(self, at: Int) -> Reading {
   if at - earlier.at < later.at - at { earlier } else { later }
 }
 
-pub type Phase = settling | door_open | steady
+pub type Phase = left_out | settling | door_open | steady
 
-// It was taken after three hours of settling, and outside every spike that was found.
+// It isn't left out, and was taken after three hours of settling and outside every spike that was
+// found.
 pub spec fn Stint.is_steady(self, reading: Reading) -> Bool {
-  reading.at - @readings[0].at >= 3 * hour
+  not @is_left_out
+    and reading.at - @readings[0].at >= 3 * hour
     and every spike in @pattern.spikes { reading.at <= spike.from or spike.to < reading.at }
 }
 
 pub fn Stint.phase_of(self, reading: Reading) -> Phase {
   claim (result == :steady) == @is_steady(reading)
 
+  if @is_left_out { return :left_out }
   if doors.is_during(@pattern.spikes, reading) { return :door_open }
   if @is_settling(reading) { :settling } else { :steady }
 }

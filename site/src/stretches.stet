@@ -30,6 +30,20 @@ pub fn Stretches.cover(self, at: Time) -> Bool {
   @all.any(it => it.span().has(at))
 }
 
+// When the time after this one begins to be left out, or stops being, if it ever does.
+pub fn Stretches.same_until(self, at: Time) -> Int {
+  claim result > at
+  claim every later: Time {
+    if at <= later < result { @cover(later) == @cover(at) }
+  }
+
+  spans = @all.map(it => it.span())
+  var until: Int = at
+  while spans.first_where(it => it.has(until)) is some(covering) { until = covering.to + 1 }
+  if until > at { return until }
+  spans.map(it => it.from).filter(from => from > at).min() else Int.max_value()
+}
+
 pub fn Stretches.add(edit self, stretch: Stretch) {
   claim every it: Stretch { @all.has(it) == ((old @all).has(it) or it == stretch) }
 
