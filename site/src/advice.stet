@@ -35,6 +35,7 @@ pub view Advice() {
 
 view Recommendation(best: Finding, limits: Limits) {
   (scale, checks) = (notebook.scale, notebook.current.checks)
+  coldest = best.coldest?.temperature else panic("a spot that's in range has a coldest reading")
   warmest = best.warmest?.temperature else panic("a spot that's in range has a warmest reading")
 
   <p class="eyebrow success">"Most margin"</p>
@@ -43,7 +44,7 @@ view Recommendation(best: Finding, limits: Limits) {
   <dl class="figures">
     <div>
       <dt>"above your lower limit"</dt>
-      <dd>{scale.show_gap(best.coldest.temperature - limits.lower)}</dd>
+      <dd>{scale.show_gap(coldest - limits.lower)}</dd>
     </div>
     <div><dt>"below your upper limit"</dt><dd>{scale.show_gap(limits.upper - warmest)}</dd></div>
     if best.door_peak() is some(peak) {

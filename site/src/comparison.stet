@@ -11,7 +11,7 @@ import ./wall_clock { Time }
 live rows = scorecard.rows(notebook.all_findings, notebook.limits)
 
 live axis =
-  Axis.around(@rows.flat_map(it => [it.coldest, it.warmest else it.coldest]), notebook.limits)
+  Axis.around(@rows.flat_map(it => [it.coldest, it.warmest]).filter_map(it => it), notebook.limits)
 
 live columns = [
   column("place", "Shelf"),
@@ -85,6 +85,7 @@ table tone_of(standing: Standing) -> Literal {
   :too_warm       => "warning"
   :ruled_out      => "cold"
   :cold_as_logged => "cold"
+  :cold_left_out  => "cold"
   :too_cold       => "cold"
 }
 
@@ -106,7 +107,9 @@ view Reach(row: Row) {
     if notebook.limits is some(limits) {
       <Bar class="allowed" from={limits.lower} to={limits.upper}/>
     }
-    <Bar class="measured" from={row.coldest} to={row.warmest else row.coldest}/>
+    if row.coldest is some(coldest) {
+      <Bar class="measured" from={coldest} to={row.warmest else coldest}/>
+    }
   </div>
 }
 

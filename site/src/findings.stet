@@ -2,7 +2,7 @@
 import ./doors
 import ./excuses
 import ./statistics
-import ./stints { Corrected, Stint }
+import ./stints { Corrected, Low, Stint }
 import ./temperature { Temperature }
 import ./trial { Reading, Spot, Trial }
 import ./wall_clock { Span, Time }
@@ -10,29 +10,23 @@ import ./wall_clock { Span, Time }
 pub type Finding {
   pub readonly spot: Spot,
   pub readonly stints: List<Stint>,
-  // Of all the readings, even those taken while settling or with the door open.
-  pub readonly coldest: Corrected,
-  pub readonly coldest_logged: Temperature,
+  // Of all the readings that aren't left out, even those taken while settling or with the door
+  // open.
+  pub readonly coldest: Corrected?,
+  pub readonly coldest_logged: Temperature?,
+  // It's no part of the figures, but can still rule the shelf out.
+  pub readonly coldest_left_out: Low?,
   // Of the readings that aren't excused. It's none if there are none.
   pub readonly warmest: Corrected?,
   pub readonly cycles: List<Span>,
 }
   // Readings from different shelves or dial settings are never pooled.
   claim every stint in @stints { stint.spot == @spot }
-  claim any stint in @stints {
-    any reading in stint.readings { stint.corrected(reading) == @coldest }
-  }
-  claim any stint in @stints {
-    any reading in stint.readings { reading.temperature == @coldest_logged }
-  }
+  claim is_coldest(@coldest, @stints)
+  claim is_coldest_logged(@coldest_logged, @stints)
+  claim is_coldest_left_out(@coldest_left_out, @stints)
   claim every cycle in @cycles {
     any stint in @stints { stint.pattern.cycles.has(cycle) }
-  }
-  claim every stint in @stints {
-    every reading in stint.readings {
-      @coldest.temperature <= reading.temperature + stint.correction
-        and @coldest_logged <= reading.temperature
-    }
   }
   claim every stint in @stints {
     every reading in stint.readings {
@@ -55,6 +49,40 @@ pub type Finding {
     every cycle in stint.pattern.cycles { @cycles.any(counted => counted.overlaps(cycle)) }
   }
   claim @spot.place != :outside
+
+spec fn is_coldest(found: Corrected?, own: [Stint]) -> Bool {
+  low = found else return every stint in own { stint.is_left_out }
+  (any stint in own {
+    not stint.is_left_out and any reading in stint.readings { stint.corrected(reading) == low }
+  })
+    and every stint in own {
+      stint.is_left_out or every reading in stint.readings {
+        low.temperature <= reading.temperature + stint.correction
+      }
+    }
+}
+
+spec fn is_coldest_logged(found: Temperature?, own: [Stint]) -> Bool {
+  low = found else return every stint in own { stint.is_left_out }
+  (any stint in own {
+    not stint.is_left_out and any reading in stint.readings { reading.temperature == low }
+  })
+    and every stint in own {
+      stint.is_left_out or every reading in stint.readings { low <= reading.temperature }
+    }
+}
+
+spec fn is_coldest_left_out(found: Low?, own: [Stint]) -> Bool {
+  low = found else return every stint in own { not stint.is_left_out }
+  (any stint in own {
+    stint.is_left_out and any reading in stint.readings { stint.low(reading) == low }
+  })
+    and every stint in own {
+      not stint.is_left_out or every reading in stint.readings {
+        low.temperature <= min(reading.temperature, reading.temperature + stint.correction)
+      }
+    }
+}
 
 spec fn are_apart(spans: [Span]) -> Bool {
   every later in 0..spans.size {
@@ -129,22 +157,38 @@ fn finding_at(spot: Spot, all: [Stint]) -> Finding? {
 
   if spot.place == :outside { return none }
   own = all.filter(stint => stint.spot == spot)
-  corrected = own.flat_map(stint => stint.readings.map(it => stint.corrected(it)))
-  coldest = try corrected.min_by(reading => reading.temperature)
-  prove every stint in own {
-    every reading in stint.readings { corrected.has(stint.corrected(reading)) }
-  }
-
-  logged = try own.flat_map(stint => stint.readings).min_by(reading => reading.temperature)
+  if own.is_empty() { return none }
   cycles = without_overlaps(own.flat_map(stint => stint.pattern.cycles))
   Finding {
     spot,
-    coldest,
-    coldest_logged: logged.temperature,
+    coldest: coldest_of(own),
+    coldest_logged: coldest_logged_of(own),
+    coldest_left_out: coldest_left_out_of(own),
     warmest: warmest_of(own),
     cycles,
     stints: own,
   }
+}
+
+fn coldest_of(own: [Stint]) -> Corrected? {
+  claim is_coldest(result, own)
+
+  kept = own.filter(stint => not stint.is_left_out)
+  kept.flat_map(stint => stint.readings.map(it => stint.corrected(it))).min_by(it => it.temperature)
+}
+
+fn coldest_logged_of(own: [Stint]) -> Temperature? {
+  claim is_coldest_logged(result, own)
+
+  kept = own.filter(stint => not stint.is_left_out)
+  kept.flat_map(stint => stint.readings).min_by(it => it.temperature)?.temperature
+}
+
+fn coldest_left_out_of(own: [Stint]) -> Low? {
+  claim is_coldest_left_out(result, own)
+
+  left_out = own.filter(stint => stint.is_left_out)
+  left_out.flat_map(stint => stint.readings.map(it => stint.low(it))).min_by(it => it.temperature)
 }
 
 fn warmest_of(own: [Stint]) -> Corrected? {
@@ -229,6 +273,7 @@ pub fn Finding.thermometers(self) -> List<Text> {
 pub fn Finding.cycle_length(self) -> Int? { statistics.median(@cycles.map(it => it.length())) }
 
 // A correction can rule a shelf out, but never clears one of cold, since its sign may be mistyped.
+// Nor does leaving out a stretch.
 pub fn Finding.fell_below(self, limit: Temperature) -> Bool {
   claim result == any stint in @stints {
     any reading in stint.readings {
@@ -236,16 +281,26 @@ pub fn Finding.fell_below(self, limit: Temperature) -> Bool {
     }
   }
 
-  @coldest.temperature < limit or @coldest_logged < limit
+  (@coldest is some(low) and low.temperature < limit)
+    or (@coldest_logged is some(logged) and logged < limit)
+    or @left_out_cold(limit) is not none
 }
 
 // The coldest logged reading, if it's below the limit and the corrected figures don't show it.
 pub fn Finding.hidden_cold(self, limit: Temperature) -> Temperature? {
-  if @coldest_logged < min(limit, @coldest.temperature) { @coldest_logged } else { none }
+  logged = try @coldest_logged
+  if logged < min(limit, try @coldest?.temperature) { logged } else { none }
+}
+
+// The coldest reading that's left out, if it's below the limit.
+pub fn Finding.left_out_cold(self, limit: Temperature) -> Low? {
+  low = try @coldest_left_out
+  if low.temperature < limit { low } else { none }
 }
 
 pub fn Finding.count_below(self, limit: Temperature) -> Int {
-  @stints.sum(stint => stint.readings.count(it => stint.corrected(it).temperature < limit))
+  kept = @stints.filter(stint => not stint.is_left_out)
+  kept.sum(stint => stint.readings.count(it => stint.corrected(it).temperature < limit))
 }
 
 // Such readings may be left over from the shelf or the setting before. They count all the same.

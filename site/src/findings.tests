@@ -4,7 +4,7 @@ import ./typical
 
 fn summary(fridge: Trial) -> List<Text> {
   gather(stints_of(fridge)).map(it => {
-    "{it.spot.label()}: {it.coldest.temperature / 90} to {(it.warmest?.temperature else 0) / 90}, {it.cycles.size}"
+    "{it.spot.label()}: {(it.coldest?.temperature else 0) / 90} to {(it.warmest?.temperature else 0) / 90}, {it.cycles.size}"
   })
 }
 

@@ -100,6 +100,7 @@ fn standing_of(finding: Finding?) -> verdict.Standing? {
 
 fn reach(finding: Finding?) -> Text {
   tested = finding else return "Not tested"
-  warmest = tested.warmest else return "Down to {notebook.scale.show(tested.coldest.temperature)}"
-  "{notebook.scale.number(tested.coldest.temperature)} to {notebook.scale.show(warmest.temperature)}"
+  coldest = tested.coldest else return "All left out"
+  warmest = tested.warmest else return "Down to {notebook.scale.show(coldest.temperature)}"
+  "{notebook.scale.number(coldest.temperature)} to {notebook.scale.show(warmest.temperature)}"
 }

@@ -102,6 +102,11 @@ pub fn blue_follows_red(offsets: [Int]) -> Trial {
   trial_of([thermometer("Red", :middle, red), blue])
 }
 
+// Red is alone on the middle shelf with the steady log, but has the warm spell.
+pub fn warm_wednesday() -> Trial {
+  trial_of([thermometer("Red", :middle, with_warm_spell(steady_log()))])
+}
+
 // The thermometer read this many tenths of a degree in ice water.
 pub fn iced(take fridge: Trial, name: Str, read: Int) -> Trial {
   fridge.add_check(name, checks.in_ice(tenths(read)))

@@ -4,17 +4,19 @@ import fields
 import ./checks { Checks }
 import ./excuses
 import ./findings { Finding }
+import ./stints { Low }
 import ./temperature { Limits, Scale }
 import ./trial { Place }
 import ./verdict { Standing }
 import ./wall_clock { Time, show_day, show_length }
 
-// The margin and the standing are none until there's a range.
+// The margin and the standing are none until there's a range, and the coldest is none if every
+// reading is left out.
 pub data Row {
   place: Place,
   dial: Text,
-  coldest: Int,
-  coldest_at: Time,
+  coldest: Int?,
+  coldest_at: Time?,
   warmest: Int?,
   warmest_at: Time?,
   margin: Int?,
@@ -25,6 +27,8 @@ pub data Row {
   is_cold_only_settling: Bool,
   // The coldest logged reading, if it's too cold and a correction hides it.
   hidden_cold: Int?,
+  // The coldest reading that's left out, if it's too cold.
+  left_out_cold: Low?,
   // When an opening that isn't excused first made it too warm.
   warm_opening_at: Time?,
   // The other settings that look like this one, and at which the shelf was too cold.
@@ -32,19 +36,21 @@ pub data Row {
   thermometers: List<Text>,
 }
 
-pub data ColdDial { dial: Text, hidden_cold: Int? }
+pub data ColdDial { dial: Text, hidden_cold: Int?, left_out_cold: Low? }
 
 pub Row is fields.Fields
 
 spec fn describes(row: Row, finding: Finding, all: [Finding], limits: Limits?) -> Bool {
   (row.place == finding.spot.place and row.dial == finding.spot.dial)
-    and (row.coldest == finding.coldest.temperature and row.warmest == finding.warmest?.temperature)
+    and (row.coldest == finding.coldest?.temperature and row.warmest == finding.warmest?.temperature)
     and row.cycles == finding.cycles.size
     and match limits {
       some(range) => row.margin == verdict.margin(finding, range)
         and row.standing == verdict.standing(finding, all, range)
         and (row.standing != :cold_as_logged
-          or row.hidden_cold == some(Int(finding.coldest_logged)))
+          or (finding.coldest_logged is some(logged) and row.hidden_cold == some(Int(logged))))
+        and (row.standing != :cold_left_out
+          or (finding.coldest_left_out is some(low) and row.left_out_cold == low))
       none => row.margin is none and row.standing is none
     }
 }
@@ -73,7 +79,7 @@ pub fn rows(all: [Finding], limits: Limits?) -> List<Row> {
       finding => limits is not some(range) or verdict.standing(finding, all, range) != :in_range
     )
     .map(finding => row_of(finding, all, limits))
-    .sorted_by(row => (Int(row.standing else :in_range), -(row.margin else 0), -row.coldest))
+    .sorted_by(row => (Int(row.standing else :in_range), -(row.margin else 0), -(row.coldest else 0)))
   ranked.map(finding => row_of(finding, all, limits)) + others
 }
 
@@ -84,8 +90,8 @@ fn row_of(finding: Finding, all: [Finding], limits: Limits?) -> Row {
   Row {
     place: finding.spot.place,
     dial: finding.spot.dial,
-    coldest: finding.coldest.temperature,
-    coldest_at: finding.coldest.at,
+    coldest: finding.coldest?.temperature,
+    coldest_at: finding.coldest?.at,
     warmest: finding.warmest?.temperature,
     warmest_at: finding.warmest?.at,
     margin: if limits is some(range) { verdict.margin(finding, range) } else { none },
@@ -96,6 +102,7 @@ fn row_of(finding: Finding, all: [Finding], limits: Limits?) -> Row {
     is_cold_only_settling: limits is some(range)
       and finding.is_only_below_while_settling(range.lower),
     hidden_cold: if limits is some(range) { finding.hidden_cold(range.lower) } else { none },
+    left_out_cold: if limits is some(range) { finding.left_out_cold(range.lower) } else { none },
     warm_opening_at: if limits is some(range) and standing == :too_warm {
       finding.first_opening_above(range.upper)
     } else {
@@ -109,15 +116,15 @@ fn row_of(finding: Finding, all: [Finding], limits: Limits?) -> Row {
 fn cold_dials(finding: Finding, all: [Finding], limits: Limits) -> List<ColdDial> {
   all
     .filter(other => verdict.rules_out(other, finding, limits))
-    .map(other => ColdDial { dial: other.spot.dial, hidden_cold: other.hidden_cold(limits.lower) })
+    .map(other => ColdDial { dial: other.spot.dial, hidden_cold: other.hidden_cold(limits.lower), left_out_cold: other.left_out_cold(limits.lower) })
 }
 
 // The reasons for a verdict that the row's figures don't show.
 pub fn Row.remarks(self, scale: Scale) -> List<Text> {
-  var remarks = List<Text>()
-  if @hidden_cold is some(logged) { remarks.push("Fell to {scale.show(logged)} as logged") }
+  var remarks = unseen_cold(@hidden_cold, @left_out_cold, scale).map(it => "Fell to {it}")
   for other in @cold_dials {
-    figure = other.hidden_cold.map(logged => " ({scale.show(logged)} as logged)") else ""
+    unseen = unseen_cold(other.hidden_cold, other.left_out_cold, scale)
+    figure = if unseen.is_empty() { "" } else { " ({unseen.join(", ")})" }
     remarks.push("Too cold at dial {other.dial}{figure}")
   }
 
@@ -126,6 +133,13 @@ pub fn Row.remarks(self, scale: Scale) -> List<Text> {
   }
 
   remarks
+}
+
+fn unseen_cold(logged: Int?, left_out: Low?, scale: Scale) -> List<Text> {
+  [
+    logged.map(it => "{scale.show(it)} as logged"),
+    left_out.map(it => "{it.show(scale)} while left out"),
+  ].filter_map(it => it)
 }
 
 pub fn to_csv(all: [Row], checks: Checks, limits: Limits?, scale: Scale) -> Text {

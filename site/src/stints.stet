@@ -5,7 +5,7 @@ import ./checks { Correction }
 import ./cycles
 import ./doors
 import ./statistics
-import ./temperature { Temperature }
+import ./temperature { Scale, Temperature }
 import ./trial { Reading, Spot, Thermometer, Trial }
 import ./wall_clock { Span, Time, hour, minute }
 
@@ -32,6 +32,13 @@ pub type Stint {
 
 // A reading with its thermometer's correction, which may take it past the bounds of a Temperature.
 pub data Corrected { at: Time, temperature: Int }
+
+// The colder of a reading as logged and as corrected. It's only "as logged" if those differ.
+pub data Low { temperature: Int, is_as_logged: Bool }
+
+pub fn Low.show(self, scale: Scale) -> Text {
+  if @is_as_logged { "{scale.show(@temperature)} as logged" } else { scale.show(@temperature) }
+}
 
 // `longest_step` is the most time between two readings that isn't a gap.
 pub data Pattern { spikes: List<Span> = [], cycles: List<Span> = [], longest_step: Int }
@@ -179,6 +186,10 @@ pub fn Stint.corrected(self, reading: Reading) -> Corrected {
   claim result.at == reading.at and result.temperature == reading.temperature + @correction
 
   Corrected { at: reading.at, temperature: reading.temperature + @correction }
+}
+
+pub fn Stint.low(self, reading: Reading) -> Low {
+  Low { temperature: reading.temperature + min(@correction, 0), is_as_logged: @correction > 0 }
 }
 
 // Either as it was logged, or as corrected.

@@ -10,25 +10,29 @@ import ./trial { Spot, Trial }
 pub const fewest_cycles = 20
 
 // A shelf is ruled out if it was too cold at another setting that looks the same, or if it was too
-// cold only as logged.
+// cold only as logged, or only in a stretch that's left out.
 pub table Standing | label: Str {
   in_range         | "In range"
   too_few_cycles   | "Too few cycles"
   too_warm         | "Too warm"
   ruled_out        | "Ruled out"
   cold_as_logged   | "Ruled out"
+  cold_left_out    | "Ruled out"
   too_cold         | "Too cold"
 }
 
 pub fn standing(finding: Finding, all: [Finding], limits: Limits) -> Standing {
   claim (result == :too_cold) == any stint in finding.stints {
-    any reading in stint.readings { reading.temperature + stint.correction < limits.lower }
+    not stint.is_left_out
+      and any reading in stint.readings { reading.temperature + stint.correction < limits.lower }
   }
 
   claim (result == :cold_as_logged)
     == (result != :too_cold and any stint in finding.stints {
-      any reading in stint.readings { reading.temperature < limits.lower }
+      not stint.is_left_out and any reading in stint.readings { reading.temperature < limits.lower }
     })
+
+  claim (result is :too_cold | :cold_as_logged | :cold_left_out) == finding.fell_below(limits.lower)
 
   spec is_clear_elsewhere = every other in all {
     if other.spot.place == finding.spot.place and other.spot.dial != finding.spot.dial {
@@ -38,7 +42,7 @@ pub fn standing(finding: Finding, all: [Finding], limits: Limits) -> Standing {
 
   claim (result == :in_range)
     == (is_clear_elsewhere
-      and finding.coldest_logged >= limits.lower
+      and not finding.fell_below(limits.lower)
       and finding.cycles.size >= 20
       and margin(finding, limits) is some(room)
       and room >= 0)
@@ -51,8 +55,9 @@ pub fn standing(finding: Finding, all: [Finding], limits: Limits) -> Standing {
       }
     })
 
-  if finding.coldest.temperature < limits.lower { return :too_cold }
-  if finding.coldest_logged < limits.lower { return :cold_as_logged }
+  if finding.coldest is some(coldest) and coldest.temperature < limits.lower { return :too_cold }
+  if finding.coldest_logged is some(logged) and logged < limits.lower { return :cold_as_logged }
+  if finding.left_out_cold(limits.lower) is not none { return :cold_left_out }
   if finding.warmest is some(warmest) and warmest.temperature > limits.upper { return :too_warm }
   if all.any(other => rules_out(other, finding, limits)) { return :ruled_out }
   if finding.warmest is none or finding.cycles.size < fewest_cycles { return :too_few_cycles }
@@ -67,11 +72,11 @@ pub fn rules_out(other: Finding, finding: Finding, limits: Limits) -> Bool {
     and are_alike(other.spot.dial, finding.spot.dial)
 }
 
-// Once corrected, every reading is this far above the lower limit, and below the upper too unless
-// it's excused.
+// Once corrected, every reading that isn't left out is this far above the lower limit, and below
+// the upper too unless it's excused.
 spec fn has_room(finding: Finding, limits: Limits, room: Int) -> Bool {
   every stint in finding.stints {
-    every reading in stint.readings {
+    stint.is_left_out or every reading in stint.readings {
       reading.temperature + stint.correction >= limits.lower + room
         and (not excuses.counts(finding.stints, stint, reading)
           or reading.temperature + stint.correction <= limits.upper - room)
@@ -89,7 +94,8 @@ pub fn margin(finding: Finding, limits: Limits) -> Int? {
     every reading in stint.readings { not excuses.counts(finding.stints, stint, reading) }
   }
 
-  min(finding.coldest.temperature - limits.lower, limits.upper - try finding.warmest?.temperature)
+  (coldest, warmest) = (try finding.coldest, try finding.warmest)
+  min(coldest.temperature - limits.lower, limits.upper - warmest.temperature)
 }
 
 // The spots that can be recommended, with the best first. Cold is the greater danger, so of two
@@ -106,14 +112,17 @@ pub fn ranking(all: [Finding], limits: Limits) -> List<Finding> {
   }
 
   suitable = all.filter(finding => standing(finding, all, limits) == :in_range)
-  suitable.sorted_by(finding => (-(margin(finding, limits) else 0), -finding.coldest.temperature))
+  suitable.sorted_by(
+    finding => (-(margin(finding, limits) else 0), -(finding.coldest?.temperature else 0))
+  )
 }
 
 spec fn is_as_good(one: Finding, other: Finding, limits: Limits) -> Bool {
   margin(one, limits) is some(room)
     and margin(other, limits) is some(other_room)
-    and (room > other_room
-      or (room == other_room and one.coldest.temperature >= other.coldest.temperature))
+    and one.coldest is some(low)
+    and other.coldest is some(other_low)
+    and (room > other_room or (room == other_room and low.temperature >= other_low.temperature))
 }
 
 // The harm that must never happen, all the way from what the owner entered to what she's advised.
@@ -140,7 +149,8 @@ pub proof fn advice_rests_on_complete_cycles(trial: Trial, limits: Limits) {
   }
 }
 
-// On that shelf, at that setting or at any that looks like it, and as logged or as corrected.
+// On that shelf, at that setting or at any that looks like it, as logged or as corrected, and
+// whatever is left out.
 spec fn was_never_too_cold(trial: Trial, spot: Spot, limits: Limits) -> Bool {
   every thermometer in trial.thermometers {
     every reading in thermometer.readings {

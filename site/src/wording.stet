@@ -11,8 +11,8 @@ import ./wall_clock { show_length }
 const close_call = degree * 3 / 10
 
 pub fn why_best(best: Finding, limits: Limits, scale: Scale) -> Text {
-  (coldest, warmest) =
-    (best.coldest.temperature, best.warmest?.temperature else panic("it's in range"))
+  coldest = best.coldest?.temperature else panic("it's in range")
+  warmest = best.warmest?.temperature else panic("it's in range")
   "Over {best.cycles.size} complete cycles it never fell below {scale.show(coldest)}. "
     + "Once settled, with the door shut, it never rose above {scale.show(warmest)}. "
     + "Your range is {scale.number(limits.lower)} to {scale.show(limits.upper)}."
@@ -64,6 +64,7 @@ pub fn why_none(all: [Finding], limits: Limits, scale: Scale) -> List<Text> {
   }
 
   if cold_as_logged(all, limits, scale) is some(sentence) { reasons.push(sentence) }
+  if cold_left_out(all, limits, scale) is some(sentence) { reasons.push(sentence) }
   if cold_elsewhere(all, limits) is some(sentence) { reasons.push(sentence) }
 
   too_warm = having(:too_warm, all, limits)
@@ -90,17 +91,29 @@ pub fn cold_warnings(all: [Finding], limits: Limits, scale: Scale) -> List<Text>
   }
 
   if cold_as_logged(all, limits, scale) is some(sentence) { warnings.push(sentence) }
+  if cold_left_out(all, limits, scale) is some(sentence) { warnings.push(sentence) }
   if cold_elsewhere(all, limits) is some(sentence) { warnings.push(sentence) }
   warnings
 }
 
 fn cold_as_logged(all: [Finding], limits: Limits, scale: Scale) -> Text? {
   spots = having(:cold_as_logged, all, limits).map(it => {
-    "{it.spot.place.phrase} at dial {it.spot.dial} ({scale.show(it.coldest_logged)})"
+    logged = it.coldest_logged else panic("that's what ruled it out")
+    "{it.spot.place.phrase} at dial {it.spot.dial} ({scale.show(logged)})"
   })
 
   if spots.is_empty() { return none }
   "Ruled out as too cold as logged, which no correction can clear: {spots.join(", ")}."
+}
+
+fn cold_left_out(all: [Finding], limits: Limits, scale: Scale) -> Text? {
+  spots = having(:cold_left_out, all, limits).map(it => {
+    low = it.coldest_left_out else panic("that's what ruled it out")
+    "{it.spot.place.phrase} at dial {it.spot.dial} ({low.show(scale)})"
+  })
+
+  if spots.is_empty() { return none }
+  "Ruled out as too cold during a stretch, which leaving it out can't clear: {spots.join(", ")}."
 }
 
 fn cold_elsewhere(all: [Finding], limits: Limits) -> Text? {

@@ -1,0 +1,112 @@
+// What the page makes of a trial that has stretches left out.
+import test_tabs { BrowserTab, css }
+import ./helpers {
+  at, headline, iced, leaving_out, open_with, steady_log, steady_plus, thermometer, trial_of,
+  warm_wednesday, wednesday, with_warm_spell,
+}
+import ./trial { Trial }
+import ./notes
+
+with test_tabs
+
+const none_passed = "No shelf has passed the trial"
+
+fn rows(tab: BrowserTab) -> List<Text> { tab.texts(css("tbody tr")) }
+
+fn without_spell(fridge: Trial) -> Trial { leaving_out(fridge, wednesday(10), wednesday(14)) }
+
+test "warmth in the three hours of readings after a stretch is settling" {
+  expect rows(open_with(leaving_out(warm_wednesday(), wednesday(10), wednesday(11))))
+    == ["Middle shelf 3 4.2 °C 5.8 °C 1.2 °C 118 – In range"]
+
+  // Now 14:00 has settled, and the fall from it makes a low point of 14:05.
+  expect rows(open_with(leaving_out(warm_wednesday(), wednesday(10), wednesday(10, 55))))
+    == ["Middle shelf 3 4.2 °C 9.0 °C −2.0 °C 119 – Too warm"]
+}
+
+// Red has the warm spell, and reads this many tenths at noon, in the middle of it.
+fn dipped_to(dip: Int) -> Trial {
+  var values = with_warm_spell(steady_log())
+  values[wednesday(12) / 5] = dip
+  trial_of([thermometer("Red", :middle, values)])
+}
+
+test "a left-out reading that's at the lower limit is no part of the figures" {
+  expect rows(open_with(without_spell(dipped_to(30))))
+    == ["Middle shelf 3 4.2 °C 5.8 °C 1.2 °C 116 – In range"]
+}
+
+test "one that's below it is no part of them either, but still rules its shelf out" {
+  var fridge = without_spell(dipped_to(29))
+  why = "Ruled out as too cold during a stretch, which leaving it out can't clear: "
+    + "the middle shelf at dial 3 (2.9 °C)."
+  tab = open_with(fridge)
+  expect rows(tab)
+    == ["Middle shelf 3 4.2 °C 5.8 °C 1.2 °C 116 – Ruled out Fell to 2.9 °C while left out"]
+  expect headline(tab) == none_passed and tab.texts(css(".reason")) == [why]
+
+  fridge.add_thermometer(thermometer("Blue", :top, steady_plus(7)))
+  beside = open_with(fridge)
+  expect headline(beside) == "Top shelf at dial 3" and beside.texts(css(".aside")).has(why)
+}
+
+test "that goes for it as logged, and as corrected" {
+  (dip, read, figure) = each((29, -3, "2.9 °C as logged"), (32, 3, "2.9 °C"))
+  tab = open_with(without_spell(iced(dipped_to(dip), "Red", read)))
+  expect headline(tab) == none_passed
+  expect tab.texts(css("tbody td:last-child")) == ["Ruled out Fell to {figure} while left out"]
+}
+
+test "the number of cold readings doesn't include it, and it wasn't settling" {
+  var fridge = without_spell(dipped_to(20))
+  fridge.add_readings("Red", helpers.series([29]))
+  expect rows(open_with(fridge)) == [
+    "Middle shelf 3 2.9 °C 5.8 °C −0.1 °C 116 – Too cold: 1 reading Fell to 2.0 °C while left out",
+  ]
+}
+
+test "cold rules out a setting that looks the same, even if all of its own readings are left out" {
+  var fridge = without_spell(dipped_to(29))
+  fridge.dial.add(at(wednesday(11)), "three")
+  fridge.dial.add(at(wednesday(13)), "3")
+  tab = open_with(fridge)
+  expect headline(tab) == none_passed and tab.count(css(".alike")) == 1
+  expect rows(tab) == [
+    "Middle shelf 3 4.2 °C 5.8 °C 1.2 °C 116 – Ruled out Too cold at dial three (2.9 °C while left out)",
+    "Middle shelf three – – – 0 – Ruled out Fell to 2.9 °C while left out",
+  ]
+  expect tab.texts(css(".shelf .reach")).has("All left out")
+}
+
+test "cold doesn't count if the thermometer was noted as outside the fridge within the stretch" {
+  var fridge = without_spell(dipped_to(0))
+  for (hours, place) in [(11, trial.Place.outside), (13, trial.Place.middle)] {
+    expect notes.add(edit fridge, notes.Note {
+      at: at(wednesday(hours)),
+      deed: :moved("Red", place),
+    })
+  }
+
+  expect rows(open_with(fridge)) == ["Middle shelf 3 4.2 °C 5.8 °C 1.2 °C 116 – In range"]
+}
+
+test "a door opening in a stretch isn't counted, and doesn't use up the day's three hours" {
+  var values = steady_log()
+  for hours in [4, 10] { values[wednesday(hours) / 5..][..17].fill(110) }
+  values[wednesday(20) / 5] = 120
+  fridge = trial_of([thermometer("Red", :middle, values)])
+  before = open_with(fridge)
+  expect headline(before) == none_passed and before.has_text(css(".totals"), "3 door openings")
+
+  tab = open_with(leaving_out(fridge, wednesday(20), wednesday(20)))
+  expect tab.texts(css(".totals")) == ["2,016 readings over 7 days, with 2 door openings."]
+  expect tab.texts(css(".figures dd")) == ["1.2 °C", "1.2 °C", "11.0 °C"]
+}
+
+test "the typical cycle is of the cycles outside a stretch" {
+  fridge =
+    trial_of([thermometer("Red", :middle, steady_plus(7)[..5 * 288] + steady_log()[5 * 288..])])
+  expect open_with(fridge).texts(css(".key")) == ["Middle shelf 4.9 to 6.5 °C in 1 h 20 min"]
+  expect open_with(leaving_out(fridge, 0, 5 * 1440 - 1)).texts(css(".key"))
+    == ["Middle shelf 4.2 to 5.8 °C in 1 h 20 min"]
+}
