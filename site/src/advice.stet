@@ -23,6 +23,12 @@ pub view Advice() {
       }
       some(limits) => <Recommendation best={notebook.ranking[0]} limits={limits}/>
     }
+    if notebook.left_out_count > 0 {
+      <p class="aside">
+        <Icon name={icons.scissors}/>
+        "{notebook.left_out_count.with_noun("reading is", "readings are")} left out."
+      </p>
+    }
     for (one, other) in look_alikes.pairs(notebook.dials) key other {
       <p class="alert warning alike">
         "Dial {one} and dial {other} are judged separately. They look alike, so a shelf that was too "

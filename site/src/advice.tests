@@ -47,6 +47,7 @@ test "with no shelf to recommend, the page says why" {
   expect reasons[1..] == [
     "Fell below 3.0 °C: the bottom shelf at dial 3.",
     "Rose above 7.0 °C with the door shut: the top shelf at dial 3.",
+    helpers.can_leave_out,
   ]
 }
 

@@ -53,7 +53,7 @@ test "the download has the same figures, and the range" {
   text = tab.downloads()[0].text()
   expect text.lines().size == 7
   expect text.lines()[1]
-    == "Middle shelf,3,In range,24,1.2 °C,4.2 °C,5.4 °C,8.7 °C,3.0 °C,7.0 °C,B: not checked"
+    == "Middle shelf,3,In range,24,1.2 °C,4.2 °C,5.4 °C,8.7 °C,3.0 °C,7.0 °C,B: not checked,0"
 }
 
 test "the download lists every spot in the table's order, under the right headings" {
@@ -62,13 +62,13 @@ test "the download lists every spot in the table's order, under the right headin
   tab.click("Download for your vet")
   expect csv.rows(tab.downloads()[0].text(), ',').map(cells => cells.join("|")) == [
     "Shelf|Dial|Verdict|Complete cycles|Margin|Coldest|Warmest|Door spike|Lower limit|Upper limit"
-      + "|Thermometers and corrections",
-    "Middle shelf|3|In range|24|2.16 °F|39.56 °F|41.72 °F|47.66 °F|37.4 °F|44.6 °F|B: not checked",
-    "Top shelf|4|In range|22|1.62 °F|39.02 °F|41.18 °F||37.4 °F|44.6 °F|A: not checked",
-    "Top shelf|3|In range|24|0.72 °F|41.72 °F|43.88 °F|49.82 °F|37.4 °F|44.6 °F|A: not checked",
-    "Bottom shelf|3|Too cold|24|−0.18 °F|37.22 °F|39.92 °F|45.86 °F|37.4 °F|44.6 °F|C: not checked",
-    "Middle shelf|4|Too cold|22|−0.54 °F|36.86 °F|39.02 °F||37.4 °F|44.6 °F|B: not checked",
-    "Bottom shelf|4|Too cold|22|−2.34 °F|35.06 °F|37.22 °F||37.4 °F|44.6 °F|C: not checked",
+      + "|Thermometers and corrections|Left out",
+    "Middle shelf|3|In range|24|2.16 °F|39.56 °F|41.72 °F|47.66 °F|37.4 °F|44.6 °F|B: not checked|0",
+    "Top shelf|4|In range|22|1.62 °F|39.02 °F|41.18 °F||37.4 °F|44.6 °F|A: not checked|0",
+    "Top shelf|3|In range|24|0.72 °F|41.72 °F|43.88 °F|49.82 °F|37.4 °F|44.6 °F|A: not checked|0",
+    "Bottom shelf|3|Too cold|24|−0.18 °F|37.22 °F|39.92 °F|45.86 °F|37.4 °F|44.6 °F|C: not checked|0",
+    "Middle shelf|4|Too cold|22|−0.54 °F|36.86 °F|39.02 °F||37.4 °F|44.6 °F|B: not checked|0",
+    "Bottom shelf|4|Too cold|22|−2.34 °F|35.06 °F|37.22 °F||37.4 °F|44.6 °F|C: not checked|0",
   ]
 }
 
@@ -102,6 +102,7 @@ test "an hour of warmth in every six isn't excused as the door" {
   expect tab.texts(css(".reason")) == [
     "Rose above 7.0 °C on a day with over 3 h of door openings or defrosts: "
       + "the middle shelf at dial 3.",
+    helpers.can_leave_out,
   ]
 
   tab.click("Download for your vet")
@@ -202,8 +203,8 @@ test "the download gives each row's thermometers once, with their corrections" {
   tab = open_with(fridge)
   tab.click("Download for your vet")
   expect tab.downloads()[0].text().lines()[1..] == [
-    "Top shelf,3,In range,123,0.5 °C,4.9 °C,6.5 °C,,3.0 °C,7.0 °C,Red: not checked",
-    "Bottom shelf,3,Too cold,123,−0.1 °C,2.9 °C,4.5 °C,,3.0 °C,7.0 °C,Blue: −0.7 °C",
+    "Top shelf,3,In range,123,0.5 °C,4.9 °C,6.5 °C,,3.0 °C,7.0 °C,Red: not checked,0",
+    "Bottom shelf,3,Too cold,123,−0.1 °C,2.9 °C,4.5 °C,,3.0 °C,7.0 °C,Blue: −0.7 °C,0",
   ]
 
   var green = thermometer("Green", :top, steady_log())

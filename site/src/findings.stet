@@ -124,6 +124,10 @@ pub fn stints_of(trial: Trial) -> List<Stint> {
   trial.thermometers.flat_map(thermometer => stints.split(trial, thermometer))
 }
 
+pub fn count_left_out(all: [Stint]) -> Int {
+  all.sum(stint => if stint.is_left_out { stint.readings.size } else { 0 })
+}
+
 // One finding for each spot in the fridge that has readings.
 pub fn gather(all: [Stint]) -> List<Finding> {
   claim every stint in all {

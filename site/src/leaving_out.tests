@@ -1,4 +1,5 @@
 // What the page makes of a trial that has stretches left out.
+import csv
 import test_tabs { BrowserTab, css }
 import ./helpers {
   at, headline, iced, leaving_out, open_with, steady_log, steady_plus, thermometer, trial_of,
@@ -12,6 +13,19 @@ with test_tabs
 const none_passed = "No shelf has passed the trial"
 
 fn rows(tab: BrowserTab) -> List<Text> { tab.texts(css("tbody tr")) }
+
+// What the advice says of how many readings are left out.
+fn counts(tab: BrowserTab) -> List<Text> {
+  tab.texts(css(".aside")).filter(it => it.ends_with(" left out."))
+}
+
+fn last_column(tab: BrowserTab) -> List<Text> {
+  tab.click("Download for your vet")
+  file = tab.downloads().last() else panic("there's a download")
+  lines = csv.rows(file.text(), ',')
+  expect lines[0].last() == "Left out"
+  lines[1..].map(cells => cells[cells.size - 1])
+}
 
 fn without_spell(fridge: Trial) -> Trial { leaving_out(fridge, wednesday(10), wednesday(14)) }
 
@@ -109,4 +123,48 @@ test "the typical cycle is of the cycles outside a stretch" {
   expect open_with(fridge).texts(css(".key")) == ["Middle shelf 4.9 to 6.5 °C in 1 h 20 min"]
   expect open_with(leaving_out(fridge, 0, 5 * 1440 - 1)).texts(css(".key"))
     == ["Middle shelf 4.2 to 5.8 °C in 1 h 20 min"]
+}
+
+test "a reading that's in two stretches is counted once" {
+  first = leaving_out(warm_wednesday(), wednesday(10), wednesday(13))
+  tab = open_with(leaving_out(first, wednesday(12), wednesday(14)))
+  expect rows(tab) == ["Middle shelf 3 4.2 °C 5.8 °C 1.2 °C 116 – In range"]
+  expect counts(tab) == ["49 readings are left out."] and last_column(tab) == ["49"]
+}
+
+test "a turn that's noted within a stretch still applies" {
+  var fridge = without_spell(warm_wednesday())
+  fridge.dial.add(at(wednesday(12)), "4")
+  tab = open_with(fridge)
+  expect rows(tab) == [
+    "Middle shelf 3 4.2 °C 5.8 °C 1.2 °C 40 – In range",
+    "Middle shelf 4 4.2 °C 5.8 °C 1.2 °C 76 – In range",
+  ]
+  expect last_column(tab) == ["24", "25"]
+}
+
+test "with most of the trial left out, or all of it, there's no recommendation" {
+  (days, figures, cycles, count) =
+    each((6, "4.2 °C 5.8 °C 1.2 °C", 15, "1,728"), (7, "– – –", 0, "2,016"))
+  tab = open_with(leaving_out(warm_wednesday(), 0, days * 1440 - 1))
+  expect headline(tab) == none_passed
+  expect rows(tab) == ["Middle shelf 3 {figures} {cycles} – Too few cycles"]
+  expect counts(tab) == ["{count} readings are left out."]
+  expect tab.texts(css(".reason")) == [
+    "Too few complete cycles: the nearest is the middle shelf at dial 3, with {cycles} of the 20 "
+      + "needed. Keep logging, with a reading every five minutes or less.",
+  ]
+}
+
+test "the advice gives no number for a stretch that has no reading" {
+  expect counts(open_with(leaving_out(warm_wednesday(), 1, 4))) == []
+  expect counts(open_with(leaving_out(warm_wednesday(), 1, 5))) == ["1 reading is left out."]
+}
+
+test "its number is of every thermometer, wherever it was, even before there's a range" {
+  var fridge = without_spell(warm_wednesday())
+  fridge.add_thermometer(thermometer("Room", :outside, steady_plus(150)))
+  fridge.limits = none
+  tab = open_with(fridge)
+  expect counts(tab) == ["98 readings are left out."] and last_column(tab) == ["49"]
 }

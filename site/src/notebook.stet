@@ -32,6 +32,7 @@ pub live advised = @ranking.first()?.spot
 pub live diary = notes.in_order(@current)
 pub live span = @current.span() else wall_clock.Span { from: 0, to: 0 }
 pub live reading_count = @current.reading_count()
+pub live left_out_count = findings.count_left_out(@stints)
 pub live openings = doors.merged(@stints.flat_map(stint => stint.pattern.spikes))
 
 // The settings that have readings, in the order that they were first tried.

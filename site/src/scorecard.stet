@@ -34,6 +34,7 @@ pub data Row {
   // The other settings that look like this one, and at which the shelf was too cold.
   cold_dials: List<ColdDial>,
   thermometers: List<Text>,
+  left_out: Int,
 }
 
 pub data ColdDial { dial: Text, hidden_cold: Int?, left_out_cold: Low? }
@@ -44,6 +45,7 @@ spec fn describes(row: Row, finding: Finding, all: [Finding], limits: Limits?) -
   (row.place == finding.spot.place and row.dial == finding.spot.dial)
     and (row.coldest == finding.coldest?.temperature and row.warmest == finding.warmest?.temperature)
     and row.cycles == finding.cycles.size
+    and row.left_out == finding.stints.sum(it => if it.is_left_out { it.readings.size } else { 0 })
     and match limits {
       some(range) => row.margin == verdict.margin(finding, range)
         and row.standing == verdict.standing(finding, all, range)
@@ -110,6 +112,7 @@ fn row_of(finding: Finding, all: [Finding], limits: Limits?) -> Row {
     },
     cold_dials: limits.map(range => cold_dials(finding, all, range)) else [],
     thermometers: finding.thermometers(),
+    left_out: findings.count_left_out(finding.stints),
   }
 }
 
@@ -146,7 +149,7 @@ pub fn to_csv(all: [Row], checks: Checks, limits: Limits?, scale: Scale) -> Text
   var out = csv.Writer.for_people(',')
   out.write_row([
     "Shelf", "Dial", "Verdict", "Complete cycles", "Margin", "Coldest", "Warmest", "Door spike",
-    "Lower limit", "Upper limit", "Thermometers and corrections",
+    "Lower limit", "Upper limit", "Thermometers and corrections", "Left out",
   ])
   for row in all {
     out.write_cell(row.place.label)
@@ -157,6 +160,7 @@ pub fn to_csv(all: [Row], checks: Checks, limits: Limits?, scale: Scale) -> Text
     figures: List<Int?> = [row.coldest, row.warmest, row.door_peak, limits?.lower, limits?.upper]
     for figure in figures { out.write_cell(figure.map(it => scale.show(it)) else "") }
     out.write_cell(row.thermometers.map(name => with_correction(name, checks, scale)).join("; "))
+    out.write_cell("{row.left_out}")
     out.end_row()
   }
 

@@ -80,6 +80,13 @@ pub fn why_none(all: [Finding], limits: Limits, scale: Scale) -> List<Text> {
     )
   }
 
+  if not too_warm.is_empty() {
+    reasons.push(
+      "If that was a power cut, cleaning or a logger left on the table, you can leave out a stretch "
+        + "of readings in your notes."
+    )
+  }
+
   reasons
 }
 
