@@ -88,7 +88,7 @@ view Notices() {
     <p class="alert warning sample">
       "This is a made-up sample, range and all. Explore it, then paste your own readings to replace it."
     </p>
-  } else if notebook.diary.is_empty() {
+  } else if notebook.diary.all(note => note.deed is :left_out(_)) {
     <p class="alert warning reminder">
       <span>
         "Did you move a thermometer or turn the dial? "

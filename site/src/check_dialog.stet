@@ -93,7 +93,8 @@ view SideBySideForm(name: Str, on.close) {
     <p>
       "Leave the two together on one shelf, at one setting, and note any move that brought them "
       "there. They need {show_length(stints.settling_time)} to settle, and then at least "
-      "{show_length(side_by_side.shortest_span)} more."
+      "{show_length(side_by_side.shortest_span)} more. A stretch that's left out is skipped, "
+      "and they have to settle again after it."
     </p>
     <label>
       "The other thermometer"

@@ -1,4 +1,4 @@
-// The owner's notes of when she moved a thermometer or turned the dial.
+// The owner's notes of when she moved a thermometer or turned the dial, and of what to leave out.
 import icons { Icon }
 import widgets/toasts
 import ./notebook
@@ -30,29 +30,38 @@ action remove(note: Note) {
 pub view Diary() {
   <section id="diary" class="card stack" tabindex="-1">
     <hgroup>
-      <h2>"Moves and turns"</h2>
-      <p>"Each note splits the readings, so that shelves and settings are never mixed."</p>
+      <h2>"Moves, turns and stretches"</h2>
+      <p>"Each move or turn splits the readings, so that shelves and settings are never mixed."</p>
     </hgroup>
     if notebook.diary.is_empty() {
       <p class="muted">"No notes yet, so everything is taken to have stayed as it started."</p>
     } else {
       <ul class="list">
-        for note in notebook.diary key "{note.at} {note.deed.describe()}" { <Entry note={note}/> }
+        for note in notebook.diary key note { <Entry note={note}/> }
       </ul>
     }
     <NoteForm key={notebook.current.thermometers.map(it => it.name).join("\n")}/>
+    <StretchForm key={notebook.is_sample}/>
   </section>
 }
 
+fn icon_of(deed: Deed) -> icons.Drawing {
+  match deed {
+    :turned(_) => icons.circle_gauge
+    :moved(_, _) => icons.thermometer
+    :left_out(_) => icons.scissors
+  }
+}
+
 view Entry(note: Note) {
-  when = wall_clock.show(note.at)
+  (when, span) = (note.when(), note.span())
 
   <li>
-    <Icon name={if note.deed is :turned(_) { icons.circle_gauge } else { icons.thermometer }}/>
+    <Icon name={icon_of(note.deed)}/>
     <div class="note">
       "{note.deed.describe()} "
       <small>
-        if notebook.span.has(note.at) {
+        if notebook.span.from <= span.to and span.from <= notebook.span.to {
           <button class="link" on.click={viewing.scroll_to(note.at)}>{when}</button>
         } else {
           side = if note.at < notebook.span.from { "before the first" } else { "after the last" }
@@ -121,6 +130,37 @@ view NoteForm() {
       <small class="muted">
         "Go by your loggers' clock, which may be in UTC. "
         "If one went on logging in the room, note it as moved outside the fridge."
+      </small>
+    </div>
+    if @problem is some(problem) { <p class="danger last" role="alert">{problem}</p> }
+  </form>
+}
+
+view StretchForm() {
+  var from = ""
+  var to = ""
+  var problem: Text? = none
+
+  // Returns what's wrong, if anything is.
+  fn try_to_add() -> Text? {
+    start = wall_clock.parse(@from) else return "Say when the stretch started."
+    end = wall_clock.parse(@to) else return "Say when the stretch ended."
+    if not notebook.add_note(Note { at: start, deed: :left_out(end) }) {
+      return "The end is before the start."
+    }
+
+    (@from, @to) = ("", "")
+    none
+  }
+
+  <form aria-label="Leave out a stretch" on.submit={@problem = try_to_add()}>
+    <label>"Leave out from" <input type="datetime-local" value={edit @from}/></label>
+    <label>"Leave out to" <input type="datetime-local" value={edit @to}/></label>
+    <div class="row last">
+      <button>"Leave out this stretch"</button>
+      <small class="muted">
+        "For a power cut, cleaning, or loggers left on the table. It covers every thermometer, and "
+        "both minutes. A reading that's too cold still rules its shelf out."
       </small>
     </div>
     if @problem is some(problem) { <p class="danger last" role="alert">{problem}</p> }

@@ -137,6 +137,13 @@ pub fn check_in_ice(tab: BrowserTab, name: Str, typed: Str) {
   tab.click("Add this check")
 }
 
+// From one minute of the week to another.
+pub fn leave_out(tab: BrowserTab, from: Int, to: Int) {
+  tab.type("Leave out from", wall_clock.field_text(at(from)))
+  tab.type("Leave out to", wall_clock.field_text(at(to)))
+  tab.click("Leave out this stretch")
+}
+
 pub fn checks_shown(tab: BrowserTab) -> List<Text> { tab.texts(css(".check")) }
 
 // Each line begins with a time, and is dated 2 November.

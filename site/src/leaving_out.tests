@@ -2,11 +2,12 @@
 import csv
 import test_tabs { BrowserTab, css }
 import ./helpers {
-  at, headline, iced, leaving_out, open_with, steady_log, steady_plus, thermometer, trial_of,
-  warm_wednesday, wednesday, with_warm_spell,
+  at, headline, iced, leave_out, leaving_out, open_with, steady_log, steady_plus, thermometer,
+  trial_of, warm_wednesday, wednesday, with_warm_spell,
 }
 import ./trial { Trial }
 import ./notes
+import ./wall_clock
 
 with test_tabs
 
@@ -28,6 +29,91 @@ fn last_column(tab: BrowserTab) -> List<Text> {
 }
 
 fn without_spell(fridge: Trial) -> Trial { leaving_out(fridge, wednesday(10), wednesday(14)) }
+
+test "leaving out the loggers' time on the table clears both shelves, and that's saved" {
+  on_table = List.filled(9, 200)
+  tab = open_with(trial_of([
+    thermometer("Red", :middle, steady_log()[..2007] + on_table),
+    thermometer("Blue", :top, steady_plus(7)[..2007] + on_table),
+  ]))
+  expect tab.texts(css("tbody .badge")) == ["Too warm", "Too warm"]
+  expect tab.texts(css(".reason")).last() == helpers.can_leave_out
+
+  leave_out(tab, 7 * 1440 - 45, 7 * 1440 - 5)
+  if each(false, true) { tab.reload() }
+  expect headline(tab) == "Middle shelf at dial 3"
+  expect tab.has_text(
+    css(".aside"),
+    "Next best is the top shelf at dial 3, with a margin of 0.5 °C.",
+  )
+  expect rows(tab) == [
+    "Middle shelf 3 4.2 °C 5.8 °C 1.2 °C 122 – In range",
+    "Top shelf 3 4.9 °C 6.5 °C 0.5 °C 122 – In range",
+  ]
+  expect counts(tab) == ["18 readings are left out."] and last_column(tab) == ["9", "9"]
+  expect tab.texts(css(".note")) == ["Left out a stretch Sun 8 Nov, 23:15 to Sun 8 Nov, 23:55"]
+}
+
+test "removing a stretch puts the whole page back as it was, and Undo brings the stretch back" {
+  tab = open_with(warm_wednesday())
+  (page, saved) = (tab.texts(css("main > :is(section, .notes)")), tab.stored(:local, "trial"))
+  expect rows(tab) == ["Middle shelf 3 4.2 °C 9.0 °C −2.0 °C 120 – Too warm"]
+
+  leave_out(tab, wednesday(10), wednesday(14))
+  expect headline(tab) == "Middle shelf at dial 3" and counts(tab) == ["49 readings are left out."]
+  expect rows(tab) == ["Middle shelf 3 4.2 °C 5.8 °C 1.2 °C 116 – In range"]
+
+  tab.click("Remove: Left out a stretch, Wed 4 Nov, 10:00 to Wed 4 Nov, 14:00")
+  expect tab.texts(css("main > :is(section, .notes)")) == page
+  expect tab.stored(:local, "trial") == saved and last_column(tab) == ["0"]
+
+  tab.click("Undo")
+  expect rows(tab) == ["Middle shelf 3 4.2 °C 5.8 °C 1.2 °C 116 – In range"]
+  expect last_column(tab) == ["49"]
+}
+
+fn paste_more(tab: BrowserTab, lines: [Text]) {
+  tab.click("Paste readings")
+  tab.paste("Readings", "Time,New\n{lines.join("\n")}")
+  tab.type("Where New started", "More readings from Red")
+  tab.click("Add these readings")
+}
+
+test "a stretch covers readings that are pasted later, to the end of its last minute" {
+  fridge = without_spell(warm_wednesday())
+  tab = open_with(fridge)
+  before = rows(tab)
+  paste_more(tab, fridge.thermometers[0].readings.map(it => {
+    "{wall_clock.field_text(it.at)},{fridge.scale.number(it.temperature)}"
+  }))
+
+  expect tab.count(css("dialog[open]")) == 0 and tab.has_text(css(".totals"), "2,016 readings")
+  expect counts(tab) == ["49 readings are left out."]
+
+  paste_more(tab, ["2026-11-04 14:00:30,15.0"])
+  expect rows(tab) == before and counts(tab) == ["50 readings are left out."]
+}
+
+test "a new side-by-side check skips a stretch, and one that's already made stays as it is" {
+  (is_check_first, correction, margin) =
+    each((false, "−0.4 °C", "1.2 °C"), (true, "−1.0 °C", "0.6 °C"))
+  tab = open_with(trial_of([
+    thermometer("Red", :middle, steady_log()),
+    thermometer("Blue", :middle, with_warm_spell(steady_plus(4))),
+  ]))
+  if not is_check_first { leave_out(tab, wednesday(10), wednesday(14)) }
+  tab.click("Check Blue")
+  tab.click("Side by side")
+  tab.type("The other thermometer", "Red")
+  tab.type("Together from", "2026-11-04T00:00")
+  tab.type("Together to", "2026-11-04T23:59")
+  tab.click("Add this check")
+  if is_check_first { leave_out(tab, wednesday(10), wednesday(14)) }
+  expect tab.texts(css(".check b")) == [correction] and tab.texts(css("tbody b")) == [margin]
+
+  tab.click("Remove: Left out a stretch, Wed 4 Nov, 10:00 to Wed 4 Nov, 14:00")
+  expect tab.texts(css(".check b")) == [correction]
+}
 
 test "warmth in the three hours of readings after a stretch is settling" {
   expect rows(open_with(leaving_out(warm_wednesday(), wednesday(10), wednesday(11))))

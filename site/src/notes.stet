@@ -2,7 +2,7 @@
 import ./history { Change }
 import ./stretches { Stretch }
 import ./trial { Place, Trial, differs_only_in }
-import ./wall_clock { Time }
+import ./wall_clock { Span, Time }
 
 pub type Deed = turned(dial: Text) | moved(thermometer: Text, to: Place) | left_out(to: Time)
 pub data Note { at: Time, deed: Deed }
@@ -14,6 +14,16 @@ pub fn Deed.describe(self) -> Text {
     :moved(name, place) => "Moved {name} to {place.phrase}"
     :left_out(_) => "Left out a stretch"
   }
+}
+
+// A move or a turn takes no time.
+pub fn Note.span(self) -> Span {
+  if @deed is :left_out(to) { Stretch { from: @at, to }.span() } else { Span { from: @at, to: @at } }
+}
+
+pub fn Note.when(self) -> Text {
+  start = wall_clock.show(@at)
+  if @deed is :left_out(to) { "{start} to {wall_clock.show(to)}" } else { start }
 }
 
 spec fn is_noted(fridge: Trial, note: Note) -> Bool {
