@@ -11,6 +11,7 @@
   --cold-soft: light-dark(#dfeaff, #1c2a45);
   --door-shade: light-dark(#f0913a55, #f0913a48);
   --settling-shade: light-dark(#00000016, #ffffff1c);
+  --left-out-shade: light-dark(#00000033, #ffffff3a);
   --warm: light-dark(#b9480b, #ffa268);
 }
 
@@ -56,7 +57,7 @@ section form button:hover { background: var(--accent) }
 [data-place="bottom"] { --place: light-dark(#6b52c4, #ad9bf5) }
 [data-place="drawer"] { --place: light-dark(#2f7fae, #70bde8) }
 [data-place="door"] { --place: light-dark(#c0447c, #f28bb8) }
-[data-place="outside"] { --place: var(--muted-foreground) }
+[data-place="outside"], [data-place="left-out"] { --place: var(--muted-foreground) }
 
 .place { white-space: nowrap }
 

@@ -26,6 +26,7 @@ h3 { flex: none; max-width: 40%; overflow: hidden; text-overflow: ellipsis }
 .pointer { stroke: var(--foreground); opacity: 0.6 }
 .spikes { fill: var(--door-shade) }
 .settling { fill: var(--settling-shade) }
+.left-out { fill: var(--left-out-shade) }
 
 .readout { overflow: hidden; font-variant-numeric: tabular-nums; text-overflow: ellipsis; text-wrap: nowrap }
 .readout b { margin-right: 0.3rem; color: var(--foreground) }

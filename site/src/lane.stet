@@ -17,18 +17,23 @@ pub view Lane(name: Str, frame: Frame) {
     </div>
     <div class="strip">
       for i, stint in @own key i {
-        <Stretch axis={frame.across} span={stint.span()} data-place={stint.spot.place.name}>
+        <Stretch axis={frame.across} span={stint.span()} data-place={color_of(stint)}>
           {stint.spot.label()}
         </Stretch>
       }
     </div>
     <Chart class="readings" frame={frame} label="Readings from {name}" most_ticks={6}>
+      <path class="left-out" d={frame.boxes(notebook.current.stretches.all.map(it => it.span()))}/>
       for i, stint in @own key i { <Marks stint={stint} frame={frame}/> }
       if viewing.pointed is some(at) {
         <line class="pointer" x1={frame.x(at)} x2={frame.x(at)} y2="100"/>
       }
     </Chart>
   </div>
+}
+
+fn color_of(stint: Stint) -> Text {
+  if stint.is_left_out { "left-out" } else { stint.spot.place.name }
 }
 
 view Stretch(axis: Axis, span: Span, children: view(), ...div) {
@@ -45,8 +50,8 @@ view Marks(stint: Stint, frame: Frame) {
   )
   live corrected = frame.raised_by(stint.correction)
 
-  <g data-place={stint.spot.place.name}>
-    if @is_inside {
+  <g data-place={color_of(stint)}>
+    if @is_inside and not stint.is_left_out {
       <path class="settling" d={frame.boxes([stint.settling()])}/>
     }
     <path class="spikes" d={frame.boxes(stint.pattern.spikes)}/>

@@ -11,7 +11,8 @@ pub view Method() {
     <div class="columns method">
       <Rule title="One cold reading is enough">
         "A shelf that fell below your lower limit even once is ruled out at that setting, and at any "
-        "that looks like it. Every reading counts for this, even one taken just after a move or a turn."
+        "that looks like it. Every reading counts for this, even one taken just after a move or a turn, "
+        "or one that's left out."
       </Rule>
       <Rule title="It takes {verdict.fewest_cycles} complete cycles">
         "A cycle runs from one low point to the next, with no gap or door opening in it. "
@@ -28,6 +29,10 @@ pub view Method() {
         "figures, the margin and your upper limit go by corrected readings, and the cycles stay as "
         "they were. But a reading that's below your lower limit rules its shelf out either as "
         "logged or as corrected, so a mistyped sign can't hide it."
+      </Rule>
+      <Rule title="A stretch can be left out">
+        "Its readings are kept, but don't count toward the figures, the door openings or the cycles. "
+        "The first {show_length(stints.settling_time)} of readings after it are left to settle."
       </Rule>
     </div>
   </section>

@@ -17,5 +17,6 @@
 .for-range::before { border-block: 1px dashed var(--warm); border-bottom-color: var(--cold); background: var(--in-range) }
 .for-door::before { background: var(--door-shade) }
 .for-settling::before { background: var(--settling-shade) }
+.for-left-out::before { background: var(--left-out-shade) }
 .legend .for-cycle::before { height: 0.4rem; background: var(--muted-foreground) }
 .legend .for-cold::before { width: 0.5rem; height: 0.5rem; border-radius: 50%; background: var(--cold) }

@@ -53,10 +53,11 @@ view Totals() {
 }
 
 // What the chart has to have room for. A thermometer that's in the room, or still cooling down from
-// it, runs off the top, where it would otherwise flatten the cycles.
+// it, runs off the top, where it would otherwise flatten the cycles. Left-out readings never
+// settle, so they're all in sight, and she can see what she has left out.
 fn extremes(stint: Stint) -> List<Int> {
   if stint.spot.place == :outside { return [] }
-  settled = stint.readings.filter(it => it.at >= stint.settling().to)
+  settled = stint.readings.filter(it => stint.is_left_out or it.at >= stint.settling().to)
   [
     stint.readings.map(it => stint.corrected(it).temperature).min(),
     settled.map(it => stint.corrected(it).temperature).max(),
@@ -69,6 +70,7 @@ view Legend() {
     <li class="for-cycle">"Complete cycle"</li>
     <li class="for-door">"Door opening"</li>
     <li class="for-settling">"Settling after a change"</li>
+    if not notebook.current.stretches.all.is_empty() { <li class="for-left-out">"Left out"</li> }
     <li class="for-cold">
       "Below your lower limit"
       if notebook.stints.any(stint => stint.correction != 0) { ", as logged or as corrected" }

@@ -1,5 +1,5 @@
 import test_tabs { css }
-import ./helpers { iced, open_with, thermometer, three_shelves, trial_of }
+import ./helpers { iced, leaving_out, open_with, thermometer, three_shelves, trial_of, wednesday }
 
 with test_tabs
 
@@ -65,4 +65,35 @@ test "the readout gives a corrected reading as it was logged too" {
     "4.2 °C Mon 2 Nov, 20:30 · 1 h cycle",
     "2.2 °C (logged 2.9 °C) Mon 2 Nov, 20:30 · 1 h cycle",
   ]
+}
+
+// The axis runs from 2.0 to 10.0, and the stretch ends at 00:15:59.
+test "left-out readings are still drawn, in grey, and a cold one is still marked" {
+  fridge = trial_of([thermometer("A", :top, [60, 25, 30, 95, 40])])
+  expect open_with(fridge).count(css(".for-left-out")) == 0
+
+  tab = open_with(leaving_out(fridge, 5, 15))
+  grey = `g[data-place="left-out"]`
+  expect tab.attribute(css("{grey} .trace"), "d") == "M250.0 93.8L500.0 87.5L750.0 6.3h0"
+  expect tab.attribute(css("{grey} .too-cold"), "d") == "M250.0 93.8h0"
+  expect tab.attribute(css(".left-out"), "d") == "M250.0 0H799.2V100H250.0Z"
+  expect tab.count(css("{grey} .settling")) == 0 and tab.count(css(".settling")) == 2
+  expect tab.count(css(".for-left-out")) == 1
+}
+
+test "the readout says that a reading is left out, wherever its thermometer was" {
+  var fridge = leaving_out(helpers.warm_wednesday(), wednesday(10), wednesday(14))
+  fridge.add_thermometer(thermometer("Room", :outside, List.filled(2016, 200)))
+  tab = open_with(fridge)
+  tab.click("Wed 4 Nov, 10:00 to Wed 4 Nov, 14:00")
+  tab.focus(css(".surface"))
+  tab.press("shift+left")
+  expect tab.texts(css(".readout")) == [
+    "4.4 °C Wed 4 Nov, 09:55 · no complete cycle",
+    "20.0 °C Wed 4 Nov, 09:55 · outside the fridge",
+  ]
+
+  for _ in 0..25 { tab.press("shift+right") }
+  expect tab.texts(css(".readout"))
+    == ["9.0 °C Wed 4 Nov, 12:00 · Left out", "20.0 °C Wed 4 Nov, 12:00 · Left out"]
 }
