@@ -1,4 +1,4 @@
-import ./helpers { at, iced, tenths, thermometer, trial_of, wave }
+import ./helpers { at, iced, leaving_out, tenths, thermometer, trial_of, wave }
 import ./notes { Note }
 import ./typical
 
@@ -51,7 +51,11 @@ test "a reading that's at the limit isn't counted as below it" {
   expect gather(stints_of(fridge))[0].count_below(tenths(30)) == 1
 }
 
-test "uneven readings never make the analysis panic" (steps: List<(u8, i8)>, turn: u16) {
+test "uneven readings never make the analysis panic" (
+  steps: List<(u8, i8)>,
+  turn: u16,
+  stretches: List<(u16, u8)>,
+) {
   var readings = List<Reading>(), minutes = 0
   for _ in 0..12 {
     for (wait, value) in steps {
@@ -62,6 +66,11 @@ test "uneven readings never make the analysis panic" (steps: List<(u8, i8)>, tur
 
   var fridge = trial_of([helpers.logger("A", :top, readings)])
   fridge.dial.add(at(turn), "4")
+  for (from, length) in stretches {
+    start = from % (minutes + 1)
+    fridge = leaving_out(fridge, start, start + length)
+  }
+
   for finding in gather(stints_of(fridge)) {
     expect (typical.cycle_of(finding) is none) == finding.cycles.is_empty()
   }
@@ -145,4 +154,31 @@ test "a reading at the end of the scale is corrected like any other" {
   fridge = trial_of([thermometer("A", :top, [-1000]), thermometer("B", :door, wave(4, 988))])
   expect summary(iced(iced(fridge, "A", 20), "B", -20))
     == ["Top shelf at dial 3: -1020 to 0, 0", "Door rack at dial 3: 1008 to 1020, 0"]
+}
+
+// That's how she had to do it before there were stretches.
+test "leaving a stretch out gives the figures of taking the thermometer outside for it" (
+  slots: [Slot; 12],
+  drawn: [(u16, u8); 3],
+) {
+  values = log_of(slots)
+  swings = wave(120, 0)
+  whole = trial_of([thermometer("A", :top, List.filled_by(1440, i => values[i] + swings[i]))])
+  var (left_out, taken_out) = (whole, whole)
+  times = drawn.map(((from, length)) => (2500 + from % 1500, 2500 + from % 1500 + length))
+  for (from, to) in times { left_out = leaving_out(left_out, from, to) }
+
+  var was_out = false
+  for minutes in 2500..4300 {
+    is_out = times.any(((from, to)) => from <= minutes <= to)
+    if is_out == was_out { continue }
+    deed = notes.Deed.moved("A", if is_out { :outside } else { :top })
+    expect notes.add(edit taken_out, Note { at: at(minutes), deed })
+    was_out = is_out
+  }
+
+  (found, wanted) = (gather(stints_of(left_out))[0], gather(stints_of(taken_out))[0])
+  expect (found.coldest, found.warmest) == (wanted.coldest, wanted.warmest)
+  expect found.cycles == wanted.cycles and found.door_peak() == wanted.door_peak()
+  expect typical.cycle_of(found) == typical.cycle_of(wanted)
 }

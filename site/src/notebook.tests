@@ -32,6 +32,8 @@ type Step =
   | first_shelf(Name, Shelf)
   | check(Name, read: Int)
   | uncheck(Name)
+  | leave_out(from: When, to: When)
+  | put_back
   | raise_limit
   | reload
 
@@ -43,12 +45,17 @@ data Model {
   turns: List<(Int, Dial)> = [(0, :low)],
   moves: List<(Int, Name, Shelf)> = [(0, :red, :top), (0, :blue, :middle)],
   read_in_ice: Map<Name, Int> = Map(),
+  stretches: List<(Int, Int)> = [],
   lower: Int = 30,
 }
 
 fn degrees(tenths: Int) -> Text { "{tenths / 10}.{tenths % 10}" }
 
-data Seen { logged: Int, corrected: Int }
+data Seen { logged: Int, corrected: Int, is_left_out: Bool }
+
+fn Model.is_left_out(self, reading: Taken) -> Bool {
+  @stretches.any(((from, to)) => from <= reading.minutes <= to)
+}
 
 fn Model.temperatures_by_spot(self) -> Map<(Shelf, Dial), List<Seen>> {
   var found = Map<(Shelf, Dial), List<Seen>>()
@@ -58,9 +65,8 @@ fn Model.temperatures_by_spot(self) -> Map<(Shelf, Dial), List<Seen>> {
     (_, dial) = turns.max_by(it => it.0) else panic("there's a first setting")
     (_, _, shelf) = moves.max_by(it => it.0) else panic("there's a first shelf")
     corrected = reading.tenths - (@read_in_ice.get(reading.name) else 0)
-    if shelf != :room {
-      found.get_or_insert((shelf, dial), []).push(Seen { logged: reading.tenths, corrected })
-    }
+    seen = Seen { logged: reading.tenths, corrected, is_left_out: @is_left_out(reading) }
+    if shelf != :room { found.get_or_insert((shelf, dial), []).push(seen) }
   }
 
   found
@@ -117,6 +123,14 @@ fn Model.apply(edit self, step: Step, tab: BrowserTab) {
       tab.click("Remove the check of {name.name}")
       tab.click("Remove")
     }
+    :leave_out(from, to) => {
+      helpers.leave_out(tab, from.minutes, to.minutes)
+      if from.minutes <= to.minutes { @stretches.push_unique((from.minutes, to.minutes)) }
+    }
+    :put_back => if @stretches.pop() is some((from, to)) {
+      when = "{wall_clock.show(at(from))} to {wall_clock.show(at(to))}"
+      tab.click("Remove: Left out a stretch, {when}")
+    }
     :raise_limit => {
       @lower = 43
       tab.type("Lower limit", degrees(@lower))
@@ -137,18 +151,36 @@ fn Model.compare_with(self, tab: BrowserTab) {
   rows = tab.texts(css("tbody tr"))
   spots = @temperatures_by_spot()
   expect rows.size == spots.size
-  for (shelf, dial), seen in spots {
+  left_out = @taken.count(it => @is_left_out(it))
+  counts = tab.texts(css(".aside")).filter(it => it.ends_with(" left out."))
+  expect counts.map(it => it.cut(' ').0.to_int() else -1) == [left_out].filter(it => it > 0)
+
+  for (shelf, dial), all_seen in spots {
+    seen = all_seen.filter(it => not it.is_left_out)
     temperatures = seen.map(it => it.corrected)
-    start = "{shelf.label} {dial.name} {degrees(temperatures.sorted()[0])} °C "
+    coldest = temperatures.min().map(it => "{degrees(it)} °C") else "–"
+    start = "{shelf.label} {dial.name} {coldest} "
     row = rows.first_where(it => it.starts_with(start)) else panic("no row starts with {start}")
     cold = temperatures.count(it => it < @lower)
     expect row.contains("Too cold") == (cold > 0)
     expect cold == 0 or row.contains("Too cold: {cold} reading")
-    logged = seen.map(it => it.logged).sorted()[0]
-    if cold == 0 and logged < @lower {
+
+    var remarks = List<Text>()
+    if seen.map(it => it.logged).min() is some(logged) and cold == 0 and logged < @lower {
+      remarks.push("Fell to {degrees(logged)} °C as logged")
+    }
+
+    dips = all_seen.filter(it => it.is_left_out and min(it.logged, it.corrected) < @lower)
+    expect row.ends_with("while left out") == not dips.is_empty()
+    if dips.min_by(it => min(it.logged, it.corrected)) is some(dip) {
+      how = if dip.logged < dip.corrected { " as logged" } else { "" }
+      remarks.push("Fell to {degrees(min(dip.logged, dip.corrected))} °C{how} while left out")
+    }
+
+    if cold == 0 and not remarks.is_empty() {
       // The model doesn't know when a thermometer is settling.
       verdict = row.replace(" All while settling", "")
-      expect verdict.ends_with("Ruled out Fell to {degrees(logged)} °C as logged")
+      expect verdict.ends_with("Ruled out {remarks.join(" ")}")
     }
 
     is_best = row == rows[0] and row.ends_with("In range")
@@ -195,9 +227,19 @@ test "a correction follows its thermometer's readings wherever they're filed" {
   ])
 }
 
+test "a stretch covers whatever is pasted, noted or corrected within it" {
+  set_time_limit(120s)
+  follow([
+    :leave_out(:early, :just_after), :paste_cold(:blue, :early), :check(:blue, -13),
+    :move(:blue, :early, :top), :turn(:just_after, :high), :leave_out(:just_after, :late), :reload,
+    :turn(:late, :low), :raise_limit, :check(:red, 13), :put_back, :unmove, :put_back,
+  ])
+}
+
 fn every_step() -> List<Step> {
   var steps: List<Step> = [:raise_limit, :reload, :first_dial(:low), :first_dial(:high)]
   for when in When.all {
+    steps.extend([:leave_out(:just_after, when), :put_back])
     for dial in Dial.all { steps.extend([:turn(when, dial), :unturn, :unmove]) }
   }
 

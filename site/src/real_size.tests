@@ -45,4 +45,10 @@ test "four thermometers that read every minute for two weeks fit, and are saved"
   helpers.check_in_ice(tab, "B", "-0.1")
   expect tab.texts(css(".check b")) == ["−1.1 °C", "+0.1 °C"]
   expect tab.texts(css("tbody tr"))[0] == "Middle shelf 3 4.3 °C 5.8 °C 1.2 °C 332 – In range"
+
+  // Each of these spoils five cycles: two that it overlaps, and three more as it settles.
+  for date in 0..14 { helpers.leave_out(tab, date * 1440 + 720, date * 1440 + 779) }
+  tab.reload()
+  expect tab.is_visible("3,360 readings are left out.")
+  expect tab.texts(css("tbody tr"))[0] == "Middle shelf 3 4.3 °C 5.8 °C 1.2 °C 262 – In range"
 }
