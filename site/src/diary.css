@@ -10,6 +10,9 @@ li { align-items: center; padding-block: 0.25rem }
   overflow-wrap: anywhere;
 }
 
+/* The look would cut off a stretch's two times, or the warning after them, on a phone. */
+.note small { white-space: normal }
+
 form {
   display: grid;
   gap: 0.75rem;
