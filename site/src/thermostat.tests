@@ -60,6 +60,6 @@ test "the cycles and door openings that are found are the ones that happened" {
   }
 
   // The thermostat turns at 4 and 6 degrees, and the sensor's noise can add 0.2 to that.
-  expect finding.coldest.temperature >= tenths(38)
+  expect finding.coldest is some(coldest) and coldest.temperature >= tenths(38)
   expect finding.warmest is some(warmest) and warmest.temperature <= tenths(62)
 }
