@@ -11,9 +11,11 @@ pub const daily_allowance = 3 * hour
 
 // It isn't left out, and was taken after three hours of settling and outside every excused opening.
 pub spec fn counts(here: [Stint], stint: Stint, reading: Reading) -> Bool {
-  not stint.is_left_out and reading.at - stint.readings[0].at >= 3 * hour and every spike in stint.pattern.spikes {
-    if spike.from < reading.at <= spike.to { not is_excused(here, stint, spike) }
-  }
+  not stint.is_left_out
+    and reading.at - stint.readings[0].at >= 3 * hour
+    and every spike in stint.pattern.spikes {
+      if spike.from < reading.at <= spike.to { not is_excused(here, stint, spike) }
+    }
 }
 
 spec fn is_excused(here: [Stint], stint: Stint, spike: Span) -> Bool {

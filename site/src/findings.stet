@@ -5,7 +5,7 @@ import ./statistics
 import ./stints { Corrected, Low, Stint }
 import ./temperature { Temperature }
 import ./trial { Reading, Spot, Trial }
-import ./wall_clock { Span, Time }
+import ./wall_clock { Span, Time, hour }
 
 pub type Finding {
   pub readonly spot: Spot,
@@ -119,6 +119,14 @@ pub fn stints_of(trial: Trial) -> List<Stint> {
 
   claim every stint in result {
     stint.correction == trial.checks.correction(stint.thermometer)
+  }
+
+  claim every stint in result {
+    every reading in stint.readings { trial.stretches.cover(reading.at) == stint.is_left_out }
+  }
+
+  claim every stint in result {
+    stints.is_all_or_none(trial, stint.is_left_out, stint.span().from, stint.span().to)
   }
 
   trial.thermometers.flat_map(thermometer => stints.split(trial, thermometer))
@@ -237,6 +245,19 @@ fn without_overlaps(spans: [Span]) -> List<Span> {
   }
 
   kept
+}
+
+// The harm that she leaves a stretch out to be rid of: that it, or the settling after it, still
+// spoils a shelf's figures.
+pub proof fn no_figure_is_from_a_stretch(trial: Trial) {
+  claim if stints_of(trial) returns all {
+    every finding in gather(all) {
+      (if finding.coldest is some(low) { not trial.stretches.cover(low.at) })
+        and if finding.warmest is some(top) {
+          stints.is_all_or_none(trial, false, top.at - 3 * hour, top.at)
+        }
+    }
+  }
 }
 
 // Of all the openings, whether or not they're excused.

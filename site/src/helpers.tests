@@ -128,8 +128,9 @@ pub fn open_with(fridge: Trial) -> BrowserTab {
 
 pub fn headline(tab: BrowserTab) -> Text { tab.texts(css(".advice h2")).join("") }
 
-pub const can_leave_out = "If that was a power cut, cleaning or a logger left on the table, you can "
-  + "leave out a stretch of readings in your notes."
+pub const can_leave_out =
+  "If that was a power cut, cleaning or a logger left on the table, you can "
+    + "leave out a stretch of readings in your notes."
 
 pub fn check_in_ice(tab: BrowserTab, name: Str, typed: Str) {
   tab.click("Check {name}")

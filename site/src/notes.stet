@@ -18,7 +18,11 @@ pub fn Deed.describe(self) -> Text {
 
 // A move or a turn takes no time.
 pub fn Note.span(self) -> Span {
-  if @deed is :left_out(to) { Stretch { from: @at, to }.span() } else { Span { from: @at, to: @at } }
+  if @deed is :left_out(to) {
+    Stretch { from: @at, to }.span()
+  } else {
+    Span { from: @at, to: @at }
+  }
 }
 
 pub fn Note.when(self) -> Text {
@@ -57,6 +61,13 @@ spec fn differs_only_in_notes(was: Trial, now: Trial) -> Bool {
     }
 }
 
+// Leaving out never deletes or alters a reading, or anything else, so it can always be undone.
+spec fn differs_only_in_stretches(was: Trial, now: Trial) -> Bool {
+  var restored = now
+  restored.stretches = was.stretches
+  identical(restored, was)
+}
+
 pub fn in_order(fridge: Trial) -> List<Note> {
   claim every note: Note { result.has(note) == is_noted(fridge, note) }
   claim result.is_sorted_by(note => note.at)
@@ -88,6 +99,7 @@ pub fn add(edit fridge: Trial, note: Note) -> Bool {
   }
 
   claim differs_only_in_notes(old fridge, fridge)
+  claim if note.deed is :left_out(_) { differs_only_in_stretches(old fridge, fridge) }
 
   match note.deed {
     :turned(dial) => fridge.dial.add(note.at, dial)
@@ -111,6 +123,7 @@ pub fn remove(edit fridge: Trial, note: Note) {
   }
 
   claim differs_only_in_notes(old fridge, fridge)
+  claim if note.deed is :left_out(_) { differs_only_in_stretches(old fridge, fridge) }
 
   match note.deed {
     :turned(_) => fridge.dial.remove(note.at)

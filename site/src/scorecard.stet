@@ -43,7 +43,8 @@ pub Row is fields.Fields
 
 spec fn describes(row: Row, finding: Finding, all: [Finding], limits: Limits?) -> Bool {
   (row.place == finding.spot.place and row.dial == finding.spot.dial)
-    and (row.coldest == finding.coldest?.temperature and row.warmest == finding.warmest?.temperature)
+    and (row.coldest == finding.coldest?.temperature
+      and row.warmest == finding.warmest?.temperature)
     and row.cycles == finding.cycles.size
     and row.left_out == finding.stints.sum(it => if it.is_left_out { it.readings.size } else { 0 })
     and match limits {
@@ -81,7 +82,9 @@ pub fn rows(all: [Finding], limits: Limits?) -> List<Row> {
       finding => limits is not some(range) or verdict.standing(finding, all, range) != :in_range
     )
     .map(finding => row_of(finding, all, limits))
-    .sorted_by(row => (Int(row.standing else :in_range), -(row.margin else 0), -(row.coldest else 0)))
+    .sorted_by(
+      row => (Int(row.standing else :in_range), -(row.margin else 0), -(row.coldest else 0))
+    )
   ranked.map(finding => row_of(finding, all, limits)) + others
 }
 
@@ -117,9 +120,11 @@ fn row_of(finding: Finding, all: [Finding], limits: Limits?) -> Row {
 }
 
 fn cold_dials(finding: Finding, all: [Finding], limits: Limits) -> List<ColdDial> {
-  all
-    .filter(other => verdict.rules_out(other, finding, limits))
-    .map(other => ColdDial { dial: other.spot.dial, hidden_cold: other.hidden_cold(limits.lower), left_out_cold: other.left_out_cold(limits.lower) })
+  all.filter(other => verdict.rules_out(other, finding, limits)).map(other => ColdDial {
+    dial: other.spot.dial,
+    hidden_cold: other.hidden_cold(limits.lower),
+    left_out_cold: other.left_out_cold(limits.lower),
+  })
 }
 
 // The reasons for a verdict that the row's figures don't show.

@@ -59,7 +59,7 @@ spec fn stays_at(trial: Trial, thermometer: Thermometer, spot: Spot, from: Int, 
 }
 
 // All of that time is left out, or none of it is.
-spec fn is_all_or_none(trial: Trial, is_left_out: Bool, from: Int, to: Int) -> Bool {
+pub spec fn is_all_or_none(trial: Trial, is_left_out: Bool, from: Int, to: Int) -> Bool {
   every time: Time {
     if from <= time <= to { trial.stretches.cover(time) == is_left_out }
   }

@@ -37,6 +37,8 @@ pub fn Stretches.same_until(self, at: Time) -> Int {
     if at <= later < result { @cover(later) == @cover(at) }
   }
 
+  claim if Time.of(result) is some(end) { @cover(end) != @cover(at) }
+
   spans = @all.map(it => it.span())
   var until: Int = at
   while spans.first_where(it => it.has(until)) is some(covering) { until = covering.to + 1 }
