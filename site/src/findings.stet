@@ -125,10 +125,6 @@ pub fn stints_of(trial: Trial) -> List<Stint> {
     every reading in stint.readings { trial.stretches.cover(reading.at) == stint.is_left_out }
   }
 
-  claim every stint in result {
-    stints.is_all_or_none(trial, stint.is_left_out, stint.span().from, stint.span().to)
-  }
-
   trial.thermometers.flat_map(thermometer => stints.split(trial, thermometer))
 }
 

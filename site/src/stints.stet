@@ -127,6 +127,8 @@ pub fn split(trial: Trial, thermometer: Thermometer) -> List<Stint> {
     while end < readings.size and readings[end].at < ends_at { end += 1 }
 
     stay = readings[start..end]
+    prove every reading in stay { from <= reading.at < ends_at }
+    prove every reading in stay { trial.stretches.cover(reading.at) == is_left_out }
     pattern = pattern_of(stay, spot, is_left_out)
     stint = Stint {
       thermometer: thermometer.name,

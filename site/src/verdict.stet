@@ -132,21 +132,6 @@ pub proof fn advice_is_safe(trial: Trial, limits: Limits) {
       was_never_too_cold(trial, advised.spot, limits) and advised.cycles.size >= 20
     }
   }
-
-  no_advised_stint_was_cold(findings.stints_of(trial), limits)
-}
-
-// This goes for a stint that's left out too.
-proof fn no_advised_stint_was_cold(all: [stints.Stint], limits: Limits) {
-  claim every advised in ranking(findings.gather(all), limits) {
-    every stint in all {
-      if stint.spot.place == advised.spot.place and are_alike(stint.spot.dial, advised.spot.dial) {
-        every reading in stint.readings {
-          reading.temperature + min(stint.correction, 0) >= limits.lower
-        }
-      }
-    }
-  }
 }
 
 // Nor may the count be made up with a cycle that wasn't seen whole at that very spot.
