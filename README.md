@@ -40,7 +40,8 @@ is listed among the notes by its start, and is removed as a note is, with Undo.
 
 - Its readings don't count toward a shelf's figures, the door openings or the typical cycles, and no
   cycle that overlaps it counts. Moves and turns that are noted within it still apply.
-- The first 3 hours of readings after it are settling, even if it holds no reading itself.
+- The first 3 hours of readings after it are settling, even if it holds no reading itself. As before
+  a move, a sharp rise in the last 20 minutes before it is taken for the door.
 - **Leaving out never clears a shelf of cold,** by rule 2. One that was below the lower limit only in
   a stretch has the figures of its other readings, reads "Ruled out", and gives its coldest left-out
   reading, as do its rows at look-alike settings.
@@ -124,9 +125,9 @@ and door openings are found in the logged readings, so they stay as they were.
   was. Otherwise it traces to the one that it lay beside, or with no check, to itself. So one
   thermometer that was on both shelves needs no comparing. Removing the other doesn't change what it
   traces to, and a new thermometer with the removed one's name has nothing to do with it.
-- **Which readings count in a side-by-side check?** All the settled ones, even with the door open. If
-  the other has two for one time, the colder is used. Two thermometers that were moved together
-  during that time are refused, since they weren't in one place throughout.
+- **Which readings count in a side-by-side check?** All the settled ones that aren't left out, even
+  with the door open. If the other has two for one time, the colder is used. Two thermometers that
+  were moved together during that time are refused, since they weren't in one place throughout.
 - **What if a shelf is too cold as logged, and too warm as corrected?** Cold is the greater danger,
   so it reads "Ruled out". One that's too cold both ways reads "Too cold", with the number of its
   corrected readings that are, and gives its coldest logged reading if that's colder still. The
@@ -182,14 +183,14 @@ Each proof covers every input, for the calls that finish without a panic.
 
 - **No reading is lost or misfiled** (`intake`, `trial`). After a paste, each thermometer has the
   readings that it had, those that were given for it, and no others. A new one starts where you
-  said, and the notes, the checks and the range stay as they were. This starts from readings that
+  said, and the notes, stretches, checks and range stay as they were. This starts from readings that
   have already been parsed and given a destination. That a good paste isn't refused is only tested.
 - **Nothing doubtful is added** (`intake`). A thermometer in which a "LO" was found is never added,
   and nor is one that looks mixed, unless it's confirmed. Finding those cells, deciding what looks
   mixed, and clearing the confirmation are only tested.
-- **No note is lost** (`history`, `notes`). A note is added unless its thermometer is gone, or the
-  same thing already has a note for that time. Adding or removing one changes no other note and no
-  reading, and the diary's list has them all, in order.
+- **No note is lost** (`history`, `notes`). A note is added unless its thermometer is gone, the
+  same thing already has a note for that time, or it's a stretch that ends before it starts. Adding or
+  removing one changes no other note and no reading, and the diary's list has them all, in order.
 - **A change touches nothing else** (`notes`, `trial`). Removing a thermometer, or changing where
   it started, leaves the others and their corrections as they were.
 - **Readings are in order of time, and thermometers have different names** (`trial`).
@@ -212,6 +213,20 @@ Each proof covers every input, for the calls that finish without a panic.
   as above, is within 2 °C. Picking out the settled readings, and that each of those steps is given
   the right thermometer's, are only tested, against a plain working-out.
 
+**What's left out**
+
+- **Leaving out never deletes or alters a reading** (`notes`). Adding or removing a stretch changes
+  nothing in the trial but its stretches. That the whole page is as it was, once they're all removed,
+  is only tested.
+- **Just the stretch is left out** (`stretches`, `stints`). A reading is left out just when its minute
+  is in a stretch, counting both ends.
+- **It spoils no figure** (`findings`, `stints`, `verdict`). A shelf's coldest and warmest are never
+  from a stretch, and no door opening is found in one. Neither its warmest nor a ranked shelf's cycle
+  has any part of a stretch in it, or in the 3 hours before. The typical cycle, the number of cold
+  readings and the advice's number of left-out readings are only tested.
+- **A new side-by-side check picks no reading from a stretch** (`side_by_side`). That it skips the
+  settling after one is only tested.
+
 **What's advised**
 
 - **No pooling** (`history`, `stints`, `findings`). Each reading is filed under the shelf and setting
@@ -220,40 +235,42 @@ Each proof covers every input, for the calls that finish without a panic.
   in a paste apart, and `Trial.spot_of`, which pairs the shelf with the setting, are only tested.
 - **Never a cold shelf** (`verdict.advice_is_safe`). If a shelf is ranked at a setting, no
   thermometer has a reading below the lower limit on that shelf, as logged or as corrected, at that
-  setting or at one that looks like it. Which settings look alike, and that a row names the cold one,
-  are only tested.
+  setting or at one that looks like it, even in a stretch. Which settings look alike, and that a row
+  names the cold one, are only tested.
 - **Enough complete cycles** (`verdict`, `findings`, `stints`, `cycles`). A ranked shelf has at
   least 20 cycles, and no two overlap. For each, one thermometer was on that shelf at that setting
   throughout, and for the 3 hours before. Six or more of its readings lead from start to end with no
   gap, in 10 minutes to 8 hours, and no door opening that was found in them overlaps it. A cycle
   that was found goes uncounted only if it overlaps one that counts. Finding the low points and the
   door openings, and working out how long a gap is, are only tested.
-- **The margin** (`findings`, `verdict.margin`). Of the corrected readings, the coldest is the
-  coldest of all, and the warmest is the warmest that's outside settling and the door openings that
-  are excused. The margin is the most that both limits could move inward before one of those passed
-  them.
+- **The margin** (`findings`, `verdict.margin`). Of the corrected readings that aren't left out, the
+  coldest is the coldest of all, and the warmest is the warmest that's outside settling and the door
+  openings that are excused. The margin is the most that both limits could move inward before one of
+  those passed them.
 - **Only so much is excused** (`doors`, `stints`, `excuses`). No one door opening lasts over 90
   minutes. At one shelf and setting, a thermometer's openings that start on one day are all excused
   if they add up to 3 hours or less once it has settled, and otherwise none is. That an opening
   really was a door, and the day that a row names, are only tested.
 - **The best comes first** (`verdict.ranking`). Exactly the shelves with enough cycles, a margin of
-  zero or more, and no reading that's cold as logged or at a look-alike setting are ranked, by
-  margin, and in a tie by distance from the lower limit.
+  zero or more, and no reading that's cold as logged, in a stretch or at a look-alike setting are
+  ranked, by margin, and in a tie by distance from the lower limit.
 - **The table agrees** (`scorecard.rows`). The rows for the table and the download give each
-  finding's shelf, setting, coldest, warmest, cycles, margin and verdict. They begin with the
-  ranking, in its order, and no other row is "In range". One that was too cold only as logged has its
-  coldest logged reading. A row's list of thermometers, and turning rows into text, are only tested.
+  finding's shelf, setting, coldest, warmest, cycles, margin, verdict and number left out. They begin
+  with the ranking, in its order, and no other row is "In range". One that was too cold only as logged,
+  or only in a stretch, has the coldest such reading. A row's list of thermometers, and turning rows
+  into text, are only tested.
 - Converting a reading from millionths of a degree never rounds it up to a limit. Reading that
   number from text is only tested. The zoom stays within the trial.
 
 **Checked at run time.** A saved trial is checked as it's read. If its readings or notes are out of
-order, two thermometers share a name, its range is upside down, or its checks are chained or over
-2 °C, the page says that it can't be read, and doesn't judge it.
+order, two thermometers share a name, its range is upside down, its checks are chained or over 2 °C,
+or a stretch is backwards or there twice, the page says that it can't be read, and doesn't judge it.
 
 **Only tested.** That's everything else: reading pasted text, the typical cycle, saving, that the
 analysis doesn't panic, what the controls pass to the proved code, and all that the page shows.
-notebook.tests pastes, notes and checks in ice water in shuffled orders, and compares the table and
-the advice with plain lists of what was entered. The cycle and door finders are checked against a
+notebook.tests pastes, notes, leaves out and checks in ice water in shuffled orders, and compares the
+table and the advice with plain lists of what was entered. findings.tests compares leaving a stretch
+out with taking the thermometer outside for that time. The cycle and door finders are checked against a
 simulated thermostat, and haven't met a real fridge's log. The largest trial that's tested is four
 thermometers that read every minute for two weeks. Zooming by Ctrl and the wheel has only been tried
 by hand, since the test browser's wheel doesn't carry a held key.
@@ -268,7 +285,7 @@ It's all in site/src, with each file's tests and styles beside it.
 
 | Job | Files |
 |-|-|
-| What's entered | `temperature`, `wall_clock`, `history`, `trial`, `notes`, `sample` |
+| What's entered | `temperature`, `wall_clock`, `history`, `stretches`, `trial`, `notes`, `sample` |
 | From checks to corrections | `checks`, `side_by_side` |
 | From text to readings | `sheet`, `paste`, `intake` |
 | From readings to advice | `stints`, `doors`, `cycles`, `statistics`, `excuses`, `findings`, `look_alikes`, `verdict` |

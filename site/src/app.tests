@@ -53,3 +53,11 @@ test "random use never breaks the page" {
 test "the method explains corrections" {
   expect open_tab("/").has_text(css(".method"), "either as logged or as corrected")
 }
+
+test "a save with a stretch that's backwards, or there twice, isn't judged" {
+  tab = open_with(helpers.leaving_out(helpers.leaving_out(three_shelves(), 1, 2), 1, 3))
+  saved = tab.stored(:local, "trial") else panic("it was just stored")
+  tab.store(:local, "trial", saved.replace("{helpers.at(3)}", "{helpers.at(each(0, 2))}"))
+  tab.reload()
+  expect tab.is_visible("The trial that was saved here can't be read.")
+}
