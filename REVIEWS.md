@@ -1,0 +1,108 @@
+# Reviews
+
+## 2027-01-08, at f232472
+
+I read all the rules and the page's controls, and drove the page in the test browser, partly in
+Chromium. I tried some 40 shapes of paste, a short stretch slid along several logs, stretches that
+meet moves, checks, door openings and look-alike settings, two tabs, full storage, a trial of one
+reading, and a stretch from 1970 to 9999. The ticket's cases and the largest trial (80,640 readings)
+pass in Chromium. I saw no panic, no lost save, and no proved rule broken.
+
+Below, the range is 3 to 7 °C and the dial is at 3. Logs have a reading every five minutes from
+2026-11-02 00:00, on the middle shelf unless it says otherwise. The *steady log* is TICKET.md's.
+
+### Bugs, worst first
+
+**1. Headings between spaces can slip by a column, so a cold shelf is recommended.**
+
+    Time              Bottom  Top (°C)
+    2026-11-02 00:00  3.8  5.8
+    2026-11-02 00:05  3.6  5.6
+
+- Input: a week of that. Top is the steady log, and Bottom is 2.0 less. She puts "Top" on the top
+  shelf, and the other thermometer on the bottom.
+- Right: the bottom shelf fell to 2.2 °C, so SPEC.md rules it out. The top shelf is best.
+- Seen: Bottom's readings are named "Top", and Top's "Thermometer 1", with no warning. **The bottom
+  shelf is recommended,** with a margin of 1.2 °C, and the top is "Too cold". Likewise,
+  `Time  Top  Salad drawer` names them "Salad" and "drawer". README.md lists no such misreading.
+
+**2. Leaving out half an hour adds cycles, and so gets a shelf recommended.**
+
+- Input: a log to 2026-11-04 00:00, that minute included. It starts at 6.6, falls by 0.2 at each
+  reading to 3.4, rises in the same steps and repeats, except that each 5.2 on the way up reads 4.3.
+  She leaves out 05:00 to 05:30 on 3 November.
+- Right: no recommendation. Without the stretch it has 16 cycles, and two days hold only 18 of its
+  160-minute cycles. README.md says that a dip of under two fifths of the usual swing isn't a low
+  point, and this one is 0.7 of 3.2 °C.
+- Seen: **it's recommended, "Over 20 complete cycles".** Each cycle after the stretch counts as two.
+  The same happens if she notes it as outside the fridge from 05:00 to 05:35 instead.
+
+**3. A stretch can turn the fridge's own warming, hours later, into door openings.**
+
+- Input: a week's log that starts at 6.5, falls by 0.5 at each reading to 3.5, rises in the same steps
+  and repeats. At 22:00 on 8 November it goes on rising, in those steps, to 8.0 at 22:15. Then it falls
+  in them to 3.5, and carries on. She leaves out 17:00 to 17:50 that day.
+- Right: "Too warm", with a margin of −1.0 °C and no door opening, as it is without the stretch.
+  Settling was over by 20:55, and README.md says that a door's rise is twice as steep as the fridge's.
+- Seen: six door openings appear, 8.0 °C is excused, and **it's recommended, with a margin of
+  0.5 °C.** If the stretch ends at 17:55, it's rightly too warm. Noting it as outside the fridge from
+  17:00 to 17:55 gives the wrong answer too.
+
+**4. Two exports with different headings are pooled if the second's times come later.**
+
+- Input: `Time,Top` over the steady log plus 0.7 for 2 November. Under that, `Timestamp,Bottom` over
+  the steady log for 3 to 8 November. She puts Top on the top shelf.
+- Right: two thermometers, since README.md says that a new export begins at different headings.
+  One day is too few cycles for the top shelf.
+- Seen: one thermometer, "Top". The second headings are listed as a line with "no date and time", and
+  nothing says that it may be mixed. After "Add the rest anyway", the top shelf is recommended on 123
+  cycles, most of them the bottom's. `Time,1` and `Time,2` are pooled too, but `Time,Bottom` isn't.
+
+**5. A "LO" can still be dropped.**
+
+- Input: each of these, with ordinary readings on the other lines.
+  1. `Invalid date,LO` as the first line under `Time,Middle`.
+  2. `2026-11-02 09:05,LO C`, where the others read like `4.1 C`.
+  3. `09:05 LO`, with no date, under `Date Time Middle`.
+- Right: the paste is refused. README.md says that a "LO" counts even if the rest of its line can't be
+  read. The first is refused on a later line, and so is `LO °C`.
+- Seen: all three are added without it. In the first, no line is reported at all, and the thermometer
+  is named "LO". The others go by "Add the rest anyway".
+
+**6. With AM and PM, an export is mostly unread if its first thermometer stopped early.**
+
+- Input: `Time,Red,Blue` over a week of lines like `11/2/2026 9:00 PM,4.1,5.0`. Red's cell is empty
+  for the last two hours.
+- Right: 1,992 readings for Red and 2,016 for Blue. A short paste like it is read with 24-hour times.
+- Seen: Red isn't offered, and 1,992 good lines are reported as having "no date and time".
+
+**7. A date in a logger's preamble can lose the headings.**
+
+- Input: `Logger,RC-5`, `Start time,2026-11-02 09:00` and `No.,Time,Temp (°F)`, over lines like
+  `1,2026-11-02 09:00,39.2`.
+- Right: 4.0 °C. README.md says that a preamble is skipped, and it's read so without the second line.
+- Seen: "No readings were found". With `Exported,2026-11-09 10:00` over `Sensor,Time,Temp`, sensors 1
+  and 2 that take turns are offered as one thermometer, and their numbers as another.
+
+### For the owner to decide
+
+Each of these looks deliberate, or is a gap that README.md names, but could hurt someone.
+
+- **A stretch with no reading in it hides three hours of warmth.** The steady log reads 15.0 from 10:00
+  to 12:55 on 4 November, and is too warm. Leave out 09:56 to 09:59, and it's recommended with a margin
+  of 1.2 °C. The advice doesn't say that anything was left out or excused.
+- **Only some spellings look alike.** A shelf that read 2.0 at dial "4.5" is recommended at "4½", and
+  one that did at "med" is recommended at "medium". The advice lists the cold one, but doesn't ask.
+- **Defrosts are excused.** With 15.0 for 85 minutes twice a day, the margin is still 1.2 °C.
+- **A wandering sensor has cycles.** One that drifts between 5.0 and 5.2 every two hours has 80, and
+  is recommended.
+- **Cold in a move's own minute** counts only against the new shelf. The shelf that it had just left
+  is recommended, though the 2.0 can only have come from there.
+- **Other ways of saying "too cold to read",** such as `LL.L`, can be skipped like any unread cell.
+- **A stretch that starts half an hour into a door opening** makes a recommended shelf too warm, "with
+  the door shut".
+- **Editing a paste forgets the order of dates.** She picks "Month first" for 11/03/2026, and replaces
+  a "LO" as she's asked to. The preview goes back to 11 March.
+- **"Temp (deg F)" isn't read as Fahrenheit,** so 39.2 is 39.2 °C unless she picks °F.
+- **Another logger's export is taken as "More readings from" one that's there,** with no question, if
+  its times fall between that one's. The two are then pooled until she removes that thermometer.
