@@ -177,97 +177,94 @@ The preview shows each of these, so check its names, dates and temperatures befo
 
 ## What's proved, and what's only tested
 
-Each proof covers every input, for the calls that finish without a panic.
+Each proof covers every input, for the calls that finish without a panic. The proofs leave out four
+jobs that the advice depends on. These are only tested, and REVIEWS.md lists bugs in the first two.
+
+- **Reading a paste:** its times, temperatures and names, which thermometer each reading belongs to,
+  and whether it has a "LO" or looks mixed. The proofs start from the readings as they were read.
+- **Finding cycles and door openings.** It isn't proved that a cycle that's counted is a real one, or
+  that warmth that's excused came from the door.
+- **When settling begins.** It isn't proved that it begins only at the start, or after a move, a turn
+  or a stretch. Warmth is excused while settling, with no daily limit.
+- **The page itself:** what the controls pass to the proved code, and all that's shown or downloaded.
 
 **What's entered**
 
-- **No reading is lost or misfiled** (`intake`, `trial`). After a paste, each thermometer has the
-  readings that it had, those that were given for it, and no others. A new one starts where you
-  said, and the notes, stretches, checks and range stay as they were. This starts from readings that
-  have already been parsed and given a destination. That a good paste isn't refused is only tested.
-- **Nothing doubtful is added** (`intake`). A thermometer in which a "LO" was found is never added,
-  and nor is one that looks mixed, unless it's confirmed. Finding those cells, deciding what looks
-  mixed, and clearing the confirmation are only tested.
+- **Adding a paste loses no reading** (`intake`, `trial`). Each thermometer then has the readings that
+  it had, those that were given for it, and no others. A new one starts where you said, and the notes,
+  stretches, checks and range stay as they were. That a good paste isn't refused is only tested.
+- **A thermometer in which a "LO" was found is never added** (`intake`). Nor is one that looks mixed,
+  unless you confirm it. That changing the text clears the confirmation is only tested.
 - **No note is lost** (`history`, `notes`). A note is added unless its thermometer is gone, the
   same thing already has a note for that time, or it's a stretch that ends before it starts. Adding or
   removing one changes no other note and no reading, and the diary's list has them all, in order.
-- **A change touches nothing else** (`notes`, `trial`). Removing a thermometer, or changing where
-  it started, leaves the others and their corrections as they were.
+- **Removing a thermometer, or changing where it started,** leaves the others and their corrections as
+  they were (`notes`, `trial`).
 - **Readings are in order of time, and thermometers have different names** (`trial`).
-- **Removing a thermometer or a check, or starting over, takes a yes** (`app`), whichever control
-  calls the notebook's three functions for those. This rests on Stet's experimental model of pages.
+- **Removing a thermometer or a check, or starting over, takes a yes** (`app`). This rests on Stet's
+  experimental model of pages.
 
-**What's corrected**
+**What's corrected or left out**
 
-- **A check never alters the logged readings** (`trial`, `checks`, `stints`). Adding or removing one
-  changes nothing in the trial but that check, and one that's refused changes nothing. A thermometer
-  with no check has a correction of zero, and cycles and door openings are found without it. That the
-  whole page is as it was, once every check is removed, is only tested.
-- **The correction** (`checks`). An ice reading is accepted just when it's within 2 °C of freezing,
-  and its correction brings it to freezing. A side-by-side correction is the difference plus the
-  other's ice-water correction, and there are no chains. What a thermometer traces to, and that a
-  good check is then added to the trial, are only tested.
+- **No check or stretch alters the logged readings** (`trial`, `checks`, `notes`). Adding or removing
+  one changes nothing else that you entered, and a check that's refused changes nothing. That all the
+  figures are as they were, once they're all removed, is only tested.
+- **No correction changes a cycle or a door opening** (`stints`). They're found in the logged readings.
+- **The correction** (`checks`). With no check, it's zero. An ice reading is accepted just when it's
+  within 2 °C of freezing, and its correction brings it to freezing. A side-by-side correction is the
+  difference plus the other's ice-water correction, and there are no chains. What a thermometer traces
+  to, and that a good check is then added to the trial, are only tested.
 - **Side by side** (`side_by_side`). A difference is worked out only if the notes have both in one
   place in the fridge, at one setting, throughout. A reading is paired just when the other's nearest
   is within 5 minutes. Pairs are accepted just when there are 24 over 3 hours, and their mean, rounded
-  as above, is within 2 °C. Picking out the settled readings, and that each of those steps is given
-  the right thermometer's, are only tested, against a plain working-out.
-
-**What's left out**
-
-- **Leaving out never deletes or alters a reading** (`notes`). Adding or removing a stretch changes
-  nothing in the trial but its stretches. That the whole page is as it was, once they're all removed,
-  is only tested.
-- **Just the stretch is left out** (`stretches`, `stints`). A reading is left out just when its minute
-  is in a stretch, counting both ends.
-- **It spoils no figure** (`findings`, `stints`, `verdict`). A shelf's coldest and warmest are never
-  from a stretch, and no door opening is found in one. Neither its warmest nor a ranked shelf's cycle
-  has any part of a stretch in it, or in the 3 hours before. The typical cycle, the number of cold
-  readings and the advice's number of left-out readings are only tested.
-- **A new side-by-side check picks no reading from a stretch** (`side_by_side`). That it skips the
-  settling after one is only tested.
+  as above, is within 2 °C. That the check pairs the right readings, and skips those that are settling
+  or left out, is only tested.
+- **A reading is left out just when its minute is in a stretch,** counting both ends (`stretches`,
+  `stints`).
+- **A left-out reading is never a shelf's coldest or warmest, or a door opening** (`findings`, `stints`,
+  `verdict`). The warmest is never from the 3 hours after a stretch either, and no cycle of a shelf that
+  can be recommended overlaps a stretch or those 3 hours. But a stretch can change which cycles and
+  door openings are found in the other readings. The typical cycle, the number of cold readings and
+  the advice's number of left-out readings are only tested.
 
 **What's advised**
 
-- **No pooling** (`history`, `stints`, `findings`). Each reading is filed under the shelf and setting
-  that the notes give for its time, and none is lost. A shelf has one finding at each setting, which
-  holds all of those readings and no others. Telling typed settings apart, telling the thermometers
-  in a paste apart, and `Trial.spot_of`, which pairs the shelf with the setting, are only tested.
-- **Never a cold shelf** (`verdict.advice_is_safe`). If a shelf is ranked at a setting, no
-  thermometer has a reading below the lower limit on that shelf, as logged or as corrected, at that
-  setting or at one that looks like it, even in a stretch. Which settings look alike, and that a row
-  names the cold one, are only tested.
-- **Enough complete cycles** (`verdict`, `findings`, `stints`, `cycles`). A ranked shelf has at
-  least 20 cycles, and no two overlap. For each, one thermometer was on that shelf at that setting
-  throughout, and for the 3 hours before. Six or more of its readings lead from start to end with no
-  gap, in 10 minutes to 8 hours, and no door opening that was found in them overlaps it. A cycle
-  that was found goes uncounted only if it overlaps one that counts. Finding the low points and the
-  door openings, and working out how long a gap is, are only tested.
-- **The margin** (`findings`, `verdict.margin`). Of the corrected readings that aren't left out, the
-  coldest is the coldest of all, and the warmest is the warmest that's outside settling and the door
-  openings that are excused. The margin is the most that both limits could move inward before one of
-  those passed them.
-- **Only so much is excused** (`doors`, `stints`, `excuses`). No one door opening lasts over 90
+- **Shelves and settings are never pooled** (`history`, `stints`, `findings`). Each reading is filed
+  under the shelf and setting that the notes give for its time, and none is lost. A shelf's figures at
+  a setting are worked out from those readings alone. Telling typed settings apart is only tested, and
+  so is the line that pairs a reading's shelf with its setting (`Trial.spot_of`).
+- **A cold shelf is never recommended** (`verdict.advice_is_safe`). If a shelf can be recommended at a
+  setting, none of its readings at that setting, or at one that looks like it, is below the lower
+  limit. That goes for them as logged and as corrected, even if they're left out. Which settings look
+  alike, and that a row names the cold one, are only tested.
+- **A recommendation takes 20 cycles,** and no two of them overlap (`verdict`, `findings`, `stints`,
+  `cycles`). For each, one thermometer was on that shelf at that setting throughout, and for the 3
+  hours before. Each lasts from 10 minutes to 8 hours, has six or more of that thermometer's readings
+  with no gap, and overlaps none of the door openings that were found in them. A cycle that was found
+  goes uncounted only if it overlaps one that counts. How long a gap has to be is only tested.
+- **The margin** is the room from the coldest or the warmest to its limit, whichever is less
+  (`findings`, `verdict.margin`). Both go by the corrected readings that aren't left out. The coldest
+  is the coldest of them all, and the warmest skips only settling and the excused door openings.
+- **Only so much of the door is excused** (`doors`, `stints`, `excuses`). No one opening lasts over 90
   minutes. At one shelf and setting, a thermometer's openings that start on one day are all excused
-  if they add up to 3 hours or less once it has settled, and otherwise none is. That an opening
-  really was a door, and the day that a row names, are only tested.
-- **The best comes first** (`verdict.ranking`). Exactly the shelves with enough cycles, a margin of
-  zero or more, and no reading that's cold as logged, in a stretch or at a look-alike setting are
-  ranked, by margin, and in a tie by distance from the lower limit.
-- **The table agrees** (`scorecard.rows`). The rows for the table and the download give each
-  finding's shelf, setting, coldest, warmest, cycles, margin, verdict and number left out. They begin
-  with the ranking, in its order, and no other row is "In range". One that was too cold only as logged,
-  or only in a stretch, has the coldest such reading. A row's list of thermometers, and turning rows
-  into text, are only tested.
-- Converting a reading from millionths of a degree never rounds it up to a limit. Reading that
-  number from text is only tested. The zoom stays within the trial.
+  if they add up to 3 hours or less once it has settled, and otherwise none is. The day that a row
+  names is only tested.
+- **The best comes first** (`verdict.ranking`). A shelf can be recommended just when it has 20 cycles,
+  a margin of zero or more, and no cold reading as above. Those are ranked by margin, and in a tie by
+  distance from the lower limit.
+- **The table agrees** (`scorecard.rows`). Each shelf at each setting has a row, with its own coldest,
+  warmest, cycles, margin, verdict and number left out. The shelves that can be recommended come
+  first, in their ranking, and no other is "In range". One that was too cold only as logged, or only
+  in a stretch, has the coldest such reading. A row's list of thermometers is only tested.
+- **Converting a reading never rounds it up to a limit,** once its number has been read to a millionth
+  of a degree (`temperature`).
+- **The zoom stays within the trial** (`zoom`).
 
 **Checked at run time.** A saved trial is checked as it's read. If its readings or notes are out of
 order, two thermometers share a name, its range is upside down, its checks are chained or over 2 °C,
 or a stretch is backwards or there twice, the page says that it can't be read, and doesn't judge it.
 
-**Only tested.** That's everything else: reading pasted text, the typical cycle, saving, that the
-analysis doesn't panic, what the controls pass to the proved code, and all that the page shows.
+**Only tested.** That's everything else, including saving, and that the analysis doesn't panic.
 notebook.tests pastes, notes, leaves out and checks in ice water in shuffled orders, and compares the
 table and the advice with plain lists of what was entered. findings.tests compares leaving a stretch
 out with taking the thermometer outside for that time. The cycle and door finders are checked against a
