@@ -106,3 +106,122 @@ Each of these looks deliberate, or is a gap that README.md names, but could hurt
 - **"Temp (deg F)" isn't read as Fahrenheit,** so 39.2 is 39.2 °C unless she picks °F.
 - **Another logger's export is taken as "More readings from" one that's there,** with no question, if
   its times fall between that one's. The two are then pooled until she removes that thermometer.
+
+## 2027-01-08, a second review, at 130e67c
+
+I looked where the review above didn't, and haven't repeated what it found. I tried 35 more shapes
+of paste, and 288 simulated fridges with the door shut, whose cycles, logging intervals and
+resolutions differed. On the page, partly in Chromium, I tried sorting, the download in °F, a phone's
+screen, Undo and two tabs around starting over, pasting over an unreadable save, and a fortnight of
+readings every 10 seconds (120,960). I saw no panic, no lost save, and no proved rule broken.
+
+The range, the dial, the logs' times and the *steady log* are as above.
+
+### Bugs, worst first
+
+**1. An export above one with another separator can vanish, cold and all, with nothing reported.**
+
+- Input: `Sensor⇥Time⇥Temp`, with tabs, over lines like `Red⇥2026-11-02 00:00⇥5.8`. That's the steady
+  log for 2 November, but it reads 2.0 at 12:00. Under it is `Sensor,Time,Temp`, with commas, over
+  Red's steady log for 3 to 8 November.
+- Right: the shelf is too cold, or else the 288 lines are reported. README.md says that exports can be
+  pasted one under another, and that lines that can't be read are reported.
+- Seen: 1,728 readings are added, no line is reported, and **the shelf is recommended,** with a margin
+  of 1.2 °C. The same happens if the first export's lines are like `Nov 2 2026 12:00⇥2.0`.
+
+**2. A thermometer with its own column of times is given another's times.**
+
+    Time,Top,Time,Bottom
+    2026-11-02 00:00,6.5,2026-11-03 00:00,5.8
+    2026-11-02 00:05,6.3,2026-11-03 00:05,5.6
+
+- Input: a week of that, as when two exports are put side by side in a spreadsheet. Top is the steady
+  log plus 0.7. Bottom is the steady log begun a day later, but reads 2.0 at 12:00 on 5 November. Each
+  is on the shelf of its name, and she notes that the dial was turned to 4 at 00:00 on 5 November.
+- Right: the bottom shelf fell below the limit at dial 4, so SPEC.md rules it out there. README.md
+  says that times are taken as they're written.
+- Seen: Bottom's readings all move a day earlier, so a day of dial 4 is pooled with dial 3. **The
+  bottom shelf at dial 4 is recommended,** with a margin of 1.2 °C, and is "Too cold" at dial 3. The
+  preview has no warning, only the moved dates and "Not read as temperatures: Time".
+
+**3. Headings slip by a column between commas too, so a cold shelf is recommended.**
+
+- Input: `Date,Time,Bottom,Top` over lines like `2026-11-02 00:00,3.8,5.8`. Top is the steady log, and
+  Bottom is 2.0 less. She puts "Bottom" on the bottom shelf, and the other on the top.
+- Right: the bottom shelf fell to 2.2 °C, and the top is best. Or else the mismatch is reported.
+- Seen: Bottom's readings are named "Time", and Top's "Bottom", with no warning. **The bottom shelf is
+  recommended,** and the top is "Too cold".
+- They slip the other way if the time has a comma in it, as in `02/11/2026, 00:00`. Under
+  `Time,Bottom,Top,Notes`, with no notes, Bottom's readings are named "Top". Under `Time,Top,Bottom`,
+  all 2,016 lines have "more values than headings". Under `Time,Red (°F)`, 39.56 is read as °C.
+
+**4. With a half-degree logger and slow cycles, the fridge's own warming is taken for the door.**
+
+- Input: a week of six-hour cycles, which hold each of these for half an hour: 5.0, 5.5, 6.0, 6.5, 7.0,
+  7.0, 7.0, 7.0, 6.5, 6.0, 5.5, 5.0. From 02:30 to 03:25 on 4 November it reads 7.5. There are no
+  notes or stretches.
+- Right: "Too warm", with no door opening. That step is just like the fridge's other steps, and
+  README.md says that a door's rise is twice as steep.
+- Seen: one door opening, 7.5 °C is excused, and **it's recommended,** with a margin of 0.0 °C.
+- With 5.0, 5.5, 6.0, 6.5, 7.0, 7.0, 6.5, 6.0, 5.5, 5.0, 4.5, 4.5, every peak is a door opening: there
+  are 28, and no cycles. At least 22 of the simulated fridges had false door openings too.
+
+**5. A cold reading on one odd line is lost.**
+
+- Input: the steady log, with one of these for 12:00 on 2 November.
+  1. `2026-11-02 12:00.2.5`, with a full stop typed for the comma, under `Time,Red`.
+  2. `Cold,2026-11-02 12:00,2.0`, under `Alarm,Time,Red`, where the other lines' first cell is empty.
+- Right: the first is reported, as README.md says. The second is a good line, so the shelf is too cold.
+- Seen: the first is dropped with nothing reported. The second is said to have "no date and time", and
+  goes by "Add the rest anyway". **Both are recommended,** with a margin of 1.2 °C.
+
+**6. Cycles that README.md calls complete aren't counted, so a good shelf gets no recommendation.**
+
+Each time, the advice is "Keep logging, with a reading every five minutes or less", which she has.
+
+- A week that rises from 4.2 to 5.6 by 0.2 at each reading, drops back to 4.2 and repeats. Right: over
+  240 cycles of 40 minutes. Seen: **0 cycles.** If it rises to 5.8 instead, it has 218.
+- After settling, three cycles of 40 minutes and one of 160, six times over, each rising and falling
+  evenly between 4.2 and 5.8. Right: 24, since README.md says that cycles needn't be regular. Seen: 18.
+- The steady log, which has 123 cycles, and then two more days of 4.2, 5.0, 5.8, 5.0, repeated. Right:
+  those 123 at least. Seen: 0.
+
+**7. "eco 4 °C" and "eco 4" are two settings, and don't even look alike.**
+
+- Input: the steady log with 2.0 at 12:00 on 2 November. The dial starts at "eco 4 °C", and she notes
+  it as "eco 4" from 4 November.
+- Right: too cold. README.md says that settings are the same if they differ only in a degree sign with
+  the usual scale, and "4 °C eco" is indeed read as "4 eco".
+- Seen: it's recommended at "eco 4". The advice lists the cold one, but doesn't say that they're alike.
+
+**8. A line of units replaces the headings above it.**
+
+- Input: `Time,Sensor,Temp` and then `,,°C`, over a week in which sensors 1 and 2 read a minute apart.
+  One has the steady log plus 0.7, and the other has it less 0.5.
+- Right: two thermometers, "1" and "2". README.md says that the headings have a word over the times.
+- Seen: both sensors are offered as one thermometer of 4,032 readings, with no warning that it's mixed,
+  and their numbers as another. Under `Time,Top,Dew point` and `,°C,°C`, the dew point is offered as a
+  thermometer, and neither has a name.
+
+**9. Four more ordinary pastes can't be used until she edits them.**
+
+| Input | Right | Seen |
+|-|-|-|
+| `Serial No.,Time,Temp`, where that column numbers a fortnight's rows | One thermometer | 4,032 thermometers, each wanting a shelf |
+| `Date Time Red` over the steady log, between spaces, with ` door` after one reading | 2,016 readings, or that line reported | That line alone is read, and the other 2,015 are reported |
+| `Time,T° fridge` over readings such as 4.2 | 4.2 °C | Read as °F, so −15.45 °C |
+| `2026-11-02 09:00:00 UTC,4.0`, or with ` +0100` | Read, since README.md says that zones are ignored | "No readings were found" |
+
+### For the owner to decide
+
+- **A column headed "RH" turns off the warning about mixed thermometers,** since it counts as a second
+  column of temperatures. Under `Time,Tag,Temp,RH`, a day tagged "top" and six tagged "bottom" are one
+  thermometer, and the top shelf is recommended on 123 cycles.
+- **A "Shelf" column that's filled in only when the shelf changes isn't read,** so those shelves are
+  offered as one thermometer, with no warning that it's mixed.
+- **A cell of "--" is skipped and never reported,** though a logger may write it when it's out of range.
+- **Opening a second file replaces the first, but keeps its name and shelf** if their headings match.
+  She may think that she's adding both, and put the bottom's readings on the top shelf.
+- **An erased trial's note can reach the next trial,** whose readings then go under the wrong setting.
+  It takes an Undo that's still showing after she has started over and pasted, or two tabs that each
+  remove one of the last two thermometers.
