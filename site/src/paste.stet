@@ -1,4 +1,5 @@
 // Finds the thermometers in pasted text. Each may have a column, or other columns may name them.
+import ./headings { is_other_figure, name_in, scale_in }
 import ./sheet { Export, Problem, Row }
 import ./temperature { Scale }
 import ./trial { Reading }
@@ -21,16 +22,6 @@ pub data Paste {
   order: DateOrder? = none,
 }
 
-const naming_words: List<Text> = [
-  "thermometer", "sensor", "logger", "probe", "device", "channel", "name", "entity", "serial",
-  "shelf", "location", "position", "place",
-]
-
-// These may go with a naming word, as in "Sensor ID".
-const label_words: List<Text> = ["id", "no", "no.", "number", "#", "label", "friendly"]
-
-const counting_headings: List<Text> = ["#", "no", "no.", "index", "id"]
-const other_measures = ["humid", "%", "battery", "dew point", "dewpoint", "pressure", "vpd"]
 const blanks: List<Text> = ["", "-", "--"]
 
 // One column of temperatures. `naming` and `units` are the columns that name its thermometers and
@@ -152,12 +143,11 @@ fn names_thermometers(grid: Export, column: Int) -> Bool {
 
   // A column that's headed "Probe" may have the probes' numbers, or one probe's temperatures.
   if not labels.all(text => is_word(text) or text.parse_digits(10) is not none) { return false }
-  words = words_in(heading(grid, column).lower_ascii())
+  title = heading(grid, column)
 
   // One that's headed "ID" numbers the rows, unless it has only a few values.
-  if words == ["id"] { return Set.of(labels).size.pow(2) <= labels.size }
-  words.any(word => naming_words.has(word))
-    and words.all(word => naming_words.has(word) or label_words.has(word))
+  if headings.heads_ids(title) { return Set.of(labels).size.pow(2) <= labels.size }
+  headings.heads_names(title)
 }
 
 fn is_word(text: Text) -> Bool { Scale.celsius.parse(text) is none }
@@ -189,13 +179,8 @@ fn stayed_below_scale(grid: Export, column: Int) -> Bool {
     and texts.all(text => is_below_scale(text))
 }
 
-fn is_other_figure(title: Str) -> Bool {
-  lower = title.lower_ascii()
-  counting_headings.has(lower) or other_measures.any(word => lower.contains(word))
-}
-
 fn has_units(grid: Export, column: Int) -> Bool {
-  sheet.heads_units(heading(grid, column))
+  headings.heads_units(heading(grid, column))
     and grid.rows.any(row => unit_in(cell(row.cells, column)) is not none)
 }
 
@@ -212,34 +197,3 @@ fn units_for(column: Int, units: [Int], first_column: Int) -> Int? {
 
 // In a column of units, a bare letter is a scale, as it is in a heading's brackets.
 fn unit_in(text: Str) -> Scale? { scale_in("({text})") }
-
-fn words_in(title: Str) -> List<Text> {
-  var spaced = title.replace("°", " °")
-  for mark in ["(", ")", "[", "]"] { spaced = spaced.replace(mark, " ") }
-  spaced.replace("_", " ").words().list().map(word => Text(word))
-}
-
-// A bare C or F may be a thermometer's letter, so it's a scale only in brackets or after "temp".
-fn scale_in(title: Str) -> Scale? {
-  squeezed = title.lower_ascii()
-    .replace(" ", "")
-    .replace("_", "")
-    .replace("º", "°")
-    .replace("℃", "°c")
-    .replace("℉", "°f")
-  Scale.all.first_where(scale => {
-    letter = scale.name.first_bytes(1)
-    ["°{letter}", "({letter})", "[{letter}]", "{scale.name}"].any(sign => squeezed.contains(sign))
-      or ["temp", "temperature"].any(word => squeezed.ends_with("{word}{letter}"))
-  })
-}
-
-const generic_words: List<Text> = [
-  "temperature", "temp", "celsius", "fahrenheit", "°c", "°f", "℃", "℉",
-]
-
-// What's left of a heading without the words that any thermometer's could have.
-fn name_in(title: Str) -> Text {
-  words = words_in(title.replace("(C)", "").replace("(F)", ""))
-  words.filter(word => not generic_words.has(word.lower_ascii())).join(" ")
-}

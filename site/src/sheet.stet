@@ -1,10 +1,8 @@
 // Splits pasted text into rows, each with a time and its other cells.
 import csv
-import ./temperature { Scale }
+import ./headings
+import ./layout { Layout, Line, is_temperature, join_degrees }
 import ./wall_clock { DateOrder, Time }
-
-// A comma comes last, since it may be a decimal mark between the others.
-const separators: List<csv.Separator> = ['\t', ';', ',']
 
 pub data Row { line: Int, at: Time, cells: List<Text> }
 
@@ -32,158 +30,93 @@ pub data Export {
 // The order is none if the dates can only be read one way.
 pub data Sheet { exports: List<Export> = [], order: DateOrder? = none }
 
-// A line that isn't blank, but has no date and time.
-data Undated { number: Int, text: Text, cells: List<Text> }
+// An export that's still being read. `undated` has the lines that are to be reported.
+data Draft { header: Line = Line {}, dated: List<Line> = [], undated: List<Line> = [] }
 
-// An export that's still being read, with all the cells of its line of headings.
-data Draft { header: List<Text> = [], export: Export = Export {} }
-
-// Which cells of a line have its date and time.
-data Layout { start: Int, count: Int }
+// How a paste's lines are read.
+data Format { separator: csv.Separator?, time: Layout, order: DateOrder }
 
 // Guesses the order of day and month, unless it's given. `near` is the time of a known reading.
 pub fn parse(text: Str, order: DateOrder?, near: Time? = none) -> Sheet {
-  lines = text
-    .replace("\u{feff}", "")
-    .replace("\r\n", "\n")
-    .replace("\r", "\n")
-    .lines()
-    .map(it => Text(it))
-  separator = separators.first_where(mark => is_on_most(lines, mark))
-  grid = lines.map(line => cells_of(line, separator))
-  layout = usual_layout(grid) else return Sheet {}
-  guess = guess_order(grid.filter_map(cells => layout.stamp(cells)), near)
-  chosen = guess.map(guessed => order else guessed)
+  plain = text.replace("\u{feff}", "").replace("\r\n", "\n").replace("\r", "\n")
+  texts = plain.lines()
+  separator = layout.separators.first_where(mark => is_on_most(texts, mark))
+  var lines = List.filled_by(texts.size, i => Line(i + 1, texts[i], separator))
+  lines.retain(line => not line.cells.is_empty())
 
-  var drafts = List<Draft>(), draft = Draft {}, waiting = List<Undated>()
-  for i, cells in grid {
-    if cells.is_empty() { continue }
-    at = layout.time_of(cells, chosen else :day_first) else {
-      joined = if separator is none { join_degrees(cells) } else { cells }
-      waiting.push(Undated { number: i + 1, text: lines[i], cells: joined })
+  time = layout.usual(lines) else return Sheet {}
+  guess = guess_order(lines.filter_map(line => time.stamp(line.cells)), near)
+  chosen = guess.map(guessed => order else guessed)
+  format = Format { separator, time, order: chosen else :day_first }
+  Sheet { exports: drafts_of(lines, format).map(draft => draft.finish(format)), order: chosen }
+}
+
+fn is_on_most(lines: [Str], mark: u8) -> Bool {
+  2 * lines.count(line => line.has(':') and line.has(mark)) > lines.count(line => line.has(':'))
+}
+
+fn drafts_of(take lines: List<Line>, format: Format) -> List<Draft> {
+  var drafts = List<Draft>(), draft = Draft {}, waiting = List<Line>()
+  time = format.time
+  for line in take lines {
+    if time.time_of(line.cells, format.order) is none {
+      cells = if format.separator is none { join_degrees(line.cells) } else { line.cells }
+      waiting.push(Line { ..line, cells })
       continue
     }
 
-    // Between spaces, a time takes several cells, and its heading may take just one.
-    row = Row { line: i + 1, at, cells: layout.others(cells) }
-    width = if separator is none { join_degrees(row.cells).size + 1 } else { cells.size }
-    if draft.export.rows.is_empty() {
-      draft = draft_under(waiting, layout, width)
-    } else if draft.start_of_next(waiting, at, layout) is some(start) {
-      draft.report(waiting[..start], layout)
-      drafts.push(replace(edit draft, draft_under(waiting[start..], layout, width)))
+    if draft.dated.is_empty() {
+      draft = draft_under(waiting, line, time, format)
+    } else if draft.start_of_next(waiting, line, time, format) is some(start) {
+      draft.undated.extend(waiting[..start])
+      drafts.push(replace(edit draft, draft_under(waiting[start..], line, time, format)))
     } else {
-      draft.report(waiting, layout)
+      draft.undated.extend(waiting)
     }
 
     waiting.clear()
-    draft.export.rows.push(row)
+    draft.dated.push(line)
   }
 
-  draft.report(waiting, layout)
+  draft.undated.extend(waiting)
   drafts.push(draft)
-  Sheet { exports: drafts.map(it => it.aligned(layout, separator)), order: chosen }
+  drafts
 }
 
-// Finds the headings among the lines above an export's first row. A full line of them has `width`
-// cells or more.
-fn draft_under(above: [Undated], layout: Layout, width: Int) -> Draft {
+// Finds the headings among the lines above an export's first row.
+fn draft_under(above: [Line], first: Line, time: Layout, format: Format) -> Draft {
+  // Between spaces, a time takes several cells, and its heading may take just one.
+  width = if format.separator is none {
+    join_degrees(time.others(first.cells)).size + 1
+  } else {
+    first.cells.size
+  }
+
   // These may have lost their time, unless full headings follow them.
-  var draft = Draft {}, doubtful = List<Undated>()
+  var draft = Draft {}, doubtful = List<Line>()
   for line in above {
     is_full = line.cells.size >= width
-    is_aside = draft.header.size >= width and not (is_full and layout.is_headed(line.cells))
+    is_aside = draft.header.cells.size >= width and not (is_full and is_headed(line.cells, time))
     if looks_like_data(line.cells) {
-      draft.report([line], layout)
-    } else if is_aside or may_have_readings(line.cells, draft.header) {
+      draft.undated.push(line)
+    } else if is_aside or may_have_readings(line.cells, draft.header.cells) {
       doubtful.push(line)
     } else {
-      draft.header = line.cells
+      draft.header = line
       if is_full { doubtful.clear() }
     }
   }
 
-  draft.report(doubtful, layout)
+  draft.undated.append(doubtful)
   draft
 }
 
-// Which of the lines between two rows begins another export, if one does. Headings may also be
-// repeated on each page of one export, but then they're the same, and the times carry on.
-fn Draft.start_of_next(self, between: [Undated], next: Time, layout: Layout) -> Int? {
-  if between.is_empty() { return none }
-  headings = between.find_last_where(line => {
-    @header.get(layout.start) is some(title)
-      and line.cells.get(layout.start) == title
-      and not line.cells.any(is_temperature)
-  })
-
-  if headings is some(i) and between[i].cells != @header { return i }
-  (first, last) = (@export.rows[0].at, @export.rows[@export.rows.size - 1].at)
-  turns_back = (first < last and next < last) or (last < first and last < next)
-  if turns_back { headings else (between.size - 1) } else { none }
+// Headings have a word above the times, unless they only give the units.
+fn is_headed(cells: [Text], time: Layout) -> Bool {
+  title = cells.get(time.start) else ""
+  title.bytes.any(byte => byte is 'a'..='z' | 'A'..='Z' | 128..=255)
+    or (cells.any(cell => cell.contains("°")) and not cells.any(is_temperature))
 }
-
-fn Draft.report(edit self, lines: [Undated], layout: Layout) {
-  for line in lines {
-    // Headings that are repeated on each page hold no readings, even if one of them is "Low".
-    cells = if line.cells == @header { [] } else { layout.others(line.cells) }
-    @export.problems.push(problem_in(line.number, line.text, "no date and time", cells))
-  }
-}
-
-fn Draft.aligned(self, layout: Layout, separator: csv.Separator?) -> Export {
-  var export = @export
-  if separator is none { export.align_words(@header) } else { export.align(layout.others(@header)) }
-  export
-}
-
-// A row with too many cells probably has a decimal comma, and can't be trusted.
-fn Export.align(edit self, names: [Text]) {
-  @names = names
-  if not names.is_empty() {
-    @reject(row => row.cells.size > names.size, "more values than headings")
-  }
-}
-
-// Between spaces, a missing value leaves no trace, and would shift the rest to other thermometers.
-fn Export.align_words(edit self, header: [Text]) {
-  if not header.any(title => heads_units(title)) {
-    for edit row in @rows { row.cells = join_degrees(row.cells) }
-  }
-
-  width = @rows.map(row => row.cells.size).max() else 0
-  if header.size - width is 1 | 2 { @names = header.last_items(width) }
-  @reject(row => row.cells.size != width, "fewer values than other lines")
-}
-
-// Between spaces, "41 °F" is one cell, unless the units have a column.
-fn join_degrees(words: [Text]) -> List<Text> {
-  words.join(" ").replace(" °", "°").words().list().map(word => Text(word))
-}
-
-pub fn heads_units(title: Str) -> Bool { title.lower_ascii() is "unit" | "units" | "scale" }
-
-fn Export.reject(edit self, is_bad: fn(Row) -> Bool, fault: Str) {
-  for row in @rows {
-    if is_bad(row) { @problems.push(row.problem(fault)) }
-  }
-
-  @rows.retain(row => not is_bad(row))
-}
-
-fn is_on_most(lines: [Text], mark: u8) -> Bool {
-  2 * lines.count(line => line.has(':') and line.has(mark)) > lines.count(line => line.has(':'))
-}
-
-fn cells_of(line: Str, separator: csv.Separator?) -> List<Text> {
-  mark = separator else return line.replace("< ", "<").words().list().map(word => Text(word))
-  rows = csv.rows(line, mark) catch csv.ParseError(_) { return [line] }
-  var cells = rows.flatten().map(cell => Text(cell.trim()))
-  while cells.last() == "" { cells.pop() }
-  cells
-}
-
-fn is_temperature(cell: Text) -> Bool { Scale.celsius.parse(cell) is not none }
 
 fn looks_like_data(cells: [Text]) -> Bool {
   has_number = cells.any(is_temperature)
@@ -197,40 +130,75 @@ fn may_have_readings(cells: [Text], header: [Text]) -> Bool {
   })
 }
 
-// The last lines vote, since a logger's export may begin with a preamble that has times in it.
-fn usual_layout(grid: [List<Text>]) -> Layout? {
-  voters = grid.filter(cells => cells.any(cell => cell.has(':')))
-  votes = voters.last_items(30).reversed().filter_map(cells => layout_of(cells))
-  votes.max_by(layout => votes.count(vote => vote == layout))
+// Which of the lines between two rows begins another export, if one does. Headings may also be
+// repeated on each page of one export, but then they're the same, and the times carry on.
+fn Draft.start_of_next(self, between: [Line], next: Line, time: Layout, format: Format) -> Int? {
+  if between.is_empty() { return none }
+  found = between.find_last_where(line => {
+    @header.cells.get(time.start) is some(title)
+      and line.cells.get(time.start) == title
+      and not line.cells.any(is_temperature)
+  })
+
+  if found is some(i) and between[i].cells != @header.cells { return i }
+  if @turns_back(next, time, format.order) == true { found else (between.size - 1) } else { none }
 }
 
-// The most cells are tried first, so that a "PM" in a cell of its own isn't left behind.
-fn layout_of(cells: [Text]) -> Layout? {
-  for start in 0..cells.size {
-    for count in reverse 1..=7 {
-      layout = Layout { start, count }
-      if DateOrder.all.any(order => layout.time_of(cells, order) is not none) { return layout }
-    }
+fn Draft.turns_back(self, next: Line, time: Layout, order: DateOrder) -> Bool? {
+  first = try time.time_of(@dated[0].cells, order)
+  last = try time.time_of(@dated[@dated.size - 1].cells, order)
+  at = try time.time_of(next.cells, order)
+  (first < last and at < last) or (last < first and last < at)
+}
+
+fn Draft.finish(self, format: Format) -> Export {
+  var export = Export {}
+  time = format.time
+  for line in @undated {
+    // Headings that are repeated on each page hold no readings, even if one of them is "Low".
+    cells = if line.cells == @header.cells { [] } else { time.others(line.cells) }
+    export.problems.push(problem_in(line.number, line.text, "no date and time", cells))
   }
 
-  none
+  for line in @dated {
+    at = time.time_of(line.cells, format.order) else panic("it's dated")
+    export.rows.push(Row { line: line.number, at, cells: time.others(line.cells) })
+  }
+
+  if format.separator is none {
+    export.align_words(@header.cells)
+  } else {
+    export.align(time.others(@header.cells))
+  }
+
+  export
 }
 
-fn Layout.stamp(self, cells: [Text]) -> Text? { cells.slice(@start, @start + @count)?.join(" ") }
-
-fn Layout.time_of(self, cells: [Text], order: DateOrder) -> Time? {
-  wall_clock.parse(try @stamp(cells), order: order)
+// A row with too many cells probably has a decimal comma, and can't be trusted.
+fn Export.align(edit self, names: [Text]) {
+  @names = names
+  if not names.is_empty() {
+    @reject(row => row.cells.size > names.size, "more values than headings")
+  }
 }
 
-// Headings have a word above the times, unless they only give the units.
-fn Layout.is_headed(self, cells: [Text]) -> Bool {
-  title = cells.get(@start) else ""
-  title.bytes.any(byte => byte is 'a'..='z' | 'A'..='Z' | 128..=255)
-    or (cells.any(cell => cell.contains("°")) and not cells.any(is_temperature))
+// Between spaces, a missing value leaves no trace, and would shift the rest to other thermometers.
+fn Export.align_words(edit self, header: [Text]) {
+  if not header.any(title => headings.heads_units(title)) {
+    for edit row in @rows { row.cells = join_degrees(row.cells) }
+  }
+
+  width = @rows.map(row => row.cells.size).max() else 0
+  if header.size - width is 1 | 2 { @names = header.last_items(width) }
+  @reject(row => row.cells.size != width, "fewer values than other lines")
 }
 
-fn Layout.others(self, cells: [Text]) -> List<Text> {
-  cells.first_items(@start).list() + cells[min(@start + @count, cells.size)..].list()
+fn Export.reject(edit self, is_bad: fn(Row) -> Bool, fault: Str) {
+  for row in @rows {
+    if is_bad(row) { @problems.push(row.problem(fault)) }
+  }
+
+  @rows.retain(row => not is_bad(row))
 }
 
 // The right order reads the most dates, and makes a fortnight of them and not a year. A single day

@@ -1,0 +1,70 @@
+// Splits a pasted line into cells, and finds the ones that have its date and time.
+import csv
+import ./temperature { Scale }
+import ./wall_clock { DateOrder, Time }
+
+// A comma comes last, since it may be a decimal mark between the others.
+pub const separators: List<csv.Separator> = ['\t', ';', ',']
+
+// The empty cells at the end of a line are left off.
+pub data Line { number: Int = 0, text: Text = "", cells: List<Text> = [] }
+
+// With no separator, the cells are the words.
+pub fn Line.new(number: Int, text: Str, separator: csv.Separator?) -> Line {
+  var cells = cells_of(text, separator)
+  while cells.last() == "" { cells.pop() }
+  Line { number, text, cells }
+}
+
+fn cells_of(line: Str, separator: csv.Separator?) -> List<Text> {
+  mark = separator else return line.replace("< ", "<").words().list().map(word => Text(word))
+  rows = csv.rows(line, mark) catch csv.ParseError(_) { return [line] }
+  rows.flatten().map(cell => Text(cell.trim()))
+}
+
+// Between spaces, "41 °F" is one cell, unless the units have a column.
+pub fn join_degrees(words: [Text]) -> List<Text> {
+  words.join(" ").replace(" °", "°").words().list().map(word => Text(word))
+}
+
+pub fn is_temperature(cell: Text) -> Bool { Scale.celsius.parse(cell) is not none }
+
+// Which cells of a line have its date and time.
+pub data Layout { start: Int, count: Int }
+
+// The last lines vote, since a logger's export may begin with a preamble that has times in it.
+pub fn usual(lines: [Line]) -> Layout? {
+  var votes = List<Layout>(), voters = 0
+  for line in reverse lines {
+    if not line.cells.any(cell => cell.has(':')) { continue }
+    if layout_of(line.cells) is some(vote) { votes.push(vote) }
+    voters += 1
+    if voters == 30 { break }
+  }
+
+  votes.max_by(layout => votes.count(vote => vote == layout))
+}
+
+// The most cells are tried first, so that a "PM" in a cell of its own isn't left behind.
+fn layout_of(cells: [Text]) -> Layout? {
+  for start in 0..cells.size {
+    for count in reverse 1..=7 {
+      layout = Layout { start, count }
+      if DateOrder.all.any(order => layout.time_of(cells, order) is not none) { return layout }
+    }
+  }
+
+  none
+}
+
+pub fn Layout.end(self) -> Int { @start + @count }
+
+pub fn Layout.stamp(self, cells: [Text]) -> Text? { cells.slice(@start, @end())?.join(" ") }
+
+pub fn Layout.time_of(self, cells: [Text], order: DateOrder) -> Time? {
+  wall_clock.parse(try @stamp(cells), order: order)
+}
+
+pub fn Layout.others(self, cells: [Text]) -> List<Text> {
+  cells.first_items(@start).list() + cells[min(@end(), cells.size)..].list()
+}
