@@ -1,0 +1,81 @@
+// Pastes that are easy to misread, followed from the dialog to the advice.
+import test_tabs { BrowserTab, css, open_tab }
+import ./helpers { at, headline, steady_log }
+import ./wall_clock
+
+with test_tabs
+
+// The time of a log's reading, as in "2026-11-02 00:05".
+fn stamp(reading: Int) -> Text { wall_clock.field_text(at(5 * reading)).replace("T", " ") }
+
+fn degrees(tenths: Int) -> Text { "{tenths / 10}.{tenths % 10}" }
+
+fn lines_of(count: Int, line: fn(Int) -> Text) -> Text { List.filled_by(count, line).join("\n") }
+
+fn open_pasted(text: Str) -> BrowserTab {
+  tab = open_tab("/")
+  tab.click("Paste readings")
+  tab.paste("Readings", text)
+  tab
+}
+
+// Each thermometer's name, and what's said of its readings.
+fn preview(tab: BrowserTab) -> List<Text> {
+  summaries = tab.texts(css(".summary"))
+  List.filled_by(summaries.size, i => "{tab.value("Name of thermometer {i + 1}")}: {summaries[i]}")
+}
+
+// The dial is at 3, and the range is 3 to 7 °C.
+fn add_top_and_bottom(tab: BrowserTab) {
+  tab.type("Where Top started", "Top shelf")
+  tab.type("Where Bottom started", "Bottom shelf")
+  tab.type(css("input.dial"), "3")
+  tab.click("Add these readings")
+  tab.type("Lower limit", "3")
+  tab.type("Upper limit", "7")
+  tab.click("Use this range")
+}
+
+const all_week = "2,016 readings from Mon 2 Nov, 00:00 to Sun 8 Nov, 23:55"
+
+// Top has the steady log, and Bottom reads 2.0 less.
+fn cold_bottom(separator: Str, time: fn(Int) -> Text) -> Text {
+  log = steady_log()
+  lines_of(log.size, i => [time(i), degrees(log[i] - 20), degrees(log[i])].join(separator))
+}
+
+test "the cold shelf's readings aren't given the other shelf's name" {
+  set_time_limit(120s)
+  with_comma = cold_bottom(",", i => "0{2 + i / 288}/11/2026, {wall_clock.show_time(at(5 * i))}")
+  tab = open_pasted(
+    each(
+      "Time              Bottom  Top (°C)\n{cold_bottom("  ", stamp)}",
+      "Date,Time,Bottom,Top\n{cold_bottom(",", stamp)}",
+      "Time,Bottom,Top,Notes\n{cold_bottom(",", stamp)}",
+      "Time,Bottom,Top,Notes\n{with_comma}",
+    )
+  )
+  expect preview(tab)
+    == ["Bottom: {all_week}, between 2.2 and 3.8 °C", "Top: {all_week}, between 4.2 and 5.8 °C"]
+
+  add_top_and_bottom(tab)
+  expect headline(tab) == "Top shelf at dial 3"
+  rows = tab.texts(css("tbody tr"))
+  expect rows[0] == "Top shelf 3 4.2 °C 5.8 °C 1.2 °C 123 – In range"
+  expect rows[1].starts_with("Bottom shelf 3 2.2 °C 3.8 °C −0.8 °C 123 – Too cold")
+}
+
+test "a paste whose headings don't match its columns is refused, until they do" {
+  rows = "2026-11-02 00:00 5.8 3.8\n2026-11-02 00:05 5.6 3.6"
+  tab = open_pasted("Time Top Salad drawer\n{rows}")
+  expect preview(tab) == [] and tab.is_disabled("Add these readings")
+  expect tab.texts(css("dialog [role=alert]")) == [
+    "The headings on line 1 don't match the columns under them: “Time Top Salad drawer”. "
+      + "Give each column one heading, with “Time” over the times. Between spaces, make each one word.",
+  ]
+  expect tab.count(css("dialog .warning")) == 0
+
+  tab.type("Readings", "Time Top Drawer\n{rows}")
+  expect preview(tab).map(it => Text(it.cut(':').0)) == ["Top", "Drawer"]
+  expect tab.count(css("dialog [role=alert]")) == 0
+}
