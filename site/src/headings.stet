@@ -1,5 +1,7 @@
 // What a column's heading says about it.
+import unicode
 import ./temperature { Scale }
+import ./trial { Place }
 
 const naming_words: List<Text> = [
   "thermometer", "sensor", "logger", "probe", "device", "channel", "name", "entity", "serial",
@@ -11,6 +13,55 @@ const label_words: List<Text> = ["id", "no", "no.", "number", "#", "label", "fri
 
 const counting_headings: List<Text> = ["#", "no", "no.", "index", "id"]
 const other_measures = ["humid", "%", "battery", "dew point", "dewpoint", "pressure", "vpd"]
+
+const remark_words: List<Text> = [
+  "note", "notes", "comment", "comments", "remark", "remarks", "event", "events", "alarm", "status",
+]
+
+const clock_words: List<Text> = [
+  "time", "timestamp", "datetime", "stamp", "clock", "hour", "when", "recorded", "logged", "am",
+  "pm", "utc", "gmt", "local", "zeit", "uhrzeit", "zeitstempel", "heure", "horodatage", "hora",
+  "ora", "tijd", "tid", "aika", "czas", "godzina", "čas", "время", "时间", "時間", "時刻",
+]
+
+const date_words: List<Text> = ["date", "period", "datum", "fecha", "дата", "日期", "日付"]
+
+// These may go with a word for the time, as in "Time of reading".
+const time_fillers: List<Text> = [
+  "and", "at", "of", "day", "reading", "record", "log", "sample", "measurement", "created",
+]
+
+// All of it has to be about the time, so "Time zone" and "Invalid date" don't head times.
+pub fn heads_times(title: Str) -> Bool {
+  words = plain_words(title)
+  words.any(is_time_word) and words.all(word => is_time_word(word) or time_fillers.has(word))
+}
+
+// It heads the time of day, with the date or without it.
+pub fn heads_clock(title: Str) -> Bool {
+  heads_times(title) and plain_words(title).any(word => clock_words.has(word))
+}
+
+fn is_time_word(word: Text) -> Bool { clock_words.has(word) or date_words.has(word) }
+
+// It says so, or it's the name of a shelf. Many a thermometer's heading does neither.
+pub fn heads_temperatures(title: Str) -> Bool {
+  words = plain_words(title)
+  is_shelf = Place.all.any(place => words == [place.name] or words == plain_words(place.label))
+  not words.any(is_time_word)
+    and (is_shelf or words.any(word => generic_words.has(word)) or scale_in(title) is not none)
+}
+
+pub fn heads_remarks(title: Str) -> Bool { remark_words.has(title.lower_ascii()) }
+
+// The words before any bracket, without capitals, figures or punctuation.
+fn plain_words(title: Str) -> List<Text> {
+  (outside, _) = title.cut_in(brackets)
+  unicode.lower(outside).split_in(non_letters).filter(it => not it.is_empty()).map(it => Text(it))
+}
+
+const brackets = ascii_set("([")
+const non_letters = ascii_set_where(byte => byte is not 'a'..='z')
 
 pub fn heads_names(title: Str) -> Bool {
   words = words_in(title.lower_ascii())
@@ -51,6 +102,9 @@ pub fn scale_in(title: Str) -> Scale? {
 const generic_words: List<Text> = [
   "temperature", "temp", "celsius", "fahrenheit", "°c", "°f", "℃", "℉",
 ]
+
+// It gives a scale and nothing else, as "(°C)" does.
+pub fn is_scale(title: Str) -> Bool { scale_in(title) is not none and name_in(title).is_empty() }
 
 // What's left of a heading without the words that any thermometer's could have.
 pub fn name_in(title: Str) -> Text {

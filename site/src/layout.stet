@@ -6,15 +6,18 @@ import ./wall_clock { DateOrder, Time }
 // A comma comes last, since it may be a decimal mark between the others.
 pub const separators: List<csv.Separator> = ['\t', ';', ',']
 
-// The empty cells at the end of a line are left off.
-pub data Line { number: Int = 0, text: Text = "", cells: List<Text> = [] }
+// The empty cells at the end of a line are left off, but `width` counts them.
+pub data Line { number: Int = 0, text: Text = "", cells: List<Text> = [], width: Int = 0 }
 
 // With no separator, the cells are the words.
 pub fn Line.new(number: Int, text: Str, separator: csv.Separator?) -> Line {
   var cells = cells_of(text, separator)
+  width = cells.size
   while cells.last() == "" { cells.pop() }
-  Line { number, text, cells }
+  Line { number, text, cells, width }
 }
+
+pub fn Line.cell(self, column: Int) -> Str { @cells.get(column) else "" }
 
 fn cells_of(line: Str, separator: csv.Separator?) -> List<Text> {
   mark = separator else return line.replace("< ", "<").words().list().map(word => Text(word))
@@ -27,7 +30,13 @@ pub fn join_degrees(words: [Text]) -> List<Text> {
   words.join(" ").replace(" °", "°").words().list().map(word => Text(word))
 }
 
-pub fn is_temperature(cell: Text) -> Bool { Scale.celsius.parse(cell) is not none }
+pub fn is_temperature(cell: Str) -> Bool { Scale.celsius.parse(cell) is not none }
+
+pub fn has_temperatures(lines: [Line], column: Int) -> Bool {
+  lines.any(line => is_temperature(line.cell(column)))
+}
+
+pub fn most_cells(lines: [Line]) -> Int { lines.map(line => line.cells.size).max() else 0 }
 
 // Which cells of a line have its date and time.
 pub data Layout { start: Int, count: Int }
@@ -58,6 +67,8 @@ fn layout_of(cells: [Text]) -> Layout? {
 }
 
 pub fn Layout.end(self) -> Int { @start + @count }
+
+pub fn Layout.has(self, column: Int) -> Bool { @start <= column < @end() }
 
 pub fn Layout.stamp(self, cells: [Text]) -> Text? { cells.slice(@start, @end())?.join(" ") }
 

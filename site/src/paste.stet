@@ -20,6 +20,8 @@ pub data Paste {
   ignored_columns: List<Text> = [],
   problems: List<Problem> = [],
   order: DateOrder? = none,
+  // If it's refused, it has no series.
+  refusal: sheet.Refusal? = none,
 }
 
 const blanks: List<Text> = ["", "-", "--"]
@@ -31,7 +33,7 @@ data Column { index: Int, own_name: Text, naming: [Int], units: Int?, scale: Sca
 // `scale` is for the readings whose cell, line or heading doesn't give one.
 pub fn parse(text: Str, scale: Scale, order: DateOrder?, near: Time? = none) -> Paste {
   pasted = sheet.parse(text, order, near: near)
-  var paste = Paste { order: pasted.order }
+  var paste = Paste { order: pasted.order, refusal: pasted.refusal }
   for export in pasted.exports { paste.read_export(export, scale) }
   paste.problems.sort_by(problem => problem.line)
   paste

@@ -24,4 +24,5 @@ textarea {
 .confirm { grid-column: 1 / -1 }
 .series, .unread { padding: 0.75rem 1rem; border-radius: var(--radius) }
 .unread { background: var(--warning-soft); overflow-wrap: anywhere }
+.refusal { overflow-wrap: anywhere }
 .unread ul { max-height: 14rem; overflow-y: auto }

@@ -80,7 +80,9 @@ view Preview() {
     series = paste_draft.parsed.series.get(i) else continue
     <SeriesFields index={i} series={series} choice={choice}/>
   }
-  if paste_draft.parsed.series.is_empty() {
+  if paste_draft.parsed.refusal is some(refusal) {
+    <p class="danger refusal" role="alert">{refusal.message()}</p>
+  } else if paste_draft.parsed.series.is_empty() {
     if not paste_draft.text.is_blank() {
       <p class="warning">"No readings were found. A line should look like 2026-11-02 09:00, 5.1"</p>
     }

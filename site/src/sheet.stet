@@ -1,5 +1,6 @@
 // Splits pasted text into rows, each with a time and its other cells.
 import csv
+import ./alignment
 import ./headings
 import ./layout { Layout, Line, is_temperature, join_degrees }
 import ./wall_clock { DateOrder, Time }
@@ -27,8 +28,20 @@ pub data Export {
   problems: List<Problem> = [],
 }
 
-// The order is none if the dates can only be read one way.
-pub data Sheet { exports: List<Export> = [], order: DateOrder? = none }
+// Why none of a paste is read: a reading might have been taken for another thermometer's.
+pub type Refusal = unmatched_headings(Line)
+
+pub fn Refusal.message(self) -> Text {
+  match self {
+    :unmatched_headings(line) =>
+      "The headings on line {line.number} don't match the columns under them: "
+        + "“{line.text.first_bytes(200)}”. Give each column one heading, with “Time” over the times. "
+        + "Between spaces, make each one word."
+  }
+}
+
+// The order is none if the dates can only be read one way. A sheet that's refused has no exports.
+pub data Sheet { exports: List<Export> = [], order: DateOrder? = none, refusal: Refusal? = none }
 
 // An export that's still being read. `undated` has the lines that are to be reported.
 data Draft { header: Line = Line {}, dated: List<Line> = [], undated: List<Line> = [] }
@@ -48,7 +61,11 @@ pub fn parse(text: Str, order: DateOrder?, near: Time? = none) -> Sheet {
   guess = guess_order(lines.filter_map(line => time.stamp(line.cells)), near)
   chosen = guess.map(guessed => order else guessed)
   format = Format { separator, time, order: chosen else :day_first }
-  Sheet { exports: drafts_of(lines, format).map(draft => draft.finish(format)), order: chosen }
+  exports = drafts_of(lines, format).map(draft => draft.finish(format)) catch refusal {
+    return Sheet { refusal }
+  }
+
+  Sheet { exports, order: chosen }
 }
 
 fn is_on_most(lines: [Str], mark: u8) -> Bool {
@@ -151,46 +168,59 @@ fn Draft.turns_back(self, next: Line, time: Layout, order: DateOrder) -> Bool? {
   (first < last and at < last) or (last < first and last < at)
 }
 
-fn Draft.finish(self, format: Format) -> Export {
-  var export = Export {}
-  time = format.time
-  for line in @undated {
-    // Headings that are repeated on each page hold no readings, even if one of them is "Low".
-    cells = if line.cells == @header.cells { [] } else { time.others(line.cells) }
-    export.problems.push(problem_in(line.number, line.text, "no date and time", cells))
+fn Draft.finish(self, format: Format) -> Export fails Refusal {
+  is_spaced = format.separator is none
+  var lines = @dated
+  if is_spaced and not @header.cells.any(title => headings.heads_units(title)) {
+    for edit line in lines { line.cells = join_degrees(line.cells) }
   }
 
-  for line in @dated {
-    at = time.time_of(line.cells, format.order) else panic("it's dated")
-    export.rows.push(Row { line: line.number, at, cells: time.others(line.cells) })
+  time = layout.usual(lines) else format.time
+  titles = @titles(lines, [time], is_spaced)
+  var export = Export { names: time.others(titles) }
+  for line in @undated { export.report(line, @header, time) }
+  for line in lines {
+    if time.time_of(line.cells, format.order) is some(at) {
+      export.rows.push(Row { line: line.number, at, cells: time.others(line.cells) })
+    } else {
+      export.report(line, @header, time)
+    }
   }
 
-  if format.separator is none {
-    export.align_words(@header.cells)
-  } else {
-    export.align(time.others(@header.cells))
+  if is_spaced {
+    // A missing value leaves no trace, and would shift the rest to other thermometers.
+    width = layout.most_cells(lines) - time.count
+    export.reject(row => row.cells.size != width, "fewer values than other lines")
+  } else if not export.names.is_empty() {
+    // A row with too many cells probably has a decimal comma, and can't be trusted.
+    width = export.names.size
+    export.reject(row => row.cells.size > width, "more values than headings")
   }
 
   export
 }
 
-// A row with too many cells probably has a decimal comma, and can't be trusted.
-fn Export.align(edit self, names: [Text]) {
-  @names = names
-  if not names.is_empty() {
-    @reject(row => row.cells.size > names.size, "more values than headings")
+// The heading of each cell, if there are headings.
+fn Draft.titles(self, lines: [Line], times: [Layout], is_spaced: Bool) -> List<Text> fails Refusal {
+  if @header.cells.is_empty() { return [] }
+  titles = if is_spaced {
+    alignment.between_spaces(@header, lines, times)
+  } else {
+    alignment.between_separators(@header, lines, times)
   }
+
+  // A line of a preamble may have a time, and then the line above it heads no readings.
+  if titles is none and not lines.any(line => line.cells.any(it => is_temperature(it))) {
+    return []
+  }
+
+  titles else fail Refusal.unmatched_headings(@header)
 }
 
-// Between spaces, a missing value leaves no trace, and would shift the rest to other thermometers.
-fn Export.align_words(edit self, header: [Text]) {
-  if not header.any(title => headings.heads_units(title)) {
-    for edit row in @rows { row.cells = join_degrees(row.cells) }
-  }
-
-  width = @rows.map(row => row.cells.size).max() else 0
-  if header.size - width is 1 | 2 { @names = header.last_items(width) }
-  @reject(row => row.cells.size != width, "fewer values than other lines")
+fn Export.report(edit self, line: Line, header: Line, time: Layout) {
+  // Headings that are repeated on each page hold no readings, even if one of them is "Low".
+  cells = if line.cells == header.cells { [] } else { time.others(line.cells) }
+  @problems.push(problem_in(line.number, line.text, "no date and time", cells))
 }
 
 fn Export.reject(edit self, is_bad: fn(Row) -> Bool, fault: Str) {

@@ -1,0 +1,161 @@
+// Matches an export's headings to its columns. A time may take more cells than it has headings, or
+// fewer, and a wrong guess would give one shelf's readings the name of the next.
+import ./headings { heads_clock, heads_remarks, heads_temperatures, heads_times, is_scale }
+import ./layout { Layout, Line, has_temperatures, most_cells }
+
+// Returns a heading for each cell of a row, or none if they can't be matched for certain. The list
+// is empty if `header` is only a title.
+pub fn between_separators(header: Line, rows: [Line], times: [Layout]) -> List<Text>? {
+  if is_title(header, rows[0], times[0]) { return [] }
+
+  var titles = header.cells, is_familiar = true
+  width = most_cells(rows)
+  for time in times {
+    if titles.size <= time.start { return none }
+    count = titles_over(time, titles, rows, has_spare: titles.size > width)
+    own = titles[time.start..].first_items(count).list()
+    if count != time.count or not heads_times(own.last_where(it => not it.is_empty()) else "") {
+      is_familiar = false
+      if not could_head(own, header, rows[0]) { return none }
+    }
+
+    titles.replace_range(time.start, time.start + own.size, List.filled(time.count, own.join(" ")))
+  }
+
+  has_clock = times.all(time => heads_clock(titles[time.start]))
+  if (titles.size > width or not has_clock) and is_misplaced(titles, rows, times, heads_times) {
+    return none
+  }
+
+  if is_familiar and has_clock { return titles }
+  if not has_only_unused_spares(titles, rows, times[0]) { return none }
+  if is_familiar { return titles }
+  is_short = 2 * rows.count(row => row.cells.size > titles.size) > rows.size
+  if is_short or is_misplaced(titles, rows, times, heads_remarks) { none } else { titles }
+}
+
+// It ends before the readings begin, and names none of them, as "My fridge, week 1" doesn't.
+fn is_title(header: Line, row: Line, time: Layout) -> Bool {
+  is_phrase = header.cells.size == 1 or (header.text.contains(", ") and not row.text.contains(", "))
+  time.others(header.cells).is_empty()
+    and if heads_times(header.cell(0)) {
+      header.cells.all(it => heads_times(it))
+    } else {
+      is_phrase
+    }
+}
+
+// How many of the headings are a time's. "Time" may be over a date and a time that a comma parts,
+// and "Date" and "Time" may be over one cell that has both.
+fn titles_over(time: Layout, titles: [Text], rows: [Line], has_spare: Bool) -> Int {
+  own = titles[time.start..].first_items(time.count)
+  if own.find_where(title => heads_clock(title)) is some(clock) {
+    other = own[clock..].find_where(title => not title.is_empty() and not heads_times(title))
+    return other.map(after => clock + after) else time.count
+  }
+
+  is_next_too = has_spare
+    and heads_clock(titles.get(time.end()) else "")
+    and rows.any(row => not row.cell(time.end()).is_empty())
+    and not rows.any(row => row.cell(time.end()).has(':'))
+  if is_next_too { time.count + 1 } else { time.count }
+}
+
+// Whether headings that may be in another language could all be the time's. In "02/11/2026, 10:00"
+// the space shows that it was meant as one cell, so a second heading there is in doubt.
+fn could_head(own: [Text], header: Line, row: Line) -> Bool {
+  is_one_cell = row.text.contains(", ") and not header.text.contains(", ")
+  not own.any(title => heads_temperatures(title) or layout.is_temperature(title))
+    and not (is_one_cell and own.size > 1 and not heads_times(own[own.size - 1]))
+}
+
+// A heading of this kind is over temperatures, which shows that the headings have slipped.
+fn is_misplaced(titles: [Text], rows: [Line], times: [Layout], is_kind: fn(Str) -> Bool) -> Bool {
+  for column, title in titles {
+    is_time = times.any(time => time.has(column))
+    if not is_time and is_kind(title) and has_temperatures(rows, column) { return true }
+  }
+
+  false
+}
+
+// A heading with no column may be for notes that she never made. But it may also be left over
+// because the time has one more, unless the heading after the time's is plainly a thermometer's.
+fn has_only_unused_spares(titles: [Text], rows: [Line], time: Layout) -> Bool {
+  width = rows.map(row => row.width).max() else 0
+  titles[min(width, titles.size)..].all(title => heads_remarks(title))
+    or heads_temperatures(titles.get(time.end()) else "")
+}
+
+// The same, for cells that only spaces separate. There a heading is one word with its unit, unless
+// wider gaps set the headings apart.
+pub fn between_spaces(header: Line, rows: [Line], times: [Layout]) -> List<Text>? {
+  if fitted(with_units(header.text), rows, times) is some(titles) { return titles }
+  gapped = header.text.replace("\t", "  ").split_text("  ").map(title => Text(title.trim()))
+  apart = gapped.filter(title => not title.is_empty())
+  if fitted(apart, rows, times) is some(titles) { return titles }
+  if heads_times(header.cell(times[0].start)) { return none }
+
+  // With no word for the time, it may be a title, such as "Top shelf" or "My week of readings".
+  values = most_cells(rows) - times.sum(time => time.count)
+  extra = header.cells.size - values
+  if extra is 1 | 2 {
+    return if values == 1 { List.filled(most_cells(rows), header.cells.join(" ")) } else { none }
+  }
+
+  may_name_them = apart.size > values or header.cells.any(word => heads_temperatures(word))
+  if values > 1 and extra > 0 and may_name_them { none } else { [] }
+}
+
+// Joins "Top" and "(°C)", but not "Time" and "(°C)", which may head a column by itself.
+fn with_units(text: Str) -> List<Text> {
+  var titles = List<Text>()
+  for word in text.words() {
+    if edit titles.last() is some(last) and belongs_to(last, word) {
+      last.add(" {word}")
+    } else {
+      titles.push(word)
+    }
+  }
+
+  titles
+}
+
+fn belongs_to(title: Str, word: Str) -> Bool {
+  if title.count("(") > title.count(")") { return true }
+  if is_scale(word) {
+    return not heads_times(title) and headings.scale_in(title) is none
+  }
+
+  word.starts_with("(") or word.starts_with("[") or word.starts_with("%")
+}
+
+fn fitted(take titles: List<Text>, rows: [Line], times: [Layout]) -> List<Text>? {
+  for time in times {
+    if titles.size <= time.start { return none }
+    own = titles[time.start..][..words_over(titles[time.start..])].list()
+    if own.any(title => heads_temperatures(title)) { return none }
+    titles.replace_range(time.start, time.start + own.size, List.filled(time.count, own.join(" ")))
+  }
+
+  width = most_cells(rows)
+  for column in min(titles.size, width)..width {
+    if has_temperatures(rows, column) { return none }
+  }
+
+  fits = titles[min(width, titles.size)..].all(title => heads_remarks(title))
+    and not is_misplaced(titles, rows, times, heads_times)
+  if fits { titles } else { none }
+}
+
+// How many of these words head the time, as the first three of "Date and time Reading" do.
+fn words_over(words: [Text]) -> Int {
+  for count in reverse 2..=min(words.size, 4) {
+    last = words[count - 1]
+    if heads_times(words[..count].join(" ")) and (heads_times(last) or last == "at") {
+      return count
+    }
+  }
+
+  1
+}
