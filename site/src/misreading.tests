@@ -79,3 +79,21 @@ test "a paste whose headings don't match its columns is refused, until they do" 
   expect preview(tab).map(it => Text(it.cut(':').0)) == ["Top", "Drawer"]
   expect tab.count(css("dialog [role=alert]")) == 0
 }
+
+test "an export above one with another separator is reported, line by line" {
+  set_time_limit(120s)
+  var log = steady_log()
+  log[144] = 20
+  named = lines_of(288, i => "Red\t{stamp(i)}\t{degrees(log[i])}")
+  unheaded = lines_of(288, i => "Nov 2 2026 {wall_clock.show_time(at(5 * i))}\t{degrees(log[i])}")
+  (first_day, first_line) = each(("Sensor\tTime\tTemp\n{named}", 2), (unheaded, 1))
+  rest = lines_of(1728, i => "Red,{stamp(288 + i)},{degrees(log[288 + i])}")
+  tab = open_pasted("{first_day}\nSensor,Time,Temp\n{rest}")
+  expect tab.texts(css(".unread li")).size == 5 and tab.is_enabled("Add the rest anyway")
+
+  tab.click("Show 283 more")
+  expect tab.texts(css(".unread li")) == List.filled_by(288, i => {
+    quoted = first_day.lines()[first_line - 1 + i].replace("\t", " ")
+    Text("Line {first_line + i}: another layout or separator in “{quoted}”")
+  })
+}
