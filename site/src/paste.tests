@@ -1,4 +1,5 @@
 import ./helpers { dated }
+import ./temperature { degree }
 
 fn found(text: Str) -> List<Text> {
   parse(text, :celsius, none).series.map(series => {
@@ -331,4 +332,94 @@ test "a \"LO\" is found beside its unit, and a \"<\" apart from its number" {
   (low, separator) = (each("LO °C", "Low°F", "< 0"), each(",", " "))
   text = dated("Time,A", ["09:00,4 °C", "09:05,{low}"]).replace(",", separator)
   expect low_lines(text) == [[3]]
+}
+
+table Mark  | text: Str {
+  comma     | ","
+  semicolon | ";"
+  tab       | "\t"
+  space     | " "
+}
+
+// The last three can't be read.
+table Stamp  | before: Str   | after: Str {
+  iso        | "2026-11-02 " | ""
+  in_words   | "Nov 2 2026 " | ""
+  in_two     | "2026-11-02|" | ":00"
+  zoned      | "2026-11-02 " | " CET+1"
+  clock_only | ""            | ""
+  misspelled | "Nvo 2 2026 " | ""
+}
+
+type Damage = intact | no_time | invalid_date | stop_for_separator
+
+data Logger {
+  mark: Mark,
+  stamp: Stamp,
+  is_headed: Bool,
+  is_named: Bool,
+  has_decimals: Bool,
+  lines: List<Damage> where it.size <= 5,
+}
+
+type Loggers = List<Logger> where it.size <= 4
+
+test "whatever exports are stacked, each reading is offered or its line is reported" (
+  loggers: Loggers,
+) {
+  // Each reading is its line's number in degrees, or half a degree more.
+  var lines = List<Text>(), written = List<Int>()
+  for logger in loggers {
+    (title, name) = if logger.is_named { ("Sensor|", "Red|") } else { ("", "") }
+    if logger.is_headed {
+      lines.push("{title}Time|Temp".replace("|", logger.mark.text))
+    }
+
+    for damage in [Damage.intact].list() + logger.lines {
+      number = lines.size + 1
+      time = "{logger.stamp.before}10:{number.zero_pad(2)}{logger.stamp.after}"
+      start = match damage {
+        :intact => "{time}|"
+        :no_time => "|"
+        :invalid_date => "Invalid date|"
+        :stop_for_separator => "{time}."
+      }
+
+      fraction = if logger.has_decimals { ".5" } else { "" }
+      lines.push("{name}{start}{number}{fraction}".replace("|", logger.mark.text))
+      written.push(number)
+    }
+  }
+
+  pasted = parse(lines.join("\n"), :celsius, none)
+  offered = pasted.series.flat_map(it => it.readings.map(reading => reading.temperature / degree))
+  lost =
+    written.filter(it => not offered.has(it) and not pasted.problems.any(bad => bad.line == it))
+  if not pasted.series.is_empty() { expect lost.map(it => lines[it - 1]) == [] }
+}
+
+test "a reading that has run into its time is reported, and doesn't shift its neighbor" {
+  cell = each("10:05.2.5", "10:05.2", "10:05-2.5", "10:05:00.2.5", "10:05:00.2", "10:05-2")
+  text = dated("Time,A", ["10:00,4", cell, "10:10,4"])
+  expect parse(text, :celsius, none).problems.map(it => it.line) == [3]
+  expect found(dated("Time,A,B", ["10:00,4,5", "10:05.2.5,6"])) == ["A: 4.0", "B: 5.0"]
+}
+
+test "a \"LO\" that has lost its time isn't taken for the headings" {
+  text = "Time,Middle\nInvalid date,LO\n2026-11-02 10:00,4"
+  expect found(text) == ["Middle: 4.0"] and low_lines(text) == [[2]]
+}
+
+test "a preamble's dates, times and figures aren't reported as readings" {
+  preamble = each(
+    "Probe 1 started,2026-11-01 09:00",
+    "Started 1 Nov 2026 09:00",
+    "Interval,00:05:00",
+    "Date,2026-11-01\nFirmware,1.2",
+    "Alarm limits,2,8",
+    "Time zone,UTC\nOffset,0.5",
+  )
+  rows = "1,red,2026-11-02 10:00,4\n2,red,2026-11-02 10:05,4"
+  pasted = parse("{preamble}\nNo.,Sensor,Time,Temp\n{rows}", :celsius, none)
+  expect pasted.series.size == 1 and pasted.problems == []
 }
