@@ -17,6 +17,13 @@ pub fn Line.new(number: Int, text: Str, separator: csv.Separator?) -> Line {
   Line { number, text, cells, width }
 }
 
+// The line as each separator that's in it would cut it, and last as spaces would.
+pub fn Line.every_way(self) -> List<Line> {
+  var ways = separators.filter(mark => @text.has(mark)).map(mark => Line(@number, @text, mark))
+  ways.push(Line(@number, @text, none))
+  ways
+}
+
 pub fn Line.cell(self, column: Int) -> Str { @cells.get(column) else "" }
 
 fn cells_of(line: Str, separator: csv.Separator?) -> List<Text> {
@@ -31,6 +38,29 @@ pub fn join_degrees(words: [Text]) -> List<Text> {
 }
 
 pub fn is_temperature(cell: Str) -> Bool { Scale.celsius.parse(cell) is not none }
+
+pub fn is_below_scale(text: Str) -> Bool {
+  (word, _) = text.cut_text("°")
+  word.trim().lower_ascii() is "lo" | "low" or text.starts_with("<")
+}
+
+pub fn is_reading(cell: Str) -> Bool { is_temperature(cell) or is_below_scale(cell) }
+
+pub fn has_decimals(cell: Str) -> Bool { is_temperature(cell) and (cell.has('.') or cell.has(',')) }
+
+// It has something like "9:05", whether or not that can be read as a time.
+pub fn has_clock(cell: Str) -> Bool {
+  for i in 1..cell.size - 1 {
+    if cell[i] == ':' and cell[i - 1].is_digit() and cell[i + 1].is_digit() { return true }
+  }
+
+  false
+}
+
+pub fn is_date_or_clock(cell: Str) -> Bool {
+  has_clock(cell)
+    or DateOrder.all.any(order => wall_clock.parse("{cell} 0:00", order: order) is not none)
+}
 
 pub fn has_temperatures(lines: [Line], column: Int) -> Bool {
   lines.any(line => is_temperature(line.cell(column)))
@@ -55,7 +85,7 @@ pub fn usual(lines: [Line]) -> Layout? {
 }
 
 // The most cells are tried first, so that a "PM" in a cell of its own isn't left behind.
-fn layout_of(cells: [Text]) -> Layout? {
+pub fn layout_of(cells: [Text]) -> Layout? {
   for start in 0..cells.size {
     for count in reverse 1..=7 {
       layout = Layout { start, count }

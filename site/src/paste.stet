@@ -1,5 +1,6 @@
 // Finds the thermometers in pasted text. Each may have a column, or other columns may name them.
 import ./headings { is_other_figure, name_in, scale_in }
+import ./layout { is_below_scale }
 import ./sheet { Export, Problem, Row }
 import ./temperature { Scale }
 import ./trial { Reading }
@@ -131,11 +132,6 @@ fn Column.name_on(self, cells: [Text]) -> Text {
 fn Column.scale_on(self, cells: [Text]) -> Scale {
   units = @units else return @scale
   unit_in(cell(cells, units)) else @scale
-}
-
-fn is_below_scale(text: Str) -> Bool {
-  (word, _) = text.cut_text("°")
-  word.trim().lower_ascii() is "lo" | "low" or text.starts_with("<")
 }
 
 fn names_thermometers(grid: Export, column: Int) -> Bool {

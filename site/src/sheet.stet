@@ -3,6 +3,7 @@ import csv
 import ./alignment
 import ./headings
 import ./layout { Layout, Line, is_temperature, join_degrees }
+import ./preamble
 import ./wall_clock { DateOrder, Time }
 
 pub data Row { line: Int, at: Time, cells: List<Text> }
@@ -109,42 +110,8 @@ fn draft_under(above: [Line], first: Line, time: Layout, format: Format) -> Draf
     first.cells.size
   }
 
-  // These may have lost their time, unless full headings follow them.
-  var draft = Draft {}, doubtful = List<Line>()
-  for line in above {
-    is_full = line.cells.size >= width
-    is_aside = draft.header.cells.size >= width and not (is_full and is_headed(line.cells, time))
-    if looks_like_data(line.cells) {
-      draft.undated.push(line)
-    } else if is_aside or may_have_readings(line.cells, draft.header.cells) {
-      doubtful.push(line)
-    } else {
-      draft.header = line
-      if is_full { doubtful.clear() }
-    }
-  }
-
-  draft.undated.append(doubtful)
-  draft
-}
-
-// Headings have a word above the times, unless they only give the units.
-fn is_headed(cells: [Text], time: Layout) -> Bool {
-  title = cells.get(time.start) else ""
-  title.bytes.any(byte => byte is 'a'..='z' | 'A'..='Z' | 128..=255)
-    or (cells.any(cell => cell.contains("°")) and not cells.any(is_temperature))
-}
-
-fn looks_like_data(cells: [Text]) -> Bool {
-  has_number = cells.any(is_temperature)
-  cells[0].bytes.first()?.is_digit() == true or (has_number and cells.any(cell => cell.has(':')))
-}
-
-// A heading may be a thermometer's number, but not one with decimals, or one under another heading.
-fn may_have_readings(cells: [Text], header: [Text]) -> Bool {
-  cells.any(cell => {
-    is_temperature(cell) and (cell.has('.') or cell.has(',') or cells.size == header.size)
-  })
+  top = preamble.top_of(above, time, width)
+  Draft { header: top.header, undated: top.unread }
 }
 
 // Which of the lines between two rows begins another export, if one does. Headings may also be
@@ -180,10 +147,18 @@ fn Draft.finish(self, format: Format) -> Export fails Refusal {
   var export = Export { names: time.others(titles) }
   for line in @undated { export.report(line, @header, time) }
   for line in lines {
-    if time.time_of(line.cells, format.order) is some(at) {
-      export.rows.push(Row { line: line.number, at, cells: time.others(line.cells) })
-    } else {
+    at = time.time_of(line.cells, format.order) else {
       export.report(line, @header, time)
+      continue
+    }
+
+    cells = time.others(line.cells)
+    if line.width == time.end()
+        and not cells.any(is_temperature)
+        and may_end_in_reading(line.cell(time.end() - 1)) {
+      export.problems.push(problem_in(line.number, line.text, "no separator after the time", []))
+    } else {
+      export.rows.push(Row { line: line.number, at, cells })
     }
   }
 
@@ -198,6 +173,12 @@ fn Draft.finish(self, format: Format) -> Export fails Refusal {
   }
 
   export
+}
+
+// In "12:00:00.4" and "12:00-2", what looks like a fraction or a zone may be a temperature.
+fn may_end_in_reading(stamp: Str) -> Bool {
+  end = stamp.cut_last(':').1 else return false
+  (end.has('.') or end.has('-')) and end.bytes.last()?.is_digit() == true
 }
 
 // The heading of each cell, if there are headings.
@@ -220,7 +201,9 @@ fn Draft.titles(self, lines: [Line], times: [Layout], is_spaced: Bool) -> List<T
 fn Export.report(edit self, line: Line, header: Line, time: Layout) {
   // Headings that are repeated on each page hold no readings, even if one of them is "Low".
   cells = if line.cells == header.cells { [] } else { time.others(line.cells) }
-  @problems.push(problem_in(line.number, line.text, "no date and time", cells))
+  is_dated = line.every_way().any(way => layout.layout_of(way.cells) is not none)
+  fault = if is_dated { "another layout or separator" } else { "no date and time" }
+  @problems.push(problem_in(line.number, line.text, fault, cells))
 }
 
 fn Export.reject(edit self, is_bad: fn(Row) -> Bool, fault: Str) {

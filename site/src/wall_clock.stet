@@ -65,7 +65,7 @@ fn month_named(word: Str) -> Int? {
 fn parse_time_of_day(text: Str) -> Int? {
   end = text.bytes.find_where(byte => not byte.is_digit() and byte != ':') else text.size
   (hours, minutes, seconds) = match text[..end].split(':').list().map(it => it.parse_digits(10)) {
-    [some(hours), some(minutes)] => (hours, minutes, 0)
+    [some(hours), some(minutes)] if text.get(end) != '.' => (hours, minutes, 0)
     [some(hours), some(minutes), some(seconds)] => (hours, minutes, seconds)
     else => return none
   }
@@ -78,7 +78,9 @@ fn parse_time_of_day(text: Str) -> Int? {
 const fraction_marks = ascii_set(".0123456789")
 
 fn hour_of_day(hours: Int, suffix: Str) -> Int? {
-  if suffix.bytes.all(byte => byte is '0'..='9' | '.' | ':' | '+' | '-' | 'Z') { return hours }
+  // A full stop after the first is from a reading that has run into the time, as in "12:00:00.2.5".
+  zone = suffix.trim_prefix(".")
+  if zone.bytes.all(byte => byte is '0'..='9' | ':' | '+' | '-' | 'Z') { return hours }
   if hours > 12 { return none }
 
   // Phones put a narrow space before AM and PM, which may also be written "a.m." or "p. m.".
