@@ -1,6 +1,6 @@
 // Pastes that are easy to misread, followed from the dialog to the advice.
 import test_tabs { BrowserTab, css, open_tab }
-import ./helpers { at, headline, steady_log }
+import ./helpers { at, headline, steady_log, steady_plus }
 import ./wall_clock
 
 with test_tabs
@@ -86,14 +86,41 @@ test "an export above one with another separator is reported, line by line" {
   log[144] = 20
   named = lines_of(288, i => "Red\t{stamp(i)}\t{degrees(log[i])}")
   unheaded = lines_of(288, i => "Nov 2 2026 {wall_clock.show_time(at(5 * i))}\t{degrees(log[i])}")
-  (first_day, first_line) = each(("Sensor\tTime\tTemp\n{named}", 2), (unheaded, 1))
+  (above, first_line) = each(("Sensor\tTime\tTemp\n{named}", 2), (unheaded, 1))
   rest = lines_of(1728, i => "Red,{stamp(288 + i)},{degrees(log[288 + i])}")
-  tab = open_pasted("{first_day}\nSensor,Time,Temp\n{rest}")
+  tab = open_pasted("{above}\nSensor,Time,Temp\n{rest}")
   expect tab.texts(css(".unread li")).size == 5 and tab.is_enabled("Add the rest anyway")
 
   tab.click("Show 283 more")
   expect tab.texts(css(".unread li")) == List.filled_by(288, i => {
-    quoted = first_day.lines()[first_line - 1 + i].replace("\t", " ")
+    quoted = above.lines()[first_line - 1 + i].replace("\t", " ")
     Text("Line {first_line + i}: another layout or separator in “{quoted}”")
   })
+}
+
+// Top has the steady log plus 0.7 for a day, and Bottom has the steady log for the next six.
+fn day_then_six(first_headings: Str, next_headings: Str) -> Text {
+  (top, bottom) = (steady_plus(7), steady_log())
+  "{first_headings}\n{lines_of(288, i => "{stamp(i)},{degrees(top[i])}")}\n"
+    + "{next_headings}\n{lines_of(1728, i => "{stamp(288 + i)},{degrees(bottom[288 + i])}")}"
+}
+
+const first_day = "288 readings from Mon 2 Nov, 00:00 to Mon 2 Nov, 23:55, between 4.9 and 6.5 °C"
+const next_six = "1,728 readings from Tue 3 Nov, 00:00 to Sun 8 Nov, 23:55, between 4.2 and 5.8 °C"
+
+test "an export under other headings is another thermometer, though its times carry on" {
+  tab = open_pasted(day_then_six("Time,Top", "Timestamp,Bottom"))
+  expect preview(tab) == ["Top: {first_day}", "Bottom: {next_six}"]
+
+  add_top_and_bottom(tab)
+  expect headline(tab) == "Bottom shelf at dial 3"
+  expect tab.texts(css("tbody tr")) == [
+    "Bottom shelf 3 4.2 °C 5.8 °C 1.2 °C 105 – In range",
+    "Top shelf 3 4.9 °C 6.5 °C 0.5 °C 15 – Too few cycles",
+  ]
+}
+
+test "so is one whose heading is another number" {
+  tab = open_pasted(day_then_six("Time,1", "Time,2"))
+  expect preview(tab) == ["1: {first_day}", "2: {next_six}"]
 }
