@@ -423,3 +423,83 @@ test "a preamble's dates, times and figures aren't reported as readings" {
   pasted = parse("{preamble}\nNo.,Sensor,Time,Temp\n{rows}", :celsius, none)
   expect pasted.series.size == 1 and pasted.problems == []
 }
+
+table TimeTitle | text: Str {
+  time          | "Time"
+  timestamp     | "Timestamp"
+  date_and_time | "Date|Time"
+  date          | "Date"
+  german        | "Zeit"
+  recorded      | "Recorded at"
+}
+
+table Owner | name: Str {
+  top       | "Top"
+  blue      | "Blue"
+  one       | "1"
+  two       | "2"
+  low       | "Low"
+}
+
+// `scale` is on a line of units, if it has one.
+data Page { title: TimeTitle, owner: Owner, scale: Scale?, has_preamble: Bool }
+
+test "while the times carry on, a thermometer ends just where the headings change" (
+  pages: List<Page>,
+  mark: Mark,
+) {
+  var text = "", wanted = List<Series>(), last: Page? = none
+  for i, drawn in pages {
+    // Between spaces, nothing shows which column a unit is in.
+    page = Page {
+      ..drawn,
+      scale: if mark == :space { none } else { drawn.scale },
+      has_preamble: false,
+    }
+
+    if drawn.has_preamble { text.add("Model|T2\n") }
+    text.add("{page.title.text}|{page.owner.name}\n")
+    if page.scale is some(scale) {
+      text.add("{"|".repeat(page.title.text.count("|"))}|{scale.symbol}\n")
+    }
+
+    text.add("{wall_clock.field_text(60 * i)}|41\n{wall_clock.field_text(60 * i + 30)}:30|41\n")
+
+    if page != last { wanted.push(Series { name: page.owner.name }) }
+    temperature = (page.scale else :celsius).whole(41)
+    wanted[wanted.size - 1].readings.extend([0, 30].map(it => Reading {
+      at: 60 * i + it,
+      temperature,
+    }))
+
+    last = page
+  }
+
+  expect parse(text.replace("|", mark.text), :celsius, none).series == wanted
+}
+
+test "headings in another language begin an export if they name a shelf, or only the name is new" {
+  (first, next) =
+    each(("Time,1", "Amser,Bottom"), ("Amser,1", "Amser,Bottom"), ("Amser,1", "Amser,2"))
+  text = "{dated(first, ["09:00,4"])}\n{dated(next, ["09:05,5"])}"
+  expect found(text) == ["1: 4.0", "{next.cut(',').1 else ""}: 5.0"]
+}
+
+test "a remark or a lost time neither begins an export nor replaces its headings" {
+  stray =
+    each("Event,Door", "note,door opened", "Invalid date,4", "Error,4", ",4", "Date,2026-11-02")
+  pasted = parse("Time,A\n{stray}\n2026-11-02 09:00,4\n{stray}\n2026-11-02 09:05,5", :celsius, none)
+  expect pasted.series.map(it => (it.name, it.readings.size)) == [("A", 2)]
+  expect pasted.problems.map(it => it.line) == [2, 4]
+}
+
+test "a line of units adds to the headings above it" {
+  text = dated("Time,Sensor,Temp,Dew point\n,,°F,°F", ["09:00,1,41,30", "09:01,2,32,30"])
+  expect found(text) == ["1: 5.0", "2: 0.0"]
+  expect found("Time A B\nhh:mm (°F) (°C)\n2026-11-02 09:00 41 4") == ["A: 5.0", "B: 4.0"]
+}
+
+test "a time in the preamble doesn't lose the headings" {
+  text = "Logger,RC-5\nStart time,2026-11-02 09:00\nNo.,Time,A (°F)\n1,2026-11-02 09:00,41"
+  expect found(text) == ["A: 5.0"]
+}
