@@ -31,10 +31,13 @@ const time_fillers: List<Text> = [
   "and", "at", "of", "day", "reading", "record", "log", "sample", "measurement", "created",
 ]
 
-// All of it has to be about the time, so "Time zone" and "Invalid date" don't head times.
+// All of it has to be about the time, so "Time zone" and "Invalid date" don't head times. It may
+// have a number, as "Time 2" does, but not a time, as "10:00 PM" does.
 pub fn heads_times(title: Str) -> Bool {
   words = plain_words(title)
-  words.any(is_time_word) and words.all(word => is_time_word(word) or time_fillers.has(word))
+  words.any(is_time_word)
+    and words.all(word => is_time_word(word) or time_fillers.has(word))
+    and not title.words().list().any(word => word[0].is_digit() and word.size > 3)
 }
 
 // It heads the time of day, with the date or without it.
@@ -53,6 +56,11 @@ pub fn heads_temperatures(title: Str) -> Bool {
 }
 
 pub fn heads_remarks(title: Str) -> Bool { remark_words.has(title.lower_ascii()) }
+
+const fault_words: List<Text> = ["invalid", "error", "err", "nan", "null", "unknown"]
+
+// It's what a logger writes in place of a time that it hasn't got.
+pub fn is_fault(cell: Str) -> Bool { plain_words(cell).any(word => fault_words.has(word)) }
 
 // The words before any bracket, without capitals, figures or punctuation.
 fn plain_words(title: Str) -> List<Text> {

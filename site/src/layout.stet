@@ -24,6 +24,8 @@ pub fn Line.every_way(self) -> List<Line> {
   ways
 }
 
+pub fn Line.has_separator(self) -> Bool { separators.any(mark => @text.has(mark)) }
+
 pub fn Line.cell(self, column: Int) -> Str { @cells.get(column) else "" }
 
 fn cells_of(line: Str, separator: csv.Separator?) -> List<Text> {

@@ -486,8 +486,15 @@ test "headings in another language begin an export if they name a shelf, or only
 }
 
 test "a remark or a lost time neither begins an export nor replaces its headings" {
-  stray =
-    each("Event,Door", "note,door opened", "Invalid date,4", "Error,4", ",4", "Date,2026-11-02")
+  stray = each(
+    "Event,Door",
+    "note,door opened",
+    "Invalid date,4",
+    "Error,4",
+    ",4",
+    "Date,2026-11-02",
+    "9:01 PM,4",
+  )
   pasted = parse("Time,A\n{stray}\n2026-11-02 09:00,4\n{stray}\n2026-11-02 09:05,5", :celsius, none)
   expect pasted.series.map(it => (it.name, it.readings.size)) == [("A", 2)]
   expect pasted.problems.map(it => it.line) == [2, 4]
@@ -502,4 +509,10 @@ test "a line of units adds to the headings above it" {
 test "a time in the preamble doesn't lose the headings" {
   text = "Logger,RC-5\nStart time,2026-11-02 09:00\nNo.,Time,A (°F)\n1,2026-11-02 09:00,41"
   expect found(text) == ["A: 5.0"]
+}
+
+test "an export in which no temperature can be read is reported, though the next is read" {
+  text = "2026-11-02 10:01 CET;1\nTime A\n2026-11-02 10:02 4"
+  expect found(text) == ["A: 4.0"]
+  expect parse(text, :celsius, none).problems.map(it => it.line) == [1]
 }

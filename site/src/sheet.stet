@@ -118,14 +118,10 @@ fn draft_under(above: [Line], first: Line, time: Layout, format: Format) -> Draf
 // repeated on each page of one export, but then they're the same, and the times carry on.
 fn Draft.start_of_next(self, between: [Line], next: Line, time: Layout, format: Format) -> Int? {
   if between.is_empty() { return none }
-  found = between.find_last_where(line => {
-    @header.cells.get(time.start) is some(title)
-      and line.cells.get(time.start) == title
-      and not line.cells.any(is_temperature)
-  })
-
-  if found is some(i) and between[i].cells != @header.cells { return i }
-  if @turns_back(next, time, format.order) == true { found else (between.size - 1) } else { none }
+  found = preamble.headings_among(between, @header, time)
+  if found is some((start, header)) and header.cells != @header.cells { return start }
+  if @turns_back(next, time, format.order) != true { return none }
+  found?.0 else (between.size - 1)
 }
 
 fn Draft.turns_back(self, next: Line, time: Layout, order: DateOrder) -> Bool? {
@@ -160,6 +156,11 @@ fn Draft.finish(self, format: Format) -> Export fails Refusal {
     } else {
       export.rows.push(Row { line: line.number, at, cells })
     }
+  }
+
+  // Its readings may be joined to other cells, by a separator that isn't the paste's.
+  if not export.rows.any(row => row.cells.any(layout.is_reading)) {
+    export.reject(row => row.cells.any(cell => cell.bytes.any(it => it.is_digit())), "no temperature")
   }
 
   if is_spaced {
@@ -200,7 +201,7 @@ fn Draft.titles(self, lines: [Line], times: [Layout], is_spaced: Bool) -> List<T
 
 fn Export.report(edit self, line: Line, header: Line, time: Layout) {
   // Headings that are repeated on each page hold no readings, even if one of them is "Low".
-  cells = if line.cells == header.cells { [] } else { time.others(line.cells) }
+  cells = if preamble.heads_export(line, header, time) { [] } else { time.others(line.cells) }
   is_dated = line.every_way().any(way => layout.layout_of(way.cells) is not none)
   fault = if is_dated { "another layout or separator" } else { "no date and time" }
   @problems.push(problem_in(line.number, line.text, fault, cells))
