@@ -124,3 +124,44 @@ test "so is one whose heading is another number" {
   tab = open_pasted(day_then_six("Time,1", "Time,2"))
   expect preview(tab) == ["1: {first_day}", "2: {next_six}"]
 }
+
+// Top has this much of the steady log plus 0.7. Bottom has all of it from a day later, but reads
+// 2.0 at noon on Thursday.
+fn side_by_side(top_readings: Int) -> Text {
+  top = steady_plus(7)
+  var bottom = steady_log()
+  bottom[2 * 288 + 144] = 20
+  "Time,Top,Time,Bottom\n" + lines_of(bottom.size, i => {
+    left = if i < top_readings { "{stamp(i)},{degrees(top[i])}" } else { "," }
+    "{left},{stamp(288 + i)},{degrees(bottom[i])}"
+  })
+}
+
+test "a thermometer with its own times has its cold filed under its own setting" {
+  set_time_limit(120s)
+  (count, top) =
+    each((2016, all_week), (1728, "1,728 readings from Mon 2 Nov, 00:00 to Sat 7 Nov, 23:55"))
+  tab = open_pasted(side_by_side(count))
+  expect preview(tab) == [
+    "Top: {top}, between 4.9 and 6.5 °C",
+    "Bottom: 2,016 readings from Tue 3 Nov, 00:00 to Mon 9 Nov, 23:55, between 2.0 and 5.8 °C",
+  ]
+
+  add_top_and_bottom(tab)
+  tab.type("When", "2026-11-05T00:00")
+  tab.type("New setting", "4")
+  tab.click("Add note")
+  expect headline(tab) == "Bottom shelf at dial 3"
+  rows = tab.texts(css("tbody tr"))
+  expect rows[0] == "Bottom shelf 3 4.2 °C 5.8 °C 1.2 °C 33 – In range"
+  expect rows.any(row => row.starts_with("Bottom shelf 4 2.0 °C") and row.contains("Too cold"))
+}
+
+test "a paste that doesn't show which times are whose is refused" {
+  tab = open_pasted("Time,Time,Top,Bottom\n2026-11-02 00:00,2026-11-03 00:00,6.5,5.8")
+  expect preview(tab) == [] and tab.is_disabled("Add these readings")
+  expect tab.texts(css("dialog [role=alert]")) == [
+    "Line 2 has several times, and doesn't show which are whose. Put each column of times just "
+      + "before its own temperatures, or paste each export by itself.",
+  ]
+}
