@@ -11,7 +11,12 @@ pub fn between_separators(header: Line, rows: [Line], times: [Layout]) -> List<T
   var titles = header.cells, is_familiar = true
   width = most_cells(rows)
   for time in times {
-    if titles.size <= time.start { return none }
+    // A line with a time beyond the headings is reported, as any that's too long is.
+    if titles.size <= time.start {
+      if time == times[0] { return none }
+      break
+    }
+
     count = titles_over(time, titles, rows, has_spare: titles.size > width)
     own = titles[time.start..].first_items(count).list()
     if count != time.count or not heads_times(own.last_where(it => not it.is_empty()) else "") {
@@ -22,7 +27,7 @@ pub fn between_separators(header: Line, rows: [Line], times: [Layout]) -> List<T
     titles.replace_range(time.start, time.start + own.size, List.filled(time.count, own.join(" ")))
   }
 
-  has_clock = times.all(time => heads_clock(titles[time.start]))
+  has_clock = times.all(time => titles.get(time.start) is not some(title) or heads_clock(title))
   if (titles.size > width or not has_clock) and is_misplaced(titles, rows, times, heads_times) {
     return none
   }
@@ -54,7 +59,7 @@ fn titles_over(time: Layout, titles: [Text], rows: [Line], has_spare: Bool) -> I
     return other.map(after => clock + after) else time.count
   }
 
-  is_next_too = has_spare
+  is_next_too = (has_spare or has_temperatures(rows, time.end()))
     and heads_clock(titles.get(time.end()) else "")
     and rows.any(row => not row.cell(time.end()).is_empty())
     and not rows.any(row => row.cell(time.end()).has(':'))

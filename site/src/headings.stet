@@ -20,7 +20,7 @@ const remark_words: List<Text> = [
 
 const clock_words: List<Text> = [
   "time", "timestamp", "datetime", "stamp", "clock", "hour", "when", "recorded", "logged", "am",
-  "pm", "utc", "gmt", "local", "zeit", "uhrzeit", "zeitstempel", "heure", "horodatage", "hora",
+  "pm", "utc", "gmt", "zeit", "uhrzeit", "zeitstempel", "heure", "horodatage", "hora",
   "ora", "tijd", "tid", "aika", "czas", "godzina", "čas", "время", "时间", "時間", "時刻",
 ]
 
@@ -28,7 +28,7 @@ const date_words: List<Text> = ["date", "period", "datum", "fecha", "дата", 
 
 // These may go with a word for the time, as in "Time of reading".
 const time_fillers: List<Text> = [
-  "and", "at", "of", "day", "reading", "record", "log", "sample", "measurement", "created",
+  "and", "at", "of", "day", "reading", "record", "log", "sample", "measurement", "created", "local",
 ]
 
 // All of it has to be about the time, so "Time zone" and "Invalid date" don't head times. It may
@@ -45,13 +45,25 @@ pub fn heads_clock(title: Str) -> Bool {
   heads_times(title) and plain_words(title).any(word => clock_words.has(word))
 }
 
+pub fn mentions_time(title: Str) -> Bool { plain_words(title).any(is_time_word) }
+
+const kinds_of_time: List<Text> = [
+  "utc", "gmt", "local", "start", "end", "last", "sent", "received", "load", "sync", "export",
+]
+
+// They say that `other` is another time for the same readings, as "Uploaded" does beside "Time".
+pub fn tell_times_apart(one: Str, other: Str) -> Bool {
+  kinds_of_time.any(kind => one.lower_ascii().contains(kind) != other.lower_ascii().contains(kind))
+    or not (mentions_time(other) or plain_words(other).all(word => plain_words(one).has(word)))
+}
+
 fn is_time_word(word: Text) -> Bool { clock_words.has(word) or date_words.has(word) }
 
 // It says so, or it's the name of a shelf. Many a thermometer's heading does neither.
 pub fn heads_temperatures(title: Str) -> Bool {
   words = plain_words(title)
   is_shelf = Place.all.any(place => words == [place.name] or words == plain_words(place.label))
-  not words.any(is_time_word)
+  not mentions_time(title)
     and (is_shelf or words.any(word => generic_words.has(word)) or scale_in(title) is not none)
 }
 

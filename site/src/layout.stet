@@ -6,6 +6,9 @@ import ./wall_clock { DateOrder, Time }
 // A comma comes last, since it may be a decimal mark between the others.
 pub const separators: List<csv.Separator> = ['\t', ';', ',']
 
+// A cell that has one of these has no reading, and isn't reported.
+pub const blanks: List<Text> = ["", "-", "--"]
+
 // The empty cells at the end of a line are left off, but `width` counts them.
 pub data Line { number: Int = 0, text: Text = "", cells: List<Text> = [], width: Int = 0 }
 
@@ -73,12 +76,32 @@ pub fn most_cells(lines: [Line]) -> Int { lines.map(line => line.cells.size).max
 // Which cells of a line have its date and time.
 pub data Layout { start: Int, count: Int }
 
-// The last lines vote, since a logger's export may begin with a preamble that has times in it.
 pub fn usual(lines: [Line]) -> Layout? {
+  elected(lines, line => line.cells.any(cell => cell.has(':')), line => layout_of(line.cells))
+}
+
+// The usual time and those that share a line with it, from left to right.
+pub fn with_further(first: Layout, lines: [Line]) -> List<Layout> {
+  var times: List<Layout> = [first]
+  for column in 0..most_cells(lines) {
+    if times.any(time => time.has(column)) { continue }
+    further = elected(
+      lines,
+      line => has_clock(line.cell(column)) and first.is_in(line.cells),
+      line => layout_around(column, line.cells, times),
+    )
+    if further is some(time) { times.push(time) }
+  }
+
+  times.sorted_by(time => time.start)
+}
+
+// The last lines vote, since a logger's export may begin with a preamble that has times in it.
+fn elected(lines: [Line], can_vote: fn(Line) -> Bool, vote_of: fn(Line) -> Layout?) -> Layout? {
   var votes = List<Layout>(), voters = 0
   for line in reverse lines {
-    if not line.cells.any(cell => cell.has(':')) { continue }
-    if layout_of(line.cells) is some(vote) { votes.push(vote) }
+    if not can_vote(line) { continue }
+    if vote_of(line) is some(vote) { votes.push(vote) }
     voters += 1
     if voters == 30 { break }
   }
@@ -86,16 +109,39 @@ pub fn usual(lines: [Line]) -> Layout? {
   votes.max_by(layout => votes.count(vote => vote == layout))
 }
 
-// The most cells are tried first, so that a "PM" in a cell of its own isn't left behind.
-pub fn layout_of(cells: [Text]) -> Layout? {
+pub fn layout_of(cells: [Text]) -> Layout? { first_layout(cells, _ => true) }
+
+// The readings in "4,5,60,0:05" aren't a date.
+fn layout_around(column: Int, cells: [Text], taken: [Layout]) -> Layout? {
+  first_layout(cells, layout => {
+    layout.has(column)
+      and taken.all(time => time.end() <= layout.start or layout.end() <= time.start)
+      and (layout.start == column or not cells[layout.start..column].all(is_temperature))
+  })
+}
+
+// The most cells are tried first, so that a "PM" in a cell of its own isn't left behind. An empty
+// cell beside a time is some other column's.
+fn first_layout(cells: [Text], is_allowed: fn(Layout) -> Bool) -> Layout? {
   for start in 0..cells.size {
-    for count in reverse 1..=7 {
+    for count in reverse 1..=min(7, cells.size - start) {
       layout = Layout { start, count }
-      if DateOrder.all.any(order => layout.time_of(cells, order) is not none) { return layout }
+      if cells[start].is_empty() or cells[start + count - 1].is_empty() { continue }
+      if is_allowed(layout) and layout.is_in(cells) { return layout }
     }
   }
 
   none
+}
+
+fn Layout.is_in(self, cells: [Text]) -> Bool {
+  DateOrder.all.any(order => @time_of(cells, order) is not none)
+}
+
+// It's on a few damaged lines, in a column that others have their readings in.
+pub fn Layout.is_among_temperatures(self, lines: [Line]) -> Bool {
+  lines.count(line => is_temperature(line.cell(@start)) and not @is_in(line.cells))
+    > lines.count(line => @stamp(line.cells) is some(stamp) and has_clock(stamp))
 }
 
 pub fn Layout.end(self) -> Int { @start + @count }

@@ -1,6 +1,6 @@
 // Finds the thermometers in pasted text. Each may have a column, or other columns may name them.
 import ./headings { is_other_figure, name_in, scale_in }
-import ./layout { is_below_scale }
+import ./layout { blanks, is_below_scale }
 import ./sheet { Export, Problem, Row }
 import ./temperature { Scale }
 import ./trial { Reading }
@@ -24,8 +24,6 @@ pub data Paste {
   // If it's refused, it has no series.
   refusal: sheet.Refusal? = none,
 }
-
-const blanks: List<Text> = ["", "-", "--"]
 
 // One column of temperatures. `naming` and `units` are the columns that name its thermometers and
 // give each line's scale, and `scale` is for the lines that have none.

@@ -4,6 +4,7 @@ import ./alignment
 import ./headings
 import ./layout { Layout, Line, is_temperature, join_degrees }
 import ./preamble
+import ./sides { Side }
 import ./wall_clock { DateOrder, Time }
 
 pub data Row { line: Int, at: Time, cells: List<Text> }
@@ -21,7 +22,7 @@ pub fn Row.problem(self, fault: Str) -> Problem {
   problem_in(@line, @cells.join(" | "), fault, @cells)
 }
 
-// What one logger or spreadsheet wrote. Several may be pasted, one under another.
+// What one logger or spreadsheet wrote. Several may be pasted, one under another or side by side.
 pub data Export {
   // The headings of the cells, which there may be none of.
   names: List<Text> = [],
@@ -29,8 +30,8 @@ pub data Export {
   problems: List<Problem> = [],
 }
 
-// Why none of a paste is read: a reading might have been taken for another thermometer's.
-pub type Refusal = unmatched_headings(Line)
+// Why none of a paste is read: a reading might have been given another's name or time.
+pub type Refusal = unmatched_headings(Line) | unclear_times(line: Int)
 
 pub fn Refusal.message(self) -> Text {
   match self {
@@ -38,6 +39,8 @@ pub fn Refusal.message(self) -> Text {
       "The headings on line {line.number} don't match the columns under them: "
         + "“{line.text.first_bytes(200)}”. Give each column one heading, with “Time” over the times. "
         + "Between spaces, make each one word."
+    :unclear_times(line) => "Line {line} has several times, and doesn't show which are whose. "
+      + "Put each column of times just before its own temperatures, or paste each export by itself."
   }
 }
 
@@ -47,8 +50,8 @@ pub data Sheet { exports: List<Export> = [], order: DateOrder? = none, refusal: 
 // An export that's still being read. `undated` has the lines that are to be reported.
 data Draft { header: Line = Line {}, dated: List<Line> = [], undated: List<Line> = [] }
 
-// How a paste's lines are read.
-data Format { separator: csv.Separator?, time: Layout, order: DateOrder }
+// How a paste's lines are read. A line is dated if it has any of the `times`.
+data Format { separator: csv.Separator?, times: List<Layout>, order: DateOrder }
 
 // Guesses the order of day and month, unless it's given. `near` is the time of a known reading.
 pub fn parse(text: Str, order: DateOrder?, near: Time? = none) -> Sheet {
@@ -58,11 +61,12 @@ pub fn parse(text: Str, order: DateOrder?, near: Time? = none) -> Sheet {
   var lines = List.filled_by(texts.size, i => Line(i + 1, texts[i], separator))
   lines.retain(line => not line.cells.is_empty())
 
-  time = layout.usual(lines) else return Sheet {}
-  guess = guess_order(lines.filter_map(line => time.stamp(line.cells)), near)
+  usual = layout.usual(lines) else return Sheet {}
+  times = layout.with_further(usual, lines)
+  guess = guess_order(times.flat_map(time => lines.filter_map(it => time.stamp(it.cells))), near)
   chosen = guess.map(guessed => order else guessed)
-  format = Format { separator, time, order: chosen else :day_first }
-  exports = drafts_of(lines, format).map(draft => draft.finish(format)) catch refusal {
+  format = Format { separator, times, order: chosen else :day_first }
+  exports = drafts_of(lines, format).flat_map(draft => draft.finish(format)) catch refusal {
     return Sheet { refusal }
   }
 
@@ -75,9 +79,8 @@ fn is_on_most(lines: [Str], mark: u8) -> Bool {
 
 fn drafts_of(take lines: List<Line>, format: Format) -> List<Draft> {
   var drafts = List<Draft>(), draft = Draft {}, waiting = List<Line>()
-  time = format.time
   for line in take lines {
-    if time.time_of(line.cells, format.order) is none {
+    time = format.times.first_where(it => it.time_of(line.cells, format.order) is not none) else {
       cells = if format.separator is none { join_degrees(line.cells) } else { line.cells }
       waiting.push(Line { ..line, cells })
       continue
@@ -125,94 +128,115 @@ fn Draft.start_of_next(self, between: [Line], next: Line, time: Layout, format: 
 }
 
 fn Draft.turns_back(self, next: Line, time: Layout, order: DateOrder) -> Bool? {
-  first = try time.time_of(@dated[0].cells, order)
-  last = try time.time_of(@dated[@dated.size - 1].cells, order)
+  top = @dated.first_where(line => time.time_of(line.cells, order) is not none)
+  bottom = @dated.last_where(line => time.time_of(line.cells, order) is not none)
+  first = try time.time_of((try top).cells, order)
+  last = try time.time_of((try bottom).cells, order)
   at = try time.time_of(next.cells, order)
   (first < last and at < last) or (last < first and last < at)
 }
 
-fn Draft.finish(self, format: Format) -> Export fails Refusal {
+// There's more than one export if several are side by side.
+fn Draft.finish(take self, format: Format) -> List<Export> fails Refusal {
   is_spaced = format.separator is none
-  var lines = @dated
   if is_spaced and not @header.cells.any(title => headings.heads_units(title)) {
-    for edit line in lines { line.cells = join_degrees(line.cells) }
+    for edit line in @dated { line.cells = join_degrees(line.cells) }
   }
 
-  time = layout.usual(lines) else format.time
-  titles = @titles(lines, [time], is_spaced)
-  var export = Export { names: time.others(titles) }
-  for line in @undated { export.report(line, @header, time) }
-  for line in lines {
-    at = time.time_of(line.cells, format.order) else {
-      export.report(line, @header, time)
+  usual = layout.usual(@dated) else format.times[0]
+  var times = layout.with_further(usual, @dated)
+  times.retain(time => time == usual or not time.is_among_temperatures(@dated))
+  titles = @titles(times, is_spaced)
+  if not titles.is_empty() { times.retain(time => time.start < titles.size) }
+  found = sides.split(titles, @dated, times, format.order) else {
+    line = @dated.first_where(it => it.cells.count(layout.has_clock) > 1) else @dated[0]
+    fail Refusal.unclear_times(line.number)
+  }
+
+  found.map(side => @export_of(side, found, titles, format))
+}
+
+fn Draft.export_of(self, side: Side, all: [Side], titles: [Text], format: Format) -> Export {
+  var export = Export { names: side.others(titles) }
+  for line in @undated {
+    // Headings that are repeated on each page hold no readings, even if one of them is "Low".
+    is_headings = preamble.heads_export(line, @header, all[0].time)
+    cells = if is_headings { [] } else { side.others(line.cells) }
+
+    // Each is reported once, but a "LO" has to count against its own side.
+    if side == all[0] or cells.any(layout.is_below_scale) {
+      export.report(line, why_undated(line), cells)
+    }
+  }
+
+  (most_cells, is_spaced) = (layout.most_cells(@dated), format.separator is none)
+  for line in @dated {
+    cells = side.others(line.cells)
+    at = side.time.time_of(line.cells, format.order) else {
+      // An export that's shorter than the one beside it has nothing to report.
+      if all.size == 1 or side.measured.any(column => not layout.blanks.has(line.cell(column))) {
+        export.report(line, "a reading with no time of its own", cells)
+      }
+
       continue
     }
 
-    cells = time.others(line.cells)
-    if line.width == time.end()
-        and not cells.any(is_temperature)
-        and may_end_in_reading(line.cell(time.end() - 1)) {
-      export.problems.push(problem_in(line.number, line.text, "no separator after the time", []))
+    row = Row { line: line.number, at, cells }
+    if line.width == side.time.end() and may_end_in_reading(line, row.cells) {
+      export.report(line, "no separator after the time", [])
+    } else if is_spaced and line.cells.size < most_cells {
+      // Between spaces, a missing value leaves no trace, and would shift the rest to other columns.
+      export.problems.push(row.problem("fewer values than other lines"))
+    } else if not is_spaced and 0 < titles.size < line.cells.size {
+      // It probably has a decimal comma, and can't be trusted.
+      export.problems.push(row.problem("more values than headings"))
     } else {
-      export.rows.push(Row { line: line.number, at, cells })
+      export.rows.push(row)
     }
   }
 
-  // Its readings may be joined to other cells, by a separator that isn't the paste's.
-  if not export.rows.any(row => row.cells.any(layout.is_reading)) {
-    export.reject(row => row.cells.any(cell => cell.bytes.any(it => it.is_digit())), "no temperature")
-  }
-
-  if is_spaced {
-    // A missing value leaves no trace, and would shift the rest to other thermometers.
-    width = layout.most_cells(lines) - time.count
-    export.reject(row => row.cells.size != width, "fewer values than other lines")
-  } else if not export.names.is_empty() {
-    // A row with too many cells probably has a decimal comma, and can't be trusted.
-    width = export.names.size
-    export.reject(row => row.cells.size > width, "more values than headings")
-  }
-
+  export.report_joined_readings()
   export
 }
 
+// If no cell is a reading, they may be joined to others by a separator that isn't the paste's.
+fn Export.report_joined_readings(edit self) {
+  if @rows.any(row => row.cells.any(layout.is_reading)) { return }
+  for row in @rows.filter(has_digits) { @problems.push(row.problem("no temperature")) }
+  @rows.retain(row => not has_digits(row))
+}
+
+fn has_digits(row: Row) -> Bool { row.cells.any(cell => cell.bytes.any(byte => byte.is_digit())) }
+
+fn why_undated(line: Line) -> Str {
+  is_dated = line.every_way().any(way => layout.layout_of(way.cells) is not none)
+  if is_dated { "another layout or separator" } else { "no date and time" }
+}
+
 // In "12:00:00.4" and "12:00-2", what looks like a fraction or a zone may be a temperature.
-fn may_end_in_reading(stamp: Str) -> Bool {
-  end = stamp.cut_last(':').1 else return false
-  (end.has('.') or end.has('-')) and end.bytes.last()?.is_digit() == true
+fn may_end_in_reading(line: Line, others: [Text]) -> Bool {
+  end = line.text.trim().cut_last(':').1 else return false
+  (end.has('.') or end.has('-'))
+    and end.bytes.last()?.is_digit() == true
+    and not others.any(is_temperature)
 }
 
 // The heading of each cell, if there are headings.
-fn Draft.titles(self, lines: [Line], times: [Layout], is_spaced: Bool) -> List<Text> fails Refusal {
+fn Draft.titles(self, times: [Layout], is_spaced: Bool) -> List<Text> fails Refusal {
   if @header.cells.is_empty() { return [] }
   titles = if is_spaced {
-    alignment.between_spaces(@header, lines, times)
+    alignment.between_spaces(@header, @dated, times)
   } else {
-    alignment.between_separators(@header, lines, times)
+    alignment.between_separators(@header, @dated, times)
   }
 
   // A line of a preamble may have a time, and then the line above it heads no readings.
-  if titles is none and not lines.any(line => line.cells.any(it => is_temperature(it))) {
-    return []
-  }
-
+  if titles is none and not @dated.any(line => line.cells.any(is_temperature)) { return [] }
   titles else fail Refusal.unmatched_headings(@header)
 }
 
-fn Export.report(edit self, line: Line, header: Line, time: Layout) {
-  // Headings that are repeated on each page hold no readings, even if one of them is "Low".
-  cells = if preamble.heads_export(line, header, time) { [] } else { time.others(line.cells) }
-  is_dated = line.every_way().any(way => layout.layout_of(way.cells) is not none)
-  fault = if is_dated { "another layout or separator" } else { "no date and time" }
+fn Export.report(edit self, line: Line, fault: Str, cells: [Text]) {
   @problems.push(problem_in(line.number, line.text, fault, cells))
-}
-
-fn Export.reject(edit self, is_bad: fn(Row) -> Bool, fault: Str) {
-  for row in @rows {
-    if is_bad(row) { @problems.push(row.problem(fault)) }
-  }
-
-  @rows.retain(row => not is_bad(row))
 }
 
 // The right order reads the most dates, and makes a fortnight of them and not a year. A single day

@@ -128,6 +128,8 @@ test "another way of giving the same time changes nothing" {
     ("Time (UTC),Time (local),A,B", "early,late,4,5"),
     ("Start,End,A,B", "early,late,4,5"),
     ("Time,A,B,Uploaded", "early,4,5,late"),
+    ("From,To,A,B", "early,late,4,5"),
+    ("Date,Time,A,Time,B", "2026-11-02,09:00,4,09:00,5"),
     ("Time,Time,A,B", "early,early,4,5"),
     ("A,Time,B,Time", "4,early,5,early"),
     ("Timestamp,Time,A,B", "1793610000,early,4,5"),
@@ -145,4 +147,10 @@ test "exports that are side by side can be pasted above or below another" {
   text = each("{both}\n{one}", "{one}\n{both}")
   expect times_in("", text).sorted()
     == ["A: 09:00", "B: 10:00 09:00", "C: 10:00", "D: 10:00", "E: 10:00"]
+}
+
+test "a time that has strayed among the temperatures is reported, and the rest are read" {
+  (headings, rows) = ("Time,Top,Bottom", "early,4,5\nlate,4,late\nlate,4,5")
+  expect times_in(headings, rows) == ["Top: 09:00 10:00 10:00", "Bottom: 09:00 10:00"]
+  expect pasted_as(headings, rows).problems.map(it => it.line) == [3]
 }
