@@ -33,8 +33,11 @@ pub fn between_separators(header: Line, rows: [Line], times: [Layout]) -> List<T
   }
 
   if is_familiar and has_clock { return titles }
+  if is_familiar and not headings.mentions_time(titles.get(times[0].end()) else "") {
+    return titles
+  }
+
   if not has_only_unused_spares(titles, rows, times[0]) { return none }
-  if is_familiar { return titles }
   is_short = 2 * rows.count(row => row.cells.size > titles.size) > rows.size
   if is_short or is_misplaced(titles, rows, times, heads_remarks) { none } else { titles }
 }
@@ -99,7 +102,9 @@ pub fn between_spaces(header: Line, rows: [Line], times: [Layout]) -> List<Text>
   gapped = header.text.replace("\t", "  ").split_text("  ").map(title => Text(title.trim()))
   apart = gapped.filter(title => not title.is_empty())
   if fitted(apart, rows, times) is some(titles) { return titles }
-  if heads_times(header.cell(times[0].start)) { return none }
+  if heads_times(header.cell(times[0].start)) {
+    return fitted(with_units(header.text, joins_temp: true), rows, times)
+  }
 
   // With no word for the time, it may be a title, such as "Top shelf" or "My week of readings".
   values = most_cells(rows) - times.sum(time => time.count)
@@ -112,11 +117,14 @@ pub fn between_spaces(header: Line, rows: [Line], times: [Layout]) -> List<Text>
   if values > 1 and extra > 0 and may_name_them { none } else { [] }
 }
 
-// Joins "Top" and "(°C)", but not "Time" and "(°C)", which may head a column by itself.
-fn with_units(text: Str) -> List<Text> {
+// Joins "Top" and "(°C)", but not "Time" and "(°C)", which may head a column by itself. "Top temp"
+// may be one heading or two.
+fn with_units(text: Str, joins_temp: Bool = false) -> List<Text> {
   var titles = List<Text>()
   for word in text.words() {
-    if edit titles.last() is some(last) and belongs_to(last, word) {
+    is_temp = joins_temp and word.lower_ascii() is "temp" | "temperature"
+    if edit titles.last() is some(last)
+        and (belongs_to(last, word) or (is_temp and not heads_times(last))) {
       last.add(" {word}")
     } else {
       titles.push(word)
@@ -138,7 +146,7 @@ fn belongs_to(title: Str, word: Str) -> Bool {
 fn fitted(take titles: List<Text>, rows: [Line], times: [Layout]) -> List<Text>? {
   for time in times {
     if titles.size <= time.start { return none }
-    own = titles[time.start..][..words_over(titles[time.start..])].list()
+    own = titles[time.start..][..words_over(titles, time)].list()
     if own.any(title => heads_temperatures(title)) { return none }
     titles.replace_range(time.start, time.start + own.size, List.filled(time.count, own.join(" ")))
   }
@@ -153,8 +161,9 @@ fn fitted(take titles: List<Text>, rows: [Line], times: [Layout]) -> List<Text>?
   if fits { titles } else { none }
 }
 
-// How many of these words head the time, as the first three of "Date and time Reading" do.
-fn words_over(words: [Text]) -> Int {
+// How many words head the time, as the first three of "Date and time Reading" do.
+fn words_over(titles: [Text], time: Layout) -> Int {
+  words = titles[time.start..]
   for count in reverse 2..=min(words.size, 4) {
     last = words[count - 1]
     if heads_times(words[..count].join(" ")) and (heads_times(last) or last == "at") {
@@ -162,5 +171,7 @@ fn words_over(words: [Text]) -> Int {
     }
   }
 
-  1
+  // A first word that isn't known may be for the date, if the one for the time of day is next.
+  is_pair = time.start == 0 and not heads_times(words[0]) and heads_clock(words.get(1) else "")
+  if is_pair { 2 } else { 1 }
 }

@@ -72,8 +72,11 @@ test "headings in any language are read if there's one for each column" {
     "Amser,A,B\n2026-11-02 10:00,4,3",
     "Amser,A,B,C\n2026-11-02 10:00,4,3,",
     "Date,A,B,Notes\n2026-11-02 10:00,4,3",
+    "Date,A,B,C\n2026-11-02 10:00,4,3",
+    "Error,Time,A,B\nnone,2026-11-02 10:00,4,3",
     "Dyddiad;Amser;A;B\n2026-11-02;10:00;4;3",
     "Dyddiad, Amser, A, B\n2026-11-02, 10:00, 4, 3",
+    "Dyddiad Time A B\n2026-11-02 10:00 4 3",
     "Amser A B\n2026-11-02 10:00 4 3",
     ",A,B\n2026-11-02 10:00,4,3",
   )
@@ -98,6 +101,7 @@ test "between spaces, a heading has its unit, and wider gaps may set it apart" {
   expect found("Time (°F) (°C)\n{rows}") == [": 5.0", ": 3.0"]
   expect found("Time  Top shelf °F  Salad drawer\n{rows}")
     == ["Top shelf: 5.0", "Salad drawer: 3.0"]
+  expect found("Time Top temp Bottom temp\n{rows}") == ["Top: 41.0", "Bottom: 3.0"]
   expect found("Sensor Time Temp\nred 2026-11-02 10:00 4") == ["red: 4.0"]
 }
 
@@ -111,6 +115,9 @@ test "a title isn't taken for headings that don't match" {
 test "headings that could belong to either of two columns are refused" {
   text = each(
     "Dyddiad,Amser,Red,Blue\n2026-11-02 10:00,4,3",
+    "Date,hh:mm,Red,Blue\n2026-11-02 10:00,4,3",
+    "Red Time Blue\n2026-11-02 10:00 4 3",
+    "Date,Start time,Red,Blue\n2026-11-02 10:00,4,3",
     "Date,Red,Blue,Green\n02/11/2026, 10:00,4,3",
     "Date,Red,Blue,Notes\n02/11/2026,10:00,4,3",
     "Date,Time,Red,Blue\n2026-11-02 10:00,4,3,5",
@@ -119,5 +126,5 @@ test "headings that could belong to either of two columns are refused" {
     "Time Top shelf Salad drawer\n2026-11-02 10:00 4 3",
     "Top Salad drawer\n2026-11-02 10:00 4 3",
   )
-  expect found(text) == []
+  expect found(text) == [] and paste.parse(text, :celsius, none).refusal is not none
 }

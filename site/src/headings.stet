@@ -19,9 +19,11 @@ const remark_words: List<Text> = [
 ]
 
 const clock_words: List<Text> = [
-  "time", "timestamp", "datetime", "stamp", "clock", "hour", "when", "recorded", "logged", "am",
-  "pm", "utc", "gmt", "zeit", "uhrzeit", "zeitstempel", "heure", "horodatage", "hora",
-  "ora", "tijd", "tid", "aika", "czas", "godzina", "čas", "время", "时间", "時間", "時刻",
+  "time", "timestamp", "datetime", "stamp", "clock", "hour", "hours", "when", "recorded", "logged",
+  "am",
+  "pm", "utc", "gmt", "zeit", "uhr", "uhrzeit", "zeitstempel", "heure", "horodatage", "hora",
+  "ora", "tijd", "tid", "klockan", "aika", "kello", "czas", "godzina", "čas", "время", "时间",
+  "時間", "時刻",
 ]
 
 const date_words: List<Text> = ["date", "period", "datum", "fecha", "дата", "日期", "日付"]
@@ -45,7 +47,9 @@ pub fn heads_clock(title: Str) -> Bool {
   heads_times(title) and plain_words(title).any(word => clock_words.has(word))
 }
 
-pub fn mentions_time(title: Str) -> Bool { plain_words(title).any(is_time_word) }
+pub fn mentions_time(title: Str) -> Bool {
+  plain_words(title).any(word => is_time_word(word) or word == "hh")
+}
 
 const kinds_of_time: List<Text> = [
   "utc", "gmt", "local", "start", "end", "last", "sent", "received", "load", "sync", "export",

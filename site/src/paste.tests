@@ -417,6 +417,7 @@ test "a preamble's dates, times and figures aren't reported as readings" {
     "Interval,00:05:00",
     "Date,2026-11-01\nFirmware,1.2",
     "Alarm limits,2,8",
+    "Trial of 2026-11-02 at dial 3",
     "Time zone,UTC\nOffset,0.5",
   )
   rows = "1,red,2026-11-02 10:00,4\n2,red,2026-11-02 10:05,4"

@@ -16,7 +16,7 @@ pub fn top_of(above: [Line], time: Layout, width: Int) -> Top {
   for line in above {
     ways = line.every_way()
     is_full = line.cells.size >= width
-    is_titled = has_time_heading(ways[0])
+    (is_titled, is_dated) = (has_time_heading(ways[0]), ways.any(has_dated_reading))
 
     // A heading such as "Probe 1" has a figure only if it's cut into words.
     has_figures = has_figure(line) or has_figure(ways[0]) or (not is_full and ways.any(has_figure))
@@ -26,7 +26,7 @@ pub fn top_of(above: [Line], time: Layout, width: Int) -> Top {
     } else if with_units(top.header, line, time) is some(both) {
       top.header = both
     } else if looks_like_data(line)
-        or ways.any(has_dated_reading)
+        or is_dated
         or (is_past_preamble and has_figures and not is_titled) {
       top.unread.push(line)
     } else if could_replace(line, top.header, time, width) {
@@ -37,7 +37,7 @@ pub fn top_of(above: [Line], time: Layout, width: Int) -> Top {
     }
 
     // It ends at the first headings or reading, even if those are another export's.
-    if is_titled or not top.unread.is_empty() { is_past_preamble = true }
+    if is_titled or is_dated { is_past_preamble = true }
   }
 
   top.unread.append(doubtful)
@@ -56,7 +56,12 @@ fn could_replace(line: Line, header: Line, time: Layout, width: Int) -> Bool {
 }
 
 fn is_remark(line: Line, time: Layout) -> Bool {
-  heads_remarks(line.cell(time.start)) or line.cells.first_items(time.start + 1).any(is_fault)
+  heads_remarks(line.cell(time.start)) or is_fault_at(line, time.start)
+}
+
+// Between spaces, "Invalid date" is two cells.
+fn is_fault_at(line: Line, column: Int) -> Bool {
+  is_fault(line.cell(column)) or line.cell(column - 1).lower_ascii().ends_with("invalid")
 }
 
 // For the lines between two rows. Returns the position of the last that's a line of headings, and
@@ -110,9 +115,7 @@ fn has_letters(text: Str) -> Bool {
 // Unlike "Time zone,UTC" or "Date,2026-11-01" in a preamble, or "Invalid date 4" between spaces.
 fn has_time_heading(line: Line) -> Bool {
   column = line.cells.find_where(heads_times) else return false
-  column + 1 < line.cells.size
-    and not line.cells[..column].any(is_fault)
-    and has_only_titles(line)
+  column + 1 < line.cells.size and not is_fault_at(line, column) and has_only_titles(line)
 }
 
 fn has_time_heading_at(line: Line, time: Layout) -> Bool {
@@ -134,9 +137,12 @@ fn looks_like_data(line: Line) -> Bool {
     or (line.cells.any(has_decimals) and not has_letters(line.text))
 }
 
-// If the time can't be read, a whole number before it may be part of the date.
+// If the time can't be read, a whole number before it may be part of the date. One that's some way
+// after a date alone is more likely from a title, such as "Trial of 2026-11-02 at dial 3".
 fn has_dated_reading(line: Line) -> Bool {
   if layout.layout_of(line.cells) is some(time) { return time.others(line.cells).any(is_reading) }
   when = line.cells.find_where(is_date_or_clock) else return false
-  line.cells[when + 1..].any(is_reading) or line.cells.any(has_decimals)
+  after = line.cells[when + 1..]
+  line.cells.any(has_decimals)
+    or (if line.cells.any(has_clock) { after } else { after.first_items(1) }).any(is_reading)
 }

@@ -206,7 +206,9 @@ fn Export.report_joined_readings(edit self) {
   @rows.retain(row => not has_digits(row))
 }
 
-fn has_digits(row: Row) -> Bool { row.cells.any(cell => cell.bytes.any(byte => byte.is_digit())) }
+fn has_digits(row: Row) -> Bool {
+  row.cells.any(cell => cell.bytes.any(byte => byte.is_digit()))
+}
 
 fn why_undated(line: Line) -> Str {
   is_dated = line.every_way().any(way => layout.layout_of(way.cells) is not none)

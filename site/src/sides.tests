@@ -120,7 +120,7 @@ test "a layout that doesn't show which times are whose is refused" {
     ("Time,A,Sensor,Time,Temp", "early,4,B,late,5"),
     ("", "4,early,5,late"),
   )
-  expect times_in(headings, row) == []
+  expect times_in(headings, row) == [] and pasted_as(headings, row).refusal == :unclear_times(2)
 }
 
 test "another way of giving the same time changes nothing" {
