@@ -1,4 +1,5 @@
 import ./helpers { at, series, span, tenths, wave }
+import ./temperature { Scale }
 
 test "a fridge's own warming isn't a door, however large it is" {
   expect find(series(wave(12, 40))) == []
@@ -85,4 +86,49 @@ test "a door that's opened again as soon as the shelf is back to normal is anoth
   values = List.filled(600, 40) + opening + [40, 40] + opening + List.filled(600, 40)
   readings = List.filled_by(values.size, i => Reading { at: at(i), temperature: tenths(values[i]) })
   expect find(readings) == [span(595, 660), span(660, 722)]
+}
+
+table Logger       | step: Int {
+  half_celsius     | degree / 2
+  whole_celsius    | degree
+  whole_fahrenheit | Scale.fahrenheit.per_degree
+}
+
+// The fridge stays at one level for so many readings, and then goes up or down by a step.
+data Hold { readings: u8, then_rises: Bool }
+type Holds = List<Hold> where it.size <= 60
+
+fn walk(holds: [Hold], step: Int, minutes_apart: Int) -> List<Reading> {
+  var readings = List<Reading>(), level = 5
+  for hold in holds {
+    for _ in 0..=hold.readings % 48 {
+      readings.push(Reading { at: at(minutes_apart * readings.size), temperature: level * step })
+    }
+
+    level += if hold.then_rises { 1 } else { -1 }
+  }
+
+  readings
+}
+
+test "however a fridge wanders, a step at a time, the door wasn't opened" (
+  holds: Holds,
+  logger: Logger,
+) {
+  expect find(walk(holds, logger.step, each(5, 10, 30))) == []
+}
+
+test "in such a log, a jump of two steps or more is the door" (logger: Logger, more: u8) {
+  // Its cycles take twelve hours, and the door is opened at the top of the third.
+  cycle = List.filled_by(4, i => Hold { readings: 35, then_rises: i < 2 })
+  var readings = walk(cycle.repeat(4), logger.step, 5)
+  readings[2 * 144 + 80].temperature += (2 + Int(more % 20)) * logger.step
+  expect find(readings) == [span(1835, 1845)]
+}
+
+test "a reading that was typed in by hand doesn't hide that a logger reads in halves" {
+  var values = [50, 55, 60, 55].list().repeat(8).flat_map(value => List.filled(36, value))
+  values[40] = 53
+  values[36 * 6 + 30] = 65
+  expect find(series(values)) == []
 }
