@@ -1,13 +1,17 @@
 // Finds the warm spikes from opening the door. A spike is a rise that's much steeper than the
 // fridge's own, goes higher, and is soon over. Warmth that lingers is never excused as a door.
 import ./statistics
-import ./temperature { degree }
+import ./temperature { Scale, degree }
 import ./trial { Reading }
 import ./wall_clock { Span, hour, minute }
 
 // A rise is measured over at least this long, since a logger that reads often sees it in pieces.
 const rise_time = 5 * minute
 const least_jump = degree / 2
+
+// A logger that reads in these shows the slowest warming as a jump. Half a degree Fahrenheit is too
+// little to pass for the door anyway.
+const coarse_steps: List<Int> = [degree, Scale.fahrenheit.per_degree, degree / 2]
 
 pub const longest_spike = 90 * minute
 
@@ -23,10 +27,11 @@ pub fn find(readings: [Reading]) -> List<Span> {
   claim every spike in result { spike.to - spike.from <= 90 * minute }
 
   usual_slope = statistics.when_quiet(readings, steepest_slope) else return []
+  least_rise = if coarse_step(readings) is some(step) { step + 1 } else { least_jump }
 
   var spikes = List<Span>(), last_end = 0, i = 1
   while i < readings.size {
-    if rise_to(readings, i) >= least_jump and slope_to(readings, i) >= 2 * usual_slope {
+    if rise_to(readings, i) >= least_rise and slope_to(readings, i) >= 2 * usual_slope {
       start = max(start_of_rise(readings, i), last_end)
       i = crest_from(readings, i)
       normal = recent_high(readings[..start + 1], spikes)
@@ -59,6 +64,14 @@ pub fn merged(spikes: [Span]) -> List<Span> {
   }
 
   openings
+}
+
+// The step that nine in ten of its changes land on, so that a reading typed by hand doesn't hide
+// it.
+fn coarse_step(readings: [Reading]) -> Int? {
+  var levels = readings.map(reading => Int(reading.temperature))
+  levels.dedup()
+  coarse_steps.first_where(step => 10 * levels.count(level => level % step == 0) >= 9 * levels.size)
 }
 
 fn start_of_rise(readings: [Reading], i: Int) -> Int {

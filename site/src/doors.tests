@@ -47,9 +47,9 @@ test "no spike lasts too long" (values: List<i8>) {
 }
 
 test "a door's jump is at least half a degree" {
-  level = List.filled(72, 40)
-  expect find(series(level + [45] + level)) == [span(355, 365)]
-  expect find(series(level + [44] + level)) == []
+  level = List.filled(72, 41)
+  expect find(series(level + [46] + level)) == [span(355, 365)]
+  expect find(series(level + [45] + level)) == []
 }
 
 test "a door's jump is twice as steep as the fridge's own" {

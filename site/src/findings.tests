@@ -84,8 +84,9 @@ fn slot_start(slot: Int) -> Int { 43 * 60 + 120 * slot }
 fn opened(slot: Int) -> Int { slot_start(slot) + 20 }
 fn shut(slot: Int, count: Int) -> Int { opened(slot) + 5 * (count + 1) }
 
+// It reads 5.1 with the door shut, so it's plainly not a logger that reads in whole degrees.
 fn log_of(slots: [Slot]) -> List<Int> {
-  var values = List.filled(5 * 288, 50)
+  var values = List.filled(5 * 288, 51)
   for i, slot in slots {
     values[opened(i) / 5 + 1..shut(i, slot.count) / 5].fill(60 + Int(slot.tenths))
   }
@@ -95,7 +96,7 @@ fn log_of(slots: [Slot]) -> List<Int> {
 
 // Goes minute by minute, for a thermometer that was put back on its shelf at `back`.
 fn warmest_that_counts(slots: [Slot], back: Int) -> Int {
-  var minutes_open = [0; 5], peaks = [50; 5]
+  var minutes_open = [0; 5], peaks = [51; 5]
   for i, slot in slots {
     if slot.count == 0 { continue }
     date = opened(i) / 1440
@@ -108,7 +109,7 @@ fn warmest_that_counts(slots: [Slot], back: Int) -> Int {
     }
   }
 
-  List.filled_by(5, date => if minutes_open[date] > 180 { peaks[date] } else { 50 }).max() else 50
+  List.filled_by(5, date => if minutes_open[date] > 180 { peaks[date] } else { 51 }).max() else 51
 }
 
 test "a thermometer is excused a day's openings only if they add up to three hours or less" (
