@@ -1,6 +1,8 @@
 // A setting is shown as a person would write it, wherever it appears.
 import test_tabs { BrowserTab, css }
-import ./helpers { headline, open_with, steady_log, thermometer, trial_of }
+import ./helpers {
+  headline, iced, leaving_out, open_with, steady_log, steady_plus, thermometer, trial_of,
+}
 
 with test_tabs
 
@@ -56,4 +58,41 @@ test "a trial that was saved with \"4 f\" opens at 4 °F, which is still one set
   tab = open_with(fridge)
   turn_on_wednesday(tab, "4 °F")
   expect tab.texts(css("tbody tr")) == ["Middle shelf 4 °F 4.2 °C 5.8 °C 1.2 °C 123 – In range"]
+}
+
+// Everything that she can read, hear or download.
+fn all_text(tab: BrowserTab, garbled: Str) -> Text {
+  expect tab.count(css("[aria-label*='{garbled}'], [title*='{garbled}']")) == 0
+  "{tab.screen()} {tab.value("First dial setting")} {downloaded(tab)}"
+}
+
+// With the wider range one shelf is best and one is next, and with the other none will do.
+test "no verdict, note or chart drops the degree sign of a setting" {
+  set_time_limit(120s)
+  (typed, garbled) = each(("13.5 °F", "13.5 f"), ("39 °C eco", "39 c eco"))
+  var fridge = trial_of([
+    thermometer("Best", :middle, steady_log()),
+    thermometer("Next", :top, steady_plus(5)),
+    thermometer("Cold", :bottom, dipped()),
+    thermometer("Corrected", :lower, steady_plus(-15)),
+    thermometer("Warm", :door, steady_plus(30)),
+    thermometer("Brief", :drawer, [45, 45]),
+  ])
+  fridge = iced(fridge, "Corrected", -10)
+  if each(false, true) { fridge = leaving_out(fridge, 700, 730) }
+  tab = open_with(fridge)
+  tab.type("First dial setting", typed)
+  tab.press("enter")
+  for (when, setting) in [("03", typed.replace(" °", "")), ("04", "max"), ("05", Text(typed))] {
+    tab.type("When", "2026-11-{when}T00:00")
+    tab.type("New setting", setting)
+    tab.click("Add note")
+  }
+
+  for upper in ["7", "5"] {
+    tab.type("Upper limit", upper)
+    tab.click("Use this range")
+    text = all_text(tab, garbled)
+    expect text.contains(typed) and text.count(garbled) == 0
+  }
 }
