@@ -4,6 +4,7 @@ import ./findings { Finding }
 import ./look_alikes
 import ./notebook
 import ./temperature { Limits }
+import ./trial { shown_dial }
 import ./wording
 
 pub view Advice() {
@@ -31,9 +32,9 @@ pub view Advice() {
     }
     for (one, other) in look_alikes.pairs(notebook.dials) key other {
       <p class="alert warning alike">
-        "Dial {one} and dial {other} are judged separately. They look alike, so a shelf that was too "
-        "cold at one is ruled out at both. If they're the same setting, write them the same way. "
-        "If they really differ, rename one."
+        "Dial {shown_dial(one)} and dial {shown_dial(other)} are judged separately. "
+        "They look alike, so a shelf that was too cold at one is ruled out at both. "
+        "If they're the same setting, write them the same way. If they really differ, rename one."
       </p>
     }
   </div>

@@ -4,6 +4,7 @@ import extra/data_table { column }
 import ./notebook
 import ./plot { Axis }
 import ./scorecard { Row }
+import ./trial { shown_dial }
 import ./verdict { Standing }
 import ./viewing
 import ./wall_clock { Time }
@@ -53,7 +54,7 @@ pub view Comparison() {
 view Cell(row: Row, field: Str) {
   match field {
     "place" => <span class="place" data-place={row.place.name}>{row.place.label}</span>
-    "dial" => "{row.dial}"
+    "dial" => "{shown_dial(row.dial)}"
     "reach" => <Reach row={row}/>
     "coldest" => <Jump row={row} what="coldest" temperature={row.coldest} at={row.coldest_at}/>
     "warmest" => <Jump row={row} what="warmest" temperature={row.warmest} at={row.warmest_at}/>
@@ -69,7 +70,7 @@ view Jump(row: Row, what: Str, temperature: Int?, at: Time?) {
     figure = notebook.scale.show(degrees)
     <button
       class="link"
-      aria-label="{figure}, {what} on {row.place.phrase} at dial {row.dial}"
+      aria-label="{figure}, {what} on {row.place.phrase} at dial {shown_dial(row.dial)}"
       on.click={viewing.scroll_to(time)}
     >
       {figure}

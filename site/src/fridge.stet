@@ -3,7 +3,7 @@ import widgets/tabs
 import ./findings { Finding }
 import ./notebook
 import ./tortoise { Tortoise }
-import ./trial { Place }
+import ./trial { Place, shown_dial }
 import ./verdict
 
 const shelf_height = 52
@@ -24,7 +24,7 @@ pub view Fridge() {
         selected={dial}
         on.select={@chosen = value}
       >
-        view label(setting) { "Dial {setting}" }
+        view label(setting) { "Dial {shown_dial(setting)}" }
       </tabs.Tabs>
       <tabs.Panel id="dials"><Cabinet dial={dial}/></tabs.Panel>
     </div>
@@ -36,7 +36,12 @@ view Cabinet(dial: Str) {
   live shelves = Place.all.filter(place => is_drawn(place))
   live spacing = 6 * shelf_height / @shelves.size
 
-  <svg class="drawing" viewBox="0 0 400 368" role="img" aria-label="The fridge at dial {dial}">
+  <svg
+    class="drawing"
+    viewBox="0 0 400 368"
+    role="img"
+    aria-label="The fridge at dial {shown_dial(dial)}"
+  >
     <path class="feet" d="M34 360h26M224 360h26"/>
     <path class="case" d="M284 14 384 2Q396 1 396 14V342Q396 355 384 354L284 342Z"/>
     <rect class="case" x="2" y="6" width="280" height="346" rx="20"/>

@@ -1,7 +1,7 @@
 // The turns of the dial, the moves of the thermometers and the stretches left out, as one diary.
 import ./history { Change }
 import ./stretches { Stretch }
-import ./trial { Place, Trial, differs_only_in }
+import ./trial { Place, Trial, differs_only_in, shown_dial }
 import ./wall_clock { Span, Time }
 
 pub type Deed = turned(dial: Text) | moved(thermometer: Text, to: Place) | left_out(to: Time)
@@ -9,7 +9,7 @@ pub data Note { at: Time, deed: Deed }
 
 pub fn Deed.describe(self) -> Text {
   match self {
-    :turned(dial) => "Turned the dial to {dial}"
+    :turned(dial) => "Turned the dial to {shown_dial(dial)}"
     :moved(name, :outside) => "Took {name} out of the fridge"
     :moved(name, place) => "Moved {name} to {place.phrase}"
     :left_out(_) => "Left out a stretch"

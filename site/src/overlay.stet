@@ -3,7 +3,7 @@ import ./chart { Chart, TimeAxis }
 import ./findings
 import ./notebook
 import ./plot { Axis, Frame, Tick }
-import ./trial { Place }
+import ./trial { Place, shown_dial }
 import ./typical { Typical }
 import ./wall_clock { minute }
 
@@ -44,10 +44,15 @@ view Setting(dial: Str) {
     plot.round_times(@frame.across, 5).map(it => Tick { value: it, label: "{it / minute} min" })
 
   <div class="setting">
-    <h3>"Dial {dial}"</h3>
+    <h3>"Dial {shown_dial(dial)}"</h3>
     if @cycles.any(it => it.spot.dial == dial) {
       <div class="plot">
-        <Chart class="curves" frame={@frame} label="Typical cycles at dial {dial}" most_ticks={9}>
+        <Chart
+          class="curves"
+          frame={@frame}
+          label="Typical cycles at dial {shown_dial(dial)}"
+          most_ticks={9}
+        >
           for cycle in @shown { <Curve cycle={cycle}/> }
         </Chart>
         <TimeAxis axis={@frame.across} ticks={@ticks}/>
@@ -76,7 +81,7 @@ view Key(spot: trial.Spot) {
   <label class="key" data-place={spot.place.name}>
     <input
       type="checkbox"
-      aria-label="Overlay {spot.place.phrase} at dial {spot.dial}"
+      aria-label="Overlay {spot.phrase()}"
       checked={not @hidden.has(spot.place)}
       on.change={toggle(spot.place)}
     />

@@ -6,7 +6,7 @@ import ./excuses
 import ./findings { Finding }
 import ./stints { Low }
 import ./temperature { Limits, Scale }
-import ./trial { Place }
+import ./trial { Place, shown_dial }
 import ./verdict { Standing }
 import ./wall_clock { Time, show_day, show_length }
 
@@ -133,7 +133,7 @@ pub fn Row.remarks(self, scale: Scale) -> List<Text> {
   for other in @cold_dials {
     unseen = unseen_cold(other.hidden_cold, other.left_out_cold, scale)
     figure = if unseen.is_empty() { "" } else { " ({unseen.join(", ")})" }
-    remarks.push("Too cold at dial {other.dial}{figure}")
+    remarks.push("Too cold at dial {shown_dial(other.dial)}{figure}")
   }
 
   if @warm_opening_at is some(at) {
@@ -158,7 +158,7 @@ pub fn to_csv(all: [Row], checks: Checks, limits: Limits?, scale: Scale) -> Text
   ])
   for row in all {
     out.write_cell(row.place.label)
-    out.write_cell(row.dial)
+    out.write_cell(shown_dial(row.dial))
     out.write_cell(([Text(row.standing?.label else "")] + row.remarks(scale)).join(". "))
     out.write_cell("{row.cycles}")
     out.write_cell(row.margin.map(it => scale.show_gap(it)) else "")

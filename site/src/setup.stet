@@ -3,7 +3,7 @@ import icons { Icon }
 import widgets/dialog
 import ./diary { PlaceOptions }
 import ./notebook
-import ./trial { Thermometer }
+import ./trial { Thermometer, shown_dial }
 import ./viewing
 
 action remove(name: Text) {
@@ -42,7 +42,7 @@ pub view Setup() {
         <div class="item">"The dial"</div>
         <input
           aria-label="First dial setting"
-          value={notebook.current.dial.first}
+          value={shown_dial(notebook.current.dial.first)}
           on.change={notebook.set_first_dial(trial.dial_setting(value) else return)}
         />
       </li>

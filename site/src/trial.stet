@@ -24,7 +24,8 @@ pub Place is Json
 // A shelf at a dial setting. Each spot is judged by its own readings alone.
 pub data Spot { place: Place, dial: Text }
 
-pub fn Spot.label(self) -> Text { "{@place.label} at dial {@dial}" }
+pub fn Spot.label(self) -> Text { "{@place.label} at dial {shown_dial(@dial)}" }
+pub fn Spot.phrase(self) -> Text { "{@place.phrase} at dial {shown_dial(@dial)}" }
 
 // The names in JSON are short because a browser only stores about 5 MB.
 pub data Reading { at: Time, temperature: Temperature }
@@ -225,6 +226,19 @@ pub fn dial_setting(typed: Str) -> Text? {
   rest.insert(0, spelled)
   rest.join(" ")
 }
+
+// A setting is kept as `dial_setting` spells it, so 4 °F is "4 f". This is how to show it. The sign
+// goes back only where typing it would give that very setting: "4 c" is another one than 4 °C.
+pub fn shown_dial(setting: Str) -> Text {
+  shown = setting.replace("°c", "°C").replace("°f", "°F")
+  (number, after) = shown.cut(' ')
+  rest = after else return shown
+  letter = rest.first_bytes(rest.bytes.skip(0, word_marks))
+  signed = "{number} °{letter.upper_ascii()}{rest[letter.size..]}"
+  if letter is "c" | "f" and dial_setting(signed) == setting { signed } else { shown }
+}
+
+const word_marks = ascii_set_where(byte => byte is 'a'..='z' | '0'..='9')
 
 // On a fridge, a bare 4 means 4 °C and a bare 39 means 39 °F. But 4 °F is a freezer's setting.
 fn is_usual_scale(word: Str, number: F64) -> Bool {

@@ -24,7 +24,14 @@ test "different settings stay different, and each can be typed as it's shown" {
   ]
   settings = typed.filter_map(it => dial_setting(it))
   expect Set.of(settings).size == typed.size
-  for setting in settings { expect dial_setting(setting) == setting }
+  for setting in settings {
+    expect dial_setting(setting) == setting and dial_setting(shown_dial(setting)) == setting
+  }
+}
+
+test "a setting is shown with its degree sign, and gains none that would make it another" {
+  typed = each("4 °F", "39 °C", "-2.5 °F eco", "eco 4 °F", "4 °F, eco", "4 c", "4f", "4 fast", "3")
+  expect dial_setting(typed).map(setting => shown_dial(setting)) == typed
 }
 
 test "no two figures or modes of a digital dial are one setting" {

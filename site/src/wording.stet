@@ -26,8 +26,7 @@ pub fn runner_up(
   scale: Scale,
 ) -> Text {
   margin = margin_of(second, limits)
-  next = "Next best is {second.spot.place.phrase} at dial {second.spot.dial}, "
-    + "with a margin of {scale.show_gap(margin)}."
+  next = "Next best is {second.spot.phrase()}, " + "with a margin of {scale.show_gap(margin)}."
   standards = Set.of((best.thermometers() + second.thermometers()).map(it => all.traces_to(it)))
   if margin_of(best, limits) - margin >= close_call or standards.size == 1 { return next }
   "{next} Thermometers can differ by more than that lead, so compare yours side by side."
@@ -53,8 +52,8 @@ pub fn why_none(all: [Finding], limits: Limits, scale: Scale) -> List<Text> {
   unproven = having(:too_few_cycles, all, limits)
   if unproven.max_by(it => it.cycles.size) is some(nearest) {
     reasons.push(
-      "Too few complete cycles: the nearest is {nearest.spot.place.phrase} at dial "
-        + "{nearest.spot.dial}, with {nearest.cycles.size} of the {fewest_cycles} needed. "
+      "Too few complete cycles: the nearest is {nearest.spot.phrase()}, "
+        + "with {nearest.cycles.size} of the {fewest_cycles} needed. "
         + "Keep logging, with a reading every five minutes or less."
     )
   }
@@ -106,7 +105,7 @@ pub fn cold_warnings(all: [Finding], limits: Limits, scale: Scale) -> List<Text>
 fn cold_as_logged(all: [Finding], limits: Limits, scale: Scale) -> Text? {
   spots = having(:cold_as_logged, all, limits).map(it => {
     logged = it.coldest_logged else panic("that's what ruled it out")
-    "{it.spot.place.phrase} at dial {it.spot.dial} ({scale.show(logged)})"
+    "{it.spot.phrase()} ({scale.show(logged)})"
   })
 
   if spots.is_empty() { return none }
@@ -116,7 +115,7 @@ fn cold_as_logged(all: [Finding], limits: Limits, scale: Scale) -> Text? {
 fn cold_left_out(all: [Finding], limits: Limits, scale: Scale) -> Text? {
   spots = having(:cold_left_out, all, limits).map(it => {
     low = it.coldest_left_out else panic("that's what ruled it out")
-    "{it.spot.place.phrase} at dial {it.spot.dial} ({low.show(scale)})"
+    "{it.spot.phrase()} ({low.show(scale)})"
   })
 
   if spots.is_empty() { return none }
@@ -133,7 +132,7 @@ fn having(standing: verdict.Standing, all: [Finding], limits: Limits) -> List<Fi
 
 fn listed(chosen: [Finding]) -> Text? {
   if chosen.is_empty() { return none }
-  chosen.map(it => "{it.spot.place.phrase} at dial {it.spot.dial}").join(", ")
+  chosen.map(it => it.spot.phrase()).join(", ")
 }
 
 // Where a thermometer's correction came from.
