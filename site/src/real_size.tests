@@ -52,3 +52,20 @@ test "four thermometers that read every minute for two weeks fit, and are saved"
   expect tab.is_visible("3,360 readings are left out.")
   expect tab.texts(css("tbody tr"))[0] == "Middle shelf 3 4.3 °C 5.8 °C 1.2 °C 262 – In range"
 }
+
+test "four such exports can be side by side, each with its own times" {
+  set_time_limit(300s)
+  var text = "Time,A,Time,B,Time,C,Time,D"
+  for i in 0..14 * 24 * 60 {
+    cells = List.filled_by(4, day => Text("{wall_clock.field_text(at(1440 * day + i))},{day + 3}"))
+    text.add("\n{cells.join(",")}")
+  }
+
+  tab = open_tab("/")
+  tab.add_file("log.csv", "text/csv", text)
+  tab.click("Paste readings")
+  tab.drop_files(css(".source"), ["log.csv"])
+  expect tab.texts(css(".summary")).size == 4
+    and tab.texts(css(".summary"))[3]
+      == "20,160 readings from Thu 5 Nov, 00:00 to Wed 18 Nov, 23:59, between 6.0 and 6.0 °C"
+}

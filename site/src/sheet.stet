@@ -47,8 +47,16 @@ pub fn Refusal.message(self) -> Text {
 // The order is none if the dates can only be read one way. A sheet that's refused has no exports.
 pub data Sheet { exports: List<Export> = [], order: DateOrder? = none, refusal: Refusal? = none }
 
-// An export that's still being read. `undated` has the lines that are to be reported.
-data Draft { header: Line = Line {}, dated: List<Line> = [], undated: List<Line> = [] }
+// An export that's still being read. `stamps` has the first time on each of the `dated` lines, and
+// `undated` has the lines that are to be reported.
+data Draft {
+  header: Line = Line {},
+  dated: List<Line> = [],
+  stamps: List<Stamp> = [],
+  undated: List<Line> = [],
+}
+
+data Stamp { cells: Layout, at: Time }
 
 // How a paste's lines are read. A line is dated if it has any of the `times`.
 data Format { separator: csv.Separator?, times: List<Layout>, order: DateOrder }
@@ -66,8 +74,9 @@ pub fn parse(text: Str, order: DateOrder?, near: Time? = none) -> Sheet {
   guess = guess_order(times.flat_map(time => lines.filter_map(it => time.stamp(it.cells))), near)
   chosen = guess.map(guessed => order else guessed)
   format = Format { separator, times, order: chosen else :day_first }
-  exports = drafts_of(lines, format).flat_map(draft => draft.finish(format)) catch refusal {
-    return Sheet { refusal }
+  var exports = List<Export>()
+  for draft in take drafts_of(lines, format) {
+    exports.append(draft.finish(format) catch refusal { return Sheet { refusal } })
   }
 
   Sheet { exports, order: chosen }
@@ -77,26 +86,35 @@ fn is_on_most(lines: [Str], mark: u8) -> Bool {
   2 * lines.count(line => line.has(':') and line.has(mark)) > lines.count(line => line.has(':'))
 }
 
+fn Format.first_stamp(self, line: Line) -> Stamp? {
+  for cells in @times {
+    if cells.time_of(line.cells, @order) is some(at) { return Stamp { cells, at } }
+  }
+
+  none
+}
+
 fn drafts_of(take lines: List<Line>, format: Format) -> List<Draft> {
   var drafts = List<Draft>(), draft = Draft {}, waiting = List<Line>()
   for line in take lines {
-    time = format.times.first_where(it => it.time_of(line.cells, format.order) is not none) else {
+    stamp = format.first_stamp(line) else {
       cells = if format.separator is none { join_degrees(line.cells) } else { line.cells }
       waiting.push(Line { ..line, cells })
       continue
     }
 
     if draft.dated.is_empty() {
-      draft = draft_under(waiting, line, time, format)
-    } else if draft.start_of_next(waiting, line, time, format) is some(start) {
+      draft = draft_under(waiting, line, stamp.cells, format)
+    } else if draft.start_of_next(waiting, stamp) is some(start) {
       draft.undated.extend(waiting[..start])
-      drafts.push(replace(edit draft, draft_under(waiting[start..], line, time, format)))
+      drafts.push(replace(edit draft, draft_under(waiting[start..], line, stamp.cells, format)))
     } else {
       draft.undated.extend(waiting)
     }
 
     waiting.clear()
     draft.dated.push(line)
+    draft.stamps.push(stamp)
   }
 
   draft.undated.extend(waiting)
@@ -119,21 +137,14 @@ fn draft_under(above: [Line], first: Line, time: Layout, format: Format) -> Draf
 
 // Which of the lines between two rows begins another export, if one does. Headings may also be
 // repeated on each page of one export, but then they're the same, and the times carry on.
-fn Draft.start_of_next(self, between: [Line], next: Line, time: Layout, format: Format) -> Int? {
+fn Draft.start_of_next(self, between: [Line], next: Stamp) -> Int? {
   if between.is_empty() { return none }
-  found = preamble.headings_among(between, @header, time)
+  found = preamble.headings_among(between, @header, next.cells)
   if found is some((start, header)) and header.cells != @header.cells { return start }
-  if @turns_back(next, time, format.order) != true { return none }
-  found?.0 else (between.size - 1)
-}
-
-fn Draft.turns_back(self, next: Line, time: Layout, order: DateOrder) -> Bool? {
-  top = @dated.first_where(line => time.time_of(line.cells, order) is not none)
-  bottom = @dated.last_where(line => time.time_of(line.cells, order) is not none)
-  first = try time.time_of((try top).cells, order)
-  last = try time.time_of((try bottom).cells, order)
-  at = try time.time_of(next.cells, order)
-  (first < last and at < last) or (last < first and last < at)
+  first = (try @stamps.first_where(stamp => stamp.cells == next.cells)).at
+  last = (try @stamps.last_where(stamp => stamp.cells == next.cells)).at
+  turns_back = (first < last and next.at < last) or (last < first and last < next.at)
+  if turns_back { found?.0 else (between.size - 1) } else { none }
 }
 
 // There's more than one export if several are side by side.
@@ -170,9 +181,15 @@ fn Draft.export_of(self, side: Side, all: [Side], titles: [Text], format: Format
   }
 
   (most_cells, is_spaced) = (layout.most_cells(@dated), format.separator is none)
-  for line in @dated {
-    cells = side.others(line.cells)
-    at = side.time.time_of(line.cells, format.order) else {
+  for i, line in @dated {
+    (cells, known) = (side.others(line.cells), @stamps[i])
+    time = if known.cells == side.time {
+      known.at
+    } else {
+      side.time.time_of(line.cells, format.order)
+    }
+
+    at = time else {
       // An export that's shorter than the one beside it has nothing to report.
       if all.size == 1 or side.measured.any(column => not layout.blanks.has(line.cell(column))) {
         export.report(line, "a reading with no time of its own", cells)
