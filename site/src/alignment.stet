@@ -151,13 +151,21 @@ fn fitted(take titles: List<Text>, rows: [Line], times: [Layout]) -> List<Text>?
     titles.replace_range(time.start, time.start + own.size, List.filled(time.count, own.join(" ")))
   }
 
-  width = most_cells(rows)
+  // A remark on a few lines makes no column.
+  var width = most_cells(rows)
+  while not has_temperatures(rows, width - 1)
+      and 2 * rows.count(row => row.cells.size >= width) <= rows.size {
+    width -= 1
+  }
+
   for column in min(titles.size, width)..width {
     if has_temperatures(rows, column) { return none }
   }
 
+  is_familiar = heads_times(titles[times[0].start])
   fits = titles[min(width, titles.size)..].all(title => heads_remarks(title))
     and not is_misplaced(titles, rows, times, heads_times)
+    and (is_familiar or not is_misplaced(titles, rows, times, heads_remarks))
   if fits { titles } else { none }
 }
 

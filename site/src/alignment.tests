@@ -124,6 +124,8 @@ test "headings that could belong to either of two columns are refused" {
     "Red,Blue\n2026-11-02 10:00,4,3\n2026-11-02 10:05,4,3\n2026-11-02 10:10,4",
     "Date Time Red\n2026-11-02 10:00 4 3",
     "Time Top shelf Salad drawer\n2026-11-02 10:00 4 3",
+    "Time Top Salad drawer\n2026-11-02 10:00 4 3 door\n2026-11-02 10:05 4 3",
+    "Red Blue Notes\n2026-11-02 10:00 4 3",
     "Top Salad drawer\n2026-11-02 10:00 4 3",
   )
   expect found(text) == [] and paste.parse(text, :celsius, none).refusal is not none

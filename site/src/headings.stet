@@ -47,6 +47,8 @@ pub fn heads_clock(title: Str) -> Bool {
   heads_times(title) and plain_words(title).any(word => clock_words.has(word))
 }
 
+pub fn ends_with_time(title: Str) -> Bool { plain_words(title).last_items(1).any(is_time_word) }
+
 pub fn mentions_time(title: Str) -> Bool {
   plain_words(title).any(word => is_time_word(word) or word == "hh")
 }

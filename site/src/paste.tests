@@ -517,3 +517,9 @@ test "an export in which no temperature can be read is reported, though the next
   expect found(text) == ["A: 4.0"]
   expect parse(text, :celsius, none).problems.map(it => it.line) == [1]
 }
+
+test "headings begin an export if their word for the time comes last, as a remark's doesn't" {
+  (first, row) = (dated("Time,A", ["09:00,4"]), "2026-11-02 09:05,5")
+  expect found("{first}\nLogger time,B\n{row}") == ["A: 4.0", "B: 5.0"]
+  expect found("{first}\n{each("Time changed, by an hour", "No time,4")}\n{row}") == ["A: 4.0 5.0"]
+}

@@ -72,16 +72,18 @@ pub fn headings_among(between: [Line], current: Line, time: Layout) -> (Int, Lin
 }
 
 // With no known word for the time, it's told from a remark by having the word that the `current`
-// headings have, or by naming nothing but shelves or temperatures.
+// headings have, by one such as "Logger time", or by naming only shelves or temperatures.
 pub fn heads_export(line: Line, current: Line, time: Layout) -> Bool {
   if has_time_heading_at(line, time) { return true }
   title = line.cell(time.start)
   if is_remark(line, time) or not has_only_titles(line) { return false }
   if current.cells.get(time.start) == title { return has_letters(title) or not has_figure(line) }
   others = time.others(line.cells)
+  is_over_times = headings.ends_with_time(title) and not has_figure(line)
+  names_shelves = has_letters(title) and others.all(heads_temperatures)
   line.has_separator()
     and (has_time_heading(line.every_way()[0])
-      or (has_letters(title) and not others.is_empty() and others.all(heads_temperatures)))
+      or (not others.is_empty() and (is_over_times or names_shelves)))
 }
 
 // The headings with the units from the line under them, if that's what it has.

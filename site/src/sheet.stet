@@ -191,7 +191,7 @@ fn Draft.export_of(self, side: Side, all: [Side], titles: [Text], format: Format
 
     at = time else {
       // An export that's shorter than the one beside it has nothing to report.
-      if all.size == 1 or side.measured.any(column => not layout.blanks.has(line.cell(column))) {
+      if all.size == 1 or side.has_values(line) {
         export.report(line, "a reading with no time of its own", cells)
       }
 

@@ -14,6 +14,12 @@ pub fn Side.others(self, cells: [Text]) -> List<Text> {
   Layout { start: @time.start - @from, count: @time.count }.others(own)
 }
 
+// A reading may also have slipped into the place of its time.
+pub fn Side.has_values(self, line: Line) -> Bool {
+  @measured.any(column => not layout.blanks.has(line.cell(column)))
+    or line.cells.first_items(@time.end())[min(@time.start, line.cells.size)..].any(is_reading)
+}
+
 // There's a title for each cell, or there are none.
 data Table { titles: [Text], rows: [Line], order: DateOrder }
 

@@ -154,3 +154,8 @@ test "a time that has strayed among the temperatures is reported, and the rest a
   expect times_in(headings, rows) == ["Top: 09:00 10:00 10:00", "Bottom: 09:00 10:00"]
   expect pasted_as(headings, rows).problems.map(it => it.line) == [3]
 }
+
+test "a reading that has slipped into the place of its time is reported" {
+  pasted = pasted_as("Time,A,Time,B", "early,4,late,5\nlate,4,{each("2.0", "LO")}")
+  expect pasted.problems.map(it => it.line) == [3]
+}
