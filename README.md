@@ -32,6 +32,33 @@ Run `stet run` and open the address that it prints. The page starts with a made-
 5. Leaving out never deletes or alters a reading. With every stretch removed, all the figures are as
    they were.
 
+### Reading a paste
+
+No line that has a reading is dropped without being reported. A reading keeps its own column's name
+and its own time, or else the paste is refused, with the reason. The limits are given here, and under
+"What's still misread".
+
+- **The preamble.** A logger's preamble, above the headings, is skipped. A line there is reported if
+  it has a temperature with a date or a time, whatever its separator, and so is any that has a figure
+  after such a line, or after other headings. A paste has one separator and one place for its times,
+  so paste an export that's laid out another way by itself.
+- **The headings** are the last line above the readings that has as many cells as they do, and a word
+  over the times. A line of units under them adds to them. "Time" may head a date and a time in two
+  cells, and "Date" and "Time" may head one cell that has both.
+- **Headings that can't be matched to the columns for certain are refused.** The page goes by the
+  usual words for a date and a time, in English and some other languages. Under any other word, each
+  column needs just one heading, though "Notes" may be left over. Between spaces, each heading has to
+  be one word, with its unit, unless two spaces set them apart. So `Time Top Salad drawer` is refused.
+- **Exports can be pasted one under another.** A new one begins at different headings, or at an
+  undated line after which the times turn back.
+- **Exports can be side by side.** Where a further column of times comes after some temperatures,
+  those that follow it go by it. Either export may be the shorter, and a reading whose own time is
+  missing is reported. Between spaces, a line that lacks one export is reported whole.
+- **A layout that doesn't show which times are whose is refused,** such as `Time,Time,Top,Bottom` or
+  `Top,Time,Bottom,Time`, or one in which only some of the exports have a "Sensor" column. It's read
+  if the times are the same. A second time that's headed as something else, such as "Uploaded" or
+  "Local time", is left unread if no temperatures of its own follow it.
+
 ### Leaving out a stretch
 
 A stretch runs from one minute to another, or the same one, and includes both whole. It covers every
@@ -105,7 +132,8 @@ and door openings are found in the logged readings, so they stay as they were.
 - **When are two settings the same?** When they differ only in capitals, extra spaces, the word
   "dial", how a lone number is written, or a degree sign with the scale that a fridge would use (°C
   under 20, and °F from there up). So "4,0" and "4 °C" are 4, but "4 °F", "4 °C eco", "4C" and "four"
-  are each another setting. Write a setting the same way each time that you go back to it.
+  are each another setting. Write a setting the same way each time that you go back to it. It's shown
+  in small letters, apart from °C and °F, and "4 F" is the same as "4 °F".
 - **What if two settings look alike,** as "4C" and "four" do with "4"? Each keeps its own figures,
   and the advice has a warning. But a shelf that was too cold at any of them is ruled out at the
   others, whichever came first, and its rows name that setting. If they really differ, rename one.
@@ -149,17 +177,17 @@ and door openings are found in the logged readings, so they stay as they were.
   its recent high, and is over in 90 minutes. It lasts from the reading before the rise to the first
   that's back to normal, and spoils a cycle whether or not it's excused. A rise across a gap is only
   as steep as its average.
+- **A rise by one step of a logger that reads in half or whole degrees is never the door.** The limit
+  is that a real opening that rises only a step in five minutes isn't excused, so it counts toward the
+  warmest. A logger is taken to read so if nine in ten of its changes, during one stay on a shelf,
+  land on a half or whole degree, in °C or °F. One that's been converted and rounded isn't.
 - A correction is shown rounded down to a hundredth of a degree, as readings are.
 - Times are taken as they're written, and time zones are ignored, so write notes by the loggers'
   clock. Two readings that differ are both kept, even if they have the same time.
-- Lines and columns that can't be read are reported before anything is added. A logger's preamble,
-  above the headings, is skipped. The headings are the last line above the readings that has as many
-  cells as they do, and a word over the times.
+- Lines and columns that can't be read are reported before anything is added.
 - A reading's scale comes from its own cell, or else from a C, F, °C or °F on its line in a column
   headed Unit, Units or Scale, then from its heading, and last from your choice in the dialog. If
   there are several such columns, each goes with the temperatures beside it.
-- Exports can be pasted one under another. A new one begins at different headings, or at an undated
-  line after which the times turn back.
 - A date such as 11/03 is read so that the paste covers the least time, or if it's all one day, so
   that it's nearest to your last reading. You can change the order before you add it.
 
@@ -174,11 +202,40 @@ The preview shows each of these, so check its names, dates and temperatures befo
 | A date as YY-MM-DD, such as 26-11-02 | 26 November 2002 | Write the year in full |
 | A name such as "1c" or "2F" in a column of names | A temperature, so that column names nothing | Put a letter first, as in "S1c" |
 | A column of units with no heading | Names, or not at all | Add a line of headings, with "Unit" over it |
+| "T° fridge", or "Temp (deg F)" | °F for the first, and your choice for the second | Head it "Fridge °C" or "Fridge °F" |
+| "Serial No." over the rows' numbers | A thermometer for each row | Head it "No." |
+| As many headings as columns, but the wrong ones, such as `Time Salad drawer` over two thermometers | One heading for each column | Give each column its own, between commas |
+| A line such as `Amser,Blue`, with no word that the page knows, while the times carry on | A remark, which is reported, so the exports are pooled | Head the times "Time" |
+| Such a line above the first readings, between spaces, with three or more words to spare | A title, so the thermometers have no names | Head the times "Time" |
+| An export with no headings, whose lines have nothing like a date or a time, above another | A preamble, which is skipped | Paste each by itself |
+| Exports with the day first and the month first, in one paste | All in one order | Paste each by itself |
+| An "RH" column beside one of tags, or a "Shelf" column that's filled in only when it changes | One thermometer, with no warning that it's mixed | Head the names "Sensor", and give one on each line |
+| "LO C", "LL.L", or a "LO" on a line that's laid out another way | An unread cell or line, which you can skip | Replace it with a number below your range |
+| "--" | A blank, which isn't reported | If it means too cold, do the same |
+
+### What else can mislead you
+
+| What happens | The way round |
+|-|-|
+| A stretch, or a spell outside the fridge, can make each later cycle count as two | See that the timeline marks one cycle for each swing, and log well over 20 |
+| It can also make the fridge's own quick warming pass for the door, hours later | Step through the door openings, and distrust any that you didn't make |
+| The 3 hours after a stretch are excused any warmth, even if it holds no reading | Look at those hours on the timeline |
+| A stretch that starts well into a door opening can make a shelf too warm | Start it before the door was opened |
+| Cycles that cool in one reading, or differ a lot in length, may not be counted | Log every minute, or go by the table's coldest and warmest with your vet |
+| "eco 4 °C" and "eco 4", "4.5" and "4½", or "med" and "medium" don't look alike, so cold at one doesn't rule out the other | Write a setting the same way each time |
+| Cold in the very minute of a move counts only against the new shelf | Note the move a minute after that reading |
+| Editing a paste forgets the order of dates that you chose | Choose it last |
+| "More readings from" takes another logger's readings, if their times differ | Add another logger as a new thermometer |
+| A second file replaces the first in the dialog, and may keep its name and shelf | Add each file before you open the next |
+| Undo after starting over, or a second tab, can bring an old note into a new trial | Use one tab, and read the notes after you start over |
+
+Defrosts and a wandering sensor can mislead you too, as "Open questions" says. Distrust spikes when
+nobody opened the door, and cycles of only 0.2 °C.
 
 ## What's proved, and what's only tested
 
 Each proof covers every input, for the calls that finish without a panic. The proofs leave out four
-jobs that the advice depends on. These are only tested, and REVIEWS.md lists bugs in the first two.
+jobs that the advice depends on. These are only tested, and the first two have the faults above.
 
 - **Reading a paste:** its times, temperatures and names, which thermometer each reading belongs to,
   and whether it has a "LO" or looks mixed. The proofs start from the readings as they were read.
@@ -267,10 +324,11 @@ or a stretch is backwards or there twice, the page says that it can't be read, a
 **Only tested.** That's everything else, including saving, and that the analysis doesn't panic.
 notebook.tests pastes, notes, leaves out and checks in ice water in shuffled orders, and compares the
 table and the advice with plain lists of what was entered. findings.tests compares leaving a stretch
-out with taking the thermometer outside for that time. The cycle and door finders are checked against a
-simulated thermostat, and haven't met a real fridge's log. The largest trial that's tested is four
-thermometers that read every minute for two weeks. Zooming by Ctrl and the wheel has only been tried
-by hand, since the test browser's wheel doesn't carry a held key.
+out with taking the thermometer outside for that time. Drawn pastes, stacked and side by side, are
+checked for each reading's name and time, and for any that's lost. The cycle and door finders are
+checked against a simulated thermostat, and haven't met a real fridge's log. The largest trial that's
+tested is four thermometers that read every minute for two weeks. Zooming by Ctrl and the wheel has
+only been tried by hand, since the test browser's wheel doesn't carry a held key.
 
     stet prove --thorough
     stet test --thorough --scripts
@@ -284,7 +342,7 @@ It's all in site/src, with each file's tests and styles beside it.
 |-|-|
 | What's entered | `temperature`, `wall_clock`, `history`, `stretches`, `trial`, `notes`, `sample` |
 | From checks to corrections | `checks`, `side_by_side` |
-| From text to readings | `sheet`, `paste`, `intake` |
+| From text to readings | `layout`, `headings`, `preamble`, `alignment`, `sides`, `sheet`, `paste`, `intake` |
 | From readings to advice | `stints`, `doors`, `cycles`, `statistics`, `excuses`, `findings`, `look_alikes`, `verdict` |
 | From advice to figures | `typical`, `scorecard`, `wording`, `plot`, `zoom` |
 | State | `notebook`, `viewing`, `paste_draft` |

@@ -1,5 +1,8 @@
 # Reviews
 
+Each review says what was seen then. Since mended: the first's bugs 1, 4, 6 and 7 and the first input
+of its 5, and the second's bugs 1 to 5 and 8. README.md lists those that remain and can mislead.
+
 ## 2027-01-08, at f232472
 
 I read all the rules and the page's controls, and drove the page in the test browser, partly in
