@@ -1,7 +1,6 @@
 import test_tabs { BrowserTab, css }
-import ./helpers {
-  headline, iced, open_with, red_over_blue, steady_log, thermometer, three_shelves, trial_of, wave,
-}
+import ./helpers { iced, red_over_blue, steady_log, thermometer, three_shelves, trial_of, wave }
+import ./page_helpers { can_leave_out, headline, open_with, set_first_dial, table_rows }
 import ./side_by_side
 import ./trial
 
@@ -47,7 +46,7 @@ test "with no shelf to recommend, the page says why" {
   expect reasons[1..] == [
     "Fell below 3.0 °C: the bottom shelf at dial 3.",
     "Rose above 7.0 °C with the door shut: the top shelf at dial 3.",
-    helpers.can_leave_out,
+    can_leave_out,
   ]
 }
 
@@ -59,8 +58,7 @@ test "one setting that's written two ways doesn't quietly clear a shelf that was
   tab = open_with(fridge)
   expect tab.has_text(css(".advice .alike"), "Dial 4c and dial 4 are judged separately.")
 
-  tab.type("First dial setting", "4")
-  tab.press("enter")
+  set_first_dial(tab, "4")
   expect tab.count(css(".alike")) == 0 and headline(tab) == "No shelf has passed the trial"
 }
 
@@ -72,8 +70,7 @@ fn open_turned_to(setting: Str) -> BrowserTab {
 }
 
 fn is_same_or_queried(tab: BrowserTab, first_setting: Str) -> Bool {
-  tab.type("First dial setting", first_setting)
-  tab.press("enter")
+  set_first_dial(tab, first_setting)
   tab.count(css("tbody tr")) == 1 or tab.count(css(".alike")) == 1
 }
 
@@ -122,7 +119,7 @@ test "a shelf that was too cold isn't advised at a setting that looks the same" 
   ]
   expect tab.has_text(css(".alike"), "If they really differ, rename one.")
 
-  rows = tab.texts(css("tbody tr"))
+  rows = table_rows(tab)
   expect rows.size == 4 and rows[0] == "Top shelf 4 4.7 °C 6.3 °C 0.7 °C 105 – In range"
   expect rows[2] == "Middle shelf 4 4.2 °C 5.8 °C 1.2 °C 105 – Ruled out Too cold at dial 4c"
   tab.click("Download for your vet")
@@ -150,8 +147,7 @@ test "cold at a later spelling rules out the earlier one, and the advice and the
   tab.click("Dial 3")
   expect tab.texts(css(".shelf .standing")) == ["Ruled out"]
 
-  tab.type("First dial setting", "3 eco")
-  tab.press("enter")
+  set_first_dial(tab, "3 eco")
   expect headline(tab) == "Top shelf at dial 3 eco"
 }
 
@@ -203,7 +199,7 @@ test "the advice names what wasn't checked in ice water, and stops asking once b
 
   both = iced(iced(fridge, "Blue", 0), "Red", 0)
   expect asides(both) == [next]
-  expect open_with(both).texts(css("tbody tr")) == open_with(fridge).texts(css("tbody tr"))
+  expect table_rows(open_with(both)) == table_rows(open_with(fridge))
 }
 
 fn asides(fridge: trial.Trial) -> List<Text> { open_with(fridge).texts(css(".aside")) }

@@ -1,5 +1,6 @@
 import test_tabs { css, open_tab, role }
-import ./helpers { headline, open_with, three_shelves }
+import ./helpers { three_shelves }
+import ./page_helpers { headline, open_with }
 
 with test_tabs
 

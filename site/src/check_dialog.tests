@@ -1,25 +1,12 @@
 import json
 import test_tabs { BrowserTab, css, open_tab, role }
-import ./helpers {
-  blue_follows_red, check_in_ice, checks_shown, headline, open_with, steady_log, thermometer,
+import ./helpers { blue_follows_red, steady_log, thermometer }
+import ./page_helpers {
+  check_beside, check_in_ice, checks_shown, fill_in_beside, headline, open_with,
 }
 import ./trial { Trial }
 
 with test_tabs
-
-// From the midnight that begins 2 November.
-fn fill_in(tab: BrowserTab, name: Str, other: Str, to: Str = "2026-11-02T23:59") {
-  tab.click("Check {name}")
-  tab.click("Side by side")
-  tab.type("The other thermometer", other)
-  tab.type("Together from", "2026-11-02T00:00")
-  tab.type("Together to", to)
-}
-
-fn check_beside(tab: BrowserTab, name: Str, other: Str, to: Str = "2026-11-02T23:59") {
-  fill_in(tab, name, other, to: to)
-  tab.click("Add this check")
-}
 
 fn refusal(tab: BrowserTab, name: Str, other: Str, to: Str = "2026-11-02T23:59") -> Text {
   saved = tab.stored(:local, "trial")
@@ -108,7 +95,7 @@ test "a chain is refused from either end" {
 test "two tabs can't make a chain between them" {
   first = open_with(with_green())
   second = open_tab("/")
-  fill_in(second, "Red", "Green")
+  fill_in_beside(second, "Red", "Green")
   check_beside(first, "Blue", "Red")
   second.click("Add this check")
   expect second.has_text(role(:alert), "checks can't be chained")
@@ -133,7 +120,7 @@ test "with every check removed, the page and what's saved are as they were" {
 test "the forms fit a phone" {
   tab = open_with(blue_follows_red([4]))
   tab.resize(360, 740)
-  fill_in(tab, "Blue", "Red")
+  fill_in_beside(tab, "Blue", "Red")
   expect not tab.overflows_horizontally(role(:dialog))
   tab.click("Add this check")
   expect corrections(tab) == ["−0.4 °C"] and not tab.overflows_horizontally(css("html"))

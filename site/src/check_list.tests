@@ -1,15 +1,13 @@
 import json
 import test_tabs { BrowserTab, css, open_tab, role }
-import ./helpers {
-  check_in_ice, checks_shown, headline, iced, open_with, red_over_blue, steady_plus, thermometer,
-  trial_of,
+import ./helpers { iced, red_over_blue, steady_plus, thermometer, trial_of }
+import ./page_helpers {
+  check_in_ice, checks_shown, headline, open_with, paste_in, paste_more, table_rows,
 }
 import ./temperature
 import ./wall_clock
 
 with test_tabs
-
-fn rows(tab: BrowserTab) -> List<Text> { tab.texts(css("tbody tr")) }
 
 test "each thermometer shows its correction and where that came from" {
   tab = open_with(red_over_blue(-6))
@@ -23,7 +21,7 @@ test "each thermometer shows its correction and where that came from" {
 
 test "an ice reading is typed in the scale that's shown" {
   tab = open_with(trial_of([thermometer("Red", :top, steady_plus(15))]))
-  expect rows(tab)[0].ends_with("Too warm")
+  expect table_rows(tab)[0].ends_with("Too warm")
   tab.click("°F")
   check_in_ice(tab, "Red", each("0", "35.7"))
   expect tab.has_text(role(:alert), "That's more than 3.6 °F from freezing, which is 32.0 °F.")
@@ -32,7 +30,7 @@ test "an ice reading is typed in the scale that's shown" {
   tab.click("Add this check")
   expect checks_shown(tab) == ["Red −1.8 °F Read 33.8 °F in ice water."]
   tab.click("°C")
-  expect rows(tab) == ["Top shelf 3 4.7 °C 6.3 °C 0.7 °C 123 – In range"]
+  expect table_rows(tab) == ["Top shelf 3 4.7 °C 6.3 °C 0.7 °C 123 – In range"]
   expect headline(tab) == "Top shelf at dial 3"
 }
 
@@ -55,27 +53,20 @@ test "a refusal says why, and changes nothing" {
   expect tab.stored(:local, "trial") == json.encode(fridge)
 }
 
-fn paste_for_blue(tab: BrowserTab, lines: Str) {
-  tab.click("Paste readings")
-  tab.paste("Readings", "Time,New\n{lines}")
-  tab.type("Where New started", "More readings from Blue")
-  tab.click("Add these readings")
-}
-
 test "a check is saved, corrects later pastes, and goes only with a yes" {
   set_time_limit(120s)
   tab = open_with(red_over_blue(-6))
   check_in_ice(tab, "Blue", "0.7")
-  (shown, figures) = (checks_shown(tab), rows(tab))
+  (shown, figures) = (checks_shown(tab), table_rows(tab))
   tab.reload()
-  expect checks_shown(tab) == shown and rows(tab) == figures
+  expect checks_shown(tab) == shown and table_rows(tab) == figures
 
   export = helpers.series(steady_plus(-6))
     .map(it => "{wall_clock.field_text(it.at)},{temperature.Scale.celsius.number(it.temperature)}")
-  paste_for_blue(tab, export.join("\n"))
-  expect tab.is_visible("Added 0 new readings.") and rows(tab) == figures
+  paste_more(tab, "Blue", export)
+  expect tab.is_visible("Added 0 new readings.") and table_rows(tab) == figures
 
-  paste_for_blue(tab, "2026-11-09 00:00,3.4")
+  paste_more(tab, "Blue", ["2026-11-09 00:00,3.4"])
   tab.click("2.7 °C, coldest on the bottom shelf at dial 3")
   expect tab.texts(css(".readout"))[1].starts_with("2.7 °C (logged 3.4 °C) Mon 9 Nov, 00:00")
 
@@ -88,7 +79,7 @@ test "a check is saved, corrects later pastes, and goes only with a yes" {
   tab.click("Remove")
   expect checks_shown(tab) == ["Red Not checked", "Blue Not checked"]
   expect headline(tab) == "Top shelf at dial 3"
-  expect rows(tab) == [
+  expect table_rows(tab) == [
     "Top shelf 3 4.9 °C 6.5 °C 0.5 °C 123 – In range",
     "Bottom shelf 3 3.4 °C 5.2 °C 0.4 °C 123 – In range",
   ]
@@ -99,8 +90,7 @@ test "the sample's checks don't pass to her trial" {
   check_in_ice(tab, "Logger A", "0.5")
   expect tab.texts(css(".check b")) == ["−0.5 °C"] and tab.stored(:local, "trial") is none
 
-  tab.click("Paste readings")
-  tab.paste("Readings", "Time,Logger A\n2026-11-02 09:00,5.1")
+  paste_in(tab, "Time,Logger A\n2026-11-02 09:00,5.1")
   tab.type("Where Logger A started", "Top shelf")
   tab.type(css("input.dial"), "3")
   tab.click("Add these readings")

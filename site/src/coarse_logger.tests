@@ -1,6 +1,7 @@
 // A logger that reads in half degrees, in a fridge whose cycles take six hours.
 import test_tabs { BrowserTab, css }
-import ./helpers { headline, open_with, thermometer, trial_of, wednesday }
+import ./helpers { thermometer, trial_of, wednesday }
+import ./page_helpers { headline, open_with, table_rows }
 
 with test_tabs
 
@@ -19,14 +20,14 @@ test "a cycle that goes one step higher than the rest is too warm, and isn't the
   tab = open_with_peak(75, 12)
   expect tab.has_text(css(".totals"), "with 0 door openings.")
   expect headline(tab) == "No shelf has passed the trial"
-  expect tab.texts(css("tbody tr")) == ["Middle shelf 3 5.0 °C 7.5 °C −0.5 °C 26 – Too warm"]
+  expect table_rows(tab) == ["Middle shelf 3 5.0 °C 7.5 °C −0.5 °C 26 – Too warm"]
 }
 
 test "a real opening is still excused" {
   tab = open_with_peak(120, 2)
   expect tab.has_text(css(".totals"), "with 1 door opening.")
   expect headline(tab) == "Middle shelf at dial 3"
-  expect tab.texts(css("tbody tr")) == ["Middle shelf 3 5.0 °C 7.0 °C 0.0 °C 25 12.0 °C In range"]
+  expect table_rows(tab) == ["Middle shelf 3 5.0 °C 7.0 °C 0.0 °C 25 12.0 °C In range"]
 }
 
 test "the peak of each cycle isn't the door, so the cycles count" {
@@ -34,5 +35,5 @@ test "the peak of each cycle isn't the door, so the cycles count" {
   tab = open_with(trial_of([thermometer("Red", :middle, log)]))
   expect tab.has_text(css(".totals"), "with 0 door openings.")
   expect headline(tab) == "Middle shelf at dial 3"
-  expect tab.texts(css("tbody tr")) == ["Middle shelf 3 4.5 °C 7.0 °C 0.0 °C 26 – In range"]
+  expect table_rows(tab) == ["Middle shelf 3 4.5 °C 7.0 °C 0.0 °C 26 – In range"]
 }

@@ -1,14 +1,13 @@
 import csv
 import json
 import test_tabs { css }
-import ./helpers {
-  headline, iced, open_with, red_over_blue, steady_log, thermometer, three_shelves, trial_of, wave,
-}
+import ./helpers { iced, red_over_blue, steady_log, thermometer, three_shelves, trial_of, wave }
+import ./page_helpers { can_leave_out, headline, open_with, table_rows }
 
 with test_tabs
 
 test "every spot is listed with its own figures, the best first" {
-  expect open_with(three_shelves()).texts(css("tbody tr")) == [
+  expect table_rows(open_with(three_shelves())) == [
     "Middle shelf 3 4.2 °C 5.4 °C 1.2 °C 24 8.7 °C In range",
     "Top shelf 4 3.9 °C 5.1 °C 0.9 °C 22 – In range",
     "Top shelf 3 5.4 °C 6.6 °C 0.4 °C 24 9.9 °C In range",
@@ -22,7 +21,7 @@ test "with no range there are figures, but no margins or verdicts" {
   var fridge = three_shelves()
   fridge.limits = none
   tab = open_with(fridge)
-  expect tab.texts(css("tbody tr"))[0] == "Top shelf 3 5.4 °C 6.6 °C – 24 9.9 °C –"
+  expect table_rows(tab)[0] == "Top shelf 3 5.4 °C 6.6 °C – 24 9.9 °C –"
 }
 
 test "cold that was only seen while settling still rules a shelf out, and is pointed out" {
@@ -96,13 +95,12 @@ test "an hour of warmth in every six isn't excused as the door" {
   values = warm_at(List.filled_by(28, i => 4 + 6 * i), 12)
   tab = open_with(trial_of([thermometer("A", :middle, values)]))
   remark = "Over 3 h of door openings on Mon 2 Nov"
-  expect tab.texts(css("tbody tr"))
-    == ["Middle shelf 3 4.2 °C 12.0 °C −5.0 °C 54 12.0 °C Too warm {remark}"]
+  expect table_rows(tab) == ["Middle shelf 3 4.2 °C 12.0 °C −5.0 °C 54 12.0 °C Too warm {remark}"]
   expect headline(tab) == "No shelf has passed the trial"
   expect tab.texts(css(".reason")) == [
     "Rose above 7.0 °C on a day with over 3 h of door openings or defrosts: "
       + "the middle shelf at dial 3.",
-    helpers.can_leave_out,
+    can_leave_out,
   ]
 
   tab.click("Download for your vet")
@@ -134,11 +132,11 @@ test "the day that a row names isn't cut off" {
 }
 
 test "a correction can rule a shelf out, and leaves its cycles as they were" {
-  expect open_with(red_over_blue(-6)).texts(css("tbody tr"))[0]
+  expect table_rows(open_with(red_over_blue(-6)))[0]
     == "Bottom shelf 3 3.6 °C 5.2 °C 0.6 °C 123 – In range"
 
   tab = open_with(iced(red_over_blue(-6), "Blue", 7))
-  expect tab.texts(css("tbody tr")) == [
+  expect table_rows(tab) == [
     "Top shelf 3 4.9 °C 6.5 °C 0.5 °C 123 – In range",
     "Bottom shelf 3 2.9 °C 4.5 °C −0.1 °C 123 – Too cold: 126 readings",
   ]
@@ -151,7 +149,7 @@ test "a correction can rule a shelf out, and leaves its cycles as they were" {
 
 test "a correction never clears a shelf of cold" {
   tab = open_with(iced(red_over_blue(-13), "Blue", -10))
-  expect tab.texts(css("tbody tr"))[1]
+  expect table_rows(tab)[1]
     == "Bottom shelf 3 3.9 °C 5.5 °C 0.9 °C 123 – Ruled out Fell to 2.9 °C as logged"
   expect headline(tab) == "Top shelf at dial 3"
   expect tab.is_visible(
@@ -168,7 +166,7 @@ test "a correction never clears a shelf of cold" {
   tab.type("Lower limit", "2.9")
   tab.click("Use this range")
   expect headline(tab) == "Bottom shelf at dial 3" and tab.has_text(css(".advice"), "Next best")
-  expect tab.texts(css("tbody tr"))[0] == "Bottom shelf 3 3.9 °C 5.5 °C 1.0 °C 123 – In range"
+  expect table_rows(tab)[0] == "Bottom shelf 3 3.9 °C 5.5 °C 1.0 °C 123 – In range"
 }
 
 test "cold as logged is given even if the shelf is too warm or too cold as corrected" {
@@ -194,8 +192,7 @@ test "the door spike, and the day of too many openings, go by corrected readings
   var values = steady_log()
   for start in [4, 10, 16, 22] { values[12 * start..12 * start + 12].fill(69) }
   tab = open_with(iced(trial_of([thermometer("A", :middle, values)]), "A", -2))
-  expect tab.texts(css("tbody tr"))[0]
-    .ends_with(" 7.1 °C Too warm Over 3 h of door openings on Mon 2 Nov")
+  expect table_rows(tab)[0].ends_with(" 7.1 °C Too warm Over 3 h of door openings on Mon 2 Nov")
 }
 
 test "the download gives each row's thermometers once, with their corrections" {

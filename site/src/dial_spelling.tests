@@ -1,27 +1,14 @@
 // A setting is shown as a person would write it, wherever it appears.
 import test_tabs { BrowserTab, css }
-import ./helpers {
-  headline, iced, leaving_out, open_with, steady_log, steady_plus, thermometer, trial_of,
-}
+import ./helpers { iced, leaving_out, steady_log, steady_plus, thermometer, trial_of }
+import ./page_helpers { downloaded, headline, note_turn, open_with, set_first_dial, table_rows }
 
 with test_tabs
 
 fn open_at(setting: Str, log: [Int]) -> BrowserTab {
   tab = open_with(trial_of([thermometer("Red", :middle, log)]))
-  tab.type("First dial setting", setting)
-  tab.press("enter")
+  set_first_dial(tab, setting)
   tab
-}
-
-fn turn_on_wednesday(tab: BrowserTab, setting: Str) {
-  tab.type("When", "2026-11-04T00:00")
-  tab.type("New setting", setting)
-  tab.click("Add note")
-}
-
-fn downloaded(tab: BrowserTab) -> Text {
-  tab.click("Download for your vet")
-  tab.downloads().last()?.text() else panic("it was just downloaded")
 }
 
 // The steady log, with 2.0 at noon on Monday.
@@ -34,7 +21,7 @@ fn dipped() -> List<Int> {
 test "a dial at 4 °F is shown and downloaded as that" {
   tab = open_at("4 °F", steady_log())
   expect headline(tab) == "Middle shelf at dial 4 °F"
-  expect tab.texts(css("tbody tr")) == ["Middle shelf 4 °F 4.2 °C 5.8 °C 1.2 °C 123 – In range"]
+  expect table_rows(tab) == ["Middle shelf 4 °F 4.2 °C 5.8 °C 1.2 °C 123 – In range"]
   expect downloaded(tab).contains("Middle shelf,4 °F,In range,123,")
 }
 
@@ -45,9 +32,9 @@ test "cold at 4 °F doesn't count at 4, but does at 4f" {
     ("4f", "No shelf has passed the trial", "Ruled out Too cold at dial 4 °F"),
   )
   tab = open_at("4 °F", dipped())
-  turn_on_wednesday(tab, later)
+  note_turn(tab, "2026-11-04T00:00", later)
   expect headline(tab) == advice
-  rows = tab.texts(css("tbody tr"))
+  rows = table_rows(tab)
   expect rows.any(row => row.starts_with("Middle shelf 4 °F 2.0 °C") and row.contains("Too cold"))
   expect rows.any(row => row.starts_with("Middle shelf {later} 4.2 °C") and row.ends_with(verdict))
 }
@@ -56,8 +43,8 @@ test "a trial that was saved with \"4 f\" opens at 4 °F, which is still one set
   var fridge = trial_of([thermometer("Red", :middle, steady_log())])
   fridge.dial.first = "4 f"
   tab = open_with(fridge)
-  turn_on_wednesday(tab, "4 °F")
-  expect tab.texts(css("tbody tr")) == ["Middle shelf 4 °F 4.2 °C 5.8 °C 1.2 °C 123 – In range"]
+  note_turn(tab, "2026-11-04T00:00", "4 °F")
+  expect table_rows(tab) == ["Middle shelf 4 °F 4.2 °C 5.8 °C 1.2 °C 123 – In range"]
 }
 
 // Everything that she can read, hear or download.
@@ -81,12 +68,9 @@ test "no verdict, note or chart drops the degree sign of a setting" {
   fridge = iced(fridge, "Corrected", -10)
   if each(false, true) { fridge = leaving_out(fridge, 700, 730) }
   tab = open_with(fridge)
-  tab.type("First dial setting", typed)
-  tab.press("enter")
+  set_first_dial(tab, typed)
   for (when, setting) in [("03", typed.replace(" °", "")), ("04", "max"), ("05", Text(typed))] {
-    tab.type("When", "2026-11-{when}T00:00")
-    tab.type("New setting", setting)
-    tab.click("Add note")
+    note_turn(tab, "2026-11-{when}T00:00", setting)
   }
 
   for upper in ["7", "5"] {

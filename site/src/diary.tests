@@ -1,21 +1,13 @@
 import json
 import test_tabs { BrowserTab, css, open_tab, role }
-import ./helpers { headline, leave_out, open_with, three_shelves }
+import ./helpers { three_shelves }
+import ./page_helpers { headline, leave_out, note_move, note_turn, open_with, paste_in }
 
 with test_tabs
 
-fn note_turn(tab: BrowserTab, when: Str, setting: Str) {
-  tab.type("When", when)
-  tab.type("New setting", setting)
-  tab.click("Add note")
-}
-
 test "a move gives a thermometer's later readings to its new shelf" {
   tab = open_with(three_shelves())
-  tab.type("When", "2026-11-02T20:30")
-  tab.type("What you did", "Moved C")
-  tab.type("New place", "Middle shelf")
-  tab.click("Add note")
+  note_move(tab, "2026-11-02T20:30", "C", "Middle shelf")
   expect tab.texts(css(".note"))
     == ["Moved C to the middle shelf Mon 2 Nov, 20:30", "Turned the dial to 4 Tue 3 Nov, 06:00"]
 
@@ -35,6 +27,7 @@ test "removing a note changes the advice, and Undo brings both back" {
 
 test "a note that's half filled, or made twice, is refused" {
   tab = open_with(three_shelves())
+  expect tab.is_visible("New setting")
   tab.click("Add note")
   expect tab.is_visible("Say when it was.")
   note_turn(tab, "2026-11-03T06:00", " ")
@@ -116,8 +109,7 @@ test "the sample's stretches never pass to her trial, even by Undo" {
   expect tab.is_visible("72 readings are left out.") and tab.stored(:local, "trial") is none
   tab.click("Remove: Left out a stretch, Mon 2 Nov, 00:00 to Mon 2 Nov, 01:59")
 
-  tab.click("Paste readings")
-  tab.paste("Readings", helpers.dated("Time,Red", ["00:00,5.0", "00:05,5.1"]))
+  paste_in(tab, helpers.dated("Time,Red", ["00:00,5.0", "00:05,5.1"]))
   tab.type("Where Red started", "Top shelf")
   tab.type(css("input.dial"), "3")
   tab.click("Add these readings")

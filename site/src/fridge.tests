@@ -1,5 +1,6 @@
 import test_tabs { css }
-import ./helpers { open_with, thermometer, three_shelves, trial_of, wave }
+import ./helpers { thermometer, three_shelves, trial_of, wave }
+import ./page_helpers { open_with }
 
 with test_tabs
 

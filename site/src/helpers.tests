@@ -1,6 +1,4 @@
 // Made-up readings whose figures are easy to work out by hand.
-import json
-import test_tabs { BrowserTab, css, open_blank_tab }
 import ./checks
 import ./stretches { Stretch }
 import ./temperature { Temperature, degree }
@@ -118,34 +116,6 @@ pub fn leaving_out(take fridge: Trial, from: Int, to: Int) -> Trial {
   fridge.stretches.add(Stretch { from: at(from), to: at(to) })
   fridge
 }
-
-pub fn open_with(fridge: Trial) -> BrowserTab {
-  tab = open_blank_tab()
-  tab.store(:local, "trial", json.encode(fridge))
-  tab.visit("/")
-  tab
-}
-
-pub fn headline(tab: BrowserTab) -> Text { tab.texts(css(".advice h2")).join("") }
-
-pub const can_leave_out =
-  "If that was a power cut, cleaning or a logger left on the table, you can "
-    + "leave out a stretch of readings in your notes."
-
-pub fn check_in_ice(tab: BrowserTab, name: Str, typed: Str) {
-  tab.click("Check {name}")
-  tab.type("What it read", typed)
-  tab.click("Add this check")
-}
-
-// From one minute of the week to another.
-pub fn leave_out(tab: BrowserTab, from: Int, to: Int) {
-  tab.type("Leave out from", wall_clock.field_text(at(from)))
-  tab.type("Leave out to", wall_clock.field_text(at(to)))
-  tab.click("Leave out this stretch")
-}
-
-pub fn checks_shown(tab: BrowserTab) -> List<Text> { tab.texts(css(".check")) }
 
 // Each line begins with a time, and is dated 2 November.
 pub fn dated(headings: Str, lines: [Text]) -> Text {

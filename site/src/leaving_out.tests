@@ -2,8 +2,11 @@
 import csv
 import test_tabs { BrowserTab, css }
 import ./helpers {
-  at, headline, iced, leave_out, leaving_out, open_with, steady_log, steady_plus, thermometer,
-  trial_of, warm_wednesday, wednesday, with_warm_spell,
+  at, iced, leaving_out, steady_log, steady_plus, thermometer, trial_of, warm_wednesday, wednesday,
+  with_warm_spell,
+}
+import ./page_helpers {
+  can_leave_out, check_beside, downloaded, headline, leave_out, open_with, paste_more, table_rows,
 }
 import ./trial { Trial }
 import ./notes
@@ -13,17 +16,13 @@ with test_tabs
 
 const none_passed = "No shelf has passed the trial"
 
-fn rows(tab: BrowserTab) -> List<Text> { tab.texts(css("tbody tr")) }
-
 // What the advice says of how many readings are left out.
 fn counts(tab: BrowserTab) -> List<Text> {
   tab.texts(css(".aside")).filter(it => it.ends_with(" left out."))
 }
 
 fn last_column(tab: BrowserTab) -> List<Text> {
-  tab.click("Download for your vet")
-  file = tab.downloads().last() else panic("there's a download")
-  lines = csv.rows(file.text(), ',')
+  lines = csv.rows(downloaded(tab), ',')
   expect lines[0].last() == "Left out"
   lines[1..].map(cells => cells[cells.size - 1])
 }
@@ -37,7 +36,7 @@ test "leaving out the loggers' time on the table clears both shelves, and that's
     thermometer("Blue", :top, steady_plus(7)[..2007] + on_table),
   ]))
   expect tab.texts(css("tbody .badge")) == ["Too warm", "Too warm"]
-  expect tab.texts(css(".reason")).last() == helpers.can_leave_out
+  expect tab.texts(css(".reason")).last() == can_leave_out
 
   leave_out(tab, 7 * 1440 - 45, 7 * 1440 - 5)
   if each(false, true) { tab.reload() }
@@ -46,7 +45,7 @@ test "leaving out the loggers' time on the table clears both shelves, and that's
     css(".aside"),
     "Next best is the top shelf at dial 3, with a margin of 0.5 °C.",
   )
-  expect rows(tab) == [
+  expect table_rows(tab) == [
     "Middle shelf 3 4.2 °C 5.8 °C 1.2 °C 122 – In range",
     "Top shelf 3 4.9 °C 6.5 °C 0.5 °C 122 – In range",
   ]
@@ -57,41 +56,34 @@ test "leaving out the loggers' time on the table clears both shelves, and that's
 test "removing a stretch puts the whole page back as it was, and Undo brings the stretch back" {
   tab = open_with(warm_wednesday())
   (page, saved) = (tab.texts(css("main > :is(section, .notes)")), tab.stored(:local, "trial"))
-  expect rows(tab) == ["Middle shelf 3 4.2 °C 9.0 °C −2.0 °C 120 – Too warm"]
+  expect table_rows(tab) == ["Middle shelf 3 4.2 °C 9.0 °C −2.0 °C 120 – Too warm"]
 
   leave_out(tab, wednesday(10), wednesday(14))
   expect headline(tab) == "Middle shelf at dial 3" and counts(tab) == ["49 readings are left out."]
-  expect rows(tab) == ["Middle shelf 3 4.2 °C 5.8 °C 1.2 °C 116 – In range"]
+  expect table_rows(tab) == ["Middle shelf 3 4.2 °C 5.8 °C 1.2 °C 116 – In range"]
 
   tab.click("Remove: Left out a stretch, Wed 4 Nov, 10:00 to Wed 4 Nov, 14:00")
   expect tab.texts(css("main > :is(section, .notes)")) == page
   expect tab.stored(:local, "trial") == saved and last_column(tab) == ["0"]
 
   tab.click("Undo")
-  expect rows(tab) == ["Middle shelf 3 4.2 °C 5.8 °C 1.2 °C 116 – In range"]
+  expect table_rows(tab) == ["Middle shelf 3 4.2 °C 5.8 °C 1.2 °C 116 – In range"]
   expect last_column(tab) == ["49"]
-}
-
-fn paste_more(tab: BrowserTab, lines: [Text]) {
-  tab.click("Paste readings")
-  tab.paste("Readings", "Time,New\n{lines.join("\n")}")
-  tab.type("Where New started", "More readings from Red")
-  tab.click("Add these readings")
 }
 
 test "a stretch covers readings that are pasted later, to the end of its last minute" {
   fridge = without_spell(warm_wednesday())
   tab = open_with(fridge)
-  before = rows(tab)
-  paste_more(tab, fridge.thermometers[0].readings.map(it => {
+  before = table_rows(tab)
+  paste_more(tab, "Red", fridge.thermometers[0].readings.map(it => {
     "{wall_clock.field_text(it.at)},{fridge.scale.number(it.temperature)}"
   }))
 
   expect tab.count(css("dialog[open]")) == 0 and tab.has_text(css(".totals"), "2,016 readings")
   expect counts(tab) == ["49 readings are left out."]
 
-  paste_more(tab, ["2026-11-04 14:00:30,15.0"])
-  expect rows(tab) == before and counts(tab) == ["50 readings are left out."]
+  paste_more(tab, "Red", ["2026-11-04 14:00:30,15.0"])
+  expect table_rows(tab) == before and counts(tab) == ["50 readings are left out."]
 }
 
 test "a new side-by-side check skips a stretch, and one that's already made stays as it is" {
@@ -102,12 +94,7 @@ test "a new side-by-side check skips a stretch, and one that's already made stay
     thermometer("Blue", :middle, with_warm_spell(steady_plus(4))),
   ]))
   if not is_check_first { leave_out(tab, wednesday(10), wednesday(14)) }
-  tab.click("Check Blue")
-  tab.click("Side by side")
-  tab.type("The other thermometer", "Red")
-  tab.type("Together from", "2026-11-04T00:00")
-  tab.type("Together to", "2026-11-04T23:59")
-  tab.click("Add this check")
+  check_beside(tab, "Blue", "Red", from: "2026-11-04T00:00", to: "2026-11-04T23:59")
   if is_check_first { leave_out(tab, wednesday(10), wednesday(14)) }
   expect tab.texts(css(".check b")) == [correction] and tab.texts(css("tbody b")) == [margin]
 
@@ -116,11 +103,11 @@ test "a new side-by-side check skips a stretch, and one that's already made stay
 }
 
 test "warmth in the three hours of readings after a stretch is settling" {
-  expect rows(open_with(leaving_out(warm_wednesday(), wednesday(10), wednesday(11))))
+  expect table_rows(open_with(leaving_out(warm_wednesday(), wednesday(10), wednesday(11))))
     == ["Middle shelf 3 4.2 °C 5.8 °C 1.2 °C 118 – In range"]
 
   // Now 14:00 has settled, and the fall from it makes a low point of 14:05.
-  expect rows(open_with(leaving_out(warm_wednesday(), wednesday(10), wednesday(10, 55))))
+  expect table_rows(open_with(leaving_out(warm_wednesday(), wednesday(10), wednesday(10, 55))))
     == ["Middle shelf 3 4.2 °C 9.0 °C −2.0 °C 119 – Too warm"]
 }
 
@@ -132,7 +119,7 @@ fn dipped_to(dip: Int) -> Trial {
 }
 
 test "a left-out reading that's at the lower limit is no part of the figures" {
-  expect rows(open_with(without_spell(dipped_to(30))))
+  expect table_rows(open_with(without_spell(dipped_to(30))))
     == ["Middle shelf 3 4.2 °C 5.8 °C 1.2 °C 116 – In range"]
 }
 
@@ -141,7 +128,7 @@ test "one that's below it is no part of them either, but still rules its shelf o
   why = "Ruled out as too cold during a stretch, which leaving it out can't clear: "
     + "the middle shelf at dial 3 (2.9 °C)."
   tab = open_with(fridge)
-  expect rows(tab)
+  expect table_rows(tab)
     == ["Middle shelf 3 4.2 °C 5.8 °C 1.2 °C 116 – Ruled out Fell to 2.9 °C while left out"]
   expect headline(tab) == none_passed and tab.texts(css(".reason")) == [why]
 
@@ -160,7 +147,7 @@ test "that goes for it as logged, and as corrected" {
 test "the number of cold readings doesn't include it, and it wasn't settling" {
   var fridge = without_spell(dipped_to(20))
   fridge.add_readings("Red", helpers.series([29]))
-  expect rows(open_with(fridge)) == [
+  expect table_rows(open_with(fridge)) == [
     "Middle shelf 3 2.9 °C 5.8 °C −0.1 °C 116 – Too cold: 1 reading Fell to 2.0 °C while left out",
   ]
 }
@@ -171,7 +158,7 @@ test "cold rules out a setting that looks the same, even if all of its own readi
   fridge.dial.add(at(wednesday(13)), "3")
   tab = open_with(fridge)
   expect headline(tab) == none_passed and tab.count(css(".alike")) == 1
-  expect rows(tab) == [
+  expect table_rows(tab) == [
     "Middle shelf 3 4.2 °C 5.8 °C 1.2 °C 116 – Ruled out Too cold at dial three (2.9 °C while left out)",
     "Middle shelf three – – – 0 – Ruled out Fell to 2.9 °C while left out",
   ]
@@ -187,7 +174,7 @@ test "cold doesn't count if the thermometer was noted as outside the fridge with
     })
   }
 
-  expect rows(open_with(fridge)) == ["Middle shelf 3 4.2 °C 5.8 °C 1.2 °C 116 – In range"]
+  expect table_rows(open_with(fridge)) == ["Middle shelf 3 4.2 °C 5.8 °C 1.2 °C 116 – In range"]
 }
 
 test "a door opening in a stretch isn't counted, and doesn't use up the day's three hours" {
@@ -214,7 +201,7 @@ test "the typical cycle is of the cycles outside a stretch" {
 test "a reading that's in two stretches is counted once" {
   first = leaving_out(warm_wednesday(), wednesday(10), wednesday(13))
   tab = open_with(leaving_out(first, wednesday(12), wednesday(14)))
-  expect rows(tab) == ["Middle shelf 3 4.2 °C 5.8 °C 1.2 °C 116 – In range"]
+  expect table_rows(tab) == ["Middle shelf 3 4.2 °C 5.8 °C 1.2 °C 116 – In range"]
   expect counts(tab) == ["49 readings are left out."] and last_column(tab) == ["49"]
 }
 
@@ -222,7 +209,7 @@ test "a turn that's noted within a stretch still applies" {
   var fridge = without_spell(warm_wednesday())
   fridge.dial.add(at(wednesday(12)), "4")
   tab = open_with(fridge)
-  expect rows(tab) == [
+  expect table_rows(tab) == [
     "Middle shelf 3 4.2 °C 5.8 °C 1.2 °C 40 – In range",
     "Middle shelf 4 4.2 °C 5.8 °C 1.2 °C 76 – In range",
   ]
@@ -234,7 +221,7 @@ test "with most of the trial left out, or all of it, there's no recommendation" 
     each((6, "4.2 °C 5.8 °C 1.2 °C", 15, "1,728"), (7, "– – –", 0, "2,016"))
   tab = open_with(leaving_out(warm_wednesday(), 0, days * 1440 - 1))
   expect headline(tab) == none_passed
-  expect rows(tab) == ["Middle shelf 3 {figures} {cycles} – Too few cycles"]
+  expect table_rows(tab) == ["Middle shelf 3 {figures} {cycles} – Too few cycles"]
   expect counts(tab) == ["{count} readings are left out."]
   expect tab.texts(css(".reason")) == [
     "Too few complete cycles: the nearest is the middle shelf at dial 3, with {cycles} of the 20 "

@@ -1,6 +1,7 @@
 // Pastes that are easy to misread, followed from the dialog to the advice.
 import test_tabs { BrowserTab, css, open_tab }
-import ./helpers { at, headline, steady_log, steady_plus }
+import ./helpers { at, steady_log, steady_plus }
+import ./page_helpers { headline, note_turn, paste_in, preview, table_rows }
 import ./wall_clock
 
 with test_tabs
@@ -11,19 +12,6 @@ fn stamp(reading: Int) -> Text { wall_clock.field_text(at(5 * reading)).replace(
 fn degrees(tenths: Int) -> Text { "{tenths / 10}.{tenths % 10}" }
 
 fn lines_of(count: Int, line: fn(Int) -> Text) -> Text { List.filled_by(count, line).join("\n") }
-
-fn open_pasted(text: Str) -> BrowserTab {
-  tab = open_tab("/")
-  tab.click("Paste readings")
-  tab.paste("Readings", text)
-  tab
-}
-
-// Each thermometer's name, and what's said of its readings.
-fn preview(tab: BrowserTab) -> List<Text> {
-  summaries = tab.texts(css(".summary"))
-  List.filled_by(summaries.size, i => "{tab.value("Name of thermometer {i + 1}")}: {summaries[i]}")
-}
 
 // The dial is at 3, and the range is 3 to 7 °C.
 fn add_top_and_bottom(tab: BrowserTab) {
@@ -47,27 +35,30 @@ fn cold_bottom(separator: Str, time: fn(Int) -> Text) -> Text {
 test "the cold shelf's readings aren't given the other shelf's name" {
   set_time_limit(120s)
   with_comma = cold_bottom(",", i => "0{2 + i / 288}/11/2026, {wall_clock.show_time(at(5 * i))}")
-  tab = open_pasted(
+  tab = open_tab("/")
+  paste_in(
+    tab,
     each(
       "Time              Bottom  Top (°C)\n{cold_bottom("  ", stamp)}",
       "Date,Time,Bottom,Top\n{cold_bottom(",", stamp)}",
       "Time,Bottom,Top,Notes\n{cold_bottom(",", stamp)}",
       "Time,Bottom,Top,Notes\n{with_comma}",
-    )
+    ),
   )
   expect preview(tab)
     == ["Bottom: {all_week}, between 2.2 and 3.8 °C", "Top: {all_week}, between 4.2 and 5.8 °C"]
 
   add_top_and_bottom(tab)
   expect headline(tab) == "Top shelf at dial 3"
-  rows = tab.texts(css("tbody tr"))
+  rows = table_rows(tab)
   expect rows[0] == "Top shelf 3 4.2 °C 5.8 °C 1.2 °C 123 – In range"
   expect rows[1].starts_with("Bottom shelf 3 2.2 °C 3.8 °C −0.8 °C 123 – Too cold")
 }
 
 test "a paste whose headings don't match its columns is refused, until they do" {
   rows = "2026-11-02 00:00 5.8 3.8\n2026-11-02 00:05 5.6 3.6"
-  tab = open_pasted("Time Top Salad drawer\n{rows}")
+  tab = open_tab("/")
+  paste_in(tab, "Time Top Salad drawer\n{rows}")
   expect preview(tab) == [] and tab.is_disabled("Add these readings")
   expect tab.texts(css("dialog [role=alert]")) == [
     "The headings on line 1 don't match the columns under them: “Time Top Salad drawer”. "
@@ -88,7 +79,8 @@ test "an export above one with another separator is reported, line by line" {
   unheaded = lines_of(288, i => "Nov 2 2026 {wall_clock.show_time(at(5 * i))}\t{degrees(log[i])}")
   (above, first_line) = each(("Sensor\tTime\tTemp\n{named}", 2), (unheaded, 1))
   rest = lines_of(1728, i => "Red,{stamp(288 + i)},{degrees(log[288 + i])}")
-  tab = open_pasted("{above}\nSensor,Time,Temp\n{rest}")
+  tab = open_tab("/")
+  paste_in(tab, "{above}\nSensor,Time,Temp\n{rest}")
   expect tab.texts(css(".unread li")).size == 5 and tab.is_enabled("Add the rest anyway")
 
   tab.click("Show 283 more")
@@ -109,19 +101,21 @@ const first_day = "288 readings from Mon 2 Nov, 00:00 to Mon 2 Nov, 23:55, betwe
 const next_six = "1,728 readings from Tue 3 Nov, 00:00 to Sun 8 Nov, 23:55, between 4.2 and 5.8 °C"
 
 test "an export under other headings is another thermometer, though its times carry on" {
-  tab = open_pasted(day_then_six("Time,Top", "Timestamp,Bottom"))
+  tab = open_tab("/")
+  paste_in(tab, day_then_six("Time,Top", "Timestamp,Bottom"))
   expect preview(tab) == ["Top: {first_day}", "Bottom: {next_six}"]
 
   add_top_and_bottom(tab)
   expect headline(tab) == "Bottom shelf at dial 3"
-  expect tab.texts(css("tbody tr")) == [
+  expect table_rows(tab) == [
     "Bottom shelf 3 4.2 °C 5.8 °C 1.2 °C 105 – In range",
     "Top shelf 3 4.9 °C 6.5 °C 0.5 °C 15 – Too few cycles",
   ]
 }
 
 test "so is one whose heading is another number" {
-  tab = open_pasted(day_then_six("Time,1", "Time,2"))
+  tab = open_tab("/")
+  paste_in(tab, day_then_six("Time,1", "Time,2"))
   expect preview(tab) == ["1: {first_day}", "2: {next_six}"]
 }
 
@@ -141,24 +135,24 @@ test "a thermometer with its own times has its cold filed under its own setting"
   set_time_limit(120s)
   (count, top) =
     each((2016, all_week), (1728, "1,728 readings from Mon 2 Nov, 00:00 to Sat 7 Nov, 23:55"))
-  tab = open_pasted(side_by_side(count))
+  tab = open_tab("/")
+  paste_in(tab, side_by_side(count))
   expect preview(tab) == [
     "Top: {top}, between 4.9 and 6.5 °C",
     "Bottom: 2,016 readings from Tue 3 Nov, 00:00 to Mon 9 Nov, 23:55, between 2.0 and 5.8 °C",
   ]
 
   add_top_and_bottom(tab)
-  tab.type("When", "2026-11-05T00:00")
-  tab.type("New setting", "4")
-  tab.click("Add note")
+  note_turn(tab, "2026-11-05T00:00", "4")
   expect headline(tab) == "Bottom shelf at dial 3"
-  rows = tab.texts(css("tbody tr"))
+  rows = table_rows(tab)
   expect rows[0] == "Bottom shelf 3 4.2 °C 5.8 °C 1.2 °C 33 – In range"
   expect rows.any(row => row.starts_with("Bottom shelf 4 2.0 °C") and row.contains("Too cold"))
 }
 
 test "a paste that doesn't show which times are whose is refused" {
-  tab = open_pasted("Time,Time,Top,Bottom\n2026-11-02 00:00,2026-11-03 00:00,6.5,5.8")
+  tab = open_tab("/")
+  paste_in(tab, "Time,Time,Top,Bottom\n2026-11-02 00:00,2026-11-03 00:00,6.5,5.8")
   expect preview(tab) == [] and tab.is_disabled("Add these readings")
   expect tab.texts(css("dialog [role=alert]")) == [
     "Line 2 has several times, and doesn't show which are whose. Put each column of times just "

@@ -2,7 +2,10 @@
 // and compares what it shows with plain lists of what she entered.
 import random
 import test_tabs { BrowserTab, css }
-import ./helpers { at, headline, open_with, thermometer, trial_of, wave }
+import ./helpers { at, thermometer, trial_of, wave }
+import ./page_helpers {
+  headline, leave_out, note_move, note_turn, open_with, paste_more, table_rows,
+}
 
 with test_tabs
 
@@ -21,6 +24,8 @@ table When   | minutes: Int {
   just_after | 62
   late       | 1622
 }
+
+fn When.typed(self) -> Text { wall_clock.field_text(at(@minutes)) }
 
 type Step =
   | paste_cold(Name, When)
@@ -76,18 +81,15 @@ fn Model.apply(edit self, step: Step, tab: BrowserTab) {
   match step {
     :paste_cold(name, when) => {
       tenths = 20 + 3 * Int(name) + Int(when)
-      tab.click("Paste readings")
-      tab.paste("Readings", "Time,New\n{wall_clock.field_text(at(when.minutes))},{degrees(tenths)}")
-      tab.type("Where New started", "More readings from {name.name}")
-      tab.click("Add these readings")
+      paste_more(tab, name.name, ["{when.typed()},{degrees(tenths)}"])
       @taken.push_unique(Taken { name, minutes: when.minutes, tenths })
     }
     :turn(when, dial) => {
-      write_note(tab, when, "Turned the dial", "New setting", dial.name)
+      note_turn(tab, when.typed(), dial.name)
       if not @turns.any(it => it.0 == when.minutes) { @turns.push((when.minutes, dial)) }
     }
     :move(name, when, shelf) => {
-      write_note(tab, when, "Moved {name.name}", "New place", shelf.label)
+      note_move(tab, when.typed(), name.name, shelf.label)
       if not @moves.any(it => it.0 == when.minutes and it.1 == name) {
         @moves.push((when.minutes, name, shelf))
       }
@@ -107,8 +109,7 @@ fn Model.apply(edit self, step: Step, tab: BrowserTab) {
       tab.click("Remove: {deed}, {wall_clock.show(at(minutes))}")
     }
     :first_dial(dial) => {
-      tab.type("First dial setting", dial.name)
-      tab.press("enter")
+      page_helpers.set_first_dial(tab, dial.name)
       @turns[0].1 = dial
     }
     :first_shelf(name, shelf) => {
@@ -116,7 +117,7 @@ fn Model.apply(edit self, step: Step, tab: BrowserTab) {
       @moves[Int(name)].2 = shelf
     }
     :check(name, read) => if not @read_in_ice.has(name) {
-      helpers.check_in_ice(tab, name.name, "{F64(read) / 10.0}")
+      page_helpers.check_in_ice(tab, name.name, "{F64(read) / 10.0}")
       @read_in_ice[name] = read
     }
     :uncheck(name) => if @read_in_ice.swap_remove(name) is not none {
@@ -124,7 +125,7 @@ fn Model.apply(edit self, step: Step, tab: BrowserTab) {
       tab.click("Remove")
     }
     :leave_out(from, to) => {
-      helpers.leave_out(tab, from.minutes, to.minutes)
+      leave_out(tab, from.minutes, to.minutes)
       if from.minutes <= to.minutes { @stretches.push_unique((from.minutes, to.minutes)) }
     }
     :put_back => if @stretches.pop() is some((from, to)) {
@@ -140,15 +141,8 @@ fn Model.apply(edit self, step: Step, tab: BrowserTab) {
   }
 }
 
-fn write_note(tab: BrowserTab, when: When, deed: Str, field: Str, value: Str) {
-  tab.type("When", wall_clock.field_text(at(when.minutes)))
-  tab.type("What you did", deed)
-  tab.type(field, value)
-  tab.click("Add note")
-}
-
 fn Model.compare_with(self, tab: BrowserTab) {
-  rows = tab.texts(css("tbody tr"))
+  rows = table_rows(tab)
   spots = @temperatures_by_spot()
   expect rows.size == spots.size
   left_out = @taken.count(it => @is_left_out(it))

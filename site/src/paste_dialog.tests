@@ -1,5 +1,6 @@
 import test_tabs { BrowserTab, css, open_tab, role }
-import ./helpers { at, dated, headline, open_with, thermometer, trial_of, wave }
+import ./helpers { at, dated, thermometer, trial_of, wave }
+import ./page_helpers { headline, open_with, paste_in }
 import ./trial
 
 with test_tabs
@@ -12,11 +13,6 @@ fn export_of(hours: Int) -> Text {
   }
 
   text
-}
-
-fn paste_in(tab: BrowserTab, text: Str) {
-  tab.click("Paste readings")
-  tab.paste("Readings", text)
 }
 
 test "her own readings replace the sample, and don't inherit its range" {

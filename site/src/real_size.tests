@@ -1,5 +1,6 @@
 import test_tabs { css, open_tab }
-import ./helpers { at, headline }
+import ./helpers { at }
+import ./page_helpers { check_beside, check_in_ice, headline, leave_out, table_rows }
 import ./wall_clock
 
 with test_tabs
@@ -36,21 +37,16 @@ test "four thermometers that read every minute for two weeks fit, and are saved"
 
   // A reads 1.2 degrees more than B, and here they're side by side for the whole fortnight.
   tab.type("First place of A", "Middle shelf")
-  tab.click("Check A")
-  tab.click("Side by side")
-  tab.type("The other thermometer", "B")
-  tab.type("Together from", "2026-11-02T00:00")
-  tab.type("Together to", "2026-11-16T00:00")
-  tab.click("Add this check")
-  helpers.check_in_ice(tab, "B", "-0.1")
+  check_beside(tab, "A", "B", to: "2026-11-16T00:00")
+  check_in_ice(tab, "B", "-0.1")
   expect tab.texts(css(".check b")) == ["−1.1 °C", "+0.1 °C"]
-  expect tab.texts(css("tbody tr"))[0] == "Middle shelf 3 4.3 °C 5.8 °C 1.2 °C 332 – In range"
+  expect table_rows(tab)[0] == "Middle shelf 3 4.3 °C 5.8 °C 1.2 °C 332 – In range"
 
   // Each of these spoils five cycles: two that it overlaps, and three more as it settles.
-  for date in 0..14 { helpers.leave_out(tab, date * 1440 + 720, date * 1440 + 779) }
+  for date in 0..14 { leave_out(tab, date * 1440 + 720, date * 1440 + 779) }
   tab.reload()
   expect tab.is_visible("3,360 readings are left out.")
-  expect tab.texts(css("tbody tr"))[0] == "Middle shelf 3 4.3 °C 5.8 °C 1.2 °C 262 – In range"
+  expect table_rows(tab)[0] == "Middle shelf 3 4.3 °C 5.8 °C 1.2 °C 262 – In range"
 }
 
 test "four such exports can be side by side, each with its own times" {

@@ -1,6 +1,7 @@
 import json
 import test_tabs { css }
-import ./helpers { headline, open_with, three_shelves }
+import ./helpers { three_shelves }
+import ./page_helpers { headline, open_with, set_first_dial }
 
 with test_tabs
 
@@ -8,8 +9,7 @@ test "the first setting and shelves can be corrected, but not left blank" {
   tab = open_with(three_shelves())
   tab.type("First place of B", "Upper shelf")
   for setting in ["2.50", " "] {
-    tab.type("First dial setting", setting)
-    tab.press("enter")
+    set_first_dial(tab, setting)
     expect headline(tab) == "Upper shelf at dial 2.5" and tab.value("First dial setting") == "2.5"
   }
 }

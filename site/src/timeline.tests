@@ -1,5 +1,6 @@
 import test_tabs { css }
-import ./helpers { iced, leaving_out, open_with, thermometer, three_shelves, trial_of, wednesday }
+import ./helpers { iced, leaving_out, thermometer, three_shelves, trial_of, wednesday }
+import ./page_helpers { open_with }
 
 with test_tabs
 
