@@ -1,5 +1,8 @@
 import test_tabs { BrowserTab, css }
-import ./helpers { iced, red_over_blue, steady_log, thermometer, three_shelves, trial_of, wave }
+import ./helpers {
+  dialed, iced, red_over_blue, steady_log, steady_plus, thermometer, three_shelves, trial_of, wave,
+  with_dip,
+}
 import ./page_helpers { can_leave_out, headline, open_with, set_first_dial, table_rows }
 import ./side_by_side
 import ./trial
@@ -94,23 +97,22 @@ test "she isn't asked about settings that plainly differ" {
   }
 }
 
-// The middle shelf falls to 2.0 once, at 10:00 on Monday. Each turn has its hour of the week.
-fn open_dipped(first: Str, turns: [(Int, Text)]) -> BrowserTab {
-  var middle = steady_log()
-  middle[12 * 10] = 20
-  top = steady_log().map(tenths => tenths + 5)
-  var fridge = trial_of([thermometer("A", :middle, middle), thermometer("B", :top, top)])
-  fridge.dial.first = trial.dial_setting(first) else panic("that's a setting")
-  for (hours, typed) in turns {
-    setting = trial.dial_setting(typed) else panic("that's a setting")
-    fridge.dial.add(helpers.at(60 * hours), setting)
-  }
+// Blue is on the middle shelf, and dips once, at 10:00 on Monday.
+fn cold_monday(dip: Int, first: Str = "4C", turns: [(Int, Text)] = [(24, "4")]) -> trial.Trial {
+  dialed(
+    trial_of([thermometer("Blue", :middle, with_dip(steady_log(), 10 * 60, dip))]),
+    first,
+    turns,
+  )
+}
 
-  open_with(fridge)
+fn with_top_shelf(take fridge: trial.Trial) -> trial.Trial {
+  fridge.add_thermometer(thermometer("B", :top, steady_plus(5)))
+  fridge
 }
 
 test "a shelf that was too cold isn't advised at a setting that looks the same" {
-  tab = open_dipped("4C", [(24, "4")])
+  tab = open_with(with_top_shelf(cold_monday(20)))
   expect headline(tab) == "Top shelf at dial 4"
   expect tab.texts(css(".aside")) == [
     "{not_in_ice} B.",
@@ -127,13 +129,14 @@ test "a shelf that was too cold isn't advised at a setting that looks the same" 
 }
 
 test "it's ruled out at every spelling, whichever came first" {
-  tab = open_dipped("four", [(5, "4C"), (24, "4")])
+  tab = open_with(with_top_shelf(cold_monday(20, first: "four", turns: [(5, "4C"), (24, "4")])))
   expect headline(tab) == "Top shelf at dial 4"
   expect tab.texts(css(".remark")) == ["Too cold at dial 4c", "Too cold at dial 4c"]
 }
 
 test "it's still advised at a setting that plainly differs" {
-  expect headline(open_dipped("4A", [(24, "4B")])) == "Middle shelf at dial 4b"
+  tab = open_with(with_top_shelf(cold_monday(20, first: "4A", turns: [(24, "4B")])))
+  expect headline(tab) == "Middle shelf at dial 4b"
 }
 
 test "cold at a later spelling rules out the earlier one, and the advice and the fridge say so" {
@@ -157,19 +160,9 @@ test "a shelf that was too warm still names the look-alike at which it was too c
   expect open_with(fridge).texts(css("tbody td:last-child"))[0] == "Too warm Too cold at dial three"
 }
 
-// Blue dips once at dial "4C", at 10:00 on Monday, and spends the rest of the week at dial "4".
-fn dipped_to(dip: Int) -> trial.Trial {
-  var values = steady_log()
-  values[12 * 10] = dip
-  var fridge = trial_of([thermometer("Blue", :middle, values)])
-  fridge.dial.first = "4c"
-  fridge.dial.add(helpers.at(24 * 60), "4")
-  fridge
-}
-
 test "cold as corrected rules a shelf out at a setting that looks the same" {
-  expect headline(open_with(dipped_to(32))) == "Middle shelf at dial 4"
-  tab = open_with(iced(dipped_to(32), "Blue", 3))
+  expect headline(open_with(cold_monday(32))) == "Middle shelf at dial 4"
+  tab = open_with(iced(cold_monday(32), "Blue", 3))
   expect headline(tab) == "No shelf has passed the trial"
   expect tab.texts(css("tbody td:last-child"))
     == ["Ruled out Too cold at dial 4c", "Too cold: 1 reading"]
@@ -177,7 +170,7 @@ test "cold as corrected rules a shelf out at a setting that looks the same" {
 }
 
 test "so does cold as logged" {
-  tab = open_with(iced(dipped_to(29), "Blue", -3))
+  tab = open_with(iced(cold_monday(29), "Blue", -3))
   expect headline(tab) == "No shelf has passed the trial"
   expect tab.texts(css(".reason")) == [
     "Ruled out as too cold as logged, which no correction can clear: "

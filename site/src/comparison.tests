@@ -1,7 +1,9 @@
 import csv
 import json
 import test_tabs { css }
-import ./helpers { iced, red_over_blue, steady_log, thermometer, three_shelves, trial_of, wave }
+import ./helpers {
+  iced, red_over_blue, steady_log, thermometer, three_shelves, trial_of, wave, with_dip,
+}
 import ./page_helpers { can_leave_out, headline, open_with, table_rows }
 
 with test_tabs
@@ -175,8 +177,7 @@ test "cold as logged is given even if the shelf is too warm or too cold as corre
     (20, -5, "Too cold: 1 reading Fell to 2.0 °C as logged"),
     (29, 5, "Too cold: 1 reading"),
   )
-  var values = steady_log()
-  values[120] = dip
+  values = with_dip(steady_log(), 10 * 60, dip)
   tab = open_with(iced(trial_of([thermometer("A", :top, values)]), "A", read))
   expect tab.texts(css("tbody td:last-child")) == [verdict]
 }

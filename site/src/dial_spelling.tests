@@ -1,6 +1,6 @@
 // A setting is shown as a person would write it, wherever it appears.
 import test_tabs { BrowserTab, css }
-import ./helpers { iced, leaving_out, steady_log, steady_plus, thermometer, trial_of }
+import ./helpers { iced, leaving_out, steady_log, steady_plus, thermometer, trial_of, with_dip }
 import ./page_helpers { downloaded, headline, note_turn, open_with, set_first_dial, table_rows }
 
 with test_tabs
@@ -9,13 +9,6 @@ fn open_at(setting: Str, log: [Int]) -> BrowserTab {
   tab = open_with(trial_of([thermometer("Red", :middle, log)]))
   set_first_dial(tab, setting)
   tab
-}
-
-// The steady log, with 2.0 at noon on Monday.
-fn dipped() -> List<Int> {
-  var log = steady_log()
-  log[144] = 20
-  log
 }
 
 test "a dial at 4 °F is shown and downloaded as that" {
@@ -31,7 +24,7 @@ test "cold at 4 °F doesn't count at 4, but does at 4f" {
     ("4", "Middle shelf at dial 4", "In range"),
     ("4f", "No shelf has passed the trial", "Ruled out Too cold at dial 4 °F"),
   )
-  tab = open_at("4 °F", dipped())
+  tab = open_at("4 °F", with_dip(steady_log(), 12 * 60, 20))
   note_turn(tab, "2026-11-04T00:00", later)
   expect headline(tab) == advice
   rows = table_rows(tab)
@@ -60,7 +53,7 @@ test "no verdict, note or chart drops the degree sign of a setting" {
   var fridge = trial_of([
     thermometer("Best", :middle, steady_log()),
     thermometer("Next", :top, steady_plus(5)),
-    thermometer("Cold", :bottom, dipped()),
+    thermometer("Cold", :bottom, with_dip(steady_log(), 12 * 60, 20)),
     thermometer("Corrected", :lower, steady_plus(-15)),
     thermometer("Warm", :door, steady_plus(30)),
     thermometer("Brief", :drawer, [45, 45]),

@@ -7,6 +7,9 @@ import ./wall_clock { Span, Time, minute }
 
 pub fn tenths(count: Int) -> Temperature { count * degree / 10 }
 
+// As in "4.5", for zero or more tenths.
+pub fn degrees(count: Int) -> Text { "{count / 10}.{count % 10}" }
+
 // This many minutes after the midnight that begins Monday 2 November 2026.
 pub fn at(minutes: Int) -> Time { 1_793_577_600 + minutes * minute }
 
@@ -35,6 +38,12 @@ pub fn wednesday(hours: Int, minutes: Int = 0) -> Int { (48 + hours) * 60 + minu
 // These, except that they're 9.0 degrees from 10:00 to 14:00 on Wednesday.
 pub fn with_warm_spell(take values: List<Int>) -> List<Int> {
   values[wednesday(10) / 5..wednesday(14) / 5 + 1].fill(90)
+  values
+}
+
+// These, except for the one at this minute of the week.
+pub fn with_dip(take values: List<Int>, minutes: Int, dip: Int) -> List<Int> {
+  values[minutes / 5] = dip
   values
 }
 
@@ -100,10 +109,23 @@ pub fn blue_follows_red(offsets: [Int]) -> Trial {
   trial_of([thermometer("Red", :middle, red), blue])
 }
 
-// Red is alone on the middle shelf with the steady log, but has the warm spell.
-pub fn warm_wednesday() -> Trial {
-  trial_of([thermometer("Red", :middle, with_warm_spell(steady_log()))])
+// Red is alone on the middle shelf with the steady log, but has the warm spell. It reads this many
+// tenths at noon, in the middle of that.
+pub fn warm_wednesday(noon: Int = 90) -> Trial {
+  trial_of([
+    thermometer("Red", :middle, with_dip(with_warm_spell(steady_log()), wednesday(12), noon)),
+  ])
 }
+
+// The dial starts at `first`, and each turn has its hour of the week. They're given as she types
+// them.
+pub fn dialed(take fridge: Trial, first: Str, turns: [(Int, Text)]) -> Trial {
+  fridge.dial.first = setting(first)
+  for (hours, typed) in turns { fridge.dial.add(at(60 * hours), setting(typed)) }
+  fridge
+}
+
+fn setting(typed: Str) -> Text { trial.dial_setting(typed) else panic("that's a setting") }
 
 // The thermometer read this many tenths of a degree in ice water.
 pub fn iced(take fridge: Trial, name: Str, read: Int) -> Trial {

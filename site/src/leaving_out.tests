@@ -111,20 +111,13 @@ test "warmth in the three hours of readings after a stretch is settling" {
     == ["Middle shelf 3 4.2 °C 9.0 °C −2.0 °C 119 – Too warm"]
 }
 
-// Red has the warm spell, and reads this many tenths at noon, in the middle of it.
-fn dipped_to(dip: Int) -> Trial {
-  var values = with_warm_spell(steady_log())
-  values[wednesday(12) / 5] = dip
-  trial_of([thermometer("Red", :middle, values)])
-}
-
 test "a left-out reading that's at the lower limit is no part of the figures" {
-  expect table_rows(open_with(without_spell(dipped_to(30))))
+  expect table_rows(open_with(without_spell(warm_wednesday(noon: 30))))
     == ["Middle shelf 3 4.2 °C 5.8 °C 1.2 °C 116 – In range"]
 }
 
 test "one that's below it is no part of them either, but still rules its shelf out" {
-  var fridge = without_spell(dipped_to(29))
+  var fridge = without_spell(warm_wednesday(noon: 29))
   why = "Ruled out as too cold during a stretch, which leaving it out can't clear: "
     + "the middle shelf at dial 3 (2.9 °C)."
   tab = open_with(fridge)
@@ -139,13 +132,13 @@ test "one that's below it is no part of them either, but still rules its shelf o
 
 test "that goes for it as logged, and as corrected" {
   (dip, read, figure) = each((29, -3, "2.9 °C as logged"), (32, 3, "2.9 °C"))
-  tab = open_with(without_spell(iced(dipped_to(dip), "Red", read)))
+  tab = open_with(without_spell(iced(warm_wednesday(noon: dip), "Red", read)))
   expect headline(tab) == none_passed
   expect tab.texts(css("tbody td:last-child")) == ["Ruled out Fell to {figure} while left out"]
 }
 
 test "the number of cold readings doesn't include it, and it wasn't settling" {
-  var fridge = without_spell(dipped_to(20))
+  var fridge = without_spell(warm_wednesday(noon: 20))
   fridge.add_readings("Red", helpers.series([29]))
   expect table_rows(open_with(fridge)) == [
     "Middle shelf 3 2.9 °C 5.8 °C −0.1 °C 116 – Too cold: 1 reading Fell to 2.0 °C while left out",
@@ -153,7 +146,7 @@ test "the number of cold readings doesn't include it, and it wasn't settling" {
 }
 
 test "cold rules out a setting that looks the same, even if all of its own readings are left out" {
-  var fridge = without_spell(dipped_to(29))
+  var fridge = without_spell(warm_wednesday(noon: 29))
   fridge.dial.add(at(wednesday(11)), "three")
   fridge.dial.add(at(wednesday(13)), "3")
   tab = open_with(fridge)
@@ -166,7 +159,7 @@ test "cold rules out a setting that looks the same, even if all of its own readi
 }
 
 test "cold doesn't count if the thermometer was noted as outside the fridge within the stretch" {
-  var fridge = without_spell(dipped_to(0))
+  var fridge = without_spell(warm_wednesday(noon: 0))
   for (hours, place) in [(11, trial.Place.outside), (13, trial.Place.middle)] {
     expect notes.add(edit fridge, notes.Note {
       at: at(wednesday(hours)),

@@ -1,6 +1,6 @@
 // Pastes that are easy to misread, followed from the dialog to the advice.
 import test_tabs { BrowserTab, css, open_tab }
-import ./helpers { at, steady_log, steady_plus }
+import ./helpers { at, degrees, steady_log, steady_plus, wednesday, with_dip }
 import ./page_helpers { headline, note_turn, paste_in, preview, table_rows }
 import ./wall_clock
 
@@ -8,8 +8,6 @@ with test_tabs
 
 // The time of a log's reading, as in "2026-11-02 00:05".
 fn stamp(reading: Int) -> Text { wall_clock.field_text(at(5 * reading)).replace("T", " ") }
-
-fn degrees(tenths: Int) -> Text { "{tenths / 10}.{tenths % 10}" }
 
 fn lines_of(count: Int, line: fn(Int) -> Text) -> Text { List.filled_by(count, line).join("\n") }
 
@@ -73,8 +71,7 @@ test "a paste whose headings don't match its columns is refused, until they do" 
 
 test "an export above one with another separator is reported, line by line" {
   set_time_limit(120s)
-  var log = steady_log()
-  log[144] = 20
+  log = with_dip(steady_log(), 12 * 60, 20)
   named = lines_of(288, i => "Red\t{stamp(i)}\t{degrees(log[i])}")
   unheaded = lines_of(288, i => "Nov 2 2026 {wall_clock.show_time(at(5 * i))}\t{degrees(log[i])}")
   (above, first_line) = each(("Sensor\tTime\tTemp\n{named}", 2), (unheaded, 1))
@@ -123,8 +120,7 @@ test "so is one whose heading is another number" {
 // 2.0 at noon on Thursday.
 fn side_by_side(top_readings: Int) -> Text {
   top = steady_plus(7)
-  var bottom = steady_log()
-  bottom[2 * 288 + 144] = 20
+  bottom = with_dip(steady_log(), wednesday(12), 20)
   "Time,Top,Time,Bottom\n" + lines_of(bottom.size, i => {
     left = if i < top_readings { "{stamp(i)},{degrees(top[i])}" } else { "," }
     "{left},{stamp(288 + i)},{degrees(bottom[i])}"

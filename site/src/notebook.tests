@@ -2,7 +2,7 @@
 // and compares what it shows with plain lists of what she entered.
 import random
 import test_tabs { BrowserTab, css }
-import ./helpers { at, thermometer, trial_of, wave }
+import ./helpers { at, degrees, thermometer, trial_of, wave }
 import ./page_helpers {
   headline, leave_out, note_move, note_turn, open_with, paste_more, table_rows,
 }
@@ -53,8 +53,6 @@ data Model {
   stretches: List<(Int, Int)> = [],
   lower: Int = 30,
 }
-
-fn degrees(tenths: Int) -> Text { "{tenths / 10}.{tenths % 10}" }
 
 data Seen { logged: Int, corrected: Int, is_left_out: Bool }
 

@@ -89,7 +89,7 @@ test "a tie goes to the other's earlier reading, and then to its colder" {
   expect blue_beside_red(both_on_top(sparse(200, 24, 50), red), 0, 999) == 3
 }
 
-// Follows the ticket's words, for two that lay together and were last disturbed at `turn`.
+// Follows README.md's rule, for two that lay together and were last disturbed at `turn`.
 fn plain_difference(blue: [Reading], red: [Reading], turn: Int, during: Span) -> Int? {
   [own, others] = [blue, red].map(log => {
     since = log.filter(it => it.at >= turn)
