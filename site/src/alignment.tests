@@ -1,13 +1,6 @@
 // Whatever the layout, each reading keeps its own column's name, or else the paste is refused.
 import ./paste
-import ./temperature { Scale }
-
-// Each thermometer's name, and its readings in °C.
-fn found(text: Str) -> List<Text> {
-  paste.parse(text, :celsius, none).series.map(series => {
-    "{series.name}: {series.readings.map(it => Scale.celsius.number(it.temperature)).join(" ")}"
-  })
-}
+import ./paste_helpers { found }
 
 // A bar stands for the separator.
 const times: List<Text> = [

@@ -2,6 +2,7 @@ import json
 import test_tabs { BrowserTab, css, open_tab, role }
 import ./helpers { three_shelves }
 import ./page_helpers { headline, leave_out, note_move, note_turn, open_with, paste_in }
+import ./paste_helpers { dated }
 
 with test_tabs
 
@@ -109,7 +110,7 @@ test "the sample's stretches never pass to her trial, even by Undo" {
   expect tab.is_visible("72 readings are left out.") and tab.stored(:local, "trial") is none
   tab.click("Remove: Left out a stretch, Mon 2 Nov, 00:00 to Mon 2 Nov, 01:59")
 
-  paste_in(tab, helpers.dated("Time,Red", ["00:00,5.0", "00:05,5.1"]))
+  paste_in(tab, dated("Time,Red", ["00:00,5.0", "00:05,5.1"]))
   tab.type("Where Red started", "Top shelf")
   tab.type(css("input.dial"), "3")
   tab.click("Add these readings")

@@ -138,8 +138,3 @@ pub fn leaving_out(take fridge: Trial, from: Int, to: Int) -> Trial {
   fridge.stretches.add(Stretch { from: at(from), to: at(to) })
   fridge
 }
-
-// Each line begins with a time, and is dated 2 November.
-pub fn dated(headings: Str, lines: [Text]) -> Text {
-  "{headings}\n{lines.map(line => "2026-11-02 {line}").join("\n")}"
-}

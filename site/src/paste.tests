@@ -1,11 +1,6 @@
-import ./helpers { dated }
-import ./temperature { degree }
+import ./paste_helpers { Written, dated, found, low_lines }
 
-fn found(text: Str) -> List<Text> {
-  parse(text, :celsius, none).series.map(series => {
-    "{series.name}: {series.readings.map(it => Scale.celsius.number(it.temperature)).join(" ")}"
-  })
-}
+// Columns and their cells.
 
 test "each column is a thermometer, and a blank is no reading" {
   expect found("Time,A,B\n2026-11-02 10:00,4.5,3\n2026-11-02 10:05,,2") == ["A: 4.5", "B: 3.0 2.0"]
@@ -16,56 +11,18 @@ test "columns with the same heading are kept apart" {
   expect found("Time,Temp,Temp\n2026-11-02 10:00,4,3") == [": 4.0", ": 3.0"]
 }
 
-test "one column may name the thermometers" {
-  rows = "2026-11-02 10:00,red,4\n2026-11-02 10:00,blue,3\n2026-11-02 10:05,red,5"
-  expect found("{each("", "Time,Sensor,Temp\n")}{rows}") == ["red: 4.0 5.0", "blue: 3.0"]
-  expect found("Probe,Time,Temp\n1,2026-11-02 10:00,4\n2,2026-11-02 10:00,3")
-    == ["1: 4.0", "2: 3.0"]
-  expect found("Time,Probe,Air\n2026-11-02 10:00,4.5,3") == ["Probe: 4.5", "Air: 3.0"]
-}
-
-test "a logger's name goes with the heading of each of its probes" {
-  expect found("Time,Logger,Top,Door\n2026-11-02 10:00,red,4,6")
-    == ["red Top: 4.0", "red Door: 6.0"]
-}
-
-test "whole degrees aren't taken for names if they're the only readings" {
-  expect found("Time,Probe,Humidity\n2026-11-02 10:00,4,60") == ["Probe: 4.0"]
-  expect found("Time,Sensor,Probe\n2026-11-02 10:00,red,4") == ["red: 4.0"]
-}
-
-test "an ID that's different on each row names no thermometer" {
-  expect found("ID,Time,A\n1,2026-11-02 10:00,4\n2,2026-11-02 10:05,5") == ["A: 4.0 5.0"]
-}
-
-test "a heading may give the scale, but a thermometer's letter doesn't" {
-  title = each("Temperature_Fahrenheit", "Temp (°F)", "Temperature(F)", "Temp ℉")
-  expect found("Time,{title},Logger F\n2026-11-02 10:00,41,4") == [": 5.0", "Logger F: 4.0"]
-}
-
-test "a line of units may give the scale" {
-  expect found("Time,Temp\n{each("", "hh:mm")},°F\n2026-11-02 10:00,41") == [": 5.0"]
-}
-
-test "a unit stays with its number when spaces separate the cells" {
-  expect found("2026-11-02 10:00 41 °F 4 °C") == [": 5.0", ": 4.0"]
-}
-
-test "a thermometer named after a tortoise isn't a dew point" {
-  expect found("Time,Dewey,Dew point\n2026-11-02 10:00,4,1") == ["Dewey: 4.0"]
-}
-
-test "row numbers and humidity aren't temperatures" {
-  text = "No.,Time,Temperature(°C),Humidity(%RH),Status\n1,2026-11-02 10:00,4.5,61,ok"
-  expect found(text) == [": 4.5"]
-  expect parse(text, :celsius, none).ignored_columns == ["No.", "Humidity(%RH)", "Status"]
-}
-
 test "a cell that isn't a temperature is reported, and its neighbor is kept" {
   text = "2026-11-02 10:00,4,5\n2026-11-02 10:05,LO,6"
   expect found(text) == [": 4.0", ": 5.0 6.0"]
   expect parse(text, :celsius, none).problems
     == [Problem { line: 2, reason: "“LO” isn't a temperature" }]
+}
+
+test "a reading that has run into its time is reported, and doesn't shift its neighbor" {
+  cell = each("10:05.2.5", "10:05.2", "10:05-2.5", "10:05:00.2.5", "10:05:00.2", "10:05-2")
+  text = dated("Time,A", ["10:00,4", cell, "10:10,4"])
+  expect parse(text, :celsius, none).problems.map(it => it.line) == [3]
+  expect found(dated("Time,A,B", ["10:00,4,5", "10:05.2.5,6"])) == ["A: 4.0", "B: 5.0"]
 }
 
 test "every reading that's written is read back" (rows: List<(u16, i8)>, scale: Scale) {
@@ -76,22 +33,6 @@ test "every reading that's written is read back" (rows: List<(u16, i8)>, scale: 
 
   lines = readings.map(it => "{wall_clock.field_text(it.at)}\t{scale.number(it.temperature)}")
   expect parse(lines.join("\n"), scale, none).series.flat_map(it => it.readings) == readings
-}
-
-test "a first line that has lost its time is reported, and isn't taken for the headings" {
-  text = "Time,A (°F)\n{each(",33.5", "########,33")}\n2026-11-02 10:05,41"
-  expect found(text) == ["A: 5.0"]
-  expect parse(text, :celsius, none).problems.map(it => it.line) == [2]
-}
-
-type Written = tenths(i8) | blank | garbled
-
-fn Written.text(self) -> Text {
-  match self {
-    :tenths(count) => (F64(count) / 10.0).to_fixed(1)
-    :blank => ""
-    :garbled => "Err"
-  }
 }
 
 test "each cell goes to its own thermometer, or is reported" (more: List<[Written; 3]>) {
@@ -119,74 +60,28 @@ test "each cell goes to its own thermometer, or is reported" (more: List<[Writte
   expect pasted.series == wanted and pasted.problems.map(it => it.line) == garbled_lines
 }
 
-test "an export that's pasted under another keeps its own name and scale" {
-  red = "Time,Red\n2026-11-02 10:00,4\n2026-11-02 15:00,5"
-  blue = "Time,Blue (°F)\n2026-11-02 10:01,32\n2026-11-02 15:01,41"
-  expect found("{red}\n{blue}") == ["Red: 4.0 5.0", "Blue: 0.0 5.0"]
+// Columns that name the thermometers.
+
+test "one column may name the thermometers" {
+  rows = "2026-11-02 10:00,red,4\n2026-11-02 10:00,blue,3\n2026-11-02 10:05,red,5"
+  expect found("{each("", "Time,Sensor,Temp\n")}{rows}") == ["red: 4.0 5.0", "blue: 3.0"]
+  expect found("Probe,Time,Temp\n1,2026-11-02 10:00,4\n2,2026-11-02 10:00,3")
+    == ["1: 4.0", "2: 3.0"]
+  expect found("Time,Probe,Air\n2026-11-02 10:00,4.5,3") == ["Probe: 4.5", "Air: 3.0"]
 }
 
-type Top = own_headings | same_headings | title
-data Logged { minutes_late: u8, first: i8, last: i8 }
-
-test "each export in a paste is a thermometer of its own" (exports: List<Logged>, top: Top) {
-  (separator, is_newest_first) = (each(",", "\t", " "), each(false, true))
-  var text = "", wanted = List<List<Reading>>()
-  for i, export in exports {
-    text.add(match top {
-      :own_headings => "Time{separator}Logger{i}\n"
-      :same_headings => "Time{separator}Temp\n"
-      :title => "\nShelf{i}\n"
-    })
-
-    // Without headings of their own, they're told apart by covering the same hours.
-    start = 60 * Int(export.minutes_late) + if top == :own_headings { 86_400 * i } else { 0 }
-    var written: List<(Int, i8)> = [(start, export.first), (start + 36_000, export.last)]
-    if is_newest_first { written.reverse() }
-    for (at, degrees) in written {
-      text.add("{wall_clock.field_text(at)}{separator}{Written.tenths(degrees).text()}\n")
-    }
-
-    wanted.push(written.map(((at, tenths)) => Reading { at, temperature: 90 * Int(tenths) }))
-  }
-
-  expect parse(text, :celsius, none).series.map(it => it.readings) == wanted
+test "a logger's name goes with the heading of each of its probes" {
+  expect found("Time,Logger,Top,Door\n2026-11-02 10:00,red,4,6")
+    == ["red Top: 4.0", "red Door: 6.0"]
 }
 
-test "a line between the headings and the first row doesn't replace them" {
-  between = each("Logging started", ",LO", "########,1,2,3", ",1.5\nbattery low")
-  text = "Time,A (°F)\n{between}\n2026-11-02 10:05,41"
-  expect found(text) == ["A: 5.0"]
-  expect parse(text, :celsius, none).problems.size == between.lines().size
+test "whole degrees aren't taken for names if they're the only readings" {
+  expect found("Time,Probe,Humidity\n2026-11-02 10:00,4,60") == ["Probe: 4.0"]
+  expect found("Time,Sensor,Probe\n2026-11-02 10:00,red,4") == ["red: 4.0"]
 }
 
-type Stray = remark | no_time(List<Written>) | hashes(List<Written>)
-
-fn Stray.text(self, separator: Str) -> Text {
-  (start, cells) = match self {
-    :remark => return "battery low"
-    :no_time(cells) => ("", cells)
-    :hashes(cells) => ("########", cells)
-  }
-
-  "{start}{separator}{cells.map(it => "{it.text()}{separator}").join("")}LO"
-}
-
-test "stray lines below the headings are all reported, and change nothing" (
-  strays: [List<Stray>; 3],
-) {
-  (separator, preamble) = (each(",", ";", "\t"), each("", "Firmware,1.2\nMy logger\n"))
-  clean = ["Zeit,A (°F),B", "2026-11-02 10:00,41,3", "2026-11-02 10:05,32,2"]
-  var text = preamble.replace(",", separator), stray_lines = List<Int>()
-  for i, line in clean {
-    text.add("{line.replace(",", separator)}\n")
-    for stray in strays[i] {
-      text.add("{stray.text(separator)}\n")
-      stray_lines.push(text.lines().size)
-    }
-  }
-
-  expect found(text) == ["A: 5.0 0.0", "B: 3.0 2.0"]
-  expect parse(text, :celsius, none).problems.map(it => it.line) == stray_lines
+test "an ID that's different on each row names no thermometer" {
+  expect found("ID,Time,A\n1,2026-11-02 10:00,4\n2,2026-11-02 10:05,5") == ["A: 4.0 5.0"]
 }
 
 test "thermometers that take turns in one column aren't pooled" {
@@ -229,26 +124,7 @@ test "each row goes to the thermometer that it names, or is reported" (more: Lis
   expect pasted.problems.map(it => it.line) == unnamed_lines
 }
 
-fn low_lines(text: Str) -> List<List<Int>> {
-  parse(text, :celsius, none).series.map(series => series.low_lines)
-}
-
-test "a \"LO\" with no name beside it counts against each thermometer that it could be" {
-  lines: List<Text> = ["09:00,red,4", "09:00,blue,5", "09:05,,LO"]
-  expect low_lines(dated("Time,Sensor,Temp", lines)) == [[4], [4]]
-}
-
-test "a name, a heading, an alarm or another word isn't taken for a \"LO\"" {
-  text = each(
-    dated("Time,Shelf,Temp", ["09:00,low,4", "09:05,low,5"]),
-    dated("Time,Low", ["09:00,4"]) + "\n" + dated("Time,Low", ["09:05,5"]),
-    dated("Time,Temp,Alarm", ["09:00,4,", "09:05,2,LOW"]),
-    dated("Time,Temp,Status", ["09:00,4,OK", "09:05,2,LOW", "09:10,2,LOW"]),
-    dated("Time,Temp,Battery,Humidity", ["09:00,4,LOW,<10", "09:05,5,LOW,<10"]),
-    dated("Time,Temp", ["09:00,4", "09:05,HI", "09:10,>50", "09:15,LOST"]),
-  )
-  expect low_lines(text) == [[]]
-}
+// Unread columns that may name them.
 
 fn suspects(headings: Str, cells: [Text]) -> List<Text> {
   lines = List.filled_by(cells.size, i => Text("09:0{i},4,{cells[i]}"))
@@ -268,9 +144,30 @@ test "one repeated word, figures, or a second column of temperatures raise no su
   expect suspects("Time,A,B,Tag", ["5,a", "5,a", "5,b", "5,b"]) == []
 }
 
+test "a column of units isn't suspected of naming thermometers, unless it has other words" {
+  expect suspects("Time,Temp,Unit", ["C", "C", "F", "F"]) == []
+  expect suspects("Time,Temp,Unit", ["B", "B", "C", "C"]) == ["Unit"]
+  expect found(dated("Time,Temp,Unit", ["09:00,4,fridge"])) == [": 4.0"]
+}
+
+// Units.
+
+test "a unit stays with its number when spaces separate the cells" {
+  expect found("2026-11-02 10:00 41 °F 4 °C") == [": 5.0", ": 4.0"]
+}
+
 test "a column of units gives the scale of its line" {
   lines: List<Text> = ["09:00,F,39.2", "09:05,F,41.0", "09:10,C,4.5"]
   expect found(dated("Date/Time,Unit,Value", lines)) == ["Value: 4.0 5.0 4.5"]
+}
+
+test "each of several columns of units goes with its own temperatures" {
+  text = each(
+    dated("Time,A,Unit,B,Unit", ["09:00,41,F,4,C"]),
+    dated("Time,Unit,A,Unit,B", ["09:00,F,41,C,4"]),
+    dated("Time,Humidity,Unit,A,Unit,B,Unit", ["09:00,60,%RH,41,F,4,C"]),
+  )
+  expect found(text) == ["A: 5.0", "B: 4.0"]
 }
 
 table Unit  | text: Str | scale: Scale? {
@@ -313,20 +210,7 @@ test "a reading's scale comes from its cell, its line's unit, its heading or the
   expect parse(text, picked, none) == Paste { series: wanted }
 }
 
-test "each of several columns of units goes with its own temperatures" {
-  text = each(
-    dated("Time,A,Unit,B,Unit", ["09:00,41,F,4,C"]),
-    dated("Time,Unit,A,Unit,B", ["09:00,F,41,C,4"]),
-    dated("Time,Humidity,Unit,A,Unit,B,Unit", ["09:00,60,%RH,41,F,4,C"]),
-  )
-  expect found(text) == ["A: 5.0", "B: 4.0"]
-}
-
-test "a column of units isn't suspected of naming thermometers, unless it has other words" {
-  expect suspects("Time,Temp,Unit", ["C", "C", "F", "F"]) == []
-  expect suspects("Time,Temp,Unit", ["B", "B", "C", "C"]) == ["Unit"]
-  expect found(dated("Time,Temp,Unit", ["09:00,4,fridge"])) == [": 4.0"]
-}
+// Readings that were below the scale.
 
 test "a \"LO\" is found beside its unit, and a \"<\" apart from its number" {
   (low, separator) = (each("LO °C", "Low°F", "< 0"), each(",", " "))
@@ -334,192 +218,19 @@ test "a \"LO\" is found beside its unit, and a \"<\" apart from its number" {
   expect low_lines(text) == [[3]]
 }
 
-table Mark  | text: Str {
-  comma     | ","
-  semicolon | ";"
-  tab       | "\t"
-  space     | " "
+test "a \"LO\" with no name beside it counts against each thermometer that it could be" {
+  lines: List<Text> = ["09:00,red,4", "09:00,blue,5", "09:05,,LO"]
+  expect low_lines(dated("Time,Sensor,Temp", lines)) == [[4], [4]]
 }
 
-// The last three can't be read.
-table Stamp  | before: Str   | after: Str {
-  iso        | "2026-11-02 " | ""
-  in_words   | "Nov 2 2026 " | ""
-  in_two     | "2026-11-02|" | ":00"
-  zoned      | "2026-11-02 " | " CET+1"
-  clock_only | ""            | ""
-  misspelled | "Nvo 2 2026 " | ""
-}
-
-type Damage = intact | no_time | invalid_date | stop_for_separator
-
-data Logger {
-  mark: Mark,
-  stamp: Stamp,
-  is_headed: Bool,
-  is_named: Bool,
-  has_decimals: Bool,
-  lines: List<Damage> where it.size <= 5,
-}
-
-type Loggers = List<Logger> where it.size <= 4
-
-test "whatever exports are stacked, each reading is offered or its line is reported" (
-  loggers: Loggers,
-) {
-  // Each reading is its line's number in degrees, or half a degree more.
-  var lines = List<Text>(), written = List<Int>()
-  for logger in loggers {
-    (title, name) = if logger.is_named { ("Sensor|", "Red|") } else { ("", "") }
-    if logger.is_headed {
-      lines.push("{title}Time|Temp".replace("|", logger.mark.text))
-    }
-
-    for damage in [Damage.intact].list() + logger.lines {
-      number = lines.size + 1
-      time = "{logger.stamp.before}10:{number.zero_pad(2)}{logger.stamp.after}"
-      start = match damage {
-        :intact => "{time}|"
-        :no_time => "|"
-        :invalid_date => "Invalid date|"
-        :stop_for_separator => "{time}."
-      }
-
-      fraction = if logger.has_decimals { ".5" } else { "" }
-      lines.push("{name}{start}{number}{fraction}".replace("|", logger.mark.text))
-      written.push(number)
-    }
-  }
-
-  pasted = parse(lines.join("\n"), :celsius, none)
-  offered = pasted.series.flat_map(it => it.readings.map(reading => reading.temperature / degree))
-  lost =
-    written.filter(it => not offered.has(it) and not pasted.problems.any(bad => bad.line == it))
-  if not pasted.series.is_empty() { expect lost.map(it => lines[it - 1]) == [] }
-}
-
-test "a reading that has run into its time is reported, and doesn't shift its neighbor" {
-  cell = each("10:05.2.5", "10:05.2", "10:05-2.5", "10:05:00.2.5", "10:05:00.2", "10:05-2")
-  text = dated("Time,A", ["10:00,4", cell, "10:10,4"])
-  expect parse(text, :celsius, none).problems.map(it => it.line) == [3]
-  expect found(dated("Time,A,B", ["10:00,4,5", "10:05.2.5,6"])) == ["A: 4.0", "B: 5.0"]
-}
-
-test "a \"LO\" that has lost its time isn't taken for the headings" {
-  text = "Time,Middle\nInvalid date,LO\n2026-11-02 10:00,4"
-  expect found(text) == ["Middle: 4.0"] and low_lines(text) == [[2]]
-}
-
-test "a preamble's dates, times and figures aren't reported as readings" {
-  preamble = each(
-    "Probe 1 started,2026-11-01 09:00",
-    "Started 1 Nov 2026 09:00",
-    "Interval,00:05:00",
-    "Date,2026-11-01\nFirmware,1.2",
-    "Alarm limits,2,8",
-    "Trial of 2026-11-02 at dial 3",
-    "Time zone,UTC\nOffset,0.5",
+test "a name, a heading, an alarm or another word isn't taken for a \"LO\"" {
+  text = each(
+    dated("Time,Shelf,Temp", ["09:00,low,4", "09:05,low,5"]),
+    dated("Time,Low", ["09:00,4"]) + "\n" + dated("Time,Low", ["09:05,5"]),
+    dated("Time,Temp,Alarm", ["09:00,4,", "09:05,2,LOW"]),
+    dated("Time,Temp,Status", ["09:00,4,OK", "09:05,2,LOW", "09:10,2,LOW"]),
+    dated("Time,Temp,Battery,Humidity", ["09:00,4,LOW,<10", "09:05,5,LOW,<10"]),
+    dated("Time,Temp", ["09:00,4", "09:05,HI", "09:10,>50", "09:15,LOST"]),
   )
-  rows = "1,red,2026-11-02 10:00,4\n2,red,2026-11-02 10:05,4"
-  pasted = parse("{preamble}\nNo.,Sensor,Time,Temp\n{rows}", :celsius, none)
-  expect pasted.series.size == 1 and pasted.problems == []
-}
-
-table TimeTitle | text: Str {
-  time          | "Time"
-  timestamp     | "Timestamp"
-  date_and_time | "Date|Time"
-  date          | "Date"
-  german        | "Zeit"
-  recorded      | "Recorded at"
-}
-
-table Owner | name: Str {
-  top       | "Top"
-  blue      | "Blue"
-  one       | "1"
-  two       | "2"
-  low       | "Low"
-}
-
-// `scale` is on a line of units, if it has one.
-data Page { title: TimeTitle, owner: Owner, scale: Scale?, has_preamble: Bool }
-
-test "while the times carry on, a thermometer ends just where the headings change" (
-  pages: List<Page>,
-  mark: Mark,
-) {
-  var text = "", wanted = List<Series>(), last: Page? = none
-  for i, drawn in pages {
-    // Between spaces, nothing shows which column a unit is in.
-    page = Page {
-      ..drawn,
-      scale: if mark == :space { none } else { drawn.scale },
-      has_preamble: false,
-    }
-
-    if drawn.has_preamble { text.add("Model|T2\n") }
-    text.add("{page.title.text}|{page.owner.name}\n")
-    if page.scale is some(scale) {
-      text.add("{"|".repeat(page.title.text.count("|"))}|{scale.symbol}\n")
-    }
-
-    text.add("{wall_clock.field_text(60 * i)}|41\n{wall_clock.field_text(60 * i + 30)}:30|41\n")
-
-    if page != last { wanted.push(Series { name: page.owner.name }) }
-    temperature = (page.scale else :celsius).whole(41)
-    wanted[wanted.size - 1].readings.extend([0, 30].map(it => Reading {
-      at: 60 * i + it,
-      temperature,
-    }))
-
-    last = page
-  }
-
-  expect parse(text.replace("|", mark.text), :celsius, none).series == wanted
-}
-
-test "headings in another language begin an export if they name a shelf, or only the name is new" {
-  (first, next) =
-    each(("Time,1", "Amser,Bottom"), ("Amser,1", "Amser,Bottom"), ("Amser,1", "Amser,2"))
-  text = "{dated(first, ["09:00,4"])}\n{dated(next, ["09:05,5"])}"
-  expect found(text) == ["1: 4.0", "{next.cut(',').1 else ""}: 5.0"]
-}
-
-test "a remark or a lost time neither begins an export nor replaces its headings" {
-  stray = each(
-    "Event,Door",
-    "note,door opened",
-    "Invalid date,4",
-    "Error,4",
-    ",4",
-    "Date,2026-11-02",
-    "9:01 PM,4",
-  )
-  pasted = parse("Time,A\n{stray}\n2026-11-02 09:00,4\n{stray}\n2026-11-02 09:05,5", :celsius, none)
-  expect pasted.series.map(it => (it.name, it.readings.size)) == [("A", 2)]
-  expect pasted.problems.map(it => it.line) == [2, 4]
-}
-
-test "a line of units adds to the headings above it" {
-  text = dated("Time,Sensor,Temp,Dew point\n,,°F,°F", ["09:00,1,41,30", "09:01,2,32,30"])
-  expect found(text) == ["1: 5.0", "2: 0.0"]
-  expect found("Time A B\nhh:mm (°F) (°C)\n2026-11-02 09:00 41 4") == ["A: 5.0", "B: 4.0"]
-}
-
-test "a time in the preamble doesn't lose the headings" {
-  text = "Logger,RC-5\nStart time,2026-11-02 09:00\nNo.,Time,A (°F)\n1,2026-11-02 09:00,41"
-  expect found(text) == ["A: 5.0"]
-}
-
-test "an export in which no temperature can be read is reported, though the next is read" {
-  text = "2026-11-02 10:01 CET;1\nTime A\n2026-11-02 10:02 4"
-  expect found(text) == ["A: 4.0"]
-  expect parse(text, :celsius, none).problems.map(it => it.line) == [1]
-}
-
-test "headings begin an export if their word for the time comes last, as a remark's doesn't" {
-  (first, row) = (dated("Time,A", ["09:00,4"]), "2026-11-02 09:05,5")
-  expect found("{first}\nLogger time,B\n{row}") == ["A: 4.0", "B: 5.0"]
-  expect found("{first}\n{each("Time changed, by an hour", "No time,4")}\n{row}") == ["A: 4.0 5.0"]
+  expect low_lines(text) == [[]]
 }

@@ -1,6 +1,7 @@
 import test_tabs { BrowserTab, css, open_tab, role }
-import ./helpers { at, dated, thermometer, trial_of, wave }
+import ./helpers { at, thermometer, trial_of, wave }
 import ./page_helpers { headline, open_with, paste_in }
+import ./paste_helpers { dated }
 import ./trial
 
 with test_tabs
