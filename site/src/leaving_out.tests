@@ -2,8 +2,8 @@
 import csv
 import test_tabs { BrowserTab, css }
 import ./helpers {
-  at, iced, leaving_out, steady_log, steady_plus, thermometer, trial_of, warm_wednesday, wednesday,
-  with_warm_spell,
+  at, dialed, iced, leaving_out, steady_log, steady_plus, thermometer, trial_of, warm_wednesday,
+  wednesday, with_dip, with_warm_spell,
 }
 import ./page_helpers {
   can_leave_out, check_beside, downloaded, headline, leave_out, open_with, paste_more, table_rows,
@@ -233,4 +233,44 @@ test "its number is of every thermometer, wherever it was, even before there's a
   fridge.limits = none
   tab = open_with(fridge)
   expect counts(tab) == ["98 readings are left out."] and last_column(tab) == ["49"]
+}
+
+// The dial starts at "4C", and is turned to "4" on Tuesday. Noon on Monday is left out.
+fn respelled_after_stretch(thermometers: [trial.Thermometer]) -> Trial {
+  leaving_out(dialed(trial_of(thermometers), "4C", [(24, "4")]), 12 * 60, 12 * 60)
+}
+
+test "cold as logged and cold in a stretch are both given, here and at a look-alike setting" {
+  log = with_dip(with_dip(steady_log(), 10 * 60, 29), 12 * 60, 20)
+  tab = open_with(iced(respelled_after_stretch([thermometer("Red", :middle, log)]), "Red", -3))
+  expect headline(tab) == none_passed
+  rows = table_rows(tab)
+  expect rows[0]
+    == "Middle shelf 4 4.5 °C 6.1 °C 0.9 °C 105 – Ruled out "
+      + "Too cold at dial 4c (2.9 °C as logged, 2.0 °C as logged while left out)"
+  expect rows[1].starts_with("Middle shelf 4c 3.2 °C 6.1 °C ")
+  expect csv.rows(downloaded(tab), ',')[2][1..3]
+    == ["4c", "Ruled out. Fell to 2.9 °C as logged. Fell to 2.0 °C as logged while left out"]
+}
+
+test "beside a recommendation, each way of being too cold has its own sentence" {
+  fridge = respelled_after_stretch([
+    thermometer("Red", :middle, steady_log()),
+    thermometer("Blue", :bottom, with_dip(steady_log(), 10 * 60, 20)),
+    thermometer("Green", :lower, with_dip(steady_log(), 10 * 60, 29)),
+    thermometer("Pink", :drawer, with_dip(steady_log(), 12 * 60, 25)),
+  ])
+  tab = open_with(iced(fridge, "Green", -3))
+  expect headline(tab) == "Middle shelf at dial 4"
+  expect tab.texts(css(".aside")) == [
+    "Not checked in ice water, directly or through another thermometer: Red.",
+    "Ruled out as too cold: the bottom shelf at dial 4c.",
+    "Ruled out as too cold as logged, which no correction can clear: "
+      + "the lower shelf at dial 4c (2.9 °C).",
+    "Ruled out as too cold during a stretch, which leaving it out can't clear: "
+      + "the salad drawer at dial 4c (2.5 °C).",
+    "Too cold at a setting that looks the same: the bottom shelf at dial 4, "
+      + "the lower shelf at dial 4, the salad drawer at dial 4.",
+    "4 readings are left out.",
+  ]
 }

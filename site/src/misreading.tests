@@ -69,6 +69,18 @@ test "a paste whose headings don't match its columns is refused, until they do" 
   expect tab.count(css("dialog [role=alert]")) == 0
 }
 
+test "between single spaces, a unit goes with its heading only if it has a degree sign" {
+  tab = open_tab("/")
+  paste_in(tab, "Date Time Temp C\n2026-11-02 09:00 4.5")
+  expect preview(tab) == []
+  expect tab.has_text(css(".refusal"), "The headings on line 1 don't match the columns")
+
+  tab.type("Readings", "Date Time Temp °C\n2026-11-02 09:00 4.5")
+  expect preview(tab) == [
+    "Thermometer 1: 1 reading from Mon 2 Nov, 09:00 to Mon 2 Nov, 09:00, between 4.5 and 4.5 °C",
+  ]
+}
+
 test "an export above one with another separator is reported, line by line" {
   set_time_limit(120s)
   log = with_dip(steady_log(), 12 * 60, 20)
@@ -144,6 +156,25 @@ test "a thermometer with its own times has its cold filed under its own setting"
   rows = table_rows(tab)
   expect rows[0] == "Bottom shelf 3 4.2 °C 5.8 °C 1.2 °C 33 – In range"
   expect rows.any(row => row.starts_with("Bottom shelf 4 2.0 °C") and row.contains("Too cold"))
+}
+
+test "side by side, each export has its own scale, and both follow the order of dates" {
+  tab = open_tab("/")
+  paste_in(
+    tab,
+    "Time,Top (°F),Time,Bottom (°C)\n"
+      + "02/11/2026 09:00,41,03/11/2026 10:00,4.5\n02/11/2026 09:05,39.2,03/11/2026 10:05,3.5",
+  )
+  expect preview(tab) == [
+    "Top: 2 readings from Mon 2 Nov, 09:00 to Mon 2 Nov, 09:05, between 4.0 and 5.0 °C",
+    "Bottom: 2 readings from Tue 3 Nov, 10:00 to Tue 3 Nov, 10:05, between 3.5 and 4.5 °C",
+  ]
+
+  tab.type("Order of dates", "Month first (10/31)")
+  expect preview(tab) == [
+    "Top: 2 readings from Wed 11 Feb, 09:00 to Wed 11 Feb, 09:05, between 4.0 and 5.0 °C",
+    "Bottom: 2 readings from Wed 11 Mar, 10:00 to Wed 11 Mar, 10:05, between 3.5 and 4.5 °C",
+  ]
 }
 
 test "a paste that doesn't show which times are whose is refused" {

@@ -1,6 +1,6 @@
 import test_tabs { BrowserTab, css, open_tab, role }
 import ./helpers { at, thermometer, trial_of, wave }
-import ./page_helpers { headline, open_with, paste_in }
+import ./page_helpers { headline, open_with, paste_in, preview }
 import ./paste_helpers { dated }
 import ./trial
 
@@ -89,6 +89,25 @@ test "whatever is left out can be read in the dialog, however much there is" {
   for i, line in shown {
     expect line.starts_with("Line {2 * i + 3}: ") and line.contains("LO{i}”")
   }
+}
+
+test "a thermometer that only says \"LO\" is listed, and its lines can be shown and hidden again" {
+  tab = open_tab("/")
+  paste_in(
+    tab,
+    dated("Time,Red,Blue", List.filled_by(7, i => Text("09:{(5 * i).zero_pad(2)},4.5,LO"))),
+  )
+  expect preview(tab) == [
+    "Red: 7 readings from Mon 2 Nov, 09:00 to Mon 2 Nov, 09:30, between 4.5 and 4.5 °C",
+    "Blue: No readings, since it stayed below its scale",
+  ]
+
+  reported = List.filled_by(7, i => Text("Line {i + 2}: “LO” isn't a temperature"))
+  expect tab.texts(css(".unread li")) == reported[..5]
+  tab.click("Show 2 more")
+  expect tab.texts(css(".unread li")) == reported
+  tab.click("Show fewer")
+  expect tab.texts(css(".unread li")) == reported[..5]
 }
 
 test "readings that seem to be from several thermometers come with a warning" {

@@ -1,6 +1,9 @@
 import test_tabs { css }
-import ./helpers { iced, leaving_out, thermometer, three_shelves, trial_of, wednesday }
-import ./page_helpers { open_with }
+import ./helpers {
+  iced, leaving_out, steady_log, steady_plus, thermometer, three_shelves, trial_of, wednesday,
+  with_dip,
+}
+import ./page_helpers { headline, open_with }
 
 with test_tabs
 
@@ -47,6 +50,15 @@ test "the degrees are labeled at their own heights, on the chosen scale" {
   expect tab.texts(css(".lane .degrees")) == ["38°", "40°", "42°", "44°"]
 }
 
+test "the degrees make no room for a thermometer that's in the room, or still cooling from it" {
+  tab = open_with(trial_of([
+    thermometer("Red", :middle, List.filled(6, 200) + steady_log()[6..]),
+    thermometer("Room", :outside, List.filled(2016, 200)),
+  ]))
+  expect headline(tab) == "Middle shelf at dial 3"
+  expect tab.texts(css(".lane:first-child .degrees")) == ["3°", "4°", "5°", "6°", "7°"]
+}
+
 // Once corrected, these are the readings of the test above that draws the line.
 test "the line is of corrected readings, and those that are cold either way are marked" {
   (read, dots) = each((10, "M250.0 93.8h0"), (-10, "M250.0 93.8h0M500.0 87.5h0"))
@@ -66,6 +78,16 @@ test "the readout gives a corrected reading as it was logged too" {
     "4.2 °C Mon 2 Nov, 20:30 · 1 h cycle",
     "2.2 °C (logged 2.9 °C) Mon 2 Nov, 20:30 · 1 h cycle",
   ]
+}
+
+test "the readout gives nothing for a thermometer that had stopped by then" {
+  tab = open_with(trial_of([
+    thermometer("Red", :middle, with_dip(steady_log(), 3 * 1440 + 12 * 60, 20)),
+    thermometer("Blue", :top, steady_plus(7)[..288]),
+  ]))
+  tab.click("2.0 °C, coldest on the middle shelf at dial 3")
+  readouts = tab.texts(css(".readout"))
+  expect readouts[0].starts_with("2.0 °C Thu 5 Nov, 12:00") and readouts[1] == "No reading here"
 }
 
 // The axis runs from 2.0 to 10.0, and the stretch ends at 00:15:59.
