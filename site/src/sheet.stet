@@ -1,9 +1,9 @@
 // Splits pasted text into rows, each with a time and its other cells.
 import csv
 import ./alignment
+import ./heading_lines
 import ./headings
 import ./layout { Layout, Line, is_temperature, join_degrees }
-import ./preamble
 import ./sides { Side }
 import ./wall_clock { DateOrder, Time }
 
@@ -131,7 +131,7 @@ fn draft_under(above: [Line], first: Line, time: Layout, format: Format) -> Draf
     first.cells.size
   }
 
-  top = preamble.top_of(above, time, width)
+  top = heading_lines.above_rows(above, time, width)
   Draft { header: top.header, undated: top.unread }
 }
 
@@ -139,7 +139,7 @@ fn draft_under(above: [Line], first: Line, time: Layout, format: Format) -> Draf
 // repeated on each page of one export, but then they're the same, and the times carry on.
 fn Draft.start_of_next(self, between: [Line], next: Stamp) -> Int? {
   if between.is_empty() { return none }
-  found = preamble.headings_among(between, @header, next.cells)
+  found = heading_lines.between_rows(between, @header, next.cells)
   if found is some((start, header)) and header.cells != @header.cells { return start }
   first = (try @stamps.first_where(stamp => stamp.cells == next.cells)).at
   last = (try @stamps.last_where(stamp => stamp.cells == next.cells)).at
@@ -171,7 +171,7 @@ fn Draft.export_of(self, side: Side, all: [Side], titles: [Text], format: Format
   var export = Export { names: side.others(titles) }
   for line in @undated {
     // Headings that are repeated on each page hold no readings, even if one of them is "Low".
-    is_headings = preamble.heads_export(line, @header, all[0].time)
+    is_headings = heading_lines.heads_next_rows(line, @header, all[0].time)
     cells = if is_headings { [] } else { side.others(line.cells) }
 
     // Each is reported once, but a "LO" has to count against its own side.
