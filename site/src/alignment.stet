@@ -1,45 +1,49 @@
 // Matches an export's headings to its columns. A time may take more cells than it has headings, or
 // fewer, and a wrong guess would give one shelf's readings the name of the next.
+//
+// Each way of doing it returns a heading for each cell of a row, or none if they can't be matched
+// for certain. The list is empty if the line is only a title.
 import ./headings { heads_clock, heads_remarks, heads_temperatures, heads_times, is_scale }
 import ./layout { Layout, Line, has_temperatures, most_cells }
 
-// Returns a heading for each cell of a row, or none if they can't be matched for certain. The list
-// is empty if `header` is only a title.
+// Puts all of a time's `own` headings over each of its cells, which lines up the later ones.
+fn spread(edit titles: List<Text>, time: Layout, own: [Text]) {
+  titles.replace_range(time.start, time.start + own.size, List.filled(time.count, own.join(" ")))
+}
+
+// A heading of this kind is over temperatures, which shows that the headings have slipped.
+fn is_misplaced(titles: [Text], rows: [Line], times: [Layout], is_kind: fn(Str) -> Bool) -> Bool {
+  for column, title in titles {
+    is_time = times.any(time => time.has(column))
+    if not is_time and is_kind(title) and has_temperatures(rows, column) { return true }
+  }
+
+  false
+}
+
+// A heading with no column may be for notes that she never made.
+fn are_spares_remarks(titles: [Text], width: Int) -> Bool {
+  titles[min(width, titles.size)..].all(title => heads_remarks(title))
+}
+
+// Between separators.
+
+// The headings are lined up, and then checked. Known words over the times are enough, unless
+// another has ended up over temperatures. Without them, the rest of the line has to bear it out.
 pub fn between_separators(header: Line, rows: [Line], times: [Layout]) -> List<Text>? {
   if is_title(header, rows[0], times[0]) { return [] }
-
-  var titles = header.cells, is_familiar = true
   width = most_cells(rows)
-  for time in times {
-    // A line with a time beyond the headings is reported, as any that's too long is.
-    if titles.size <= time.start {
-      if time == times[0] { return none }
-      break
-    }
+  (titles, is_familiar) = try lined_up(header, rows, times, width)
 
-    count = titles_over(time, titles, rows, has_spare: titles.size > width)
-    own = titles[time.start..].first_items(count).list()
-    if count != time.count or not heads_times(own.last_where(it => not it.is_empty()) else "") {
-      is_familiar = false
-      if not could_head(own, header, rows[0]) { return none }
-    }
+  // "Date" alone may be just the first of a time's headings.
+  is_clock_headed =
+    times.all(time => titles.get(time.start) is not some(title) or heads_clock(title))
+  may_have_slipped = titles.size > width or not is_clock_headed
+  if may_have_slipped and is_misplaced(titles, rows, times, heads_times) { return none }
 
-    titles.replace_range(time.start, time.start + own.size, List.filled(time.count, own.join(" ")))
-  }
-
-  has_clock = times.all(time => titles.get(time.start) is not some(title) or heads_clock(title))
-  if (titles.size > width or not has_clock) and is_misplaced(titles, rows, times, heads_times) {
-    return none
-  }
-
-  if is_familiar and has_clock { return titles }
-  if is_familiar and not headings.mentions_time(titles.get(times[0].end()) else "") {
-    return titles
-  }
-
-  if not has_only_unused_spares(titles, rows, times[0]) { return none }
-  is_short = 2 * rows.count(row => row.cells.size > titles.size) > rows.size
-  if is_short or is_misplaced(titles, rows, times, heads_remarks) { none } else { titles }
+  is_certain = is_familiar
+    and (is_clock_headed or not headings.mentions_time(titles.get(times[0].end()) else ""))
+  if is_certain or has_one_for_each_column(titles, rows, times) { titles } else { none }
 }
 
 // It ends before the readings begin, and names none of them, as "My fridge, week 1" doesn't.
@@ -51,6 +55,27 @@ fn is_title(header: Line, row: Line, time: Layout) -> Bool {
     } else {
       is_phrase
     }
+}
+
+// Also says whether each time is familiar, with a heading for each cell and a known word last.
+fn lined_up(header: Line, rows: [Line], times: [Layout], width: Int) -> (List<Text>, Bool)? {
+  if header.cells.size <= times[0].start { return none }
+  var titles = header.cells, is_familiar = true
+  for time in times {
+    // A line with a time beyond the headings is reported, as any that's too long is.
+    if titles.size <= time.start { break }
+
+    count = titles_over(time, titles, rows, has_spare: titles.size > width)
+    own = titles[time.start..].first_items(count).list()
+    if count != time.count or not heads_times(own.last_where(it => not it.is_empty()) else "") {
+      is_familiar = false
+      if not could_head(own, header, rows[0]) { return none }
+    }
+
+    spread(edit titles, time, own)
+  }
+
+  (titles, is_familiar)
 }
 
 // How many of the headings are a time's. "Time" may be over a date and a time that a comma parts,
@@ -77,49 +102,58 @@ fn could_head(own: [Text], header: Line, row: Line) -> Bool {
     and not (is_one_cell and own.size > 1 and not heads_times(own[own.size - 1]))
 }
 
-// A heading of this kind is over temperatures, which shows that the headings have slipped.
-fn is_misplaced(titles: [Text], rows: [Line], times: [Layout], is_kind: fn(Str) -> Bool) -> Bool {
-  for column, title in titles {
-    is_time = times.any(time => time.has(column))
-    if not is_time and is_kind(title) and has_temperatures(rows, column) { return true }
-  }
-
-  false
-}
-
-// A heading with no column may be for notes that she never made. But it may also be left over
-// because the time has one more, unless the heading after the time's is plainly a thermometer's.
-fn has_only_unused_spares(titles: [Text], rows: [Line], time: Layout) -> Bool {
+// A spare heading may be left over because the time has one more, unless it's for notes, or the
+// heading after the time's is plainly a thermometer's.
+fn has_one_for_each_column(titles: [Text], rows: [Line], times: [Layout]) -> Bool {
   width = rows.map(row => row.width).max() else 0
-  titles[min(width, titles.size)..].all(title => heads_remarks(title))
-    or heads_temperatures(titles.get(time.end()) else "")
+  (are_spares_remarks(titles, width) or heads_temperatures(titles.get(times[0].end()) else ""))
+    and 2 * rows.count(row => row.cells.size > titles.size) <= rows.size
+    and not is_misplaced(titles, rows, times, heads_remarks)
 }
 
-// The same, for cells that only spaces separate. There a heading is one word with its unit, unless
-// wider gaps set the headings apart.
+// Between spaces.
+
+// Nothing shows where a heading ends, so the line is cut in up to three ways, and the first that
+// fits is taken: into words with their units, at the wider gaps, and with "temp" joined to its
+// name.
 pub fn between_spaces(header: Line, rows: [Line], times: [Layout]) -> List<Text>? {
-  if fitted(with_units(header.text), rows, times) is some(titles) { return titles }
-  gapped = header.text.replace("\t", "  ").split_text("  ").map(title => Text(title.trim()))
-  apart = gapped.filter(title => not title.is_empty())
+  if fitted(cut_into_words(header.text), rows, times) is some(titles) { return titles }
+  apart = cut_at_gaps(header.text)
   if fitted(apart, rows, times) is some(titles) { return titles }
   if heads_times(header.cell(times[0].start)) {
-    return fitted(with_units(header.text, joins_temp: true), rows, times)
+    return fitted(cut_into_words(header.text, joins_temp: true), rows, times)
   }
 
-  // With no word for the time, it may be a title, such as "Top shelf" or "My week of readings".
+  as_title(header, apart, rows, times)
+}
+
+// One may be for the date, and one for the time of day.
+const most_unknown_time_words = 2
+
+// A line that doesn't fit, and has no known word for the time, may be a title such as "Top shelf"
+// or "My week of readings". It's refused if it may be headings for several thermometers instead.
+fn as_title(header: Line, apart: [Text], rows: [Line], times: [Layout]) -> List<Text>? {
   values = most_cells(rows) - times.sum(time => time.count)
-  extra = header.cells.size - values
-  if extra is 1 | 2 {
+  spare_words = header.cells.size - values
+
+  // The spare words may all be the time's. A lone thermometer can't be given another's name, so it
+  // takes the whole line as its own.
+  if 1 <= spare_words <= most_unknown_time_words {
     return if values == 1 { List.filled(most_cells(rows), header.cells.join(" ")) } else { none }
   }
 
   may_name_them = apart.size > values or header.cells.any(word => heads_temperatures(word))
-  if values > 1 and extra > 0 and may_name_them { none } else { [] }
+  if values > 1 and spare_words > 0 and may_name_them { none } else { [] }
+}
+
+fn cut_at_gaps(text: Str) -> List<Text> {
+  pieces = text.replace("\t", "  ").split_text("  ").map(title => Text(title.trim()))
+  pieces.filter(title => not title.is_empty())
 }
 
 // Joins "Top" and "(°C)", but not "Time" and "(°C)", which may head a column by itself. "Top temp"
 // may be one heading or two.
-fn with_units(text: Str, joins_temp: Bool = false) -> List<Text> {
+fn cut_into_words(text: Str, joins_temp: Bool = false) -> List<Text> {
   var titles = List<Text>()
   for word in text.words() {
     is_temp = joins_temp and word.lower_ascii() is "temp" | "temperature"
@@ -143,36 +177,45 @@ fn belongs_to(title: Str, word: Str) -> Bool {
   word.starts_with("(") or word.starts_with("[") or word.starts_with("%")
 }
 
+// Lines the headings up, if that leaves one over each column of temperatures and none misplaced.
 fn fitted(take titles: List<Text>, rows: [Line], times: [Layout]) -> List<Text>? {
   for time in times {
     if titles.size <= time.start { return none }
     own = titles[time.start..][..words_over(titles, time)].list()
     if own.any(title => heads_temperatures(title)) { return none }
-    titles.replace_range(time.start, time.start + own.size, List.filled(time.count, own.join(" ")))
+    spread(edit titles, time, own)
   }
 
-  // A remark on a few lines makes no column.
+  width = column_count(rows)
+  for column in min(titles.size, width)..width {
+    if has_temperatures(rows, column) { return none }
+  }
+
+  is_familiar = heads_times(titles[times[0].start])
+  fits = are_spares_remarks(titles, width)
+    and not is_misplaced(titles, rows, times, heads_times)
+    and (is_familiar or not is_misplaced(titles, rows, times, heads_remarks))
+  if fits { titles } else { none }
+}
+
+// A remark on a few lines makes no column.
+fn column_count(rows: [Line]) -> Int {
   var width = most_cells(rows)
   while not has_temperatures(rows, width - 1)
       and 2 * rows.count(row => row.cells.size >= width) <= rows.size {
     width -= 1
   }
 
-  for column in min(titles.size, width)..width {
-    if has_temperatures(rows, column) { return none }
-  }
-
-  is_familiar = heads_times(titles[times[0].start])
-  fits = titles[min(width, titles.size)..].all(title => heads_remarks(title))
-    and not is_misplaced(titles, rows, times, heads_times)
-    and (is_familiar or not is_misplaced(titles, rows, times, heads_remarks))
-  if fits { titles } else { none }
+  width
 }
+
+// As in "Date and local time".
+const most_time_words = 4
 
 // How many words head the time, as the first three of "Date and time Reading" do.
 fn words_over(titles: [Text], time: Layout) -> Int {
   words = titles[time.start..]
-  for count in reverse 2..=min(words.size, 4) {
+  for count in reverse 2..=min(words.size, most_time_words) {
     last = words[count - 1]
     if heads_times(words[..count].join(" ")) and (heads_times(last) or last == "at") {
       return count

@@ -96,6 +96,9 @@ pub fn with_further(first: Layout, lines: [Line]) -> List<Layout> {
   times.sorted_by(time => time.start)
 }
 
+// That's enough to outvote a few damaged lines, without trying every line of a long paste.
+const most_voters = 30
+
 // The last lines vote, since a logger's export may begin with a preamble that has times in it.
 fn elected(lines: [Line], can_vote: fn(Line) -> Bool, vote_of: fn(Line) -> Layout?) -> Layout? {
   var votes = List<Layout>(), voters = 0
@@ -103,7 +106,7 @@ fn elected(lines: [Line], can_vote: fn(Line) -> Bool, vote_of: fn(Line) -> Layou
     if not can_vote(line) { continue }
     if vote_of(line) is some(vote) { votes.push(vote) }
     voters += 1
-    if voters == 30 { break }
+    if voters == most_voters { break }
   }
 
   votes.max_by(layout => votes.count(vote => vote == layout))
@@ -120,11 +123,14 @@ fn layout_around(column: Int, cells: [Text], taken: [Layout]) -> Layout? {
   })
 }
 
+// Between spaces, "Mon 2 Nov 2026 2:05 p. m." is as long as a time gets.
+const most_time_cells = 7
+
 // The most cells are tried first, so that a "PM" in a cell of its own isn't left behind. An empty
 // cell beside a time is some other column's.
 fn first_layout(cells: [Text], is_allowed: fn(Layout) -> Bool) -> Layout? {
   for start in 0..cells.size {
-    for count in reverse 1..=min(7, cells.size - start) {
+    for count in reverse 1..=min(most_time_cells, cells.size - start) {
       layout = Layout { start, count }
       if cells[start].is_empty() or cells[start + count - 1].is_empty() { continue }
       if is_allowed(layout) and layout.is_in(cells) { return layout }
