@@ -1,10 +1,10 @@
 // Splits pasted text into rows, each with a time and its other cells.
 import csv
+import ./adjacent_exports { Share }
 import ./alignment
 import ./heading_lines
 import ./headings
 import ./layout { Layout, Line, is_temperature, join_degrees }
-import ./sides { Side }
 import ./wall_clock { DateOrder, Time }
 
 pub data Row { line: Int, at: Time, cells: List<Text> }
@@ -159,39 +159,39 @@ fn Draft.finish(take self, format: Format) -> List<Export> fails Refusal {
   times.retain(time => time == usual or not time.is_among_temperatures(@dated))
   titles = @titles(times, is_spaced)
   if not titles.is_empty() { times.retain(time => time.start < titles.size) }
-  found = sides.split(titles, @dated, times, format.order) else {
+  found = adjacent_exports.split(titles, @dated, times, format.order) else {
     line = @dated.first_where(it => it.cells.count(layout.has_clock) > 1) else @dated[0]
     fail Refusal.unclear_times(line.number)
   }
 
-  found.map(side => @export_of(side, found, titles, format))
+  found.map(share => @export_of(share, found, titles, format))
 }
 
-fn Draft.export_of(self, side: Side, all: [Side], titles: [Text], format: Format) -> Export {
-  var export = Export { names: side.others(titles) }
+fn Draft.export_of(self, share: Share, all: [Share], titles: [Text], format: Format) -> Export {
+  var export = Export { names: share.others(titles) }
   for line in @undated {
     // Headings that are repeated on each page hold no readings, even if one of them is "Low".
     is_headings = heading_lines.heads_next_rows(line, @header, all[0].time)
-    cells = if is_headings { [] } else { side.others(line.cells) }
+    cells = if is_headings { [] } else { share.others(line.cells) }
 
-    // Each is reported once, but a "LO" has to count against its own side.
-    if side == all[0] or cells.any(layout.is_below_scale) {
+    // Each is reported once, but a "LO" has to count against its own export.
+    if share == all[0] or cells.any(layout.is_below_scale) {
       export.report(line, why_undated(line), cells)
     }
   }
 
   (most_cells, is_spaced) = (layout.most_cells(@dated), format.separator is none)
   for i, line in @dated {
-    (cells, known) = (side.others(line.cells), @stamps[i])
-    time = if known.cells == side.time {
+    (cells, known) = (share.others(line.cells), @stamps[i])
+    time = if known.cells == share.time {
       known.at
     } else {
-      side.time.time_of(line.cells, format.order)
+      share.time.time_of(line.cells, format.order)
     }
 
     at = time else {
       // An export that's shorter than the one beside it has nothing to report.
-      if all.size == 1 or side.has_values(line) {
+      if all.size == 1 or share.has_values(line) {
         export.report(line, "a reading with no time of its own", cells)
       }
 
@@ -199,7 +199,7 @@ fn Draft.export_of(self, side: Side, all: [Side], titles: [Text], format: Format
     }
 
     row = Row { line: line.number, at, cells }
-    if line.width == side.time.end() and may_end_in_reading(line, row.cells) {
+    if line.width == share.time.end() and may_end_in_reading(line, row.cells) {
       export.report(line, "no separator after the time", [])
     } else if is_spaced and line.cells.size < most_cells {
       // Between spaces, a missing value leaves no trace, and would shift the rest to other columns.
