@@ -37,11 +37,6 @@ fn cells_of(line: Str, separator: csv.Separator?) -> List<Text> {
   rows.flatten().map(cell => Text(cell.trim()))
 }
 
-// Between spaces, "41 °F" is one cell, unless the units have a column.
-pub fn join_degrees(words: [Text]) -> List<Text> {
-  words.join(" ").replace(" °", "°").words().list().map(word => Text(word))
-}
-
 pub fn is_temperature(cell: Str) -> Bool { Scale.celsius.parse(cell) is not none }
 
 pub fn is_below_scale(text: Str) -> Bool {

@@ -1,16 +1,18 @@
 // Splits pasted text into rows, each with a time and its other cells.
-import csv
+//
+// The lines are cut into cells and their times are found (`layout`). They're gathered into a draft
+// under each line of headings (`heading_lines`). A draft's headings are matched to its columns
+// (`alignment`), and it gives one export, or several that are side by side (`adjacent_exports`).
 import ./adjacent_exports { Share }
-import ./alignment
 import ./heading_lines
-import ./headings
-import ./layout { Layout, Line, is_temperature, join_degrees }
+import ./layout { Layout, Line, is_temperature }
+import ./spacing { Separated, Spaced, Spacing }
 import ./wall_clock { DateOrder, Time }
 
 pub data Row { line: Int, at: Time, cells: List<Text> }
 
 // Whatever can't be read is reported, since it might have been the one cold reading. If the whole
-// line is left out, `cells` has those that its row would have had.
+// line is reported, `cells` has those that its row would have had.
 pub data Problem { line: Int, reason: Text, cells: List<Text> = [] }
 
 // The line is quoted, since the field that it was pasted into doesn't number its lines.
@@ -59,7 +61,10 @@ data Draft {
 data Stamp { cells: Layout, at: Time }
 
 // How a paste's lines are read. A line is dated if it has any of the `times`.
-data Format { separator: csv.Separator?, times: List<Layout>, order: DateOrder }
+data Format<S> { spacing: S, times: List<Layout>, order: DateOrder }
+
+// What a draft's cells are. There's a title for each, or there are none.
+data Columns { titles: List<Text>, shares: List<Share>, most_cells: Int }
 
 // Guesses the order of day and month, unless it's given. `near` is the time of a known reading.
 pub fn parse(text: Str, order: DateOrder?, near: Time? = none) -> Sheet {
@@ -73,13 +78,24 @@ pub fn parse(text: Str, order: DateOrder?, near: Time? = none) -> Sheet {
   times = layout.with_further(usual, lines)
   guess = guess_order(times.flat_map(time => lines.filter_map(it => time.stamp(it.cells))), near)
   chosen = guess.map(guessed => order else guessed)
-  format = Format { separator, times, order: chosen else :day_first }
-  var exports = List<Export>()
-  for draft in take drafts_of(lines, format) {
-    exports.append(draft.finish(format) catch refusal { return Sheet { refusal } })
+  read_as = chosen else :day_first
+  exports = {
+    if separator is none {
+      exports_of(lines, Format { spacing: Spaced {}, times, order: read_as })
+    } else {
+      exports_of(lines, Format { spacing: Separated {}, times, order: read_as })
+    }
+  } catch refusal {
+    return Sheet { refusal }
   }
 
   Sheet { exports, order: chosen }
+}
+
+fn exports_of(take lines: List<Line>, format: Format<any Spacing>) -> List<Export> fails Refusal {
+  var exports = List<Export>()
+  for draft in take drafts_of(lines, format) { exports.append(draft.finish(format)) }
+  exports
 }
 
 fn is_on_most(lines: [Str], mark: u8) -> Bool {
@@ -94,12 +110,13 @@ fn Format.first_stamp(self, line: Line) -> Stamp? {
   none
 }
 
-fn drafts_of(take lines: List<Line>, format: Format) -> List<Draft> {
+fn drafts_of(take lines: List<Line>, format: Format<any Spacing>) -> List<Draft> {
   var drafts = List<Draft>(), draft = Draft {}, waiting = List<Line>()
   for line in take lines {
     stamp = format.first_stamp(line) else {
-      cells = if format.separator is none { join_degrees(line.cells) } else { line.cells }
-      waiting.push(Line { ..line, cells })
+      var undated = line
+      format.spacing.mend_undated(edit undated)
+      waiting.push(undated)
       continue
     }
 
@@ -123,15 +140,8 @@ fn drafts_of(take lines: List<Line>, format: Format) -> List<Draft> {
 }
 
 // Finds the headings among the lines above an export's first row.
-fn draft_under(above: [Line], first: Line, time: Layout, format: Format) -> Draft {
-  // Between spaces, a time takes several cells, and its heading may take just one.
-  width = if format.separator is none {
-    join_degrees(time.others(first.cells)).size + 1
-  } else {
-    first.cells.size
-  }
-
-  top = heading_lines.above_rows(above, time, width)
+fn draft_under(above: [Line], first: Line, time: Layout, format: Format<any Spacing>) -> Draft {
+  top = heading_lines.above_rows(above, time, format.spacing.header_width(first, time))
   Draft { header: top.header, undated: top.unread }
 }
 
@@ -148,72 +158,111 @@ fn Draft.start_of_next(self, between: [Line], next: Stamp) -> Int? {
 }
 
 // There's more than one export if several are side by side.
-fn Draft.finish(take self, format: Format) -> List<Export> fails Refusal {
-  is_spaced = format.separator is none
-  if is_spaced and not @header.cells.any(title => headings.heads_units(title)) {
-    for edit line in @dated { line.cells = join_degrees(line.cells) }
-  }
+fn Draft.finish(take self, format: Format<any Spacing>) -> List<Export> fails Refusal {
+  format.spacing.mend_rows(edit @dated, @header)
+  columns = @columns(format)
+  columns.shares.map(share => @export_of(share, columns, format))
+}
 
+// Its times are looked for afresh, since the paste's may be those of another export.
+fn Draft.columns(self, format: Format<any Spacing>) -> Columns fails Refusal {
   usual = layout.usual(@dated) else format.times[0]
   var times = layout.with_further(usual, @dated)
   times.retain(time => time == usual or not time.is_among_temperatures(@dated))
-  titles = @titles(times, is_spaced)
+  titles = @titles(times, format.spacing)
   if not titles.is_empty() { times.retain(time => time.start < titles.size) }
-  found = adjacent_exports.split(titles, @dated, times, format.order) else {
+  shares = adjacent_exports.split(titles, @dated, times, format.order) else {
     line = @dated.first_where(it => it.cells.count(layout.has_clock) > 1) else @dated[0]
     fail Refusal.unclear_times(line.number)
   }
 
-  found.map(share => @export_of(share, found, titles, format))
+  Columns { titles, shares, most_cells: layout.most_cells(@dated) }
 }
 
-fn Draft.export_of(self, share: Share, all: [Share], titles: [Text], format: Format) -> Export {
-  var export = Export { names: share.others(titles) }
-  for line in @undated {
-    // Headings that are repeated on each page hold no readings, even if one of them is "Low".
-    is_headings = heading_lines.heads_next_rows(line, @header, all[0].time)
-    cells = if is_headings { [] } else { share.others(line.cells) }
+// The heading of each cell, if there are headings.
+fn Draft.titles(self, times: [Layout], spacing: any Spacing) -> List<Text> fails Refusal {
+  if @header.cells.is_empty() { return [] }
+  titles = spacing.titles(@header, @dated, times)
 
-    // Each is reported once, but a "LO" has to count against its own export.
-    if share == all[0] or cells.any(layout.is_below_scale) {
-      export.report(line, why_undated(line), cells)
-    }
+  // A line of a preamble may have a time, and then the line above it heads no readings.
+  if titles is none and not @dated.any(line => line.cells.any(is_temperature)) { return [] }
+  titles else fail Refusal.unmatched_headings(@header)
+}
+
+// The undated lines are reported, and each dated one gives a row or is reported too. Joined
+// readings are looked for last, since only all of the rows together can show them.
+fn Draft.export_of(self, share: Share, columns: Columns, format: Format<any Spacing>) -> Export {
+  var export = Export { names: share.others(columns.titles) }
+  for line in @undated {
+    export.report_undated(line, @header, share, columns.shares[0])
   }
 
-  (most_cells, is_spaced) = (layout.most_cells(@dated), format.separator is none)
   for i, line in @dated {
-    (cells, known) = (share.others(line.cells), @stamps[i])
+    known = @stamps[i]
     time = if known.cells == share.time {
       known.at
     } else {
       share.time.time_of(line.cells, format.order)
     }
 
-    at = time else {
-      // An export that's shorter than the one beside it has nothing to report.
-      if all.size == 1 or share.has_values(line) {
-        export.report(line, "a reading with no time of its own", cells)
-      }
-
-      continue
-    }
-
-    row = Row { line: line.number, at, cells }
-    if line.width == share.time.end() and may_end_in_reading(line, row.cells) {
-      export.report(line, "no separator after the time", [])
-    } else if is_spaced and line.cells.size < most_cells {
-      // Between spaces, a missing value leaves no trace, and would shift the rest to other columns.
-      export.problems.push(row.problem("fewer values than other lines"))
-    } else if not is_spaced and 0 < titles.size < line.cells.size {
-      // It probably has a decimal comma, and can't be trusted.
-      export.problems.push(row.problem("more values than headings"))
-    } else {
-      export.rows.push(row)
-    }
+    export.add_dated(line, time, share, columns, format.spacing)
   }
 
   export.report_joined_readings()
   export
+}
+
+fn Export.report_undated(edit self, line: Line, header: Line, share: Share, first: Share) {
+  // Headings that are repeated on each page hold no readings, even if one of them is "Low".
+  is_headings = heading_lines.heads_next_rows(line, header, first.time)
+  cells = if is_headings { [] } else { share.others(line.cells) }
+
+  // Each is reported once, but a "LO" has to count against its own export.
+  if share == first or cells.any(layout.is_below_scale) { @report(line, why_undated(line), cells) }
+}
+
+fn why_undated(line: Line) -> Str {
+  is_dated = line.every_way().any(way => layout.layout_of(way.cells) is not none)
+  if is_dated { "another layout or separator" } else { "no date and time" }
+}
+
+// `time` is none if only another share of the line has one. A line is reported for its first fault,
+// and a reading that has run into the time comes before the wrong count of values that it may
+// cause.
+fn Export.add_dated(
+  edit self,
+  line: Line,
+  time: Time?,
+  share: Share,
+  columns: Columns,
+  spacing: any Spacing,
+) {
+  cells = share.others(line.cells)
+  at = time else {
+    // An export that's shorter than the one beside it has nothing to report.
+    if columns.shares.size == 1 or share.has_values(line) {
+      @report(line, "a reading with no time of its own", cells)
+    }
+
+    return
+  }
+
+  row = Row { line: line.number, at, cells }
+  if line.width == share.time.end() and may_end_in_reading(line, row.cells) {
+    @report(line, "no separator after the time", [])
+  } else if spacing.miscount(line, columns.titles, columns.most_cells) is some(fault) {
+    @problems.push(row.problem(fault))
+  } else {
+    @rows.push(row)
+  }
+}
+
+// In "12:00:00.4" and "12:00-2", what looks like a fraction or a zone may be a temperature.
+fn may_end_in_reading(line: Line, others: [Text]) -> Bool {
+  end = line.text.trim().cut_last(':').1 else return false
+  (end.has('.') or end.has('-'))
+    and end.bytes.last()?.is_digit() == true
+    and not others.any(is_temperature)
 }
 
 // If no cell is a reading, they may be joined to others by a separator that isn't the paste's.
@@ -225,33 +274,6 @@ fn Export.report_joined_readings(edit self) {
 
 fn has_digits(row: Row) -> Bool {
   row.cells.any(cell => cell.bytes.any(byte => byte.is_digit()))
-}
-
-fn why_undated(line: Line) -> Str {
-  is_dated = line.every_way().any(way => layout.layout_of(way.cells) is not none)
-  if is_dated { "another layout or separator" } else { "no date and time" }
-}
-
-// In "12:00:00.4" and "12:00-2", what looks like a fraction or a zone may be a temperature.
-fn may_end_in_reading(line: Line, others: [Text]) -> Bool {
-  end = line.text.trim().cut_last(':').1 else return false
-  (end.has('.') or end.has('-'))
-    and end.bytes.last()?.is_digit() == true
-    and not others.any(is_temperature)
-}
-
-// The heading of each cell, if there are headings.
-fn Draft.titles(self, times: [Layout], is_spaced: Bool) -> List<Text> fails Refusal {
-  if @header.cells.is_empty() { return [] }
-  titles = if is_spaced {
-    alignment.between_spaces(@header, @dated, times)
-  } else {
-    alignment.between_separators(@header, @dated, times)
-  }
-
-  // A line of a preamble may have a time, and then the line above it heads no readings.
-  if titles is none and not @dated.any(line => line.cells.any(is_temperature)) { return [] }
-  titles else fail Refusal.unmatched_headings(@header)
 }
 
 fn Export.report(edit self, line: Line, fault: Str, cells: [Text]) {
