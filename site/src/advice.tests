@@ -4,7 +4,7 @@ import ./helpers {
   with_dip,
 }
 import ./page_helpers { can_leave_out, headline, open_with, set_first_dial, table_rows }
-import ./side_by_side
+import ./side_by_side_check
 import ./trial
 
 with test_tabs
@@ -210,7 +210,10 @@ fn three_alike() -> trial.Trial {
 }
 
 fn put_beside(edit fridge: trial.Trial, name: Str, other: Str) {
-  fridge.add_check(name, :beside(side_by_side.compare(fridge, name, other, helpers.span(0, 479))))
+  fridge.add_check(
+    name,
+    :beside(side_by_side_check.compare(fridge, name, other, helpers.span(0, 479))),
+  )
 }
 
 fn is_told_to_compare(fridge: trial.Trial) -> Bool { asides(fridge)[0].contains("compare yours") }

@@ -3,7 +3,7 @@ import widgets/dialog
 import widgets/tabs
 import ./checks { Refusal }
 import ./notebook
-import ./side_by_side
+import ./side_by_side_check
 import ./stints
 import ./wall_clock { Span, show_length }
 import ./wording
@@ -93,7 +93,7 @@ view SideBySideForm(name: Str, on.close) {
     <p>
       "Leave the two together on one shelf, at one setting, and note any move that brought them "
       "there. They need {show_length(stints.settling_time)} to settle, and then at least "
-      "{show_length(side_by_side.shortest_span)} more. A stretch that's left out is skipped, "
+      "{show_length(side_by_side_check.shortest_span)} more. A stretch that's left out is skipped, "
       "and they have to settle again after it."
     </p>
     <label>

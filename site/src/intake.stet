@@ -5,7 +5,7 @@ import ./paste { Series }
 import ./trial { Place, Reading, Thermometer, Trial }
 import ./wall_clock { hour }
 
-pub type Destination = new(Place) | more_from(Text) | left_out
+pub type Destination = new(Place) | more_from(Text) | skipped
 
 pub data Entry {
   // It's used only for a new thermometer.
@@ -46,14 +46,14 @@ pub fn Destination.label(self) -> Text {
   match self {
     :new(place) => place.label
     :more_from(name) => "More readings from {name}"
-    :left_out => "Leave this one out"
+    :skipped => "Leave this one out"
   }
 }
 
 pub fn destinations(fridge: Trial) -> List<Destination> {
   var all = fridge.thermometers.map(it => Destination.more_from(it.name))
   for place in Place.all { all.push(:new(place)) }
-  all.push(:left_out)
+  all.push(:skipped)
   all
 }
 
@@ -106,14 +106,14 @@ pub fn with_entries(take fridge: Trial, entries: [Entry], dial: Str) -> Trial fa
   // A shelf is never judged without the cold that its thermometer couldn't put a number to.
   claim if succeeds {
     every entry in entries {
-      entry.destination == :left_out or entry.series.low_lines.is_empty()
+      entry.destination == :skipped or entry.series.low_lines.is_empty()
     }
   }
 
   // What may be several shelves is never added as one without the owner's word.
   claim if succeeds {
     every entry in entries {
-      entry.destination == :left_out or entry.is_confirmed or not looks_mixed(entry.series)
+      entry.destination == :skipped or entry.is_confirmed or not looks_mixed(entry.series)
     }
   }
 
@@ -131,15 +131,15 @@ pub fn with_entries(take fridge: Trial, entries: [Entry], dial: Str) -> Trial fa
       }
   }
 
-  if entries.all(entry => entry.destination == :left_out) { fail Refusal.nothing_to_add }
+  if entries.all(entry => entry.destination == :skipped) { fail Refusal.nothing_to_add }
   is_first = fridge.thermometers.is_empty()
   for entry in entries {
     destination = entry.destination else fail Refusal.no_destination(entry.name)
-    if destination != :left_out { check_series(entry) }
+    if destination != :skipped { check_series(entry) }
     match destination {
       :new(place) => add_thermometer(edit fridge, entry, place)
       :more_from(name) => add_more(edit fridge, entry, name)
-      :left_out => {}
+      :skipped => {}
     }
   }
 

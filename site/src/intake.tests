@@ -7,7 +7,7 @@ fn entry(name: Str, values: [Int], destination: Destination?) -> Entry {
 test "the first readings need a place and the dial's setting" {
   expect with_entries(Trial(), [entry("A", [40], none)], "3") fails Refusal.no_destination("A")
   expect with_entries(Trial(), [entry("A", [40], :new(:top))], " ") fails Refusal.no_dial
-  expect with_entries(Trial(), [entry("A", [40], :left_out)], "3") fails Refusal.nothing_to_add
+  expect with_entries(Trial(), [entry("A", [40], :skipped)], "3") fails Refusal.nothing_to_add
   expect with_entries(Trial(), [entry("A", [40], :new(:top))], "3.0").dial.first == "3"
 }
 

@@ -6,7 +6,7 @@ h3 { flex: none; max-width: 40%; overflow: hidden; text-overflow: ellipsis }
 
 .strip { position: relative; height: 1.35rem }
 
-.stretch {
+.stint {
   position: absolute;
   overflow: hidden;
   height: 100%;

@@ -17,9 +17,9 @@ pub view Lane(name: Str, frame: Frame) {
     </div>
     <div class="strip">
       for i, stint in @own key i {
-        <Stretch axis={frame.across} span={stint.span()} data-place={color_of(stint)}>
+        <StintLabel axis={frame.across} span={stint.span()} data-place={color_of(stint)}>
           {stint.spot.label()}
-        </Stretch>
+        </StintLabel>
       }
     </div>
     <Chart class="readings" frame={frame} label="Readings from {name}" most_ticks={6}>
@@ -36,10 +36,10 @@ fn color_of(stint: Stint) -> Text {
   if stint.is_left_out { "left-out" } else { stint.spot.place.name }
 }
 
-view Stretch(axis: Axis, span: Span, children: view(), ...div) {
+view StintLabel(axis: Axis, span: Span, children: view(), ...div) {
   (left, right) = (max(axis.percent(span.from), 0.0), min(axis.percent(span.to), 100.0))
   if left < right {
-    <div class="stretch" style.left="{left}%" style.width="{right - left}%" ...>children()</div>
+    <div class="stint" style.left="{left}%" style.width="{right - left}%" ...>children()</div>
   }
 }
 

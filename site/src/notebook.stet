@@ -7,7 +7,7 @@ import ./findings
 import ./intake
 import ./notes { Note }
 import ./sample
-import ./side_by_side
+import ./side_by_side_check
 import ./temperature { Limits, Scale, Temperature }
 import ./trial { Place, Trial }
 import ./verdict
@@ -66,7 +66,7 @@ pub fn check_in_ice(name: Str, read: Temperature) fails checks.Refusal {
 }
 
 pub fn check_beside(name: Str, other: Str, during: wall_clock.Span) fails checks.Refusal {
-  change(it => it.add_check(name, :beside(side_by_side.compare(it, name, other, during))))
+  change(it => it.add_check(name, :beside(side_by_side_check.compare(it, name, other, during))))
 }
 
 pub fn remove_check(name: Str) { change(it => it.remove_check(name)) }

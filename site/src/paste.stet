@@ -1,6 +1,6 @@
 // Finds the thermometers in pasted text. Each may have a column, or other columns may name them.
 import ./headings { is_other_figure, name_in, scale_in }
-import ./layout { blanks, is_below_scale }
+import ./layout { blanks, is_below_scale, is_temperature }
 import ./sheet { Export, Problem, Row }
 import ./temperature { Scale }
 import ./trial { Reading }
@@ -38,34 +38,36 @@ pub fn parse(text: Str, scale: Scale, order: DateOrder?, near: Time? = none) -> 
   paste
 }
 
-fn Paste.read_export(edit self, grid: Export, scale: Scale) {
-  columns = List.filled_by(grid.rows.map(row => row.cells.size).max() else 0, i => i)
-  var naming = columns.filter(i => names_thermometers(grid, i))
-  var measured = columns.filter(i => has_temperatures(grid, i))
+fn Paste.read_export(edit self, export: Export, scale: Scale) {
+  columns = List.filled_by(export.rows.map(row => row.cells.size).max() else 0, i => i)
+  var naming = columns.filter(i => names_thermometers(export, i))
+  var measured = columns.filter(i => measures_temperature(export, i))
 
   // Whole degrees under "Probe" look like the probes' numbers, but some column has the readings.
   if measured.all(i => naming.has(i)) { naming.retain(i => i != measured.last()) }
   measured.retain(i => not naming.has(i))
 
-  var rows = List<Row>(), left_out = grid.problems
-  for row in grid.rows {
+  var rows = List<Row>(), reported = export.problems
+  for row in export.rows {
     if lacks_name(row.cells, naming) {
-      left_out.push(row.problem("no thermometer's name"))
+      reported.push(row.problem("no thermometer's name"))
     } else {
       rows.push(row)
     }
   }
 
-  @problems.extend(left_out)
-  units = columns.filter(i => has_units(grid, i))
-  read = columns.filter(i => measured.has(i) or (not naming.has(i) and stayed_below_scale(grid, i)))
-  unread = columns.filter(i => not (read.has(i) or naming.has(i) or has_only_units(grid, i)))
-  for i in unread { @ignored_columns.push_unique(label_of(grid, i)) }
-  naming_suspects =
-    unread.filter(i => measured.size == 1 and repeats_words(grid, i)).map(i => label_of(grid, i))
+  @problems.extend(reported)
+  units = columns.filter(i => has_units(export, i))
+  read =
+    columns.filter(i => measured.has(i) or (not naming.has(i) and stayed_below_scale(export, i)))
+  unread = columns.filter(i => not (read.has(i) or naming.has(i) or has_only_units(export, i)))
+  for i in unread { @ignored_columns.push_unique(label_of(export, i)) }
+  naming_suspects = unread
+    .filter(i => measured.size == 1 and repeats_words(export, i))
+    .map(i => label_of(export, i))
 
   for i in read {
-    title = heading(grid, i)
+    title = heading(export, i)
     column = Column {
       index: i,
       own_name: if naming.is_empty() or measured.size > 1 { name_in(title) } else { "" },
@@ -74,13 +76,13 @@ fn Paste.read_export(edit self, grid: Export, scale: Scale) {
       scale: scale_in(title) else scale,
     }
 
-    found = @read_column(rows, left_out, column)
+    found = @read_column(rows, reported, column)
     @series.append(found.map(series => Series { ..series, naming_suspects }))
   }
 }
 
 // Returns the column's thermometers, and reports the cells that can't be read.
-fn Paste.read_column(edit self, rows: [Row], left_out: [Problem], column: Column) -> List<Series> {
+fn Paste.read_column(edit self, rows: [Row], reported: [Problem], column: Column) -> List<Series> {
   var found = Map<Text, Series>()
   for row in rows {
     text = cell(row.cells, column.index)
@@ -99,8 +101,8 @@ fn Paste.read_column(edit self, rows: [Row], left_out: [Problem], column: Column
     found.get_or_insert(name, Series { name }).readings.push(Reading { at: row.at, temperature })
   }
 
-  // A "LO" counts even on a line that's left out. With no name beside it, it could be anyone's.
-  for problem in left_out.filter(it => is_below_scale(cell(it.cells, column.index))) {
+  // A "LO" counts even on a line that's reported. With no name beside it, it could be anyone's.
+  for problem in reported.filter(it => is_below_scale(cell(it.cells, column.index))) {
     if lacks_name(problem.cells, column.naming) {
       for _, edit series in found { series.low_lines.push(problem.line) }
     } else {
@@ -112,13 +114,15 @@ fn Paste.read_column(edit self, rows: [Row], left_out: [Problem], column: Column
   found.values()
 }
 
-fn heading(grid: Export, column: Int) -> Str { grid.names.get(column) else "" }
+fn heading(export: Export, column: Int) -> Str { export.names.get(column) else "" }
 fn cell(cells: [Text], column: Int) -> Str { cells.get(column) else "" }
 
-fn label_of(grid: Export, column: Int) -> Text { grid.names.get(column) else "column {column + 1}" }
+fn label_of(export: Export, column: Int) -> Text {
+  export.names.get(column) else "column {column + 1}"
+}
 
-fn filled_cells(grid: Export, column: Int) -> List<Text> {
-  grid.rows.map(row => Text(cell(row.cells, column))).filter(text => not blanks.has(text))
+fn filled_cells(export: Export, column: Int) -> List<Text> {
+  export.rows.map(row => Text(cell(row.cells, column))).filter(text => not blanks.has(text))
 }
 
 fn lacks_name(cells: [Text], naming: [Int]) -> Bool { naming.any(i => blanks.has(cell(cells, i))) }
@@ -132,29 +136,27 @@ fn Column.scale_on(self, cells: [Text]) -> Scale {
   unit_in(cell(cells, units)) else @scale
 }
 
-fn names_thermometers(grid: Export, column: Int) -> Bool {
-  labels = filled_cells(grid, column)
-  if 2 * labels.size <= grid.rows.size { return false }
-  if grid.names.is_empty() { return column == 0 and labels.all(is_word) }
+fn names_thermometers(export: Export, column: Int) -> Bool {
+  labels = filled_cells(export, column)
+  if 2 * labels.size <= export.rows.size { return false }
+  if export.names.is_empty() { return column == 0 and not labels.any(is_temperature) }
 
   // A column that's headed "Probe" may have the probes' numbers, or one probe's temperatures.
-  if not labels.all(text => is_word(text) or text.parse_digits(10) is not none) { return false }
-  title = heading(grid, column)
+  if labels.any(text => is_temperature(text) and text.parse_digits(10) is none) { return false }
+  title = heading(export, column)
 
   // One that's headed "ID" numbers the rows, unless it has only a few values.
   if headings.heads_ids(title) { return Set.of(labels).size.pow(2) <= labels.size }
   headings.heads_names(title)
 }
 
-fn is_word(text: Text) -> Bool { Scale.celsius.parse(text) is none }
-
 const figure_marks = ascii_set("0123456789+-.,:/ ")
 
 // Two or more different words are each on several lines. A number at the start of a cell is passed
 // over, so that "60%" and "61%" aren't two words.
-fn repeats_words(grid: Export, column: Int) -> Bool {
+fn repeats_words(export: Export, column: Int) -> Bool {
   var counts = Map<Text, Int>()
-  for text in filled_cells(grid, column) {
+  for text in filled_cells(export, column) {
     word = text[text.bytes.skip(0, figure_marks)..].lower_ascii()
     if not word.is_empty() { counts.get_or_insert(word, 0) += 1 }
   }
@@ -162,27 +164,28 @@ fn repeats_words(grid: Export, column: Int) -> Bool {
   counts.count((_, lines) => lines >= 2) >= 2
 }
 
-fn has_temperatures(grid: Export, column: Int) -> Bool {
-  not is_other_figure(heading(grid, column))
-    and grid.rows.any(row => Scale.celsius.parse(cell(row.cells, column)) is not none)
+// Figures under "Humidity" or "No." only look like temperatures.
+fn measures_temperature(export: Export, column: Int) -> Bool {
+  not is_other_figure(heading(export, column))
+    and export.rows.any(row => is_temperature(cell(row.cells, column)))
 }
 
 // Such a thermometer gave no number at all. A column of alarms differs in being mostly blank.
-fn stayed_below_scale(grid: Export, column: Int) -> Bool {
-  texts = filled_cells(grid, column)
-  not is_other_figure(heading(grid, column))
-    and 2 * texts.size > grid.rows.size
+fn stayed_below_scale(export: Export, column: Int) -> Bool {
+  texts = filled_cells(export, column)
+  not is_other_figure(heading(export, column))
+    and 2 * texts.size > export.rows.size
     and texts.all(text => is_below_scale(text))
 }
 
-fn has_units(grid: Export, column: Int) -> Bool {
-  headings.heads_units(heading(grid, column))
-    and grid.rows.any(row => unit_in(cell(row.cells, column)) is not none)
+fn has_units(export: Export, column: Int) -> Bool {
+  headings.heads_units(heading(export, column))
+    and export.rows.any(row => unit_in(cell(row.cells, column)) is not none)
 }
 
 // If it has other words too, they're unread, and may even name the thermometers.
-fn has_only_units(grid: Export, column: Int) -> Bool {
-  has_units(grid, column) and filled_cells(grid, column).all(text => unit_in(text) is not none)
+fn has_only_units(export: Export, column: Int) -> Bool {
+  has_units(export, column) and filled_cells(export, column).all(text => unit_in(text) is not none)
 }
 
 // If there are several columns of units, each is on the same side of its own temperatures.

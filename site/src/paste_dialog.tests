@@ -72,13 +72,13 @@ test "a cold reading can be seen, though five other lines couldn't be read befor
   expect tab.texts(css(".unread li")).last() == "Line 8: more values than headings in “0.5 | ALARM”"
 }
 
-test "whatever is left out can be read in the dialog, however much there is" {
+test "whatever is reported can be read in the dialog, however much there is" {
   count = each(1, 5, 6, 300)
   var text = "Time,Sensor,Temp"
   for i in 0..count {
     time = wall_clock.field_text(at(i))
-    left_out = ["{time},A,LO{i}", ",A,LO{i}", "{time},A,1,LO{i}", "{time},,LO{i}"][i % 4]
-    text.add("\n{time},A,4\n{left_out}")
+    unread = ["{time},A,LO{i}", ",A,LO{i}", "{time},A,1,LO{i}", "{time},,LO{i}"][i % 4]
+    text.add("\n{time},A,4\n{unread}")
   }
 
   tab = open_tab("/")

@@ -47,7 +47,9 @@ pub Spaced is Spacing {
   }
 
   // A time takes several cells, and its heading may take just one.
-  fn header_width(self, row: Line, time: Layout) -> Int { join_degrees(time.others(row.cells)).size + 1 }
+  fn header_width(self, row: Line, time: Layout) -> Int {
+    join_degrees(time.others(row.cells)).size + 1
+  }
 
   fn titles(self, header: Line, rows: [Line], times: [Layout]) -> List<Text>? {
     alignment.between_spaces(header, rows, times)

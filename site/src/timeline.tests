@@ -11,7 +11,7 @@ test "the totals count an opening once, and each lane names its spots" {
   tab = open_with(three_shelves())
   expect tab.texts(css(".totals")) == ["2,016 readings over 2 days 8 h, with 1 door opening."]
   expect tab.texts(css(".lane h3")) == ["A", "B", "C"]
-  expect tab.texts(css(".stretch"))[2..4] == ["Middle shelf at dial 3", "Middle shelf at dial 4"]
+  expect tab.texts(css(".stint"))[2..4] == ["Middle shelf at dial 3", "Middle shelf at dial 4"]
 }
 
 // The axis runs from 2.0 to 10.0, which is half a degree past the readings.

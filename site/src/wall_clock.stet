@@ -11,7 +11,7 @@ const weekdays = ["Monday", "Tuesday", "Wednesday", "Thursday", "Friday", "Satur
 // Seconds since the start of 1970, up to the end of 9999.
 pub type Time = Int where 0 <= it <= 253_402_300_799
 
-// A stretch of time, with both of its ends.
+// From one time to another, with both of its ends.
 pub data Span { from: Time, to: Time }
 
 pub fn Span.length(self) -> Int { @to - @from }

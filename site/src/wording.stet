@@ -2,7 +2,7 @@
 import ./checks { Check, Checks, Refusal }
 import ./excuses
 import ./findings { Finding }
-import ./side_by_side
+import ./side_by_side_check
 import ./temperature { Limits, Scale, degree }
 import ./verdict { fewest_cycles }
 import ./wall_clock { show_length }
@@ -174,11 +174,11 @@ pub fn why_refused(refusal: Refusal, scale: Scale) -> Text {
     :turned(at) => "By your notes, the dial was turned on {wall_clock.show(at)}. "
       + "It has to stay at one setting throughout."
     :too_few_pairs(count) => "Once both had settled, that gives {count} of the "
-      + "{side_by_side.fewest_pairs} pairs of readings that are needed, each within "
-      + "{show_length(side_by_side.pairing_reach)}."
+      + "{side_by_side_check.fewest_pairs} pairs of readings that are needed, each within "
+      + "{show_length(side_by_side_check.pairing_reach)}."
     :too_short(first, last) => "Once both had settled, the pairs of readings run only from "
       + "{wall_clock.show(first)} to {wall_clock.show(last)}. "
-      + "They have to span {show_length(side_by_side.shortest_span)}."
+      + "They have to span {show_length(side_by_side_check.shortest_span)}."
     :too_different(gap) => "They differ by {scale.show_gap(gap.abs())}, which is more than "
       + "{scale.show_gap(checks.most_error)}. Check your notes, or try each in ice water."
   }
