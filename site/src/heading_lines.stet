@@ -4,7 +4,7 @@
 // `look_of` says what a line shows by itself. If that leaves it open, its place decides.
 import ./headings { heads_remarks, heads_temperatures, heads_times, is_fault }
 import ./layout {
-  Layout, Line, has_clock, has_decimals, is_date_or_clock, is_reading, is_temperature,
+  Layout, Line, has_clock, has_decimals, has_digit, is_date_or_clock, is_reading, is_temperature,
 }
 
 type Look =
@@ -28,13 +28,15 @@ fn look_of(line: Line, column: Int) -> Look {
     return :remark
   }
 
-  if line.cells.any(
-    cell => (has_decimals(cell) or is_date_or_clock(cell)) and not heads_times(cell)
-  ) {
-    return :figures
-  }
+  if line.cells.any(is_never_title) { return :figures }
 
   if line.cells.size > 1 and heads_times(title) { :headings } else { :titles }
+}
+
+// A whole number may be a thermometer's. Most titles have no digit, which is much the quickest
+// test.
+fn is_never_title(cell: Str) -> Bool {
+  has_digit(cell) and (has_decimals(cell) or is_date_or_clock(cell)) and not heads_times(cell)
 }
 
 // It's the headings of an export that may be laid out another way. `own_way` is the line as its own

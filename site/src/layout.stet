@@ -46,6 +46,8 @@ pub fn is_below_scale(text: Str) -> Bool {
 
 pub fn is_reading(cell: Str) -> Bool { is_temperature(cell) or is_below_scale(cell) }
 
+pub fn has_digit(cell: Str) -> Bool { cell.bytes.any(byte => byte.is_digit()) }
+
 pub fn has_decimals(cell: Str) -> Bool { is_temperature(cell) and (cell.has('.') or cell.has(',')) }
 
 // It has something like "9:05", whether or not that can be read as a time.

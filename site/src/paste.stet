@@ -122,7 +122,10 @@ fn label_of(export: Export, column: Int) -> Text {
 }
 
 fn filled_cells(export: Export, column: Int) -> List<Text> {
-  export.rows.map(row => Text(cell(row.cells, column))).filter(text => not blanks.has(text))
+  export.rows.filter_map(row => {
+    text = cell(row.cells, column)
+    if blanks.has(text) { none } else { Text(text) }
+  })
 }
 
 fn lacks_name(cells: [Text], naming: [Int]) -> Bool { naming.any(i => blanks.has(cell(cells, i))) }

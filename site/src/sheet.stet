@@ -272,9 +272,7 @@ fn Export.report_joined_readings(edit self) {
   @rows.retain(row => not has_digits(row))
 }
 
-fn has_digits(row: Row) -> Bool {
-  row.cells.any(cell => cell.bytes.any(byte => byte.is_digit()))
-}
+fn has_digits(row: Row) -> Bool { row.cells.any(layout.has_digit) }
 
 fn Export.report(edit self, line: Line, fault: Str, cells: [Text]) {
   @problems.push(problem_in(line.number, line.text, fault, cells))
