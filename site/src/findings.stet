@@ -304,19 +304,21 @@ pub fn Finding.fell_below(self, limit: Temperature) -> Bool {
 
   (@coldest is some(low) and low.temperature < limit)
     or (@coldest_logged is some(logged) and logged < limit)
-    or @left_out_cold(limit) is not none
+    or (@coldest_left_out is some(low) and low.temperature < limit)
 }
 
-// The coldest logged reading, if it's below the limit and the corrected figures don't show it.
-pub fn Finding.hidden_cold(self, limit: Temperature) -> Temperature? {
-  logged = try @coldest_logged
-  if logged < min(limit, try @coldest?.temperature) { logged } else { none }
-}
+// The readings below the limit that its figures don't show: the coldest as logged, if a correction
+// hides it, and then the coldest that's left out.
+pub fn Finding.unseen_cold(self, limit: Temperature) -> List<Low> {
+  var lows = List<Low>()
+  if @coldest_logged is some(logged)
+      and @coldest is some(shown)
+      and logged < min(limit, shown.temperature) {
+    lows.push(Low { temperature: logged, is_as_logged: true, is_left_out: false })
+  }
 
-// The coldest reading that's left out, if it's below the limit.
-pub fn Finding.left_out_cold(self, limit: Temperature) -> Low? {
-  low = try @coldest_left_out
-  if low.temperature < limit { low } else { none }
+  if @coldest_left_out is some(low) and low.temperature < limit { lows.push(low) }
+  lows
 }
 
 pub fn Finding.count_below(self, limit: Temperature) -> Int {

@@ -10,8 +10,7 @@ import ./trial { Place, shown_dial }
 import ./verdict { Standing }
 import ./wall_clock { Time, show_day, show_length }
 
-// The margin and the standing are none until there's a range, and the coldest is none if every
-// reading is left out.
+// The coldest is none if every reading is left out.
 pub data Row {
   place: Place,
   dial: Text,
@@ -19,25 +18,23 @@ pub data Row {
   coldest_at: Time?,
   warmest: Int?,
   warmest_at: Time?,
-  margin: Int?,
   cycles: Int,
   door_peak: Int?,
-  standing: Standing?,
-  cold_readings: Int,
-  is_cold_only_settling: Bool,
-  // The coldest logged reading, if it's too cold and a correction hides it.
-  hidden_cold: Int?,
-  // The coldest reading that's left out, if it's too cold.
-  left_out_cold: Low?,
-  // When an opening that isn't excused first made it too warm.
-  warm_opening_at: Time?,
-  // The other settings that look like this one, and at which the shelf was too cold.
-  cold_dials: List<ColdDial>,
   thermometers: List<Text>,
   left_out: Int,
+  // The rest are filled in once there's a range.
+  margin: Int? = none,
+  standing: Standing? = none,
+  cold_readings: Int = 0,
+  is_cold_only_settling: Bool = false,
+  unseen_cold: List<Low> = [],
+  // When an opening that isn't excused first made it too warm.
+  warm_opening_at: Time? = none,
+  cold_dials: List<ColdDial> = [],
 }
 
-pub data ColdDial { dial: Text, hidden_cold: Int?, left_out_cold: Low? }
+// Another setting that looks like a row's, and at which the shelf was too cold.
+pub data ColdDial { dial: Text, unseen_cold: List<Low> }
 
 pub Row is fields.Fields
 
@@ -51,9 +48,9 @@ spec fn describes(row: Row, finding: Finding, all: [Finding], limits: Limits?) -
       some(range) => row.margin == verdict.margin(finding, range)
         and row.standing == verdict.standing(finding, all, range)
         and (row.standing != :cold_as_logged
-          or (finding.coldest_logged is some(logged) and row.hidden_cold == some(Int(logged))))
+          or (finding.coldest_logged is some(logged) and row.unseen_cold.first() == Low { temperature: logged, is_as_logged: true, is_left_out: false }))
         and (row.standing != :cold_left_out
-          or (finding.coldest_left_out is some(low) and row.left_out_cold == low))
+          or (finding.coldest_left_out is some(low) and low.is_left_out and row.unseen_cold == [low]))
       none => row.margin is none and row.standing is none
     }
 }
@@ -91,47 +88,45 @@ pub fn rows(all: [Finding], limits: Limits?) -> List<Row> {
 fn row_of(finding: Finding, all: [Finding], limits: Limits?) -> Row {
   claim describes(result, finding, all, limits)
 
-  standing = limits.map(range => verdict.standing(finding, all, range))
-  Row {
+  figures = Row {
     place: finding.spot.place,
     dial: finding.spot.dial,
     coldest: finding.coldest?.temperature,
     coldest_at: finding.coldest?.at,
     warmest: finding.warmest?.temperature,
     warmest_at: finding.warmest?.at,
-    margin: if limits is some(range) { verdict.margin(finding, range) } else { none },
     cycles: finding.cycles.size,
     door_peak: finding.door_peak(),
-    standing,
-    cold_readings: limits.map(range => finding.count_below(range.lower)) else 0,
-    is_cold_only_settling: limits is some(range)
-      and finding.is_only_below_while_settling(range.lower),
-    hidden_cold: if limits is some(range) { finding.hidden_cold(range.lower) } else { none },
-    left_out_cold: if limits is some(range) { finding.left_out_cold(range.lower) } else { none },
-    warm_opening_at: if limits is some(range) and standing == :too_warm {
-      finding.first_opening_above(range.upper)
-    } else {
-      none
-    },
-    cold_dials: limits.map(range => cold_dials(finding, all, range)) else [],
     thermometers: finding.thermometers(),
     left_out: findings.count_left_out(finding.stints),
+  }
+
+  range = limits else return figures
+  standing = verdict.standing(finding, all, range)
+  Row {
+    ..figures,
+    margin: verdict.margin(finding, range),
+    standing,
+    cold_readings: finding.count_below(range.lower),
+    is_cold_only_settling: finding.is_only_below_while_settling(range.lower),
+    unseen_cold: finding.unseen_cold(range.lower),
+    warm_opening_at: if standing == :too_warm { finding.first_opening_above(range.upper) } else { none },
+    cold_dials: cold_dials(finding, all, range),
   }
 }
 
 fn cold_dials(finding: Finding, all: [Finding], limits: Limits) -> List<ColdDial> {
   all.filter(other => verdict.rules_out(other, finding, limits)).map(other => ColdDial {
     dial: other.spot.dial,
-    hidden_cold: other.hidden_cold(limits.lower),
-    left_out_cold: other.left_out_cold(limits.lower),
+    unseen_cold: other.unseen_cold(limits.lower),
   })
 }
 
 // The reasons for a verdict that the row's figures don't show.
 pub fn Row.remarks(self, scale: Scale) -> List<Text> {
-  var remarks = unseen_cold(@hidden_cold, @left_out_cold, scale).map(it => "Fell to {it}")
+  var remarks = @unseen_cold.map(low => "Fell to {low.show_in_full(scale)}")
   for other in @cold_dials {
-    unseen = unseen_cold(other.hidden_cold, other.left_out_cold, scale)
+    unseen = other.unseen_cold.map(low => low.show_in_full(scale))
     figure = if unseen.is_empty() { "" } else { " ({unseen.join(", ")})" }
     remarks.push("Too cold at dial {shown_dial(other.dial)}{figure}")
   }
@@ -141,13 +136,6 @@ pub fn Row.remarks(self, scale: Scale) -> List<Text> {
   }
 
   remarks
-}
-
-fn unseen_cold(logged: Int?, left_out: Low?, scale: Scale) -> List<Text> {
-  [
-    logged.map(it => "{scale.show(it)} as logged"),
-    left_out.map(it => "{it.show(scale)} while left out"),
-  ].filter_map(it => it)
 }
 
 pub fn to_csv(all: [Row], checks: Checks, limits: Limits?, scale: Scale) -> Text {

@@ -34,10 +34,15 @@ pub type Stint {
 pub data Corrected { at: Time, temperature: Int }
 
 // The colder of a reading as logged and as corrected. It's only "as logged" if those differ.
-pub data Low { temperature: Int, is_as_logged: Bool }
+pub data Low { temperature: Int, is_as_logged: Bool, is_left_out: Bool }
 
 pub fn Low.show(self, scale: Scale) -> Text {
   if @is_as_logged { "{scale.show(@temperature)} as logged" } else { scale.show(@temperature) }
+}
+
+// For where nothing else says that it was in a stretch.
+pub fn Low.show_in_full(self, scale: Scale) -> Text {
+  if @is_left_out { "{@show(scale)} while left out" } else { @show(scale) }
 }
 
 // `longest_step` is the most time between two readings that isn't a gap.
@@ -191,7 +196,7 @@ pub fn Stint.corrected(self, reading: Reading) -> Corrected {
 }
 
 pub fn Stint.low(self, reading: Reading) -> Low {
-  Low { temperature: reading.temperature + min(@correction, 0), is_as_logged: @correction > 0 }
+  Low { temperature: reading.temperature + min(@correction, 0), is_as_logged: @correction > 0, is_left_out: @is_left_out }
 }
 
 // Either as it was logged, or as corrected.

@@ -57,7 +57,10 @@ pub fn standing(finding: Finding, all: [Finding], limits: Limits) -> Standing {
 
   if finding.coldest is some(coldest) and coldest.temperature < limits.lower { return :too_cold }
   if finding.coldest_logged is some(logged) and logged < limits.lower { return :cold_as_logged }
-  if finding.left_out_cold(limits.lower) is not none { return :cold_left_out }
+  if finding.coldest_left_out is some(low) and low.temperature < limits.lower {
+    return :cold_left_out
+  }
+
   if finding.warmest is some(warmest) and warmest.temperature > limits.upper { return :too_warm }
   if all.any(other => rules_out(other, finding, limits)) { return :ruled_out }
   if finding.warmest is none or finding.cycles.size < fewest_cycles { return :too_few_cycles }

@@ -4,7 +4,7 @@ import ./excuses
 import ./findings { Finding }
 import ./side_by_side_check
 import ./temperature { Limits, Scale, degree }
-import ./verdict { fewest_cycles }
+import ./verdict { Standing, fewest_cycles }
 import ./wall_clock { show_length }
 
 // Household thermometers often disagree by more than this.
@@ -58,13 +58,7 @@ pub fn why_none(all: [Finding], limits: Limits, scale: Scale) -> List<Text> {
     )
   }
 
-  if listed(having(:too_cold, all, limits)) is some(spots) {
-    reasons.push("Fell below {scale.show(limits.lower)}: {spots}.")
-  }
-
-  if cold_as_logged(all, limits, scale) is some(sentence) { reasons.push(sentence) }
-  if cold_left_out(all, limits, scale) is some(sentence) { reasons.push(sentence) }
-  if cold_elsewhere(all, limits) is some(sentence) { reasons.push(sentence) }
+  reasons.append(cold_sentences("Fell below {scale.show(limits.lower)}", all, limits, scale))
 
   too_warm = having(:too_warm, all, limits)
   if listed(too_warm.filter(it => it.first_opening_above(limits.upper) is none)) is some(spots) {
@@ -91,42 +85,34 @@ pub fn why_none(all: [Finding], limits: Limits, scale: Scale) -> List<Text> {
 
 // What goes beside a recommendation, about the shelves that were too cold.
 pub fn cold_warnings(all: [Finding], limits: Limits, scale: Scale) -> List<Text> {
-  var warnings = List<Text>()
-  if listed(having(:too_cold, all, limits)) is some(spots) {
-    warnings.push("Ruled out as too cold: {spots}.")
-  }
-
-  if cold_as_logged(all, limits, scale) is some(sentence) { warnings.push(sentence) }
-  if cold_left_out(all, limits, scale) is some(sentence) { warnings.push(sentence) }
-  if cold_elsewhere(all, limits) is some(sentence) { warnings.push(sentence) }
-  warnings
+  cold_sentences("Ruled out as too cold", all, limits, scale)
 }
 
-fn cold_as_logged(all: [Finding], limits: Limits, scale: Scale) -> Text? {
-  spots = having(:cold_as_logged, all, limits).map(it => {
-    logged = it.coldest_logged else panic("that's what ruled it out")
-    "{it.spot.phrase()} ({scale.show(logged)})"
+// One for each way that cold ruled a shelf out. `too_cold` opens the one for the plainest.
+fn cold_sentences(too_cold: Str, all: [Finding], limits: Limits, scale: Scale) -> List<Text> {
+  openings: List<(Standing, Str)> = [
+    (:too_cold, too_cold),
+    (:cold_as_logged, "Ruled out as too cold as logged, which no correction can clear"),
+    (:cold_left_out, "Ruled out as too cold during a stretch, which leaving it out can't clear"),
+    (:ruled_out, "Too cold at a setting that looks the same"),
+  ]
+
+  openings.filter_map(((standing, opening)) => {
+    spots = having(standing, all, limits).map(it => cold_spot(it, standing, limits, scale))
+    if spots.is_empty() { none } else { "{opening}: {spots.join(", ")}." }
   })
-
-  if spots.is_empty() { return none }
-  "Ruled out as too cold as logged, which no correction can clear: {spots.join(", ")}."
 }
 
-fn cold_left_out(all: [Finding], limits: Limits, scale: Scale) -> Text? {
-  spots = having(:cold_left_out, all, limits).map(it => {
-    low = it.coldest_left_out else panic("that's what ruled it out")
-    "{it.spot.phrase()} ({low.show(scale)})"
-  })
-
-  if spots.is_empty() { return none }
-  "Ruled out as too cold during a stretch, which leaving it out can't clear: {spots.join(", ")}."
+// With the reading that ruled it out, if its figures don't show that. Only a stretch's may need to
+// be marked as logged, since the other sentence has said so.
+fn cold_spot(finding: Finding, standing: Standing, limits: Limits, scale: Scale) -> Text {
+  if standing is not (:cold_as_logged | :cold_left_out) { return finding.spot.phrase() }
+  low = finding.unseen_cold(limits.lower).first() else panic("that's what ruled it out")
+  figure = if low.is_left_out { low.show(scale) } else { scale.show(low.temperature) }
+  "{finding.spot.phrase()} ({figure})"
 }
 
-fn cold_elsewhere(all: [Finding], limits: Limits) -> Text? {
-  "Too cold at a setting that looks the same: {try listed(having(:ruled_out, all, limits))}."
-}
-
-fn having(standing: verdict.Standing, all: [Finding], limits: Limits) -> List<Finding> {
+fn having(standing: Standing, all: [Finding], limits: Limits) -> List<Finding> {
   all.filter(it => verdict.standing(it, all, limits) == standing)
 }
 
