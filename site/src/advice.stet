@@ -4,7 +4,6 @@ import ./findings { Finding }
 import ./look_alikes
 import ./notebook
 import ./temperature { Limits }
-import ./trial { shown_dial }
 import ./wording
 
 pub view Advice() {
@@ -32,7 +31,7 @@ pub view Advice() {
     }
     for (one, other) in look_alikes.pairs(notebook.dials) key other {
       <p class="alert warning alike">
-        "Dial {shown_dial(one)} and dial {shown_dial(other)} are judged separately. "
+        "Dial {one} and dial {other} are judged separately. "
         "They look alike, so a shelf that was too cold at one is ruled out at both. "
         "If they're the same setting, write them the same way. If they really differ, rename one."
       </p>

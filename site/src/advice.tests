@@ -67,9 +67,7 @@ test "one setting that's written two ways doesn't quietly clear a shelf that was
 
 // The dial is turned to this setting after an hour.
 fn open_turned_to(setting: Str) -> BrowserTab {
-  var fridge = trial_of([thermometer("A", :top, wave(2, 40))])
-  fridge.dial.add(helpers.at(60), setting)
-  open_with(fridge)
+  open_with(dialed(trial_of([thermometer("A", :top, wave(2, 40))]), "3", [(1, setting)]))
 }
 
 fn is_same_or_queried(tab: BrowserTab, first_setting: Str) -> Bool {

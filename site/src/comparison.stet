@@ -4,7 +4,6 @@ import extra/data_table { column }
 import ./notebook
 import ./plot { Axis }
 import ./scorecard { Row }
-import ./trial { shown_dial }
 import ./verdict { Standing }
 import ./viewing
 import ./wall_clock { Time }
@@ -32,7 +31,7 @@ fn download() {
 }
 
 pub view Comparison() {
-  live table = data_table.table(@rows, row => "{row.place.name} {row.dial}", @columns)
+  live table = data_table.table(@rows, row => "{row.place.name} {Str(row.dial)}", @columns)
 
   <section class="card stack">
     <header>
@@ -54,7 +53,7 @@ pub view Comparison() {
 view Cell(row: Row, field: Str) {
   match field {
     "place" => <span class="place" data-place={row.place.name}>{row.place.label}</span>
-    "dial" => "{shown_dial(row.dial)}"
+    "dial" => "{row.dial}"
     "reach" => <Reach row={row}/>
     "coldest" => <Jump row={row} what="coldest" temperature={row.coldest} at={row.coldest_at}/>
     "warmest" => <Jump row={row} what="warmest" temperature={row.warmest} at={row.warmest_at}/>
@@ -70,7 +69,7 @@ view Jump(row: Row, what: Str, temperature: Int?, at: Time?) {
     figure = notebook.scale.show(degrees)
     <button
       class="link"
-      aria-label="{figure}, {what} on {row.place.phrase} at dial {shown_dial(row.dial)}"
+      aria-label="{figure}, {what} on {row.spot().phrase()}"
       on.click={viewing.scroll_to(time)}
     >
       {figure}

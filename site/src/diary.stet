@@ -1,6 +1,7 @@
 // The owner's notes of when she moved a thermometer or turned the dial, and of what to leave out.
 import icons { Icon }
 import widgets/toasts
+import ./dial_setting { DialSetting }
 import ./notebook
 import ./notes { Deed, Note }
 import ./trial { Place }
@@ -87,7 +88,7 @@ view NoteForm() {
   var problem: Text? = none
 
   fn deed() -> Deed? {
-    if @thermometer.is_empty() { return :turned(try trial.dial_setting(@dial)) }
+    if @thermometer.is_empty() { return :turned(try DialSetting.parse(@dial)) }
     :moved(@thermometer, try @place)
   }
 

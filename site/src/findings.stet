@@ -1,4 +1,5 @@
 // Gathers the stints by spot, and works out each spot's figures from its own stints alone.
+import ./dial_setting { DialSetting }
 import ./doors
 import ./excuses
 import ./statistics
@@ -333,8 +334,8 @@ pub fn Finding.is_only_below_while_settling(self, limit: Temperature) -> Bool {
   })
 }
 
-pub fn dials_tried(all: [Finding]) -> List<Text> {
-  var dials = List<Text>()
+pub fn dials_tried(all: [Finding]) -> List<DialSetting> {
+  var dials = List<DialSetting>()
   starts =
     all.flat_map(finding => finding.stints.map(stint => (stint.span().from, stint.spot.dial)))
   for (_, dial) in starts.sorted() { dials.push_unique(dial) }
@@ -342,6 +343,6 @@ pub fn dials_tried(all: [Finding]) -> List<Text> {
 }
 
 // The findings at one setting, from the top of the fridge down.
-pub fn at_dial(all: [Finding], dial: Str) -> List<Finding> {
+pub fn at_dial(all: [Finding], dial: DialSetting) -> List<Finding> {
   all.filter(finding => finding.spot.dial == dial).sorted_by(finding => Int(finding.spot.place))
 }

@@ -1,16 +1,17 @@
 // A picture of the open fridge at one dial setting, with the tortoise on the best shelf.
 import widgets/tabs
+import ./dial_setting { DialSetting }
 import ./findings { Finding }
 import ./notebook
 import ./tortoise { Tortoise }
-import ./trial { Place, shown_dial }
+import ./trial { Place }
 import ./verdict
 
 const shelf_height = 52
 const first_shelf_top = 22
 
 pub view Fridge() {
-  var chosen: Text? = none
+  var chosen: DialSetting? = none
   live dial = notebook.dials.first_where(it => it == @chosen)
     else notebook.advised?.dial
     else notebook.dials.last()
@@ -24,24 +25,19 @@ pub view Fridge() {
         selected={dial}
         on.select={@chosen = value}
       >
-        view label(setting) { "Dial {shown_dial(setting)}" }
+        view label(setting) { "Dial {setting}" }
       </tabs.Tabs>
       <tabs.Panel id="dials"><Cabinet dial={dial}/></tabs.Panel>
     </div>
   }
 }
 
-view Cabinet(dial: Str) {
+view Cabinet(dial: DialSetting) {
   live here = findings.at_dial(notebook.all_findings, dial)
   live shelves = Place.all.filter(place => is_drawn(place))
   live spacing = 6 * shelf_height / @shelves.size
 
-  <svg
-    class="drawing"
-    viewBox="0 0 400 368"
-    role="img"
-    aria-label="The fridge at dial {shown_dial(dial)}"
-  >
+  <svg class="drawing" viewBox="0 0 400 368" role="img" aria-label="The fridge at dial {dial}">
     <path class="feet" d="M34 360h26M224 360h26"/>
     <path class="case" d="M284 14 384 2Q396 1 396 14V342Q396 355 384 354L284 342Z"/>
     <rect class="case" x="2" y="6" width="280" height="346" rx="20"/>

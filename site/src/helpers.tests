@@ -1,5 +1,6 @@
 // Made-up readings whose figures are easy to work out by hand.
 import ./checks
+import ./dial_setting { DialSetting }
 import ./stretches { Stretch }
 import ./temperature { Temperature, degree }
 import ./trial { Place, Reading, Thermometer, Trial }
@@ -125,7 +126,7 @@ pub fn dialed(take fridge: Trial, first: Str, turns: [(Int, Text)]) -> Trial {
   fridge
 }
 
-fn setting(typed: Str) -> Text { trial.dial_setting(typed) else panic("that's a setting") }
+fn setting(typed: Str) -> DialSetting { DialSetting.parse(typed) else panic("that's a setting") }
 
 // The thermometer read this many tenths of a degree in ice water.
 pub fn iced(take fridge: Trial, name: Str, read: Int) -> Trial {

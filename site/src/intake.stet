@@ -1,6 +1,7 @@
 // Adds pasted readings to a trial. The owner has to say where each series belongs, since two
 // loggers of one make have the same headings, and guessing could pool two shelves.
 import unicode
+import ./dial_setting { DialSetting }
 import ./paste { Series }
 import ./trial { Place, Reading, Thermometer, Trial }
 import ./wall_clock { hour }
@@ -125,7 +126,7 @@ pub fn with_entries(take fridge: Trial, entries: [Entry], dial: Str) -> Trial fa
       and result.limits == old fridge.limits
       and result.checks == old fridge.checks
       and if old fridge.thermometers.is_empty() {
-        trial.dial_setting(dial) == result.dial.first
+        DialSetting.parse(dial) == result.dial.first
       } else {
         result.dial.first == old fridge.dial.first
       }
@@ -144,7 +145,7 @@ pub fn with_entries(take fridge: Trial, entries: [Entry], dial: Str) -> Trial fa
   }
 
   if is_first {
-    fridge.dial.first = trial.dial_setting(dial) else fail Refusal.no_dial
+    fridge.dial.first = DialSetting.parse(dial) else fail Refusal.no_dial
   }
 
   fridge

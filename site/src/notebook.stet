@@ -2,6 +2,7 @@
 // own, that's the sample, which is never saved or mixed with hers.
 import storage
 import ./checks
+import ./dial_setting { DialSetting }
 import ./doors
 import ./findings
 import ./intake
@@ -55,7 +56,7 @@ pub fn set_scale(chosen: Scale) { change(it => it.scale = chosen) }
 pub fn add_note(note: Note) -> Bool { change(it => notes.add(edit it, note)) }
 pub fn remove_note(note: Note) { change(it => notes.remove(edit it, note)) }
 
-pub fn set_first_dial(setting: Str) { change(it => it.dial.first = setting) }
+pub fn set_first_dial(setting: DialSetting) { change(it => it.dial.first = setting) }
 
 pub fn set_first_place(name: Str, place: Place) {
   change(it => notes.set_first_place(edit it, name, place))

@@ -1,15 +1,16 @@
 // The turns of the dial, the moves of the thermometers and the stretches left out, as one diary.
+import ./dial_setting { DialSetting }
 import ./history { Change }
 import ./stretches { Stretch }
-import ./trial { Place, Trial, differs_only_in, shown_dial }
+import ./trial { Place, Trial, differs_only_in }
 import ./wall_clock { Span, Time }
 
-pub type Deed = turned(dial: Text) | moved(thermometer: Text, to: Place) | left_out(to: Time)
+pub type Deed = turned(dial: DialSetting) | moved(thermometer: Text, to: Place) | left_out(to: Time)
 pub data Note { at: Time, deed: Deed }
 
 pub fn Deed.describe(self) -> Text {
   match self {
-    :turned(dial) => "Turned the dial to {shown_dial(dial)}"
+    :turned(dial) => "Turned the dial to {dial}"
     :moved(name, :outside) => "Took {name} out of the fridge"
     :moved(name, place) => "Moved {name} to {place.phrase}"
     :left_out(_) => "Left out a stretch"

@@ -1,9 +1,10 @@
 // Each shelf's typical cycle, with a chart for each dial setting. The charts share their axes.
 import ./chart { Chart, TimeAxis }
+import ./dial_setting { DialSetting }
 import ./findings
 import ./notebook
 import ./plot { Axis, Frame, Tick }
-import ./trial { Place, shown_dial }
+import ./trial { Place }
 import ./typical { Typical }
 import ./wall_clock { minute }
 
@@ -38,21 +39,16 @@ pub view Overlay() {
   </section>
 }
 
-view Setting(dial: Str) {
+view Setting(dial: DialSetting) {
   live shown = @cycles.filter(it => it.spot.dial == dial and not @hidden.has(it.spot.place))
   live ticks =
     plot.round_times(@frame.across, 5).map(it => Tick { value: it, label: "{it / minute} min" })
 
   <div class="setting">
-    <h3>"Dial {shown_dial(dial)}"</h3>
+    <h3>"Dial {dial}"</h3>
     if @cycles.any(it => it.spot.dial == dial) {
       <div class="plot">
-        <Chart
-          class="curves"
-          frame={@frame}
-          label="Typical cycles at dial {shown_dial(dial)}"
-          most_ticks={9}
-        >
+        <Chart class="curves" frame={@frame} label="Typical cycles at dial {dial}" most_ticks={9}>
           for cycle in @shown { <Curve cycle={cycle}/> }
         </Chart>
         <TimeAxis axis={@frame.across} ticks={@ticks}/>

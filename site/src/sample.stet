@@ -76,7 +76,7 @@ fn logger(name: Str, home: Place, detour: Place? = none) -> Thermometer {
 
 fn mean_at(spot: Spot, at: Time) -> F64 {
   hours = F64(at - start) / F64(hour)
-  dial = spot.dial.to_float() else panic("the sample's settings are numbers")
+  dial = Str(spot.dial).to_float() else panic("the sample's settings are numbers")
   daylight = 0.12 * (tau * (hours - 9.0) / 24.0).sin()
   since_frost = (hours - frosty_hour) / 4.0
   frost = 0.3 * (-since_frost * since_frost).exp()

@@ -2,18 +2,19 @@
 import csv
 import fields
 import ./checks { Checks }
+import ./dial_setting { DialSetting }
 import ./excuses
 import ./findings { Finding }
 import ./stints { Low }
 import ./temperature { Limits, Scale }
-import ./trial { Place, shown_dial }
+import ./trial { Place, Spot }
 import ./verdict { Standing }
 import ./wall_clock { Time, show_day, show_length }
 
 // The coldest is none if every reading is left out.
 pub data Row {
   place: Place,
-  dial: Text,
+  dial: DialSetting,
   coldest: Int?,
   coldest_at: Time?,
   warmest: Int?,
@@ -34,9 +35,11 @@ pub data Row {
 }
 
 // Another setting that looks like a row's, and at which the shelf was too cold.
-pub data ColdDial { dial: Text, unseen_cold: List<Low> }
+pub data ColdDial { dial: DialSetting, unseen_cold: List<Low> }
 
 pub Row is fields.Fields
+
+pub fn Row.spot(self) -> Spot { Spot { place: @place, dial: @dial } }
 
 spec fn describes(row: Row, finding: Finding, all: [Finding], limits: Limits?) -> Bool {
   (row.place == finding.spot.place and row.dial == finding.spot.dial)
@@ -48,9 +51,13 @@ spec fn describes(row: Row, finding: Finding, all: [Finding], limits: Limits?) -
       some(range) => row.margin == verdict.margin(finding, range)
         and row.standing == verdict.standing(finding, all, range)
         and (row.standing != :cold_as_logged
-          or (finding.coldest_logged is some(logged) and row.unseen_cold.first() == Low { temperature: logged, is_as_logged: true, is_left_out: false }))
+          or (finding.coldest_logged is some(logged)
+            and row.unseen_cold.first()
+              == Low { temperature: logged, is_as_logged: true, is_left_out: false }))
         and (row.standing != :cold_left_out
-          or (finding.coldest_left_out is some(low) and low.is_left_out and row.unseen_cold == [low]))
+          or (finding.coldest_left_out is some(low)
+            and low.is_left_out
+            and row.unseen_cold == [low]))
       none => row.margin is none and row.standing is none
     }
 }
@@ -110,16 +117,19 @@ fn row_of(finding: Finding, all: [Finding], limits: Limits?) -> Row {
     cold_readings: finding.count_below(range.lower),
     is_cold_only_settling: finding.is_only_below_while_settling(range.lower),
     unseen_cold: finding.unseen_cold(range.lower),
-    warm_opening_at: if standing == :too_warm { finding.first_opening_above(range.upper) } else { none },
+    warm_opening_at: if standing == :too_warm {
+      finding.first_opening_above(range.upper)
+    } else {
+      none
+    },
     cold_dials: cold_dials(finding, all, range),
   }
 }
 
 fn cold_dials(finding: Finding, all: [Finding], limits: Limits) -> List<ColdDial> {
-  all.filter(other => verdict.rules_out(other, finding, limits)).map(other => ColdDial {
-    dial: other.spot.dial,
-    unseen_cold: other.unseen_cold(limits.lower),
-  })
+  all
+    .filter(other => verdict.rules_out(other, finding, limits))
+    .map(other => ColdDial { dial: other.spot.dial, unseen_cold: other.unseen_cold(limits.lower) })
 }
 
 // The reasons for a verdict that the row's figures don't show.
@@ -128,7 +138,7 @@ pub fn Row.remarks(self, scale: Scale) -> List<Text> {
   for other in @cold_dials {
     unseen = other.unseen_cold.map(low => low.show_in_full(scale))
     figure = if unseen.is_empty() { "" } else { " ({unseen.join(", ")})" }
-    remarks.push("Too cold at dial {shown_dial(other.dial)}{figure}")
+    remarks.push("Too cold at dial {other.dial}{figure}")
   }
 
   if @warm_opening_at is some(at) {
@@ -146,7 +156,7 @@ pub fn to_csv(all: [Row], checks: Checks, limits: Limits?, scale: Scale) -> Text
   ])
   for row in all {
     out.write_cell(row.place.label)
-    out.write_cell(shown_dial(row.dial))
+    out.write_cell("{row.dial}")
     out.write_cell(([Text(row.standing?.label else "")] + row.remarks(scale)).join(". "))
     out.write_cell("{row.cycles}")
     out.write_cell(row.margin.map(it => scale.show_gap(it)) else "")

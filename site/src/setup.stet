@@ -1,9 +1,10 @@
 // How things stood before the first note, and the ways to remove readings.
 import icons { Icon }
 import widgets/dialog
+import ./dial_setting { DialSetting }
 import ./diary { PlaceOptions }
 import ./notebook
-import ./trial { Thermometer, shown_dial }
+import ./trial { Thermometer }
 import ./viewing
 
 action remove(name: Text) {
@@ -42,8 +43,8 @@ pub view Setup() {
         <div class="item">"The dial"</div>
         <input
           aria-label="First dial setting"
-          value={shown_dial(notebook.current.dial.first)}
-          on.change={notebook.set_first_dial(trial.dial_setting(value) else return)}
+          value="{notebook.current.dial.first}"
+          on.change={notebook.set_first_dial(DialSetting.parse(value) else return)}
         />
       </li>
       for thermometer in notebook.current.thermometers { <Placement thermometer={thermometer}/> }

@@ -196,7 +196,11 @@ pub fn Stint.corrected(self, reading: Reading) -> Corrected {
 }
 
 pub fn Stint.low(self, reading: Reading) -> Low {
-  Low { temperature: reading.temperature + min(@correction, 0), is_as_logged: @correction > 0, is_left_out: @is_left_out }
+  Low {
+    temperature: reading.temperature + min(@correction, 0),
+    is_as_logged: @correction > 0,
+    is_left_out: @is_left_out,
+  }
 }
 
 // Either as it was logged, or as corrected.

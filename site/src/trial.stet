@@ -1,7 +1,7 @@
 // Everything that the owner enters: her readings, her notes, her checks and her vet's range.
 import json { Json }
-import unicode
 import ./checks { Check, Checks, Refusal }
+import ./dial_setting { DialSetting }
 import ./history { History }
 import ./stretches { Stretches }
 import ./temperature { Limits, Scale, Temperature }
@@ -22,10 +22,10 @@ pub table Place | label: Str           | phrase: Str {
 pub Place is Json
 
 // A shelf at a dial setting. Each spot is judged by its own readings alone.
-pub data Spot { place: Place, dial: Text }
+pub data Spot { place: Place, dial: DialSetting }
 
-pub fn Spot.label(self) -> Text { "{@place.label} at dial {shown_dial(@dial)}" }
-pub fn Spot.phrase(self) -> Text { "{@place.phrase} at dial {shown_dial(@dial)}" }
+pub fn Spot.label(self) -> Text { "{@place.label} at dial {@dial}" }
+pub fn Spot.phrase(self) -> Text { "{@place.phrase} at dial {@dial}" }
 
 // The names in JSON are short because a browser only stores about 5 MB.
 pub data Reading { at: Time, temperature: Temperature }
@@ -49,7 +49,7 @@ pub fn Thermometer.new(name: Str, first_place: Place) -> Thermometer {
 // Only the methods in this file can change the thermometers, and each says what it leaves alone.
 pub type Trial {
   pub readonly thermometers: List<Thermometer> = [],
-  pub dial: History<Text> = History<Text>.new(""),
+  pub dial: History<DialSetting> = History<DialSetting>.new(""),
   pub limits: Limits? = none,
   pub scale: Scale = :celsius,
   pub readonly checks: Checks = Checks.new(),
@@ -207,40 +207,4 @@ pub fn Thermometer.add_readings(edit self, more: [Reading]) {
   @readings.extend(more)
   @readings.sort_by(reading => (reading.at, reading.temperature))
   @readings.dedup()
-}
-
-// Gives each dial setting one spelling, so that "3.0" is "3", and "MAX" is "max". Whatever might
-// tell two settings apart is kept, since their readings would be pooled without it.
-pub fn dial_setting(typed: Str) -> Text? {
-  var words = unicode.lower(unicode.trim(typed)).words().list().map(word => Text(word))
-  words.retain(word => word != "dial")
-  setting = words.join(" ")
-  if setting.is_empty() { return none }
-
-  // A digital dial shows a temperature, which may be typed with or without its symbol.
-  (figure, after_symbol) = setting.cut_text("°")
-  number = figure.trim().replace(",", ".").to_float() else return setting
-  spelled = if number == number.round() { number.to_fixed(0) } else { "{number}" }
-  var rest = (after_symbol else "").words().list().map(word => Text(word))
-  if not rest.is_empty() and is_usual_scale(rest[0], number) { rest.remove(0) }
-  rest.insert(0, spelled)
-  rest.join(" ")
-}
-
-// A setting is kept as `dial_setting` spells it, so 4 °F is "4 f". This is how to show it. The sign
-// goes back only where typing it would give that very setting: "4 c" is another one than 4 °C.
-pub fn shown_dial(setting: Str) -> Text {
-  shown = setting.replace("°c", "°C").replace("°f", "°F")
-  (number, after) = shown.cut(' ')
-  rest = after else return shown
-  letter = rest.first_bytes(rest.bytes.skip(0, word_marks))
-  signed = "{number} °{letter.upper_ascii()}{rest[letter.size..]}"
-  if letter is "c" | "f" and dial_setting(signed) == setting { signed } else { shown }
-}
-
-const word_marks = ascii_set_where(byte => byte is 'a'..='z' | '0'..='9')
-
-// On a fridge, a bare 4 means 4 °C and a bare 39 means 39 °F. But 4 °F is a freezer's setting.
-fn is_usual_scale(word: Str, number: F64) -> Bool {
-  if number < 20.0 { word is "c" | "celsius" } else { word is "f" | "fahrenheit" }
 }
