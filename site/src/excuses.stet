@@ -3,7 +3,7 @@
 //
 // `here` is all the stints at one spot, since a thermometer may leave and come back the same day.
 import ./doors
-import ./stints { Stint, settling_time }
+import ./stints { Stint }
 import ./trial { Reading }
 import ./wall_clock { Span, day, hour }
 
@@ -58,7 +58,7 @@ fn door_time(date: Int, here: [Stint], thermometer: Str) -> Int {
   var total = 0
   for stint in here {
     if stint.thermometer != thermometer { continue }
-    settled_at = stint.readings[0].at + settling_time
+    settled_at = stint.settled_at()
     for spike in stint.pattern.spikes {
       if spike.from / day == date { total += max(spike.to - max(spike.from, settled_at), 0) }
     }

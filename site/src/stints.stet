@@ -12,6 +12,9 @@ import ./wall_clock { Span, Time, hour, minute }
 // How long a thermometer or the fridge is given to reach its new temperature after a change.
 pub const settling_time = 3 * hour
 
+// Readings are settling until this time, if the first of them was taken at `start`.
+inline fn settling_end(start: Time) -> Int { start + settling_time }
+
 // One thermometer's unbroken stay at one spot. Its readings are as they were logged, and its
 // pattern is found in those, so no correction can change it.
 pub type Stint {
@@ -170,7 +173,8 @@ fn pattern_of(readings: [Reading], spot: Spot, is_left_out: Bool) -> Pattern {
   if spot.place == :outside or is_left_out { return Pattern { longest_step } }
 
   spikes = doors.find(trace)
-  trace.retain(reading => reading.at >= readings[0].at + settling_time)
+  settled_at = settling_end(readings[0].at)
+  trace.retain(reading => reading.at >= settled_at)
   prove every reading in readings { reading.at <= readings[readings.size - 1].at }
   prove every reading in trace { readings.has(reading) }
   Pattern { spikes, cycles: cycles.find(trace, spikes, longest_step), longest_step }
@@ -212,13 +216,16 @@ pub fn Stint.span(self) -> Span {
   Span { from: @readings[0].at, to: @readings[@readings.size - 1].at }
 }
 
+// It may be after the last reading.
+pub inline fn Stint.settled_at(self) -> Int { settling_end(@readings[0].at) }
+
 pub fn Stint.settling(self) -> Span {
   whole = @span()
-  Span { ..whole, to: min(whole.to, whole.from + settling_time) }
+  Span { ..whole, to: min(whole.to, @settled_at()) }
 }
 
 pub fn Stint.is_settling(self, reading: Reading) -> Bool {
-  not @is_left_out and reading.at < @readings[0].at + settling_time
+  not @is_left_out and reading.at < @settled_at()
 }
 
 pub fn Stint.nearest(self, at: Int) -> Reading {
