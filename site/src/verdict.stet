@@ -106,10 +106,6 @@ pub fn margin(finding: Finding, limits: Limits) -> Int? {
 pub fn ranking(all: [Finding], limits: Limits) -> List<Finding> {
   claim is_permutation(result, all.filter(finding => standing(finding, all, limits) == :in_range))
   claim every finding in result { all.has(finding) }
-  claim every finding in result {
-    (margin(finding, limits) else 0) <= (margin(result[0], limits) else 0)
-  }
-
   claim every later in 0..result.size {
     every earlier in 0..later { is_as_good(result[earlier], result[later], limits) }
   }

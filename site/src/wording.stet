@@ -26,7 +26,7 @@ pub fn runner_up(
   scale: Scale,
 ) -> Text {
   margin = margin_of(second, limits)
-  next = "Next best is {second.spot.phrase()}, " + "with a margin of {scale.show_gap(margin)}."
+  next = "Next best is {second.spot.phrase()}, with a margin of {scale.show_gap(margin)}."
   standards = Set.of((best.thermometers() + second.thermometers()).map(it => all.traces_to(it)))
   if margin_of(best, limits) - margin >= close_call or standards.size == 1 { return next }
   "{next} Thermometers can differ by more than that lead, so compare yours side by side."
