@@ -211,6 +211,11 @@ The preview shows each of these, so check its names, dates and temperatures befo
 | Exports with the day first and the month first, in one paste | All in one order | Paste each by itself |
 | An "RH" column beside one of tags, or a "Shelf" column that's filled in only when it changes | One thermometer, with no warning that it's mixed | Head the names "Sensor", and give one on each line |
 | "LO C", "LL.L", or a "LO" on a line that's laid out another way | An unread cell or line, which you can skip | Replace it with a number below your range |
+| `Temp C` between single spaces | Two headings, so the paste is refused | Write `Temp °C` |
+| Row numbers under "Top", as in `Top,Time,Celsius(°C)` | A thermometer named "Top" | Leave that one out, or head it "No." |
+| Lines like `2026-11-02 09:00 Top 5.8 Bottom 4.8` | Two thermometers, both named "Top" | Rename the second in the dialog |
+| A remark such as `door` after one reading, between spaces | The only whole line, so all the others are reported | Delete the remark |
+| A zone after a space, as in `09:00:00 UTC` or `09:00:00 +0100` | No time, so no readings are found | Delete the zone |
 | "--" | A blank, which isn't reported | If it means too cold, do the same |
 
 ### What else can mislead you
@@ -219,9 +224,10 @@ The preview shows each of these, so check its names, dates and temperatures befo
 |-|-|
 | A stretch, or a spell outside the fridge, can make each later cycle count as two | See that the timeline marks one cycle for each swing, and log well over 20 |
 | It can also make the fridge's own quick warming pass for the door, hours later | Step through the door openings, and distrust any that you didn't make |
-| The 3 hours after a stretch are excused any warmth, even if it holds no reading | Look at those hours on the timeline |
+| The 3 hours after a stretch are excused any warmth, even if it holds no reading, and then the advice doesn't mention it | Look at those hours on the timeline |
 | A stretch that starts well into a door opening can make a shelf too warm | Start it before the door was opened |
 | Cycles that cool in one reading, or differ a lot in length, may not be counted | Log every minute, or go by the table's coldest and warmest with your vet |
+| A long spell of very short cycles can wipe out the count of the good ones, though the advice says to keep logging | Log every minute |
 | "eco 4 °C" and "eco 4", "4.5" and "4½", or "med" and "medium" don't look alike, so cold at one doesn't rule out the other | Write a setting the same way each time |
 | Cold in the very minute of a move counts only against the new shelf | Note the move a minute after that reading |
 | Editing a paste forgets the order of dates that you chose | Choose it last |
