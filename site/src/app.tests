@@ -1,6 +1,7 @@
 import test_tabs { css, open_tab, role }
 import ./helpers { three_shelves }
-import ./page_helpers { headline, open_with }
+import ./page_helpers { headline, open_with, paste_in, table_rows }
+import ./paste_helpers { dated }
 
 with test_tabs
 
@@ -10,6 +11,34 @@ test "a first visit shows the sample, says so, and saves none of it" {
   expect tab.has_text(css(".sample"), "made-up sample")
   tab.click("°F")
   expect tab.stored(:local, "trial") is none
+}
+
+test "the example in README.md runs as it's shown" {
+  tab = open_tab("/")
+  lines: List<Text> = [
+    "09:00,5.8,4.1", "10:00,5.2,3.4", "11:00,4.6,2.8", "12:00,5.1,3.3", "13:00,5.7,3.9",
+  ]
+  paste_in(tab, dated("Time,Red,Blue", lines))
+  tab.type("Where Red started", "Top shelf")
+  tab.type("Where Blue started", "Bottom shelf")
+  tab.type(css("input.dial"), "3")
+  tab.click("Add these readings")
+  expect headline(tab) == "What range did your vet advise?"
+
+  tab.type("Lower limit", "3")
+  tab.type("Upper limit", "7")
+  tab.click("Use this range")
+  expect headline(tab) == "No shelf has passed the trial"
+  expect tab.texts(css(".reason")) == [
+    "Too few complete cycles: the nearest is the top shelf at dial 3, with 0 of the 20 needed. "
+      + "Keep logging, with a reading every five minutes or less.",
+    "Fell below 3.0 °C: the bottom shelf at dial 3.",
+  ]
+  expect table_rows(tab)[0] == "Top shelf 3 4.6 °C 5.7 °C 1.3 °C 0 – Too few cycles"
+
+  tab.click("Start over")
+  tab.click("Erase")
+  expect headline(tab) == "Middle shelf at dial 3"
 }
 
 test "a save that fails is reported" {
