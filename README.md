@@ -433,7 +433,7 @@ the wheel has only been tried by hand, since the test browser's wheel doesn't ca
 ## Working on the code
 
 These commands check the proofs, run the tests, and write the site to site/dist. The tests take
-about ten minutes, so while you work, run one file's, as in `stet test site/src/paste.tests`.
+several minutes, so while you work, run one file's, as in `stet test site/src/paste.tests`.
 
     stet prove --thorough
     stet test --thorough --scripts
